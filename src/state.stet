@@ -1,0 +1,63 @@
+// The stored data, and the rules that every change has to follow. The tables are private, so a
+// route can only reach them through this module, and access.stet says who may.
+part access
+
+import server/saved_state { Tx }
+import server/store
+
+pub const max_manuscripts = 100  // for each writer
+
+pub type Title = Text
+  where not it.is_blank() and it.char_count() <= 200, "must have 1 to 200 characters"
+
+data Manuscript { writer_id: Text, title: Title }
+
+data ManuscriptIndexes { writer: store.Index<Text> }
+
+ManuscriptIndexes is store.Indexes<Text, Manuscript> {
+  fn add_keys(edit self, _id: Text, manuscript: Manuscript) { @writer.add(manuscript.writer_id) }
+}
+
+pub type State {
+  manuscripts: store.Table<Text, Manuscript, store.InMemory, ManuscriptIndexes> = store.Table(),
+}
+
+pub State is store.Tables
+
+pub const database = saved_state.Database<State>.new()
+
+pub State is saved_state.Stored {
+  keeps_members = true
+
+  fn rules(before: State, after: State, edit tx: Tx) {
+    State { manuscripts } = after  // A new table won't compile until it's listed here.
+
+    only_own = manuscripts.all_old_rows(before.manuscripts, row => row.writer_id == tx.user_id)
+      and manuscripts.all_new_values(
+        before.manuscripts,
+        row => row.writer_id,
+        id => id == tx.user_id,
+      )
+    tx.guard_rule("only its writer can change a manuscript", only_own)
+  }
+}
+
+fn State.manuscript_ids(self, writer_id: Str) -> List<Text> {
+  @manuscripts.all_with_key(it => it.writer, writer_id).keys()
+}
+
+// Returns the new manuscript's id.
+pub fn State.add_manuscript(edit self, edit tx: Tx, title: Title) -> Text {
+  if @manuscript_ids(tx.user_id).size >= max_manuscripts {
+    fail error.conflict("You have too many manuscripts.", code: "over_quota")
+  }
+
+  id = tx.new_id()
+  @manuscripts.insert(id, Manuscript { writer_id: tx.user_id, title })
+  id
+}
+
+// Deletes a removed member's data. The library calls it as that member.
+pub fn State.remove_member(edit self, edit tx: Tx, _member_id: Str) {
+  for id in @manuscript_ids(tx.user_id) { @manuscripts.remove(id) }
+}

@@ -1,0 +1,32 @@
+// These tests break each rule in `State.rules` on purpose. The routes never do, so nothing else
+// would notice if a rule were weakened or removed.
+
+// Ann has a manuscript whose id is "book".
+fn anns_state() -> State {
+  var state = State {}
+  state.manuscripts.insert("book", Manuscript { writer_id: "ann", title: "The Lighthouse" })
+  state
+}
+
+fn is_allowed(user_id: Str, make_edit: fn(edit State)) -> Bool {
+  before = anns_state()
+  var after = copy before, tx = saved_state.fake_tx(user_id, Moment.epoch())
+  make_edit(edit after)
+  saved_state.run_rules(before, after, edit tx)
+  tx.broken_rule is none
+}
+
+test "only its writer can change a manuscript" {
+  expect is_allowed("ann", state => state.manuscripts.remove("book"))
+  expect not is_allowed("bo", state => state.manuscripts.remove("book"))
+
+  stolen = Manuscript { writer_id: "bo", title: "Mine Now" }
+  expect not is_allowed(each("ann", "bo"), state => state.manuscripts.put("book", stolen))
+}
+
+test "a removed member's manuscripts are deleted, and nobody else's are" {
+  var state = anns_state(), tx = saved_state.fake_tx("bo", Moment.epoch())
+  _ = state.add_manuscript(edit tx, "The Harbor")
+  state.remove_member(edit tx, "bo")
+  expect state.manuscripts.all().keys() == ["book"]
+}
