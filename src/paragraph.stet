@@ -1,0 +1,52 @@
+// All that the service knows of a paragraph, which is never its prose.
+import sha256
+import server/store
+
+pub type Words = Int where 1 <= it <= 1_000_000
+
+// The fingerprint of a short phrase.
+pub type Phrase = u64
+
+pub type Digest = [u8; 32]
+
+// Two paragraphs are the same if they have the same word count and the same set of phrases, and
+// `digest` stands for both.
+pub type Paragraph {
+  pub readonly words: Words,
+  pub readonly phrases: List<Phrase>,  // sorted, with no repeats
+  pub readonly digest: Digest,
+}
+
+pub Paragraph is store.Row
+
+pub fn Paragraph.new(words: Words, take phrases: List<Phrase>) -> Paragraph {
+  phrases.sort()
+  phrases.dedup()
+
+  // Digests are saved, so changing this would make every cut paragraph look new.
+  var bytes = List<u8>()
+  bytes.put_be64(u64(words))
+  for phrase in phrases { bytes.put_be64(phrase) }
+
+  Paragraph { words, phrases, digest: sha256.sha256(bytes) }
+}
+
+// A chapter's first paragraph is at position 1.
+pub data Place { chapter: Text, position: Int }
+
+pub data Placed { place: Place, paragraph: Paragraph }
+
+pub fn place_in(chapter: Str, paragraphs: [Paragraph]) -> List<Placed> {
+  var placed = List<Placed>()
+  for index, paragraph in paragraphs {
+    placed.push(Placed { place: Place { chapter, position: index + 1 }, paragraph })
+  }
+
+  placed
+}
+
+test "a paragraph is the same in whatever order its phrases come" {
+  expect Paragraph(5, [3, 1, 2, 1]).digest == Paragraph(5, [1, 2, 3]).digest
+  expect Paragraph(5, [1, 2, 3]).digest != Paragraph(6, [1, 2, 3]).digest
+  expect Paragraph(5, [1, 2, 3]).digest != Paragraph(5, [1, 2, 4]).digest
+}

@@ -1,0 +1,18 @@
+// Paragraphs for tests, fingerprinted as README.md recommends.
+import sha256
+import ./paragraph { Paragraph, Phrase, Placed, place_in }
+
+// One fingerprint for each run of three words, or for the whole of a shorter text.
+pub fn phrases_of(prose: Str) -> List<Phrase> {
+  words = prose.words().list()
+  List.filled_by(max(words.size - 2, 1), at => {
+    digest = sha256.sha256(words[at..].first_items(3).join(" "))
+    digest.be64(0) else panic("a digest has 32 bytes")
+  })
+}
+
+pub fn from_prose(prose: Str) -> Paragraph { Paragraph(prose.words().count(), phrases_of(prose)) }
+
+pub fn chapter(name: Str, prose: [Str]) -> List<Placed> {
+  place_in(name, prose.map(text => from_prose(text)))
+}
