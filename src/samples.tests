@@ -16,3 +16,11 @@ pub fn from_prose(prose: Str) -> Paragraph { Paragraph(prose.words().count(), ph
 pub fn chapter(name: Str, prose: [Str]) -> List<Placed> {
   place_in(name, prose.map(text => from_prose(text)))
 }
+
+// These have 20, 16 and 12 words, and no phrase in common.
+pub const storm = "the storm came in from the west at dusk and by midnight every boat in the harbor had broken loose"
+
+pub const letter =
+  "she read his letter twice then folded it small and hid it behind the kitchen clock"
+
+pub const dawn = "at dawn nobody spoke of what they had seen on those rocks"

@@ -1,0 +1,92 @@
+import random
+import ./samples { chapter, dawn, from_prose, letter, storm }
+import ./tally { Tally, Work }
+
+fn describe(before: [Placed], after: [Placed], history: History = History {}) -> List<Text> {
+  compare(before, after, history).changes.map(change => {
+    Place { chapter: name, position } = change.placed.place
+    from = change.from.map(place => " from {place.chapter}") else ""
+    "{change.kind.name} {name} {position}{from} +{change.gained} -{change.lost}"
+  })
+}
+
+// The history of a manuscript whose chapter "one" lost this paragraph in an earlier save.
+fn after_cutting(prose: Str) -> History {
+  cuts = chapter("one", [prose])
+  History { gone: Map.of(cuts, cut => (cut.paragraph.digest, cut.place)) }
+}
+
+test "an unchanged chapter has no changes" {
+  expect describe(chapter("one", [storm, letter]), chapter("one", [storm, letter])).is_empty()
+}
+
+test "an unrelated paragraph is new, and the one that it replaces is cut" {
+  expect describe(chapter("one", [storm, letter]), chapter("one", [storm, dawn]))
+    == ["new one 2 +12 -0", "cut one 2 +0 -16"]
+}
+
+test "a move in one save gains and loses nothing" {
+  expect describe(
+    chapter("one", [storm, letter]),
+    chapter("one", [storm]) + chapter("two", [letter]),
+  ) == ["moved two 1 from one +0 -0"]
+}
+
+test "a paragraph that's copied first and removed later has moved" {
+  (one, two) = (chapter("one", [letter]), chapter("two", [letter]))
+  expect describe([], two, History { untouched: one }) == ["moved two 1 from one +16 -0"]
+  expect describe(one, [], History { untouched: two }) == ["moved one 1 +0 -16"]
+}
+
+test "a cut paragraph is restored, in any chapter" {
+  name = each("one", "two")
+  expect describe([], chapter(name, [letter]), after_cutting(letter))
+    == ["restored {name} 1 from one +16 -0"]
+}
+
+test "a tally adds up each kind of change" {
+  before = chapter("one", [storm, letter])
+  after = chapter("two", [letter, dawn, "the end"])
+  tally = Tally.of(compare(before, after, History {}).changes)
+  expect tally == Tally {
+    new: Work { paragraphs: 2, words: 14, gained: 14 },
+    moved: Work { paragraphs: 1, words: 16 },
+    cut: Work { paragraphs: 1, words: 20, lost: 20 },
+  }
+
+  expect tally.gained() == 14 and tally.lost() == 20
+}
+
+// ## Generated saves
+// There are few phrases and chapters, so that paragraphs often repeat and overlap.
+
+type Few = Int where 1 <= it <= 6
+data Sketch { is_in_first: Bool, words: Few, phrases: List<Few>, first_phrase: Few }
+
+fn lay_out(sketches: [Sketch]) -> List<Placed> {
+  [true, false].flat_map(is_first => {
+    paragraphs = sketches.filter(sketch => sketch.is_in_first == is_first).map(sketch => {
+      paragraph.Paragraph(
+        sketch.words,
+        ([sketch.first_phrase] + sketch.phrases).map(phrase => u64(phrase)),
+      )
+    })
+
+    paragraph.place_in(if is_first { "one" } else { "two" }, paragraphs)
+  })
+}
+
+test "gains minus losses is the change in length" (before: List<Sketch>, after: List<Sketch>) {
+  tally = Tally.of(compare(lay_out(before), lay_out(after), History {}).changes)
+  expect tally.net()
+    == after.sum(sketch => Int(sketch.words)) - before.sum(sketch => Int(sketch.words))
+}
+
+test "a save that only rearranges is nothing but moves" (before: List<Sketch>, seed: u64) {
+  var after = copy before, rng = random.new(seed)
+  rng.shuffle(edit after)
+  for edit sketch in after { sketch.is_in_first = rng.below(2) == 0 }
+  for change in compare(lay_out(before), lay_out(after), History {}).changes {
+    expect change.kind == :moved and change.gained == 0 and change.lost == 0
+  }
+}

@@ -1,0 +1,65 @@
+// What happened to a paragraph, and the totals of many such changes.
+import json { Json }
+import ./paragraph { Place, Placed }
+
+pub type Kind = new | revised | moved | cut | restored
+pub Kind is Json
+
+// `placed` is where the paragraph is now, or where it was if it has gone. `gained` and `lost` are
+// the words that this change added to the manuscript and took from it.
+pub data Change {
+  kind: Kind,
+  placed: Placed,
+  from: Place? = none,
+  gained: Size = 0,
+  lost: Size = 0,
+}
+
+// `words` is the whole size of those paragraphs, however little of them changed.
+pub data Work { paragraphs: Size = 0, words: Size = 0, gained: Size = 0, lost: Size = 0 }
+
+fn Work.plus(self, other: Work) -> Work {
+  Work {
+    paragraphs: @paragraphs + other.paragraphs,
+    words: @words + other.words,
+    gained: @gained + other.gained,
+    lost: @lost + other.lost,
+  }
+}
+
+pub data Tally {
+  new: Work = Work {},
+  revised: Work = Work {},
+  moved: Work = Work {},
+  cut: Work = Work {},
+  restored: Work = Work {},
+}
+
+pub Tally is Json
+
+pub fn Tally.of(changes: [Change]) -> Tally {
+  var tally = Tally {}
+  for change in changes {
+    words = change.placed.paragraph.words
+    work = Work { paragraphs: 1, words, gained: change.gained, lost: change.lost }
+    match change.kind {
+      :new => tally.new = tally.new.plus(work)
+      :revised => tally.revised = tally.revised.plus(work)
+      :moved => tally.moved = tally.moved.plus(work)
+      :cut => tally.cut = tally.cut.plus(work)
+      :restored => tally.restored = tally.restored.plus(work)
+    }
+  }
+
+  tally
+}
+
+pub fn Tally.gained(self) -> Int {
+  @new.gained + @revised.gained + @moved.gained + @cut.gained + @restored.gained
+}
+
+pub fn Tally.lost(self) -> Int {
+  @new.lost + @revised.lost + @moved.lost + @cut.lost + @restored.lost
+}
+
+pub fn Tally.net(self) -> Int { @gained() - @lost() }
