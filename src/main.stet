@@ -11,11 +11,13 @@ import server/members
 import server/saved_state
 import ./accounts
 import ./manuscripts
+import ./saves
 import ./state { database }
 
 fn add_routes(edit router: http.Router<Text>) {
   accounts.add_routes(edit router)
   manuscripts.add_routes(edit router)
+  saves.add_routes(edit router)
   router.health("/healthz", () => true)
 }
 

@@ -3,6 +3,7 @@ import json
 import server/access_test { Customer }
 import server/request_search
 import server/scenarios { Reply, TestClient, anonymous, as_user, day, kill, start, wait }
+import ./samples { dawn, letter, phrases_of, storm }
 
 fn with_server(scenario: fn()) { scenarios.run(main, scenario) }
 
@@ -18,6 +19,30 @@ fn log_in(name: Str) -> TestClient {
 // Returns the new manuscript's path.
 fn start_book(writer: TestClient, title: Str = "The Lighthouse") -> Text {
   "/manuscripts/{writer.post("/manuscripts", json.object().put("title", title).finish()).text_at("id")}"
+}
+
+// A chapter's name, and the prose of its paragraphs.
+type Draft = (Text, List<Text>)
+
+fn save_json(drafts: [Draft]) -> Text {
+  chapters = drafts.map(((name, prose)) => {
+    paragraphs = prose.map(text => {
+      fingerprints = phrases_of(text).map(phrase => phrase.hex(16))
+      json.object().put("words", text.words().count()).put("fingerprints", fingerprints).finish()
+    })
+
+    "\{\"name\":{json.quote(name)},\"paragraphs\":[{paragraphs.join(",")}]}"
+  })
+
+  "\{\"chapters\":[{chapters.join(",")}]}"
+}
+
+fn post_save(writer: TestClient, book: Str, drafts: [Draft]) -> Reply {
+  writer.post("{book}/saves", save_json(drafts))
+}
+
+fn kinds(receipt: Reply) -> List<Text> {
+  List.filled_by(receipt.int_at("changes.size"), index => receipt.text_at("changes.{index}.kind"))
 }
 
 // ## Accounts and manuscripts
@@ -51,12 +76,79 @@ test "an old session needs the password to delete the account" with scenarios {
   })
 }
 
+// ## Saves
+
+test "a paragraph is followed as it's written, moved, cut and restored" with scenarios {
+  with_server(() => {
+    ann = sign_up("ann")
+    book = start_book(ann)
+    written = post_save(ann, book, [("one", [storm, letter]), ("two", [dawn])])
+    expect written.status() == 201 and kinds(written) == ["new", "new", "new"]
+    expect written.int_at("work.new.gained") == 48 and written.int_at("length") == 48
+
+    moved = post_save(ann, book, [("one", [storm]), ("two", [dawn, letter])])
+    expect moved.json_at("changes")
+      == `[{"kind":"moved","at":{"chapter":"two","position":2},"from":{"chapter":"one","position":2},"words":16,"gained":0,"lost":0}]`
+
+    cut = post_save(ann, book, [("two", [])])
+    expect kinds(cut) == ["cut", "cut"] and cut.int_at("lost") == 28 and cut.int_at("length") == 20
+
+    kill()
+    start([])
+    restored = post_save(ann, book, [("one", [letter, storm])])
+    expect kinds(restored) == ["restored"] and restored.int_at("gained") == 16
+  })
+}
+
+test "one manuscript's paragraphs are new in another" with scenarios {
+  with_server(() => {
+    ann = sign_up("ann")
+    (first, second) = (start_book(ann), start_book(ann))
+    _ = post_save(ann, first, [("one", [storm, letter])])
+    _ = post_save(ann, first, [("one", [storm])])
+    expect kinds(post_save(ann, second, [("one", [storm, letter])])) == ["new", "new"]
+  })
+}
+
+test "a malformed save is refused" with scenarios {
+  with_server(() => {
+    ann = sign_up("ann")
+    book = start_book(ann)
+    expect post_save(ann, book, [("one", [storm]), ("one", [dawn])]).status() == 400
+    expect post_save(ann, book, [(" ", [storm])]).status() == 400
+
+    good = save_json([("one", ["Yes."])])
+    fingerprint = json.quote(phrases_of("Yes.")[0].hex(16))
+    for bad in ["", `""`, `"Yes."`, `"-1"`, `"0123456789abcdef0"`, "7"] {
+      expect ann.post("{book}/saves", good.replace(fingerprint, bad)).status() == 400
+    }
+
+    for bad in ["0", "-1", "1000001"] {
+      body = good.replace(`"words":1`, `"words":` + bad)
+      expect ann.post("{book}/saves", body).status() == 400
+    }
+  })
+}
+
+test "a save that would make too many chapters changes nothing" with scenarios {
+  with_server(() => {
+    ann = sign_up("ann")
+    book = start_book(ann)
+    drafts: List<Draft> = List.filled_by(1_000, index => ("{index}", ["word{index}"]))
+    expect post_save(ann, book, drafts).status() == 201
+    expect post_save(ann, book, [("0", [storm]), ("more", [dawn])]).status() == 413
+    expect post_save(ann, book, []).int_at("length") == 1_000
+  })
+}
+
 // ## Every route
 // These find each route by themselves, including any that's added later.
 
 fn set_up_customer(name: Str) -> Customer {
   (writer, spare) = (sign_up(name), log_in(name))
-  _ = start_book(writer, "The Life of {name}")
+  book = start_book(writer, "The Life of {name}")
+  _ = post_save(writer, book, [("{name} is born", [storm, letter])])
+  _ = post_save(writer, book, [("{name} is born", [storm])])
   Customer { people: [writer], leavers: [(spare, spare.new_request("POST", "/logout", ""))] }
 }
 

@@ -1,4 +1,5 @@
 // All that the service knows of a paragraph, which is never its prose.
+import json { Json }
 import sha256
 import server/store
 
@@ -33,6 +34,7 @@ pub fn Paragraph.new(words: Words, take phrases: List<Phrase>) -> Paragraph {
 
 // A chapter's first paragraph is at position 1.
 pub data Place { chapter: Text, position: Int }
+pub Place is Json
 
 pub data Placed { place: Place, paragraph: Paragraph }
 

@@ -1,9 +1,10 @@
 // The stored data, and the rules that every change has to follow. The tables are private, so a
 // route can only reach them through this module, and access.stet says who may.
-part access
+part access, recording
 
 import server/saved_state { Tx }
 import server/store
+import ./paragraph { Digest, Paragraph, Place }
 
 pub const max_manuscripts = 100  // for each writer
 
@@ -18,8 +19,17 @@ ManuscriptIndexes is store.Indexes<Text, Manuscript> {
   fn add_keys(edit self, _id: Text, manuscript: Manuscript) { @writer.add(manuscript.writer_id) }
 }
 
+data Chapter { paragraphs: List<Paragraph> }
+
+fn Chapter.words(self) -> Int { @paragraphs.sum(paragraph => Int(paragraph.words)) }
+
+// Every key begins with a manuscript's id.
 pub type State {
   manuscripts: store.Table<Text, Manuscript, store.InMemory, ManuscriptIndexes> = store.Table(),
+  chapters: store.Table<(Text, Text), Chapter> = store.Table(),  // by name
+
+  // Every paragraph that was ever cut or revised, and where it last was.
+  gone: store.Table<(Text, Digest), Place> = store.Table(),
 }
 
 pub State is store.Tables
@@ -30,7 +40,8 @@ pub State is saved_state.Stored {
   keeps_members = true
 
   fn rules(before: State, after: State, edit tx: Tx) {
-    State { manuscripts } = after  // A new table won't compile until it's listed here.
+    // A new table won't compile until it's listed here.
+    State { manuscripts, chapters, gone } = after
 
     only_own = manuscripts.all_old_rows(before.manuscripts, row => row.writer_id == tx.user_id)
       and manuscripts.all_new_values(
@@ -39,6 +50,12 @@ pub State is saved_state.Stored {
         id => id == tx.user_id,
       )
     tx.guard_rule("only its writer can change a manuscript", only_own)
+
+    only_own_rows = chapters.all_changes(
+      before.chapters,
+      ((id, _), _, _) => before.may_change(tx, id),
+    ) and gone.all_changes(before.gone, ((id, _), _, _) => before.may_change(tx, id))
+    tx.guard_rule("only its writer can change what a manuscript holds", only_own_rows)
   }
 }
 
@@ -59,5 +76,9 @@ pub fn State.add_manuscript(edit self, edit tx: Tx, title: Title) -> Text {
 
 // Deletes a removed member's data. The library calls it as that member.
 pub fn State.remove_member(edit self, edit tx: Tx, _member_id: Str) {
-  for id in @manuscript_ids(tx.user_id) { @manuscripts.remove(id) }
+  for id in @manuscript_ids(tx.user_id) {
+    @manuscripts.remove(id)
+    _ = @chapters.remove_range(:under(id))
+    _ = @gone.remove_range(:under(id))
+  }
 }

@@ -24,6 +24,14 @@ test "only its writer can change a manuscript" {
   expect not is_allowed(each("ann", "bo"), state => state.manuscripts.put("book", stolen))
 }
 
+test "only its writer can change what a manuscript holds" {
+  user = each("ann", "bo", "")
+  (prose, place) = (Paragraph(1, [1]), Place { chapter: "one", position: 1 })
+  expect is_allowed(user, state => state.gone.put(("book", prose.digest), place)) == (user == "ann")
+  expect is_allowed(user, state => state.chapters.put(("book", "one"), Chapter { paragraphs: [] }))
+    == (user == "ann")
+}
+
 test "a removed member's manuscripts are deleted, and nobody else's are" {
   var state = anns_state(), tx = saved_state.fake_tx("bo", Moment.epoch())
   _ = state.add_manuscript(edit tx, "The Harbor")
