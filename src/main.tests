@@ -1,5 +1,6 @@
 // These tests run the real server on a simulated network, disk and clock.
 import json
+import tasks
 import server/access_test { Customer }
 import server/request_search
 import server/scenarios { Reply, TestClient, anonymous, as_user, day, kill, start, wait }
@@ -24,7 +25,7 @@ fn start_book(writer: TestClient, title: Str = "The Lighthouse") -> Text {
 // A chapter's name, and the prose of its paragraphs.
 type Draft = (Text, List<Text>)
 
-fn save_json(drafts: [Draft]) -> Text {
+fn save_json(drafts: [Draft], saved_at: Str) -> Text {
   chapters = drafts.map(((name, prose)) => {
     paragraphs = prose.map(text => {
       fingerprints = phrases_of(text).map(phrase => phrase.hex(16))
@@ -34,11 +35,17 @@ fn save_json(drafts: [Draft]) -> Text {
     "\{\"name\":{json.quote(name)},\"paragraphs\":[{paragraphs.join(",")}]}"
   })
 
-  "\{\"chapters\":[{chapters.join(",")}]}"
+  "\{\"saved_at\":\"{saved_at}\",\"chapters\":[{chapters.join(",")}]}"
+}
+
+// A scene starts on Monday 2027-03-01, just after 09:00 UTC.
+fn post_save_at(writer: TestClient, book: Str, saved_at: Str, drafts: [Draft]) -> Reply {
+  writer.post("{book}/saves", save_json(drafts, saved_at))
 }
 
 fn post_save(writer: TestClient, book: Str, drafts: [Draft]) -> Reply {
-  writer.post("{book}/saves", save_json(drafts))
+  wait(1s)
+  post_save_at(writer, book, "{Clock.now()}", drafts)
 }
 
 fn kinds(receipt: Reply) -> List<Text> {
@@ -117,7 +124,7 @@ test "a malformed save is refused" with scenarios {
     expect post_save(ann, book, [("one", [storm]), ("one", [dawn])]).status() == 400
     expect post_save(ann, book, [(" ", [storm])]).status() == 400
 
-    good = save_json([("one", ["Yes."])])
+    good = save_json([("one", ["Yes."])], "2027-03-01T08:00:00Z")
     fingerprint = json.quote(phrases_of("Yes.")[0].hex(16))
     for bad in ["", `""`, `"Yes."`, `"-1"`, `"0123456789abcdef0"`, "7"] {
       expect ann.post("{book}/saves", good.replace(fingerprint, bad)).status() == 400
@@ -127,6 +134,15 @@ test "a malformed save is refused" with scenarios {
       body = good.replace(`"words":1`, `"words":` + bad)
       expect ann.post("{book}/saves", body).status() == 400
     }
+
+    for bad in [
+      "yesterday", "0000-01-01T00:00:00+23:59", "9999-12-31T23:59:59-23:59",
+      "9999-12-31T23:59:59+23:59",
+    ] {
+      expect post_save_at(ann, book, bad, []).status() == 400
+    }
+
+    expect ann.post("{book}/saves", good).status() == 201
   })
 }
 
@@ -138,6 +154,74 @@ test "a save that would make too many chapters changes nothing" with scenarios {
     expect post_save(ann, book, drafts).status() == 201
     expect post_save(ann, book, [("0", [storm]), ("more", [dawn])]).status() == 413
     expect post_save(ann, book, []).int_at("length") == 1_000
+  })
+}
+
+// ## Repeats and order
+
+test "a repeat changes nothing, even long after later saves and a crash" with scenarios {
+  with_server(() => {
+    ann = sign_up("ann")
+    book = start_book(ann)
+    first: List<Draft> = [("one", [storm]), ("two", [dawn])]
+    expect post_save_at(ann, book, "2027-03-01T08:00:00Z", first).status() == 201
+    expect post_save(ann, book, [("one", [letter])]).int_at("length") == 28
+
+    wait(3 * day)
+    kill()
+    start([])
+    again = post_save_at(ann, book, "2027-03-01T09:00:00+01:00", first.reversed())
+    expect again.status() == 200 and again.json_at("is_repeat") == "true"
+    expect kinds(again).is_empty() and again.int_at("length") == 28
+
+    // At a later time, the same text is the writer going back to it.
+    expect kinds(post_save(ann, book, first)) == ["restored", "cut"]
+  })
+}
+
+test "saves may share a time, but can't go back or come from the future" with scenarios {
+  with_server(() => {
+    ann = sign_up("ann")
+    book = start_book(ann)
+    expect post_save_at(ann, book, "2027-03-01T08:00:00Z", [("one", [storm])]).status() == 201
+    expect post_save_at(ann, book, "2027-03-01T08:00:00Z", [("two", [dawn])]).status() == 201
+    expect post_save_at(ann, book, "2027-03-01T07:59:59.9Z", [("one", [])]).text_at("error")
+      == "out_of_order"
+    expect post_save_at(ann, book, "2027-03-01T09:10:00Z", [("one", [])]).text_at("error")
+      == "future"
+    expect post_save_at(ann, book, "2027-03-01T09:04:00Z", []).int_at("length") == 32
+  })
+}
+
+test "when a save is posted three times at once, only one counts" with scenarios {
+  with_server(() => {
+    ann = sign_up("ann")
+    book = start_book(ann)
+    statuses = simulate(only: [], () => tasks.map_index(3, _ => {
+      post_save_at(ann, book, "2027-03-01T08:00:00Z", [("one", [storm])]).status()
+    }))
+
+    expect statuses.sorted() == [200, 200, 201]
+  })
+}
+
+fn add_chapter(writer: TestClient, book: Str, index: Int) -> Reply {
+  post_save_at(writer, book, "2027-03-01T08:00:00Z", [("{index}", [[storm, letter, dawn][index]])])
+}
+
+// This runs many times, with a crash, a power loss, a full disk or a failed sync at each write.
+test "whatever fails, an acknowledged save is kept and a retry counts once" with scenarios {
+  with_server(() => {
+    ann = sign_up("ann")
+    book = start_book(ann)
+    replies = simulate(() => tasks.map_index(3, index => add_chapter(ann, book, index)))
+
+    for index, reply in replies {
+      status = add_chapter(ann, book, index).status()
+      expect status == 200 or (status == 201 and reply.end is not :status(201))
+    }
+
+    expect post_save(ann, book, []).int_at("length") == 48
   })
 }
 

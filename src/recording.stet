@@ -6,11 +6,39 @@ import ./paragraph { Placed, place_in }
 import ./save { Save, max_chapters, max_paragraphs, max_phrases, too_large }
 import ./tally { Change }
 
-// `length` is the manuscript's, in words, after the save.
-pub data Receipt { length: Int, changes: List<Change> }
+// How far ahead of the server's the writer's clock may be. A save from further in the future would
+// keep out every real one until then.
+const clock_tolerance = 5m
 
-pub fn State.record(edit self, writer: Writer, save: Save) -> Receipt {
+// `length` is the manuscript's, in words, as it now stands.
+pub data Receipt { is_repeat: Bool, length: Int, changes: List<Change> }
+
+pub fn State.record(edit self, writer: Writer, save: Save, now: Moment) -> Receipt {
   id = writer.manuscript_id
+  key = (copy id, save.digest())
+  if @saves.has(key) {
+    return Receipt { is_repeat: true, length: @length(id), changes: [] }
+  }
+
+  @advance_time(id, save.at, now)
+  @saves.insert(key, save.at)
+  changes = @apply(id, save)
+  Receipt { is_repeat: false, length: @length(id), changes }
+}
+
+// An older save would put back text that the writer has since changed, and count that as work.
+fn State.advance_time(edit self, id: Str, saved_at: Moment, now: Moment) {
+  error.check(saved_at <= now + clock_tolerance, "That time is in the future.", code: "future")
+  var manuscript = @manuscripts.get(id) else panic("a Writer's manuscript exists")
+  if manuscript.last_saved_at is some(latest) and saved_at < latest {
+    fail error.conflict("A later save has been recorded.", code: "out_of_order")
+  }
+
+  manuscript.last_saved_at = saved_at
+  @manuscripts.put(id, manuscript)
+}
+
+fn State.apply(edit self, id: Str, save: Save) -> List<Change> {
   untouched = @paragraphs_outside(id, save)
   (before, after) = @replace_chapters(id, save)
   check_size(@chapters.count_under(id), untouched, after)
@@ -19,7 +47,7 @@ pub fn State.record(edit self, writer: Writer, save: Save) -> Receipt {
   comparison = compare.compare(before, after, history)
   for placed in comparison.departed { @gone.put((id, placed.paragraph.digest), placed.place) }
 
-  Receipt { length: @length(id), changes: comparison.changes }
+  comparison.changes
 }
 
 fn State.paragraphs_outside(self, id: Str, save: Save) -> List<Placed> {

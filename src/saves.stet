@@ -1,6 +1,6 @@
 // The route that takes a save.
 import json { Json }
-import server/http { Created, Reply, Request, Response, SignedIn }
+import server/http { Request, Response, SignedIn }
 import server/verbs { Verbs }
 import ./paragraph { Place }
 import ./save { Posted }
@@ -18,6 +18,7 @@ pub fn add_routes(edit router: http.Router<Text>) {
 data ChangeView { kind: Kind, at: Place, from: Place?, words: Int, gained: Int, lost: Int }
 
 data ReceiptView is Json {
+  is_repeat: Bool,
   length: Int,
   gained: Int,
   lost: Int,
@@ -28,15 +29,21 @@ data ReceiptView is Json {
 fn post(caller: SignedIn<Text>, request: Request, id: Str, posted: Posted) -> Response {
   save = request.compute(() => posted.to_save())
   database.write(request, caller, (state, tx) => {
-    receipt = state.record(state.writer_in(tx, id), save)
-    Created(view_receipt(receipt)).respond()
+    receipt = state.record(state.writer_in(tx, id), save, tx.now)
+    http.json_of(if receipt.is_repeat { 200 } else { 201 }, view_receipt(receipt))
   })
 }
 
 fn view_receipt(receipt: Receipt) -> ReceiptView {
   work = Tally.of(receipt.changes)
-  changes = receipt.changes.map(view_change)
-  ReceiptView { length: receipt.length, gained: work.gained(), lost: work.lost(), work, changes }
+  ReceiptView {
+    is_repeat: receipt.is_repeat,
+    length: receipt.length,
+    gained: work.gained(),
+    lost: work.lost(),
+    work,
+    changes: receipt.changes.map(view_change),
+  }
 }
 
 fn view_change(change: Change) -> ChangeView {

@@ -11,7 +11,7 @@ pub const max_manuscripts = 100  // for each writer
 pub type Title = Text
   where not it.is_blank() and it.char_count() <= 200, "must have 1 to 200 characters"
 
-data Manuscript { writer_id: Text, title: Title }
+data Manuscript { writer_id: Text, title: Title, last_saved_at: Moment? = none }
 
 data ManuscriptIndexes { writer: store.Index<Text> }
 
@@ -28,6 +28,9 @@ pub type State {
   manuscripts: store.Table<Text, Manuscript, store.InMemory, ManuscriptIndexes> = store.Table(),
   chapters: store.Table<(Text, Text), Chapter> = store.Table(),  // by name
 
+  // The time of every save, by its digest.
+  saves: store.Table<(Text, Digest), Moment> = store.Table(),
+
   // Every paragraph that was ever cut or revised, and where it last was.
   gone: store.Table<(Text, Digest), Place> = store.Table(),
 }
@@ -41,7 +44,7 @@ pub State is saved_state.Stored {
 
   fn rules(before: State, after: State, edit tx: Tx) {
     // A new table won't compile until it's listed here.
-    State { manuscripts, chapters, gone } = after
+    State { manuscripts, chapters, saves, gone } = after
 
     only_own = manuscripts.all_old_rows(before.manuscripts, row => row.writer_id == tx.user_id)
       and manuscripts.all_new_values(
@@ -54,7 +57,9 @@ pub State is saved_state.Stored {
     only_own_rows = chapters.all_changes(
       before.chapters,
       ((id, _), _, _) => before.may_change(tx, id),
-    ) and gone.all_changes(before.gone, ((id, _), _, _) => before.may_change(tx, id))
+    )
+      and saves.all_changes(before.saves, ((id, _), _, _) => before.may_change(tx, id))
+      and gone.all_changes(before.gone, ((id, _), _, _) => before.may_change(tx, id))
     tx.guard_rule("only its writer can change what a manuscript holds", only_own_rows)
   }
 }
@@ -79,6 +84,7 @@ pub fn State.remove_member(edit self, edit tx: Tx, _member_id: Str) {
   for id in @manuscript_ids(tx.user_id) {
     @manuscripts.remove(id)
     _ = @chapters.remove_range(:under(id))
+    _ = @saves.remove_range(:under(id))
     _ = @gone.remove_range(:under(id))
   }
 }

@@ -27,6 +27,8 @@ test "only its writer can change a manuscript" {
 test "only its writer can change what a manuscript holds" {
   user = each("ann", "bo", "")
   (prose, place) = (Paragraph(1, [1]), Place { chapter: "one", position: 1 })
+  expect is_allowed(user, state => state.saves.put(("book", prose.digest), Moment.epoch()))
+    == (user == "ann")
   expect is_allowed(user, state => state.gone.put(("book", prose.digest), place)) == (user == "ann")
   expect is_allowed(user, state => state.chapters.put(("book", "one"), Chapter { paragraphs: [] }))
     == (user == "ann")
