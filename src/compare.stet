@@ -1,7 +1,8 @@
 // Classifies what a save did to each paragraph.
 import ./pairing
 import ./paragraph { Digest, Place, Placed }
-import ./tally { Change }
+import ./revision { Arrival, Departure }
+import ./tally { Change, Kind }
 
 // The rest of the manuscript, which a save's paragraphs may have come from.
 pub data History {
@@ -15,11 +16,12 @@ pub data Comparison { changes: List<Change>, departed: List<Placed> }
 // `before` and `after` are the paragraphs of the chapters that the save mentions.
 pub fn compare(before: [Placed], after: [Placed], history: History) -> Comparison {
   paired = pairing.pair_up(before, after)
+  revised = revision.follow(paired.departed, paired.arrived)
   (were, are) = (places(before, history.untouched), places(after, history.untouched))
 
   var changes = paired.moves.map(move => Change { kind: :moved, placed: move.to, from: move.from })
-  for placed in paired.arrived { changes.push(classify_arrival(placed, were, history)) }
-  for placed in paired.departed { changes.push(classify_departure(placed, are)) }
+  for arrival in revised.arrivals { changes.push(classify_arrival(arrival, were, history)) }
+  for removal in revised.removals { changes.push(classify_removal(removal, are)) }
 
   Comparison { changes, departed: paired.departed }
 }
@@ -33,18 +35,21 @@ fn places(saved: [Placed], untouched: [Placed]) -> Map<Digest, Place> {
 }
 
 // A copy counts as a move, since the original may be removed by a later save.
-fn classify_arrival(placed: Placed, were: Map<Digest, Place>, history: History) -> Change {
-  (digest, gained) = (placed.paragraph.digest, placed.paragraph.words)
-  if were.get(digest) is some(from) { return Change { kind: :moved, placed, from, gained } }
-  if history.gone.get(digest) is some(from) {
-    return Change { kind: :restored, placed, from, gained }
+fn classify_arrival(arrival: Arrival, were: Map<Digest, Place>, history: History) -> Change {
+  Arrival { placed, from, gained, lost } = arrival
+  if were.get(placed.paragraph.digest) is some(original) {
+    Change { kind: :moved, placed, from: original, gained, lost }
+  } else if history.gone.get(placed.paragraph.digest) is some(last_seen) {
+    Change { kind: :restored, placed, from: last_seen, gained, lost }
+  } else if revision.is_a_version(placed, gained) {
+    Change { kind: :revised, placed, from, gained, lost }
+  } else {
+    Change { kind: :new, placed, gained, lost }
   }
-
-  Change { kind: :new, placed, gained }
 }
 
 // Removing a paragraph that has a copy finishes a move, and cuts nothing.
-fn classify_departure(placed: Placed, are: Map<Digest, Place>) -> Change {
-  kind: tally.Kind = if are.has(placed.paragraph.digest) { :moved } else { :cut }
-  Change { kind, placed, lost: placed.paragraph.words }
+fn classify_removal(removal: Departure, are: Map<Digest, Place>) -> Change {
+  kind: Kind = if are.has(removal.placed.paragraph.digest) { :moved } else { :cut }
+  Change { kind, placed: removal.placed, lost: removal.lost }
 }

@@ -44,6 +44,58 @@ test "a cut paragraph is restored, in any chapter" {
     == ["restored {name} 1 from one +16 -0"]
 }
 
+test "a revision that keeps the length still shows as work" {
+  revised = storm.replace("dusk", "noon").replace("broken", "torn")
+  expect describe(chapter("one", [storm]), chapter("one", [revised]))
+    == ["revised one 1 from one +6 -6"]
+}
+
+test "adding to a paragraph gains just the added words, and trimming it loses just those" {
+  (short, long) = (chapter("one", [storm]), chapter("one", ["{storm} from its mooring"]))
+  expect describe(short, long) == ["revised one 1 from one +3 -0"]
+  expect describe(long, short) == ["revised one 1 from one +0 -3"]
+}
+
+test "a paragraph that grows from a few words is new, and one that shrinks to a few is cut" {
+  (stub, whole) = (chapter("one", ["the storm came in"]), chapter("one", [storm]))
+  expect describe(stub, whole) == ["new one 1 +16 -0"]
+  expect describe(whole, stub) == ["revised one 1 from one +0 -0", "cut one 1 +0 -16"]
+}
+
+test "splitting or merging paragraphs gains and loses nothing" {
+  (apart, joined) = (chapter("one", [storm, letter]), chapter("one", ["{storm} {letter}"]))
+  expect describe(apart, joined) == ["revised one 1 from one +0 -0"]
+  expect describe(joined, apart) == ["revised one 1 from one +0 -0", "revised one 2 from one +0 -0"]
+}
+
+test "a paragraph that's edited as it moves is revised" {
+  expect describe(chapter("one", [storm]), chapter("two", [storm.replace("loose", "free")]))
+    == ["revised two 1 from one +2 -2"]
+}
+
+test "near twins are each compared with their own earlier version" {
+  twin = storm.replace("west", "east")
+  edited = [twin, storm].map(prose => prose.replace("loose", "free"))
+  expect describe(chapter("one", [storm]) + chapter("two", [twin]), chapter("three", edited))
+    == ["revised three 1 from two +2 -2", "revised three 2 from one +2 -2"]
+}
+
+test "undoing a revision restores the earlier version" {
+  revised = storm.replace("loose", "free")
+  expect describe(chapter("one", [revised]), chapter("one", [storm]), after_cutting(storm))
+    == ["restored one 1 from one +2 -2"]
+}
+
+test "a phrase that every paragraph has doesn't hide their revisions" {
+  before = List.filled_by(100, n => "and then he said a{n} b{n} c{n} d{n} today")
+  after = before.map(prose => prose.replace("today", "tonight"))
+  changes = compare(chapter("one", before), chapter("one", after), History {}).changes
+  expect changes.size == 100
+  for change in changes {
+    expect change.kind == :revised and change.from == change.placed.place
+  }
+}
+
 test "a tally adds up each kind of change" {
   before = chapter("one", [storm, letter])
   after = chapter("two", [letter, dawn, "the end"])

@@ -1,0 +1,101 @@
+// Finds which paragraphs took their words from which, by the phrases that they share.
+import ./paragraph { Paragraph, Phrase, Placed }
+
+// The arrival took about this many words from the source. Both are indexes.
+pub data Link { source: Int, arrival: Int, words: Size }
+
+// How many phrases two paragraphs share, and how many each of them has.
+pub data Overlap { shared: Int, smaller: Int, larger: Int }
+
+data Candidate { source: Int, arrival: Int, shared: Int }
+
+// A stock phrase leads only to the first few arrivals that have it. Otherwise the work could grow
+// with the square of the number of paragraphs.
+const max_holders = 16
+
+// Returns the strongest links first. A paragraph may have several, as when it's split or merged,
+// but each of its phrases supports only one.
+pub fn find_links(
+  sources: [Placed],
+  arrivals: [Placed],
+  is_enough: fn(Overlap) -> Bool,
+) -> List<Link> {
+  if sources.is_empty() or arrivals.is_empty() { return [] }
+
+  var left_in_source = Map<Int, Set<Phrase>>(), left_in_arrival = Map<Int, Set<Phrase>>()
+  var links = List<Link>()
+  for candidate in find_candidates(sources, arrivals, is_enough) {
+    source = sources[candidate.source].paragraph
+    arrival = arrivals[candidate.arrival].paragraph
+    edit given = left_in_source.get_or_insert_by(candidate.source, () => Set.of(source.phrases))
+    edit taken = left_in_arrival.get_or_insert_by(candidate.arrival, () => Set.of(arrival.phrases))
+    shared = if given.size < taken.size {
+      given.intersection(taken)
+    } else {
+      taken.intersection(given)
+    }
+
+    if not is_enough(overlap_of(shared.size, source, arrival)) { continue }
+
+    for phrase in shared {
+      given.swap_remove(phrase)
+      taken.swap_remove(phrase)
+    }
+
+    // The larger estimate is exact when one paragraph contains the other.
+    words = max(words_in(source, shared.size), words_in(arrival, shared.size))
+    links.push(Link { source: candidate.source, arrival: candidate.arrival, words })
+  }
+
+  links
+}
+
+fn overlap_of(shared: Int, a: Paragraph, b: Paragraph) -> Overlap {
+  (first, second) = (a.phrases.size, b.phrases.size)
+  Overlap { shared, smaller: min(first, second), larger: max(first, second) }
+}
+
+// Each of a paragraph's phrases stands for an equal share of its words.
+fn words_in(paragraph: Paragraph, phrase_count: Size) -> Size {
+  paragraph.words * phrase_count / paragraph.phrases.size
+}
+
+// The pairs that seem to share enough, from those that share most. A tie goes to the same chapter.
+fn find_candidates(
+  sources: [Placed],
+  arrivals: [Placed],
+  is_enough: fn(Overlap) -> Bool,
+) -> List<Candidate> {
+  holders = index_phrases(arrivals)
+  var candidates = List<Candidate>()
+  for source, placed in sources {
+    var counts = Map<Int, Int>()
+    for phrase in placed.paragraph.phrases {
+      for arrival in holders.get(phrase) else continue { counts.increment(arrival) }
+    }
+
+    for arrival, shared in counts {
+      if is_enough(overlap_of(shared, placed.paragraph, arrivals[arrival].paragraph)) {
+        candidates.push(Candidate { source, arrival, shared })
+      }
+    }
+  }
+
+  candidates.sort_by(it => {
+    (-it.shared, sources[it.source].place.chapter != arrivals[it.arrival].place.chapter)
+  })
+
+  candidates
+}
+
+fn index_phrases(arrivals: [Placed]) -> Map<Phrase, List<Int>> {
+  var holders = Map<Phrase, List<Int>>()
+  for arrival, placed in arrivals {
+    for phrase in placed.paragraph.phrases {
+      edit found = holders.get_or_insert(phrase, [])
+      if found.size < max_holders { found.push(arrival) }
+    }
+  }
+
+  holders
+}

@@ -1,0 +1,51 @@
+// Follows words from the paragraphs that left in a save to the ones that took their place.
+import ./overlap { Overlap }
+import ./paragraph { Place, Placed }
+
+// `gained` is its words that weren't carried over, and `lost` is the words that its earlier
+// versions dropped. `from` is where the closest of those was.
+pub data Arrival { placed: Placed, from: Place?, gained: Size, lost: Size }
+
+// `lost` is its words that weren't carried over, and `heir` is the arrival that took most of it.
+pub data Departure { placed: Placed, heir: Int?, lost: Size }
+
+// `removals` is the departures that didn't live on in an arrival.
+pub data Revision { arrivals: List<Arrival>, removals: List<Departure> }
+
+// Changing one word changes every phrase that it's in, so a hard revision keeps few of them.
+fn is_related(overlap: Overlap) -> Bool { 4 * overlap.shared >= overlap.smaller }
+
+// A paragraph is a version of another if at least a quarter of its words are common to both.
+pub fn is_a_version(placed: Placed, changed_words: Size) -> Bool {
+  4 * (placed.paragraph.words - changed_words) >= placed.paragraph.words
+}
+
+pub fn follow(departed: [Placed], arrived: [Placed]) -> Revision {
+  var departures =
+    departed.map(placed => Departure { placed, heir: none, lost: placed.paragraph.words })
+  var arrivals =
+    arrived.map(placed => Arrival { placed, from: none, gained: placed.paragraph.words, lost: 0 })
+
+  for link in overlap.find_links(departed, arrived, is_related) {
+    edit departure = departures[link.source]
+    edit arrival = arrivals[link.arrival]
+
+    // A link's words are an estimate, and neither side can spare more than it has left.
+    carried = min(link.words, min(departure.lost, arrival.gained))
+    departure.lost -= carried
+    arrival.gained -= carried
+    if departure.heir is none { departure.heir = link.arrival }
+    if arrival.from is none { arrival.from = departure.placed.place }
+  }
+
+  var removals = List<Departure>()
+  for departure in departures {
+    if departure.heir is some(heir) and is_a_version(departure.placed, departure.lost) {
+      arrivals[heir].lost += departure.lost
+    } else {
+      removals.push(departure)
+    }
+  }
+
+  Revision { arrivals, removals }
+}
