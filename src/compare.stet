@@ -1,6 +1,7 @@
 // Classifies what a save did to each paragraph.
 import ./pairing
 import ./paragraph { Digest, Place, Placed }
+import ./reuse { Reuse }
 import ./revision { Arrival, Departure }
 import ./tally { Change, Kind }
 
@@ -8,6 +9,7 @@ import ./tally { Change, Kind }
 pub data History {
   untouched: List<Placed> = [],      // the chapters that the save doesn't mention
   gone: Map<Digest, Place> = Map(),  // where earlier paragraphs were when they were cut or revised
+  cuts: List<Placed> = [],           // the paragraphs that were cut lately, newest first
 }
 
 // `departed` is the paragraphs that are no longer there as they were.
@@ -20,7 +22,9 @@ pub fn compare(before: [Placed], after: [Placed], history: History) -> Compariso
   (were, are) = (places(before, history.untouched), places(after, history.untouched))
 
   var changes = paired.moves.map(move => Change { kind: :moved, placed: move.to, from: move.from })
-  for arrival in revised.arrivals { changes.push(classify_arrival(arrival, were, history)) }
+  standing = after.filter(placed => were.has(placed.paragraph.digest)) + history.untouched
+  arrivals = revised.arrivals.map(arrival => classify_arrival(arrival, were, history))
+  changes.append(discount_reuse(arrivals, standing, history.cuts))
   for removal in revised.removals { changes.push(classify_removal(removal, are)) }
 
   Comparison { changes, departed: paired.departed }
@@ -46,6 +50,43 @@ fn classify_arrival(arrival: Arrival, were: Map<Digest, Place>, history: History
   } else {
     Change { kind: :new, placed, gained, lost }
   }
+}
+
+// Takes what was pasted from `standing` or `cuts` out of the paragraphs that seem to be new.
+fn discount_reuse(changes: [Change], standing: [Placed], cuts: [Placed]) -> List<Change> {
+  suspects = changes.filter(change => change.kind == :new)
+  reused = reuse.find_reuse(suspects.map(change => change.placed), standing, cuts)
+
+  var discounted = changes.filter(change => change.kind != :new)
+  for index, change in suspects {
+    if reused.get(index) is some(found) {
+      discounted.append(split_off_reuse(change, found))
+    } else {
+      discounted.push(change)
+    }
+  }
+
+  discounted
+}
+
+// The pasted words are one change, and the writer's edits to them are another.
+fn split_off_reuse(change: Change, found: Reuse) -> List<Change> {
+  kind: Kind = if found.was_cut { :restored } else { :moved }
+  pasted = Change {
+    kind,
+    placed: change.placed,
+    from: found.from,
+    gained: min(found.words, change.gained),
+  }
+
+  var rest = Change { ..change, gained: change.gained - pasted.gained }
+  if rest.gained == 0 and rest.lost == 0 { return [pasted] }
+  if revision.is_a_version(rest.placed, rest.gained) {
+    rest.kind = :revised
+    rest.from = found.from
+  }
+
+  [pasted, rest]
 }
 
 // Removing a paragraph that has a copy finishes a move, and cuts nothing.

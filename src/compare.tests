@@ -13,7 +13,7 @@ fn describe(before: [Placed], after: [Placed], history: History = History {}) ->
 // The history of a manuscript whose chapter "one" lost this paragraph in an earlier save.
 fn after_cutting(prose: Str) -> History {
   cuts = chapter("one", [prose])
-  History { gone: Map.of(cuts, cut => (cut.paragraph.digest, cut.place)) }
+  History { gone: Map.of(cuts, cut => (cut.paragraph.digest, cut.place)), cuts }
 }
 
 test "an unchanged chapter has no changes" {
@@ -96,6 +96,30 @@ test "a phrase that every paragraph has doesn't hide their revisions" {
   }
 }
 
+test "a cut paragraph that comes back edited is restored, and only the edit is revision" {
+  expect describe([], chapter("two", [storm.replace("loose", "free")]), after_cutting(storm))
+    == ["restored two 1 from one +18 -0", "revised two 1 from one +2 -0"]
+}
+
+test "an edited copy is moved, from a saved chapter or any other" {
+  (one, two) = (chapter("one", [storm]), chapter("two", [storm.replace("loose", "free")]))
+  expected: List<Text> = ["moved two 1 from one +18 -0", "revised two 1 from one +2 -0"]
+  expect describe([], two, History { untouched: one }) == expected
+  expect describe(one, one + two) == expected
+}
+
+test "a cut paragraph that's pasted into a much longer new one isn't counted as new" {
+  fresh = List.filled_by(100, n => "word{n}").join(" ")
+  expect describe([], chapter("one", ["{fresh} {letter}"]), after_cutting(letter))
+    == ["restored one 1 from one +16 -0", "new one 1 +100 -0"]
+}
+
+test "a short line that shares its phrases with a long paragraph is new" {
+  expect describe([], chapter("two", ["the storm came in"]), History {
+    untouched: chapter("one", [storm]),
+  }) == ["new two 1 +4 -0"]
+}
+
 test "a tally adds up each kind of change" {
   before = chapter("one", [storm, letter])
   after = chapter("two", [letter, dawn, "the end"])
@@ -128,8 +152,13 @@ fn lay_out(sketches: [Sketch]) -> List<Placed> {
   })
 }
 
-test "gains minus losses is the change in length" (before: List<Sketch>, after: List<Sketch>) {
-  tally = Tally.of(compare(lay_out(before), lay_out(after), History {}).changes)
+test "gains minus losses is the change in length" (
+  before: List<Sketch>,
+  after: List<Sketch>,
+  cuts: List<Sketch>,
+) {
+  tally =
+    Tally.of(compare(lay_out(before), lay_out(after), History { cuts: lay_out(cuts) }).changes)
   expect tally.net()
     == after.sum(sketch => Int(sketch.words)) - before.sum(sketch => Int(sketch.words))
 }

@@ -107,6 +107,17 @@ test "a paragraph is followed as it's written, moved, cut and restored" with sce
   })
 }
 
+test "a paragraph that's cut, pasted elsewhere and touched up isn't new" with scenarios {
+  with_server(() => {
+    ann = sign_up("ann")
+    book = start_book(ann)
+    _ = post_save(ann, book, [("one", [storm, letter])])
+    _ = post_save(ann, book, [("one", [letter])])
+    pasted = post_save(ann, book, [("two", [storm.replace("loose", "free")])])
+    expect kinds(pasted) == ["restored", "revised"] and pasted.int_at("work.revised.gained") == 2
+  })
+}
+
 test "one manuscript's paragraphs are new in another" with scenarios {
   with_server(() => {
     ann = sign_up("ann")

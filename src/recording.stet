@@ -10,6 +10,8 @@ import ./tally { Change }
 // keep out every real one until then.
 const clock_tolerance = 5m
 
+const max_cut_phrases = 200_000
+
 // `length` is the manuscript's, in words, as it now stands.
 pub data Receipt { is_repeat: Bool, length: Int, changes: List<Change> }
 
@@ -43,9 +45,10 @@ fn State.apply(edit self, id: Str, save: Save) -> List<Change> {
   (before, after) = @replace_chapters(id, save)
   check_size(@chapters.count_under(id), untouched, after)
 
-  history = History { untouched, gone: @find_gone(id, after) }
+  history = History { untouched, gone: @find_gone(id, after), cuts: @recent_cuts(id) }
   comparison = compare.compare(before, after, history)
   for placed in comparison.departed { @gone.put((id, placed.paragraph.digest), placed.place) }
+  @remember_cuts(id, comparison.changes)
 
   comparison.changes
 }
@@ -98,6 +101,30 @@ fn State.find_gone(self, id: Str, paragraphs: [Placed]) -> Map<Digest, Place> {
   }
 
   found
+}
+
+fn State.recent_cuts(self, id: Str) -> List<Placed> {
+  var cuts = List<Placed>()
+  for row in @cuts.all().under(id).reversed() { cuts.append(row.value()) }
+  cuts
+}
+
+// Every save looks through these, so the oldest make way for the newest. One that's dropped is
+// still in `gone`, and is recognized if it comes back unchanged.
+fn State.remember_cuts(edit self, id: Str, changes: [Change], limit: Int = max_cut_phrases) {
+  cuts = changes.filter(change => change.kind == :cut).map(change => change.placed)
+  if cuts.is_empty() { return }
+  @cuts.put((id, @saves.count_under(id)), cuts)
+
+  var newer_phrases = 0
+  for key in @cuts.all().under(id).reversed().keys() {
+    if newer_phrases >= limit {
+      @cuts.remove(key)
+    } else {
+      newer_phrases += @cuts.read(key, row => count_phrases(row))
+        else panic("the key was just listed")
+    }
+  }
 }
 
 fn State.length(self, id: Str) -> Int {

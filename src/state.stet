@@ -4,7 +4,7 @@ part access, recording
 
 import server/saved_state { Tx }
 import server/store
-import ./paragraph { Digest, Paragraph, Place }
+import ./paragraph { Digest, Paragraph, Place, Placed }
 
 pub const max_manuscripts = 100  // for each writer
 
@@ -33,6 +33,9 @@ pub type State {
 
   // Every paragraph that was ever cut or revised, and where it last was.
   gone: store.Table<(Text, Digest), Place> = store.Table(),
+
+  // The paragraphs that the latest saves cut, by the save's number, in case one comes back edited.
+  cuts: store.Table<(Text, Int), List<Placed>> = store.Table(),
 }
 
 pub State is store.Tables
@@ -44,7 +47,7 @@ pub State is saved_state.Stored {
 
   fn rules(before: State, after: State, edit tx: Tx) {
     // A new table won't compile until it's listed here.
-    State { manuscripts, chapters, saves, gone } = after
+    State { manuscripts, chapters, saves, gone, cuts } = after
 
     only_own = manuscripts.all_old_rows(before.manuscripts, row => row.writer_id == tx.user_id)
       and manuscripts.all_new_values(
@@ -59,6 +62,7 @@ pub State is saved_state.Stored {
       ((id, _), _, _) => before.may_change(tx, id),
     )
       and saves.all_changes(before.saves, ((id, _), _, _) => before.may_change(tx, id))
+      and cuts.all_changes(before.cuts, ((id, _), _, _) => before.may_change(tx, id))
       and gone.all_changes(before.gone, ((id, _), _, _) => before.may_change(tx, id))
     tx.guard_rule("only its writer can change what a manuscript holds", only_own_rows)
   }
@@ -85,6 +89,7 @@ pub fn State.remove_member(edit self, edit tx: Tx, _member_id: Str) {
     @manuscripts.remove(id)
     _ = @chapters.remove_range(:under(id))
     _ = @saves.remove_range(:under(id))
+    _ = @cuts.remove_range(:under(id))
     _ = @gone.remove_range(:under(id))
   }
 }

@@ -29,9 +29,22 @@ test "only its writer can change what a manuscript holds" {
   (prose, place) = (Paragraph(1, [1]), Place { chapter: "one", position: 1 })
   expect is_allowed(user, state => state.saves.put(("book", prose.digest), Moment.epoch()))
     == (user == "ann")
+  expect is_allowed(user, state => state.cuts.put(("book", 1), [])) == (user == "ann")
   expect is_allowed(user, state => state.gone.put(("book", prose.digest), place)) == (user == "ann")
   expect is_allowed(user, state => state.chapters.put(("book", "one"), Chapter { paragraphs: [] }))
     == (user == "ann")
+}
+
+test "the oldest cuts make way once the newer ones reach the limit" {
+  var state = anns_state()
+  for number in 1..=4 {
+    prose = Paragraph(number, [1, 2])
+    placed = Placed { place: Place { chapter: "one", position: 1 }, paragraph: prose }
+    state.saves.insert(("book", prose.digest), Moment.epoch())
+    state.remember_cuts("book", [Change { kind: :cut, placed }], limit: 4)
+  }
+
+  expect state.recent_cuts("book").map(placed => placed.paragraph.words) == [4, 3]
 }
 
 test "a removed member's manuscripts are deleted, and nobody else's are" {
