@@ -10,16 +10,30 @@ pub fn State.own_titles(self, caller: SignedIn<Text>) -> List<(Text, Text)> {
 }
 
 // The right to change one manuscript and to see all of it. Only this module can make one.
-pub check Writer { manuscript_id: Text }
+pub check Writer { manuscript_id: Text, pub readonly title: Text }
 
 // Someone else's manuscript gets 404, as if it didn't exist.
 fn State.admit_writer(self, user_id: Str, id: Str) -> Writer {
-  if @writer_of(id) != user_id { fail error.not_found() }
-  Writer { manuscript_id: id }
+  manuscript = error.found(@manuscripts.get(id))
+  if manuscript.writer_id != user_id { fail error.not_found() }
+  Writer { manuscript_id: id, title: manuscript.title }
+}
+
+pub fn State.writer(self, caller: SignedIn<Text>, id: Str) -> Writer {
+  @admit_writer(caller.id, id)
 }
 
 pub fn State.writer_in(self, tx: Tx, id: Str) -> Writer { @admit_writer(tx.user_id, id) }
 
-fn State.writer_of(self, id: Str) -> Text? { @manuscripts.get(id)?.writer_id }
+fn State.may_change(self, tx: Tx, id: Str) -> Bool { @manuscripts.get(id)?.writer_id == tx.user_id }
 
-fn State.may_change(self, tx: Tx, id: Str) -> Bool { @writer_of(id) == tx.user_id }
+// ## What a writer sees
+
+// The days that had a save, oldest first.
+pub fn State.daily_work(self, writer: Writer) -> List<(Date, Period)> {
+  @days_of(writer.manuscript_id)
+}
+
+fn State.days_of(self, id: Str) -> List<(Date, Period)> {
+  @days.all().under(id).map(row => (row.key().1, row.value()))
+}

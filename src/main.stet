@@ -11,6 +11,7 @@ import server/members
 import server/saved_state
 import ./accounts
 import ./manuscripts
+import ./reports
 import ./saves
 import ./state { database }
 
@@ -18,6 +19,7 @@ fn add_routes(edit router: http.Router<Text>) {
   accounts.add_routes(edit router)
   manuscripts.add_routes(edit router)
   saves.add_routes(edit router)
+  reports.add_routes(edit router)
   router.health("/healthz", () => true)
 }
 

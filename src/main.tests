@@ -232,7 +232,48 @@ test "whatever fails, an acknowledged save is kept and a retry counts once" with
       expect status == 200 or (status == 201 and reply.end is not :status(201))
     }
 
+    today = ann.get("{book}/days")
+    expect today.int_at("days.0.saves") == 3 and today.int_at("days.0.work.new.gained") == 48
     expect post_save(ann, book, []).int_at("length") == 48
+  })
+}
+
+// ## Reports
+
+test "a day of revision shows as work, though the length stays the same" with scenarios {
+  with_server(() => {
+    ann = sign_up("ann")
+    book = start_book(ann)
+    _ = post_save_at(ann, book, "2027-02-25T23:30:00-05:00", [("one", [storm, letter])])
+    once = storm.replace("dusk", "noon")
+    _ = post_save_at(ann, book, "2027-02-26T00:30:00-05:00", [("one", [once, letter])])
+    _ = post_save_at(ann, book, "2027-02-26T21:00:00-05:00", [
+      ("one", [letter, once.replace("loose", "free")]),
+    ])
+
+    days = ann.get("{book}/days")
+    expect days.int_at("days.size") == 2
+    expect days.text_at("days.0.date") == "2027-02-25"
+      and days.int_at("days.0.work.new.gained") == 36
+    expect days.int_at("days.1.saves") == 2 and days.int_at("days.1.length") == 36
+    expect days.json_at("days.1.work.revised") == `{"paragraphs":2,"words":40,"gained":6,"lost":6}`
+    expect days.int_at("days.1.gained") == 6 and days.int_at("days.1.lost") == 6
+
+    expect ann.get("{book}/days?from=2027-02-26").json_at("days") == "[{days.json_at("days.1")}]"
+    expect ann.get("{book}/days?to=2027-02-25").json_at("days") == "[{days.json_at("days.0")}]"
+    expect ann.get("{book}/days?to=soon").status() == 400
+  })
+}
+
+test "flying west doesn't reopen yesterday" with scenarios {
+  with_server(() => {
+    ann = sign_up("ann")
+    book = start_book(ann)
+    _ = post_save_at(ann, book, "2027-02-26T08:00:00+09:00", [("one", [storm, letter])])
+    _ = post_save_at(ann, book, "2027-02-25T22:00:00-10:00", [("one", [storm])])
+    days = ann.get("{book}/days")
+    expect days.int_at("days.size") == 1 and days.text_at("days.0.date") == "2027-02-26"
+    expect days.int_at("days.0.length") == 20
   })
 }
 

@@ -4,7 +4,7 @@ part of state
 import ./compare { History }
 import ./paragraph { Placed, place_in }
 import ./save { Save, max_chapters, max_paragraphs, max_phrases, too_large }
-import ./tally { Change }
+import ./tally { Change, Tally }
 
 // How far ahead of the server's the writer's clock may be. A save from further in the future would
 // keep out every real one until then.
@@ -25,7 +25,21 @@ pub fn State.record(edit self, writer: Writer, save: Save, now: Moment) -> Recei
   @advance_time(id, save.at, now)
   @saves.insert(key, save.at)
   changes = @apply(id, save)
-  Receipt { is_repeat: false, length: @length(id), changes }
+  length = @length(id)
+  @add_to_day(id, @day_for(id, save), Period { saves: 1, length, tally: Tally.of(changes) })
+  Receipt { is_repeat: false, length, changes }
+}
+
+// A writer who flies west can save on an earlier date than before. Reopening that day would leave
+// its length at odds with the next one's.
+fn State.day_for(self, id: Str, save: Save) -> Date {
+  [(_, latest)] = @days.all().under(id).reversed().limit(1).keys() else return save.day
+  if save.day < latest { latest } else { save.day }
+}
+
+fn State.add_to_day(edit self, id: Str, day: Date, work: Period) {
+  so_far = @days.get((id, day)) else Period {}
+  @days.put((id, day), so_far.followed_by(work))
 }
 
 // An older save would put back text that the writer has since changed, and count that as work.

@@ -2,9 +2,11 @@
 // route can only reach them through this module, and access.stet says who may.
 part access, recording
 
+import time { Date }
 import server/saved_state { Tx }
 import server/store
 import ./paragraph { Digest, Paragraph, Place, Placed }
+import ./period { Period }
 
 pub const max_manuscripts = 100  // for each writer
 
@@ -27,6 +29,7 @@ fn Chapter.words(self) -> Int { @paragraphs.sum(paragraph => Int(paragraph.words
 pub type State {
   manuscripts: store.Table<Text, Manuscript, store.InMemory, ManuscriptIndexes> = store.Table(),
   chapters: store.Table<(Text, Text), Chapter> = store.Table(),  // by name
+  days: store.Table<(Text, Date), Period> = store.Table(),
 
   // The time of every save, by its digest.
   saves: store.Table<(Text, Digest), Moment> = store.Table(),
@@ -47,7 +50,7 @@ pub State is saved_state.Stored {
 
   fn rules(before: State, after: State, edit tx: Tx) {
     // A new table won't compile until it's listed here.
-    State { manuscripts, chapters, saves, gone, cuts } = after
+    State { manuscripts, chapters, days, saves, gone, cuts } = after
 
     only_own = manuscripts.all_old_rows(before.manuscripts, row => row.writer_id == tx.user_id)
       and manuscripts.all_new_values(
@@ -61,10 +64,15 @@ pub State is saved_state.Stored {
       before.chapters,
       ((id, _), _, _) => before.may_change(tx, id),
     )
+      and days.all_changes(before.days, ((id, _), _, _) => before.may_change(tx, id))
       and saves.all_changes(before.saves, ((id, _), _, _) => before.may_change(tx, id))
       and cuts.all_changes(before.cuts, ((id, _), _, _) => before.may_change(tx, id))
       and gone.all_changes(before.gone, ((id, _), _, _) => before.may_change(tx, id))
     tx.guard_rule("only its writer can change what a manuscript holds", only_own_rows)
+
+    adds_up = days.total_change(before.days, day => day.tally.net())
+      == chapters.total_change(before.chapters, chapter => chapter.words())
+    tx.guard_rule("words gained minus words lost is the change in length", adds_up)
   }
 }
 
@@ -88,6 +96,7 @@ pub fn State.remove_member(edit self, edit tx: Tx, _member_id: Str) {
   for id in @manuscript_ids(tx.user_id) {
     @manuscripts.remove(id)
     _ = @chapters.remove_range(:under(id))
+    _ = @days.remove_range(:under(id))
     _ = @saves.remove_range(:under(id))
     _ = @cuts.remove_range(:under(id))
     _ = @gone.remove_range(:under(id))

@@ -1,6 +1,8 @@
 // These tests break each rule in `State.rules` on purpose. The routes never do, so nothing else
 // would notice if a rule were weakened or removed.
 
+const today = time.date(Moment.epoch())
+
 // Ann has a manuscript whose id is "book".
 fn anns_state() -> State {
   var state = State {}
@@ -30,9 +32,22 @@ test "only its writer can change what a manuscript holds" {
   expect is_allowed(user, state => state.saves.put(("book", prose.digest), Moment.epoch()))
     == (user == "ann")
   expect is_allowed(user, state => state.cuts.put(("book", 1), [])) == (user == "ann")
+  expect is_allowed(user, state => state.days.put(("book", today), Period {})) == (user == "ann")
   expect is_allowed(user, state => state.gone.put(("book", prose.digest), place)) == (user == "ann")
   expect is_allowed(user, state => state.chapters.put(("book", "one"), Chapter { paragraphs: [] }))
     == (user == "ann")
+}
+
+test "words gained minus words lost is the change in length" {
+  (words, gained) = (each(4, 5), each(4, 5, 6))
+  is_accepted = is_allowed("ann", state => {
+    state.chapters.put(("book", "one"), Chapter { paragraphs: [Paragraph(words, [1])] })
+    state.days.put(("book", today), Period {
+      tally: Tally { revised: tally.Work { gained, lost: 1 } },
+    })
+  })
+
+  expect is_accepted == (gained - 1 == words)
 }
 
 test "the oldest cuts make way once the newer ones reach the limit" {

@@ -54,6 +54,16 @@ pub fn Tally.of(changes: [Change]) -> Tally {
   tally
 }
 
+pub fn Tally.plus(self, other: Tally) -> Tally {
+  Tally {
+    new: @new.plus(other.new),
+    revised: @revised.plus(other.revised),
+    moved: @moved.plus(other.moved),
+    cut: @cut.plus(other.cut),
+    restored: @restored.plus(other.restored),
+  }
+}
+
 pub fn Tally.gained(self) -> Int {
   @new.gained + @revised.gained + @moved.gained + @cut.gained + @restored.gained
 }

@@ -1,0 +1,34 @@
+// The routes that report on a manuscript.
+import json { Json }
+import time { Date }
+import server/http { Request, SignedIn }
+import server/verbs { Verbs }
+import ./period { Period }
+import ./state { database }
+import ./tally { Tally }
+
+pub fn add_routes(edit router: http.Router<Text>) {
+  router.read("GET /manuscripts/:id/days", list_days)
+}
+
+// Both ends are included.
+data Dates is http.Query { from: Date? = none, to: Date? = none }
+
+fn Dates.has(self, date: Date) -> Bool { (@from else date) <= date <= (@to else date) }
+
+data PeriodView { date: Date, saves: Int, length: Int, gained: Int, lost: Int, work: Tally }
+
+fn view_period(date: Date, period: Period) -> PeriodView {
+  Period { saves, length, tally } = period
+  PeriodView { date, saves, length, gained: tally.gained(), lost: tally.lost(), work: tally }
+}
+
+data Days is Json { title: Text, days: List<PeriodView> }
+
+fn list_days(caller: SignedIn<Text>, request: Request, id: Str, dates: Dates) -> Days {
+  database.read(request, state => {
+    writer = state.writer(caller, id)
+    days = state.daily_work(writer).filter(((date, _)) => dates.has(date))
+    Days { title: writer.title, days: days.map(((date, period)) => view_period(date, period)) }
+  })
+}
