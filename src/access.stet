@@ -37,3 +37,22 @@ pub fn State.daily_work(self, writer: Writer) -> List<(Date, Period)> {
 fn State.days_of(self, id: Str) -> List<(Date, Period)> {
   @days.all().under(id).map(row => (row.key().1, row.value()))
 }
+
+pub data ChapterWork { name: Text, length: Int, tally: Tally }
+
+// The chapters that the manuscript has now, by name, with their work on the days that are wanted.
+pub fn State.chapter_work(self, writer: Writer, is_wanted: fn(Date) -> Bool) -> List<ChapterWork> {
+  id = writer.manuscript_id
+  var chapters = List<ChapterWork>()
+  for chapter in @chapters.all().under(id) {
+    (_, name) = chapter.key()
+    var tally = Tally {}
+    for day in @chapter_days.all().under((id, name)) {
+      if is_wanted(day.key().2) { tally = tally.plus(day.value()) }
+    }
+
+    chapters.push(ChapterWork { name, length: chapter.value().words(), tally })
+  }
+
+  chapters
+}

@@ -277,6 +277,34 @@ test "flying west doesn't reopen yesterday" with scenarios {
   })
 }
 
+fn ranking(writer: TestClient, path: Str) -> List<Text> {
+  reply = writer.get(path)
+  List.filled_by(reply.int_at("chapters.size"), at => {
+    "{reply.text_at("chapters.{at}.name")} {reply.int_at("chapters.{at}.reworked")}"
+  })
+}
+
+test "chapters are ranked by the words that were replaced or cut" with scenarios {
+  with_server(() => {
+    ann = sign_up("ann")
+    book = start_book(ann)
+    first: List<Draft> = [
+      ("a", [dawn]),
+      ("b", [storm]),
+      ("c", [letter, "the end"]),
+      ("d", ["a note"]),
+    ]
+    _ = post_save_at(ann, book, "2027-02-24T12:00:00Z", first)
+    _ = post_save_at(ann, book, "2027-02-25T12:00:00Z", [("c", ["the end"]), ("d", [])])
+    _ = post_save_at(ann, book, "2027-02-26T12:00:00Z", [("b", [storm.replace("dusk", "noon")])])
+    _ = post_save_at(ann, book, "2027-02-26T13:00:00Z", [("a", ["{dawn} that night"])])
+
+    expect ranking(ann, "{book}/chapters") == ["c 16", "b 4", "a 0"]
+    expect ranking(ann, "{book}/chapters?from=2027-02-26") == ["b 4", "a 0", "c 0"]
+    expect ann.get("{book}/chapters").int_at("chapters.2.length") == 14
+  })
+}
+
 // ## Every route
 // These find each route by themselves, including any that's added later.
 

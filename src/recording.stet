@@ -4,7 +4,7 @@ part of state
 import ./compare { History }
 import ./paragraph { Placed, place_in }
 import ./save { Save, max_chapters, max_paragraphs, max_phrases, too_large }
-import ./tally { Change, Tally }
+import ./tally { Change }
 
 // How far ahead of the server's the writer's clock may be. A save from further in the future would
 // keep out every real one until then.
@@ -26,7 +26,9 @@ pub fn State.record(edit self, writer: Writer, save: Save, now: Moment) -> Recei
   @saves.insert(key, save.at)
   changes = @apply(id, save)
   length = @length(id)
-  @add_to_day(id, @day_for(id, save), Period { saves: 1, length, tally: Tally.of(changes) })
+  day = @day_for(id, save)
+  @add_to_day(id, day, Period { saves: 1, length, tally: Tally.of(changes) })
+  @add_to_chapters(id, day, changes)
   Receipt { is_repeat: false, length, changes }
 }
 
@@ -52,6 +54,13 @@ fn State.advance_time(edit self, id: Str, saved_at: Moment, now: Moment) {
 
   manuscript.last_saved_at = saved_at
   @manuscripts.put(id, manuscript)
+}
+
+fn State.add_to_chapters(edit self, id: Str, day: Date, changes: [Change]) {
+  for name, in_chapter in changes.group_by(change => change.placed.place.chapter) {
+    so_far = @chapter_days.get((id, name, day)) else Tally {}
+    @chapter_days.put((id, name, day), so_far.plus(Tally.of(in_chapter)))
+  }
 }
 
 fn State.apply(edit self, id: Str, save: Save) -> List<Change> {

@@ -9,6 +9,7 @@ import ./tally { Tally }
 
 pub fn add_routes(edit router: http.Router<Text>) {
   router.read("GET /manuscripts/:id/days", list_days)
+  router.read("GET /manuscripts/:id/chapters", list_chapters)
 }
 
 // Both ends are included.
@@ -30,5 +31,25 @@ fn list_days(caller: SignedIn<Text>, request: Request, id: Str, dates: Dates) ->
     writer = state.writer(caller, id)
     days = state.daily_work(writer).filter(((date, _)) => dates.has(date))
     Days { title: writer.title, days: days.map(((date, period)) => view_period(date, period)) }
+  })
+}
+
+data ChapterView { name: Text, length: Int, reworked: Int, work: Tally }
+data Chapters is Json { title: Text, chapters: List<ChapterView> }
+
+// The most reworked come first, and ties go by name.
+fn list_chapters(caller: SignedIn<Text>, request: Request, id: Str, dates: Dates) -> Chapters {
+  database.read(request, state => {
+    writer = state.writer(caller, id)
+    chapters = state.chapter_work(writer, date => dates.has(date)).map(it => {
+      ChapterView {
+        name: it.name,
+        length: it.length,
+        reworked: it.tally.reworked(),
+        work: it.tally,
+      }
+    })
+
+    Chapters { title: writer.title, chapters: chapters.sorted_by(chapter => -chapter.reworked) }
   })
 }

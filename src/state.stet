@@ -7,6 +7,7 @@ import server/saved_state { Tx }
 import server/store
 import ./paragraph { Digest, Paragraph, Place, Placed }
 import ./period { Period }
+import ./tally { Tally }
 
 pub const max_manuscripts = 100  // for each writer
 
@@ -30,6 +31,7 @@ pub type State {
   manuscripts: store.Table<Text, Manuscript, store.InMemory, ManuscriptIndexes> = store.Table(),
   chapters: store.Table<(Text, Text), Chapter> = store.Table(),  // by name
   days: store.Table<(Text, Date), Period> = store.Table(),
+  chapter_days: store.Table<(Text, Text, Date), Tally> = store.Table(),
 
   // The time of every save, by its digest.
   saves: store.Table<(Text, Digest), Moment> = store.Table(),
@@ -50,7 +52,7 @@ pub State is saved_state.Stored {
 
   fn rules(before: State, after: State, edit tx: Tx) {
     // A new table won't compile until it's listed here.
-    State { manuscripts, chapters, days, saves, gone, cuts } = after
+    State { manuscripts, chapters, days, chapter_days, saves, gone, cuts } = after
 
     only_own = manuscripts.all_old_rows(before.manuscripts, row => row.writer_id == tx.user_id)
       and manuscripts.all_new_values(
@@ -65,6 +67,10 @@ pub State is saved_state.Stored {
       ((id, _), _, _) => before.may_change(tx, id),
     )
       and days.all_changes(before.days, ((id, _), _, _) => before.may_change(tx, id))
+      and chapter_days.all_changes(
+        before.chapter_days,
+        ((id, _, _), _, _) => before.may_change(tx, id),
+      )
       and saves.all_changes(before.saves, ((id, _), _, _) => before.may_change(tx, id))
       and cuts.all_changes(before.cuts, ((id, _), _, _) => before.may_change(tx, id))
       and gone.all_changes(before.gone, ((id, _), _, _) => before.may_change(tx, id))
@@ -97,6 +103,7 @@ pub fn State.remove_member(edit self, edit tx: Tx, _member_id: Str) {
     @manuscripts.remove(id)
     _ = @chapters.remove_range(:under(id))
     _ = @days.remove_range(:under(id))
+    _ = @chapter_days.remove_range(:under(id))
     _ = @saves.remove_range(:under(id))
     _ = @cuts.remove_range(:under(id))
     _ = @gone.remove_range(:under(id))

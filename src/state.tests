@@ -33,6 +33,8 @@ test "only its writer can change what a manuscript holds" {
     == (user == "ann")
   expect is_allowed(user, state => state.cuts.put(("book", 1), [])) == (user == "ann")
   expect is_allowed(user, state => state.days.put(("book", today), Period {})) == (user == "ann")
+  expect is_allowed(user, state => state.chapter_days.put(("book", "one", today), Tally {}))
+    == (user == "ann")
   expect is_allowed(user, state => state.gone.put(("book", prose.digest), place)) == (user == "ann")
   expect is_allowed(user, state => state.chapters.put(("book", "one"), Chapter { paragraphs: [] }))
     == (user == "ann")

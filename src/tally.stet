@@ -73,3 +73,7 @@ pub fn Tally.lost(self) -> Int {
 }
 
 pub fn Tally.net(self) -> Int { @gained() - @lost() }
+
+// The words that were replaced or taken out. Those that a revision adds don't count, or a writer
+// who saves after each sentence would seem to rework whatever they draft.
+pub fn Tally.reworked(self) -> Int { @revised.lost + @cut.lost }
