@@ -56,3 +56,34 @@ pub fn State.chapter_work(self, writer: Writer, is_wanted: fn(Date) -> Bool) -> 
 
   chapters
 }
+
+// ## Editors
+
+pub fn State.add_editor(edit self, writer: Writer, editor_id: Str, now: Moment) {
+  id = writer.manuscript_id
+  if @editors.has((id, editor_id)) { return }
+  if @editors.count_under(id) >= max_editors {
+    fail error.conflict("This manuscript has too many editors.", code: "over_quota")
+  }
+
+  @editors.insert((id, editor_id), now)
+}
+
+pub fn State.remove_editor(edit self, writer: Writer, editor_id: Str) {
+  @editors.remove((writer.manuscript_id, editor_id))
+}
+
+pub fn State.editor_ids(self, writer: Writer) -> List<Text> {
+  @editors.all().under(writer.manuscript_id).map(row => row.key().1)
+}
+
+pub data Shared { id: Text, title: Text, writer_id: Text }
+
+// The manuscripts that the caller is an editor of. Other people add to these, so they have no
+// limit.
+pub fn State.shared_with(self, caller: SignedIn<Text>, cursor: Str) -> store.Page<Shared> {
+  @editors.all_with_key(it => it.editor, caller.id).page(cursor, 100, ((id, _), _) => {
+    manuscript = @manuscripts.get(id) else panic("editors are removed with their manuscript")
+    some(Shared { id, title: manuscript.title, writer_id: manuscript.writer_id })
+  })
+}

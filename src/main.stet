@@ -10,6 +10,7 @@ import server/http
 import server/members
 import server/saved_state
 import ./accounts
+import ./editors
 import ./manuscripts
 import ./reports
 import ./saves
@@ -20,6 +21,7 @@ fn add_routes(edit router: http.Router<Text>) {
   manuscripts.add_routes(edit router)
   saves.add_routes(edit router)
   reports.add_routes(edit router)
+  editors.add_routes(edit router)
   router.health("/healthz", () => true)
 }
 

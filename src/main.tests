@@ -305,20 +305,75 @@ test "chapters are ranked by the words that were replaced or cut" with scenarios
   })
 }
 
+// ## Editors
+
+test "a writer adds and removes editors, who see what's shared with them" with scenarios {
+  with_server(() => {
+    (ann, ed) = (sign_up("ann"), sign_up("ed"))
+    book = start_book(ann)
+    expect ann.put("{book}/editors/nobody", "").text_at("error") == "no_such_account"
+    expect ed.put("{book}/editors/ed", "").status() == 404
+    for _ in 0..2 { expect ann.put("{book}/editors/ed", "").status() == 204 }
+    expect ann.get("{book}/editors").json_at("editors") == `["ed"]`
+    expect ed.get("/shared").text_at("manuscripts.0.writer") == "ann"
+
+    expect ann.delete("{book}/editors/ed").status() == 204
+    expect ed.get("/shared").int_at("manuscripts.size") == 0
+  })
+}
+
+test "a manuscript can't be shared with an e-mail address, which nobody has confirmed"
+    with scenarios {
+  with_server(() => {
+    ann = sign_up("ann")
+    book = start_book(ann)
+    _ = sign_up("ed@example.com")
+    expect ann.put("{book}/editors/ed@example.com", "").text_at("error") == "no_such_account"
+  })
+}
+
+test "someone who takes a departed editor's name doesn't get their access" with scenarios {
+  with_server(() => {
+    (ann, ed) = (sign_up("ann"), sign_up("ed"))
+    book = start_book(ann)
+    _ = ann.put("{book}/editors/ed", "")
+    expect ed.delete("/me").status() == 204
+    wait(1m)
+    expect sign_up("ed").get("/shared").int_at("manuscripts.size") == 0
+    expect ann.get("{book}/editors").json_at("editors") == "[]"
+  })
+}
+
 // ## Every route
 // These find each route by themselves, including any that's added later.
 
 fn set_up_customer(name: Str) -> Customer {
   (writer, spare) = (sign_up(name), log_in(name))
+  (editor, former) = (sign_up("{name}-editor"), sign_up("{name}-former"))
   book = start_book(writer, "The Life of {name}")
   _ = post_save(writer, book, [("{name} is born", [storm, letter])])
   _ = post_save(writer, book, [("{name} is born", [storm])])
-  Customer { people: [writer], leavers: [(spare, spare.new_request("POST", "/logout", ""))] }
+  for editor_name in ["{name}", "{name}-editor", "{name}-former"] {
+    _ = writer.put("{book}/editors/{editor_name}", "")
+  }
+
+  Customer {
+    people: [writer, editor],
+    leavers: [
+      (spare, spare.new_request("POST", "/logout", "")),
+      (former, writer.new_request("DELETE", "{book}/editors/{name}-former", "")),
+    ],
+  }
 }
 
 test "each route keeps writers apart" with scenarios {
   set_time_limit(5m)
-  access_test.run(with_server, set_up_customer)
+
+  // A writer may name any account as an editor of their own manuscript.
+  access_test.run(with_server, set_up_customer, [
+    :shared_input("PUT /manuscripts/:id/editors/:name", "name"),
+    :shared_input("DELETE /manuscripts/:id/editors/:name", "name"),
+  ])
 }
 
 test "no sequence of requests breaks a rule" (seed: request_search.Seed) with scenarios {

@@ -10,6 +10,7 @@ import ./period { Period }
 import ./tally { Tally }
 
 pub const max_manuscripts = 100  // for each writer
+const max_editors = 50           // for each manuscript
 
 pub type Title = Text
   where not it.is_blank() and it.char_count() <= 200, "must have 1 to 200 characters"
@@ -22,6 +23,12 @@ ManuscriptIndexes is store.Indexes<Text, Manuscript> {
   fn add_keys(edit self, _id: Text, manuscript: Manuscript) { @writer.add(manuscript.writer_id) }
 }
 
+data EditorIndexes { editor: store.Index<Text> }
+
+EditorIndexes is store.Indexes<(Text, Text), Moment> {
+  fn add_keys(edit self, key: (Text, Text), _added_at: Moment) { @editor.add(key.1) }
+}
+
 data Chapter { paragraphs: List<Paragraph> }
 
 fn Chapter.words(self) -> Int { @paragraphs.sum(paragraph => Int(paragraph.words)) }
@@ -29,6 +36,10 @@ fn Chapter.words(self) -> Int { @paragraphs.sum(paragraph => Int(paragraph.words
 // Every key begins with a manuscript's id.
 pub type State {
   manuscripts: store.Table<Text, Manuscript, store.InMemory, ManuscriptIndexes> = store.Table(),
+
+  // When each editor was added, by their account's id.
+  editors: store.Table<(Text, Text), Moment, store.InMemory, EditorIndexes> = store.Table(),
+
   chapters: store.Table<(Text, Text), Chapter> = store.Table(),  // by name
   days: store.Table<(Text, Date), Period> = store.Table(),
   chapter_days: store.Table<(Text, Text, Date), Tally> = store.Table(),
@@ -52,7 +63,7 @@ pub State is saved_state.Stored {
 
   fn rules(before: State, after: State, edit tx: Tx) {
     // A new table won't compile until it's listed here.
-    State { manuscripts, chapters, days, chapter_days, saves, gone, cuts } = after
+    State { manuscripts, editors, chapters, days, chapter_days, saves, gone, cuts } = after
 
     only_own = manuscripts.all_old_rows(before.manuscripts, row => row.writer_id == tx.user_id)
       and manuscripts.all_new_values(
@@ -61,6 +72,12 @@ pub State is saved_state.Stored {
         id => id == tx.user_id,
       )
     tx.guard_rule("only its writer can change a manuscript", only_own)
+
+    writer_chooses = editors.all_changes(before.editors, ((id, editor_id), _, added_at) => {
+      before.may_change(tx, id) or (editor_id == tx.user_id and added_at is none)
+    })
+
+    tx.guard_rule("only its writer chooses a manuscript's editors, who may leave", writer_chooses)
 
     only_own_rows = chapters.all_changes(
       before.chapters,
@@ -99,8 +116,10 @@ pub fn State.add_manuscript(edit self, edit tx: Tx, title: Title) -> Text {
 
 // Deletes a removed member's data. The library calls it as that member.
 pub fn State.remove_member(edit self, edit tx: Tx, _member_id: Str) {
+  _ = @editors.remove_range_by(it => it.editor, :exactly(tx.user_id))
   for id in @manuscript_ids(tx.user_id) {
     @manuscripts.remove(id)
+    _ = @editors.remove_range(:under(id))
     _ = @chapters.remove_range(:under(id))
     _ = @days.remove_range(:under(id))
     _ = @chapter_days.remove_range(:under(id))

@@ -3,10 +3,11 @@
 
 const today = time.date(Moment.epoch())
 
-// Ann has a manuscript whose id is "book".
+// Ann has a manuscript whose id is "book", and Ed is its editor.
 fn anns_state() -> State {
   var state = State {}
   state.manuscripts.insert("book", Manuscript { writer_id: "ann", title: "The Lighthouse" })
+  state.editors.insert(("book", "ed"), Moment.epoch())
   state
 }
 
@@ -38,6 +39,13 @@ test "only its writer can change what a manuscript holds" {
   expect is_allowed(user, state => state.gone.put(("book", prose.digest), place)) == (user == "ann")
   expect is_allowed(user, state => state.chapters.put(("book", "one"), Chapter { paragraphs: [] }))
     == (user == "ann")
+}
+
+test "only its writer chooses a manuscript's editors, who may leave" {
+  user = each("ann", "ed", "bo")
+  expect is_allowed(user, state => state.editors.put(("book", "bo"), Moment.epoch()))
+    == (user == "ann")
+  expect is_allowed(user, state => state.editors.remove(("book", "ed"))) == (user != "bo")
 }
 
 test "words gained minus words lost is the change in length" {
