@@ -87,3 +87,17 @@ pub fn State.shared_with(self, caller: SignedIn<Text>, cursor: Str) -> store.Pag
     some(Shared { id, title: manuscript.title, writer_id: manuscript.writer_id })
   })
 }
+
+// ## What an editor sees
+
+pub data WeeklyWork { title: Text, weeks: List<(Date, Period)> }
+
+// This is all that an editor can get. It takes no range of dates, which could single out a day.
+pub fn State.weekly_work(self, caller: SignedIn<Text>, id: Str) -> WeeklyWork {
+  manuscript = error.found(@manuscripts.get(id))
+  if manuscript.writer_id != caller.id and not @editors.has((id, caller.id)) {
+    fail error.not_found()
+  }
+
+  WeeklyWork { title: manuscript.title, weeks: period.by_week(@days_of(id)) }
+}

@@ -332,6 +332,31 @@ test "a manuscript can't be shared with an e-mail address, which nobody has conf
   })
 }
 
+test "an editor sees totals from Monday to Sunday, and nothing finer" with scenarios {
+  with_server(() => {
+    (ann, ed) = (sign_up("ann"), sign_up("ed"))
+    book = start_book(ann)
+    _ = post_save_at(ann, book, "2026-12-28T00:00:00+09:00", [("secret", [storm, letter])])
+    _ = post_save_at(ann, book, "2027-01-03T23:59:00-05:00", [("secret", [storm])])
+    _ = post_save_at(ann, book, "2027-01-04T00:01:00-05:00", [("secret", [storm, dawn])])
+    expect ed.get("{book}/weeks").status() == 404
+
+    _ = ann.put("{book}/editors/ed", "")
+    weeks = ed.get("{book}/weeks")
+    expect weeks.body == ann.get("{book}/weeks").body and not weeks.contains("secret")
+    expect weeks.int_at("weeks.size") == 2
+    expect weeks.text_at("weeks.0.date") == "2026-12-28" and weeks.int_at("weeks.0.saves") == 2
+    expect weeks.int_at("weeks.0.gained") == 36 and weeks.int_at("weeks.0.lost") == 16
+    expect weeks.text_at("weeks.1.date") == "2027-01-04" and weeks.int_at("weeks.1.length") == 32
+
+    for part in ["days", "chapters", "editors"] { expect ed.get("{book}/{part}").status() == 404 }
+    expect post_save(ed, book, []).status() == 404
+
+    _ = ann.delete("{book}/editors/ed")
+    expect ed.get("{book}/weeks").status() == 404
+  })
+}
+
 test "someone who takes a departed editor's name doesn't get their access" with scenarios {
   with_server(() => {
     (ann, ed) = (sign_up("ann"), sign_up("ed"))
@@ -359,6 +384,7 @@ fn set_up_customer(name: Str) -> Customer {
 
   Customer {
     people: [writer, editor],
+    refused: [(editor, "/manuscripts/:id/* except /manuscripts/:id/weeks")],
     leavers: [
       (spare, spare.new_request("POST", "/logout", "")),
       (former, writer.new_request("DELETE", "{book}/editors/{name}-former", "")),

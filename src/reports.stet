@@ -9,6 +9,7 @@ import ./tally { Tally }
 
 pub fn add_routes(edit router: http.Router<Text>) {
   router.read("GET /manuscripts/:id/days", list_days)
+  router.read("GET /manuscripts/:id/weeks", list_weeks)
   router.read("GET /manuscripts/:id/chapters", list_chapters)
 }
 
@@ -32,6 +33,13 @@ fn list_days(caller: SignedIn<Text>, request: Request, id: Str, dates: Dates) ->
     days = state.daily_work(writer).filter(((date, _)) => dates.has(date))
     Days { title: writer.title, days: days.map(((date, period)) => view_period(date, period)) }
   })
+}
+
+data Weeks is Json { title: Text, weeks: List<PeriodView> }
+
+fn list_weeks(caller: SignedIn<Text>, request: Request, id: Str) -> Weeks {
+  work = database.read(request, state => state.weekly_work(caller, id))
+  Weeks { title: work.title, weeks: work.weeks.map(((monday, week)) => view_period(monday, week)) }
 }
 
 data ChapterView { name: Text, length: Int, reworked: Int, work: Tally }
