@@ -25,7 +25,10 @@ pub fn State.writer(self, caller: SignedIn<Text>, id: Str) -> Writer {
 
 pub fn State.writer_in(self, tx: Tx, id: Str) -> Writer { @admit_writer(tx.user_id, id) }
 
-fn State.may_change(self, tx: Tx, id: Str) -> Bool { @manuscripts.get(id)?.writer_id == tx.user_id }
+// A deleted manuscript's rows are erased by a job, which acts for nobody.
+fn State.may_change(self, tx: Tx, id: Str) -> Bool {
+  @manuscripts.get(id)?.writer_id == tx.user_id or @erasures.has(id)
+}
 
 // ## What a writer sees
 

@@ -3,7 +3,9 @@ import json
 import tasks
 import server/access_test { Customer }
 import server/request_search
-import server/scenarios { Reply, TestClient, anonymous, as_user, day, kill, start, wait }
+import server/scenarios {
+  Reply, TestClient, anonymous, as_user, day, kill, start, stored_rows, wait,
+}
 import ./samples { dawn, letter, phrases_of, storm }
 
 fn with_server(scenario: fn()) { scenarios.run(main, scenario) }
@@ -71,6 +73,24 @@ test "a writer has at most 100 manuscripts, each with a title" with scenarios {
     expect ann.post("/manuscripts", `{"title":" "}`).status() == 400
     for _ in 0..100 { _ = start_book(ann) }
     expect ann.post("/manuscripts", `{"title":"One More"}`).text_at("error") == "over_quota"
+  })
+}
+
+test "a deleted manuscript is gone at once, and the server goes on to erase it" with scenarios {
+  with_server(() => {
+    (ann, ed) = (sign_up("ann"), sign_up("ed"))
+    book = start_book(ann)
+    _ = post_save(ann, book, [("one", [storm, letter])])
+    _ = post_save(ann, book, [("one", [storm])])
+    _ = ann.put("{book}/editors/ed", "")
+    expect ed.delete(book).status() == 404
+
+    expect stored_rows("gone").size == 1
+    expect ann.delete(book).status() == 204
+    expect ann.get("{book}/days").status() == 404 and ed.get("{book}/weeks").status() == 404
+    expect ed.get("/shared").int_at("manuscripts.size") == 0
+    wait(1m)
+    for name in ["chapters", "days", "gone", "erasures"] { expect stored_rows(name).is_empty() }
   })
 }
 

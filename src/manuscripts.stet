@@ -1,12 +1,15 @@
-// The routes that start and list a writer's manuscripts.
+// The routes that start, list and delete a writer's manuscripts.
 import json { Json }
 import server/http { Created, Reply, Request, Response, SignedIn }
+import server/jobs
 import server/verbs { Verbs }
-import ./state { database, Title }
+import ./state { database, State, Title }
 
 pub fn add_routes(edit router: http.Router<Text>) {
   router.write("POST /manuscripts", create)
   router.read("GET /manuscripts", list)
+  router.write("DELETE /manuscripts/:id", delete)
+  router.background(() => jobs.when_due(database, state => state.erasure_times(), State.erase_some))
 }
 
 data NewManuscript is Json { title: Title }
@@ -23,4 +26,11 @@ fn create(caller: SignedIn<Text>, request: Request, new: NewManuscript) -> Respo
 fn list(caller: SignedIn<Text>, request: Request) -> Manuscripts {
   titles = database.read(request, state => state.own_titles(caller))
   Manuscripts { manuscripts: titles.map(((id, title)) => Listed { id, title }) }
+}
+
+fn delete(caller: SignedIn<Text>, request: Request, id: Str) -> Response {
+  database.write(request, caller, (state, tx) => {
+    state.delete_manuscript(state.writer_in(tx, id), tx.now)
+    http.empty(204)
+  })
 }

@@ -1,6 +1,6 @@
 // The stored data, and the rules that every change has to follow. The tables are private, so a
 // route can only reach them through this module, and access.stet says who may.
-part access, recording
+part access, erasing, recording
 
 import time { Date }
 import server/saved_state { Tx }
@@ -52,6 +52,9 @@ pub type State {
 
   // The paragraphs that the latest saves cut, by the save's number, in case one comes back edited.
   cuts: store.Table<(Text, Int), List<Placed>> = store.Table(),
+
+  // Deleted manuscripts that still have rows, and when to erase some more.
+  erasures: store.Table<Text, Moment, store.InMemory, ErasureIndexes> = store.Table(),
 }
 
 pub State is store.Tables
@@ -63,7 +66,8 @@ pub State is saved_state.Stored {
 
   fn rules(before: State, after: State, edit tx: Tx) {
     // A new table won't compile until it's listed here.
-    State { manuscripts, editors, chapters, days, chapter_days, saves, gone, cuts } = after
+    State { manuscripts, editors, chapters, days, chapter_days, saves, gone, cuts, erasures } =
+      after
 
     only_own = manuscripts.all_old_rows(before.manuscripts, row => row.writer_id == tx.user_id)
       and manuscripts.all_new_values(
@@ -89,6 +93,7 @@ pub State is saved_state.Stored {
         ((id, _, _), _, _) => before.may_change(tx, id),
       )
       and saves.all_changes(before.saves, ((id, _), _, _) => before.may_change(tx, id))
+      and erasures.all_changes(before.erasures, (id, _, _) => before.may_change(tx, id))
       and cuts.all_changes(before.cuts, ((id, _), _, _) => before.may_change(tx, id))
       and gone.all_changes(before.gone, ((id, _), _, _) => before.may_change(tx, id))
     tx.guard_rule("only its writer can change what a manuscript holds", only_own_rows)
@@ -112,19 +117,4 @@ pub fn State.add_manuscript(edit self, edit tx: Tx, title: Title) -> Text {
   id = tx.new_id()
   @manuscripts.insert(id, Manuscript { writer_id: tx.user_id, title })
   id
-}
-
-// Deletes a removed member's data. The library calls it as that member.
-pub fn State.remove_member(edit self, edit tx: Tx, _member_id: Str) {
-  _ = @editors.remove_range_by(it => it.editor, :exactly(tx.user_id))
-  for id in @manuscript_ids(tx.user_id) {
-    @manuscripts.remove(id)
-    _ = @editors.remove_range(:under(id))
-    _ = @chapters.remove_range(:under(id))
-    _ = @days.remove_range(:under(id))
-    _ = @chapter_days.remove_range(:under(id))
-    _ = @saves.remove_range(:under(id))
-    _ = @cuts.remove_range(:under(id))
-    _ = @gone.remove_range(:under(id))
-  }
 }

@@ -36,6 +36,7 @@ test "only its writer can change what a manuscript holds" {
   expect is_allowed(user, state => state.days.put(("book", today), Period {})) == (user == "ann")
   expect is_allowed(user, state => state.chapter_days.put(("book", "one", today), Tally {}))
     == (user == "ann")
+  expect is_allowed(user, state => state.erasures.put("book", Moment.epoch())) == (user == "ann")
   expect is_allowed(user, state => state.gone.put(("book", prose.digest), place)) == (user == "ann")
   expect is_allowed(user, state => state.chapters.put(("book", "one"), Chapter { paragraphs: [] }))
     == (user == "ann")
@@ -72,9 +73,27 @@ test "the oldest cuts make way once the newer ones reach the limit" {
   expect state.recent_cuts("book").map(placed => placed.paragraph.words) == [4, 3]
 }
 
-test "a removed member's manuscripts are deleted, and nobody else's are" {
-  var state = anns_state(), tx = saved_state.fake_tx("bo", Moment.epoch())
-  _ = state.add_manuscript(edit tx, "The Harbor")
-  state.remove_member(edit tx, "bo")
-  expect state.manuscripts.all().keys() == ["book"]
+// Writes more paragraphs than one step erases, and cuts all but one.
+fn write_and_cut(edit state: State, writer: Writer) {
+  for count in [rows_per_step + 2, 1] {
+    paragraphs = List.filled_by(count, index => Paragraph(1, [u64(index)]))
+    save = Save { at: Moment.epoch(), day: today, chapters: Map.of_pairs([("one", paragraphs)]) }
+    _ = state.record(writer, save, Moment.epoch())
+  }
+}
+
+test "all of a removed member's rows are erased, and nobody else's are" {
+  var state = anns_state(), tx = saved_state.fake_tx("ed", Moment.epoch())
+  write_and_cut(edit state, state.admit_writer("ann", "book"))
+  id = state.add_manuscript(edit tx, "The Harbor")
+  write_and_cut(edit state, state.admit_writer("ed", id))
+  state.add_editor(state.admit_writer("ed", id), "ann", Moment.epoch())
+
+  state.remove_member(edit tx, "ed")
+  while state.erasures.has(id) { state.erase_some(edit tx, id) }
+
+  State { manuscripts, editors, chapters, days, chapter_days, saves, gone, cuts, erasures } = state
+  expect manuscripts.all().keys() == ["book"] and editors.size() == 0 and erasures.size() == 0
+  expect [chapters.size(), days.size(), chapter_days.size(), cuts.size()] == [1, 1, 1, 1]
+  expect saves.size() == 2 and gone.size() == rows_per_step + 1
 }
