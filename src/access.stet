@@ -10,13 +10,13 @@ pub fn State.own_titles(self, caller: SignedIn<Text>) -> List<(Text, Text)> {
 }
 
 // The right to change one manuscript and to see all of it. Only this module can make one.
-pub check Writer { manuscript_id: Text, pub readonly title: Text }
+pub check Writer { id: Text, manuscript_id: Text, pub readonly title: Text }
 
 // Someone else's manuscript gets 404, as if it didn't exist.
 fn State.admit_writer(self, user_id: Str, id: Str) -> Writer {
   manuscript = error.found(@manuscripts.get(id))
   if manuscript.writer_id != user_id { fail error.not_found() }
-  Writer { manuscript_id: id, title: manuscript.title }
+  Writer { id: user_id, manuscript_id: id, title: manuscript.title }
 }
 
 pub fn State.writer(self, caller: SignedIn<Text>, id: Str) -> Writer {

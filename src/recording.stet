@@ -12,6 +12,9 @@ const clock_tolerance = 5m
 
 const max_cut_phrases = 200_000
 
+// For each writer. A typical save adds two, so this is decades of saving every few minutes.
+const max_history_rows = 1_000_000
+
 // `length` is the manuscript's, in words, as it now stands.
 pub data Receipt { is_repeat: Bool, length: Int, changes: List<Change> }
 
@@ -22,6 +25,7 @@ pub fn State.record(edit self, writer: Writer, save: Save, now: Moment) -> Recei
     return Receipt { is_repeat: true, length: @length(id), changes: [] }
   }
 
+  @check_quota(writer.id)
   @advance_time(id, save.at, now)
   @saves.insert(key, save.at)
   changes = @apply(id, save)
@@ -42,6 +46,16 @@ fn State.day_for(self, id: Str, save: Save) -> Date {
 fn State.add_to_day(edit self, id: Str, day: Date, work: Period) {
   so_far = @days.get((id, day)) else Period {}
   @days.put((id, day), so_far.followed_by(work))
+}
+
+fn State.check_quota(self, writer_id: Str, limit: Int = max_history_rows) {
+  rows = @manuscript_ids(writer_id).sum(id => {
+    @saves.count_under(id) + @gone.count_under(id) + @chapter_days.count_under(id)
+  })
+
+  if rows >= limit {
+    fail error.conflict("Your history is full. Delete a manuscript to go on.", code: "over_quota")
+  }
 }
 
 // An older save would put back text that the writer has since changed, and count that as work.

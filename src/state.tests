@@ -82,6 +82,17 @@ fn write_and_cut(edit state: State, writer: Writer) {
   }
 }
 
+test "a writer's quota counts the history of all their manuscripts, and nobody else's" {
+  var state = anns_state(), tx = saved_state.fake_tx("ann", Moment.epoch())
+  second = state.add_manuscript(edit tx, "The Harbor")
+  for id in ["book", second] { write_and_cut(edit state, state.admit_writer("ann", id)) }
+
+  rows = 2 * (2 + (rows_per_step + 1) + 1)  // two saves, the cut paragraphs and one chapter's day
+  state.check_quota("ann", limit: rows + 1)
+  expect state.check_quota("ann", limit: rows) fails error.Error { status: 409, .. }
+  state.check_quota("ed", limit: 1)
+}
+
 test "all of a removed member's rows are erased, and nobody else's are" {
   var state = anns_state(), tx = saved_state.fake_tx("ed", Moment.epoch())
   write_and_cut(edit state, state.admit_writer("ann", "book"))
