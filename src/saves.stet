@@ -8,8 +8,8 @@ import ./state { database, Receipt }
 import ./tally { Change, Kind, Tally }
 
 pub fn add_routes(edit router: http.Router<Text>) {
-  // This is room to post the largest manuscript all at once.
-  router.with(http.Options { max_body: 32 << 20, cpu: 2s }, group => {
+  // This is room to replace the whole of the largest manuscript in one save.
+  router.with(http.Options { max_body: 32 << 20, cpu: 10s, memory: 512 << 20 }, group => {
     group.write("POST /manuscripts/:id/saves", post)
   })
 }

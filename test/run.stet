@@ -1,4 +1,4 @@
-// Tries the built server, with real sockets and files.
+// Puts the largest manuscript through the built server, with real sockets and files.
 import exec
 import json { Json }
 import settings
@@ -7,9 +7,59 @@ import web
 
 data Login is Json { name: Text, password: Text }
 data Joined is Json { token: Text }
-data NewManuscript is Json { title: Text }
-data Listed is Json { id: Text, title: Text }
-data Manuscripts is Json { manuscripts: List<Listed> }
+data Listed is Json { id: Text }
+
+data Paragraph { words: Int, fingerprints: List<Text> }
+data Chapter { name: Text, paragraphs: List<Paragraph> }
+data Save is Json { saved_at: Text, chapters: List<Chapter> }
+
+data Work { paragraphs: Int }
+data Tally { new: Work, revised: Work, moved: Work, cut: Work, restored: Work }
+data Receipt is Json { is_repeat: Bool, length: Int, work: Tally }
+
+data Period { saves: Int, gained: Int, lost: Int }
+data Days is Json { days: List<Period> }
+data Weeks is Json { weeks: List<Period> }
+data Ranked { name: Text }
+data Ranking is Json { chapters: List<Ranked> }
+
+// 50,000 paragraphs, with a million fingerprints.
+const chapter_count = 1_000
+const paragraphs_each = 50
+const phrases_each = 20
+const paragraph_count = chapter_count * paragraphs_each
+const length = paragraph_count * (phrases_each + 2)
+
+// Two manuscripts with different `story` numbers share nothing. A different `draft` changes two
+// phrases in each paragraph, and a different `shift` moves each to another chapter.
+fn manuscript(story: Int, draft: Int, shift: Int) -> List<Chapter> {
+  List.filled_by(chapter_count, chapter => {
+    paragraphs = List.filled_by(paragraphs_each, position => {
+      first = (chapter * paragraphs_each + position) * phrases_each
+      fingerprints = List.filled_by(phrases_each, at => {
+        "{story.hex(4)}{(if at < 2 { draft } else { 0 }).hex(4)}{(first + at).hex(8)}"
+      })
+
+      Paragraph { words: phrases_each + 2, fingerprints }
+    })
+
+    Chapter { name: "Chapter {(chapter + shift) % chapter_count}", paragraphs }
+  })
+}
+
+fn save_at(minute: Int, take chapters: List<Chapter>) -> Save {
+  Save { saved_at: "2020-01-01T12:{minute.zero_pad(2)}:00Z", chapters }
+}
+
+fn post_save(api: web.Client, id: Str, minute: Int, take chapters: List<Chapter>) -> Receipt {
+  body = json.encode(save_at(minute, chapters))
+  request = web.Request { method: "POST", body: :json(body), max_body: 64 << 20 }
+  api.request("/manuscripts/{id}/saves", request).parse_json<Receipt>()
+}
+
+fn insist(holds: Bool, what: Str) {
+  if not holds { panic("it isn't true that {what}") }
+}
 
 // Starts the server, and waits until it says that it's ready.
 fn start() -> exec.Child {
@@ -22,16 +72,47 @@ fn start() -> exec.Child {
 
 fn main() {
   url = settings.url("URL") else panic("URL isn't set")
-  var api = web.Client { site: web.site(url) }, server = start()
+  var api = web.Client { site: web.site(url), timeout: 60s }, server = start()
   login = Login { name: "ann", password: "a long password" }
   token = api.post_json<Joined>("/join", json.encode(login)).token
   api.auth = web.bearer_from_secret(copy token, url)
-  book = api.post_json<Listed>("/manuscripts", json.encode(NewManuscript { title: "Tides" }))
+  id = api.post_json<Listed>("/manuscripts", json.object().put("title", "Tides").finish()).id
 
-  // The manuscript is really on the disk.
+  written = post_save(api, id, 0, manuscript(story: 1, draft: 0, shift: 0))
+  insist(
+    written.work.new.paragraphs == paragraph_count and written.length == length,
+    "it's all new",
+  )
+
+  revised = post_save(api, id, 1, manuscript(story: 1, draft: 1, shift: 0))
+  insist(revised.work.revised.paragraphs == paragraph_count, "it's all revised")
+
+  moved = post_save(api, id, 2, manuscript(story: 1, draft: 1, shift: 1))
+  insist(moved.work.moved.paragraphs == paragraph_count, "it's all moved")
+
+  replaced = post_save(api, id, 3, manuscript(story: 2, draft: 0, shift: 0))
+  insist(replaced.work.cut.paragraphs == paragraph_count, "it's all cut")
+
+  // All of that is really on the disk.
   _ = exec.stop(server, :kill, 0s)
   server = start()
-  if api.get_json<Manuscripts>("/manuscripts").manuscripts != [book] { panic("it's lost") }
+  insist(post_save(api, id, 0, manuscript(story: 1, draft: 0, shift: 0)).is_repeat, "it's a repeat")
+
+  restored = post_save(api, id, 4, manuscript(story: 1, draft: 2, shift: 0))
+  insist(restored.work.restored.paragraphs == paragraph_count, "it's all restored")
+
+  var too_long = manuscript(story: 1, draft: 2, shift: 0)
+  too_long[0].paragraphs[0].fingerprints.push("ffffffffffffffff")
+  body = json.encode(save_at(5, too_long))
+  refusal = api.send("/manuscripts/{id}/saves", web.Request { method: "POST", body: :json(body) })
+  insist(refusal.status() == some(413), "one more fingerprint is refused")
+
+  days = api.get_json<Days>("/manuscripts/{id}/days").days
+  insist(days is [day] and day.saves == 5 and day.gained - day.lost == length, "the day adds up")
+  insist(api.get_json<Weeks>("/manuscripts/{id}/weeks").weeks == days, "the week is that day")
+  ranking = api.get_json<Ranking>("/manuscripts/{id}/chapters").chapters
+  insist(ranking.size == chapter_count, "every chapter is ranked")
+  _ = api.request("/manuscripts/{id}", web.Request { method: "DELETE" })
 
   // On Windows, :term is a kill.
   stopped = exec.stop(server, :term, 10s)
