@@ -1,9 +1,9 @@
 // Classifies what a save did to each paragraph.
 import ./pairing
-import ./paragraph { Digest, Place, Placed }
+import ./paragraph { Digest, Place, Placed, total_words }
 import ./reuse { Reuse }
 import ./revision { Arrival, Departure }
-import ./tally { Change, Kind }
+import ./tally { Change, Kind, net_words }
 
 // The rest of the manuscript, which a save's paragraphs may have come from.
 pub data History {
@@ -17,16 +17,22 @@ pub data Comparison { changes: List<Change>, departed: List<Placed> }
 
 // `before` and `after` are the paragraphs of the chapters that the save mentions.
 pub fn compare(before: [Placed], after: [Placed], history: History) -> Comparison {
+  claim net_words(result.changes) == total_words(after) - total_words(before)
+
   paired = pairing.pair_up(before, after)
   revised = revision.follow(paired.departed, paired.arrived)
   (were, are) = (places(before, history.untouched), places(after, history.untouched))
 
-  var changes = paired.moves.map(move => Change { kind: :moved, placed: move.to, from: move.from })
-  standing = after.filter(placed => were.has(placed.paragraph.digest)) + history.untouched
+  moves = paired.moves.map(move => Change { kind: :moved, placed: move.to, from: move.from })
   arrivals = revised.arrivals.map(arrival => classify_arrival(arrival, were, history))
-  changes.append(discount_reuse(arrivals, standing, history.cuts))
-  for removal in revised.removals { changes.push(classify_removal(removal, are)) }
+  removals = revised.removals.map(removal => classify_removal(removal, are))
 
+  prove net_words(moves) == 0
+  prove net_words(arrivals) == revision.net_gain(revised.arrivals)
+  prove net_words(removals) == -revision.total_loss(revised.removals)
+
+  standing = after.filter(placed => were.has(placed.paragraph.digest)) + history.untouched
+  changes = moves + discount_reuse(arrivals, standing, history.cuts) + removals
   Comparison { changes, departed: paired.departed }
 }
 
@@ -40,6 +46,8 @@ fn places(saved: [Placed], untouched: [Placed]) -> Map<Digest, Place> {
 
 // A copy counts as a move, since the original may be removed by a later save.
 fn classify_arrival(arrival: Arrival, were: Map<Digest, Place>, history: History) -> Change {
+  claim result.gained == arrival.gained and result.lost == arrival.lost
+
   Arrival { placed, from, gained, lost } = arrival
   if were.get(placed.paragraph.digest) is some(original) {
     Change { kind: :moved, placed, from: original, gained, lost }
@@ -54,6 +62,8 @@ fn classify_arrival(arrival: Arrival, were: Map<Digest, Place>, history: History
 
 // Takes what was pasted from `standing` or `cuts` out of the paragraphs that seem to be new.
 fn discount_reuse(changes: [Change], standing: [Placed], cuts: [Placed]) -> List<Change> {
+  claim net_words(result) == net_words(changes)
+
   suspects = changes.filter(change => change.kind == :new)
   reused = reuse.find_reuse(suspects.map(change => change.placed), standing, cuts)
 
@@ -71,6 +81,8 @@ fn discount_reuse(changes: [Change], standing: [Placed], cuts: [Placed]) -> List
 
 // The pasted words are one change, and the writer's edits to them are another.
 fn split_off_reuse(change: Change, found: Reuse) -> List<Change> {
+  claim net_words(result) == change.gained - change.lost
+
   kind: Kind = if found.was_cut { :restored } else { :moved }
   pasted = Change {
     kind,

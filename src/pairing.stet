@@ -1,5 +1,5 @@
 // Pairs up the paragraphs that a save didn't edit, and finds which of those it moved.
-import ./paragraph { Digest, Place, Placed }
+import ./paragraph { Digest, Place, Placed, total_words }
 
 pub data Move { from: Place, to: Placed }
 
@@ -8,12 +8,18 @@ pub data Pairing { moves: List<Move>, departed: List<Placed>, arrived: List<Plac
 
 // `before` and `after` have each chapter's paragraphs in order.
 pub fn pair_up(before: [Placed], after: [Placed]) -> Pairing {
+  claim total_words(result.arrived) - total_words(result.departed)
+    == total_words(after) - total_words(before)
+
   partners = find_partners(before, after)
   reordered = find_reordered(before, after, partners)
 
   var unpaired: List<Placed?> = before.map(placed => some(placed))
   var moves = List<Move>(), arrived = List<Placed>()
   for index, now in after {
+    invariant total_words(arrived) - unpaired.sum(it => it?.paragraph.words else 0)
+      == total_words(after[..index]) - total_words(before)
+
     if partners[index] is some(partner) {
       was = unpaired[partner].take() else panic("a paragraph has one partner at most")
       if was.paragraph.words != now.paragraph.words { panic("a digest covers the word count") }

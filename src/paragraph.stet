@@ -38,7 +38,13 @@ pub Place is Json
 
 pub data Placed { place: Place, paragraph: Paragraph }
 
+pub spec fn total_words(paragraphs: [Placed]) -> Int {
+  paragraphs.sum(placed => placed.paragraph.words)
+}
+
 pub fn place_in(chapter: Str, paragraphs: [Paragraph]) -> List<Placed> {
+  claim total_words(result) == paragraphs.sum(paragraph => paragraph.words)
+
   var placed = List<Placed>()
   for index, paragraph in paragraphs {
     placed.push(Placed { place: Place { chapter, position: index + 1 }, paragraph })

@@ -2,9 +2,9 @@
 part of state
 
 import ./compare { History }
-import ./paragraph { Placed, place_in }
+import ./paragraph { place_in, total_words }
 import ./save { Save, max_chapters, max_paragraphs, max_phrases, too_large }
-import ./tally { Change }
+import ./tally { Change, net_words }
 
 // How far ahead of the server's the writer's clock may be. A save from further in the future would
 // keep out every real one until then.
@@ -18,7 +18,14 @@ const max_history_rows = 1_000_000
 // `length` is the manuscript's, in words, as it now stands.
 pub data Receipt { is_repeat: Bool, length: Int, changes: List<Change> }
 
+spec fn day_words(day: Period) -> Int { day.tally.net() }
+
 pub fn State.record(edit self, writer: Writer, save: Save, now: Moment) -> Receipt {
+  // The words that are added to the days are the words that the chapters gain.
+  claim if succeeds {
+    @days.sum_change(old @days, day_words) == @chapters.sum_change(old @chapters, chapter_words)
+  }
+
   id = writer.manuscript_id
   key = (copy id, save.digest())
   if @saves.has(key) {
@@ -44,6 +51,8 @@ fn State.day_for(self, id: Str, save: Save) -> Date {
 }
 
 fn State.add_to_day(edit self, id: Str, day: Date, work: Period) {
+  claim @days.sum_change(old @days, day_words) == work.tally.net()
+
   so_far = @days.get((id, day)) else Period {}
   @days.put((id, day), so_far.followed_by(work))
 }
@@ -78,6 +87,10 @@ fn State.add_to_chapters(edit self, id: Str, day: Date, changes: [Change]) {
 }
 
 fn State.apply(edit self, id: Str, save: Save) -> List<Change> {
+  claim if succeeds {
+    net_words(result) == @chapters.sum_change(old @chapters, chapter_words)
+  }
+
   untouched = @paragraphs_outside(id, save)
   (before, after) = @replace_chapters(id, save)
   check_size(@chapters.count_under(id), untouched, after)
@@ -102,8 +115,14 @@ fn State.paragraphs_outside(self, id: Str, save: Save) -> List<Placed> {
 
 // Returns the paragraphs that the save's chapters had before, and those that they have now.
 fn State.replace_chapters(edit self, id: Str, save: Save) -> (List<Placed>, List<Placed>) {
+  claim total_words(result.1) - total_words(result.0)
+    == @chapters.sum_change(old @chapters, chapter_words)
+
   var before = List<Placed>(), after = List<Placed>()
   for name, paragraphs in save.chapters {
+    invariant total_words(after) - total_words(before)
+      == @chapters.sum_change(old @chapters, chapter_words)
+
     stored = @chapters.get((id, name)) else Chapter { paragraphs: [] }
     before.append(place_in(name, stored.paragraphs))
     after.append(place_in(name, paragraphs))

@@ -1,6 +1,6 @@
 // Follows words from the paragraphs that left in a save to the ones that took their place.
 import ./overlap { Overlap }
-import ./paragraph { Place, Placed }
+import ./paragraph { Place, Placed, total_words }
 
 // `gained` is its words that weren't carried over, and `lost` is the words that its earlier
 // versions dropped. `from` is where the closest of those was.
@@ -20,13 +20,22 @@ pub fn is_a_version(placed: Placed, changed_words: Size) -> Bool {
   4 * (placed.paragraph.words - changed_words) >= placed.paragraph.words
 }
 
+pub spec fn net_gain(arrivals: [Arrival]) -> Int { arrivals.sum(it => it.gained - it.lost) }
+pub spec fn total_loss(departures: [Departure]) -> Int { departures.sum(it => it.lost) }
+
 pub fn follow(departed: [Placed], arrived: [Placed]) -> Revision {
+  claim net_gain(result.arrivals) - total_loss(result.removals)
+    == total_words(arrived) - total_words(departed)
+
   var departures =
     departed.map(placed => Departure { placed, heir: none, lost: placed.paragraph.words })
   var arrivals =
     arrived.map(placed => Arrival { placed, from: none, gained: placed.paragraph.words, lost: 0 })
 
   for link in overlap.find_links(departed, arrived, is_related) {
+    invariant net_gain(arrivals) - total_loss(departures)
+      == total_words(arrived) - total_words(departed)
+
     edit departure = departures[link.source]
     edit arrival = arrivals[link.arrival]
 
@@ -39,7 +48,10 @@ pub fn follow(departed: [Placed], arrived: [Placed]) -> Revision {
   }
 
   var removals = List<Departure>()
-  for departure in departures {
+  for at, departure in departures {
+    invariant net_gain(arrivals) - total_loss(removals) - total_loss(departures[at..])
+      == total_words(arrived) - total_words(departed)
+
     if departure.heir is some(heir) and is_a_version(departure.placed, departure.lost) {
       arrivals[heir].lost += departure.lost
     } else {

@@ -31,7 +31,15 @@ EditorIndexes is store.Indexes<(Text, Text), Moment> {
 
 data Chapter { paragraphs: List<Paragraph> }
 
-fn Chapter.words(self) -> Int { @paragraphs.sum(paragraph => Int(paragraph.words)) }
+spec fn chapter_words(chapter: Chapter) -> Int {
+  chapter.paragraphs.sum(paragraph => paragraph.words)
+}
+
+fn Chapter.words(self) -> Int {
+  claim result == chapter_words(self)
+
+  @paragraphs.sum(paragraph => Int(paragraph.words))
+}
 
 // Every key begins with a manuscript's id.
 pub type State {

@@ -15,6 +15,10 @@ pub data Change {
   lost: Size = 0,
 }
 
+pub spec fn net_words(changes: [Change]) -> Int {
+  changes.sum(change => change.gained - change.lost)
+}
+
 // `words` is the whole size of those paragraphs, however little of them changed.
 pub data Work { paragraphs: Size = 0, words: Size = 0, gained: Size = 0, lost: Size = 0 }
 
@@ -38,6 +42,8 @@ pub data Tally {
 pub Tally is Json
 
 pub fn Tally.of(changes: [Change]) -> Tally {
+  claim result.net() == net_words(changes)
+
   var tally = Tally {}
   for change in changes {
     words = change.placed.paragraph.words
@@ -55,6 +61,8 @@ pub fn Tally.of(changes: [Change]) -> Tally {
 }
 
 pub fn Tally.plus(self, other: Tally) -> Tally {
+  claim result.net() == @net() + other.net()
+
   Tally {
     new: @new.plus(other.new),
     revised: @revised.plus(other.revised),
