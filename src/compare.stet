@@ -1,9 +1,9 @@
 // Classifies what a save did to each paragraph.
 import ./pairing
-import ./paragraph { Digest, Place, Placed, total_words }
+import ./paragraph { Digest, Place, Placed, has_copy, total_words }
 import ./reuse { Reuse }
 import ./revision { Arrival, Departure }
-import ./tally { Change, Kind, net_words }
+import ./tally { Change, Kind, is_writing, net_words }
 
 // The rest of the manuscript, which a save's paragraphs may have come from.
 pub data History {
@@ -15,9 +15,25 @@ pub data History {
 // `departed` is the paragraphs that are no longer there as they were.
 pub data Comparison { changes: List<Change>, departed: List<Placed> }
 
+// Whether the manuscript has this paragraph, or once did.
+pub spec fn is_known(placed: Placed, before: [Placed], history: History) -> Bool {
+  digest = placed.paragraph.digest
+  has_copy(before, digest) or has_copy(history.untouched, digest) or history.gone.has(digest)
+}
+
 // `before` and `after` are the paragraphs of the chapters that the save mentions.
 pub fn compare(before: [Placed], after: [Placed], history: History) -> Comparison {
   claim net_words(result.changes) == total_words(after) - total_words(before)
+
+  // A paragraph that's moved, copied or restored unchanged is neither new nor revised.
+  claim every change in result.changes {
+    if is_writing(change) { not is_known(change.placed, before, history) }
+  }
+
+  // Nobody is credited with writing for a save that only shuffles old text.
+  claim if after.all(placed => is_known(placed, before, history)) {
+    every change in result.changes { not is_writing(change) }
+  }
 
   paired = pairing.pair_up(before, after)
   revised = revision.follow(paired.departed, paired.arrived)
@@ -38,6 +54,9 @@ pub fn compare(before: [Placed], after: [Placed], history: History) -> Compariso
 
 // Where in the manuscript to find a copy of each paragraph.
 fn places(saved: [Placed], untouched: [Placed]) -> Map<Digest, Place> {
+  claim every placed in saved { result.has(placed.paragraph.digest) }
+  claim every placed in untouched { result.has(placed.paragraph.digest) }
+
   var found = Map<Digest, Place>()
   for placed in untouched { found[placed.paragraph.digest] = placed.place }
   for placed in saved { found[placed.paragraph.digest] = placed.place }
@@ -47,6 +66,10 @@ fn places(saved: [Placed], untouched: [Placed]) -> Map<Digest, Place> {
 // A copy counts as a move, since the original may be removed by a later save.
 fn classify_arrival(arrival: Arrival, were: Map<Digest, Place>, history: History) -> Change {
   claim result.gained == arrival.gained and result.lost == arrival.lost
+  claim result.placed == arrival.placed
+  claim is_writing(result)
+    == not (were.has(arrival.placed.paragraph.digest)
+      or history.gone.has(arrival.placed.paragraph.digest))
 
   Arrival { placed, from, gained, lost } = arrival
   if were.get(placed.paragraph.digest) is some(original) {
@@ -63,6 +86,11 @@ fn classify_arrival(arrival: Arrival, were: Map<Digest, Place>, history: History
 // Takes what was pasted from `standing` or `cuts` out of the paragraphs that seem to be new.
 fn discount_reuse(changes: [Change], standing: [Placed], cuts: [Placed]) -> List<Change> {
   claim net_words(result) == net_words(changes)
+  claim every change in result {
+    if is_writing(change) {
+      any given in changes { is_writing(given) and given.placed == change.placed }
+    }
+  }
 
   suspects = changes.filter(change => change.kind == :new)
   reused = reuse.find_reuse(suspects.map(change => change.placed), standing, cuts)
@@ -82,6 +110,7 @@ fn discount_reuse(changes: [Change], standing: [Placed], cuts: [Placed]) -> List
 // The pasted words are one change, and the writer's edits to them are another.
 fn split_off_reuse(change: Change, found: Reuse) -> List<Change> {
   claim net_words(result) == change.gained - change.lost
+  claim every piece in result { piece.placed == change.placed }
 
   kind: Kind = if found.was_cut { :restored } else { :moved }
   pasted = Change {

@@ -8,6 +8,7 @@ pub data Pairing { moves: List<Move>, departed: List<Placed>, arrived: List<Plac
 
 // `before` and `after` have each chapter's paragraphs in order.
 pub fn pair_up(before: [Placed], after: [Placed]) -> Pairing {
+  claim every placed in result.arrived { after.has(placed) }
   claim total_words(result.arrived) - total_words(result.departed)
     == total_words(after) - total_words(before)
 

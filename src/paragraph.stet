@@ -42,6 +42,10 @@ pub spec fn total_words(paragraphs: [Placed]) -> Int {
   paragraphs.sum(placed => placed.paragraph.words)
 }
 
+pub spec fn has_copy(paragraphs: [Placed], digest: Digest) -> Bool {
+  any placed in paragraphs { placed.paragraph.digest == digest }
+}
+
 pub fn place_in(chapter: Str, paragraphs: [Paragraph]) -> List<Placed> {
   claim total_words(result) == paragraphs.sum(paragraph => paragraph.words)
 

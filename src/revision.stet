@@ -24,6 +24,7 @@ pub spec fn net_gain(arrivals: [Arrival]) -> Int { arrivals.sum(it => it.gained 
 pub spec fn total_loss(departures: [Departure]) -> Int { departures.sum(it => it.lost) }
 
 pub fn follow(departed: [Placed], arrived: [Placed]) -> Revision {
+  claim every arrival in result.arrivals { arrived.has(arrival.placed) }
   claim net_gain(result.arrivals) - total_loss(result.removals)
     == total_words(arrived) - total_words(departed)
 

@@ -15,6 +15,9 @@ pub data Change {
   lost: Size = 0,
 }
 
+// Whether a change credits the writer with words that they wrote.
+pub spec fn is_writing(change: Change) -> Bool { change.kind is :new or change.kind is :revised }
+
 pub spec fn net_words(changes: [Change]) -> Int {
   changes.sum(change => change.gained - change.lost)
 }
@@ -43,6 +46,8 @@ pub Tally is Json
 
 pub fn Tally.of(changes: [Change]) -> Tally {
   claim result.net() == net_words(changes)
+  claim result.new.gained == changes.sum(it => if it.kind is :new { it.gained } else { 0 })
+  claim result.revised.gained == changes.sum(it => if it.kind is :revised { it.gained } else { 0 })
 
   var tally = Tally {}
   for change in changes {
