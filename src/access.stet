@@ -14,6 +14,9 @@ pub check Writer { id: Text, manuscript_id: Text, pub readonly title: Text }
 
 // Someone else's manuscript gets 404, as if it didn't exist.
 fn State.admit_writer(self, user_id: Str, id: Str) -> Writer {
+  claim succeeds == (@manuscripts.get(id)?.writer_id == user_id)
+  claim if succeeds { result.manuscript_id == id }
+
   manuscript = error.found(@manuscripts.get(id))
   if manuscript.writer_id != user_id { fail error.not_found() }
   Writer { id: user_id, manuscript_id: id, title: manuscript.title }
@@ -97,6 +100,10 @@ pub data WeeklyWork { title: Text, weeks: List<(Date, Period)> }
 
 // This is all that an editor can get. It takes no range of dates, which could single out a day.
 pub fn State.weekly_work(self, caller: SignedIn<Text>, id: Str) -> WeeklyWork {
+  claim if succeeds {
+    @manuscripts.get(id)?.writer_id == caller.id or @editors.has((id, caller.id))
+  }
+
   manuscript = error.found(@manuscripts.get(id))
   if manuscript.writer_id != caller.id and not @editors.has((id, caller.id)) {
     fail error.not_found()

@@ -11,6 +11,8 @@ pub fn Period.followed_by(self, next: Period) -> Period {
 
 // Adds up days that are in order. A week is known by its Monday.
 pub fn by_week(days: [(Date, Period)]) -> List<(Date, Period)> {
+  claim result.sum(((_, week)) => week.tally.net()) == days.sum(((_, day)) => day.tally.net())
+
   var weeks = List<(Date, Period)>()
   for (date, day) in days {
     if weeks.last() is some((monday, so_far)) and monday == date.monday() {

@@ -12,7 +12,7 @@ const clock_tolerance = 5m
 
 const max_cut_phrases = 200_000
 
-// For each writer. A typical save adds two, so this is decades of saving every few minutes.
+// For each writer. A typical save adds two, so this is over ten years at 100 saves a day.
 const max_history_rows = 1_000_000
 
 // `length` is the manuscript's, in words, as it now stands.
@@ -24,6 +24,18 @@ pub fn State.record(edit self, writer: Writer, save: Save, now: Moment) -> Recei
   // The words that are added to the days are the words that the chapters gain.
   claim if succeeds {
     @days.sum_change(old @days, day_words) == @chapters.sum_change(old @chapters, chapter_words)
+  }
+
+  // A save is a repeat if it has been recorded before, and then it's accepted and changes nothing.
+  spec was_recorded = (old @saves).has((writer.manuscript_id, save.digest()))
+  claim if was_recorded {
+    succeeds and identical(self, old self) and result.changes.is_empty()
+  }
+
+  claim if succeeds { result.is_repeat == was_recorded }
+  claim if succeeds { @saves.has((writer.manuscript_id, save.digest())) }
+  claim every earlier: (Text, Digest) {
+    if (old @saves).has(earlier) { @saves.has(earlier) }
   }
 
   id = writer.manuscript_id
