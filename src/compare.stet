@@ -27,12 +27,18 @@ pub fn compare(before: [Placed], after: [Placed], history: History) -> Compariso
 
   // A paragraph that's moved, copied or restored unchanged is neither new nor revised.
   claim every change in result.changes {
-    if is_writing(change) { not is_known(change.placed, before, history) }
+    if is_writing(change) {
+      after.has(change.placed) and not is_known(change.placed, before, history)
+    }
   }
 
   // Nobody is credited with writing for a save that only shuffles old text.
   claim if after.all(placed => is_known(placed, before, history)) {
     every change in result.changes { not is_writing(change) }
+  }
+
+  claim every placed in before {
+    has_copy(after, placed.paragraph.digest) or result.departed.has(placed)
   }
 
   paired = pairing.pair_up(before, after)

@@ -1,5 +1,5 @@
 // Pairs up the paragraphs that a save didn't edit, and finds which of those it moved.
-import ./paragraph { Digest, Place, Placed, total_words }
+import ./paragraph { Digest, Place, Placed, has_copy, total_words }
 
 pub data Move { from: Place, to: Placed }
 
@@ -8,6 +8,10 @@ pub data Pairing { moves: List<Move>, departed: List<Placed>, arrived: List<Plac
 
 // `before` and `after` have each chapter's paragraphs in order.
 pub fn pair_up(before: [Placed], after: [Placed]) -> Pairing {
+  claim every placed in before {
+    has_copy(after, placed.paragraph.digest) or result.departed.has(placed)
+  }
+
   claim every placed in result.arrived { after.has(placed) }
   claim total_words(result.arrived) - total_words(result.departed)
     == total_words(after) - total_words(before)
@@ -21,9 +25,14 @@ pub fn pair_up(before: [Placed], after: [Placed]) -> Pairing {
     invariant total_words(arrived) - unpaired.sum(it => it?.paragraph.words else 0)
       == total_words(after[..index]) - total_words(before)
 
+    invariant unpaired.size == before.size
+    invariant every at, placed in before {
+      unpaired[at] == some(placed) or has_copy(after, placed.paragraph.digest)
+    }
+
     if partners[index] is some(partner) {
       was = unpaired[partner].take() else panic("a paragraph has one partner at most")
-      if was.paragraph.words != now.paragraph.words { panic("a digest covers the word count") }
+      if was.paragraph != now.paragraph { panic("paragraphs with one digest are the same") }
       if was.place.chapter != now.place.chapter or reordered.has(index) {
         moves.push(Move { from: was.place, to: now })
       }

@@ -46,8 +46,16 @@ pub spec fn has_copy(paragraphs: [Placed], digest: Digest) -> Bool {
   any placed in paragraphs { placed.paragraph.digest == digest }
 }
 
+pub spec fn covers(placed: [Placed], paragraphs: [Paragraph]) -> Bool {
+  every paragraph in paragraphs { has_copy(placed, paragraph.digest) }
+}
+
 pub fn place_in(chapter: Str, paragraphs: [Paragraph]) -> List<Placed> {
   claim total_words(result) == paragraphs.sum(paragraph => paragraph.words)
+  claim covers(result, paragraphs)
+  claim every placed in result {
+    placed.place.chapter == chapter and paragraphs.has(placed.paragraph)
+  }
 
   var placed = List<Placed>()
   for index, paragraph in paragraphs {

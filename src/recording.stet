@@ -2,9 +2,9 @@
 part of state
 
 import ./compare { History }
-import ./paragraph { place_in, total_words }
+import ./paragraph { covers, place_in, total_words }
 import ./save { Save, max_chapters, max_paragraphs, max_phrases, too_large }
-import ./tally { Change, net_words }
+import ./tally { Change, is_writing, net_words }
 
 // How far ahead of the server's the writer's clock may be. A save from further in the future would
 // keep out every real one until then.
@@ -19,6 +19,23 @@ const max_history_rows = 1_000_000
 pub data Receipt { is_repeat: Bool, length: Int, changes: List<Change> }
 
 spec fn day_words(day: Period) -> Int { day.tally.net() }
+
+spec fn State.paragraphs_of(self, id: Str, name: Str) -> [Paragraph] {
+  if @chapters.row((id, name)) is some(chapter) { chapter.paragraphs } else { [] }
+}
+
+spec fn State.has_in(self, id: Str, name: Str, digest: Digest) -> Bool {
+  any paragraph in @paragraphs_of(id, name) { paragraph.digest == digest }
+}
+
+spec fn is_saved(save: Save, placed: Placed) -> Bool {
+  save.chapters.get(placed.place.chapter) is some(saved) and saved.has(placed.paragraph)
+}
+
+// Whether the manuscript has this paragraph, or remembers having it.
+spec fn State.has_had(self, id: Str, digest: Digest) -> Bool {
+  @gone.has((id, digest)) or any name: Text { @has_in(id, name, digest) }
+}
 
 pub fn State.record(edit self, writer: Writer, save: Save, now: Moment) -> Receipt {
   // The words that are added to the days are the words that the chapters gain.
@@ -103,26 +120,61 @@ fn State.apply(edit self, id: Str, save: Save) -> List<Change> {
     net_words(result) == @chapters.sum_change(old @chapters, chapter_words)
   }
 
+  // A paragraph that was ever saved is remembered from then on, and never counts as writing again.
+  claim if succeeds {
+    every _, paragraphs in save.chapters {
+      every paragraph in paragraphs { @has_had(id, paragraph.digest) }
+    }
+  }
+
+  claim if succeeds {
+    every digest: Digest {
+      if (old self).has_had(id, digest) { @has_had(id, digest) }
+    }
+  }
+
+  claim if succeeds {
+    every change in result {
+      if is_writing(change) { not (old self).has_had(id, change.placed.paragraph.digest) }
+    }
+  }
+
   untouched = @paragraphs_outside(id, save)
   (before, after) = @replace_chapters(id, save)
   check_size(@chapters.count_under(id), untouched, after)
 
   history = History { untouched, gone: @find_gone(id, after), cuts: @recent_cuts(id) }
   comparison = compare.compare(before, after, history)
-  for placed in comparison.departed { @gone.put((id, placed.paragraph.digest), placed.place) }
+  @remember_departed(id, comparison.departed)
   @remember_cuts(id, comparison.changes)
 
   comparison.changes
 }
 
 fn State.paragraphs_outside(self, id: Str, save: Save) -> List<Placed> {
+  claim every name: Text {
+    save.chapters.has(name) or covers(result, @paragraphs_of(id, name))
+  }
+
   var untouched = List<Placed>()
-  for row in @chapters.all().under(id) {
-    (_, name) = row.key()
-    if not save.chapters.has(name) { untouched.append(place_in(name, row.value().paragraphs)) }
+  keys = @chapters.keys_in(:under(id))
+  for done, (_, name) in keys {
+    invariant every i in 0..done {
+      save.chapters.has(keys[i].1) or covers(untouched, @paragraphs_of(id, keys[i].1))
+    }
+
+    if not save.chapters.has(name) { untouched.append(@placed_in(id, name)) }
   }
 
   untouched
+}
+
+// A chapter that doesn't exist has no paragraphs.
+fn State.placed_in(self, id: Str, name: Str) -> List<Placed> {
+  claim covers(result, @paragraphs_of(id, name))
+  claim total_words(result) == @paragraphs_of(id, name).sum(paragraph => paragraph.words)
+
+  @chapters.read((id, name), chapter => place_in(name, chapter.paragraphs)) else []
 }
 
 // Returns the paragraphs that the save's chapters had before, and those that they have now.
@@ -130,22 +182,64 @@ fn State.replace_chapters(edit self, id: Str, save: Save) -> (List<Placed>, List
   claim total_words(result.1) - total_words(result.0)
     == @chapters.sum_change(old @chapters, chapter_words)
 
+  claim every name: Text {
+    if save.chapters.get(name) is some(saved) {
+      @paragraphs_of(id, name) == saved and covers(result.0, (old self).paragraphs_of(id, name))
+    } else {
+      @paragraphs_of(id, name) == (old self).paragraphs_of(id, name)
+    }
+  }
+
+  claim every placed in result.1 { is_saved(save, placed) }
+
   var before = List<Placed>(), after = List<Placed>()
   for name, paragraphs in save.chapters {
     invariant total_words(after) - total_words(before)
       == @chapters.sum_change(old @chapters, chapter_words)
 
-    stored = @chapters.get((id, name)) else Chapter { paragraphs: [] }
-    before.append(place_in(name, stored.paragraphs))
-    after.append(place_in(name, paragraphs))
-    if paragraphs.is_empty() {
-      @chapters.remove((id, name))
-    } else if paragraphs != stored.paragraphs {
-      @chapters.put((id, name), Chapter { paragraphs })
+    invariant every other: Text {
+      if save.chapters.get(other) is some(saved) and not _rest.has(other) {
+        @paragraphs_of(id, other) == saved and covers(before, (old self).paragraphs_of(id, other))
+      } else {
+        @paragraphs_of(id, other) == (old self).paragraphs_of(id, other)
+      }
     }
+
+    invariant every placed in after { is_saved(save, placed) }
+
+    before.append(@placed_in(id, name))
+    after.append(place_in(name, paragraphs))
+    @put_chapter(id, name, paragraphs)
   }
 
   (before, after)
+}
+
+// A row that's unchanged isn't written again, since an editor may post every chapter each time.
+fn State.put_chapter(edit self, id: Str, name: Str, paragraphs: [Paragraph]) {
+  claim @paragraphs_of(id, name) == paragraphs
+  claim every other: Text {
+    other == name or @paragraphs_of(id, other) == (old self).paragraphs_of(id, other)
+  }
+
+  claim @chapters.sum_change(old @chapters, chapter_words)
+    == paragraphs.sum(paragraph => paragraph.words)
+      - (old self).paragraphs_of(id, name).sum(paragraph => paragraph.words)
+
+  if paragraphs.is_empty() {
+    @chapters.remove((id, name))
+  } else if @chapters.get((id, name))?.paragraphs != paragraphs {
+    @chapters.put((id, name), Chapter { paragraphs })
+  }
+}
+
+fn State.remember_departed(edit self, id: Str, departed: [Placed]) {
+  claim every placed in departed { @gone.has((id, placed.paragraph.digest)) }
+  claim every digest: Digest {
+    if (old @gone).has((id, digest)) { @gone.has((id, digest)) }
+  }
+
+  for placed in departed { @gone.put((id, placed.paragraph.digest), placed.place) }
 }
 
 fn check_size(chapter_count: Int, untouched: [Placed], saved: [Placed]) {
@@ -162,6 +256,10 @@ fn count_phrases(paragraphs: [Placed]) -> Int {
 
 // Finds those of `paragraphs` that once left the manuscript.
 fn State.find_gone(self, id: Str, paragraphs: [Placed]) -> Map<Digest, Place> {
+  claim every placed in paragraphs {
+    result.has(placed.paragraph.digest) == @gone.has((id, placed.paragraph.digest))
+  }
+
   var found = Map<Digest, Place>()
   for placed in paragraphs {
     digest = placed.paragraph.digest
