@@ -49,9 +49,10 @@ pub fn compare(before: [Placed], after: [Placed], history: History) -> Compariso
   arrivals = revised.arrivals.map(arrival => classify_arrival(arrival, were, history))
   removals = revised.removals.map(removal => classify_removal(removal, are))
 
+  // Classifying adds no words and drops none.
   prove net_words(moves) == 0
-  prove net_words(arrivals) == revision.net_gain(revised.arrivals)
-  prove net_words(removals) == -revision.total_loss(revised.removals)
+    and net_words(arrivals) == revision.net_gain(revised.arrivals)
+    and net_words(removals) == -revision.total_loss(revised.removals)
 
   standing = after.filter(placed => were.has(placed.paragraph.digest)) + history.untouched
   changes = moves + discount_reuse(arrivals, standing, history.cuts) + removals

@@ -41,7 +41,14 @@ pub fn pair_up(before: [Placed], after: [Placed]) -> Pairing {
     }
   }
 
-  Pairing { moves, departed: unpaired.filter_map(placed => placed), arrived }
+  var departed = List<Placed>()
+  for done, left in unpaired {
+    invariant total_words(departed) == unpaired[..done].sum(it => it?.paragraph.words else 0)
+
+    if left is some(placed) { departed.push(placed) }
+  }
+
+  Pairing { moves, departed, arrived }
 }
 
 fn key_in_chapter(placed: Placed) -> (Text, Digest) {

@@ -194,9 +194,6 @@ fn State.replace_chapters(edit self, id: Str, save: Save) -> (List<Placed>, List
 
   var before = List<Placed>(), after = List<Placed>()
   for name, paragraphs in save.chapters {
-    invariant total_words(after) - total_words(before)
-      == @chapters.sum_change(old @chapters, chapter_words)
-
     invariant every other: Text {
       if save.chapters.get(other) is some(saved) and not _rest.has(other) {
         @paragraphs_of(id, other) == saved and covers(before, (old self).paragraphs_of(id, other))
@@ -204,8 +201,6 @@ fn State.replace_chapters(edit self, id: Str, save: Save) -> (List<Placed>, List
         @paragraphs_of(id, other) == (old self).paragraphs_of(id, other)
       }
     }
-
-    invariant every placed in after { is_saved(save, placed) }
 
     before.append(@placed_in(id, name))
     after.append(place_in(name, paragraphs))
