@@ -5,7 +5,10 @@
   its first save is all new. To keep a draft out of today's work, give that save an earlier time.
 - **What is a move that takes two saves?** A save can't know what the next will bring. If the
   paragraph leaves first, it's cut and then restored. If it arrives first, both halves are moves.
-  Neither is new writing.
+  Neither is new writing, but the cut counts toward its chapter's rework.
+- **Is finishing a paragraph new writing?** Words that are added to a paragraph count as gained in
+  revision, unless it grows to over four times its size. So a writer who saves after each sentence
+  sees much of their drafting under revised. It doesn't count as rework.
 - **May an editor see the week in progress?** They do, so one who asks every day can work out
   each day's totals.
 
@@ -18,3 +21,29 @@
 5. A save that was acknowledged is never lost.
 6. Only I can change my manuscript or see its days and chapters. The editors I choose see weekly
    totals, and nobody else sees anything.
+
+## Other rules that a user would notice
+- Two paragraphs are the same if they have the same word count and the same set of fingerprints.
+- A paragraph is revised if at least a quarter of its words come from paragraphs that the same save
+  removed, in any chapter. Splits and merges are revisions. One that keeps under a quarter of its
+  words is cut.
+- Each fingerprint stands for an equal share of its paragraph's words. So with three-word phrases,
+  changing one word shows as about three lost and three gained.
+- A copy of a paragraph that's still in the manuscript is moved, and so is removing one of two
+  copies. That includes a scene break, or a short line that's typed again.
+- Going back to an earlier version of a paragraph restores it.
+- A paragraph that's pasted and then edited is two changes: the pasted words are restored or moved,
+  and the rest are revised or new. Only about the last 200,000 fingerprints that were cut are kept
+  for this. An unchanged paragraph is recognized for good.
+- When a chapter is reordered, the fewest paragraphs that explain it are moved. One that the chapter
+  repeats is never reported as moving within it.
+- If one save edits more than 16 paragraphs that are nearly all the same phrases, the rest may show
+  as cut and new.
+- A chapter is known by its name. Renaming it moves its paragraphs and starts its rework afresh, and
+  a deleted chapter isn't ranked.
+- A save's day is never earlier than the last save's, even if the writer has flown west. Days and
+  weeks with no saves aren't listed.
+- An account whose name is an e-mail address can't be made an editor, since nothing confirms it.
+- A writer may have 100 manuscripts, each with 50 editors, and a million rows of history in all: one
+  for each save, each replaced paragraph and each day's work on a chapter. Past that, the reply is
+  409 `over_quota`.
