@@ -1,6 +1,6 @@
 // The work done over a stretch of time, which is a day or a week.
 import time { Date }
-import ./tally { Tally }
+import ./tally { Figure, Tally }
 
 // `length` is the manuscript's at the end. It's counted from the chapters, and not from the tally.
 pub data Period { saves: Size = 0, length: Int = 0, tally: Tally = Tally {} }
@@ -9,12 +9,72 @@ pub fn Period.followed_by(self, next: Period) -> Period {
   Period { saves: @saves + next.saves, length: next.length, tally: @tally.plus(next.tally) }
 }
 
+pub spec fn in_order(periods: [(Date, Period)]) -> Bool {
+  every j in 0..periods.size {
+    every i in 0..j { periods[i].0 < periods[j].0 }
+  }
+}
+
+// A manuscript starts empty.
+pub spec fn length_before(periods: [(Date, Period)], at: Int) -> Int {
+  if 0 < at <= periods.size { periods[at - 1].1.length } else { 0 }
+}
+
+// Each period's gains less its losses take the last one's length to its own.
+pub spec fn each_adds_up(periods: [(Date, Period)]) -> Bool {
+  every at in 0..periods.size {
+    length_before(periods, at) + periods[at].1.tally.net() == periods[at].1.length
+  }
+}
+
+// The manuscript's length at the end of a week, or none if that week has no day.
+pub spec fn week_length(days: [(Date, Period)], monday: Date) -> Int? {
+  (date, day) = try days.last()
+  if date.monday() == monday { day.length } else { week_length(days[..days.size - 1], monday) }
+}
+
+pub spec fn week_saves(days: [(Date, Period)], monday: Date) -> Int {
+  days.sum(((date, day)) => if date.monday() == monday { day.saves } else { 0 })
+}
+
+pub spec fn week_figure(days: [(Date, Period)], monday: Date, figure: Figure) -> Int {
+  days.sum(((date, day)) => if date.monday() == monday { day.tally.figure(figure) } else { 0 })
+}
+
+spec fn is_total_of(week: Period, days: [(Date, Period)], monday: Date) -> Bool {
+  week_length(days, monday) == week.length
+    and week_saves(days, monday) == week.saves
+    and every figure: Figure {
+      week_figure(days, monday, figure) == week.tally.figure(figure)
+    }
+}
+
+// Each week that has a day is listed once, in order, with the totals of just its own days.
+pub spec fn are_weeks_of(weeks: [(Date, Period)], days: [(Date, Period)]) -> Bool {
+  in_order(weeks)
+    and (every (monday, week) in weeks { is_total_of(week, days, monday) })
+    and every monday: Date {
+      week_length(days, monday) is none or any (listed, _) in weeks { listed == monday }
+    }
+}
+
 // Adds up days that are in order. A week is known by its Monday.
 pub fn by_week(days: [(Date, Period)]) -> List<(Date, Period)> {
   claim result.sum(((_, week)) => week.tally.net()) == days.sum(((_, day)) => day.tally.net())
+  claim if each_adds_up(days) { each_adds_up(result) }
+  claim length_before(result, result.size) == length_before(days, days.size)
+  claim if in_order(days) { are_weeks_of(result, days) }
 
   var weeks = List<(Date, Period)>()
-  for (date, day) in days {
+  for done, (date, day) in days {
+    invariant length_before(weeks, weeks.size) == length_before(days, done)
+    invariant if each_adds_up(days) { each_adds_up(weeks) }
+    invariant weeks.last()?.0 == days.get(done - 1)?.0.monday()
+    invariant if in_order(days) { are_weeks_of(weeks, days[..done]) }
+
+    proof empty_week(days[..done], date.monday())
+    proof if done > 0 { mondays_keep_order(days[done - 1].0, date) }
+
     if weeks.last() is some((monday, so_far)) and monday == date.monday() {
       weeks[weeks.size - 1] = (monday, so_far.followed_by(day))
     } else {
@@ -23,4 +83,18 @@ pub fn by_week(days: [(Date, Period)]) -> List<(Date, Period)> {
   }
 
   weeks
+}
+
+proof fn mondays_keep_order(a: Date, b: Date) {
+  claim if a < b { a.monday() <= b.monday() }
+
+  time.epoch_day_is_monotonic(a, b)
+  time.epoch_day_is_monotonic(b.monday(), a.monday())
+}
+
+proof fn empty_week(days: [(Date, Period)], monday: Date) {
+  claim if week_length(days, monday) is none {
+    week_saves(days, monday) == 0
+      and every figure: Figure { week_figure(days, monday, figure) == 0 }
+  }
 }

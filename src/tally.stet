@@ -44,8 +44,46 @@ pub data Tally {
 
 pub Tally is Json
 
+// Names one of a tally's twenty numbers, so that a claim can be about each of them.
+pub data Figure { kind: Kind, measure: Measure }
+pub type Measure = paragraphs | words | gained | lost
+
+pub spec fn Tally.figure(self, figure: Figure) -> Int {
+  work = match figure.kind {
+    :new => @new
+    :revised => @revised
+    :moved => @moved
+    :cut => @cut
+    :restored => @restored
+  }
+
+  match figure.measure {
+    :paragraphs => work.paragraphs
+    :words => work.words
+    :gained => work.gained
+    :lost => work.lost
+  }
+}
+
+// What this change should add to a figure.
+pub spec fn Change.figure(self, figure: Figure) -> Int {
+  if @kind != figure.kind { return 0 }
+  match figure.measure {
+    :paragraphs => 1
+    :words => @placed.paragraph.words
+    :gained => @gained
+    :lost => @lost
+  }
+}
+
 pub fn Tally.of(changes: [Change]) -> Tally {
   claim result.net() == net_words(changes)
+  claim result.gained() == changes.sum(change => change.gained)
+  claim result.lost() == changes.sum(change => change.lost)
+  claim every figure: Figure {
+    result.figure(figure) == changes.sum(change => change.figure(figure))
+  }
+
   claim result.new.gained == changes.sum(it => if it.kind is :new { it.gained } else { 0 })
   claim result.revised.gained == changes.sum(it => if it.kind is :revised { it.gained } else { 0 })
 
@@ -67,6 +105,9 @@ pub fn Tally.of(changes: [Change]) -> Tally {
 
 pub fn Tally.plus(self, other: Tally) -> Tally {
   claim result.net() == @net() + other.net()
+  claim every figure: Figure {
+    result.figure(figure) == @figure(figure) + other.figure(figure)
+  }
 
   Tally {
     new: @new.plus(other.new),
