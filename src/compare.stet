@@ -3,7 +3,7 @@ import ./pairing
 import ./paragraph { Digest, Place, Placed, has_copy, total_words }
 import ./reuse { Reuse }
 import ./revision { Arrival, Departure }
-import ./tally { Change, Kind, is_writing, net_words }
+import ./tally { Change, Kind, is_writing, net_words, written_words }
 
 // The rest of the manuscript, which a save's paragraphs may have come from.
 pub data History {
@@ -21,6 +21,10 @@ pub spec fn is_known(placed: Placed, before: [Placed], history: History) -> Bool
   has_copy(before, digest) or has_copy(history.untouched, digest) or history.gone.has(digest)
 }
 
+pub spec fn unknown_words(placed: Placed, before: [Placed], history: History) -> Int {
+  if is_known(placed, before, history) { 0 } else { placed.paragraph.words }
+}
+
 // `before` and `after` are the paragraphs of the chapters that the save mentions.
 pub fn compare(before: [Placed], after: [Placed], history: History) -> Comparison {
   claim net_words(result.changes) == total_words(after) - total_words(before)
@@ -31,6 +35,9 @@ pub fn compare(before: [Placed], after: [Placed], history: History) -> Compariso
       after.has(change.placed) and not is_known(change.placed, before, history)
     }
   }
+
+  // Nor are its words credited to some other paragraph.
+  claim written_words(result.changes) <= after.sum(placed => unknown_words(placed, before, history))
 
   // Nobody is credited with writing for a save that only shuffles old text.
   claim if after.all(placed => is_known(placed, before, history)) {
@@ -54,9 +61,24 @@ pub fn compare(before: [Placed], after: [Placed], history: History) -> Compariso
     and net_words(arrivals) == revision.net_gain(revised.arrivals)
     and net_words(removals) == -revision.total_loss(revised.removals)
 
+  prove written_words(moves) == 0 and written_words(removals) == 0
+  prove written_words(arrivals)
+    <= paired.arrived.sum(placed => unknown_words(placed, before, history))
+  proof part_has_less(paired.arrived, after, placed => unknown_words(placed, before, history))
+
   standing = after.filter(placed => were.has(placed.paragraph.digest)) + history.untouched
   changes = moves + discount_reuse(arrivals, standing, history.cuts) + removals
   Comparison { changes, departed: paired.departed }
+}
+
+proof fn part_has_less(part: [Placed], whole: [Placed], amount: fn(Placed) -> Int) {
+  require every placed: Placed { part.count_of(placed) <= whole.count_of(placed) }
+  require every placed in whole { amount(placed) >= 0 }
+  claim part.sum(amount) <= whole.sum(amount)
+
+  if part.last() is some(last) and whole.find(last) is some(at) {
+    part_has_less(part[..part.size - 1], whole.without(at), amount)
+  }
 }
 
 // Where in the manuscript to find a copy of each paragraph.
@@ -93,6 +115,7 @@ fn classify_arrival(arrival: Arrival, were: Map<Digest, Place>, history: History
 // Takes what was pasted from `standing` or `cuts` out of the paragraphs that seem to be new.
 fn discount_reuse(changes: [Change], standing: [Placed], cuts: [Placed]) -> List<Change> {
   claim net_words(result) == net_words(changes)
+  claim written_words(result) <= written_words(changes)
   claim every change in result {
     if is_writing(change) {
       any given in changes { is_writing(given) and given.placed == change.placed }
@@ -104,6 +127,8 @@ fn discount_reuse(changes: [Change], standing: [Placed], cuts: [Placed]) -> List
 
   var discounted = changes.filter(change => change.kind != :new)
   for index, change in suspects {
+    invariant written_words(discounted) + written_words(suspects[index..]) <= written_words(changes)
+
     if reused.get(index) is some(found) {
       discounted.append(split_off_reuse(change, found))
     } else {
@@ -117,6 +142,7 @@ fn discount_reuse(changes: [Change], standing: [Placed], cuts: [Placed]) -> List
 // The pasted words are one change, and the writer's edits to them are another.
 fn split_off_reuse(change: Change, found: Reuse) -> List<Change> {
   claim net_words(result) == change.gained - change.lost
+  claim written_words(result) <= change.gained
   claim every piece in result { piece.placed == change.placed }
 
   kind: Kind = if found.was_cut { :restored } else { :moved }

@@ -13,6 +13,7 @@ pub fn pair_up(before: [Placed], after: [Placed]) -> Pairing {
   }
 
   claim every placed in result.arrived { after.has(placed) }
+  claim every placed: Placed { result.arrived.count_of(placed) <= after.count_of(placed) }
   claim total_words(result.arrived) - total_words(result.departed)
     == total_words(after) - total_words(before)
 

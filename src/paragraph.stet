@@ -53,6 +53,7 @@ pub spec fn covers(placed: [Placed], paragraphs: [Paragraph]) -> Bool {
 pub fn place_in(chapter: Str, paragraphs: [Paragraph]) -> List<Placed> {
   claim total_words(result) == paragraphs.sum(paragraph => paragraph.words)
   claim covers(result, paragraphs)
+  claim result.map(placed => placed.paragraph) == paragraphs
   claim every placed in result {
     placed.place.chapter == chapter and paragraphs.has(placed.paragraph)
   }

@@ -4,7 +4,7 @@ part of state
 import ./compare { History }
 import ./paragraph { covers, place_in, total_words }
 import ./save { Save, max_chapters, max_paragraphs, max_phrases, too_large }
-import ./tally { Change, is_writing, net_words }
+import ./tally { Change, is_writing, net_words, written_words }
 
 // How far ahead of the server's the writer's clock may be. A save from further in the future would
 // keep out every real one until then.
@@ -37,10 +37,49 @@ spec fn State.has_had(self, id: Str, digest: Digest) -> Bool {
   @gone.has((id, digest)) or any name: Text { @has_in(id, name, digest) }
 }
 
+spec fn State.unseen_size(self, id: Str, paragraph: Paragraph) -> Int {
+  if @has_had(id, paragraph.digest) { 0 } else { paragraph.words }
+}
+
+spec fn State.unseen_words(self, id: Str, paragraphs: [Paragraph]) -> Int {
+  paragraphs.sum(paragraph => @unseen_size(id, paragraph))
+}
+
+// The words in those of a save's paragraphs that the manuscript has never had.
+spec fn State.unseen_in(self, id: Str, save: Save) -> Int {
+  save.chapters.entry_list().sum(chapter => @unseen_words(id, chapter.value))
+}
+
 pub fn State.record(edit self, writer: Writer, save: Save, now: Moment) -> Receipt {
   // The words that are added to the days are the words that the chapters gain.
   claim if succeeds {
     @days.sum_change(old @days, day_words) == @chapters.sum_change(old @chapters, chapter_words)
+  }
+
+  // Only a paragraph that the manuscript has never had counts as writing, up to its own size.
+  claim if succeeds {
+    every change in result.changes {
+      if is_writing(change) {
+        not (old self).has_had(writer.manuscript_id, change.placed.paragraph.digest)
+      }
+    }
+  }
+
+  claim if succeeds {
+    written_words(result.changes) <= (old self).unseen_in(writer.manuscript_id, save)
+  }
+
+  // What it saves is remembered from then on.
+  claim if succeeds and not result.is_repeat {
+    every _, paragraphs in save.chapters {
+      every paragraph in paragraphs { @has_had(writer.manuscript_id, paragraph.digest) }
+    }
+  }
+
+  claim if succeeds {
+    every digest: Digest {
+      if (old self).has_had(writer.manuscript_id, digest) { @has_had(writer.manuscript_id, digest) }
+    }
   }
 
   // A save is a repeat if it has been recorded before, and then it's accepted and changes nothing.
@@ -139,12 +178,19 @@ fn State.apply(edit self, id: Str, save: Save) -> List<Change> {
     }
   }
 
+  claim if succeeds { written_words(result) <= (old self).unseen_in(id, save) }
+
   untouched = @paragraphs_outside(id, save)
   (before, after) = @replace_chapters(id, save)
   check_size(@chapters.count_under(id), untouched, after)
 
   history = History { untouched, gone: @find_gone(id, after), cuts: @recent_cuts(id) }
   comparison = compare.compare(before, after, history)
+  proof sum_le(
+    after,
+    placed => compare.unknown_words(placed, before, history),
+    placed => (old self).unseen_size(id, placed.paragraph),
+  )
   @remember_departed(id, comparison.departed)
   @remember_cuts(id, comparison.changes)
 
@@ -191,6 +237,8 @@ fn State.replace_chapters(edit self, id: Str, save: Save) -> (List<Placed>, List
   }
 
   claim every placed in result.1 { is_saved(save, placed) }
+  claim result.1.sum(placed => (old self).unseen_size(id, placed.paragraph))
+    == (old self).unseen_in(id, save)
 
   var before = List<Placed>(), after = List<Placed>()
   for name, paragraphs in save.chapters {
@@ -201,6 +249,13 @@ fn State.replace_chapters(edit self, id: Str, save: Save) -> (List<Placed>, List
         @paragraphs_of(id, other) == (old self).paragraphs_of(id, other)
       }
     }
+
+    invariant after.sum(placed => (old self).unseen_size(id, placed.paragraph))
+        + _rest.entry_list().sum(chapter => (old self).unseen_words(id, chapter.value))
+      == (old self).unseen_in(id, save)
+
+    prove place_in(name, paragraphs).sum(placed => (old self).unseen_size(id, placed.paragraph))
+      == (old self).unseen_words(id, paragraphs)
 
     before.append(@placed_in(id, name))
     after.append(place_in(name, paragraphs))

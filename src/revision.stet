@@ -25,6 +25,10 @@ pub spec fn total_loss(departures: [Departure]) -> Int { departures.sum(it => it
 
 pub fn follow(departed: [Placed], arrived: [Placed]) -> Revision {
   claim every arrival in result.arrivals { arrived.has(arrival.placed) }
+  claim result.arrivals.size == arrived.size and every at, arrival in result.arrivals {
+    arrival.placed == arrived[at] and arrival.gained <= arrived[at].paragraph.words
+  }
+
   claim net_gain(result.arrivals) - total_loss(result.removals)
     == total_words(arrived) - total_words(departed)
 

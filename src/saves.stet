@@ -5,7 +5,7 @@ import server/verbs { Verbs }
 import ./paragraph { Place }
 import ./save { Posted }
 import ./state { database, Receipt }
-import ./tally { Change, Kind, Tally }
+import ./tally { Change, Figure, Kind, Tally, net_words, written_words }
 
 pub fn add_routes(edit router: http.Router<Text>) {
   // This is room to replace the whole of the largest manuscript in one save.
@@ -35,6 +35,17 @@ fn post(caller: SignedIn<Text>, request: Request, id: Str, posted: Posted) -> Re
 }
 
 fn view_receipt(receipt: Receipt) -> ReceiptView {
+  claim result.is_repeat == receipt.is_repeat and result.length == receipt.length
+  claim result.gained - result.lost == net_words(receipt.changes)
+  claim result.work.written() == written_words(receipt.changes)
+  claim every figure: Figure {
+    result.work.figure(figure) == receipt.changes.sum(change => change.figure(figure))
+  }
+
+  claim result.changes.size == receipt.changes.size and every at, change in receipt.changes {
+    result.changes[at].kind == change.kind and result.changes[at].at == change.placed.place
+  }
+
   work = Tally.of(receipt.changes)
   ReceiptView {
     is_repeat: receipt.is_repeat,

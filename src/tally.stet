@@ -18,6 +18,10 @@ pub data Change {
 // Whether a change credits the writer with words that they wrote.
 pub spec fn is_writing(change: Change) -> Bool { change.kind is :new or change.kind is :revised }
 
+pub spec fn written_words(changes: [Change]) -> Int {
+  changes.sum(change => if is_writing(change) { change.gained } else { 0 })
+}
+
 pub spec fn net_words(changes: [Change]) -> Int {
   changes.sum(change => change.gained - change.lost)
 }
@@ -84,6 +88,7 @@ pub fn Tally.of(changes: [Change]) -> Tally {
     result.figure(figure) == changes.sum(change => change.figure(figure))
   }
 
+  claim result.written() == written_words(changes)
   claim result.new.gained == changes.sum(it => if it.kind is :new { it.gained } else { 0 })
   claim result.revised.gained == changes.sum(it => if it.kind is :revised { it.gained } else { 0 })
 
@@ -127,6 +132,9 @@ pub fn Tally.lost(self) -> Int {
 }
 
 pub fn Tally.net(self) -> Int { @gained() - @lost() }
+
+// The words that the writer is credited with writing.
+pub spec fn Tally.written(self) -> Int { @new.gained + @revised.gained }
 
 // The words that were replaced or taken out. Those that a revision adds don't count, or a writer
 // who saves after each sentence would seem to rework whatever they draft.
