@@ -41,7 +41,11 @@ pub fn State.daily_work(self, writer: Writer) -> List<(Date, Period)> {
 }
 
 fn State.days_of(self, id: Str) -> List<(Date, Period)> {
-  @days.all().under(id).map(row => (row.key().1, row.value()))
+  claim result == days_in(@days, id)
+
+  days = @days.all().under(id).to_list().map(((key, day)) => (key.1, day))
+  proof only_one_listing(@days, id, days)
+  days
 }
 
 pub data ChapterWork { name: Text, length: Int, tally: Tally }

@@ -50,11 +50,31 @@ spec fn State.unseen_in(self, id: Str, save: Save) -> Int {
   save.chapters.entry_list().sum(chapter => @unseen_words(id, chapter.value))
 }
 
+proof fn same_text_same_unseen(a: State, b: State, id: Str, save: Save) {
+  require identical(a.chapters, b.chapters), identical(a.gone, b.gone)
+  claim a.unseen_in(id, save) == b.unseen_in(id, save)
+
+  prove every chapter in save.chapters.entry_list() {
+    a.unseen_words(id, chapter.value) == b.unseen_words(id, chapter.value)
+  } by {
+    sum_same(chapter.value, it => a.unseen_size(id, it), it => b.unseen_size(id, it))
+  }
+}
+
 pub fn State.record(edit self, writer: Writer, save: Save, now: Moment) -> Receipt {
   // The words that are added to the days are the words that the chapters gain.
   claim if succeeds {
     @days.sum_change(old @days, day_words) == @chapters.sum_change(old @chapters, chapter_words)
   }
+
+  // The receipt's gains less its losses take this manuscript's length to the one that it reports.
+  claim if succeeds {
+    result.length == length_of(@chapters, writer.manuscript_id)
+      and result.length
+        == length_of(old @chapters, writer.manuscript_id) + net_words(result.changes)
+  }
+
+  claim @differs_only_in(old self, writer.manuscript_id)
 
   // Only a paragraph that the manuscript has never had counts as writing, up to its own size.
   claim if succeeds {
@@ -103,6 +123,7 @@ pub fn State.record(edit self, writer: Writer, save: Save, now: Moment) -> Recei
   @check_quota(writer.id)
   @advance_time(id, save.at, now)
   @saves.insert(key, save.at)
+  proof same_text_same_unseen(old self, self, id, save)
   changes = @apply(id, save)
   length = @length(id)
   day = @day_for(id, save)
@@ -137,6 +158,8 @@ fn State.check_quota(self, writer_id: Str, limit: Int = max_history_rows) {
 
 // An older save would put back text that the writer has since changed, and count that as work.
 fn State.advance_time(edit self, id: Str, saved_at: Moment, now: Moment) {
+  claim @manuscripts.differs_only_at(old @manuscripts, id)
+
   error.check(saved_at <= now + clock_tolerance, "That time is in the future.", code: "future")
   var manuscript = @manuscripts.get(id) else panic("a Writer's manuscript exists")
   if manuscript.last_saved_at is some(latest) and saved_at < latest {
@@ -148,6 +171,8 @@ fn State.advance_time(edit self, id: Str, saved_at: Moment, now: Moment) {
 }
 
 fn State.add_to_chapters(edit self, id: Str, day: Date, changes: [Change]) {
+  claim @differs_only_in(old self, id)
+
   for name, in_chapter in changes.group_by(change => change.placed.place.chapter) {
     so_far = @chapter_days.get((id, name, day)) else Tally {}
     @chapter_days.put((id, name, day), so_far.plus(Tally.of(in_chapter)))
@@ -158,6 +183,12 @@ fn State.apply(edit self, id: Str, save: Save) -> List<Change> {
   claim if succeeds {
     net_words(result) == @chapters.sum_change(old @chapters, chapter_words)
   }
+
+  claim if succeeds {
+    net_words(result) == length_of(@chapters, id) - length_of(old @chapters, id)
+  }
+
+  claim @differs_only_in(old self, id)
 
   // A paragraph that was ever saved is remembered from then on, and never counts as writing again.
   claim if succeeds {
@@ -228,6 +259,10 @@ fn State.replace_chapters(edit self, id: Str, save: Save) -> (List<Placed>, List
   claim total_words(result.1) - total_words(result.0)
     == @chapters.sum_change(old @chapters, chapter_words)
 
+  claim total_words(result.1) - total_words(result.0)
+    == length_of(@chapters, id) - length_of(old @chapters, id)
+  claim @differs_only_in(old self, id)
+
   claim every name: Text {
     if save.chapters.get(name) is some(saved) {
       @paragraphs_of(id, name) == saved and covers(result.0, (old self).paragraphs_of(id, name))
@@ -276,11 +311,19 @@ fn State.put_chapter(edit self, id: Str, name: Str, paragraphs: [Paragraph]) {
     == paragraphs.sum(paragraph => paragraph.words)
       - (old self).paragraphs_of(id, name).sum(paragraph => paragraph.words)
 
+  claim length_of(@chapters, id) - length_of(old @chapters, id)
+    == paragraphs.sum(paragraph => paragraph.words)
+      - (old self).paragraphs_of(id, name).sum(paragraph => paragraph.words)
+
+  claim @chapters.differs_only_at(old @chapters, (id, name))
+
   if paragraphs.is_empty() {
     @chapters.remove((id, name))
   } else if @chapters.get((id, name))?.paragraphs != paragraphs {
     @chapters.put((id, name), Chapter { paragraphs })
   }
+
+  proof length_after_edit(old @chapters, @chapters, id, name)
 }
 
 fn State.remember_departed(edit self, id: Str, departed: [Placed]) {
@@ -288,6 +331,8 @@ fn State.remember_departed(edit self, id: Str, departed: [Placed]) {
   claim every digest: Digest {
     if (old @gone).has((id, digest)) { @gone.has((id, digest)) }
   }
+
+  claim @differs_only_in(old self, id)
 
   for placed in departed { @gone.put((id, placed.paragraph.digest), placed.place) }
 }
@@ -328,6 +373,8 @@ fn State.recent_cuts(self, id: Str) -> List<Placed> {
 // Every save looks through these, so the oldest make way for the newest. One that's dropped is
 // still in `gone`, and is recognized if it comes back unchanged.
 fn State.remember_cuts(edit self, id: Str, changes: [Change], limit: Int = max_cut_phrases) {
+  claim @differs_only_in(old self, id)
+
   cuts = changes.filter(change => change.kind == :cut).map(change => change.placed)
   if cuts.is_empty() { return }
   @cuts.put((id, @saves.count_under(id)), cuts)
@@ -344,7 +391,18 @@ fn State.remember_cuts(edit self, id: Str, changes: [Change], limit: Int = max_c
 }
 
 fn State.length(self, id: Str) -> Int {
+  claim result == length_of(@chapters, id)
+
   var length = 0
-  for row in @chapters.all().under(id) { length += row.value().words() }
+  spec var left = chapters_in(@chapters, id)
+  for row in @chapters.all().under(id) {
+    invariant every key: (Text, Text) { _rest.rows_left().get(key) == left.get(key) }
+    invariant length + words_of(left) == length_of(@chapters, id)
+
+    length += row.value().words()
+    spec left = left.without(row.key())
+  }
+
+  proof same_rows_same_words(left, SpecMap<(Text, Text), Chapter>())
   length
 }

@@ -1,0 +1,93 @@
+// What claims call one manuscript's days and length. None of this runs.
+part of state
+
+import ./period { in_order }
+
+type Days = store.Table<(Text, Date), Period>
+type Chapters = store.Table<(Text, Text), Chapter>
+
+spec fn lists_days(listed: [(Date, Period)], days: Days, id: Str) -> Bool {
+  in_order(listed)
+    and (every (date, day) in listed { days.row((id, date)) == day })
+    and every date: Date {
+      days.row((id, date)) is none or any (other, _) in listed { other == date }
+    }
+}
+
+spec fn days_in(days: Days, id: Str) -> [(Date, Period)] {
+  opaque
+
+  claim lists_days(result, days, id)
+
+  days.entries().filter(((key, _)) => key.0 == id).map(((key, day)) => (key.1, day))
+}
+
+proof fn only_one_listing(days: Days, id: Str, listed: [(Date, Period)]) {
+  require lists_days(listed, days, id)
+  claim listed == days_in(days, id)
+
+  same_members_sorted(listed, days_in(days, id), (a, b) => a.0 < b.0)
+}
+
+spec fn chapters_in(chapters: Chapters, id: Str) -> SpecMap<(Text, Text), Chapter> {
+  chapters.contents().filter((key, _) => key.0 == id)
+}
+
+spec fn words_of(rows: SpecMap<(Text, Text), Chapter>) -> Int {
+  rows.entry_list().sum(row => chapter_words(row.value))
+}
+
+spec fn length_of(chapters: Chapters, id: Str) -> Int { words_of(chapters_in(chapters, id)) }
+
+proof fn same_rows_same_words(
+  a: SpecMap<(Text, Text), Chapter>,
+  b: SpecMap<(Text, Text), Chapter>,
+) {
+  require every key: (Text, Text) { a.get(key) == b.get(key) }
+  decreases a.size()
+  claim words_of(a) == words_of(b)
+
+  if a.entry_list().first() is some(row) {
+    same_rows_same_words(a.without(row.key), b.without(row.key))
+  } else if b.entry_list().first() is some(row) {
+    prove b.get(row.key) is not none
+  }
+}
+
+spec fn words_at(chapters: Chapters, id: Str, name: Str) -> Int {
+  if chapters.row((id, name)) is some(chapter) { chapter_words(chapter) } else { 0 }
+}
+
+proof fn length_after_edit(was: Chapters, now: Chapters, id: Str, name: Str) {
+  require now.differs_only_at(was, (id, name))
+  claim length_of(now, id) - words_at(now, id, name) == length_of(was, id) - words_at(was, id, name)
+
+  same_rows_same_words(
+    chapters_in(now, id).without((id, name)),
+    chapters_in(was, id).without((id, name)),
+  )
+}
+
+// Whether both states have the same rows for one manuscript.
+pub spec fn State.agrees_on(self, other: State, id: Str) -> Bool {
+  // A new table won't compile until it's listed here.
+  State { manuscripts, editors, chapters, days, chapter_days, saves, gone, cuts, erasures } = self
+
+  manuscripts.row(id) == other.manuscripts.row(id)
+    and erasures.row(id) == other.erasures.row(id)
+    and (every user: Text { editors.row((id, user)) == other.editors.row((id, user)) })
+    and (every name: Text { chapters.row((id, name)) == other.chapters.row((id, name)) })
+    and (every date: Date { days.row((id, date)) == other.days.row((id, date)) })
+    and (every name: Text {
+      every date: Date {
+        chapter_days.row((id, name, date)) == other.chapter_days.row((id, name, date))
+      }
+    })
+    and (every digest: Digest { saves.row((id, digest)) == other.saves.row((id, digest)) })
+    and (every digest: Digest { gone.row((id, digest)) == other.gone.row((id, digest)) })
+    and (every number: Int { cuts.row((id, number)) == other.cuts.row((id, number)) })
+}
+
+pub spec fn State.differs_only_in(self, other: State, id: Str) -> Bool {
+  every another: Text { another == id or @agrees_on(other, another) }
+}
