@@ -29,6 +29,19 @@ proof fn only_one_listing(days: Days, id: Str, listed: [(Date, Period)]) {
   same_members_sorted(listed, days_in(days, id), (a, b) => a.0 < b.0)
 }
 
+proof fn last_day_is_put(was: Days, now: Days, id: Str, date: Date, day: Period) {
+  spec listed = days_in(was, id)
+
+  require now.differs_only_at(was, (id, date)), now.row((id, date)) == day
+  require period.day_of_save(listed, date) == date
+
+  spec earlier = if listed.last()?.0 == date { listed[..listed.size - 1] } else { listed }
+  claim days_in(now, id) == earlier + [(date, day)]
+  claim was.row((id, date)) == if listed.last()?.0 == date { listed.last()?.1 } else { none }
+
+  only_one_listing(now, id, earlier + [(date, day)])
+}
+
 spec fn chapters_in(chapters: Chapters, id: Str) -> SpecMap<(Text, Text), Chapter> {
   chapters.contents().filter((key, _) => key.0 == id)
 }

@@ -1,6 +1,6 @@
 // The work done over a stretch of time, which is a day or a week.
 import time { Date }
-import ./tally { Figure, Tally }
+import ./tally { Change, Figure, Tally, net_words, written_words }
 
 // `length` is the manuscript's at the end. It's counted from the chapters, and not from the tally.
 pub data Period { saves: Size = 0, length: Int = 0, tally: Tally = Tally {} }
@@ -25,6 +25,40 @@ pub spec fn each_adds_up(periods: [(Date, Period)]) -> Bool {
   every at in 0..periods.size {
     length_before(periods, at) + periods[at].1.tally.net() == periods[at].1.length
   }
+}
+
+// The day that a save counts toward: the writer's date, unless a later day has begun.
+pub spec fn day_of_save(days: [(Date, Period)], date: Date) -> Date {
+  if days.last() is some((latest, _)) and date < latest { latest } else { date }
+}
+
+// Whether `now` is `was` with one save's changes added to the last day, which is `date`, and
+// now ends at `length`.
+pub spec fn adds_save(
+  now: [(Date, Period)],
+  was: [(Date, Period)],
+  date: Date,
+  changes: [Change],
+  length: Int,
+) -> Bool {
+  (last_date, day) = now.last() else return false
+  is_same_day = was.last()?.0 == date
+  so_far = if is_same_day { was[was.size - 1].1 } else { Period {} }
+
+  last_date == date
+    and now[..now.size - 1] == (if is_same_day { was[..was.size - 1] } else { was })
+    and day.length == length
+    and day.saves == so_far.saves + 1
+    and day.tally.net() == so_far.tally.net() + net_words(changes)
+    and day.tally.written() == so_far.tally.written() + written_words(changes)
+    and every figure: Figure {
+      day.tally.figure(figure) == so_far.tally.figure(figure) + changes.sum(it => it.figure(figure))
+    }
+}
+
+// The words that count as writing, from one date through another.
+pub spec fn written_in(days: [(Date, Period)], from: Date, to: Date) -> Int {
+  days.sum(((date, day)) => if from <= date <= to { day.tally.written() } else { 0 })
 }
 
 // The manuscript's length at the end of a week, or none if that week has no day.
@@ -83,6 +117,29 @@ pub fn by_week(days: [(Date, Period)]) -> List<(Date, Period)> {
   }
 
   weeks
+}
+
+// A save's changes go to the week that has its day, and to no other.
+pub proof fn save_goes_to_its_week(
+  now: [(Date, Period)],
+  was: [(Date, Period)],
+  date: Date,
+  changes: [Change],
+  length: Int,
+) {
+  require adds_save(now, was, date, changes, length)
+  claim every monday: Date {
+    every figure: Figure {
+      week_figure(now, monday, figure) - week_figure(was, monday, figure)
+        == if monday == date.monday() { changes.sum(it => it.figure(figure)) } else { 0 }
+    }
+  }
+
+  claim every from: Date {
+    every to: Date {
+      written_in(now, from, to) <= written_in(was, from, to) + written_words(changes)
+    }
+  }
 }
 
 proof fn mondays_keep_order(a: Date, b: Date) {

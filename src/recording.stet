@@ -50,6 +50,10 @@ spec fn State.unseen_in(self, id: Str, save: Save) -> Int {
   save.chapters.entry_list().sum(chapter => @unseen_words(id, chapter.value))
 }
 
+proof fn unseen_is_not_negative(state: State, id: Str, save: Save) {
+  claim state.unseen_in(id, save) >= 0
+}
+
 proof fn same_text_same_unseen(a: State, b: State, id: Str, save: Save) {
   require identical(a.chapters, b.chapters), identical(a.gone, b.gone)
   claim a.unseen_in(id, save) == b.unseen_in(id, save)
@@ -74,6 +78,14 @@ pub fn State.record(edit self, writer: Writer, save: Save, now: Moment) -> Recei
         == length_of(old @chapters, writer.manuscript_id) + net_words(result.changes)
   }
 
+  // The receipt's changes are added to the save's day, which ends at that length. Earlier days stay
+  // as they were.
+  spec was = days_in(old @days, writer.manuscript_id)
+  spec date = period.day_of_save(was, save.day)
+  claim if succeeds and not result.is_repeat {
+    period.adds_save(days_in(@days, writer.manuscript_id), was, date, result.changes, result.length)
+  }
+
   claim @differs_only_in(old self, writer.manuscript_id)
 
   // Only a paragraph that the manuscript has never had counts as writing, up to its own size.
@@ -87,6 +99,15 @@ pub fn State.record(edit self, writer: Writer, save: Save, now: Moment) -> Recei
 
   claim if succeeds {
     written_words(result.changes) <= (old self).unseen_in(writer.manuscript_id, save)
+  }
+
+  claim if succeeds {
+    every from: Date {
+      every to: Date {
+        period.written_in(days_in(@days, writer.manuscript_id), from, to)
+          <= period.written_in(was, from, to) + (old self).unseen_in(writer.manuscript_id, save)
+      }
+    }
   }
 
   // What it saves is remembered from then on.
@@ -115,6 +136,7 @@ pub fn State.record(edit self, writer: Writer, save: Save, now: Moment) -> Recei
   }
 
   id = writer.manuscript_id
+  proof unseen_is_not_negative(self, id, save)
   key = (copy id, save.digest())
   if @saves.has(key) {
     return Receipt { is_repeat: true, length: @length(id), changes: [] }
@@ -127,23 +149,31 @@ pub fn State.record(edit self, writer: Writer, save: Save, now: Moment) -> Recei
   changes = @apply(id, save)
   length = @length(id)
   day = @day_for(id, save)
-  @add_to_day(id, day, Period { saves: 1, length, tally: Tally.of(changes) })
+  @add_to_day(id, day, changes, length)
   @add_to_chapters(id, day, changes)
+  proof period.save_goes_to_its_week(days_in(@days, id), was, day, changes, length)
   Receipt { is_repeat: false, length, changes }
 }
 
 // A writer who flies west can save on an earlier date than before. Reopening that day would leave
 // its length at odds with the next one's.
 fn State.day_for(self, id: Str, save: Save) -> Date {
+  claim result == period.day_of_save(days_in(@days, id), save.day)
+
   [(_, latest)] = @days.all().under(id).reversed().limit(1).keys() else return save.day
   if save.day < latest { latest } else { save.day }
 }
 
-fn State.add_to_day(edit self, id: Str, day: Date, work: Period) {
-  claim @days.sum_change(old @days, day_words) == work.tally.net()
+fn State.add_to_day(edit self, id: Str, day: Date, changes: [Change], length: Int) {
+  proved require period.day_of_save(days_in(@days, id), day) == day
+  claim @days.sum_change(old @days, day_words) == net_words(changes)
+  claim @days.differs_only_at(old @days, (id, day))
+  claim period.adds_save(days_in(@days, id), days_in(old @days, id), day, changes, length)
 
   so_far = @days.get((id, day)) else Period {}
-  @days.put((id, day), so_far.followed_by(work))
+  total = so_far.followed_by(Period { saves: 1, length, tally: Tally.of(changes) })
+  @days.put((id, day), total)
+  proof last_day_is_put(old @days, @days, id, day, total)
 }
 
 fn State.check_quota(self, writer_id: Str, limit: Int = max_history_rows) {
