@@ -26,6 +26,9 @@ pub fn State.remove_member(edit self, edit tx: Tx, _member_id: Str) {
 pub fn State.erasure_times(self) -> store.Times<Text> { @erasures.times(it => it.due) }
 
 pub fn State.erase_some(edit self, edit _tx: Tx, id: Str) {
+  claim @differs_only_in(old self, id)
+  claim if (old self).is_balanced() { @is_balanced() }
+
   // A new table won't compile until it's listed here.
   State {
     manuscripts: _,
@@ -53,4 +56,6 @@ pub fn State.erase_some(edit self, edit _tx: Tx, id: Str) {
   _ = @days.remove_range(:under(id))
   _ = @chapters.remove_range(:under(id))
   @erasures.remove(id)
+  proof empty_balances(self, id)
+  proof others_still_balance(old self, self, id)
 }

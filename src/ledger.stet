@@ -81,6 +81,70 @@ proof fn length_after_edit(was: Chapters, now: Chapters, id: Str, name: Str) {
   )
 }
 
+// Each of a manuscript's days adds up, and the last one ends at the length of its chapters.
+spec fn books_balance(days: Days, chapters: Chapters, id: Str) -> Bool {
+  listed = days_in(days, id)
+  period.each_adds_up(listed)
+    and period.length_before(listed, listed.size) == length_of(chapters, id)
+}
+
+spec fn all_balance(days: Days, chapters: Chapters) -> Bool {
+  opaque
+
+  every id: Text { books_balance(days, chapters, id) }
+}
+
+// This is true of a new server, and `State.rules` has every change prove that it stays true.
+pub spec fn State.is_balanced(self) -> Bool { all_balance(@days, @chapters) }
+
+pub proof fn new_state_is_balanced() {
+  claim State {}.is_balanced()
+
+  prove every id: Text { books_balance(State {}.days, State {}.chapters, id) } by {
+    empty_balances(State {}, id)
+  }
+}
+
+proof fn empty_balances(state: State, id: Str) {
+  require every date: Date { state.days.row((id, date)) is none }
+  require every name: Text { state.chapters.row((id, name)) is none }
+  claim books_balance(state.days, state.chapters, id)
+
+  only_one_listing(state.days, id, [])
+  prove every key: (Text, Text) { key.0 != id or state.chapters.row(key) is none } by {
+    prove state.chapters.row((id, key.1)) is none
+  }
+
+  same_rows_same_words(chapters_in(state.chapters, id), SpecMap<(Text, Text), Chapter>())
+}
+
+proof fn same_rows_same_books(a: State, b: State, id: Str) {
+  require a.agrees_on(b, id)
+  claim days_in(a.days, id) == days_in(b.days, id)
+  claim length_of(a.chapters, id) == length_of(b.chapters, id)
+
+  only_one_listing(b.days, id, days_in(a.days, id))
+  prove every key: (Text, Text) { key.0 != id or a.chapters.row(key) == b.chapters.row(key) } by {
+    prove a.chapters.row((id, key.1)) == b.chapters.row((id, key.1))
+  }
+
+  same_rows_same_words(chapters_in(a.chapters, id), chapters_in(b.chapters, id))
+}
+
+proof fn others_still_balance(was: State, now: State, id: Str) {
+  require now.differs_only_in(was, id)
+  claim if was.is_balanced() { books_balance(was.days, was.chapters, id) }
+  claim if was.is_balanced() and books_balance(now.days, now.chapters, id) { now.is_balanced() }
+
+  prove every other: Text {
+    if other != id {
+      books_balance(now.days, now.chapters, other) == books_balance(was.days, was.chapters, other)
+    }
+  } by {
+    same_rows_same_books(now, was, other)
+  }
+}
+
 // Whether both states have the same rows for one manuscript.
 pub spec fn State.agrees_on(self, other: State, id: Str) -> Bool {
   // A new table won't compile until it's listed here.

@@ -128,6 +128,10 @@ pub proof fn save_goes_to_its_week(
   length: Int,
 ) {
   require adds_save(now, was, date, changes, length)
+  claim if each_adds_up(was) and length_before(was, was.size) + net_words(changes) == length {
+    each_adds_up(now) and length_before(now, now.size) == length
+  }
+
   claim every monday: Date {
     every figure: Figure {
       week_figure(now, monday, figure) - week_figure(was, monday, figure)

@@ -87,6 +87,7 @@ pub fn State.record(edit self, writer: Writer, save: Save, now: Moment) -> Recei
   }
 
   claim @differs_only_in(old self, writer.manuscript_id)
+  claim if succeeds and (old self).is_balanced() { @is_balanced() }
 
   // Only a paragraph that the manuscript has never had counts as writing, up to its own size.
   claim if succeeds {
@@ -152,6 +153,7 @@ pub fn State.record(edit self, writer: Writer, save: Save, now: Moment) -> Recei
   @add_to_day(id, day, changes, length)
   @add_to_chapters(id, day, changes)
   proof period.save_goes_to_its_week(days_in(@days, id), was, day, changes, length)
+  proof others_still_balance(old self, self, id)
   Receipt { is_repeat: false, length, changes }
 }
 

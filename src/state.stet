@@ -109,6 +109,11 @@ pub State is saved_state.Stored {
     adds_up = days.total_change(before.days, day => day.tally.net())
       == chapters.total_change(before.chapters, chapter => chapter.words())
     tx.guard_rule("words gained minus words lost is the change in length", adds_up)
+
+    // That adds all manuscripts and days together. This says the same of each, and never runs.
+    if not tx.skips_proof {
+      proved require if before.is_balanced() { after.is_balanced() }
+    }
   }
 }
 
