@@ -19,7 +19,7 @@ pub fn State.delete_manuscript(edit self, writer: Writer, now: Moment) {
 
 // Deletes a removed member's data. The library calls it as that member.
 pub fn State.remove_member(edit self, edit tx: Tx, _member_id: Str) {
-  _ = @editors.remove_range_by(it => it.editor, :exactly(tx.user_id))
+  for key in @editors.all_with_key(it => it.editor, tx.user_id).keys() { @editors.remove(key) }
   for id in @manuscript_ids(tx.user_id) { @delete_manuscript(@writer_in(tx, id), tx.now) }
 }
 
@@ -42,12 +42,12 @@ pub fn State.erase_some(edit self, edit _tx: Tx, id: Str) {
     erasures: _,
   } = self
 
+  due = @erasures.get(id) else panic("a row that's due is there")
   removed = @chapter_days.remove_range(:under(id), rows_per_step).size
     + @saves.remove_range(:under(id), rows_per_step).size
     + @gone.remove_range(:under(id), rows_per_step).size
     + @cuts.remove_range(:under(id), rows_per_step).size
   if removed > 0 {
-    due = @erasures.get(id) else panic("a row that's due is there")
     @erasures.put(id, due + 1ms)
     return
   }

@@ -83,13 +83,16 @@ pub State is saved_state.Stored {
         row => row.writer_id,
         id => id == tx.user_id,
       )
-    tx.guard_rule("only its writer can change a manuscript", only_own)
+    kept_only_own = tx.keeps_rule("only its writer can change a manuscript", only_own)
+    proved require kept_only_own
 
     writer_chooses = editors.all_changes(before.editors, ((id, editor_id), _, added_at) => {
       before.may_change(tx, id) or (editor_id == tx.user_id and added_at is none)
     })
 
-    tx.guard_rule("only its writer chooses a manuscript's editors, who may leave", writer_chooses)
+    kept_writer_chooses =
+      tx.keeps_rule("only its writer chooses a manuscript's editors, who may leave", writer_chooses)
+    proved require kept_writer_chooses
 
     only_own_rows = chapters.all_changes(
       before.chapters,
@@ -104,7 +107,9 @@ pub State is saved_state.Stored {
       and erasures.all_changes(before.erasures, (id, _, _) => before.may_change(tx, id))
       and cuts.all_changes(before.cuts, ((id, _), _, _) => before.may_change(tx, id))
       and gone.all_changes(before.gone, ((id, _), _, _) => before.may_change(tx, id))
-    tx.guard_rule("only its writer can change what a manuscript holds", only_own_rows)
+    kept_only_own_rows =
+      tx.keeps_rule("only its writer can change what a manuscript holds", only_own_rows)
+    proved require kept_only_own_rows
 
     adds_up = days.total_change(before.days, day => day.tally.net())
       == chapters.total_change(before.chapters, chapter => chapter.words())
