@@ -37,6 +37,12 @@ spec fn State.has_had(self, id: Str, digest: Digest) -> Bool {
   @gone.has((id, digest)) or any name: Text { @has_in(id, name, digest) }
 }
 
+spec fn State.remembers_all(self, earlier: State, id: Str) -> Bool {
+  every digest: Digest {
+    if earlier.has_had(id, digest) { @has_had(id, digest) }
+  }
+}
+
 spec fn State.unseen_size(self, id: Str, paragraph: Paragraph) -> Int {
   if @has_had(id, paragraph.digest) { 0 } else { paragraph.words }
 }
@@ -118,10 +124,10 @@ pub fn State.record(edit self, writer: Writer, save: Save, now: Moment) -> Recei
     }
   }
 
-  claim if succeeds {
-    every digest: Digest {
-      if (old self).has_had(writer.manuscript_id, digest) { @has_had(writer.manuscript_id, digest) }
-    }
+  claim if succeeds { @remembers_all(old self, writer.manuscript_id) }
+
+  claim every cut: (Text, Digest) {
+    if (old @gone).has(cut) { @gone.has(cut) }
   }
 
   // A save is a repeat if it has been recorded before, and then it's accepted and changes nothing.
@@ -229,10 +235,9 @@ fn State.apply(edit self, id: Str, save: Save) -> List<Change> {
     }
   }
 
-  claim if succeeds {
-    every digest: Digest {
-      if (old self).has_had(id, digest) { @has_had(id, digest) }
-    }
+  claim if succeeds { @remembers_all(old self, id) }
+  claim every key: (Text, Digest) {
+    if (old @gone).has(key) { @gone.has(key) }
   }
 
   claim if succeeds {
@@ -360,8 +365,8 @@ fn State.put_chapter(edit self, id: Str, name: Str, paragraphs: [Paragraph]) {
 
 fn State.remember_departed(edit self, id: Str, departed: [Placed]) {
   claim every placed in departed { @gone.has((id, placed.paragraph.digest)) }
-  claim every digest: Digest {
-    if (old @gone).has((id, digest)) { @gone.has((id, digest)) }
+  claim every key: (Text, Digest) {
+    if (old @gone).has(key) { @gone.has(key) }
   }
 
   claim @differs_only_in(old self, id)

@@ -111,13 +111,37 @@ pub State is saved_state.Stored {
       tx.keeps_rule("only its writer can change what a manuscript holds", only_own_rows)
     proved require kept_only_own_rows
 
+    // Anyone's change may erase, so a manuscript that's still in use mustn't be listed for it.
+    deleted_first = erasures.all_changes(
+      before.erasures,
+      (id, was, _) => was is not none or not manuscripts.has(id),
+    )
+    kept_deleted_first = tx.keeps_rule("only a deleted manuscript is erased", deleted_first)
+    proved require kept_deleted_first
+
+    // Without its row, a repeated save would count again, and a restored paragraph would be new.
+    remembers = saves.all_changes(
+      before.saves,
+      ((id, _), _, now) => now is not none or before.erasures.has(id),
+    )
+      and gone.all_changes(
+        before.gone,
+        ((id, _), _, now) => now is not none or before.erasures.has(id),
+      )
+    kept_remembers = tx.keeps_rule("a save or a cut paragraph is never forgotten", remembers)
+    proved require kept_remembers
+
     adds_up = days.total_change(before.days, day => day.tally.net())
       == chapters.total_change(before.chapters, chapter => chapter.words())
     tx.guard_rule("words gained minus words lost is the change in length", adds_up)
 
-    // That adds all manuscripts and days together. This says the same of each, and never runs.
+    // These would take too long to check, so they're only proved.
     if not tx.skips_proof {
+      // The last rule adds all manuscripts and days together. This says the same of each.
       proved require if before.is_balanced() { after.is_balanced() }
+
+      // No paragraph leaves a chapter without being remembered.
+      proved require every id: Text { before.erasures.has(id) or after.remembers_all(before, id) }
     }
   }
 }

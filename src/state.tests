@@ -11,8 +11,18 @@ fn anns_state() -> State {
   state
 }
 
+fn delete_book(edit state: State) {
+  state.delete_manuscript(
+    state.admit_writer("ann", "book") catch _ { panic("it's Ann's") },
+    Moment.epoch(),
+  )
+}
+
 fn is_allowed(user_id: Str, make_edit: fn(edit State)) -> Bool {
-  before = anns_state()
+  is_allowed_in(anns_state(), user_id, make_edit)
+}
+
+fn is_allowed_in(before: State, user_id: Str, make_edit: fn(edit State)) -> Bool {
   var after = copy before, tx = saved_state.fake_tx(user_id, Moment.epoch())
   make_edit(edit after)
   saved_state.run_rules(before, after, edit tx)
@@ -36,7 +46,8 @@ test "only its writer can change what a manuscript holds" {
   expect is_allowed(user, state => state.days.put(("book", today), Period {})) == (user == "ann")
   expect is_allowed(user, state => state.chapter_days.put(("book", "one", today), Tally {}))
     == (user == "ann")
-  expect is_allowed(user, state => state.erasures.put("book", Moment.epoch())) == (user == "ann")
+  expect is_allowed(user, delete_book) == (user == "ann")
+  expect not is_allowed(user, state => state.erasures.put("nobody's", Moment.epoch()))
   expect is_allowed(user, state => state.gone.put(("book", prose.digest), place)) == (user == "ann")
   expect is_allowed(user, state => state.chapters.put(("book", "one"), Chapter { paragraphs: [] }))
     == (user == "ann")
@@ -47,6 +58,26 @@ test "only its writer chooses a manuscript's editors, who may leave" {
   expect is_allowed(user, state => state.editors.put(("book", "bo"), Moment.epoch()))
     == (user == "ann")
   expect is_allowed(user, state => state.editors.remove(("book", "ed"))) == (user != "bo")
+}
+
+test "only a deleted manuscript is erased" {
+  expect not is_allowed("ann", state => state.erasures.put("book", Moment.epoch()))
+}
+
+test "a save or a cut paragraph is never forgotten, until its manuscript is deleted" {
+  key = (Text("book"), Paragraph(1, [1]).digest)
+  var before = anns_state()
+  before.saves.put(key, Moment.epoch())
+  before.gone.put(key, Place { chapter: "one", position: 1 })
+
+  is_deleted = each(false, true)
+  if is_deleted { delete_book(edit before) }
+  expect is_allowed_in(before, "ann", state => state.saves.remove(key)) == is_deleted
+  expect is_allowed_in(before, "ann", state => state.gone.remove(key)) == is_deleted
+  expect is_allowed_in(before, "ann", state => state.gone.put(key, Place {
+    chapter: "two",
+    position: 1,
+  }))
 }
 
 test "words gained minus words lost is the change in length" {
