@@ -11,6 +11,8 @@
   sees much of their drafting under revised. It doesn't count as rework.
 - **May an editor see the week in progress?** They do, so one who asks every day can work out
   each day's totals.
+- **May an editor learn when a manuscript was started?** I took that as finer than a week, so ids
+  are now random. One that was made before that keeps its id, which shows the time.
 
 ## Rules that must always hold
 1. Moving a paragraph, within a chapter or to another, never counts as new writing.
@@ -43,6 +45,7 @@
   a deleted chapter isn't ranked.
 - A save's day is never earlier than the last save's, even if the writer has flown west. Days and
   weeks with no saves aren't listed.
+- A writer's manuscripts are listed oldest first. An editor's are in no particular order.
 - An account whose name is an e-mail address can't be made an editor, since nothing confirms it.
 - A writer may have 100 manuscripts, each with 50 editors, and a million rows of history in all: one
   for each save, each replaced paragraph and each day's work on a chapter. Past that, the reply is

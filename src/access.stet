@@ -4,9 +4,10 @@ part of state
 import error
 import server/http { SignedIn }
 
-// The ids and titles of the caller's own manuscripts.
+// The ids and titles of the caller's own manuscripts, oldest first.
 pub fn State.own_titles(self, caller: SignedIn<Text>) -> List<(Text, Text)> {
-  @manuscripts.all_with_key(it => it.writer, caller.id).map(row => (row.key(), row.value().title))
+  rows = @manuscripts.all_with_key(it => it.writer, caller.id).to_list()
+  rows.sorted_by(((_, row)) => row.sort_key[..]).map(((id, row)) => (id, row.title))
 }
 
 // The right to change one manuscript and to see all of it. Only this module can make one.

@@ -6,6 +6,7 @@ import server/request_search
 import server/scenarios {
   Reply, TestClient, anonymous, as_user, day, kill, start, stored_rows, wait,
 }
+import server/two_worlds
 import ./samples { dawn, letter, phrases_of, storm }
 
 fn with_server(scenario: fn()) { scenarios.run(main, scenario) }
@@ -64,6 +65,17 @@ test "a manuscript is listed for its writer alone, and survives a crash" with sc
     start([])
     expect ann.get("/manuscripts").text_at("manuscripts.0.title") == "The Lighthouse"
     expect bo.get("/manuscripts").int_at("manuscripts.size") == 0
+  })
+}
+
+test "a writer's manuscripts are listed oldest first" with scenarios {
+  with_server(() => {
+    ann = sign_up("ann")
+    books = List.filled_by(8, _ => start_book(ann))
+    listed = ann.get("/manuscripts")
+    for at, book in books {
+      expect book == "/manuscripts/{listed.text_at("manuscripts.{at}.id")}"
+    }
   })
 }
 
@@ -386,6 +398,97 @@ test "someone who takes a departed editor's name doesn't get their access" with 
     wait(1m)
     expect sign_up("ed").get("/shared").int_at("manuscripts.size") == 0
     expect ann.get("{book}/editors").json_at("editors") == "[]"
+  })
+}
+
+// ## What others can't tell
+// Each scene is played with and without a secret, and then outsiders try every route in both.
+
+test "a stranger can't tell that a manuscript exists, even by saving the same prose"
+    with scenarios {
+  set_time_limit(120s)
+  two_worlds.run(with_server, worlds => {
+    (ann, ed, bo) = (sign_up("ann"), sign_up("ed"), sign_up("bo"))
+    own = start_book(bo, "The Harbor")
+    _ = bo.put("{own}/editors/ed", "")
+    _ = ann.put("{start_book(ann, "The Reef")}/editors/bo", "")
+
+    created = worlds.secretly(owner: ann, outsiders: [bo, anonymous()], () => {
+      reply = ann.post("/manuscripts", `{"title":"The Lighthouse"}`)
+      book = "/manuscripts/{reply.text_at("id")}"
+      _ = post_save(ann, book, [("one", [storm, letter, dawn])])
+      _ = post_save(ann, book, [("one", [storm])])
+      _ = ann.put("{book}/editors/ed", "")
+      reply
+    })
+
+    _ = start_book(bo, "The Pier")
+    _ = post_save(bo, own, [("one", [storm, letter, dawn.replace("rocks", "cliffs")])])
+
+    // One refusal for each check that a save has to pass.
+    secret = "/manuscripts/{created.text_at("id")}"
+    for saved_at in ["2027-01-01T00:00:00Z", "{Clock.now()}", "2028-01-01T00:00:00Z"] {
+      _ = post_save_at(bo, secret, saved_at, [("one", [storm])])
+    }
+
+    for name in ["ed", "nobody"] {
+      _ = bo.put("{secret}/editors/{name}", "")
+      _ = bo.delete("{secret}/editors/{name}")
+    }
+  })
+}
+
+test "a former editor can't tell that the writer has gone on" with scenarios {
+  set_time_limit(120s)
+  two_worlds.run(with_server, worlds => {
+    (ann, ed) = (sign_up("ann"), sign_up("ed"))
+    book = start_book(ann)
+    _ = ann.put("{book}/editors/ed", "")
+    _ = ann.delete("{book}/editors/ed")
+    _ = worlds.secretly(owner: ann, outsiders: [ed], () => post_save(ann, book, [("one", [storm])]))
+  })
+}
+
+test "an editor can't tell which days, chapters or words made up a week" with scenarios {
+  set_time_limit(120s)
+  two_worlds.run(with_server, worlds => {
+    (ann, ed, _) = (sign_up("ann"), sign_up("ed"), sign_up("bo"))
+    book = start_book(ann)
+    _ = ann.put("{book}/editors/ed", "")
+
+    // Either way, three saves write 36 words and cut 16.
+    _ = worlds.secretly_either(
+      owner: ann,
+      outsiders: [ed],
+      () => {
+        _ = post_save_at(ann, book, "2027-02-22T08:00:00Z", [("one", [storm])])
+        _ = post_save_at(ann, book, "2027-02-24T08:00:00Z", [("two", [letter])])
+        post_save_at(ann, book, "2027-02-28T23:00:00Z", [("two", [])])
+      },
+      () => {
+        _ = ann.put("{book}/editors/bo", "")
+        (kept, cut) = (storm.upper_ascii(), letter.upper_ascii())
+        _ = post_save_at(ann, book, "2027-02-23T01:00:00Z", [("prologue", [cut, kept])])
+        _ = post_save_at(ann, book, "2027-02-23T02:00:00Z", [("prologue", [kept])])
+        post_save_at(ann, book, "2027-02-23T03:00:00Z", [])
+      },
+    )
+
+    expect ed.get("{book}/weeks").int_at("weeks.0.gained") == 36
+    _ = post_save_at(ed, book, "2027-02-25T08:00:00Z", [])
+    worlds.also_get(["{book}/weeks?from=2027-02-24", "{book}/weeks?to=2027-02-22"])
+  })
+}
+
+// Two worlds can't show this, since each secret gets its own random numbers.
+test "a manuscript's id doesn't tell an editor when it was started" with scenarios {
+  with_server(() => {
+    ann = sign_up("ann")
+    ids = List.filled_by(8, _ => Text(start_book(ann).trim_prefix("/manuscripts/")))
+    expect not ids.is_sorted()
+
+    // Ids that held the time would have its leading digits in common.
+    for at in 0..32 { expect ids.any(id => id[at] != ids[0][at]) }
   })
 }
 

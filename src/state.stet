@@ -2,6 +2,7 @@
 // route can only reach them through this module, and access.stet says who may.
 part access, erasing, ledger, recording
 
+import codec
 import time { Date }
 import server/saved_state { Tx }
 import server/store
@@ -15,7 +16,14 @@ const max_editors = 50           // for each manuscript
 pub type Title = Text
   where not it.is_blank() and it.char_count() <= 200, "must have 1 to 200 characters"
 
-data Manuscript { writer_id: Text, title: Title, last_saved_at: Moment? = none }
+// `sort_key` puts a writer's manuscripts in the order that they were started. The oldest have none,
+// and their ids are in that order.
+data Manuscript {
+  writer_id: Text,
+  title: Title,
+  last_saved_at: Moment? = none,
+  sort_key: Text = "",
+}
 
 data ManuscriptIndexes { writer: store.Index<Text> }
 
@@ -156,7 +164,9 @@ pub fn State.add_manuscript(edit self, edit tx: Tx, title: Title) -> Text {
     fail error.conflict("You have too many manuscripts.", code: "over_quota")
   }
 
-  id = tx.new_id()
-  @manuscripts.insert(id, Manuscript { writer_id: tx.user_id, title })
+  // Editors see the id, and one from `new_id` would tell them when it was made.
+  id = codec.hex(Random.bytes(16))
+  sort_key = tx.new_id()
+  @manuscripts.insert(id, Manuscript { writer_id: tx.user_id, title, sort_key })
   id
 }
