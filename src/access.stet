@@ -38,6 +38,8 @@ fn State.may_change(self, tx: Tx, id: Str) -> Bool {
 
 // The days that had a save, oldest first.
 pub fn State.daily_work(self, writer: Writer) -> List<(Date, Period)> {
+  claim result == @listed_days(writer.manuscript_id)
+
   @days_of(writer.manuscript_id)
 }
 
@@ -105,9 +107,11 @@ pub data WeeklyWork { title: Text, weeks: List<(Date, Period)> }
 
 // This is all that an editor can get. It takes no range of dates, which could single out a day.
 pub fn State.weekly_work(self, caller: SignedIn<Text>, id: Str) -> WeeklyWork {
-  claim if succeeds {
-    @manuscripts.get(id)?.writer_id == caller.id or @editors.has((id, caller.id))
-  }
+  claim succeeds
+    == (@manuscripts.has(id)
+      and (@manuscripts.get(id)?.writer_id == caller.id or @editors.has((id, caller.id))))
+  claim if succeeds { period.are_weeks_of(result.weeks, @listed_days(id)) }
+  claim if succeeds and @is_balanced() { period.each_adds_up(result.weeks) }
 
   manuscript = error.found(@manuscripts.get(id))
   if manuscript.writer_id != caller.id and not @editors.has((id, caller.id)) {

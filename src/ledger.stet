@@ -22,6 +22,12 @@ spec fn days_in(days: Days, id: Str) -> [(Date, Period)] {
   days.entries().filter(((key, _)) => key.0 == id).map(((key, day)) => (key.1, day))
 }
 
+pub spec fn State.listed_days(self, id: Str) -> [(Date, Period)] {
+  claim if @is_balanced() { period.each_adds_up(result) }
+
+  days_in(@days, id)
+}
+
 proof fn only_one_listing(days: Days, id: Str, listed: [(Date, Period)]) {
   require lists_days(listed, days, id)
   claim listed == days_in(days, id)

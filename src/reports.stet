@@ -4,7 +4,7 @@ import time { Date }
 import server/http { Request, SignedIn }
 import server/verbs { Verbs }
 import ./period { Period }
-import ./state { database }
+import ./state { State, database }
 import ./tally { Tally }
 
 pub fn add_routes(edit router: http.Router<Text>) {
@@ -14,31 +14,69 @@ pub fn add_routes(edit router: http.Router<Text>) {
 }
 
 // Both ends are included.
-data Dates is http.Query { from: Date? = none, to: Date? = none }
+pub data Dates { from: Date? = none, to: Date? = none }
+pub Dates is http.Query
 
 fn Dates.has(self, date: Date) -> Bool { (@from else date) <= date <= (@to else date) }
 
-data PeriodView { date: Date, saves: Int, length: Int, gained: Int, lost: Int, work: Tally }
+pub data PeriodView { date: Date, saves: Int, length: Int, gained: Int, lost: Int, work: Tally }
+
+spec fn shows(views: [PeriodView], periods: [(Date, Period)]) -> Bool {
+  views.size == periods.size and every at, (date, stored) in periods {
+    views[at].date == date
+      and views[at].saves == stored.saves
+      and views[at].length == stored.length
+      and views[at].work == stored.tally
+      and views[at].gained == stored.tally.gained()
+      and views[at].lost == stored.tally.lost()
+  }
+}
+
+// Each one's gains less its losses take the last one's length to its own. The first starts from 0.
+spec fn each_adds_up(views: [PeriodView]) -> Bool {
+  every at, view in views {
+    view.gained - view.lost == view.length - (views.get(at - 1)?.length else 0)
+  }
+}
 
 fn view_period(date: Date, period: Period) -> PeriodView {
   Period { saves, length, tally } = period
   PeriodView { date, saves, length, gained: tally.gained(), lost: tally.lost(), work: tally }
 }
 
-data Days is Json { title: Text, days: List<PeriodView> }
+pub data Days is Json { title: Text, days: List<PeriodView> }
 
 fn list_days(caller: SignedIn<Text>, request: Request, id: Str, dates: Dates) -> Days {
-  database.read(request, state => {
-    writer = state.writer(caller, id)
-    days = state.daily_work(writer).filter(((date, _)) => dates.has(date))
-    Days { title: writer.title, days: days.map(((date, period)) => view_period(date, period)) }
-  })
+  database.read(request, state => days_reply(state, caller, id, dates))
 }
 
-data Weeks is Json { title: Text, weeks: List<PeriodView> }
+pub fn days_reply(state: State, caller: SignedIn<Text>, id: Str, dates: Dates) -> Days {
+  claim if succeeds {
+    shows(result.days, state.listed_days(id).filter(((date, _)) => dates.has(date)))
+  }
+
+  claim if succeeds and state.is_balanced() and dates == Dates {} { each_adds_up(result.days) }
+
+  writer = state.writer(caller, id)
+  days = state.daily_work(writer).filter(((date, _)) => dates.has(date))
+  prove if dates == Dates {} { days == state.listed_days(id) } by {
+    prove every (date, _) in state.listed_days(id) { dates.has(date) }
+  }
+
+  Days { title: writer.title, days: days.map(((date, period)) => view_period(date, period)) }
+}
+
+pub data Weeks is Json { title: Text, weeks: List<PeriodView> }
 
 fn list_weeks(caller: SignedIn<Text>, request: Request, id: Str) -> Weeks {
-  work = database.read(request, state => state.weekly_work(caller, id))
+  database.read(request, state => weeks_reply(state, caller, id))
+}
+
+pub fn weeks_reply(state: State, caller: SignedIn<Text>, id: Str) -> Weeks {
+  claim if succeeds { shows(result.weeks, state.weekly_work(caller, id).weeks) }
+  claim if succeeds and state.is_balanced() { each_adds_up(result.weeks) }
+
+  work = state.weekly_work(caller, id)
   Weeks { title: work.title, weeks: work.weeks.map(((monday, week)) => view_period(monday, week)) }
 }
 
