@@ -92,6 +92,17 @@ pub spec fn are_weeks_of(weeks: [(Date, Period)], days: [(Date, Period)]) -> Boo
     }
 }
 
+// The days may differ in any way that leaves each week's totals the same.
+pub spec fn have_same_weeks(a: [(Date, Period)], b: [(Date, Period)]) -> Bool {
+  every monday: Date {
+    week_length(a, monday) == week_length(b, monday)
+      and week_saves(a, monday) == week_saves(b, monday)
+      and every figure: Figure {
+        week_figure(a, monday, figure) == week_figure(b, monday, figure)
+      }
+  }
+}
+
 // Adds up days that are in order. A week is known by its Monday.
 pub fn by_week(days: [(Date, Period)]) -> List<(Date, Period)> {
   claim result.sum(((_, week)) => week.tally.net()) == days.sum(((_, day)) => day.tally.net())
@@ -144,6 +155,25 @@ pub proof fn save_goes_to_its_week(
       written_in(now, from, to) <= written_in(was, from, to) + written_words(changes)
     }
   }
+}
+
+// A list of weeks has nothing in it but their totals.
+pub proof fn totals_decide(
+  a: [(Date, Period)],
+  b: [(Date, Period)],
+  days_a: [(Date, Period)],
+  days_b: [(Date, Period)],
+) {
+  require are_weeks_of(a, days_a), are_weeks_of(b, days_b), have_same_weeks(days_a, days_b)
+  claim a == b
+
+  prove every i in 0..a.size {
+    every j in 0..b.size { a[i].0 != b[j].0 or a[i] == b[j] }
+  } by {
+    if a[i].0 == b[j].0 { tally.figures_decide(a[i].1.tally, b[j].1.tally) }
+  }
+
+  same_members_sorted(a, b, (x, y) => x.0 < y.0)
 }
 
 proof fn mondays_keep_order(a: Date, b: Date) {

@@ -4,7 +4,7 @@ import time { Date }
 import server/http { Request, SignedIn }
 import server/verbs { Verbs }
 import ./period { Period }
-import ./state { State, database }
+import ./state { ChapterWork, State, database }
 import ./tally { Tally }
 
 pub fn add_routes(edit router: http.Router<Text>) {
@@ -80,22 +80,26 @@ pub fn weeks_reply(state: State, caller: SignedIn<Text>, id: Str) -> Weeks {
   Weeks { title: work.title, weeks: work.weeks.map(((monday, week)) => view_period(monday, week)) }
 }
 
-data ChapterView { name: Text, length: Int, reworked: Int, work: Tally }
-data Chapters is Json { title: Text, chapters: List<ChapterView> }
+pub data ChapterView { name: Text, length: Int, reworked: Int, work: Tally }
+pub data Chapters is Json { title: Text, chapters: List<ChapterView> }
+
+fn list_chapters(caller: SignedIn<Text>, request: Request, id: Str, dates: Dates) -> Chapters {
+  database.read(request, state => chapters_reply(state, caller, id, dates))
+}
 
 // The most reworked come first, and ties go by name.
-fn list_chapters(caller: SignedIn<Text>, request: Request, id: Str, dates: Dates) -> Chapters {
-  database.read(request, state => {
-    writer = state.writer(caller, id)
-    chapters = state.chapter_work(writer, date => dates.has(date)).map(it => {
-      ChapterView {
-        name: it.name,
-        length: it.length,
-        reworked: it.tally.reworked(),
-        work: it.tally,
-      }
-    })
+pub fn chapters_reply(state: State, caller: SignedIn<Text>, id: Str, dates: Dates) -> Chapters {
+  writer = state.writer(caller, id)
+  Chapters {
+    title: writer.title,
+    chapters: rank(state.chapter_work(writer, date => dates.has(date))),
+  }
+}
 
-    Chapters { title: writer.title, chapters: chapters.sorted_by(chapter => -chapter.reworked) }
+fn rank(chapters: [ChapterWork]) -> List<ChapterView> {
+  views = chapters.map(it => {
+    ChapterView { name: it.name, length: it.length, reworked: it.tally.reworked(), work: it.tally }
   })
+
+  views.sorted_by(chapter => -chapter.reworked)
 }

@@ -1,6 +1,6 @@
 // The stored data, and the rules that every change has to follow. The tables are private, so a
 // route can only reach them through this module, and access.stet says who may.
-part access, erasing, ledger, recording
+part access, erasing, ledger, privacy, recording
 
 import codec
 import time { Date }

@@ -52,21 +52,46 @@ pub Tally is Json
 pub data Figure { kind: Kind, measure: Measure }
 pub type Measure = paragraphs | words | gained | lost
 
-pub spec fn Tally.figure(self, figure: Figure) -> Int {
-  work = match figure.kind {
+spec fn Tally.work(self, kind: Kind) -> Work {
+  match kind {
     :new => @new
     :revised => @revised
     :moved => @moved
     :cut => @cut
     :restored => @restored
   }
+}
 
+pub spec fn Tally.figure(self, figure: Figure) -> Int {
+  work = @work(figure.kind)
   match figure.measure {
     :paragraphs => work.paragraphs
     :words => work.words
     :gained => work.gained
     :lost => work.lost
   }
+}
+
+pub proof fn figures_decide(a: Tally, b: Tally) {
+  require every figure: Figure { a.figure(figure) == b.figure(figure) }
+  claim a == b
+
+  same_work(a, b, :new)
+  same_work(a, b, :revised)
+  same_work(a, b, :moved)
+  same_work(a, b, :cut)
+  same_work(a, b, :restored)
+}
+
+proof fn same_work(a: Tally, b: Tally, kind: Kind) {
+  require every figure: Figure { a.figure(figure) == b.figure(figure) }
+  claim a.work(kind) == b.work(kind)
+
+  prove a.figure(Figure { kind, measure: :paragraphs })
+    == b.figure(Figure { kind, measure: :paragraphs })
+  prove a.figure(Figure { kind, measure: :words }) == b.figure(Figure { kind, measure: :words })
+  prove a.figure(Figure { kind, measure: :gained }) == b.figure(Figure { kind, measure: :gained })
+  prove a.figure(Figure { kind, measure: :lost }) == b.figure(Figure { kind, measure: :lost })
 }
 
 // What this change should add to a figure.
