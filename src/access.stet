@@ -3,10 +3,24 @@ part of state
 
 import error
 import server/http { SignedIn }
+import ./dates { Dates }
 
 // The ids and titles of the caller's own manuscripts, oldest first.
 pub fn State.own_titles(self, caller: SignedIn<Text>) -> List<(Text, Text)> {
-  rows = @manuscripts.all_with_key(it => it.writer, caller.id).to_list()
+  oldest_first(@manuscripts_of(caller.id))
+}
+
+fn State.manuscripts_of(self, writer_id: Str) -> List<(Text, Manuscript)> {
+  claim result.strictly_sorted((a, b) => a.0 < b.0)
+  claim every (id, row) in result { @manuscripts.row(id) == row and row.writer_id == writer_id }
+  claim every id: Text {
+    @manuscripts.row(id)?.writer_id != writer_id or any (listed, _) in result { listed == id }
+  }
+
+  @manuscripts.all_with_key(it => it.writer, writer_id).to_list()
+}
+
+fn oldest_first(rows: [(Text, Manuscript)]) -> List<(Text, Text)> {
   rows.sorted_by(((_, row)) => row.sort_key[..]).map(((id, row)) => (id, row.title))
 }
 
@@ -53,21 +67,46 @@ fn State.days_of(self, id: Str) -> List<(Date, Period)> {
 
 pub data ChapterWork { name: Text, length: Int, tally: Tally }
 
-// The chapters that the manuscript has now, by name, with their work on the days that are wanted.
-pub fn State.chapter_work(self, writer: Writer, is_wanted: fn(Date) -> Bool) -> List<ChapterWork> {
-  id = writer.manuscript_id
-  var chapters = List<ChapterWork>()
-  for chapter in @chapters.all().under(id) {
-    (_, name) = chapter.key()
-    var tally = Tally {}
-    for day in @chapter_days.all().under((id, name)) {
-      if is_wanted(day.key().2) { tally = tally.plus(day.value()) }
-    }
-
-    chapters.push(ChapterWork { name, length: chapter.value().words(), tally })
+// The chapters that the manuscript has now, by name, with their work on those dates.
+pub fn State.chapter_work(self, writer: Writer, dates: Dates) -> List<ChapterWork> {
+  spec keys = @chapters.keys_in(:under(writer.manuscript_id))
+  claim result.size == keys.size and every at, chapter in result {
+    chapter.name == keys[at].1
+      and chapter.length == words_at(@chapters, writer.manuscript_id, chapter.name)
+      and every figure: Figure {
+        chapter.tally.figure(figure) == figure_of(
+          rows_of_chapter(@chapter_days, writer.manuscript_id, chapter.name),
+          dates,
+          figure,
+        )
+      }
   }
 
-  chapters
+  @chapters.keys_in(:under(writer.manuscript_id)).map(((id, name)) => {
+    length =
+      @chapters.read((id, name), chapter => chapter.words()) else panic("the key was just listed")
+    ChapterWork { name, length, tally: @work_on(id, name, dates) }
+  })
+}
+
+fn State.work_on(self, id: Str, name: Str, dates: Dates) -> Tally {
+  spec rows = rows_of_chapter(@chapter_days, id, name)
+  claim every figure: Figure { result.figure(figure) == figure_of(rows, dates, figure) }
+
+  var tally = Tally {}
+  spec var left = rows
+  for day in @chapter_days.all().under((id, name)) {
+    invariant every key: (Text, Text, Date) { _rest.rows_left().get(key) == left.get(key) }
+    invariant every figure: Figure {
+      tally.figure(figure) + figure_of(left, dates, figure) == figure_of(rows, dates, figure)
+    }
+
+    if dates.has(day.key().2) { tally = tally.plus(day.value()) }
+    spec left = left.without(day.key())
+  }
+
+  prove if left.entry_list().first() is some(row) { left.get(row.key) is not none }
+  tally
 }
 
 // ## Editors
@@ -87,7 +126,7 @@ pub fn State.remove_editor(edit self, writer: Writer, editor_id: Str) {
 }
 
 pub fn State.editor_ids(self, writer: Writer) -> List<Text> {
-  @editors.all().under(writer.manuscript_id).map(row => row.key().1)
+  @editors.keys_in(:under(writer.manuscript_id)).map(((_, editor_id)) => editor_id)
 }
 
 pub data Shared { id: Text, title: Text, writer_id: Text }
@@ -95,10 +134,22 @@ pub data Shared { id: Text, title: Text, writer_id: Text }
 // The manuscripts that the caller is an editor of. Other people add to these, so they have no
 // limit.
 pub fn State.shared_with(self, caller: SignedIn<Text>, cursor: Str) -> store.Page<Shared> {
-  @editors.all_with_key(it => it.editor, caller.id).page(cursor, 100, ((id, _), _) => {
+  // Which of them are on which page is only tested.
+  claim every shared in result.items {
+    @editors.has((shared.id, caller.id))
+      and @manuscripts.get(shared.id) is some(manuscript)
+      and manuscript.title == shared.title
+      and manuscript.writer_id == shared.writer_id
+  }
+
+  page =
+    @editors.all_with_key(it => it.editor, caller.id).page(cursor, 100, (key, _) => some(copy key))
+  items = page.items.map(((id, _)) => {
     manuscript = @manuscripts.get(id) else panic("editors are removed with their manuscript")
-    some(Shared { id, title: manuscript.title, writer_id: manuscript.writer_id })
+    Shared { id, title: manuscript.title, writer_id: manuscript.writer_id }
   })
+
+  store.Page { items, next: page.next }
 }
 
 // ## What an editor sees

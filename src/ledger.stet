@@ -63,11 +63,23 @@ proof fn same_rows_same_words(
   b: SpecMap<(Text, Text), Chapter>,
 ) {
   require every key: (Text, Text) { a.get(key) == b.get(key) }
-  decreases a.size()
   claim words_of(a) == words_of(b)
 
+  same_rows_same_sum(a, b, row => chapter_words(row.value))
+}
+
+// A SpecMap lists its entries in no particular order.
+proof fn same_rows_same_sum<K: Key, V>(
+  a: SpecMap<K, V>,
+  b: SpecMap<K, V>,
+  amount: fn(MapEntry<K, V>) -> Int,
+) {
+  require every key: K { identical(a.get(key), b.get(key)) }
+  decreases a.size()
+  claim a.entry_list().sum(amount) == b.entry_list().sum(amount)
+
   if a.entry_list().first() is some(row) {
-    same_rows_same_words(a.without(row.key), b.without(row.key))
+    same_rows_same_sum(a.without(row.key), b.without(row.key), amount)
   } else if b.entry_list().first() is some(row) {
     prove b.get(row.key) is not none
   }
@@ -85,6 +97,20 @@ proof fn length_after_edit(was: Chapters, now: Chapters, id: Str, name: Str) {
     chapters_in(now, id).without((id, name)),
     chapters_in(was, id).without((id, name)),
   )
+}
+
+type ChapterDays = store.Table<(Text, Text, Date), Tally>
+
+spec fn rows_of_chapter(
+  work: ChapterDays,
+  id: Str,
+  name: Str,
+) -> SpecMap<(Text, Text, Date), Tally> {
+  work.contents().filter((key, _) => key.0 == id and key.1 == name)
+}
+
+spec fn figure_of(rows: SpecMap<(Text, Text, Date), Tally>, dates: Dates, figure: Figure) -> Int {
+  rows.entry_list().sum(row => if dates.has(row.key.2) { row.value.figure(figure) } else { 0 })
 }
 
 // Each of a manuscript's days adds up, and the last one ends at the length of its chapters.

@@ -1,7 +1,9 @@
-// Proves that a reply depends on nothing that its caller may not see. None of this runs.
+// Proves that a reply depends on nothing that its caller may not see. Each public function gets
+// the same reply, or the same refusal, from any two states that look alike to the caller. None of
+// this runs, so add a function here for each new read.
 part of state
 
-import ./reports { Dates }
+import ./reports
 
 spec type Role = writer | editor | stranger
 
@@ -39,6 +41,15 @@ pub fn check_hides(a: State, b: State, caller: SignedIn<Text>, id: Str) -> Proof
   proof_only(identical(first, second))
 }
 
+// Every write to a manuscript begins with this check, and does nothing if it's refused.
+pub fn write_check_hides(a: State, b: State, tx: Tx, id: Str) -> ProofOnly<Bool> fails nothing {
+  proved require look_alike(a, b, tx.user_id, id)
+  claim result
+
+  proof_only(identical(outcome(() => a.writer_in(tx, id)), outcome(() => b.writer_in(tx, id))))
+}
+
+// GET /manuscripts/:id/days
 pub fn days_hide(
   a: State,
   b: State,
@@ -55,6 +66,7 @@ pub fn days_hide(
   proof_only(identical(first, second))
 }
 
+// GET /manuscripts/:id/weeks
 pub fn weeks_hide(a: State, b: State, caller: SignedIn<Text>, id: Str) -> ProofOnly<Bool>
     fails nothing {
   proved require look_alike(a, b, caller.id, id)
@@ -70,4 +82,97 @@ pub fn weeks_hide(a: State, b: State, caller: SignedIn<Text>, id: Str) -> ProofO
   first = outcome(() => reports.weeks_reply(a, caller, id))
   second = outcome(() => reports.weeks_reply(b, caller, id))
   proof_only(identical(first, second))
+}
+
+// GET /manuscripts/:id/chapters
+pub fn chapters_hide(
+  a: State,
+  b: State,
+  caller: SignedIn<Text>,
+  id: Str,
+  dates: Dates,
+) -> ProofOnly<Bool> fails nothing {
+  proved require look_alike(a, b, caller.id, id)
+  claim result
+
+  (names_a, names_b) = (a.chapters.keys_in(:under(id)), b.chapters.keys_in(:under(id)))
+  proof if a.agrees_on(b, id) {
+    prove every key in names_a { b.chapters.row(key) is not none } by { prove key == (id, key.1) }
+    prove every key in names_b { a.chapters.row(key) is not none } by { prove key == (id, key.1) }
+    same_members_sorted(names_a, names_b, (x, y) => x < y)
+    same_chapters(a, b, id, dates)
+  }
+
+  work_a = outcome(() => a.chapter_work(a.writer(caller, id), dates))
+  work_b = outcome(() => b.chapter_work(b.writer(caller, id), dates))
+  proof if work_a is :replied(x) and work_b is :replied(y) {
+    prove every at in 0..x.size { x[at] == y[at] } by {
+      tally.figures_decide(x[at].tally, y[at].tally)
+    }
+
+    prove x == y
+  }
+
+  first = outcome(() => reports.chapters_reply(a, caller, id, dates))
+  second = outcome(() => reports.chapters_reply(b, caller, id, dates))
+  proof_only(identical(first, second))
+}
+
+proof fn same_chapters(a: State, b: State, id: Str, dates: Dates) {
+  require a.agrees_on(b, id)
+  claim every name: Text {
+    every figure: Figure {
+      figure_of(rows_of_chapter(a.chapter_days, id, name), dates, figure)
+        == figure_of(rows_of_chapter(b.chapter_days, id, name), dates, figure)
+    }
+  } by {
+    prove every key: (Text, Text, Date) {
+      key.0 != id or a.chapter_days.row(key) == b.chapter_days.row(key)
+    } by {
+      prove a.chapter_days.row((id, key.1, key.2)) == b.chapter_days.row((id, key.1, key.2))
+    }
+
+    same_rows_same_sum(
+      rows_of_chapter(a.chapter_days, id, name),
+      rows_of_chapter(b.chapter_days, id, name),
+      row => if dates.has(row.key.2) { row.value.figure(figure) } else { 0 },
+    )
+  }
+}
+
+// GET /manuscripts/:id/editors, up to looking up their names
+pub fn editors_hide(a: State, b: State, caller: SignedIn<Text>, id: Str) -> ProofOnly<Bool>
+    fails nothing {
+  proved require look_alike(a, b, caller.id, id)
+  claim result
+
+  proof if a.agrees_on(b, id) {
+    same_members_sorted(
+      a.editors.keys_in(:under(id)),
+      b.editors.keys_in(:under(id)),
+      (x, y) => x < y,
+    )
+  }
+
+  first = outcome(() => a.editor_ids(a.writer(caller, id)))
+  second = outcome(() => b.editor_ids(b.writer(caller, id)))
+  proof_only(identical(first, second))
+}
+
+// GET /manuscripts
+pub fn titles_hide(a: State, b: State, caller: SignedIn<Text>) -> ProofOnly<Bool> fails nothing {
+  proved require every id: Text { look_alike(a, b, caller.id, id) }
+  claim result
+
+  (own_a, own_b) = (a.manuscripts_of(caller.id), b.manuscripts_of(caller.id))
+  prove every (id, row) in own_a { b.manuscripts.row(id) == row } by {
+    prove look_alike(a, b, caller.id, id)
+  }
+
+  prove every (id, row) in own_b { a.manuscripts.row(id) == row } by {
+    prove look_alike(a, b, caller.id, id)
+  }
+
+  proof same_members_sorted(own_a, own_b, (x, y) => x.0 < y.0)
+  proof_only(identical(a.own_titles(caller), b.own_titles(caller)))
 }

@@ -3,6 +3,7 @@ import json { Json }
 import time { Date }
 import server/http { Request, SignedIn }
 import server/verbs { Verbs }
+import ./dates { Dates }
 import ./period { Period }
 import ./state { ChapterWork, State, database }
 import ./tally { Tally }
@@ -12,12 +13,6 @@ pub fn add_routes(edit router: http.Router<Text>) {
   router.read("GET /manuscripts/:id/weeks", list_weeks)
   router.read("GET /manuscripts/:id/chapters", list_chapters)
 }
-
-// Both ends are included.
-pub data Dates { from: Date? = none, to: Date? = none }
-pub Dates is http.Query
-
-fn Dates.has(self, date: Date) -> Bool { (@from else date) <= date <= (@to else date) }
 
 pub data PeriodView { date: Date, saves: Int, length: Int, gained: Int, lost: Int, work: Tally }
 
@@ -90,10 +85,7 @@ fn list_chapters(caller: SignedIn<Text>, request: Request, id: Str, dates: Dates
 // The most reworked come first, and ties go by name.
 pub fn chapters_reply(state: State, caller: SignedIn<Text>, id: Str, dates: Dates) -> Chapters {
   writer = state.writer(caller, id)
-  Chapters {
-    title: writer.title,
-    chapters: rank(state.chapter_work(writer, date => dates.has(date))),
-  }
+  Chapters { title: writer.title, chapters: rank(state.chapter_work(writer, dates)) }
 }
 
 fn rank(chapters: [ChapterWork]) -> List<ChapterView> {

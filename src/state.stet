@@ -8,7 +8,7 @@ import server/saved_state { Tx }
 import server/store
 import ./paragraph { Digest, Paragraph, Place, Placed }
 import ./period { Period }
-import ./tally { Tally }
+import ./tally { Figure, Tally }
 
 pub const max_manuscripts = 100  // for each writer
 const max_editors = 50           // for each manuscript

@@ -1,0 +1,9 @@
+// The dates that a report is asked for.
+import time { Date }
+import server/http
+
+// Both ends are included.
+pub data Dates { from: Date? = none, to: Date? = none }
+pub Dates is http.Query
+
+pub fn Dates.has(self, date: Date) -> Bool { (@from else date) <= date <= (@to else date) }
