@@ -113,6 +113,32 @@ spec fn figure_of(rows: SpecMap<(Text, Text, Date), Tally>, dates: Dates, figure
   rows.entry_list().sum(row => if dates.has(row.key.2) { row.value.figure(figure) } else { 0 })
 }
 
+// Whether each change has been added to its own chapter's work for that day, and nothing else has.
+spec fn adds_to_chapters(
+  now: ChapterDays,
+  was: ChapterDays,
+  id: Str,
+  day: Date,
+  changes: [Change],
+) -> Bool {
+  every name: Text {
+    every date: Date {
+      every figure: Figure {
+        figure_at(now, id, name, date, figure) - figure_at(was, id, name, date, figure)
+          == if date == day {
+            changes.filter(it => it.placed.place.chapter == name).sum(it => it.figure(figure))
+          } else {
+            0
+          }
+      }
+    }
+  }
+}
+
+spec fn figure_at(work: ChapterDays, id: Str, name: Str, date: Date, figure: Figure) -> Int {
+  if work.row((id, name, date)) is some(tally) { tally.figure(figure) } else { 0 }
+}
+
 // Each of a manuscript's days adds up, and the last one ends at the length of its chapters.
 spec fn books_balance(days: Days, chapters: Chapters, id: Str) -> Bool {
   listed = days_in(days, id)

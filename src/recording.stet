@@ -92,6 +92,11 @@ pub fn State.record(edit self, writer: Writer, save: Save, now: Moment) -> Recei
     period.adds_save(days_in(@days, writer.manuscript_id), was, date, result.changes, result.length)
   }
 
+  claim if succeeds and not result.is_repeat {
+    adds_to_chapters(@chapter_days, old @chapter_days, writer.manuscript_id, date, result.changes)
+  }
+
+  // No other manuscript is touched, and every day of each still adds up.
   claim @differs_only_in(old self, writer.manuscript_id)
   claim if succeeds and (old self).is_balanced() { @is_balanced() }
 
@@ -209,9 +214,25 @@ fn State.advance_time(edit self, id: Str, saved_at: Moment, now: Moment) {
 }
 
 fn State.add_to_chapters(edit self, id: Str, day: Date, changes: [Change]) {
+  claim adds_to_chapters(@chapter_days, old @chapter_days, id, day, changes)
   claim @differs_only_in(old self, id)
 
-  for name, in_chapter in changes.group_by(change => change.placed.place.chapter) {
+  groups = changes.group_by(change => change.placed.place.chapter)
+  for name, in_chapter in groups {
+    invariant every other: Text {
+      every date: Date {
+        every figure: Figure {
+          figure_at(@chapter_days, id, other, date, figure)
+              - figure_at(old @chapter_days, id, other, date, figure)
+            == if date == day and not _rest.has(other) and groups.get(other) is some(done) {
+              done.sum(it => it.figure(figure))
+            } else {
+              0
+            }
+        }
+      }
+    }
+
     so_far = @chapter_days.get((id, name, day)) else Tally {}
     @chapter_days.put((id, name, day), so_far.plus(Tally.of(in_chapter)))
   }
