@@ -248,6 +248,33 @@ test "when a save is posted three times at once, only one counts" with scenarios
   })
 }
 
+test "saves that race each other and a deletion touch only their own manuscript" with scenarios {
+  with_server(() => {
+    ann = sign_up("ann")
+    (kept, doomed) = (start_book(ann), start_book(ann))
+    statuses = simulate(only: [], () => tasks.map_index(4, index => match index {
+      0 => post_save_at(ann, kept, "2027-02-25T08:00:00Z", [("one", [storm, letter])]).status()
+      1 => post_save_at(ann, kept, "2027-03-01T08:00:00Z", [("one", [letter])]).status()
+      2 => post_save_at(ann, doomed, "2027-03-01T08:00:00Z", [("one", [dawn])]).status()
+      else => ann.delete(doomed).status()
+    }))
+
+    // The earlier save is refused if it comes second, and the third if its manuscript has gone.
+    expect statuses is [201 | 409, 201, 201 | 404, 204]
+    has_both = statuses[0] == 201
+    weeks = ann.get("{kept}/weeks")
+    expect weeks.int_at("weeks.size") == if has_both { 2 } else { 1 }
+    expect weeks.int_at("weeks.0.work.new.gained") == if has_both { 36 } else { 16 }
+    if has_both {
+      expect weeks.int_at("weeks.1.gained") == 0 and weeks.int_at("weeks.1.lost") == 20
+    }
+
+    wait(1m)
+    expect stored_rows("chapters").size == 1 and stored_rows("erasures").is_empty()
+    expect stored_rows("saves").size == weeks.int_at("weeks.size")
+  })
+}
+
 fn add_chapter(writer: TestClient, book: Str, index: Int) -> Reply {
   post_save_at(writer, book, "2027-03-01T08:00:00Z", [("{index}", [[storm, letter, dawn][index]])])
 }
@@ -351,6 +378,30 @@ test "a writer adds and removes editors, who see what's shared with them" with s
 
     expect ann.delete("{book}/editors/ed").status() == 204
     expect ed.get("/shared").int_at("manuscripts.size") == 0
+  })
+}
+
+test "an editor's pages have each shared manuscript once, and no other" with scenarios {
+  with_server(() => {
+    (ann, bo, ed) = (sign_up("ann"), sign_up("bo"), sign_up("ed"))
+    _ = bo.put("{start_book(bo)}/editors/ann", "")
+    shared = List.filled_by(101, at => {
+      writer = if at < 51 { ann } else { bo }
+      book = start_book(writer)
+      _ = writer.put("{book}/editors/ed", "")
+      book
+    })
+
+    first = ed.get("/shared")
+    second = ed.get("/shared?from={first.text_at("next")}")
+    listed = [first, second].flat_map(page => {
+      List.filled_by(
+        page.int_at("manuscripts.size"),
+        at => "/manuscripts/{page.text_at("manuscripts.{at}.id")}",
+      )
+    })
+
+    expect listed.sorted() == shared.sorted() and not second.contains(`"next"`)
   })
 }
 
