@@ -31,8 +31,6 @@ pub spec fn State.listed_days(self, id: Str) -> [(Date, Period)] {
 proof fn only_one_listing(days: Days, id: Str, listed: [(Date, Period)]) {
   require lists_days(listed, days, id)
   claim listed == days_in(days, id)
-
-  same_members_sorted(listed, days_in(days, id), (a, b) => a.0 < b.0)
 }
 
 proof fn last_day_is_put(was: Days, now: Days, id: Str, date: Date, day: Period) {
@@ -80,8 +78,6 @@ proof fn same_rows_same_sum<K: Key, V>(
 
   if a.entry_list().first() is some(row) {
     same_rows_same_sum(a.without(row.key), b.without(row.key), amount)
-  } else if b.entry_list().first() is some(row) {
-    prove b.get(row.key) is not none
   }
 }
 
@@ -155,23 +151,14 @@ spec fn all_balance(days: Days, chapters: Chapters) -> Bool {
 // This is true of a new server, and `State.rules` has every change prove that it stays true.
 pub spec fn State.is_balanced(self) -> Bool { all_balance(@days, @chapters) }
 
-pub proof fn new_state_is_balanced() {
-  claim State {}.is_balanced()
-
-  prove every id: Text { books_balance(State {}.days, State {}.chapters, id) } by {
-    empty_balances(State {}, id)
-  }
-}
+pub proof fn new_state_is_balanced() { claim State {}.is_balanced() }
 
 proof fn empty_balances(state: State, id: Str) {
   require every date: Date { state.days.row((id, date)) is none }
   require every name: Text { state.chapters.row((id, name)) is none }
   claim books_balance(state.days, state.chapters, id)
 
-  only_one_listing(state.days, id, [])
-  prove every key: (Text, Text) { key.0 != id or state.chapters.row(key) is none } by {
-    prove state.chapters.row((id, key.1)) is none
-  }
+  prove every key: (Text, Text) { key.0 != id or state.chapters.row(key) is none }
 
   same_rows_same_words(chapters_in(state.chapters, id), SpecMap<(Text, Text), Chapter>())
 }
@@ -182,9 +169,7 @@ proof fn same_rows_same_books(a: State, b: State, id: Str) {
   claim length_of(a.chapters, id) == length_of(b.chapters, id)
 
   only_one_listing(b.days, id, days_in(a.days, id))
-  prove every key: (Text, Text) { key.0 != id or a.chapters.row(key) == b.chapters.row(key) } by {
-    prove a.chapters.row((id, key.1)) == b.chapters.row((id, key.1))
-  }
+  prove every key: (Text, Text) { key.0 != id or a.chapters.row(key) == b.chapters.row(key) }
 
   same_rows_same_words(chapters_in(a.chapters, id), chapters_in(b.chapters, id))
 }

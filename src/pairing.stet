@@ -26,7 +26,6 @@ pub fn pair_up(before: [Placed], after: [Placed]) -> Pairing {
     invariant total_words(arrived) - unpaired.sum(it => it?.paragraph.words else 0)
       == total_words(after[..index]) - total_words(before)
 
-    invariant unpaired.size == before.size
     invariant every at, placed in before {
       unpaired[at] == some(placed) or has_copy(after, placed.paragraph.digest)
     }
@@ -43,9 +42,7 @@ pub fn pair_up(before: [Placed], after: [Placed]) -> Pairing {
   }
 
   var departed = List<Placed>()
-  for done, left in unpaired {
-    invariant total_words(departed) == unpaired[..done].sum(it => it?.paragraph.words else 0)
-
+  for left in unpaired {
     if left is some(placed) { departed.push(placed) }
   }
 

@@ -113,7 +113,6 @@ pub fn by_week(days: [(Date, Period)]) -> List<(Date, Period)> {
   var weeks = List<(Date, Period)>()
   for done, (date, day) in days {
     invariant length_before(weeks, weeks.size) == length_before(days, done)
-    invariant if each_adds_up(days) { each_adds_up(weeks) }
     invariant weeks.last()?.0 == days.get(done - 1)?.0.monday()
     invariant if in_order(days) { are_weeks_of(weeks, days[..done]) }
 
@@ -178,9 +177,6 @@ pub proof fn totals_decide(
 
 proof fn mondays_keep_order(a: Date, b: Date) {
   claim if a < b { a.monday() <= b.monday() }
-
-  time.epoch_day_is_monotonic(a, b)
-  time.epoch_day_is_monotonic(b.monday(), a.monday())
 }
 
 proof fn empty_week(days: [(Date, Period)], monday: Date) {

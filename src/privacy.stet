@@ -126,12 +126,6 @@ proof fn same_chapters(a: State, b: State, id: Str, dates: Dates) {
         == figure_of(rows_of_chapter(b.chapter_days, id, name), dates, figure)
     }
   } by {
-    prove every key: (Text, Text, Date) {
-      key.0 != id or a.chapter_days.row(key) == b.chapter_days.row(key)
-    } by {
-      prove a.chapter_days.row((id, key.1, key.2)) == b.chapter_days.row((id, key.1, key.2))
-    }
-
     same_rows_same_sum(
       rows_of_chapter(a.chapter_days, id, name),
       rows_of_chapter(b.chapter_days, id, name),
@@ -165,14 +159,6 @@ pub fn titles_hide(a: State, b: State, caller: SignedIn<Text>) -> ProofOnly<Bool
   claim result
 
   (own_a, own_b) = (a.manuscripts_of(caller.id), b.manuscripts_of(caller.id))
-  prove every (id, row) in own_a { b.manuscripts.row(id) == row } by {
-    prove look_alike(a, b, caller.id, id)
-  }
-
-  prove every (id, row) in own_b { a.manuscripts.row(id) == row } by {
-    prove look_alike(a, b, caller.id, id)
-  }
-
   proof same_members_sorted(own_a, own_b, (x, y) => x.0 < y.0)
   proof_only(identical(a.own_titles(caller), b.own_titles(caller)))
 }

@@ -66,8 +66,6 @@ proof fn same_text_same_unseen(a: State, b: State, id: Str, save: Save) {
 
   prove every chapter in save.chapters.entry_list() {
     a.unseen_words(id, chapter.value) == b.unseen_words(id, chapter.value)
-  } by {
-    sum_same(chapter.value, it => a.unseen_size(id, it), it => b.unseen_size(id, it))
   }
 }
 

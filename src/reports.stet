@@ -54,9 +54,7 @@ pub fn days_reply(state: State, caller: SignedIn<Text>, id: Str, dates: Dates) -
 
   writer = state.writer(caller, id)
   days = state.daily_work(writer).filter(((date, _)) => dates.has(date))
-  prove if dates == Dates {} { days == state.listed_days(id) } by {
-    prove every (date, _) in state.listed_days(id) { dates.has(date) }
-  }
+  prove if dates == Dates {} { days == state.listed_days(id) }
 
   Days { title: writer.title, days: days.map(((date, period)) => view_period(date, period)) }
 }
