@@ -1,10 +1,11 @@
-// What claims call one manuscript's days and length. None of this runs.
+// The terms that claims use for one manuscript's rows, and lemmas about them. None of this runs.
 part of state
 
 import ./period { in_order }
 
+// ## Its days, oldest first
+
 type Days = store.Table<(Text, Date), Period>
-type Chapters = store.Table<(Text, Text), Chapter>
 
 spec fn lists_days(listed: [(Date, Period)], days: Days, id: Str) -> Bool {
   in_order(listed)
@@ -45,6 +46,10 @@ proof fn last_day_is_put(was: Days, now: Days, id: Str, date: Date, day: Period)
 
   only_one_listing(now, id, earlier + [(date, day)])
 }
+
+// ## Its length
+
+type Chapters = store.Table<(Text, Text), Chapter>
 
 spec fn chapters_in(chapters: Chapters, id: Str) -> SpecMap<(Text, Text), Chapter> {
   chapters.contents().filter((key, _) => key.0 == id)
@@ -95,6 +100,8 @@ proof fn length_after_edit(was: Chapters, now: Chapters, id: Str, name: Str) {
   )
 }
 
+// ## The work on each chapter
+
 type ChapterDays = store.Table<(Text, Text, Date), Tally>
 
 spec fn rows_of_chapter(
@@ -134,6 +141,8 @@ spec fn adds_to_chapters(
 spec fn figure_at(work: ChapterDays, id: Str, name: Str, date: Date, figure: Figure) -> Int {
   if work.row((id, name, date)) is some(tally) { tally.figure(figure) } else { 0 }
 }
+
+// ## Days that add up
 
 // Each of a manuscript's days adds up, and the last one ends at the length of its chapters.
 spec fn books_balance(days: Days, chapters: Chapters, id: Str) -> Bool {
@@ -187,6 +196,8 @@ proof fn others_still_balance(was: State, now: State, id: Str) {
     same_rows_same_books(now, was, other)
   }
 }
+
+// ## Keeping manuscripts apart
 
 // Whether both states have the same rows for one manuscript.
 pub spec fn State.agrees_on(self, other: State, id: Str) -> Bool {

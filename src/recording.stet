@@ -111,6 +111,7 @@ pub fn State.record(edit self, writer: Writer, save: Save, now: Moment) -> Recei
     written_words(result.changes) <= (old self).unseen_in(writer.manuscript_id, save)
   }
 
+  // So no day, week or other stretch of dates gains more writing than that.
   claim if succeeds {
     every from: Date {
       every to: Date {
