@@ -81,26 +81,58 @@ about a second, with 400 MB of memory, to replace the whole of the largest manus
 
 ## What's proved, and what's tested
 
-Proved, taking the store's tables to work as their authors say:
-- A save's words gained minus its words lost equals the change in the stored chapters' words, and
-  that's what is added to the days. The weeks' gains minus losses add up to the days'.
-- A paragraph that the manuscript has, or ever had, is never counted as new or revised, wherever it
-  turns up unchanged. Applying a save forgets none of them.
-- Once a save is recorded, recording it again succeeds and changes nothing, whatever was saved in
-  between.
-- Only a manuscript's writer passes the check that its writer's routes make, and only the writer
-  or a current editor gets its weekly totals.
+The numbers are those of the rules in NOTES.md. The proofs take the store's tables to work as their
+authors say, and are about calls that don't panic.
 
-The first two rely on a check in every save, that the paragraphs which it paired as unchanged really
-are the same.
+**Moves and restores (1, 2)**
+- Proved: a paragraph that the manuscript has, or ever had, is never counted as new or revised,
+  wherever it turns up unchanged. A save adds no more new and revised words to its receipt, its day
+  or its week than there are in its paragraphs that the manuscript never had. No route or job
+  forgets a paragraph, unless the manuscript has been deleted.
+- Only tested: that fresh prose is counted as new, and the matching of edited paragraphs, which is
+  an estimate. That includes one that's edited as it's moved or restored.
 
-Checked on every change to the data, which is refused otherwise: the words add up, and only a
-manuscript's writer changes it, apart from an editor's leaving and the erasing of a deleted one.
+**Gains and losses (3)**
+- Proved: a save's words gained minus its words lost take that manuscript's length to the one on its
+  receipt, and it touches no other manuscript. In a full report, each day's and each week's take the
+  last one's `length` to its own, starting from 0, and the last day ends at the length of the stored
+  chapters. That's true of a new server, and every route and job keeps it so. Nothing rechecks the
+  data that's already stored.
+- Proved: each number in a receipt's `work` is added to the same number for the save's day, and for
+  the chapter that the change is in. A week has the totals of just its own days.
+- Only tested: reading a save's date from `saved_at`, the `from` and `to` filter, and the ranking of
+  chapters.
 
-Only tested:
-- That equal paragraphs and equal saves, and no others, get equal digests. The proofs go by those.
-- That fresh prose is counted as new, and the matching of edited paragraphs, which is an estimate.
-- Which day, week and chapter the work goes to, the ranking of chapters, and the replies' JSON.
-- That each route makes the right check, and that a deleted manuscript's rows are erased.
-- That an acknowledged save survives crashes, power cuts and a full disk, and that simultaneous
-  repeats count once.
+**Repeats and lost saves (4, 5)**
+- Proved: once a save is recorded, recording it again succeeds and changes nothing. No route or job
+  forgets that it was recorded, unless the manuscript has been deleted.
+- Only tested: that a valid new save is accepted, that an acknowledged one survives crashes, power
+  cuts and a full disk, and that simultaneous repeats count once.
+
+**Who may see and change what (6)**
+- Proved, for every route and job: only a manuscript's writer changes it, apart from an editor's
+  leaving and the erasing of a deleted one.
+- Proved: a manuscript's writer passes the check that the writer's routes make, and nobody else
+  does. Its writer and current editors get its weekly totals, and nobody else does.
+- Proved: the days, weeks, chapters and editors that you ask for, your list of manuscripts, and that
+  check's refusal are the same whatever is hidden from you. For a stranger, that's all of a
+  manuscript, even whether it exists. For an editor, it's all but the title and each week's totals.
+  `/shared` lists nothing that you aren't an editor of.
+- Only tested, by playing a scene with and without a secret: that nothing leaks through the replies
+  to your own writes, the pages of `/shared`, accounts' names, or a route that's added later. That
+  an id doesn't show when it was made is only tested too.
+- Not checked: what timing gives away. An editor who asks often also sees the week's totals grow.
+
+**Where all the proofs stop**
+- They go by digests. That equal paragraphs and equal saves, and no others, get equal digests is
+  only tested, and so is that the stored digests stay the same.
+- They start from a save that has been read, and end at a reply's fields. The JSON is only tested.
+  So are signing in, that each handler passes on its own caller and inputs, and that a deleted
+  manuscript's rows are erased.
+
+**Checked at run time**
+- Every save checks that the paragraphs which it paired as unchanged really are the same. The proofs
+  of rules 1 to 3 rely on that.
+- Every change to the data is refused unless its words add up, over all days and manuscripts
+  together. It's also checked against the proved rules on who changes a manuscript, and on keeping
+  the records of its saves and cut paragraphs.
