@@ -1,5 +1,5 @@
 import random
-import ./samples { chapter, dawn, from_prose, letter, storm }
+import ./samples { chapter, dawn, fresh_prose, from_prose, letter, storm }
 import ./tally { Tally, Work }
 
 fn describe(before: [Placed], after: [Placed], history: History = History {}) -> List<Text> {
@@ -109,9 +109,16 @@ test "an edited copy is moved, from a saved chapter or any other" {
 }
 
 test "a cut paragraph that's pasted into a much longer new one isn't counted as new" {
-  fresh = List.filled_by(100, n => "word{n}").join(" ")
+  fresh = fresh_prose("word", 100)
   expect describe([], chapter("one", ["{fresh} {letter}"]), after_cutting(letter))
     == ["restored one 1 from one +16 -0", "new one 1 +100 -0"]
+}
+
+test "fresh prose is new, though the paragraph that it's added to was once cut or has a copy" {
+  history = each(after_cutting(letter), History { untouched: chapter("two", [letter]) })
+  grown = "{letter} {fresh_prose("word", 100)}"
+  expect describe(chapter("one", [letter]), chapter("one", [grown]), history)
+    == ["new one 1 +100 -0"]
 }
 
 test "a short line that shares its phrases with a long paragraph is new" {

@@ -17,6 +17,11 @@ pub fn chapter(name: Str, prose: [Str]) -> List<Placed> {
   place_in(name, prose.map(text => from_prose(text)))
 }
 
+// It has no word twice, and none in common with another stem's.
+pub fn fresh_prose(stem: Str, words: Int) -> Text {
+  List.filled_by(words, at => "{stem}-{at}").join(" ")
+}
+
 // These have 20, 16 and 12 words, and no phrase in common.
 pub const storm = "the storm came in from the west at dusk and by midnight every boat in the harbor had broken loose"
 
