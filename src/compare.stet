@@ -1,6 +1,6 @@
 // Classifies what a save did to each paragraph.
 import ./pairing
-import ./paragraph { Digest, Place, Placed, has_copy, total_words }
+import ./paragraph { Digest, Phrase, Place, Placed, has_copy, total_words }
 import ./reuse { Reuse }
 import ./revision { Arrival, Departure }
 import ./tally { Change, Kind, is_writing, net_words, written_words }
@@ -67,7 +67,7 @@ pub fn compare(before: [Placed], after: [Placed], history: History) -> Compariso
   proof part_has_less(paired.arrived, after, placed => unknown_words(placed, before, history))
 
   standing = after.filter(placed => were.has(placed.paragraph.digest)) + history.untouched
-  changes = moves + discount_reuse(arrivals, standing, history.cuts) + removals
+  changes = moves + discount_reuse(arrivals, revised.unmatched, standing, history.cuts) + removals
   Comparison { changes, departed: paired.departed }
 }
 
@@ -112,8 +112,14 @@ fn classify_arrival(arrival: Arrival, were: Map<Digest, Place>, history: History
   }
 }
 
-// Takes what was pasted from `standing` or `cuts` out of the paragraphs that seem to be new.
-fn discount_reuse(changes: [Change], standing: [Placed], cuts: [Placed]) -> List<Change> {
+// Takes what was pasted from `standing` or `cuts` out of the paragraphs that seem to be new. It
+// goes by each one's `unmatched` phrases, since the others' words were never counted as gained.
+fn discount_reuse(
+  changes: [Change],
+  unmatched: [List<Phrase>],
+  standing: [Placed],
+  cuts: [Placed],
+) -> List<Change> {
   claim net_words(result) == net_words(changes)
   claim written_words(result) <= written_words(changes)
   claim every change in result {
@@ -122,14 +128,15 @@ fn discount_reuse(changes: [Change], standing: [Placed], cuts: [Placed]) -> List
     }
   }
 
-  suspects = changes.filter(change => change.kind == :new)
-  reused = reuse.find_reuse(suspects.map(change => change.placed), standing, cuts)
+  sought: List<List<Phrase>> =
+    List.filled_by(changes.size, at => if is_suspect(changes[at]) { unmatched[at] } else { [] })
+  reused = reuse.find_reuse(changes.map(change => change.placed), sought, standing, cuts)
 
-  var discounted = changes.filter(change => change.kind != :new)
-  for index, change in suspects {
-    invariant written_words(discounted) + written_words(suspects[index..]) <= written_words(changes)
+  var discounted = List<Change>()
+  for index, change in changes {
+    invariant written_words(discounted) + written_words(changes[index..]) <= written_words(changes)
 
-    if reused.get(index) is some(found) {
+    if is_suspect(change) and reused.get(index) is some(found) {
       discounted.append(split_off_reuse(change, found))
     } else {
       discounted.push(change)
@@ -138,6 +145,8 @@ fn discount_reuse(changes: [Change], standing: [Placed], cuts: [Placed]) -> List
 
   discounted
 }
+
+fn is_suspect(change: Change) -> Bool { change.kind == :new }
 
 // The pasted words are one change, and the writer's edits to them are another.
 fn split_off_reuse(change: Change, found: Reuse) -> List<Change> {

@@ -14,21 +14,26 @@ data Candidate { source: Int, arrival: Int, shared: Int }
 const max_holders = 16
 
 // Returns the strongest links first. A paragraph may have several, as when it's split or merged,
-// but each of its phrases supports only one.
+// but each of its phrases supports only one. So `unmatched` has each arrival's phrases that aren't
+// accounted for yet, and a link takes its own out.
 pub fn find_links(
   sources: [Placed],
   arrivals: [Placed],
+  edit unmatched: List<List<Phrase>>,
   is_enough: fn(Overlap) -> Bool,
 ) -> List<Link> {
   if sources.is_empty() or arrivals.is_empty() { return [] }
 
   var left_in_source = Map<Int, Set<Phrase>>(), left_in_arrival = Map<Int, Set<Phrase>>()
   var links = List<Link>()
-  for candidate in find_candidates(sources, arrivals, is_enough) {
+  for candidate in find_candidates(sources, arrivals, unmatched, is_enough) {
     source = sources[candidate.source].paragraph
     arrival = arrivals[candidate.arrival].paragraph
     edit given = left_in_source.get_or_insert_by(candidate.source, () => Set.of(source.phrases))
-    edit taken = left_in_arrival.get_or_insert_by(candidate.arrival, () => Set.of(arrival.phrases))
+    edit taken = left_in_arrival.get_or_insert_by(
+      candidate.arrival,
+      () => Set.of(unmatched[candidate.arrival]),
+    )
     shared = if given.size < taken.size {
       given.intersection(taken)
     } else {
@@ -47,6 +52,7 @@ pub fn find_links(
     links.push(Link { source: candidate.source, arrival: candidate.arrival, words })
   }
 
+  for arrival, left in left_in_arrival { unmatched[arrival] = left.keys() }
   links
 }
 
@@ -64,9 +70,10 @@ fn words_in(paragraph: Paragraph, phrase_count: Size) -> Size {
 fn find_candidates(
   sources: [Placed],
   arrivals: [Placed],
+  unmatched: [List<Phrase>],
   is_enough: fn(Overlap) -> Bool,
 ) -> List<Candidate> {
-  holders = index_phrases(arrivals)
+  holders = index_phrases(unmatched)
   var candidates = List<Candidate>()
   for source, placed in sources {
     var counts = Map<Int, Int>()
@@ -88,10 +95,10 @@ fn find_candidates(
   candidates
 }
 
-fn index_phrases(arrivals: [Placed]) -> Map<Phrase, List<Int>> {
+fn index_phrases(unmatched: [List<Phrase>]) -> Map<Phrase, List<Int>> {
   var holders = Map<Phrase, List<Int>>()
-  for arrival, placed in arrivals {
-    for phrase in placed.paragraph.phrases {
+  for arrival, phrases in unmatched {
+    for phrase in phrases {
       edit found = holders.get_or_insert(phrase, [])
       if found.size < max_holders { found.push(arrival) }
     }

@@ -1,6 +1,6 @@
 // Finds paragraphs that look new, but were pasted from elsewhere and edited before the save.
 import ./overlap { Overlap }
-import ./paragraph { Place, Placed }
+import ./paragraph { Phrase, Place, Placed }
 
 // About `words` of the arrival's words came from a paragraph that was cut, or is still there.
 pub data Reuse { from: Place, was_cut: Bool, words: Size }
@@ -14,11 +14,16 @@ fn is_pasted(overlap: Overlap) -> Bool {
   2 * overlap.shared > if overlap.shared >= long_passage { overlap.smaller } else { overlap.larger }
 }
 
-// The result is keyed by index in `arrivals`.
-pub fn find_reuse(arrivals: [Placed], standing: [Placed], cuts: [Placed]) -> Map<Int, Reuse> {
+// Looks for each arrival's phrases in `sought`. The result is keyed by index in `arrivals`.
+pub fn find_reuse(
+  arrivals: [Placed],
+  take sought: List<List<Phrase>>,
+  standing: [Placed],
+  cuts: [Placed],
+) -> Map<Int, Reuse> {
   sources = standing + cuts
   var found = Map<Int, Reuse>()
-  for link in overlap.find_links(sources, arrivals, is_pasted) {
+  for link in overlap.find_links(sources, arrivals, edit sought, is_pasted) {
     closest = Reuse {
       from: sources[link.source].place,
       was_cut: link.source >= standing.size,

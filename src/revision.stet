@@ -1,6 +1,6 @@
 // Follows words from the paragraphs that left in a save to the ones that took their place.
 import ./overlap { Overlap }
-import ./paragraph { Place, Placed, total_words }
+import ./paragraph { Phrase, Place, Placed, total_words }
 
 // `gained` is its words that weren't carried over, and `lost` is the words that its earlier
 // versions dropped. `from` is where the closest of those was.
@@ -9,8 +9,13 @@ pub data Arrival { placed: Placed, from: Place?, gained: Size, lost: Size }
 // `lost` is its words that weren't carried over, and `heir` is the arrival that took most of it.
 pub data Departure { placed: Placed, heir: Int?, lost: Size }
 
-// `removals` is the departures that didn't live on in an arrival.
-pub data Revision { arrivals: List<Arrival>, removals: List<Departure> }
+// `removals` is the departures that didn't live on in an arrival, and `unmatched` has each
+// arrival's phrases that came from no departure.
+pub data Revision {
+  arrivals: List<Arrival>,
+  removals: List<Departure>,
+  unmatched: List<List<Phrase>>,
+}
 
 // Changing one word changes every phrase that it's in, so a hard revision keeps few of them.
 fn is_related(overlap: Overlap) -> Bool { 4 * overlap.shared >= overlap.smaller }
@@ -37,7 +42,9 @@ pub fn follow(departed: [Placed], arrived: [Placed]) -> Revision {
   var arrivals =
     arrived.map(placed => Arrival { placed, from: none, gained: placed.paragraph.words, lost: 0 })
 
-  for link in overlap.find_links(departed, arrived, is_related) {
+  var unmatched = arrived.map(placed => placed.paragraph.phrases)
+  links = overlap.find_links(departed, arrived, edit unmatched, is_related)
+  for link in links {
     invariant net_gain(arrivals) - total_loss(departures)
       == total_words(arrived) - total_words(departed)
 
@@ -64,5 +71,5 @@ pub fn follow(departed: [Placed], arrived: [Placed]) -> Revision {
     }
   }
 
-  Revision { arrivals, removals }
+  Revision { arrivals, removals, unmatched }
 }
