@@ -114,6 +114,16 @@ test "a cut paragraph that's pasted into a much longer new one isn't counted as 
     == ["restored one 1 from one +16 -0", "new one 1 +100 -0"]
 }
 
+test "a paragraph that's pasted onto the end of another isn't writing" {
+  (apart, joined) = (chapter("two", [storm]), chapter("two", ["{storm} {letter}"]))
+  expect describe(apart, joined, after_cutting(letter)) == ["restored two 1 from one +16 -0"]
+  expect describe(apart, joined, History { untouched: chapter("one", [letter]) })
+    == ["moved two 1 from one +16 -0"]
+
+  expect describe(apart, chapter("two", ["{storm} and so {letter}"]), after_cutting(letter))
+    == ["restored two 1 from one +16 -0", "revised two 1 from two +2 -0"]
+}
+
 test "fresh prose is new, though the paragraph that it's added to was once cut or has a copy" {
   history = each(after_cutting(letter), History { untouched: chapter("two", [letter]) })
   grown = "{letter} {fresh_prose("word", 100)}"
