@@ -50,7 +50,7 @@ fn state_with(pasts: [Past]) -> State {
 }
 
 // `written` is the words in `prose` that aren't from a passage.
-data Draft { prose: List<Text> = [], written: Int = 0 }
+data Draft { prose: List<Text> = [], written: Int = 0, used: Map<Int, Int> = Map() }
 
 fn write_out(paragraphs: Paragraphs) -> Draft {
   var draft = Draft {}
@@ -72,6 +72,7 @@ fn write_out(paragraphs: Paragraphs) -> Draft {
       }
     }
 
+    for which in used { draft.used.increment(which) }
     draft.prose.push(parts.join(" "))
   }
 
@@ -84,4 +85,5 @@ test "a writer is credited with the words that they wrote" (pasts: [Past; 4], la
   tally = record_prose(edit state, [("here", draft.prose)])
   credited = tally.new.gained + tally.revised.gained
   expect credited >= draft.written
+  if draft.used.all((_, count) => count == 1) { expect credited == draft.written }
 }
