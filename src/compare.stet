@@ -112,8 +112,8 @@ fn classify_arrival(arrival: Arrival, were: Map<Digest, Place>, history: History
   }
 }
 
-// Takes what was pasted from `standing` or `cuts` out of the paragraphs that seem to be new. It
-// goes by each one's `unmatched` phrases, since the others' words were never counted as gained.
+// Takes what was pasted from `standing` or `cuts` out of the words that seem to be written. It
+// goes by each paragraph's `unmatched` phrases, since the others were never counted as gained.
 fn discount_reuse(
   changes: [Change],
   unmatched: [List<Phrase>],
@@ -146,7 +146,9 @@ fn discount_reuse(
   discounted
 }
 
-fn is_suspect(change: Change) -> Bool { change.kind == :new }
+fn is_suspect(change: Change) -> Bool {
+  (change.kind == :new or change.kind == :revised) and change.gained > 0
+}
 
 // The pasted words are one change, and the writer's edits to them are another.
 fn split_off_reuse(change: Change, found: Reuse) -> List<Change> {
@@ -166,7 +168,7 @@ fn split_off_reuse(change: Change, found: Reuse) -> List<Change> {
   if rest.gained == 0 and rest.lost == 0 { return [pasted] }
   if revision.is_a_version(rest.placed, rest.gained) {
     rest.kind = :revised
-    rest.from = found.from
+    rest.from = change.from else found.from
   }
 
   [pasted, rest]
