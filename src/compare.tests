@@ -108,6 +108,31 @@ test "an edited copy is moved, from a saved chapter or any other" {
   expect describe(one, one + two) == expected
 }
 
+test "an edited copy is moved, even if its original is edited or copied again in the same save" {
+  (first, second) = (storm.replace("loose", "free"), storm.replace("loose", "away"))
+  one = chapter("one", [storm])
+  expect describe(one, chapter("one", [first]) + chapter("two", [second])) == [
+    "revised one 1 from one +2 -2",
+    "moved two 1 from one +18 -0",
+    "revised two 1 from one +2 -0",
+  ]
+
+  expect describe([], chapter("two", [first, second]), History { untouched: one }) == [
+    "moved two 1 from one +18 -0",
+    "revised two 1 from one +2 -0",
+    "moved two 2 from one +18 -0",
+    "revised two 2 from one +2 -0",
+  ]
+}
+
+test "restoring an earlier version beside the latest doesn't make the latest new" {
+  latest = storm.replace("loose", "free")
+  history = History { ..after_cutting(storm), cuts: [] }
+  after = chapter("one", [storm, latest.replace("dusk", "noon")])
+  tally = Tally.of(compare(chapter("one", [latest]), after, history).changes)
+  expect tally.new == Work {} and tally.revised.gained == 4
+}
+
 test "a cut paragraph that's pasted into a much longer new one isn't counted as new" {
   fresh = fresh_prose("word", 100)
   expect describe([], chapter("one", ["{fresh} {letter}"]), after_cutting(letter))
