@@ -50,7 +50,7 @@ fn state_with(pasts: [Past]) -> State {
 }
 
 // `written` is the words in `prose` that aren't from a passage.
-data Draft { prose: List<Text> = [], written: Int = 0, used: Map<Int, Int> = Map() }
+data Draft { prose: List<Text> = [], written: Int = 0 }
 
 fn write_out(paragraphs: Paragraphs) -> Draft {
   var draft = Draft {}
@@ -72,7 +72,6 @@ fn write_out(paragraphs: Paragraphs) -> Draft {
       }
     }
 
-    for which in used { draft.used.increment(which) }
     draft.prose.push(parts.join(" "))
   }
 
@@ -83,7 +82,5 @@ test "a writer is credited with the words that they wrote" (pasts: [Past; 4], la
   var state = state_with(pasts)
   draft = write_out(last)
   tally = record_prose(edit state, [("here", draft.prose)])
-  credited = tally.new.gained + tally.revised.gained
-  expect credited >= draft.written
-  if draft.used.all((_, count) => count == 1) { expect credited == draft.written }
+  expect tally.new.gained + tally.revised.gained == draft.written
 }
