@@ -66,7 +66,13 @@ pub fn compare(before: [Placed], after: [Placed], history: History) -> Compariso
     <= paired.arrived.sum(placed => unknown_words(placed, before, history))
   proof part_has_less(paired.arrived, after, placed => unknown_words(placed, before, history))
 
-  standing = after.filter(placed => were.has(placed.paragraph.digest)) + history.untouched
+  // A copy's original may be one that this save restored, edited or removed.
+  standing = after.filter(placed => {
+    were.has(placed.paragraph.digest) or history.gone.has(placed.paragraph.digest)
+  })
+    + paired.departed
+    + history.untouched
+
   changes = moves + discount_reuse(arrivals, revised.unmatched, standing, history.cuts) + removals
   Comparison { changes, departed: paired.departed }
 }

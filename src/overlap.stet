@@ -7,6 +7,9 @@ pub data Link { source: Int, arrival: Int, words: Size }
 // How many phrases two paragraphs share, and how many each of them has.
 pub data Overlap { shared: Int, smaller: Int, larger: Int }
 
+// A source's words can be carried over only once, but copied any number of times.
+pub type Transfer = carried | copied
+
 data Candidate { source: Int, arrival: Int, shared: Int }
 
 // A stock phrase leads only to the first few arrivals that have it. Otherwise the work could grow
@@ -14,12 +17,13 @@ data Candidate { source: Int, arrival: Int, shared: Int }
 const max_holders = 16
 
 // Returns the strongest links first. A paragraph may have several, as when it's split or merged,
-// but each of its phrases supports only one. So `unmatched` has each arrival's phrases that aren't
+// but each of an arrival's phrases supports only one. So `unmatched` has those that aren't
 // accounted for yet, and a link takes its own out.
 pub fn find_links(
   sources: [Placed],
   arrivals: [Placed],
   edit unmatched: List<List<Phrase>>,
+  transfer: Transfer,
   is_enough: fn(Overlap) -> Bool,
 ) -> List<Link> {
   if sources.is_empty() or arrivals.is_empty() { return [] }
@@ -43,7 +47,7 @@ pub fn find_links(
     if not is_enough(overlap_of(shared.size, source, arrival)) { continue }
 
     for phrase in shared {
-      given.swap_remove(phrase)
+      if transfer == :carried { given.swap_remove(phrase) }
       taken.swap_remove(phrase)
     }
 

@@ -2,7 +2,8 @@
 import ./overlap { Overlap }
 import ./paragraph { Phrase, Place, Placed }
 
-// About `words` of the arrival's words came from a paragraph that was cut, or is still there.
+// About `words` of the arrival's words came from a paragraph that an earlier save cut, or that
+// the manuscript still had.
 pub data Reuse { from: Place, was_cut: Bool, words: Size }
 
 // About a sentence.
@@ -23,7 +24,7 @@ pub fn find_reuse(
 ) -> Map<Int, Reuse> {
   sources = standing + cuts
   var found = Map<Int, Reuse>()
-  for link in overlap.find_links(sources, arrivals, edit sought, is_pasted) {
+  for link in overlap.find_links(sources, arrivals, edit sought, :copied, is_pasted) {
     closest = Reuse {
       from: sources[link.source].place,
       was_cut: link.source >= standing.size,

@@ -43,7 +43,7 @@ pub fn follow(departed: [Placed], arrived: [Placed]) -> Revision {
     arrived.map(placed => Arrival { placed, from: none, gained: placed.paragraph.words, lost: 0 })
 
   var unmatched = arrived.map(placed => placed.paragraph.phrases)
-  links = overlap.find_links(departed, arrived, edit unmatched, is_related)
+  links = overlap.find_links(departed, arrived, edit unmatched, :carried, is_related)
   for link in links {
     invariant net_gain(arrivals) - total_loss(departures)
       == total_words(arrived) - total_words(departed)
