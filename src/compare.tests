@@ -38,6 +38,16 @@ test "a paragraph that's copied first and removed later has moved" {
   expect describe(one, [], History { untouched: two }) == ["moved one 1 +0 -16"]
 }
 
+test "a paragraph that's copied before it's first saved is written only once" {
+  expect describe([], chapter("one", [letter]) + chapter("two", [letter]))
+    == ["new one 1 +16 -0", "moved two 1 from one +16 -0"]
+
+  // The one that took the earlier version's place is the original, though it comes second.
+  revised = storm.replace("loose", "free")
+  expect describe(chapter("two", [storm]), chapter("one", [revised]) + chapter("two", [revised]))
+    == ["moved one 1 from two +20 -0", "revised two 1 from two +2 -2"]
+}
+
 test "a cut paragraph is restored, in any chapter" {
   name = each("one", "two")
   expect describe([], chapter(name, [letter]), after_cutting(letter))
