@@ -3,7 +3,7 @@ import ./pairing
 import ./paragraph { Digest, Phrase, Place, Placed, has_copy, total_words }
 import ./reuse { Reuse }
 import ./revision { Arrival, Departure }
-import ./tally { Change, Kind, is_writing, net_words, written_words }
+import ./tally { Change, Kind, is_writing, net_words, times_written, written_words }
 
 // The rest of the manuscript, which a save's paragraphs may have come from.
 pub data History {
@@ -38,6 +38,9 @@ pub fn compare(before: [Placed], after: [Placed], history: History) -> Compariso
 
   // Nor are its words credited to some other paragraph.
   claim written_words(result.changes) <= after.sum(placed => unknown_words(placed, before, history))
+
+  // However many copies of a paragraph a save has, it was written only once.
+  claim every digest: Digest { times_written(result.changes, digest) <= 1 }
 
   // Nobody is credited with writing for a save that only shuffles old text.
   claim if after.all(placed => is_known(placed, before, history)) {

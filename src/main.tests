@@ -592,8 +592,9 @@ fn Model.check_save(edit self, writer: TestClient, book: Str, drafts: [Draft]) {
   expect receipt.int_at("gained") - receipt.int_at("lost") == @length() - length_before
 
   // Only text that was never there before is writing, and it's all new unless it has a relative.
+  // Copies of it count once.
   saved = drafts.flat_map(((_, prose)) => prose)
-  unseen = saved.filter(text => not @ever_written.has(text))
+  unseen = Set.of(saved).difference(@ever_written).keys()
   unrelated = unseen.filter(text => not text.starts_with("the storm"))
   new_words = receipt.int_at("work.new.gained")
   expect words_in(unrelated) <= new_words

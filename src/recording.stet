@@ -4,7 +4,7 @@ part of state
 import ./compare { History }
 import ./paragraph { covers, place_in, total_words }
 import ./save { Save, max_chapters, max_paragraphs, max_phrases, too_large }
-import ./tally { Change, is_writing, net_words, written_words }
+import ./tally { Change, is_writing, net_words, times_written, written_words }
 
 // How far ahead of the server's the writer's clock may be. A save from further in the future would
 // keep out every real one until then.
@@ -119,6 +119,11 @@ pub fn State.record(edit self, writer: Writer, save: Save, now: Moment) -> Recei
           <= period.written_in(was, from, to) + (old self).unseen_in(writer.manuscript_id, save)
       }
     }
+  }
+
+  // Of several copies in one save, only one counts as writing.
+  claim if succeeds {
+    every digest: Digest { times_written(result.changes, digest) <= 1 }
   }
 
   // What it saves is remembered from then on.
@@ -267,6 +272,9 @@ fn State.apply(edit self, id: Str, save: Save) -> List<Change> {
   }
 
   claim if succeeds { written_words(result) <= (old self).unseen_in(id, save) }
+  claim if succeeds {
+    every digest: Digest { times_written(result, digest) <= 1 }
+  }
 
   untouched = @paragraphs_outside(id, save)
   (before, after) = @replace_chapters(id, save)

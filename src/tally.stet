@@ -1,6 +1,6 @@
 // What happened to a paragraph, and the totals of many such changes.
 import json { Json }
-import ./paragraph { Place, Placed }
+import ./paragraph { Digest, Place, Placed }
 
 pub type Kind = new | revised | moved | cut | restored
 pub Kind is Json
@@ -20,6 +20,13 @@ pub spec fn is_writing(change: Change) -> Bool { change.kind is :new or change.k
 
 pub spec fn written_words(changes: [Change]) -> Int {
   changes.sum(change => if is_writing(change) { change.gained } else { 0 })
+}
+
+// How many of the changes credit the writer with writing this paragraph.
+pub spec fn times_written(changes: [Change], digest: Digest) -> Int {
+  changes.sum(change => {
+    if is_writing(change) and change.placed.paragraph.digest == digest { 1 } else { 0 }
+  })
 }
 
 pub spec fn net_words(changes: [Change]) -> Int {
