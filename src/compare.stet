@@ -76,7 +76,8 @@ pub fn compare(before: [Placed], after: [Placed], history: History) -> Compariso
     + paired.departed
     + history.untouched
 
-  changes = moves + discount_reuse(arrivals, revised.unmatched, standing, history.cuts) + removals
+  credited = discount_reuse(discount_twins(arrivals), revised.unmatched, standing, history.cuts)
+  changes = moves + credited + removals
   Comparison { changes, departed: paired.departed }
 }
 
@@ -121,6 +122,47 @@ fn classify_arrival(arrival: Arrival, were: Map<Digest, Place>, history: History
   }
 }
 
+// Of a save's copies of one unseen paragraph, only the original was written. That's the one that
+// gained least, since it took an earlier version's place if any did.
+fn discount_twins(changes: [Change]) -> List<Change> {
+  claim every digest: Digest { times_written(result, digest) <= 1 }
+  claim net_words(result) == net_words(changes)
+  claim written_words(result) <= written_words(changes)
+  claim every change in result {
+    if is_writing(change) { changes.has(change) }
+  }
+
+  originals = find_originals(changes)
+  var discounted = List<Change>()
+  for at, change in changes {
+    invariant every digest: Digest {
+      times_written(discounted, digest)
+        <= if originals.get(digest) is some(it) and it < at { 1 } else { 0 }
+    }
+
+    original = originals[change.placed.paragraph.digest]
+    if is_credited(change) and original != at {
+      discounted.push(Change { ..change, kind: :moved, from: changes[original].placed.place })
+    } else {
+      discounted.push(change)
+    }
+  }
+
+  discounted
+}
+
+fn find_originals(changes: [Change]) -> Map<Digest, Int> {
+  var originals = Map<Digest, Int>()
+  for at, change in changes {
+    edit original = originals.get_or_insert(change.placed.paragraph.digest, at)
+    if change.gained < changes[original].gained { original = at }
+  }
+
+  originals
+}
+
+fn is_credited(change: Change) -> Bool { change.kind == :new or change.kind == :revised }
+
 // Takes what was pasted from `standing` or `cuts` out of the words that seem to be written. It
 // goes by each paragraph's `unmatched` phrases, since the others were never counted as gained.
 fn discount_reuse(
@@ -131,6 +173,10 @@ fn discount_reuse(
 ) -> List<Change> {
   claim net_words(result) == net_words(changes)
   claim written_words(result) <= written_words(changes)
+  claim every digest: Digest {
+    times_written(result, digest) <= times_written(changes, digest)
+  }
+
   claim every change in result {
     if is_writing(change) {
       any given in changes { is_writing(given) and given.placed == change.placed }
@@ -144,6 +190,9 @@ fn discount_reuse(
   var discounted = List<Change>()
   for index, change in changes {
     invariant written_words(discounted) + written_words(changes[index..]) <= written_words(changes)
+    invariant every digest: Digest {
+      times_written(discounted, digest) <= times_written(changes[..index], digest)
+    }
 
     if is_suspect(change) and reused.get(index) is some(found) {
       discounted.append(split_off_reuse(change, found))
@@ -155,15 +204,16 @@ fn discount_reuse(
   discounted
 }
 
-fn is_suspect(change: Change) -> Bool {
-  (change.kind == :new or change.kind == :revised) and change.gained > 0
-}
+fn is_suspect(change: Change) -> Bool { is_credited(change) and change.gained > 0 }
 
 // The pasted words are one change, and the writer's edits to them are another.
 fn split_off_reuse(change: Change, found: Reuse) -> List<Change> {
   claim net_words(result) == change.gained - change.lost
   claim written_words(result) <= change.gained
   claim every piece in result { piece.placed == change.placed }
+  claim every digest: Digest {
+    times_written(result, digest) <= if change.placed.paragraph.digest == digest { 1 } else { 0 }
+  }
 
   kind: Kind = if found.was_cut { :restored } else { :moved }
   pasted = Change {
