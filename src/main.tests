@@ -7,7 +7,7 @@ import server/scenarios {
   Reply, TestClient, anonymous, as_user, day, kill, start, stored_rows, wait,
 }
 import server/two_worlds
-import ./samples { dawn, letter, phrases_of, storm }
+import ./samples { dawn, fresh_prose, letter, phrases_of, storm }
 
 fn with_server(scenario: fn()) { scenarios.run(main, scenario) }
 
@@ -361,6 +361,18 @@ test "chapters are ranked by the words that were replaced or cut" with scenarios
     expect ranking(ann, "{book}/chapters") == ["c 16", "b 4", "a 0"]
     expect ranking(ann, "{book}/chapters?from=2027-02-26") == ["b 4", "a 0", "c 0"]
     expect ann.get("{book}/chapters").int_at("chapters.2.length") == 14
+  })
+}
+
+test "replaced words are rework, even if their paragraph grows until it's new" with scenarios {
+  with_server(() => {
+    ann = sign_up("ann")
+    book = start_book(ann)
+    _ = post_save(ann, book, [("one", [storm])])
+    grown = storm.replace("every boat in the harbor had broken loose", fresh_prose("word", 100))
+    receipt = post_save(ann, book, [("one", [grown])])
+    expect kinds(receipt) == ["new"] and receipt.int_at("lost") == 9
+    expect ranking(ann, "{book}/chapters") == ["one 9"]
   })
 }
 
