@@ -84,3 +84,21 @@ test "a writer is credited with the words that they wrote" (pasts: [Past; 4], la
   tally = record_prose(edit state, [("here", draft.prose)])
   expect tally.new.gained + tally.revised.gained == draft.written
 }
+
+// Dropping more would leave too little of the passage to recognize, and cut all of it.
+type DroppedWords = Int where 1 <= it <= 90
+type AddedWords = Int where 0 <= it <= 1_000
+
+test "the words that an edit drops are rework, whatever it adds" (
+  dropped: DroppedWords,
+  added: AddedWords,
+  is_split: Bool,
+) {
+  var state = state_with([:cut, :cut, :cut, :here])
+  words = passages[3].words().list()
+  (kept, fresh) = (words[..words.size - dropped].join(" "), fresh_prose("fresh", added))
+  prose: List<Text> = if is_split and added > 0 { [kept, fresh] } else { ["{kept} {fresh}"] }
+
+  // The phrases that span the edit go too, and stand for up to two more words.
+  expect dropped <= record_prose(edit state, [("here", prose)]).reworked() <= dropped + 2
+}
