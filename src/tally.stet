@@ -169,5 +169,6 @@ pub fn Tally.net(self) -> Int { @gained() - @lost() }
 pub spec fn Tally.written(self) -> Int { @new.gained + @revised.gained }
 
 // The words that were replaced or taken out. Those that a revision adds don't count, or a writer
-// who saves after each sentence would seem to rework whatever they draft.
-pub fn Tally.reworked(self) -> Int { @revised.lost + @cut.lost }
+// who saves after each sentence would seem to rework whatever they draft. A new paragraph loses
+// words when it has outgrown an earlier version, and dropped some of that.
+pub fn Tally.reworked(self) -> Int { @new.lost + @revised.lost + @cut.lost }
