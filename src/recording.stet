@@ -32,6 +32,16 @@ spec fn is_saved(save: Save, placed: Placed) -> Bool {
   save.chapters.get(placed.place.chapter) is some(saved) and saved.has(placed.paragraph)
 }
 
+spec fn State.has_saved(self, earlier: State, id: Str, save: Save) -> Bool {
+  every name: Text {
+    if save.chapters.get(name) is some(saved) {
+      @paragraphs_of(id, name) == saved
+    } else {
+      @paragraphs_of(id, name) == earlier.paragraphs_of(id, name)
+    }
+  }
+}
+
 // Whether the manuscript has this paragraph, or remembers having it.
 spec fn State.has_had(self, id: Str, digest: Digest) -> Bool {
   @gone.has((id, digest)) or any name: Text { @has_in(id, name, digest) }
@@ -81,6 +91,9 @@ pub fn State.record(edit self, writer: Writer, save: Save, now: Moment) -> Recei
       and result.length
         == length_of(old @chapters, writer.manuscript_id) + net_words(result.changes)
   }
+
+  // Each chapter that it names is stored just as it was sent, and the others are left alone.
+  claim if succeeds and not result.is_repeat { @has_saved(old self, writer.manuscript_id, save) }
 
   // The receipt's changes are added to the save's day, which ends at that length. Earlier days stay
   // as they were.
@@ -251,6 +264,7 @@ fn State.apply(edit self, id: Str, save: Save) -> List<Change> {
     net_words(result) == length_of(@chapters, id) - length_of(old @chapters, id)
   }
 
+  claim if succeeds { @has_saved(old self, id, save) }
   claim @differs_only_in(old self, id)
 
   // A paragraph that was ever saved is remembered from then on, and never counts as writing again.
