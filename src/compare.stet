@@ -70,12 +70,11 @@ pub fn compare(before: [Placed], after: [Placed], history: History) -> Compariso
   proof part_has_less(paired.arrived, after, placed => unknown_words(placed, before, history))
 
   // A copy's original may be one that this save restored, edited or removed.
-  standing = after.filter(placed => {
+  known = after.filter(placed => {
     were.has(placed.paragraph.digest) or history.gone.has(placed.paragraph.digest)
   })
-    + paired.departed
-    + history.untouched
 
+  standing = known + paired.departed + history.untouched
   credited = discount_reuse(discount_twins(arrivals), revised.unmatched, standing, history.cuts)
   changes = moves + credited + removals
   Comparison { changes, departed: paired.departed }
@@ -124,7 +123,7 @@ fn classify_arrival(arrival: Arrival, were: Map<Digest, Place>, history: History
 
 // Of a save's copies of one unseen paragraph, only the original was written. That's the one that
 // gained least, since it took an earlier version's place if any did.
-fn discount_twins(changes: [Change]) -> List<Change> {
+fn discount_twins(take changes: List<Change>) -> List<Change> {
   claim every digest: Digest { times_written(result, digest) <= 1 }
   claim net_words(result) == net_words(changes)
   claim written_words(result) <= written_words(changes)
@@ -167,8 +166,8 @@ fn is_credited(change: Change) -> Bool { change.kind == :new or change.kind == :
 // goes by each paragraph's `unmatched` phrases, since the others were never counted as gained.
 fn discount_reuse(
   changes: [Change],
-  unmatched: [List<Phrase>],
-  standing: [Placed],
+  take unmatched: List<List<Phrase>>,
+  take standing: List<Placed>,
   cuts: [Placed],
 ) -> List<Change> {
   claim net_words(result) == net_words(changes)
@@ -183,9 +182,11 @@ fn discount_reuse(
     }
   }
 
-  sought: List<List<Phrase>> =
-    List.filled_by(changes.size, at => if is_suspect(changes[at]) { unmatched[at] } else { [] })
-  reused = reuse.find_reuse(changes.map(change => change.placed), sought, standing, cuts)
+  for index, change in changes {
+    if not is_suspect(change) { unmatched[index] = [] }
+  }
+
+  reused = reuse.find_reuse(changes.map(change => change.placed), unmatched, standing, cuts)
 
   var discounted = List<Change>()
   for index, change in changes {

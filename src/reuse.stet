@@ -19,15 +19,16 @@ fn is_pasted(overlap: Overlap) -> Bool {
 pub fn find_reuse(
   arrivals: [Placed],
   take sought: List<List<Phrase>>,
-  standing: [Placed],
+  take standing: List<Placed>,
   cuts: [Placed],
 ) -> Map<Int, Reuse> {
+  first_cut = standing.size
   sources = standing + cuts
   var found = Map<Int, Reuse>()
   for link in overlap.find_links(sources, arrivals, edit sought, :copied, is_pasted) {
     closest = Reuse {
       from: sources[link.source].place,
-      was_cut: link.source >= standing.size,
+      was_cut: link.source >= first_cut,
       words: 0,
     }
 

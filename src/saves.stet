@@ -9,7 +9,7 @@ import ./tally { Change, Figure, Kind, Tally, net_words, written_words }
 
 pub fn add_routes(edit router: http.Router<Text>) {
   // This is room to replace the whole of the largest manuscript in one save.
-  router.with(http.Options { max_body: 32 << 20, cpu: 10s, memory: 512 << 20 }, group => {
+  router.with(http.Options { max_body: 32 << 20, cpu: 10s, memory: 768 << 20 }, group => {
     group.write("POST /manuscripts/:id/saves", post)
   })
 }

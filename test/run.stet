@@ -43,7 +43,8 @@ fn manuscript(story: Int, draft: Int, shift: Int) -> List<Chapter> {
       Paragraph { words: phrases_each + 2, fingerprints }
     })
 
-    Chapter { name: "Chapter {(chapter + shift) % chapter_count}", paragraphs }
+    // Each change has its chapter's name, so a long one takes much more memory.
+    Chapter { name: "{"章".repeat(100)} {(chapter + shift) % chapter_count}", paragraphs }
   })
 }
 
@@ -53,7 +54,7 @@ fn save_at(minute: Int, take chapters: List<Chapter>) -> Save {
 
 fn post_save(api: web.Client, id: Str, minute: Int, take chapters: List<Chapter>) -> Receipt {
   body = json.encode(save_at(minute, chapters))
-  request = web.Request { method: "POST", body: :json(body), max_body: 64 << 20 }
+  request = web.Request { method: "POST", body: :json(body), max_body: 128 << 20 }
   api.request("/manuscripts/{id}/saves", request).parse_json<Receipt>()
 }
 
