@@ -1,11 +1,26 @@
 # Notes
 
 ## Open questions
+- **Is part of a paragraph that's moved in two saves new writing?** It can be. Only paragraphs that
+  were cut are kept for matching, and not the words that a revision drops. So if a writer splits off
+  60 words, saves that chapter, and then saves them in another, they're 60 words of rework and 60
+  new. In one save they're neither. Keeping dropped words would mend that, but crowd out old cuts.
+- **Is going back to an earlier version rework?** It isn't. Adding 60 words, saving and deleting
+  them again is a restore, and adds nothing to `reworked`, where deleting 59 would.
+- **Should rework follow a renamed chapter?** It stays with the name. So after chapters are
+  renumbered, each is ranked by the rework of the one that had its name before.
+- **Who may sign up, and how much may they store?** Anyone may, and all data is kept in memory. One
+  account's 100 manuscripts can take 1.3 GB before any history, so a few could fill the server, and
+  then everyone's saves are refused. The alternatives are invitations or a smaller quota.
+- **May an editor turn a manuscript down?** Anyone can put a title in their `/shared`, and only its
+  writer can take it out.
 - **Is an existing draft new writing?** The spec has no import, so a manuscript starts empty and
-  its first save is all new. To keep a draft out of today's work, give that save an earlier time.
+  its first save is new, apart from repeats. To keep a draft out of today's work, give that save an
+  earlier time.
 - **What is a move that takes two saves?** A save can't know what the next will bring. If the
   paragraph leaves first, it's cut and then restored. If it arrives first, both halves are moves.
-  Neither is new writing, but the cut counts toward its chapter's rework.
+  Neither is new writing, but the cut counts toward its chapter's rework. So does removing the
+  original of a copy that has been edited.
 - **Is finishing a paragraph new writing?** Words that are added to a paragraph count as gained in
   revision, unless it grows to over four times its size. So a writer who saves after each sentence
   sees much of their drafting under revised. It doesn't count as rework.
@@ -32,17 +47,24 @@
 - Each fingerprint stands for an equal share of its paragraph's words. So with three-word phrases,
   changing one word shows as about three lost and three gained.
 - A copy of a paragraph that's still in the manuscript is moved, and so is removing one of two
-  copies. That includes a scene break, or a short line that's typed again.
+  copies. That includes a scene break, or a short line that's typed again. Of equal paragraphs that
+  are first seen in one save, only one is writing. If they differ at all, each is.
 - Going back to an earlier version of a paragraph restores it.
 - A paragraph that's pasted and then edited is two changes: the pasted words are restored or moved,
-  and the rest are revised or new. Only about the last 200,000 fingerprints that were cut are kept
-  for this. An unchanged paragraph is recognized for good.
+  and the rest are revised or new. Joining it to another paragraph is such an edit, but a line of
+  under eight fingerprints that's joined to a longer one counts as written. Only about the last
+  200,000 fingerprints that were cut are kept for this. An unchanged paragraph is recognized for
+  good.
+- If one save both moves and edits a paragraph, the rework goes to the chapter that it ends up in.
 - When a chapter is reordered, the fewest paragraphs that explain it are moved. One that the chapter
   repeats is never reported as moving within it.
-- If one save edits more than 16 paragraphs that are nearly all the same phrases, the rest may show
-  as cut and new.
-- A chapter is known by its name. Renaming it moves its paragraphs and starts its rework afresh, and
-  a deleted chapter isn't ranked.
+- If one save edits or pastes more than 16 paragraphs that are nearly all the same phrases, the rest
+  may show as cut, moved or new.
+- A chapter is known by its name. Renaming it moves its paragraphs but not its rework, and a deleted
+  chapter isn't ranked.
+- A save that changes tens of thousands of paragraphs can get 413 although it's within the limits,
+  if its chapters' names take over about 400 bytes or its paragraphs share many phrases. Nothing is
+  recorded, and it has to be sent as smaller saves.
 - A save's day is never earlier than the last save's, even if the writer has flown west. Days and
   weeks with no saves aren't listed.
 - A writer's manuscripts are listed oldest first. An editor's are in no particular order.

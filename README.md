@@ -50,7 +50,7 @@ Days and chapters take `?from=2027-01-04&to=2027-01-10`, where both dates are in
 A save, a day or a week has the words `gained` and `lost`, and the manuscript's `length` at its end.
 Its `work` gives, for each kind of change, how many `paragraphs` there were, their size in `words`,
 and the words that they `gained` and `lost`. A chapter's `reworked` is the words that it lost to
-revision or cuts.
+revision or cuts, which is the `lost` of `new`, `revised` and `cut` together.
 
 ## Posting saves
 
@@ -77,7 +77,7 @@ revision or cuts.
 
 A manuscript may have 1,000 chapters, 50,000 paragraphs and a million fingerprints. Other writes
 wait while a save is compared. That takes a few milliseconds for an ordinary save to a novel, and
-about a second, with 400 MB of memory, to replace the whole of the largest manuscript.
+a second or two, with 500 MB of memory, to replace the whole of the largest manuscript.
 
 ## What's proved, and what's tested
 
@@ -87,12 +87,15 @@ authors say, and are about calls that don't panic.
 **Moves and restores (1, 2)**
 - Proved: a paragraph that the manuscript has, or ever had, is never counted as new or revised,
   wherever it turns up unchanged. A save adds no more new and revised words to its receipt, its day
-  or its week than there are in its paragraphs that the manuscript never had. No route or job
-  forgets a paragraph, unless the manuscript has been deleted.
+  or its week than there are in its paragraphs that the manuscript never had. If it has several
+  copies of one of those, at most one counts. No route or job forgets a paragraph, unless the
+  manuscript has been deleted.
 - Only tested: that fresh prose is counted as new, and the matching of edited paragraphs, which is
-  an estimate. That includes one that's edited as it's moved or restored.
+  an estimate. That includes one that's edited, or joined to another, as it's moved or restored.
+  Whether a change that isn't writing is called moved, cut or restored is only tested too.
 
 **Gains and losses (3)**
+- Proved: a save stores each chapter that it names as it was sent, and leaves the others alone.
 - Proved: a save's words gained minus its words lost take that manuscript's length to the one on its
   receipt, and it touches no other manuscript. In a full report, each day's and each week's take the
   last one's `length` to its own, starting from 0, and the last day ends at the length of the stored
@@ -100,8 +103,8 @@ authors say, and are about calls that don't panic.
   data that's already stored.
 - Proved: each number in a receipt's `work` is added to the same number for the save's day, and for
   the chapter that the change is in. A week has the totals of just its own days.
-- Only tested: reading a save's date from `saved_at`, the `from` and `to` filter, and the ranking of
-  chapters.
+- Only tested: that gains and losses aren't both too high or too low by the same amount, reading a
+  save's date from `saved_at`, the `from` and `to` filter, and the ranking of chapters.
 
 **Repeats and lost saves (4, 5)**
 - Proved: once a save is recorded, recording it again succeeds and changes nothing. No route or job
@@ -110,8 +113,8 @@ authors say, and are about calls that don't panic.
   cuts and a full disk, and that simultaneous repeats count once.
 
 **Who may see and change what (6)**
-- Proved, for every route and job: only a manuscript's writer changes it, apart from an editor's
-  leaving and the erasing of a deleted one.
+- Proved, for every route and job: only a manuscript's writer changes it, apart from taking off
+  an editor who deletes their account, and erasing a deleted manuscript.
 - Proved: a manuscript's writer passes the check that the writer's routes make, and nobody else
   does. Its writer and current editors get its weekly totals, and nobody else does.
 - Proved: the days, weeks, chapters and editors that you ask for, your list of manuscripts, and that
