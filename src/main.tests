@@ -7,7 +7,7 @@ import server/scenarios {
   Reply, TestClient, anonymous, as_user, day, kill, start, stored_rows, wait,
 }
 import server/two_worlds
-import ./samples { dawn, fresh_prose, letter, phrases_of, storm }
+import ./samples { dawn, fresh_prose, letter, phrases_of, sixty, storm }
 
 fn with_server(scenario: fn()) { scenarios.run(main, scenario) }
 
@@ -147,6 +147,37 @@ test "a paragraph that's cut, pasted elsewhere and touched up isn't new" with sc
     _ = post_save(ann, book, [("one", [letter])])
     pasted = post_save(ann, book, [("two", [storm.replace("loose", "free")])])
     expect kinds(pasted) == ["restored", "revised"] and pasted.int_at("work.revised.gained") == 2
+  })
+}
+
+// Chapter "one" drops the second half of its paragraph, and then the server restarts.
+fn book_with_dropped_half(writer: TestClient) -> Text {
+  book = start_book(writer)
+  _ = post_save(writer, book, [("one", ["{sixty("a")} {sixty("b")}"]), ("two", [sixty("c")])])
+  _ = post_save(writer, book, [("one", [sixty("a")])])
+  kill()
+  start([])
+  book
+}
+
+test "half a paragraph that's moved in two saves is restored" with scenarios {
+  with_server(() => {
+    ann = sign_up("ann")
+    book = book_with_dropped_half(ann)
+    pasted = post_save(ann, book, [("two", [sixty("c"), sixty("b"), fresh_prose("d", 40)])])
+    expect pasted.int_at("work.restored.gained") == 60
+    expect pasted.int_at("work.new.gained") == 40 and pasted.int_at("work.revised.gained") == 0
+    expect ranking(ann, "{book}/chapters") == ["one 60", "two 0"]
+  })
+}
+
+test "half a paragraph is restored when it's joined to another" with scenarios {
+  with_server(() => {
+    ann = sign_up("ann")
+    book = book_with_dropped_half(ann)
+    pasted = post_save(ann, book, [("two", ["{sixty("c")} {sixty("b")}"])])
+    expect pasted.int_at("gained") == 60 and pasted.int_at("lost") == 0
+    expect pasted.int_at("work.restored.gained") >= 58 and pasted.int_at("work.new.gained") == 0
   })
 }
 

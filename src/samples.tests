@@ -22,6 +22,8 @@ pub fn fresh_prose(stem: Str, words: Int) -> Text {
   List.filled_by(words, at => "{stem}-{at}").join(" ")
 }
 
+pub fn sixty(stem: Str) -> Text { fresh_prose(stem, 60) }
+
 // These have 20, 16 and 12 words, and no phrase in common.
 pub const storm = "the storm came in from the west at dusk and by midnight every boat in the harbor had broken loose"
 
