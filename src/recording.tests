@@ -1,6 +1,6 @@
 // Draws saves that mix old passages with fresh prose. The test knows where each word came from, so
 // it knows how many the writer wrote.
-import ./samples { fresh_prose, from_prose }
+import ./samples { fresh_prose, from_prose, sixty }
 
 const passages: List<Text> = [
   fresh_prose("a", 12),
@@ -101,4 +101,76 @@ test "the words that an edit drops are rework, whatever it adds" (
 
   // The phrases that span the edit go too, and stand for up to two more words.
   expect dropped <= record_prose(edit state, [("here", prose)]).reworked() <= dropped + 2
+}
+
+// ## Moving part of a paragraph
+
+type Route = one_save | source_first | destination_first
+type Landing = alone | before_host | inside_host | after_host
+type KeptWords = Int where 0 <= it <= 50
+type PassageWords = Int where 10 <= it <= 100  // Ten words have eight fingerprints.
+type HostWords = Int where 10 <= it <= 500
+
+// A paragraph in "from" is `ahead`, the passage, `behind` and `deleted`. The passage goes to "to",
+// whose paragraph has two halves of `host` words, and `fresh` words are written after it.
+data Move {
+  route: Route,
+  landing: Landing,
+  ahead: KeptWords,
+  behind: KeptWords,
+  deleted: KeptWords,
+  host: HostWords,
+  fresh: AddedWords,
+}
+
+fn written_by(move: Move, words: Int) -> Int {
+  (ahead, behind) = (fresh_prose("ahead", move.ahead), fresh_prose("behind", move.behind))
+  (first, second) = (fresh_prose("first", move.host), fresh_prose("second", move.host))
+  passage = fresh_prose("passage", words)
+  pasted = "{passage} {fresh_prose("fresh", move.fresh)}"
+
+  var state = state_with([:cut, :cut, :cut, :cut])
+  _ = record_prose(edit state, [
+    ("from", ["{ahead} {passage} {behind} {fresh_prose("deleted", move.deleted)}"]),
+    ("to", ["{first} {second}"]),
+  ])
+
+  left: List<Text> = if move.ahead + move.behind > 0 { ["{ahead} {behind}"] } else { [] }
+  landed: List<Text> = match move.landing {
+    :alone => ["{first} {second}", pasted]
+    :before_host => ["{pasted} {first} {second}"]
+    :inside_host => ["{first} {pasted} {second}"]
+    :after_host => ["{first} {second} {pasted}"]
+  }
+
+  source = (Text("from"), left)
+  destination = (Text("to"), landed)
+  saves: List<List<(Text, List<Text>)>> = match move.route {
+    :one_save => [[source, destination]]
+    :source_first => [[source], [destination]]
+    :destination_first => [[destination], [source]]
+  }
+
+  var written = 0
+  for chapters in saves {
+    tally = record_prose(edit state, chapters)
+    written += tally.new.gained + tally.revised.gained
+  }
+
+  written
+}
+
+// The phrases that span a join are new, so up to four words count as written where the passage was,
+// and five where it lands. Its size is an estimate, which can be two words over.
+test "moving a passage isn't writing, however it's done" (move: Move, words: PassageWords) {
+  expect move.fresh - 2 <= written_by(move, words) <= move.fresh + 9
+}
+
+test "a short line that's dropped isn't new when it comes back by itself" {
+  var state = state_with([:cut, :cut, :cut, :cut])
+  (line, behind) = (fresh_prose("line", each(3..=9)), fresh_prose("behind", each(0, 30)))
+  _ = record_prose(edit state, [("from", ["{sixty("ahead")} {line} {behind}"])])
+  _ = record_prose(edit state, [("from", ["{sixty("ahead")} {behind}"])])
+  tally = record_prose(edit state, [("to", [line])])
+  expect tally.restored.gained == tally.gained() == line.words().count()
 }
