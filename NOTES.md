@@ -1,10 +1,10 @@
 # Notes
 
 ## Open questions
-- **Is part of a paragraph that's moved in two saves new writing?** It can be. Only paragraphs that
-  were cut are kept for matching, and not the words that a revision drops. So if a writer splits off
-  60 words, saves that chapter, and then saves them in another, they're 60 words of rework and 60
-  new. In one save they're neither. Keeping dropped words would mend that, but crowd out old cuts.
+- **How much must two paragraphs share for it to be a move?** Fingerprints come in no order, so a
+  pasted sentence looks like stock phrases that happen to recur. Moving words must never be writing,
+  so I took eight fingerprints as enough, if they're over 1/32 of the smaller side. Very repetitive
+  prose then has a few percent of its fresh words shown as moved.
 - **Is going back to an earlier version rework?** It isn't. Adding 60 words, saving and deleting
   them again is a restore, and adds nothing to `reworked`, where deleting 59 would.
 - **Should rework follow a renamed chapter?** It stays with the name. So after chapters are
@@ -30,7 +30,8 @@
   are now random. One that was made before that keeps its id, which shows the time.
 
 ## Rules that must always hold
-1. Moving a paragraph, within a chapter or to another, never counts as new writing.
+1. Moving a paragraph or a passage, within a chapter or to another, never counts as new writing, in
+   one save or in two.
 2. Restoring a cut paragraph unchanged never counts as new writing.
 3. Words gained minus words lost equals the change in my manuscript's length, for every save, day
    and week.
@@ -51,10 +52,13 @@
   are first seen in one save, only one is writing. If they differ at all, each is.
 - Going back to an earlier version of a paragraph restores it.
 - A paragraph that's pasted and then edited is two changes: the pasted words are restored or moved,
-  and the rest are revised or new. Joining it to another paragraph is such an edit, but a line of
-  under eight fingerprints that's joined to a longer one counts as written. Only about the last
-  200,000 fingerprints that were cut are kept for this. An unchanged paragraph is recognized for
-  good.
+  and the rest are revised or new. Joining it to another paragraph is such an edit, and a few words
+  at each join count as written.
+- Part of a paragraph is recognized in the same way, whether it was copied or an edit dropped it. It
+  needs eight fingerprints, and over 1/32 of those in the paragraph that it lands in or in what it
+  was taken from: the paragraph, or all that one save dropped from it.
+- A line of under eight fingerprints that's joined to a longer one counts as written. By itself,
+  it's recognized if it's about all that was cut or dropped from its paragraph.
 - If one save both moves and edits a paragraph, the rework goes to the chapter that it ends up in.
 - When a chapter is reordered, the fewest paragraphs that explain it are moved. One that the chapter
   repeats is never reported as moving within it.

@@ -75,6 +75,10 @@ revision or cuts, which is the `lost` of `new`, `revised` and `cut` together.
           prints = [hmac.digest(key, phrase.encode(), "sha256")[:8].hex() for phrase in phrases]
           return {"words": len(words), "fingerprints": prints}
 
+A paragraph that comes back unchanged is recognized for good. To recognize one that comes back
+edited, a manuscript remembers about the last 200,000 fingerprints that were cut. It remembers as
+many again from the passages that edits dropped, out of the last 5,000 saves that dropped any.
+
 A manuscript may have 1,000 chapters, 50,000 paragraphs and a million fingerprints. Other writes
 wait while a save is compared. That takes a few milliseconds for an ordinary save to a novel, and
 a second or two, with 500 MB of memory, to replace the whole of the largest manuscript.
@@ -91,7 +95,8 @@ authors say, and are about calls that don't panic.
   copies of one of those, at most one counts. No route or job forgets a paragraph, unless the
   manuscript has been deleted.
 - Only tested: that fresh prose is counted as new, and the matching of edited paragraphs, which is
-  an estimate. That includes one that's edited, or joined to another, as it's moved or restored.
+  an estimate. That includes one that's edited, or joined to another, as it's moved or restored,
+  and any part of a paragraph that's moved.
   Whether a change that isn't writing is called moved, cut or restored is only tested too.
 
 **Gains and losses (3)**

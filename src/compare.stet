@@ -10,10 +10,12 @@ pub data History {
   untouched: List<Placed> = [],      // the chapters that the save doesn't mention
   gone: Map<Digest, Place> = Map(),  // where earlier paragraphs were when they were cut or revised
   cuts: List<Placed> = [],           // the paragraphs that were cut lately, newest first
+  drops: List<Placed> = [],          // what edits have dropped from paragraphs lately, likewise
 }
 
-// `departed` is the paragraphs that are no longer there as they were.
-pub data Comparison { changes: List<Change>, departed: List<Placed> }
+// `departed` is the paragraphs that are no longer there as they were, and `drops` is what was
+// lost by those that were only edited.
+pub data Comparison { changes: List<Change>, departed: List<Placed>, drops: List<Placed> }
 
 // Whether the manuscript has this paragraph, or once did.
 pub spec fn is_known(placed: Placed, before: [Placed], history: History) -> Bool {
@@ -74,10 +76,10 @@ pub fn compare(before: [Placed], after: [Placed], history: History) -> Compariso
     were.has(placed.paragraph.digest) or history.gone.has(placed.paragraph.digest)
   })
 
-  standing = known + paired.departed + history.untouched
-  credited = discount_reuse(discount_twins(arrivals), revised.unmatched, standing, history.cuts)
+  standing = known + paired.departed + revised.drops + history.untouched
+  credited = discount_reuse(discount_twins(arrivals), revised.unmatched, standing, history)
   changes = moves + credited + removals
-  Comparison { changes, departed: paired.departed }
+  Comparison { changes, departed: paired.departed, drops: revised.drops }
 }
 
 proof fn part_has_less(part: [Placed], whole: [Placed], amount: fn(Placed) -> Int) {
@@ -162,13 +164,14 @@ fn find_originals(changes: [Change]) -> Map<Digest, Int> {
 
 fn is_credited(change: Change) -> Bool { change.kind == :new or change.kind == :revised }
 
-// Takes what was pasted from `standing` or `cuts` out of the words that seem to be written. It
-// goes by each paragraph's `unmatched` phrases, since the others were never counted as gained.
+// Takes what was pasted from `standing`, or from recent cuts and drops, out of the words that seem
+// to be written. It goes by each paragraph's `unmatched` phrases, since the others were never
+// counted as gained.
 fn discount_reuse(
   changes: [Change],
   take unmatched: List<List<Phrase>>,
   take standing: List<Placed>,
-  cuts: [Placed],
+  history: History,
 ) -> List<Change> {
   claim net_words(result) == net_words(changes)
   claim written_words(result) <= written_words(changes)
@@ -186,7 +189,8 @@ fn discount_reuse(
     if not is_suspect(change) { unmatched[index] = [] }
   }
 
-  reused = reuse.find_reuse(changes.map(change => change.placed), unmatched, standing, cuts)
+  arrivals = changes.map(change => change.placed)
+  reused = reuse.find_reuse(arrivals, unmatched, standing, history.cuts, history.drops)
 
   var discounted = List<Change>()
   for index, change in changes {

@@ -172,6 +172,26 @@ test "a short line that shares its phrases with a long paragraph is new" {
   }) == ["new two 1 +4 -0"]
 }
 
+test "a short line that shares its phrases with a long dropped passage is new" {
+  drops = compare(chapter("one", ["{letter} {storm}"]), chapter("one", [letter]), History {}).drops
+  expect describe([], chapter("two", ["the storm came in"]), History { drops })
+    == ["new two 1 +4 -0"]
+  expect describe([], chapter("two", [storm]), History { drops })
+    == ["restored two 1 from one +20 -0"]
+}
+
+test "a sentence that two long paragraphs share has moved only if one of them dropped it" {
+  (source, host) = (fresh_prose("source", 500), fresh_prose("host", 500))
+  (one, two) = (chapter("one", ["{source} {dawn}"]), chapter("two", [host]))
+  joined = chapter("two", ["{host} {dawn}"])
+  expect describe(two, joined, History { untouched: one }) == ["revised two 1 from two +12 -0"]
+  expect describe(one + two, chapter("one", [source]) + joined) == [
+    "revised one 1 from one +0 -12",
+    "moved two 1 from one +10 -0",
+    "revised two 1 from two +2 -0",
+  ]
+}
+
 test "a tally adds up each kind of change" {
   before = chapter("one", [storm, letter])
   after = chapter("two", [letter, dawn, "the end"])

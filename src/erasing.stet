@@ -39,6 +39,7 @@ pub fn State.erase_some(edit self, edit _tx: Tx, id: Str) {
     saves: _,
     gone: _,
     cuts: _,
+    drops: _,
     erasures: _,
   } = self
 
@@ -47,6 +48,7 @@ pub fn State.erase_some(edit self, edit _tx: Tx, id: Str) {
     + @saves.remove_range(:under(id), rows_per_step).size
     + @gone.remove_range(:under(id), rows_per_step).size
     + @cuts.remove_range(:under(id), rows_per_step).size
+    + @drops.remove_range(:under(id), rows_per_step).size
   if removed > 0 {
     @erasures.put(id, due + 1ms)
     return

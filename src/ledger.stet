@@ -202,7 +202,8 @@ proof fn others_still_balance(was: State, now: State, id: Str) {
 // Whether both states have the same rows for one manuscript.
 pub spec fn State.agrees_on(self, other: State, id: Str) -> Bool {
   // A new table won't compile until it's listed here.
-  State { manuscripts, editors, chapters, days, chapter_days, saves, gone, cuts, erasures } = self
+  State { manuscripts, editors, chapters, days, chapter_days, saves, gone, cuts, drops, erasures } =
+    self
 
   manuscripts.row(id) == other.manuscripts.row(id)
     and erasures.row(id) == other.erasures.row(id)
@@ -217,6 +218,7 @@ pub spec fn State.agrees_on(self, other: State, id: Str) -> Bool {
     and (every digest: Digest { saves.row((id, digest)) == other.saves.row((id, digest)) })
     and (every digest: Digest { gone.row((id, digest)) == other.gone.row((id, digest)) })
     and (every number: Int { cuts.row((id, number)) == other.cuts.row((id, number)) })
+    and (every number: Int { drops.row((id, number)) == other.drops.row((id, number)) })
 }
 
 pub spec fn State.differs_only_in(self, other: State, id: Str) -> Bool {

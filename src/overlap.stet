@@ -4,8 +4,12 @@ import ./paragraph { Paragraph, Phrase, Placed }
 // The arrival took about this many words from the source. Both are indexes.
 pub data Link { source: Int, arrival: Int, words: Size }
 
-// How many phrases two paragraphs share, and how many each of them has.
-pub data Overlap { shared: Int, smaller: Int, larger: Int }
+// `links` has the strongest first. `left` has each source's phrases that weren't carried over, or
+// nothing for one that no arrival came near.
+pub data Matching { links: List<Link> = [], left: Map<Int, Set<Phrase>> = Map() }
+
+// How many phrases an arrival shares with the source at this index, and how many each of them has.
+pub data Overlap { source: Int, shared: Int, smaller: Int, larger: Int }
 
 // A source's words can be carried over only once, but copied any number of times.
 pub type Transfer = carried | copied
@@ -16,17 +20,17 @@ data Candidate { source: Int, arrival: Int, shared: Int }
 // with the square of the number of paragraphs.
 const max_holders = 16
 
-// Returns the strongest links first. A paragraph may have several, as when it's split or merged,
-// but each of an arrival's phrases supports only one. So `unmatched` has those that aren't
-// accounted for yet, and a link takes its own out.
+// A paragraph may have several links, as when it's split or merged, but each of an arrival's
+// phrases supports only one. So `unmatched` has those that aren't accounted for yet, and a link
+// takes its own out.
 pub fn find_links(
   sources: [Placed],
   arrivals: [Placed],
   edit unmatched: List<List<Phrase>>,
   transfer: Transfer,
   is_enough: fn(Overlap) -> Bool,
-) -> List<Link> {
-  if sources.is_empty() or arrivals.is_empty() { return [] }
+) -> Matching {
+  if sources.is_empty() or arrivals.is_empty() { return Matching {} }
 
   var left_in_source = Map<Int, Set<Phrase>>(), left_in_arrival = Map<Int, Set<Phrase>>()
   var links = List<Link>()
@@ -44,7 +48,7 @@ pub fn find_links(
       taken.intersection(given)
     }
 
-    if not is_enough(overlap_of(shared.size, source, arrival)) { continue }
+    if not is_enough(overlap_of(candidate.source, shared.size, source, arrival)) { continue }
 
     for phrase in shared {
       if transfer == :carried { given.swap_remove(phrase) }
@@ -57,16 +61,16 @@ pub fn find_links(
   }
 
   for arrival, left in left_in_arrival { unmatched[arrival] = left.keys() }
-  links
+  Matching { links, left: left_in_source }
 }
 
-fn overlap_of(shared: Int, a: Paragraph, b: Paragraph) -> Overlap {
+fn overlap_of(source: Int, shared: Int, a: Paragraph, b: Paragraph) -> Overlap {
   (first, second) = (a.phrases.size, b.phrases.size)
-  Overlap { shared, smaller: min(first, second), larger: max(first, second) }
+  Overlap { source, shared, smaller: min(first, second), larger: max(first, second) }
 }
 
 // Each of a paragraph's phrases stands for an equal share of its words.
-fn words_in(paragraph: Paragraph, phrase_count: Size) -> Size {
+pub fn words_in(paragraph: Paragraph, phrase_count: Size) -> Size {
   paragraph.words * phrase_count / paragraph.phrases.size
 }
 
@@ -86,7 +90,7 @@ fn find_candidates(
     }
 
     for arrival, shared in counts {
-      if is_enough(overlap_of(shared, placed.paragraph, arrivals[arrival].paragraph)) {
+      if is_enough(overlap_of(source, shared, placed.paragraph, arrivals[arrival].paragraph)) {
         candidates.push(Candidate { source, arrival, shared })
       }
     }

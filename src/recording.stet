@@ -10,7 +10,11 @@ import ./tally { Change, is_writing, net_words, times_written, written_words }
 // keep out every real one until then.
 const clock_tolerance = 5m
 
-const max_cut_phrases = 200_000
+// For each of `cuts` and `drops`.
+const max_recent_phrases = 200_000
+
+// Most saves drop a few phrases. Without this, each would look through ten times as many rows.
+const max_dropping_saves = 5_000
 
 // For each writer. A typical save adds two, so this is over ten years at 100 saves a day.
 const max_history_rows = 1_000_000
@@ -294,7 +298,13 @@ fn State.apply(edit self, id: Str, save: Save) -> List<Change> {
   (before, after) = @replace_chapters(id, save)
   check_size(@chapters.count_under(id), untouched, after)
 
-  history = History { untouched, gone: @find_gone(id, after), cuts: @recent_cuts(id) }
+  history = History {
+    untouched,
+    gone: @find_gone(id, after),
+    cuts: recall(@cuts, id),
+    drops: recall(@drops, id),
+  }
+
   comparison = compare.compare(before, after, history)
   proof sum_le(
     after,
@@ -302,7 +312,7 @@ fn State.apply(edit self, id: Str, save: Save) -> List<Change> {
     placed => (old self).unseen_size(id, placed.paragraph),
   )
   @remember_departed(id, comparison.departed)
-  @remember_cuts(id, comparison.changes)
+  @remember_recent(id, comparison.changes, comparison.drops)
 
   comparison.changes
 }
@@ -443,30 +453,45 @@ fn State.find_gone(self, id: Str, paragraphs: [Placed]) -> Map<Digest, Place> {
   found
 }
 
-fn State.recent_cuts(self, id: Str) -> List<Placed> {
-  var cuts = List<Placed>()
-  for row in @cuts.all().under(id).reversed() { cuts.append(row.value()) }
-  cuts
+// The newest come first.
+fn recall(recent: Recent, id: Str) -> List<Placed> {
+  var found = List<Placed>()
+  for row in recent.all().under(id).reversed() { found.append(row.value()) }
+  found
 }
 
-// Every save looks through these, so the oldest make way for the newest. One that's dropped is
-// still in `gone`, and is recognized if it comes back unchanged.
-fn State.remember_cuts(edit self, id: Str, changes: [Change], limit: Int = max_cut_phrases) {
+fn State.remember_recent(
+  edit self,
+  id: Str,
+  changes: [Change],
+  drops: [Placed],
+  limit: Int = max_recent_phrases,
+) {
   claim @differs_only_in(old self, id)
 
   cuts = changes.filter(change => change.kind == :cut).map(change => change.placed)
-  if cuts.is_empty() { return }
-  @cuts.put((id, @saves.count_under(id)), cuts)
+  number = @saves.count_under(id)
+  remember(edit @cuts, id, number, cuts, limit)
+  remember(edit @drops, id, number, drops, limit)
+  if @drops.count_under(id) > max_dropping_saves { _ = @drops.remove_range(:under(id), 1) }
+}
 
-  var newer_phrases = 0
-  for key in @cuts.all().under(id).reversed().keys() {
-    if newer_phrases >= limit {
-      @cuts.remove(key)
-    } else {
-      newer_phrases += @cuts.read(key, row => count_phrases(row))
-        else panic("the key was just listed")
-    }
+// Every save looks through these, so the oldest make way for the newest. A cut paragraph is still
+// in `gone` after that, and is recognized if it comes back unchanged.
+fn remember(edit recent: Recent, id: Str, number: Int, take latest: List<Placed>, limit: Int) {
+  claim every key: (Text, Int) { key.0 == id or recent.row(key) == (old recent).row(key) }
+
+  if latest.is_empty() { return }
+  recent.put((id, number), latest)
+
+  var newer_phrases = 0, kept = 0
+  for row in recent.all().under(id).reversed() {
+    if newer_phrases >= limit { break }
+    newer_phrases += count_phrases(row.value())
+    kept += 1
   }
+
+  _ = recent.remove_range(:under(id), recent.count_under(id) - kept)
 }
 
 fn State.length(self, id: Str) -> Int {

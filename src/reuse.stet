@@ -2,17 +2,27 @@
 import ./overlap { Overlap }
 import ./paragraph { Phrase, Place, Placed }
 
-// About `words` of the arrival's words came from a paragraph that an earlier save cut, or that
-// the manuscript still had.
+// About `words` of the arrival's words came from something that an earlier save cut or dropped, or
+// that the manuscript still had.
 pub data Reuse { from: Place, was_cut: Bool, words: Size }
 
 // About a sentence.
 const long_passage = 8
 
-// This is stricter than the test for a revision. It looks through a whole novel, where a short line
-// will often share its few phrases with some paragraph by chance.
+// Long paragraphs share a sentence's worth of phrases by chance, so a passage also has to be more
+// than this part of the smaller one.
+const chance_part = 32
+
+// This looks through a whole novel, where a short line will often share its few phrases with some
+// paragraph by chance. So it has to be most of both.
 fn is_pasted(overlap: Overlap) -> Bool {
-  2 * overlap.shared > if overlap.shared >= long_passage { overlap.smaller } else { overlap.larger }
+  if overlap.shared >= long_passage { return chance_part * overlap.shared > overlap.smaller }
+  2 * overlap.shared > overlap.larger
+}
+
+// The phrases that spanned a dropped line's edges can outnumber its own, and don't come back.
+fn is_dropped_line(overlap: Overlap) -> Bool {
+  2 * overlap.shared > overlap.smaller and overlap.larger - overlap.shared < long_passage
 }
 
 // Looks for each arrival's phrases in `sought`. The result is keyed by index in `arrivals`.
@@ -21,11 +31,16 @@ pub fn find_reuse(
   take sought: List<List<Phrase>>,
   take standing: List<Placed>,
   cuts: [Placed],
+  drops: [Placed],
 ) -> Map<Int, Reuse> {
-  first_cut = standing.size
-  sources = standing + cuts
+  (first_cut, first_drop) = (standing.size, standing.size + cuts.size)
+  sources = standing + cuts + drops
+  matching = overlap.find_links(sources, arrivals, edit sought, :copied, it => {
+    is_pasted(it) or (it.source >= first_drop and is_dropped_line(it))
+  })
+
   var found = Map<Int, Reuse>()
-  for link in overlap.find_links(sources, arrivals, edit sought, :copied, is_pasted) {
+  for link in matching.links {
     closest = Reuse {
       from: sources[link.source].place,
       was_cut: link.source >= first_cut,

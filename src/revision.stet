@@ -1,6 +1,6 @@
 // Follows words from the paragraphs that left in a save to the ones that took their place.
 import ./overlap { Overlap }
-import ./paragraph { Phrase, Place, Placed, total_words }
+import ./paragraph { Paragraph, Phrase, Place, Placed, Words, total_words }
 
 // `gained` is its words that weren't carried over, and `lost` is the words that its earlier
 // versions dropped. `from` is where the closest of those was.
@@ -9,11 +9,12 @@ pub data Arrival { placed: Placed, from: Place?, gained: Size, lost: Size }
 // `lost` is its words that weren't carried over, and `heir` is the arrival that took most of it.
 pub data Departure { placed: Placed, heir: Int?, lost: Size }
 
-// `removals` is the departures that didn't live on in an arrival, and `unmatched` has each
-// arrival's phrases that came from no departure.
+// `removals` is the departures that didn't live on in an arrival, and `drops` is what each of the
+// others lost. `unmatched` has each arrival's phrases that came from no departure.
 pub data Revision {
   arrivals: List<Arrival>,
   removals: List<Departure>,
+  drops: List<Placed>,
   unmatched: List<List<Phrase>>,
 }
 
@@ -43,8 +44,8 @@ pub fn follow(departed: [Placed], arrived: [Placed]) -> Revision {
     arrived.map(placed => Arrival { placed, from: none, gained: placed.paragraph.words, lost: 0 })
 
   var unmatched = arrived.map(placed => placed.paragraph.phrases)
-  links = overlap.find_links(departed, arrived, edit unmatched, :carried, is_related)
-  for link in links {
+  matching = overlap.find_links(departed, arrived, edit unmatched, :carried, is_related)
+  for link in matching.links {
     invariant net_gain(arrivals) - total_loss(departures)
       == total_words(arrived) - total_words(departed)
 
@@ -59,17 +60,26 @@ pub fn follow(departed: [Placed], arrived: [Placed]) -> Revision {
     if arrival.from is none { arrival.from = departure.placed.place }
   }
 
-  var removals = List<Departure>()
+  var removals = List<Departure>(), drops = List<Placed>()
   for at, departure in departures {
     invariant net_gain(arrivals) - total_loss(removals) - total_loss(departures[at..])
       == total_words(arrived) - total_words(departed)
 
     if departure.heir is some(heir) and is_a_version(departure.placed, departure.lost) {
       arrivals[heir].lost += departure.lost
+      if dropped_by(departure, matching.left[at]) is some(drop) { drops.push(drop) }
     } else {
       removals.push(departure)
     }
   }
 
-  Revision { arrivals, removals, unmatched }
+  Revision { arrivals, removals, drops, unmatched }
+}
+
+// All that an edit dropped, as if it were a paragraph in the same place. Phrases come in no order,
+// so this may be several passages, and it has the phrases that spanned their edges too.
+fn dropped_by(departure: Departure, phrases: Set<Phrase>) -> Placed? {
+  Placed { place, paragraph } = departure.placed
+  words = try Words.of(min(departure.lost, overlap.words_in(paragraph, phrases.size)))
+  Placed { place, paragraph: Paragraph(words, phrases.keys()) }
 }

@@ -49,6 +49,9 @@ fn Chapter.words(self) -> Int {
   @paragraphs.sum(paragraph => Int(paragraph.words))
 }
 
+// What each of the latest saves took out, by the save's number.
+type Recent = store.Table<(Text, Int), List<Placed>>
+
 // Every key begins with a manuscript's id.
 pub type State {
   manuscripts: store.Table<Text, Manuscript, store.InMemory, ManuscriptIndexes> = store.Table(),
@@ -66,8 +69,10 @@ pub type State {
   // Every paragraph that was ever cut or revised, and where it last was.
   gone: store.Table<(Text, Digest), Place> = store.Table(),
 
-  // The paragraphs that the latest saves cut, by the save's number, in case one comes back edited.
-  cuts: store.Table<(Text, Int), List<Placed>> = store.Table(),
+  // Paragraphs that were cut, in case one comes back edited, and what edits dropped from others.
+  // They're kept apart so that neither crowds out the other.
+  cuts: Recent = store.Table(),
+  drops: Recent = store.Table(),
 
   // Deleted manuscripts that still have rows, and when to erase some more.
   erasures: store.Table<Text, Moment, store.InMemory, ErasureIndexes> = store.Table(),
@@ -82,8 +87,18 @@ pub State is saved_state.Stored {
 
   fn rules(before: State, after: State, edit tx: Tx) {
     // A new table won't compile until it's listed here.
-    State { manuscripts, editors, chapters, days, chapter_days, saves, gone, cuts, erasures } =
-      after
+    State {
+      manuscripts,
+      editors,
+      chapters,
+      days,
+      chapter_days,
+      saves,
+      gone,
+      cuts,
+      drops,
+      erasures,
+    } = after
 
     only_own = manuscripts.all_old_rows(before.manuscripts, row => row.writer_id == tx.user_id)
       and manuscripts.all_new_values(
@@ -114,6 +129,7 @@ pub State is saved_state.Stored {
       and saves.all_changes(before.saves, ((id, _), _, _) => before.may_change(tx, id))
       and erasures.all_changes(before.erasures, (id, _, _) => before.may_change(tx, id))
       and cuts.all_changes(before.cuts, ((id, _), _, _) => before.may_change(tx, id))
+      and drops.all_changes(before.drops, ((id, _), _, _) => before.may_change(tx, id))
       and gone.all_changes(before.gone, ((id, _), _, _) => before.may_change(tx, id))
     kept_only_own_rows =
       tx.keeps_rule("only its writer can change what a manuscript holds", only_own_rows)

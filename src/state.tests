@@ -43,6 +43,7 @@ test "only its writer can change what a manuscript holds" {
   expect is_allowed(user, state => state.saves.put(("book", prose.digest), Moment.epoch()))
     == (user == "ann")
   expect is_allowed(user, state => state.cuts.put(("book", 1), [])) == (user == "ann")
+  expect is_allowed(user, state => state.drops.put(("book", 1), [])) == (user == "ann")
   expect is_allowed(user, state => state.days.put(("book", today), Period {})) == (user == "ann")
   expect is_allowed(user, state => state.chapter_days.put(("book", "one", today), Tally {}))
     == (user == "ann")
@@ -92,16 +93,30 @@ test "words gained minus words lost is the change in length" {
   expect is_accepted == (gained - 1 == words)
 }
 
-test "the oldest cuts make way once the newer ones reach the limit" {
+test "the oldest cuts make way for newer cuts, and the oldest drops for newer drops" {
   var state = anns_state()
-  for number in 1..=4 {
+  for number in 1..=8 {
     prose = Paragraph(number, [1, 2])
     placed = Placed { place: Place { chapter: "one", position: 1 }, paragraph: prose }
     state.saves.insert(("book", prose.digest), Moment.epoch())
-    state.remember_cuts("book", [Change { kind: :cut, placed }], limit: 4)
+    if number <= 4 {
+      state.remember_recent("book", [Change { kind: :cut, placed }], [], limit: 4)
+    } else {
+      state.remember_recent("book", [], [placed], limit: 4)
+    }
   }
 
-  expect state.recent_cuts("book").map(placed => placed.paragraph.words) == [4, 3]
+  expect recall(state.cuts, "book").map(placed => placed.paragraph.words) == [4, 3]
+  expect recall(state.drops, "book").map(placed => placed.paragraph.words) == [8, 7]
+}
+
+test "drops are kept from only so many saves" {
+  var state = anns_state()
+  drops = paragraph.place_in("one", [Paragraph(1, [1])])
+  for number in 1..=max_dropping_saves { state.drops.put(("book", -number), drops) }
+  state.remember_recent("book", [], drops)
+  expect state.drops.size() == max_dropping_saves and state.drops.has(("book", 0))
+  expect not state.drops.has(("book", -max_dropping_saves))
 }
 
 // Writes more paragraphs than one step erases, and cuts all but one.
@@ -130,12 +145,15 @@ test "all of a removed member's rows are erased, and nobody else's are" {
   id = state.add_manuscript(edit tx, "The Harbor")
   write_and_cut(edit state, state.admit_writer("ed", id))
   state.add_editor(state.admit_writer("ed", id), "ann", Moment.epoch())
+  for book in ["book", id] { state.drops.put((book, 1), []) }
 
   state.remove_member(edit tx, "ed")
   while state.erasures.has(id) { state.erase_some(edit tx, id) }
 
-  State { manuscripts, editors, chapters, days, chapter_days, saves, gone, cuts, erasures } = state
+  State { manuscripts, editors, chapters, days, chapter_days, saves, gone, cuts, drops, erasures } =
+    state
   expect manuscripts.all().keys() == ["book"] and editors.size() == 0 and erasures.size() == 0
-  expect [chapters.size(), days.size(), chapter_days.size(), cuts.size()] == [1, 1, 1, 1]
+  expect [chapters.size(), days.size(), chapter_days.size(), cuts.size(), drops.size()]
+    == [1, 1, 1, 1, 1]
   expect saves.size() == 2 and gone.size() == rows_per_step + 1
 }
