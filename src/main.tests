@@ -1,10 +1,11 @@
 // These tests run the real server on a simulated network, disk and clock.
 import json
 import tasks
+import time
 import server/access_test { Customer }
 import server/request_search
 import server/scenarios {
-  Reply, TestClient, anonymous, as_user, day, kill, start, stored_rows, wait,
+  Reply, TestClient, anonymous, as_user, day, kill, move_clock, start, stored_rows, wait,
 }
 import server/two_worlds
 import ./samples { dawn, fresh_prose, letter, phrases_of, sixty, storm }
@@ -480,6 +481,46 @@ test "an editor sees totals from Monday to Sunday, and nothing finer" with scena
 
     _ = ann.delete("{book}/editors/ed")
     expect ed.get("{book}/weeks").status() == 404
+  })
+}
+
+test "an editor doesn't see the week in progress, and the writer does" with scenarios {
+  with_server(() => {
+    (ann, ed) = (sign_up("ann"), sign_up("ed"))
+    book = start_book(ann)
+    _ = ann.put("{book}/editors/ed", "")
+    _ = post_save_at(ann, book, "{Clock.now() - 14 * day}", [("one", [fresh_prose("a", 100)])])
+    before = ed.get("{book}/weeks")
+    expect before.int_at("weeks.size") == 1 and before.int_at("weeks.0.length") == 100
+
+    _ = post_save(ann, book, [("two", [sixty("b")])])
+    expect ed.get("{book}/weeks").body == before.body
+    own = ann.get("{book}/weeks")
+    expect own.int_at("weeks.size") == 2 and own.int_at("weeks.1.length") == 160
+  })
+}
+
+fn set_clock(to: Str) {
+  move_clock((time.parse(to) else panic("it's a time")) - Clock.now())
+}
+
+test "an editor sees a week from noon UTC on the next Monday, and late saves change it"
+    with scenarios {
+  with_server(() => {
+    set_clock("2027-01-05T09:00:00Z")
+    (ann, ed) = (sign_up("ann"), sign_up("ed"))
+    book = start_book(ann)
+    _ = ann.put("{book}/editors/ed", "")
+    _ = post_save_at(ann, book, "2027-01-05T09:00:00Z", [("one", [storm])])
+
+    set_clock("2027-01-11T11:59:59Z")
+    early = ed.get("{book}/weeks")
+    expect early.status() == 200 and early.body == `{"title":"The Lighthouse","weeks":[]}`
+    set_clock("2027-01-11T12:00:00Z")
+    expect ed.get("{book}/weeks").text_at("weeks.0.date") == "2027-01-04"
+
+    _ = post_save_at(ann, book, "2027-01-10T09:00:00Z", [("two", [dawn])])
+    expect ed.get("{book}/weeks").int_at("weeks.0.length") == 32
   })
 }
 
