@@ -615,6 +615,24 @@ test "an editor can't tell which days, chapters or words made up a week" with sc
   })
 }
 
+test "an editor can't tell that anything was saved in a week that hasn't ended" with scenarios {
+  set_time_limit(120s)
+  two_worlds.run(with_server, worlds => {
+    (ann, ed) = (sign_up("ann"), sign_up("ed"))
+    book = start_book(ann)
+    _ = ann.put("{book}/editors/ed", "")
+    _ = post_save_at(ann, book, "2027-02-17T08:00:00Z", [("one", [storm, letter])])
+
+    // It's Monday morning, so last week hasn't ended everywhere.
+    _ = worlds.secretly(owner: ann, outsiders: [ed], () => {
+      _ = post_save_at(ann, book, "2027-02-22T08:00:00Z", [("one", [storm])])
+      post_save(ann, book, [("one", []), ("two", [storm, dawn])])
+    })
+
+    expect ed.get("{book}/weeks").int_at("weeks.0.length") == 36
+  })
+}
+
 // Two worlds can't show this, since each secret gets its own random numbers.
 test "a manuscript's id doesn't tell an editor when it was started" with scenarios {
   with_server(() => {

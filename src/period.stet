@@ -92,6 +92,15 @@ pub spec fn are_weeks_of(weeks: [(Date, Period)], days: [(Date, Period)]) -> Boo
     }
 }
 
+// Whether the week that has this date is over everywhere, as it is from 12:00 UTC on the next Monday.
+pub spec fn week_is_over(date: Date, now: Moment) -> Bool {
+  now.ms() >= ((date.monday().day_number() + 7) * 24 + 12) * 3_600_000
+}
+
+pub spec fn finished_days(days: [(Date, Period)], now: Moment) -> [(Date, Period)] {
+  days.filter(((date, _)) => week_is_over(date, now))
+}
+
 // The days may differ in any way that leaves each week's totals the same.
 pub spec fn have_same_weeks(a: [(Date, Period)], b: [(Date, Period)]) -> Bool {
   every monday: Date {

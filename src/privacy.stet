@@ -14,13 +14,13 @@ spec fn State.role(self, user_id: Str, id: Str) -> Role {
   if @editors.row((id, user_id)) is none { :stranger } else { :editor }
 }
 
-// Whether two states differ, for one manuscript, only in what's hidden from this user. For a
-// stranger that's all of it, including whether it exists.
-spec fn look_alike(a: State, b: State, user_id: Str, id: Str) -> Bool {
+// Whether two states differ, for one manuscript, only in what's hidden from this user at that
+// time. For a stranger that's all of it, including whether it exists.
+spec fn look_alike(a: State, b: State, user_id: Str, id: Str, now: Moment) -> Bool {
   a.role(user_id, id) == b.role(user_id, id) and match a.role(user_id, id) {
     :writer => a.agrees_on(b, id)
     :editor => a.manuscripts.row(id)?.title == b.manuscripts.row(id)?.title
-      and period.have_same_weeks(a.listed_days(id), b.listed_days(id))
+      and period.have_same_weeks(period.finished_days(a.listed_days(id), now), period.finished_days(b.listed_days(id), now))
     :stranger => true
   }
 }
@@ -31,9 +31,9 @@ fn outcome<T>(reply: fn() -> T fails error.Error) -> Outcome<T> {
   :replied(reply() catch refusal { return :refused(refusal) })
 }
 
-pub fn check_hides(a: State, b: State, caller: SignedIn<Text>, id: Str) -> ProofOnly<Bool>
+pub fn check_hides(a: State, b: State, caller: SignedIn<Text>, id: Str, now: Moment) -> ProofOnly<Bool>
     fails nothing {
-  proved require look_alike(a, b, caller.id, id)
+  proved require look_alike(a, b, caller.id, id, now)
   claim result
 
   first = outcome(() => a.writer(caller, id))
@@ -43,7 +43,7 @@ pub fn check_hides(a: State, b: State, caller: SignedIn<Text>, id: Str) -> Proof
 
 // Every write to a manuscript begins with this check, and does nothing if it's refused.
 pub fn write_check_hides(a: State, b: State, tx: Tx, id: Str) -> ProofOnly<Bool> fails nothing {
-  proved require look_alike(a, b, tx.user_id, id)
+  proved require look_alike(a, b, tx.user_id, id, tx.now)
   claim result
 
   proof_only(identical(outcome(() => a.writer_in(tx, id)), outcome(() => b.writer_in(tx, id))))
@@ -56,8 +56,9 @@ pub fn days_hide(
   caller: SignedIn<Text>,
   id: Str,
   dates: Dates,
+  now: Moment,
 ) -> ProofOnly<Bool> fails nothing {
-  proved require look_alike(a, b, caller.id, id)
+  proved require look_alike(a, b, caller.id, id, now)
   claim result
 
   proof if a.agrees_on(b, id) { same_rows_same_books(a, b, id) }
@@ -67,9 +68,9 @@ pub fn days_hide(
 }
 
 // GET /manuscripts/:id/weeks
-pub fn weeks_hide(a: State, b: State, caller: SignedIn<Text>, id: Str) -> ProofOnly<Bool>
+pub fn weeks_hide(a: State, b: State, caller: SignedIn<Text>, id: Str, now: Moment) -> ProofOnly<Bool>
     fails nothing {
-  proved require look_alike(a, b, caller.id, id)
+  proved require look_alike(a, b, caller.id, id, now)
   claim result
 
   proof if a.agrees_on(b, id) { same_rows_same_books(a, b, id) }
@@ -91,8 +92,9 @@ pub fn chapters_hide(
   caller: SignedIn<Text>,
   id: Str,
   dates: Dates,
+  now: Moment,
 ) -> ProofOnly<Bool> fails nothing {
-  proved require look_alike(a, b, caller.id, id)
+  proved require look_alike(a, b, caller.id, id, now)
   claim result
 
   (names_a, names_b) = (a.chapters.keys_in(:under(id)), b.chapters.keys_in(:under(id)))
@@ -135,9 +137,9 @@ proof fn same_chapters(a: State, b: State, id: Str, dates: Dates) {
 }
 
 // GET /manuscripts/:id/editors, up to looking up their names
-pub fn editors_hide(a: State, b: State, caller: SignedIn<Text>, id: Str) -> ProofOnly<Bool>
+pub fn editors_hide(a: State, b: State, caller: SignedIn<Text>, id: Str, now: Moment) -> ProofOnly<Bool>
     fails nothing {
-  proved require look_alike(a, b, caller.id, id)
+  proved require look_alike(a, b, caller.id, id, now)
   claim result
 
   proof if a.agrees_on(b, id) {
@@ -154,8 +156,8 @@ pub fn editors_hide(a: State, b: State, caller: SignedIn<Text>, id: Str) -> Proo
 }
 
 // GET /manuscripts
-pub fn titles_hide(a: State, b: State, caller: SignedIn<Text>) -> ProofOnly<Bool> fails nothing {
-  proved require every id: Text { look_alike(a, b, caller.id, id) }
+pub fn titles_hide(a: State, b: State, caller: SignedIn<Text>, now: Moment) -> ProofOnly<Bool> fails nothing {
+  proved require every id: Text { look_alike(a, b, caller.id, id, now) }
   claim result
 
   (own_a, own_b) = (a.manuscripts_of(caller.id), b.manuscripts_of(caller.id))

@@ -138,6 +138,17 @@ pub fn State.record(edit self, writer: Writer, save: Save, now: Moment) -> Recei
     }
   }
 
+  // Until its week is over, nobody but the writer can tell that it was made.
+  claim if succeeds {
+    every user_id: Text {
+      every asked_at: Moment {
+        (old self).role(user_id, writer.manuscript_id) is :writer
+          or period.week_is_over(save.day, asked_at)
+          or look_alike(old self, self, user_id, writer.manuscript_id, asked_at)
+      }
+    }
+  }
+
   // Of several copies in one save, only one counts as writing.
   claim if succeeds {
     every digest: Digest { times_written(result.changes, digest) <= 1 }
