@@ -24,8 +24,6 @@
 - **Is finishing a paragraph new writing?** Words that are added to a paragraph count as gained in
   revision, unless it grows to over four times its size. So a writer who saves after each sentence
   sees much of their drafting under revised. It doesn't count as rework.
-- **May an editor see the week in progress?** They do, so one who asks every day can work out
-  each day's totals.
 - **May an editor learn when a manuscript was started?** I took that as finer than a week, so ids
   are now random. One that was made before that keeps its id, which shows the time.
 
@@ -39,6 +37,7 @@
 5. A save that was acknowledged is never lost.
 6. Only I can change my manuscript or see its days and chapters. The editors I choose see weekly
    totals, and nobody else sees anything.
+7. Nothing that I save in a week changes what my editor sees before that week has ended.
 
 ## Other rules that a user would notice
 - Two paragraphs are the same if they have the same word count and the same set of fingerprints.

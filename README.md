@@ -3,7 +3,7 @@
 A day of hard revision can look like nothing on a word counter. This HTTP service takes each of a
 novelist's saves as word counts and fingerprints, never as prose, and says which paragraphs are
 new, revised, moved, cut or restored. The writer sees each day's work and the most reworked
-chapters. Their editor sees weekly totals.
+chapters. Their editor sees the totals of each week that has ended.
 
 ## Running it
 
@@ -46,6 +46,10 @@ revision.
 
 Days and chapters take `?from=2027-01-04&to=2027-01-10`, where both dates are included and optional.
 `GET /healthz` says that the server is up.
+
+An editor sees a week only once it has ended everywhere, which is at 12:00 UTC on the following
+Monday by the server's clock. The writer sees the week in progress too. A save that's posted late
+still changes a finished week, and an editor who has already looked can see the difference.
 
 A save, a day or a week has the words `gained` and `lost`, and the manuscript's `length` at its end.
 Its `work` gives, for each kind of change, how many `paragraphs` there were, their size in `words`,
@@ -117,26 +121,28 @@ authors say, and are about calls that don't panic.
 - Only tested: that a valid new save is accepted, that an acknowledged one survives crashes, power
   cuts and a full disk, and that simultaneous repeats count once.
 
-**Who may see and change what (6)**
+**Who may see and change what (6, 7)**
 - Proved, for every route and job: only a manuscript's writer changes it, apart from taking off
   an editor who deletes their account, and erasing a deleted manuscript.
 - Proved: a manuscript's writer passes the check that the writer's routes make, and nobody else
   does. Its writer and current editors get its weekly totals, and nobody else does.
 - Proved: the days, weeks, chapters and editors that you ask for, your list of manuscripts, and that
   check's refusal are the same whatever is hidden from you. For a stranger, that's all of a
-  manuscript, even whether it exists. For an editor, it's all but the title and each week's totals.
-  `/shared` lists nothing that you aren't an editor of.
+  manuscript, even whether it exists. For an editor, it's all but the title and the totals of the
+  weeks that have ended. `/shared` lists nothing that you aren't an editor of.
+- Proved: recording a save changes only what's hidden from everyone but the writer, until the week
+  of its date has ended. From then on, an editor gets that week's full totals.
 - Only tested, by playing a scene with and without a secret: that nothing leaks through the replies
   to your own writes, the pages of `/shared`, accounts' names, or a route that's added later. That
   an id doesn't show when it was made is only tested too.
-- Not checked: what timing gives away. An editor who asks often also sees the week's totals grow.
+- Not checked: what timing gives away.
 
 **Where all the proofs stop**
 - They go by digests. That equal paragraphs and equal saves, and no others, get equal digests is
   only tested, and so is that the stored digests stay the same.
 - They start from a save that has been read, and end at a reply's fields. The JSON is only tested.
-  So are signing in, that each handler passes on its own caller and inputs, and that a deleted
-  manuscript's rows are erased.
+  So are signing in, that each handler passes on its own caller, its inputs and the time, and
+  that a deleted manuscript's rows are erased.
 
 **Checked at run time**
 - Every save checks that the paragraphs which it paired as unchanged really are the same. The proofs

@@ -156,18 +156,28 @@ pub fn State.shared_with(self, caller: SignedIn<Text>, cursor: Str) -> store.Pag
 
 pub data WeeklyWork { title: Text, weeks: List<(Date, Period)> }
 
-// This is all that an editor can get. It takes no range of dates, which could single out a day.
-pub fn State.weekly_work(self, caller: SignedIn<Text>, id: Str) -> WeeklyWork {
+// The days that make up the weeks which a writer or an editor is shown.
+spec fn State.days_shown(self, user_id: Str, id: Str, now: Moment) -> [(Date, Period)] {
+  days = @listed_days(id)
+  if @manuscripts.row(id)?.writer_id == user_id { days } else { period.finished_days(days, now) }
+}
+
+// This is all that an editor can get. It takes no range of dates, and gives them no week that's
+// still going on, since either could single out a day.
+pub fn State.weekly_work(self, caller: SignedIn<Text>, id: Str, now: Moment) -> WeeklyWork {
   claim succeeds
     == (@manuscripts.has(id)
       and (@manuscripts.get(id)?.writer_id == caller.id or @editors.has((id, caller.id))))
-  claim if succeeds { period.are_weeks_of(result.weeks, @listed_days(id)) }
+  claim if succeeds {
+    period.are_weeks_of(result.weeks, @days_shown(caller.id, id, now))
+  }
+
   claim if succeeds and @is_balanced() { period.each_adds_up(result.weeks) }
 
   manuscript = error.found(@manuscripts.get(id))
-  if manuscript.writer_id != caller.id and not @editors.has((id, caller.id)) {
-    fail error.not_found()
-  }
+  is_writer = manuscript.writer_id == caller.id
+  if not is_writer and not @editors.has((id, caller.id)) { fail error.not_found() }
 
-  WeeklyWork { title: manuscript.title, weeks: period.by_week(@days_of(id)) }
+  days = if is_writer { @days_of(id) } else { period.keep_finished(@days_of(id), now) }
+  WeeklyWork { title: manuscript.title, weeks: period.by_week(days) }
 }

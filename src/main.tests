@@ -500,8 +500,10 @@ test "an editor doesn't see the week in progress, and the writer does" with scen
   })
 }
 
+// The clock moves by whole milliseconds, so this leaves it up to one past `to`.
 fn set_clock(to: Str) {
-  move_clock((time.parse(to) else panic("it's a time")) - Clock.now())
+  moment = time.parse(to) else panic("it's a time")
+  move_clock(Duration.from_ms(moment.ms() - Clock.now().ms()))
 }
 
 test "an editor sees a week from noon UTC on the next Monday, and late saves change it"
@@ -590,6 +592,7 @@ test "an editor can't tell which days, chapters or words made up a week" with sc
     (ann, ed, _) = (sign_up("ann"), sign_up("ed"), sign_up("bo"))
     book = start_book(ann)
     _ = ann.put("{book}/editors/ed", "")
+    wait(3h)  // Last week ends at noon.
 
     // Either way, three saves write 36 words and cut 16.
     _ = worlds.secretly_either(

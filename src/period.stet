@@ -92,13 +92,55 @@ pub spec fn are_weeks_of(weeks: [(Date, Period)], days: [(Date, Period)]) -> Boo
     }
 }
 
-// Whether the week that has this date is over everywhere, as it is from 12:00 UTC on the next Monday.
+// Whether the week that has this date is over everywhere, as it is from 12:00 UTC on the next
+// Monday.
 pub spec fn week_is_over(date: Date, now: Moment) -> Bool {
   now.ms() >= ((date.monday().day_number() + 7) * 24 + 12) * 3_600_000
 }
 
 pub spec fn finished_days(days: [(Date, Period)], now: Moment) -> [(Date, Period)] {
   days.filter(((date, _)) => week_is_over(date, now))
+}
+
+// Keeps the days whose week is over.
+pub fn keep_finished(days: [(Date, Period)], now: Moment) -> List<(Date, Period)> {
+  claim result == finished_days(days, now)
+  claim if in_order(days) { in_order(result) }
+  claim if in_order(days) and each_adds_up(days) { each_adds_up(result) }
+
+  proof if in_order(days) { finished_come_first(days, now) }
+
+  // The last time zone is 12 hours behind UTC.
+  days.filter(((date, _)) => date.monday().start_of_day() + 7 * 24h + 12h <= now)
+}
+
+proof fn finished_come_first(days: [(Date, Period)], now: Moment) {
+  require in_order(days)
+  claim finished_days(days, now) == days[..finished_days(days, now).size]
+
+  if days.last() is some((last, _)) {
+    if week_is_over(last, now) {
+      prove every (date, _) in days { week_is_over(date, now) } by { mondays_keep_order(date, last) }
+    } else {
+      finished_come_first(days[..days.size - 1], now)
+    }
+  }
+}
+
+// A save doesn't change the finished weeks until its own is one of them.
+pub proof fn save_waits_for_its_week(
+  now: [(Date, Period)],
+  was: [(Date, Period)],
+  date: Date,
+  changes: [Change],
+  length: Int,
+) {
+  require adds_save(now, was, day_of_save(was, date), changes, length)
+  claim every asked_at: Moment {
+    week_is_over(date, asked_at) or finished_days(now, asked_at) == finished_days(was, asked_at)
+  }
+
+  mondays_keep_order(date, day_of_save(was, date))
 }
 
 // The days may differ in any way that leaves each week's totals the same.

@@ -20,7 +20,10 @@ spec fn look_alike(a: State, b: State, user_id: Str, id: Str, now: Moment) -> Bo
   a.role(user_id, id) == b.role(user_id, id) and match a.role(user_id, id) {
     :writer => a.agrees_on(b, id)
     :editor => a.manuscripts.row(id)?.title == b.manuscripts.row(id)?.title
-      and period.have_same_weeks(period.finished_days(a.listed_days(id), now), period.finished_days(b.listed_days(id), now))
+      and period.have_same_weeks(
+        period.finished_days(a.listed_days(id), now),
+        period.finished_days(b.listed_days(id), now),
+      )
     :stranger => true
   }
 }
@@ -31,8 +34,13 @@ fn outcome<T>(reply: fn() -> T fails error.Error) -> Outcome<T> {
   :replied(reply() catch refusal { return :refused(refusal) })
 }
 
-pub fn check_hides(a: State, b: State, caller: SignedIn<Text>, id: Str, now: Moment) -> ProofOnly<Bool>
-    fails nothing {
+pub fn check_hides(
+  a: State,
+  b: State,
+  caller: SignedIn<Text>,
+  id: Str,
+  now: Moment,
+) -> ProofOnly<Bool> fails nothing {
   proved require look_alike(a, b, caller.id, id, now)
   claim result
 
@@ -68,20 +76,30 @@ pub fn days_hide(
 }
 
 // GET /manuscripts/:id/weeks
-pub fn weeks_hide(a: State, b: State, caller: SignedIn<Text>, id: Str, now: Moment) -> ProofOnly<Bool>
-    fails nothing {
+pub fn weeks_hide(
+  a: State,
+  b: State,
+  caller: SignedIn<Text>,
+  id: Str,
+  now: Moment,
+) -> ProofOnly<Bool> fails nothing {
   proved require look_alike(a, b, caller.id, id, now)
   claim result
 
   proof if a.agrees_on(b, id) { same_rows_same_books(a, b, id) }
-  work_a = outcome(() => a.weekly_work(caller, id))
-  work_b = outcome(() => b.weekly_work(caller, id))
+  work_a = outcome(() => a.weekly_work(caller, id, now))
+  work_b = outcome(() => b.weekly_work(caller, id, now))
   proof if work_a is :replied(x) and work_b is :replied(y) {
-    period.totals_decide(x.weeks, y.weeks, a.listed_days(id), b.listed_days(id))
+    period.totals_decide(
+      x.weeks,
+      y.weeks,
+      a.days_shown(caller.id, id, now),
+      b.days_shown(caller.id, id, now),
+    )
   }
 
-  first = outcome(() => reports.weeks_reply(a, caller, id))
-  second = outcome(() => reports.weeks_reply(b, caller, id))
+  first = outcome(() => reports.weeks_reply(a, caller, id, now))
+  second = outcome(() => reports.weeks_reply(b, caller, id, now))
   proof_only(identical(first, second))
 }
 
@@ -137,8 +155,13 @@ proof fn same_chapters(a: State, b: State, id: Str, dates: Dates) {
 }
 
 // GET /manuscripts/:id/editors, up to looking up their names
-pub fn editors_hide(a: State, b: State, caller: SignedIn<Text>, id: Str, now: Moment) -> ProofOnly<Bool>
-    fails nothing {
+pub fn editors_hide(
+  a: State,
+  b: State,
+  caller: SignedIn<Text>,
+  id: Str,
+  now: Moment,
+) -> ProofOnly<Bool> fails nothing {
   proved require look_alike(a, b, caller.id, id, now)
   claim result
 
@@ -156,7 +179,8 @@ pub fn editors_hide(a: State, b: State, caller: SignedIn<Text>, id: Str, now: Mo
 }
 
 // GET /manuscripts
-pub fn titles_hide(a: State, b: State, caller: SignedIn<Text>, now: Moment) -> ProofOnly<Bool> fails nothing {
+pub fn titles_hide(a: State, b: State, caller: SignedIn<Text>, now: Moment) -> ProofOnly<Bool>
+    fails nothing {
   proved require every id: Text { look_alike(a, b, caller.id, id, now) }
   claim result
 

@@ -196,6 +196,7 @@ pub fn State.record(edit self, writer: Writer, save: Save, now: Moment) -> Recei
   @add_to_day(id, day, changes, length)
   @add_to_chapters(id, day, changes)
   proof period.save_goes_to_its_week(days_in(@days, id), was, day, changes, length)
+  proof period.save_waits_for_its_week(days_in(@days, id), was, save.day, changes, length)
   proof others_still_balance(old self, self, id)
   Receipt { is_repeat: false, length, changes }
 }
@@ -234,6 +235,8 @@ fn State.check_quota(self, writer_id: Str, limit: Int = max_history_rows) {
 // An older save would put back text that the writer has since changed, and count that as work.
 fn State.advance_time(edit self, id: Str, saved_at: Moment, now: Moment) {
   claim @manuscripts.differs_only_at(old @manuscripts, id)
+  claim @manuscripts.row(id)?.writer_id == (old @manuscripts).row(id)?.writer_id
+  claim @manuscripts.row(id)?.title == (old @manuscripts).row(id)?.title
 
   error.check(saved_at <= now + clock_tolerance, "That time is in the future.", code: "future")
   var manuscript = @manuscripts.get(id) else panic("a Writer's manuscript exists")

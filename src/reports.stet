@@ -62,14 +62,18 @@ pub fn days_reply(state: State, caller: SignedIn<Text>, id: Str, dates: Dates) -
 pub data Weeks is Json { title: Text, weeks: List<PeriodView> }
 
 fn list_weeks(caller: SignedIn<Text>, request: Request, id: Str) -> Weeks {
-  database.read(request, state => weeks_reply(state, caller, id))
+  now = Clock.now()
+  database.read(request, state => weeks_reply(state, caller, id, now))
 }
 
-pub fn weeks_reply(state: State, caller: SignedIn<Text>, id: Str) -> Weeks {
-  claim if succeeds { shows(result.weeks, state.weekly_work(caller, id).weeks) }
+pub fn weeks_reply(state: State, caller: SignedIn<Text>, id: Str, now: Moment) -> Weeks {
+  claim if succeeds {
+    shows(result.weeks, state.weekly_work(caller, id, now).weeks)
+  }
+
   claim if succeeds and state.is_balanced() { each_adds_up(result.weeks) }
 
-  work = state.weekly_work(caller, id)
+  work = state.weekly_work(caller, id, now)
   Weeks { title: work.title, weeks: work.weeks.map(((monday, week)) => view_period(monday, week)) }
 }
 
