@@ -408,6 +408,69 @@ test "replaced words are rework, even if their paragraph grows until it's new" w
   })
 }
 
+// ## Renaming chapters
+
+const wednesday = "2027-02-24T12:00:00Z"
+
+// On Monday "1", "2" and "3" are written, and on Tuesday "2" loses its second paragraph. They're
+// left with "a", "b" and "c".
+fn book_with_rework_in_two(writer: TestClient) -> Text {
+  book = start_book(writer)
+  _ = post_save_at(writer, book, "2027-02-22T12:00:00Z", [
+    ("1", [sixty("a")]),
+    ("2", [sixty("b"), sixty("cut")]),
+    ("3", [sixty("c")]),
+  ])
+
+  _ = post_save_at(writer, book, "2027-02-23T12:00:00Z", [("2", [sixty("b")])])
+  book
+}
+
+test "a chapter's work follows it when another is inserted before it" with scenarios {
+  with_server(() => {
+    ann = sign_up("ann")
+    book = book_with_rework_in_two(ann)
+    receipt = post_save_at(ann, book, wednesday, [
+      ("2", [fresh_prose("d", 40)]),
+      ("3", [sixty("b")]),
+      ("4", [sixty("c")]),
+    ])
+
+    expect receipt.int_at("work.new.gained") == 40 and receipt.int_at("work.moved.paragraphs") == 2
+    kill()
+    start([])
+    expect ranking(ann, "{book}/chapters") == ["3 60", "1 0", "2 0", "4 0"]
+    chapters = ann.get("{book}/chapters")
+    expect chapters.int_at("chapters.0.work.new.gained") == 120
+    expect chapters.int_at("chapters.2.work.new.gained") == 40
+    expect ranking(ann, "{book}/chapters?from=2027-02-23&to=2027-02-23")[0] == "3 60"
+  })
+}
+
+test "a chapter doesn't get the rework of the one whose name it takes" with scenarios {
+  with_server(() => {
+    ann = sign_up("ann")
+    book = book_with_rework_in_two(ann)
+    _ = post_save_at(ann, book, wednesday, [("1", [sixty("b")]), ("2", [sixty("c")]), ("3", [])])
+    expect ann.get("{book}/days").int_at("days.2.work.cut.lost") == 60
+    expect ranking(ann, "{book}/chapters") == ["1 60", "2 0"]
+  })
+}
+
+test "swapped chapters keep their rework, and a repeat or a copy renames nothing" with scenarios {
+  with_server(() => {
+    ann = sign_up("ann")
+    book = book_with_rework_in_two(ann)
+    for _ in 0..2 {
+      _ = post_save_at(ann, book, wednesday, [("2", [sixty("c")]), ("3", [sixty("b")])])
+      expect ranking(ann, "{book}/chapters") == ["3 60", "1 0", "2 0"]
+    }
+
+    _ = post_save(ann, book, [("4", [sixty("b")])])
+    expect ranking(ann, "{book}/chapters") == ["3 60", "1 0", "2 0", "4 0"]
+  })
+}
+
 // ## Editors
 
 test "a writer adds and removes editors, who see what's shared with them" with scenarios {
