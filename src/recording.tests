@@ -19,8 +19,8 @@ type Piece = pasted(Passage) | touched_up(Passage) | fresh(FreshWords)
 type Pieces = List<Piece> where 1 <= it.size <= 3
 type Paragraphs = List<Pieces> where it.size <= 5
 
-fn record_prose(edit state: State, chapters: [(Text, List<Text>)]) -> Tally {
-  at = Moment.epoch() + 1s * state.saves.size()
+fn record_prose(edit state: State, chapters: [(Text, List<Text>)], day: Int = 0) -> Tally {
+  at = Moment.epoch() + 24h * day + 1s * state.saves.size()
   save = Save {
     at,
     day: time.date(at),
@@ -34,9 +34,14 @@ fn passages_with(pasts: [Past], wanted: [Past]) -> List<Text> {
   List.filled_by(pasts.size, at => at).filter(at => wanted.has(pasts[at])).map(at => passages[at])
 }
 
-fn state_with(pasts: [Past]) -> State {
+fn empty_book() -> State {
   var state = State {}
   state.manuscripts.insert("book", Manuscript { writer_id: "ann", title: "The Lighthouse" })
+  state
+}
+
+fn state_with(pasts: [Past]) -> State {
+  var state = empty_book()
   _ = record_prose(edit state, [("here", passages)])
   _ = record_prose(edit state, [
     ("here", passages_with(pasts, [:here, :in_both])),
@@ -129,7 +134,7 @@ fn written_by(move: Move, words: Int) -> Int {
   passage = fresh_prose("passage", words)
   pasted = "{passage} {fresh_prose("fresh", move.fresh)}"
 
-  var state = state_with([:cut, :cut, :cut, :cut])
+  var state = empty_book()
   _ = record_prose(edit state, [
     ("from", ["{ahead} {passage} {behind} {fresh_prose("deleted", move.deleted)}"]),
     ("to", ["{first} {second}"]),
@@ -167,10 +172,86 @@ test "moving a passage isn't writing, however it's done" (move: Move, words: Pas
 }
 
 test "a short line that's dropped isn't new when it comes back by itself" {
-  var state = state_with([:cut, :cut, :cut, :cut])
+  var state = empty_book()
   (line, behind) = (fresh_prose("line", each(3..=9)), fresh_prose("behind", each(0, 30)))
   _ = record_prose(edit state, [("from", ["{sixty("ahead")} {line} {behind}"])])
   _ = record_prose(edit state, [("from", ["{sixty("ahead")} {behind}"])])
   tally = record_prose(edit state, [("to", [line])])
   expect tally.restored.gained == tally.gained() == line.words().count()
+}
+
+// ## Renaming chapters
+// The model keeps each chapter's work with its prose. Every paragraph has ten words.
+
+type Name = one | two | three | four
+
+// What a save does to the chapter that has a name.
+type Fate = unsent | like(Name) | reversed_like(Name) | extended | trimmed | rewritten | deleted
+data Step { fates: [Fate; 4], is_next_day: Bool }
+type Steps = List<Step> where it.size <= 8
+
+data DayWork { day: Int, written: Int, reworked: Int }
+data ModelChapter { prose: List<Text> = [], work: List<DayWork> = [] }
+
+fn prose_after(fate: Fate, chapters: [ModelChapter], at: Int, fresh: Str) -> List<Text> {
+  own = chapters[at].prose
+  match fate {
+    :unsent => own
+    :like(other) => chapters[Int(other)].prose
+    :reversed_like(other) => chapters[Int(other)].prose.reversed()
+    :extended => own + [Text(fresh)]
+    :trimmed => if own.is_empty() { [] } else { copy own[1..] }
+    :rewritten => [Text(fresh)]
+    :deleted => []
+  }
+}
+
+fn is_renamed(was: [ModelChapter], now: [List<Text>], from: Int, to: Int) -> Bool {
+  changed = [0, 1, 2, 3].filter(at => was[at].prose != now[at])
+  not now[to].is_empty()
+    and changed.filter(at => was[at].prose == now[to]) == [from]
+    and changed.filter(at => now[at] == now[to]) == [to]
+}
+
+fn chapters_after(was: [ModelChapter], now: [List<Text>], day: Int) -> List<ModelChapter> {
+  List.filled_by(4, at => {
+    if [0, 1, 2, 3].find_where(from => is_renamed(was, now, from, at)) is some(from) {
+      return was[from]
+    }
+
+    is_fresh = [0, 1, 2, 3].any(to => is_renamed(was, now, at, to))
+    written = 10 * now[at].count(text => not was.any(chapter => chapter.prose.has(text)))
+    reworked = 10 * was[at].prose.count(text => not now.any(prose => prose.has(text)))
+    past = if is_fresh { [] } else { was[at].work }
+    ModelChapter { prose: now[at], work: past + [DayWork { day, written, reworked }] }
+  })
+}
+
+fn expect_same_work(state: State, model: [ModelChapter], day: Int) {
+  date = time.date(Moment.epoch() + 24h * day)
+  listed = state.chapter_work(state.admit_writer("ann", "book"), Dates { from: date, to: date })
+  expect listed.size == model.count(chapter => not chapter.prose.is_empty())
+  for chapter in listed {
+    name = Name.from_name(chapter.name) else panic("the test chose the name")
+    work = model[Int(name)].work.filter(it => it.day == day)
+    expect chapter.tally.reworked() == work.sum(it => it.reworked)
+    expect chapter.tally.new.gained == work.sum(it => it.written)
+  }
+}
+
+test "each chapter shows its own work on each day, whatever it's called" (steps: Steps) {
+  var state = empty_book(), model = List.filled(4, ModelChapter {}), day = 0
+  start =
+    [Fate.extended, :extended, :trimmed].map(fate => Step { fates: [fate; 4], is_next_day: true })
+  for number, step in start + steps {
+    if step.is_next_day { day += 1 }
+    now = List.filled_by(
+      4,
+      at => prose_after(step.fates[at], model, at, fresh_prose("{number}.{at}", 10)),
+    )
+    sent = Name.all.filter(name => step.fates[Int(name)] != :unsent)
+    _ = record_prose(edit state, sent.map(name => (name.name, now[Int(name)])), day)
+    model = chapters_after(model, now, day)
+    for earlier in 0..=day { expect_same_work(state, model, earlier) }
+  }
 }
