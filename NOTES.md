@@ -7,8 +7,6 @@
   prose then has a few percent of its fresh words shown as moved.
 - **Is going back to an earlier version rework?** It isn't. Adding 60 words, saving and deleting
   them again is a restore, and adds nothing to `reworked`, where deleting 59 would.
-- **Should rework follow a renamed chapter?** It stays with the name. So after chapters are
-  renumbered, each is ranked by the rework of the one that had its name before.
 - **Who may sign up, and how much may they store?** Anyone may, and all data is kept in memory. One
   account's 100 manuscripts can take 1.3 GB before any history, so a few could fill the server, and
   then everyone's saves are refused. The alternatives are invitations or a smaller quota.
@@ -38,6 +36,7 @@
 6. Only I can change my manuscript or see its days and chapters. The editors I choose see weekly
    totals, and nobody else sees anything.
 7. Nothing that I save in a week changes what my editor sees before that week has ended.
+8. Renaming a chapter never changes its rework, or gives it another's.
 
 ## Other rules that a user would notice
 - Two paragraphs are the same if they have the same word count and the same set of fingerprints.
@@ -63,8 +62,10 @@
   repeats is never reported as moving within it.
 - If one save edits or pastes more than 16 paragraphs that are nearly all the same phrases, the rest
   may show as cut, moved or new.
-- A chapter is known by its name. Renaming it moves its paragraphs but not its rework, and a deleted
-  chapter isn't ranked.
+- A deleted chapter isn't ranked. If it's written again under its name, it has its past work.
+- A rename's paragraphs count as moved in the renamed chapter's work. What the save cuts from the
+  chapter that it replaces is in the day's work, and in no chapter's. Renames from before they were
+  followed stay as they were.
 - A save that changes tens of thousands of paragraphs can get 413 although it's within the limits,
   if its chapters' names take over about 400 bytes or its paragraphs share many phrases. Nothing is
   recorded, and it has to be sent as smaller saves.
@@ -73,5 +74,5 @@
 - A writer's manuscripts are listed oldest first. An editor's are in no particular order.
 - An account whose name is an e-mail address can't be made an editor, since nothing confirms it.
 - A writer may have 100 manuscripts, each with 50 editors, and a million rows of history in all: one
-  for each save, each replaced paragraph and each day's work on a chapter. Past that, the reply is
-  409 `over_quota`.
+  for each save, each replaced paragraph, each day's work on a chapter and each name that a rename
+  has given or taken. Past that, the reply is 409 `over_quota`.

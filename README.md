@@ -61,6 +61,10 @@ revision or cuts, which is the `lost` of `new`, `revised` and `cut` together.
 - A save has the whole of each chapter that it names, and leaves the others alone. To delete a
   chapter, send it with no paragraphs. Send chapters that changed together in one save, so that a
   move between them is seen as one.
+- **Send a rename in one save, without edits to that chapter.** A save renames A to B if it changes
+  both, and leaves B with exactly the paragraphs that A had, in order. If several chapters fit either
+  side, none of them is renamed. One save may rename many chapters, or swap two. B then has all of
+  A's past work, and none from the chapter that had its name. A new chapter called A starts afresh.
 - `saved_at` is the writer's local time, with its offset, and decides the day. Give it fractions of
   a second. A save with the same time and chapters as an earlier one is a repeat, and gets 200 with
   `is_repeat` in place of 201.
@@ -110,10 +114,20 @@ authors say, and are about calls that don't panic.
   last one's `length` to its own, starting from 0, and the last day ends at the length of the stored
   chapters. That's true of a new server, and every route and job keeps it so. Nothing rechecks the
   data that's already stored.
-- Proved: each number in a receipt's `work` is added to the same number for the save's day, and for
-  the chapter that the change is in. A week has the totals of just its own days.
+- Proved: each number in a receipt's `work` is added to the same number for the save's day. A week
+  has the totals of just its own days.
 - Only tested: that gains and losses aren't both too high or too low by the same amount, reading a
   save's date from `saved_at`, the `from` and `to` filter, and the ranking of chapters.
+
+**Chapters and renames (8)**
+- Proved: a save renames just the chapters that fit the rule above. A renamed chapter has all of its
+  past work, on the same dates, and its losses are the same as before, so its rework is too. A
+  chapter that takes its old name starts from nothing, and every other keeps what it had.
+- Proved: each of a receipt's changes is added to the work of the chapter that it's in, and to no
+  other, apart from losses and removals under a name that a rename gives or takes. That rests on no
+  two chapters sharing a record, which is true of a new server and which every route and job keeps.
+- Only tested: that a chapter which starts afresh is spared just the removals from the last one, and
+  that work which was stored before renames were followed is still found.
 
 **Repeats and lost saves (4, 5)**
 - Proved: once a save is recorded, recording it again succeeds and changes nothing. No route or job

@@ -74,11 +74,8 @@ pub fn State.chapter_work(self, writer: Writer, dates: Dates) -> List<ChapterWor
     chapter.name == keys[at].1
       and chapter.length == words_at(@chapters, writer.manuscript_id, chapter.name)
       and every figure: Figure {
-        chapter.tally.figure(figure) == figure_of(
-          rows_of_chapter(@chapter_days, writer.manuscript_id, chapter.name),
-          dates,
-          figure,
-        )
+        chapter.tally.figure(figure)
+          == figure_of(@rows_named(writer.manuscript_id, chapter.name), dates, figure)
       }
   }
 
@@ -90,13 +87,13 @@ pub fn State.chapter_work(self, writer: Writer, dates: Dates) -> List<ChapterWor
 }
 
 fn State.work_on(self, id: Str, name: Str, dates: Dates) -> Tally {
-  spec rows = rows_of_chapter(@chapter_days, id, name)
+  spec rows = @rows_named(id, name)
   claim every figure: Figure { result.figure(figure) == figure_of(rows, dates, figure) }
 
   var tally = Tally {}
   spec var left = rows
-  for day in @chapter_days.all().under((id, name)) {
-    invariant every key: (Text, Text, Date) { _rest.rows_left().get(key) == left.get(key) }
+  for day in @chapter_days.all().under((id, chapter_id(@chapter_ids, id, name))) {
+    invariant every key: (Text, ChapterId, Date) { _rest.rows_left().get(key) == left.get(key) }
     invariant every figure: Figure {
       tally.figure(figure) + figure_of(left, dates, figure) == figure_of(rows, dates, figure)
     }

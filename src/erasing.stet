@@ -28,6 +28,7 @@ pub fn State.erasure_times(self) -> store.Times<Text> { @erasures.times(it => it
 pub fn State.erase_some(edit self, edit _tx: Tx, id: Str) {
   claim @differs_only_in(old self, id)
   claim if (old self).is_balanced() { @is_balanced() }
+  claim if (old self).keeps_chapters_apart() { @keeps_chapters_apart() }
 
   // A new table won't compile until it's listed here.
   State {
@@ -36,6 +37,7 @@ pub fn State.erase_some(edit self, edit _tx: Tx, id: Str) {
     chapters: _,
     days: _,
     chapter_days: _,
+    chapter_ids: _,
     saves: _,
     gone: _,
     cuts: _,
@@ -45,6 +47,7 @@ pub fn State.erase_some(edit self, edit _tx: Tx, id: Str) {
 
   due = @erasures.get(id) else panic("a row that's due is there")
   removed = @chapter_days.remove_range(:under(id), rows_per_step).size
+    + @chapter_ids.remove_range(:under(id), rows_per_step).size
     + @saves.remove_range(:under(id), rows_per_step).size
     + @gone.remove_range(:under(id), rows_per_step).size
     + @cuts.remove_range(:under(id), rows_per_step).size

@@ -2,6 +2,7 @@
 part of state
 
 import ./period { in_order }
+import ./tally { Kind }
 
 // ## Its days, oldest first
 
@@ -102,44 +103,140 @@ proof fn length_after_edit(was: Chapters, now: Chapters, id: Str, name: Str) {
 
 // ## The work on each chapter
 
-type ChapterDays = store.Table<(Text, Text, Date), Tally>
+type ChapterDays = store.Table<(Text, ChapterId, Date), Tally>
+type ChapterRows = SpecMap<(Text, ChapterId, Date), Tally>
 
-spec fn rows_of_chapter(
-  work: ChapterDays,
-  id: Str,
-  name: Str,
-) -> SpecMap<(Text, Text, Date), Tally> {
-  work.contents().filter((key, _) => key.0 == id and key.1 == name)
+spec fn rows_of_chapter(work: ChapterDays, id: Str, chapter: ChapterId) -> ChapterRows {
+  work.contents().filter((key, _) => key.0 == id and key.1 == chapter)
 }
 
-spec fn figure_of(rows: SpecMap<(Text, Text, Date), Tally>, dates: Dates, figure: Figure) -> Int {
+spec fn State.rows_named(self, id: Str, name: Str) -> ChapterRows {
+  rows_of_chapter(@chapter_days, id, chapter_id(@chapter_ids, id, name))
+}
+
+spec fn figure_of(rows: ChapterRows, dates: Dates, figure: Figure) -> Int {
   rows.entry_list().sum(row => if dates.has(row.key.2) { row.value.figure(figure) } else { 0 })
 }
 
-// Whether each change has been added to its own chapter's work for that day, and nothing else has.
-spec fn adds_to_chapters(
-  now: ChapterDays,
-  was: ChapterDays,
+spec data Books { ids: ChapterIds, work: ChapterDays }
+
+spec fn State.books(self) -> Books { Books { ids: @chapter_ids, work: @chapter_days } }
+
+// One day's work on the chapter that has this name now.
+spec fn Books.figure_at(self, id: Str, name: Str, date: Date, figure: Figure) -> Int {
+  tally = @work.row((id, chapter_id(@ids, id, name), date)) else return 0
+  tally.figure(figure)
+}
+
+// The same, for the chapter that will have this name after the renames.
+spec fn Books.past_figure(
+  self,
   id: Str,
+  renames: Renames,
+  name: Str,
+  date: Date,
+  figure: Figure,
+) -> Int {
+  if renames.old_names.get(name) is some(from) { return @figure_at(id, from, date, figure) }
+  if renames.vacated.has(name) { 0 } else { @figure_at(id, name, date, figure) }
+}
+
+// What the changes that were made under this name add to a figure.
+spec fn figure_in(changes: [Change], name: Str, figure: Figure) -> Int {
+  changes.filter(it => it.placed.place.chapter == name).sum(it => it.figure(figure))
+}
+
+// Whether each chapter has its own past work, and its own changes on that day, and nothing else.
+spec fn Books.adds_to_chapters(
+  self,
+  was: Books,
+  id: Str,
+  renames: Renames,
   day: Date,
   changes: [Change],
 ) -> Bool {
+  opaque
+
   every name: Text {
     every date: Date {
       every figure: Figure {
-        figure_at(now, id, name, date, figure) - figure_at(was, id, name, date, figure)
-          == if date == day {
-            changes.filter(it => it.placed.place.chapter == name).sum(it => it.figure(figure))
-          } else {
-            0
-          }
+        past = was.past_figure(id, renames, name, date, figure)
+        added = figure_in(changes.filter(change => renames.is_own(change)), name, figure)
+        @figure_at(id, name, date, figure) == past + if date == day { added } else { 0 }
       }
     }
   }
 }
 
-spec fn figure_at(work: ChapterDays, id: Str, name: Str, date: Date, figure: Figure) -> Int {
-  if work.row((id, name, date)) is some(tally) { tally.figure(figure) } else { 0 }
+// Whether chapter `to` lost just the words that `from` had lost, on each day and of each kind.
+spec fn Books.has_losses_of(self, was: Books, id: Str, from: Str, to: Str) -> Bool {
+  opaque
+
+  every date: Date {
+    every kind: Kind {
+      lost = Figure { kind, measure: :lost }
+      @figure_at(id, to, date, lost) == was.figure_at(id, from, date, lost)
+    }
+  }
+}
+
+proof fn renames_keep_losses(
+  now: Books,
+  was: Books,
+  id: Str,
+  renames: Renames,
+  day: Date,
+  changes: [Change],
+) {
+  claim if now.adds_to_chapters(was, id, renames, day, changes) {
+    every to, from in renames.old_names { now.has_losses_of(was, id, from, to) }
+  }
+
+  prove every to, _ in renames.old_names {
+    every kind: Kind {
+      figure_in(changes.filter(change => renames.is_own(change)), to, Figure {
+        kind,
+        measure: :lost,
+      }) == 0
+    }
+  }
+}
+
+// No two names share an id, and no id in use is from after the save with this number.
+spec fn sound_ids(ids: ChapterIds, work: ChapterDays, id: Str, number: Int) -> Bool {
+  opaque
+
+  (every a: Text {
+    every b: Text { a == b or chapter_id(ids, id, a) != chapter_id(ids, id, b) }
+  })
+    and (every name: Text { chapter_id(ids, id, name).since <= number })
+    and every chapter: ChapterId {
+      every date: Date {
+        chapter.since <= number or work.row((id, chapter, date)) is none
+      }
+    }
+}
+
+spec fn State.has_sound_ids(self, id: Str) -> Bool {
+  sound_ids(@chapter_ids, @chapter_days, id, @saves.count_in(:under(id)))
+}
+
+// This is true of a new server, and `State.rules` has every change prove that it stays true.
+spec fn State.keeps_chapters_apart(self) -> Bool {
+  every id: Text { @erasures.has(id) or @has_sound_ids(id) }
+}
+
+pub proof fn new_state_keeps_chapters_apart() { claim State {}.keeps_chapters_apart() }
+
+proof fn others_stay_apart(was: State, now: State, id: Str) {
+  require now.differs_only_in(was, id)
+  require every other: Text {
+    other == id or now.saves.count_in(:under(other)) == was.saves.count_in(:under(other))
+  }
+
+  claim if was.keeps_chapters_apart() and (now.erasures.has(id) or now.has_sound_ids(id)) {
+    now.keeps_chapters_apart()
+  }
 }
 
 // ## Days that add up
@@ -202,18 +299,30 @@ proof fn others_still_balance(was: State, now: State, id: Str) {
 // Whether both states have the same rows for one manuscript.
 pub spec fn State.agrees_on(self, other: State, id: Str) -> Bool {
   // A new table won't compile until it's listed here.
-  State { manuscripts, editors, chapters, days, chapter_days, saves, gone, cuts, drops, erasures } =
-    self
+  State {
+    manuscripts,
+    editors,
+    chapters,
+    days,
+    chapter_days,
+    chapter_ids,
+    saves,
+    gone,
+    cuts,
+    drops,
+    erasures,
+  } = self
 
   manuscripts.row(id) == other.manuscripts.row(id)
     and erasures.row(id) == other.erasures.row(id)
     and (every user: Text { editors.row((id, user)) == other.editors.row((id, user)) })
     and (every name: Text { chapters.row((id, name)) == other.chapters.row((id, name)) })
     and (every date: Date { days.row((id, date)) == other.days.row((id, date)) })
+    and (every key: (Text, ChapterId, Date) {
+      key.0 != id or chapter_days.row(key) == other.chapter_days.row(key)
+    })
     and (every name: Text {
-      every date: Date {
-        chapter_days.row((id, name, date)) == other.chapter_days.row((id, name, date))
-      }
+      chapter_ids.row((id, name)) == other.chapter_ids.row((id, name))
     })
     and (every digest: Digest { saves.row((id, digest)) == other.saves.row((id, digest)) })
     and (every digest: Digest { gone.row((id, digest)) == other.gone.row((id, digest)) })

@@ -120,7 +120,9 @@ proof fn finished_come_first(days: [(Date, Period)], now: Moment) {
 
   if days.last() is some((last, _)) {
     if week_is_over(last, now) {
-      prove every (date, _) in days { week_is_over(date, now) } by { mondays_keep_order(date, last) }
+      prove every (date, _) in days { week_is_over(date, now) } by {
+        mondays_keep_order(date, last)
+      }
     } else {
       finished_come_first(days[..days.size - 1], now)
     }

@@ -142,13 +142,13 @@ proof fn same_chapters(a: State, b: State, id: Str, dates: Dates) {
   require a.agrees_on(b, id)
   claim every name: Text {
     every figure: Figure {
-      figure_of(rows_of_chapter(a.chapter_days, id, name), dates, figure)
-        == figure_of(rows_of_chapter(b.chapter_days, id, name), dates, figure)
+      figure_of(a.rows_named(id, name), dates, figure)
+        == figure_of(b.rows_named(id, name), dates, figure)
     }
   } by {
     same_rows_same_sum(
-      rows_of_chapter(a.chapter_days, id, name),
-      rows_of_chapter(b.chapter_days, id, name),
+      a.rows_named(id, name),
+      b.rows_named(id, name),
       row => if dates.has(row.key.2) { row.value.figure(figure) } else { 0 },
     )
   }

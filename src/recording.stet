@@ -107,9 +107,26 @@ pub fn State.record(edit self, writer: Writer, save: Save, now: Moment) -> Recei
     period.adds_save(days_in(@days, writer.manuscript_id), was, date, result.changes, result.length)
   }
 
-  claim if succeeds and not result.is_repeat {
-    adds_to_chapters(@chapter_days, old @chapter_days, writer.manuscript_id, date, result.changes)
+  // They're added to their chapters too, whose past work follows any rename.
+  spec is_sound = (old self).has_sound_ids(writer.manuscript_id)
+  claim if succeeds and not result.is_repeat and is_sound {
+    renames = (old self).find_renames(writer.manuscript_id, save)
+    @books()
+      .adds_to_chapters((old self).books(), writer.manuscript_id, renames, date, result.changes)
   }
+
+  // Renaming a chapter never changes its rework, or gives it another's.
+  claim if succeeds and not result.is_repeat and is_sound {
+    every from: Text {
+      every to: Text {
+        if (old self).is_rename(writer.manuscript_id, save, from, to) {
+          @books().has_losses_of((old self).books(), writer.manuscript_id, from, to)
+        }
+      }
+    }
+  }
+
+  claim if succeeds and (old self).keeps_chapters_apart() { @keeps_chapters_apart() }
 
   // No other manuscript is touched, and every day of each still adds up.
   claim @differs_only_in(old self, writer.manuscript_id)
@@ -186,18 +203,22 @@ pub fn State.record(edit self, writer: Writer, save: Save, now: Moment) -> Recei
     return Receipt { is_repeat: true, length: @length(id), changes: [] }
   }
 
+  renames = @find_renames(id, save)
   @check_quota(writer.id)
   @advance_time(id, save.at, now)
   @saves.insert(key, save.at)
+  prove @saves.count_in(:under(id)) == (old @saves).count_in(:under(id)) + 1
   proof same_text_same_unseen(old self, self, id, save)
   changes = @apply(id, save)
   length = @length(id)
   day = @day_for(id, save)
   @add_to_day(id, day, changes, length)
-  @add_to_chapters(id, day, changes)
+  @credit_chapters(id, renames, day, changes)
   proof period.save_goes_to_its_week(days_in(@days, id), was, day, changes, length)
   proof period.save_waits_for_its_week(days_in(@days, id), was, save.day, changes, length)
   proof others_still_balance(old self, self, id)
+  proof renames_keep_losses(@books(), (old self).books(), id, renames, day, changes)
+  proof others_stay_apart(old self, self, id)
   Receipt { is_repeat: false, length, changes }
 }
 
@@ -224,7 +245,10 @@ fn State.add_to_day(edit self, id: Str, day: Date, changes: [Change], length: In
 
 fn State.check_quota(self, writer_id: Str, limit: Int = max_history_rows) {
   rows = @manuscript_ids(writer_id).sum(id => {
-    @saves.count_under(id) + @gone.count_under(id) + @chapter_days.count_under(id)
+    @saves.count_under(id)
+      + @gone.count_under(id)
+      + @chapter_days.count_under(id)
+      + @chapter_ids.count_under(id)
   })
 
   if rows >= limit {
@@ -248,28 +272,70 @@ fn State.advance_time(edit self, id: Str, saved_at: Moment, now: Moment) {
   @manuscripts.put(id, manuscript)
 }
 
+fn State.credit_chapters(edit self, id: Str, renames: Renames, day: Date, changes: [Change]) {
+  proved require renames.is_one_to_one()
+  claim @differs_only_in(old self, id)
+  spec is_sound =
+    sound_ids(old @chapter_ids, old @chapter_days, id, (old @saves).count_in(:under(id)) - 1)
+  claim if is_sound { @has_sound_ids(id) }
+  claim if is_sound {
+    @books().adds_to_chapters((old self).books(), id, renames, day, changes)
+  }
+
+  @rename_chapters(id, renames, @saves.count_under(id))
+  prove if is_sound {
+    every name: Text {
+      every date: Date {
+        every figure: Figure {
+          @books().figure_at(id, name, date, figure)
+            == (old self).books().past_figure(id, renames, name, date, figure)
+        }
+      }
+    }
+  }
+
+  @add_to_chapters(id, day, changes.filter(change => renames.is_own(change)))
+}
+
 fn State.add_to_chapters(edit self, id: Str, day: Date, changes: [Change]) {
-  claim adds_to_chapters(@chapter_days, old @chapter_days, id, day, changes)
+  spec is_sound = (old self).has_sound_ids(id)
+  claim if is_sound { @has_sound_ids(id) }
+  claim if is_sound {
+    every name: Text {
+      every date: Date {
+        every figure: Figure {
+          @books().figure_at(id, name, date, figure)
+              - (old self).books().figure_at(id, name, date, figure)
+            == if date == day { figure_in(changes, name, figure) } else { 0 }
+        }
+      }
+    }
+  }
+
   claim @differs_only_in(old self, id)
 
   groups = changes.group_by(change => change.placed.place.chapter)
   for name, in_chapter in groups {
-    invariant every other: Text {
-      every date: Date {
-        every figure: Figure {
-          figure_at(@chapter_days, id, other, date, figure)
-              - figure_at(old @chapter_days, id, other, date, figure)
-            == if date == day and not _rest.has(other) and groups.get(other) is some(done) {
-              done.sum(it => it.figure(figure))
-            } else {
-              0
-            }
+    invariant if is_sound { @has_sound_ids(id) }
+    invariant if is_sound {
+      every other: Text {
+        every date: Date {
+          every figure: Figure {
+            @books().figure_at(id, other, date, figure)
+                - (old self).books().figure_at(id, other, date, figure)
+              == if date == day and not _rest.has(other) and groups.get(other) is some(done) {
+                done.sum(it => it.figure(figure))
+              } else {
+                0
+              }
+          }
         }
       }
     }
 
-    so_far = @chapter_days.get((id, name, day)) else Tally {}
-    @chapter_days.put((id, name, day), so_far.plus(Tally.of(in_chapter)))
+    key = (copy id, chapter_id(@chapter_ids, id, name), day)
+    so_far = @chapter_days.get(key) else Tally {}
+    @chapter_days.put(key, so_far.plus(Tally.of(in_chapter)))
   }
 }
 

@@ -255,3 +255,35 @@ test "each chapter shows its own work on each day, whatever it's called" (steps:
     for earlier in 0..=day { expect_same_work(state, model, earlier) }
   }
 }
+
+fn work_by_name(state: State) -> Map<Text, Tally> {
+  Map.of(state.chapter_work(state.admit_writer("ann", "book"), Dates {}), it => (it.name, it.tally))
+}
+
+test "a renamed chapter isn't charged for what its namesake lost, even in an earlier version" {
+  var state = empty_book()
+  longer = "{sixty("a")} {sixty("b")}"
+  _ = record_prose(edit state, [("two", [sixty("a")])])
+  _ = record_prose(edit state, [("one", [sixty("a")]), ("two", [longer])])
+
+  // "one" keeps its paragraph too, so the one in "two" seems to be what's left of the longer one.
+  receipt = record_prose(edit state, [("one", [sixty("a"), sixty("c")]), ("two", [sixty("a")])])
+  expect receipt.lost() == 60 and work_by_name(state)["two"].lost() == 0
+}
+
+test "a chapter that starts afresh doesn't show a copy's removal from the one before it" {
+  var state = empty_book()
+  _ = record_prose(edit state, [("zero", ["***"]), ("one", ["***", sixty("a")])])
+  _ = record_prose(edit state, [("zero", []), ("one", [sixty("b")]), ("two", ["***", sixty("a")])])
+  expect work_by_name(state)["one"]
+    == Tally { new: tally.Work { paragraphs: 1, words: 60, gained: 60 } }
+}
+
+test "work that was stored under a chapter's name is found, and follows a rename" {
+  var state = empty_book()
+  _ = record_prose(edit state, [("one", [sixty("a")])], day: 1)
+  key = to_chapter_id(("book", "one", time.date(Moment.epoch()))) else panic("every key upgrades")
+  state.chapter_days.put(key, Tally { cut: tally.Work { lost: 7 } })
+  _ = record_prose(edit state, [("one", []), ("two", [sixty("a")])], day: 1)
+  expect work_by_name(state)["two"].reworked() == 7
+}

@@ -1,6 +1,6 @@
 // The stored data, and the rules that every change has to follow. The tables are private, so a
 // route can only reach them through this module, and access.stet says who may.
-part access, erasing, ledger, privacy, recording
+part access, erasing, ledger, privacy, recording, renaming
 
 import codec
 import time { Date }
@@ -61,7 +61,10 @@ pub type State {
 
   chapters: store.Table<(Text, Text), Chapter> = store.Table(),  // by name
   days: store.Table<(Text, Date), Period> = store.Table(),
-  chapter_days: store.Table<(Text, Text, Date), Tally> = store.Table(),
+  chapter_days: store.Table<(Text, ChapterId, Date), Tally> = store.Table(),
+
+  // By name, for the names that a rename has given or taken. A deleted chapter keeps its row.
+  chapter_ids: ChapterIds = store.Table(),
 
   // The time of every save, by its digest.
   saves: store.Table<(Text, Digest), Moment> = store.Table(),
@@ -78,7 +81,7 @@ pub type State {
   erasures: store.Table<Text, Moment, store.InMemory, ErasureIndexes> = store.Table(),
 }
 
-pub State is store.Tables
+pub State is store.Tables { chapter_days as store.key_version(2, by: to_chapter_id) }
 
 pub const database = saved_state.Database<State>.new()
 
@@ -93,6 +96,7 @@ pub State is saved_state.Stored {
       chapters,
       days,
       chapter_days,
+      chapter_ids,
       saves,
       gone,
       cuts,
@@ -126,6 +130,7 @@ pub State is saved_state.Stored {
         before.chapter_days,
         ((id, _, _), _, _) => before.may_change(tx, id),
       )
+      and chapter_ids.all_changes(before.chapter_ids, ((id, _), _, _) => before.may_change(tx, id))
       and saves.all_changes(before.saves, ((id, _), _, _) => before.may_change(tx, id))
       and erasures.all_changes(before.erasures, (id, _, _) => before.may_change(tx, id))
       and cuts.all_changes(before.cuts, ((id, _), _, _) => before.may_change(tx, id))
@@ -163,6 +168,9 @@ pub State is saved_state.Stored {
     if not tx.skips_proof {
       // The last rule adds all manuscripts and days together. This says the same of each.
       proved require if before.is_balanced() { after.is_balanced() }
+
+      // No two chapters' work is stored together.
+      proved require if before.keeps_chapters_apart() { after.keeps_chapters_apart() }
 
       // No paragraph leaves a chapter without being remembered.
       proved require every id: Text { before.erasures.has(id) or after.remembers_all(before, id) }

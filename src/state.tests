@@ -40,13 +40,15 @@ test "only its writer can change a manuscript" {
 test "only its writer can change what a manuscript holds" {
   user = each("ann", "bo", "")
   (prose, place) = (Paragraph(1, [1]), Place { chapter: "one", position: 1 })
+  first = ChapterId { first_name: "one", since: 0 }
   expect is_allowed(user, state => state.saves.put(("book", prose.digest), Moment.epoch()))
     == (user == "ann")
   expect is_allowed(user, state => state.cuts.put(("book", 1), [])) == (user == "ann")
   expect is_allowed(user, state => state.drops.put(("book", 1), [])) == (user == "ann")
   expect is_allowed(user, state => state.days.put(("book", today), Period {})) == (user == "ann")
-  expect is_allowed(user, state => state.chapter_days.put(("book", "one", today), Tally {}))
+  expect is_allowed(user, state => state.chapter_days.put(("book", first, today), Tally {}))
     == (user == "ann")
+  expect is_allowed(user, state => state.chapter_ids.put(("book", "two"), first)) == (user == "ann")
   expect is_allowed(user, delete_book) == (user == "ann")
   expect not is_allowed(user, state => state.erasures.put("nobody's", Moment.epoch()))
   expect is_allowed(user, state => state.gone.put(("book", prose.digest), place)) == (user == "ann")
@@ -132,8 +134,10 @@ test "a writer's quota counts the history of all their manuscripts, and nobody e
   var state = anns_state(), tx = saved_state.fake_tx("ann", Moment.epoch())
   second = state.add_manuscript(edit tx, "The Harbor")
   for id in ["book", second] { write_and_cut(edit state, state.admit_writer("ann", id)) }
+  state.chapter_ids.put(("book", "two"), ChapterId { first_name: "two", since: 1 })
 
-  rows = 2 * (2 + (rows_per_step + 1) + 1)  // two saves, the cut paragraphs and one chapter's day
+  // Each has two saves, the cut paragraphs and one chapter's day, and one has that name.
+  rows = 2 * (2 + (rows_per_step + 1) + 1) + 1
   state.check_quota("ann", limit: rows + 1)
   expect state.check_quota("ann", limit: rows) fails error.Error { status: 409, .. }
   state.check_quota("ed", limit: 1)
@@ -145,15 +149,30 @@ test "all of a removed member's rows are erased, and nobody else's are" {
   id = state.add_manuscript(edit tx, "The Harbor")
   write_and_cut(edit state, state.admit_writer("ed", id))
   state.add_editor(state.admit_writer("ed", id), "ann", Moment.epoch())
-  for book in ["book", id] { state.drops.put((book, 1), []) }
+  for book in ["book", id] {
+    state.drops.put((book, 1), [])
+    state.chapter_ids.put((book, "two"), ChapterId { first_name: "one", since: 0 })
+  }
 
   state.remove_member(edit tx, "ed")
   while state.erasures.has(id) { state.erase_some(edit tx, id) }
 
-  State { manuscripts, editors, chapters, days, chapter_days, saves, gone, cuts, drops, erasures } =
-    state
+  State {
+    manuscripts,
+    editors,
+    chapters,
+    days,
+    chapter_days,
+    chapter_ids,
+    saves,
+    gone,
+    cuts,
+    drops,
+    erasures,
+  } = state
+
   expect manuscripts.all().keys() == ["book"] and editors.size() == 0 and erasures.size() == 0
   expect [chapters.size(), days.size(), chapter_days.size(), cuts.size(), drops.size()]
     == [1, 1, 1, 1, 1]
-  expect saves.size() == 2 and gone.size() == rows_per_step + 1
+  expect chapter_ids.size() == 1 and saves.size() == 2 and gone.size() == rows_per_step + 1
 }

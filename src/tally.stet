@@ -15,6 +15,9 @@ pub data Change {
   lost: Size = 0,
 }
 
+// Whether the paragraph has gone from its place.
+pub fn Change.is_removal(self) -> Bool { @kind == :cut or (@kind == :moved and @from is none) }
+
 // Whether a change credits the writer with words that they wrote.
 pub spec fn is_writing(change: Change) -> Bool { change.kind is :new or change.kind is :revised }
 
