@@ -408,6 +408,20 @@ test "replaced words are rework, even if their paragraph grows until it's new" w
   })
 }
 
+test "deleting all that was added to a paragraph is rework" with scenarios {
+  with_server(() => {
+    ann = sign_up("ann")
+    book = start_book(ann)
+    first = fresh_prose("a", 120)
+    _ = post_save(ann, book, [("one", [first])])
+    _ = post_save(ann, book, [("one", ["{first} {sixty("b")}"])])
+    receipt = post_save(ann, book, [("one", [first])])
+    expect kinds(receipt) == ["restored"]
+    expect receipt.int_at("gained") == 0 and receipt.int_at("lost") == 60
+    expect ranking(ann, "{book}/chapters") == ["one 60"]
+  })
+}
+
 // ## Renaming chapters
 
 const wednesday = "2027-02-24T12:00:00Z"
