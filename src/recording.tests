@@ -108,6 +108,28 @@ test "the words that an edit drops are rework, whatever it adds" (
   expect dropped <= record_prose(edit state, [("here", prose)]).reworked() <= dropped + 2
 }
 
+// A version is the first so many tens of words of one text, so earlier ones often come back.
+type Version = Int where 1 <= it <= 6
+type Versions = List<Version> where it.size <= 8
+
+// Another chapter may have a copy of the first version.
+test "the words that a paragraph loses are rework, whichever version it goes to" (
+  later: Versions,
+  is_copied: Bool,
+) {
+  var state = empty_book(), words = 10
+  original: List<Text> = [fresh_prose("a", words)]
+  _ = record_prose(edit state, [
+    ("here", original),
+    ("elsewhere", if is_copied { original } else { [] }),
+  ])
+  for version in later {
+    tally = record_prose(edit state, [("here", [fresh_prose("a", 10 * version)])])
+    expect tally.reworked() == max(words - 10 * version, 0)
+    words = 10 * version
+  }
+}
+
 // ## Moving part of a paragraph
 
 type Route = one_save | source_first | destination_first
