@@ -5,8 +5,6 @@
   pasted sentence looks like stock phrases that happen to recur. Moving words must never be writing,
   so I took eight fingerprints as enough, if they're over 1/32 of the smaller side. Very repetitive
   prose then has a few percent of its fresh words shown as moved.
-- **Is going back to an earlier version rework?** It isn't. Adding 60 words, saving and deleting
-  them again is a restore, and adds nothing to `reworked`, where deleting 59 would.
 - **Who may sign up, and how much may they store?** Anyone may, and all data is kept in memory. One
   account's 100 manuscripts can take 1.3 GB before any history, so a few could fill the server, and
   then everyone's saves are refused. The alternatives are invitations or a smaller quota.
@@ -48,7 +46,9 @@
 - A copy of a paragraph that's still in the manuscript is moved, and so is removing one of two
   copies. That includes a scene break, or a short line that's typed again. Of equal paragraphs that
   are first seen in one save, only one is writing. If they differ at all, each is.
-- Going back to an earlier version of a paragraph restores it.
+- Going back to an earlier version of a paragraph restores it, and the words that it loses are
+  rework. Days that were recorded before that rule show a move, and no rework, if that version had a
+  copy in the manuscript.
 - A paragraph that's pasted and then edited is two changes: the pasted words are restored or moved,
   and the rest are revised or new. Joining it to another paragraph is such an edit, and a few words
   at each join count as written.

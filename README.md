@@ -54,7 +54,7 @@ still changes a finished week, and an editor who has already looked can see the 
 A save, a day or a week has the words `gained` and `lost`, and the manuscript's `length` at its end.
 Its `work` gives, for each kind of change, how many `paragraphs` there were, their size in `words`,
 and the words that they `gained` and `lost`. A chapter's `reworked` is the words that it lost to
-revision or cuts, which is the `lost` of `new`, `revised` and `cut` together.
+revision, cuts or going back to an earlier version, which is the `lost` of every kind but `moved`.
 
 ## Posting saves
 

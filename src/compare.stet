@@ -103,7 +103,8 @@ fn places(saved: [Placed], untouched: [Placed]) -> Map<Digest, Place> {
   found
 }
 
-// A copy counts as a move, since the original may be removed by a later save.
+// A copy counts as a move, since the original may be removed by a later save. But going back to an
+// earlier version and losing words is a restore, even if that version has a copy.
 fn classify_arrival(arrival: Arrival, were: Map<Digest, Place>, history: History) -> Change {
   claim result.gained == arrival.gained and result.lost == arrival.lost
   claim result.placed == arrival.placed
@@ -112,10 +113,11 @@ fn classify_arrival(arrival: Arrival, were: Map<Digest, Place>, history: History
       or history.gone.has(arrival.placed.paragraph.digest))
 
   Arrival { placed, from, gained, lost } = arrival
-  if were.get(placed.paragraph.digest) is some(original) {
-    Change { kind: :moved, placed, from: original, gained, lost }
-  } else if history.gone.get(placed.paragraph.digest) is some(last_seen) {
+  digest = placed.paragraph.digest
+  if history.gone.get(digest) is some(last_seen) and (lost > 0 or not were.has(digest)) {
     Change { kind: :restored, placed, from: last_seen, gained, lost }
+  } else if were.get(digest) is some(original) {
+    Change { kind: :moved, placed, from: original, gained, lost }
   } else if revision.is_a_version(placed, gained) {
     Change { kind: :revised, placed, from, gained, lost }
   } else {

@@ -173,5 +173,6 @@ pub spec fn Tally.written(self) -> Int { @new.gained + @revised.gained }
 
 // The words that were replaced or taken out. Those that a revision adds don't count, or a writer
 // who saves after each sentence would seem to rework whatever they draft. A new paragraph loses
-// words when it has outgrown an earlier version, and dropped some of that.
-pub fn Tally.reworked(self) -> Int { @new.lost + @revised.lost + @cut.lost }
+// words when it has outgrown an earlier version, and dropped some of that. Only a move's losses
+// aren't rework, since those words are still in the manuscript.
+pub fn Tally.reworked(self) -> Int { @lost() - @moved.lost }
