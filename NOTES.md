@@ -5,23 +5,6 @@
   pasted sentence looks like stock phrases that happen to recur. Moving words must never be writing,
   so I took eight fingerprints as enough, if they're over 1/32 of the smaller side. Very repetitive
   prose then has a few percent of its fresh words shown as moved.
-- **Who may sign up, and how much may they store?** Anyone may, and all data is kept in memory. One
-  account's 100 manuscripts can take 1.3 GB before any history, so a few could fill the server, and
-  then everyone's saves are refused. The alternatives are invitations or a smaller quota.
-- **May an editor turn a manuscript down?** Anyone can put a title in their `/shared`, and only its
-  writer can take it out.
-- **Is an existing draft new writing?** The spec has no import, so a manuscript starts empty and
-  its first save is new, apart from repeats. To keep a draft out of today's work, give that save an
-  earlier time.
-- **What is a move that takes two saves?** A save can't know what the next will bring. If the
-  paragraph leaves first, it's cut and then restored. If it arrives first, both halves are moves.
-  Neither is new writing, but the cut counts toward its chapter's rework. So does removing the
-  original of a copy that has been edited.
-- **Is finishing a paragraph new writing?** Words that are added to a paragraph count as gained in
-  revision, unless it grows to over four times its size. So a writer who saves after each sentence
-  sees much of their drafting under revised. It doesn't count as rework.
-- **May an editor learn when a manuscript was started?** I took that as finer than a week, so ids
-  are now random. One that was made before that keeps its id, which shows the time.
 
 ## Rules that must always hold
 1. Moving a paragraph or a passage, within a chapter or to another, never counts as new writing, in
@@ -38,6 +21,13 @@
 
 ## Other rules that a user would notice
 - Two paragraphs are the same if they have the same word count and the same set of fingerprints.
+- An existing draft's first save is new writing, apart from repeats. To keep it out of today's work,
+  give that save an earlier time.
+- Words that a save adds to a paragraph are gained in revision, unless it grows to over four times
+  its size. They aren't rework.
+- A move in two saves, source first, is a loss and then a restore, and the loss is rework. If a whole
+  paragraph arrives first, both halves are moves. But if the copy was edited, or is only part of a
+  paragraph, removing the original is rework.
 - A paragraph is revised if at least a quarter of its words come from paragraphs that the same save
   removed, in any chapter. Splits and merges are revisions. One that keeps under a quarter of its
   words is cut.
@@ -72,6 +62,10 @@
 - A save's day is never earlier than the last save's, even if the writer has flown west. Days and
   weeks with no saves aren't listed.
 - A writer's manuscripts are listed oldest first. An editor's are in no particular order.
+- An editor may not learn from an id when a manuscript was started, so ids are random. One that was
+  made before that rule keeps its id, which shows the time.
+- An editor can't turn a manuscript down. Only its writer can take it out of their `/shared`.
+- Anyone may sign up.
 - An account whose name is an e-mail address can't be made an editor, since nothing confirms it.
 - A writer may have 100 manuscripts, each with 50 editors, and a million rows of history in all: one
   for each save, each replaced paragraph, each day's work on a chapter and each name that a rename

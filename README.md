@@ -5,6 +5,10 @@ novelist's saves as word counts and fingerprints, never as prose, and says which
 new, revised, moved, cut or restored. The writer sees each day's work and the most reworked
 chapters. Their editor sees the totals of each week that has ended.
 
+It's for people who trust one another. Anyone who can reach it may sign up, and name any account as
+an editor. All data is kept in memory, and one account's manuscripts can take 1.3 GB before any
+history, so a few accounts could fill the server, and then everyone's saves are refused.
+
 ## Running it
 
     stet build
