@@ -54,6 +54,7 @@ pub fn State.erase_some(edit self, edit _tx: Tx, id: Str) {
     + @drops.remove_range(:under(id), rows_per_step).size
   if removed > 0 {
     @erasures.put(id, due + 1ms)
+    proof others_stay_apart(old self, self, id)
     return
   }
 
@@ -63,4 +64,8 @@ pub fn State.erase_some(edit self, edit _tx: Tx, id: Str) {
   @erasures.remove(id)
   proof empty_balances(self, id)
   proof others_still_balance(old self, self, id)
+
+  // With no rows left, each name has its first id. These steps only shorten the prover's search.
+  prove @has_sound_ids(id)
+  proof others_stay_apart(old self, self, id)
 }

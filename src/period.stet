@@ -141,8 +141,6 @@ pub proof fn save_waits_for_its_week(
   claim every asked_at: Moment {
     week_is_over(date, asked_at) or finished_days(now, asked_at) == finished_days(was, asked_at)
   }
-
-  mondays_keep_order(date, day_of_save(was, date))
 }
 
 // The days may differ in any way that leaves each week's totals the same.
