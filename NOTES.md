@@ -25,9 +25,9 @@
   give that save an earlier time.
 - Words that a save adds to a paragraph are gained in revision, unless it grows to over four times
   its size. They aren't rework.
-- A move in two saves, source first, is a loss and then a restore, and the loss is rework. If a whole
-  paragraph arrives first, both halves are moves. But if the copy was edited, or is only part of a
-  paragraph, removing the original is rework.
+- A move in two saves, source first, is a loss and then a restore, and the loss is rework. If a
+  whole paragraph arrives first, both halves are moves. But if the copy was edited, or is only part
+  of a paragraph, removing the original is rework.
 - A paragraph is revised if at least a quarter of its words come from paragraphs that the same save
   removed, in any chapter. Splits and merges are revisions. One that keeps under a quarter of its
   words is cut.

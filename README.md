@@ -66,9 +66,9 @@ revision, cuts or going back to an earlier version, which is the `lost` of every
   chapter, send it with no paragraphs. Send chapters that changed together in one save, so that a
   move between them is seen as one.
 - **Send a rename in one save, without edits to that chapter.** A save renames A to B if it changes
-  both, and leaves B with exactly the paragraphs that A had, in order. If several chapters fit either
-  side, none of them is renamed. One save may rename many chapters, or swap two. B then has all of
-  A's past work, and none from the chapter that had its name. A new chapter called A starts afresh.
+  both, and leaves B with exactly the paragraphs that A had, in order. If several chapters fit
+  either side, none of them is renamed. One save may rename many chapters, or swap two. B then has
+  all of A's past work, and none from the chapter that had its name. A new A starts afresh.
 - `saved_at` is the writer's local time, with its offset, and decides the day. Give it fractions of
   a second. A save with the same time and chapters as an earlier one is a repeat, and gets 200 with
   `is_repeat` in place of 201.
@@ -108,8 +108,8 @@ authors say, and are about calls that don't panic.
   manuscript has been deleted.
 - Only tested: that fresh prose is counted as new, and the matching of edited paragraphs, which is
   an estimate. That includes one that's edited, or joined to another, as it's moved or restored,
-  and any part of a paragraph that's moved.
-  Whether a change that isn't writing is called moved, cut or restored is only tested too.
+  and any part of a paragraph that's moved. Whether a change that isn't writing is called moved, cut
+  or restored is only tested too.
 
 **Gains and losses (3)**
 - Proved: a save stores each chapter that it names as it was sent, and leaves the others alone.
@@ -130,8 +130,8 @@ authors say, and are about calls that don't panic.
 - Proved: each of a receipt's changes is added to the work of the chapter that it's in, and to no
   other, apart from losses and removals under a name that a rename gives or takes. That rests on no
   two chapters sharing a record, which is true of a new server and which every route and job keeps.
-- Only tested: that a chapter which starts afresh is spared just the removals from the last one, and
-  that work which was stored before renames were followed is still found.
+- Only tested: which losses and removals count for a chapter in the save that starts it afresh,
+  working out `reworked` from the losses, and finding work that an earlier release stored.
 
 **Repeats and lost saves (4, 5)**
 - Proved: once a save is recorded, recording it again succeeds and changes nothing. No route or job

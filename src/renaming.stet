@@ -147,6 +147,14 @@ fn State.rename_chapters(edit self, id: Str, renames: Renames, number: Int) {
 // Whether a change was made to the chapter that has its place's name after the save. A renamed
 // chapter has all of its words, so any that were lost there were those of the one that it replaced.
 fn Renames.is_own(self, change: Change) -> Bool {
+  // Only a loss or a removal is ever left out, and only under a name that changes hands.
+  spec place = change.placed.place
+  claim result or @old_names.has(place.chapter) or @vacated.has(place.chapter)
+  claim result
+    or change.lost > 0
+    or change.kind is :cut
+    or (change.kind is :moved and change.from is none)
+
   name = change.placed.place.chapter
   if @old_names.has(name) { return change.lost == 0 }
   not (@vacated.has(name) and change.is_removal())
