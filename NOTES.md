@@ -1,10 +1,7 @@
 # Notes
 
 ## Open questions
-- **How much must two paragraphs share for it to be a move?** Fingerprints come in no order, so a
-  pasted sentence looks like stock phrases that happen to recur. Moving words must never be writing,
-  so I took eight fingerprints as enough, if they're over 1/32 of the smaller side. Very repetitive
-  prose then has a few percent of its fresh words shown as moved.
+None.
 
 ## Rules that must always hold
 1. Moving a paragraph or a passage, within a chapter or to another, never counts as new writing, in
@@ -18,6 +15,10 @@
    totals, and nobody else sees anything.
 7. Nothing that I save in a week changes what my editor sees before that week has ended.
 8. Renaming a chapter never changes its rework, or gives it another's.
+9. How often I save during a day never changes that day's net work.
+10. Once a later day has a save, a day's net work never changes.
+
+Rules 1 to 8 hold in both views. In the net view, 1 and 2 are about text from earlier days.
 
 ## Other rules that a user would notice
 - Two paragraphs are the same if they have the same word count and the same set of fingerprints.
@@ -43,8 +44,9 @@
   and the rest are revised or new. Joining it to another paragraph is such an edit, and a few words
   at each join count as written.
 - Part of a paragraph is recognized in the same way, whether it was copied or an edit dropped it. It
-  needs eight fingerprints, and over 1/32 of those in the paragraph that it lands in or in what it
-  was taken from: the paragraph, or all that one save dropped from it.
+  needs eight fingerprints, and over 1/32 of those on the smaller side. One side is the paragraph
+  that it lands in, and the other is the paragraph that it came from, or all that one save dropped
+  from that. So very repetitive prose has a few percent of its fresh words shown as moved.
 - A line of under eight fingerprints that's joined to a longer one counts as written. By itself,
   it's recognized if it's about all that was cut or dropped from its paragraph.
 - If one save both moves and edits a paragraph, the rework goes to the chapter that it ends up in.
@@ -61,6 +63,8 @@
   recorded, and it has to be sent as smaller saves.
 - A save's day is never earlier than the last save's, even if the writer has flown west. Days and
   weeks with no saves aren't listed.
+- A day's net work is that of one save with every chapter, in order of name. So if a fresh paragraph
+  ends the day in two chapters, it's new in the first and moved in the second.
 - A writer's manuscripts are listed oldest first. An editor's are in no particular order.
 - An editor may not learn from an id when a manuscript was started, so ids are random. One that was
   made before that rule keeps its id, which shows the time.
@@ -69,4 +73,4 @@
 - An account whose name is an e-mail address can't be made an editor, since nothing confirms it.
 - A writer may have 100 manuscripts, each with 50 editors, and a million rows of history in all: one
   for each save, each replaced paragraph, each day's work on a chapter and each name that a rename
-  has given or taken. Past that, the reply is 409 `over_quota`.
+  has given or taken. Net work doesn't count. Past that, the reply is 409 `over_quota`.
