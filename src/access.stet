@@ -50,11 +50,19 @@ fn State.may_change(self, tx: Tx, id: Str) -> Bool {
 
 // ## What a writer sees
 
+// Whether a report adds up the work of each save, or the net work of each day.
+pub type View = saves | net
+
 // The days that had a save, oldest first.
 pub fn State.daily_work(self, writer: Writer) -> List<(Date, Period)> {
   claim result == @listed_days(writer.manuscript_id)
 
   @days_of(writer.manuscript_id)
+}
+
+// This is none for a day that an earlier release began.
+pub fn State.net_work_on(self, writer: Writer, date: Date) -> Tally? {
+  @net_work(writer.manuscript_id, date)
 }
 
 fn State.days_of(self, id: Str) -> List<(Date, Period)> {

@@ -42,6 +42,9 @@ pub fn State.erase_some(edit self, edit _tx: Tx, id: Str) {
     gone: _,
     cuts: _,
     drops: _,
+    open_days: _,
+    openings: _,
+    net_days: _,
     erasures: _,
   } = self
 
@@ -52,6 +55,8 @@ pub fn State.erase_some(edit self, edit _tx: Tx, id: Str) {
     + @gone.remove_range(:under(id), rows_per_step).size
     + @cuts.remove_range(:under(id), rows_per_step).size
     + @drops.remove_range(:under(id), rows_per_step).size
+    + @openings.remove_range(:under(id), rows_per_step).size
+    + @net_days.remove_range(:under(id), rows_per_step).size
   if removed > 0 {
     @erasures.put(id, due + 1ms)
     proof others_stay_apart(old self, self, id)
@@ -61,6 +66,7 @@ pub fn State.erase_some(edit self, edit _tx: Tx, id: Str) {
   // These go together, so that the words still add up.
   _ = @days.remove_range(:under(id))
   _ = @chapters.remove_range(:under(id))
+  @open_days.remove(id)
   @erasures.remove(id)
   proof empty_balances(self, id)
   proof others_still_balance(old self, self, id)

@@ -310,6 +310,9 @@ pub spec fn State.agrees_on(self, other: State, id: Str) -> Bool {
     gone,
     cuts,
     drops,
+    open_days,
+    openings,
+    net_days,
     erasures,
   } = self
 
@@ -328,6 +331,9 @@ pub spec fn State.agrees_on(self, other: State, id: Str) -> Bool {
     and (every digest: Digest { gone.row((id, digest)) == other.gone.row((id, digest)) })
     and (every number: Int { cuts.row((id, number)) == other.cuts.row((id, number)) })
     and (every number: Int { drops.row((id, number)) == other.drops.row((id, number)) })
+    and open_days.row(id) == other.open_days.row(id)
+    and (every name: Text { openings.row((id, name)) == other.openings.row((id, name)) })
+    and (every date: Date { net_days.row((id, date)) == other.net_days.row((id, date)) })
 }
 
 pub spec fn State.differs_only_in(self, other: State, id: Str) -> Bool {

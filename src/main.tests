@@ -485,6 +485,110 @@ test "swapped chapters keep their rework, and a repeat or a copy renames nothing
   })
 }
 
+// ## Net work
+
+table Weekday | date: Str {
+  monday      | "2026-12-21"
+  tuesday     | "2026-12-22"
+  wednesday   | "2026-12-23"
+}
+
+fn post_on(writer: TestClient, book: Str, weekday: Weekday, minute: Int, drafts: [Draft]) -> Reply {
+  post_save_at(writer, book, "{weekday.date}T12:{minute.zero_pad(2)}:00Z", drafts)
+}
+
+fn save_on(writer: TestClient, book: Str, weekday: Weekday, minute: Int, drafts: [Draft]) {
+  expect post_on(writer, book, weekday, minute, drafts).status() == 201
+}
+
+// Each kind of work that a day, week or chapter has: its paragraphs, gains and losses.
+fn work_at(report: Reply, path: Str) -> List<Text> {
+  ["new", "revised", "moved", "cut", "restored"].filter_map(kind => {
+    at = "{path}.work.{kind}"
+    if report.json_at(at) == `{"paragraphs":0,"words":0,"gained":0,"lost":0}` { return none }
+    (gained, lost) = (report.int_at("{at}.gained"), report.int_at("{at}.lost"))
+    "{report.int_at("{at}.paragraphs")} {kind} +{gained} -{lost}"
+  })
+}
+
+fn net_day(writer: TestClient, book: Str, weekday: Weekday) -> List<Text> {
+  report = writer.get("{book}/days?view=net&from={weekday.date}&to={weekday.date}")
+  expect report.int_at("days.size") == 1
+  work_at(report, "days.0")
+}
+
+test "a paragraph that's drafted over many saves is new at its final size" with scenarios {
+  with_server(() => {
+    ann = sign_up("ann")
+    book = start_book(ann)
+    for step in 1..=6 {
+      save_on(ann, book, :monday, step, [("one", [fresh_prose("a", 10 * step)])])
+      if step == 3 {
+        kill()
+        start([])
+      }
+    }
+
+    net = ann.get("{book}/days?view=net")
+    expect net.int_at("days.0.saves") == 6 and net.int_at("days.0.length") == 60
+    expect net.json_at("days.0.is_net") == "true" and work_at(net, "days.0") == ["1 new +60 -0"]
+
+    usual = ann.get("{book}/days")
+    expect work_at(usual, "days.0") == ["1 new +10 -0", "5 revised +50 -0"]
+    expect ann.get("{book}/days?view=saves").body == usual.body and not usual.contains("is_net")
+    for view in ["gross", "", "Net"] { expect ann.get("{book}/days?view={view}").status() == 400 }
+  })
+}
+
+test "what a day does and undoes isn't net work" with scenarios {
+  with_server(() => {
+    ann = sign_up("ann")
+    book = start_book(ann)
+    save_on(ann, book, :monday, 0, [("one", [sixty("a"), sixty("b")]), ("two", [sixty("c")])])
+    save_on(ann, book, :tuesday, 0, [("one", [sixty("a")])])
+    save_on(ann, book, :tuesday, 1, [("two", [sixty("c"), sixty("b")])])
+    save_on(ann, book, :tuesday, 2, [("one", [])])
+    save_on(ann, book, :tuesday, 3, [("one", [sixty("a")])])
+    expect net_day(ann, book, :tuesday) == ["1 moved +0 -0"]
+
+    save_on(ann, book, :wednesday, 0, [("two", [])])
+    save_on(ann, book, :wednesday, 1, [("two", [sixty("c"), sixty("b")])])
+    net = ann.get("{book}/days?view=net")
+    expect net.int_at("days.2.saves") == 2 and net.int_at("days.2.length") == 180
+    expect work_at(net, "days.1") == ["1 moved +0 -0"] and work_at(net, "days.2").is_empty()
+  })
+}
+
+// Tuesday writes two paragraphs, cuts both and puts one back. Wednesday puts back the other.
+fn second_thoughts() -> List<(Weekday, List<Text>)> {
+  (first, forty, thirty) = (sixty("a"), fresh_prose("b", 40), fresh_prose("c", 30))
+  [
+    (:monday, [first]),
+    (:tuesday, [first, forty, thirty]),
+    (:tuesday, [first]),
+    (:tuesday, [first, thirty]),
+    (:wednesday, [first, forty, thirty]),
+  ]
+}
+
+test "fresh text that's cut is new if it's back that day, and restored after that" with scenarios {
+  with_server(() => {
+    ann = sign_up("ann")
+    book = start_book(ann)
+    so_far = ["1 new +60 -0", "2 new +70 -0", "", "1 new +30 -0", "1 restored +40 -0"]
+    for at, (weekday, prose) in second_thoughts() {
+      save_on(ann, book, weekday, at, [("one", prose)])
+      expect net_day(ann, book, weekday).join(", ") == so_far[at]
+    }
+
+    (usual, net) = (ann.get("{book}/days").body, ann.get("{book}/days?view=net").body)
+    for at, (weekday, prose) in second_thoughts() {
+      expect post_on(ann, book, weekday, at, [("one", prose)]).status() == 200
+      expect ann.get("{book}/days").body == usual and ann.get("{book}/days?view=net").body == net
+    }
+  })
+}
+
 // ## Editors
 
 test "a writer adds and removes editors, who see what's shared with them" with scenarios {

@@ -64,14 +64,15 @@ pub fn days_hide(
   caller: SignedIn<Text>,
   id: Str,
   dates: Dates,
+  view: View,
   now: Moment,
 ) -> ProofOnly<Bool> fails nothing {
   proved require look_alike(a, b, caller.id, id, now)
   claim result
 
   proof if a.agrees_on(b, id) { same_rows_same_books(a, b, id) }
-  first = outcome(() => reports.days_reply(a, caller, id, dates))
-  second = outcome(() => reports.days_reply(b, caller, id, dates))
+  first = outcome(() => reports.days_reply(a, caller, id, dates, view))
+  second = outcome(() => reports.days_reply(b, caller, id, dates, view))
   proof_only(identical(first, second))
 }
 

@@ -16,6 +16,12 @@ const max_recent_phrases = 200_000
 // Most saves drop a few phrases. Without this, each would look through ten times as many rows.
 const max_dropping_saves = 5_000
 
+// How far back a save looks in `cuts` or `drops`.
+data Memory { phrases: Int = max_recent_phrases, saves: Int? = none }
+
+const cut_memory = Memory {}
+const drop_memory = Memory { saves: max_dropping_saves }
+
 // For each writer. A typical save adds two, so this is over ten years at 100 saves a day.
 const max_history_rows = 1_000_000
 
@@ -206,12 +212,14 @@ pub fn State.record(edit self, writer: Writer, save: Save, now: Moment) -> Recei
   renames = @find_renames(id, save)
   @check_quota(writer.id)
   @advance_time(id, save.at, now)
+  day = @day_for(id, save)
+  @begin_day(id, day)
+  @keep_openings(id, save)
   @saves.insert(key, save.at)
   prove @saves.count_in(:under(id)) == (old @saves).count_in(:under(id)) + 1
   proof same_text_same_unseen(old self, self, id, save)
   changes = @apply(id, save)
   length = @length(id)
-  day = @day_for(id, save)
   @add_to_day(id, day, changes, length)
   @credit_chapters(id, renames, day, changes)
   proof period.save_goes_to_its_week(days_in(@days, id), was, day, changes, length)
@@ -381,8 +389,8 @@ fn State.apply(edit self, id: Str, save: Save) -> List<Change> {
   history = History {
     untouched,
     gone: @find_gone(id, after),
-    cuts: recall(@cuts, id),
-    drops: recall(@drops, id),
+    cuts: recall(@cuts, id, cut_memory),
+    drops: recall(@drops, id, drop_memory),
   }
 
   comparison = compare.compare(before, after, history)
@@ -503,7 +511,12 @@ fn State.remember_departed(edit self, id: Str, departed: [Placed]) {
 
   claim @differs_only_in(old self, id)
 
-  for placed in departed { @gone.put((id, placed.paragraph.digest), placed.place) }
+  number = @saves.count_under(id)
+  for placed in departed {
+    Place { chapter, position } = placed.place
+    since = @gone.read((id, placed.paragraph.digest), row => row.since) else number
+    @gone.put((id, placed.paragraph.digest), Gone { chapter, position, since })
+  }
 }
 
 fn check_size(chapter_count: Int, untouched: [Placed], saved: [Placed]) {
@@ -527,16 +540,29 @@ fn State.find_gone(self, id: Str, paragraphs: [Placed]) -> Map<Digest, Place> {
   var found = Map<Digest, Place>()
   for placed in paragraphs {
     digest = placed.paragraph.digest
-    if @gone.get((id, digest)) is some(place) { found[digest] = place }
+    if @gone.get((id, digest)) is some(row) { found[digest] = row.place() }
   }
 
   found
 }
 
-// The newest come first.
-fn recall(recent: Recent, id: Str) -> List<Placed> {
+// Every save looks through these, so the oldest make way for the newest, which come first. A cut
+// paragraph is still in `gone` after that, and is recognized if it comes back unchanged.
+fn recent_rows(recent: Recent, id: Str, memory: Memory) -> List<(Int, List<Placed>)> {
+  var rows = List<(Int, List<Placed>)>(), phrases = 0
+  for row in recent.all().under(id).reversed() {
+    if phrases >= memory.phrases or rows.size == memory.saves { break }
+    placed = row.value()
+    phrases += count_phrases(placed)
+    rows.push((row.key().1, placed))
+  }
+
+  rows
+}
+
+fn recall(recent: Recent, id: Str, memory: Memory) -> List<Placed> {
   var found = List<Placed>()
-  for row in recent.all().under(id).reversed() { found.append(row.value()) }
+  for (_, placed) in take recent_rows(recent, id, memory) { found.append(placed) }
   found
 }
 
@@ -551,27 +577,28 @@ fn State.remember_recent(
 
   cuts = changes.filter(change => change.kind == :cut).map(change => change.placed)
   number = @saves.count_under(id)
-  remember(edit @cuts, id, number, cuts, limit)
-  remember(edit @drops, id, number, drops, limit)
-  if @drops.count_under(id) > max_dropping_saves { _ = @drops.remove_range(:under(id), 1) }
-}
 
-// Every save looks through these, so the oldest make way for the newest. A cut paragraph is still
-// in `gone` after that, and is recognized if it comes back unchanged.
-fn remember(edit recent: Recent, id: Str, number: Int, take latest: List<Placed>, limit: Int) {
-  claim every key: (Text, Int) { key.0 == id or recent.row(key) == (old recent).row(key) }
-
-  if latest.is_empty() { return }
-  recent.put((id, number), latest)
-
-  var newer_phrases = 0, kept = 0
-  for row in recent.all().under(id).reversed() {
-    if newer_phrases >= limit { break }
-    newer_phrases += count_phrases(row.value())
-    kept += 1
+  // The day's net work needs all that was remembered when it began.
+  spared_saves = @open_days.get(id)?.earlier_saves else 0
+  if not cuts.is_empty() {
+    @cuts.put((id, number), cuts)
+    forget_old(edit @cuts, id, Memory { ..cut_memory, phrases: limit }, spared_saves)
   }
 
-  _ = recent.remove_range(:under(id), recent.count_under(id) - kept)
+  if not drops.is_empty() {
+    @drops.put((id, number), drops)
+    forget_old(edit @drops, id, Memory { ..drop_memory, phrases: limit }, spared_saves)
+  }
+}
+
+// Removes the rows that no later save will look at, apart from those of the first so many saves.
+fn forget_old(edit recent: Recent, id: Str, memory: Memory, spared_saves: Int) {
+  claim every key: (Text, Int) {
+    (key.0 == id and key.1 > spared_saves) or recent.row(key) == (old recent).row(key)
+  }
+
+  (oldest, _) = recent_rows(recent, id, memory).last() else return
+  _ = recent.remove_range(:between((id, spared_saves + 1), (id, oldest)))
 }
 
 fn State.length(self, id: Str) -> Int {

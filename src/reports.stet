@@ -5,7 +5,7 @@ import server/http { Request, SignedIn }
 import server/verbs { Verbs }
 import ./dates { Dates }
 import ./period { Period }
-import ./state { ChapterWork, State, database }
+import ./state { ChapterWork, State, View, database }
 import ./tally { Tally }
 
 pub fn add_routes(edit router: http.Router<Text>) {
@@ -14,7 +14,18 @@ pub fn add_routes(edit router: http.Router<Text>) {
   router.read("GET /manuscripts/:id/chapters", list_chapters)
 }
 
-pub data PeriodView { date: Date, saves: Int, length: Int, gained: Int, lost: Int, work: Tally }
+data Choice is http.Query { view: View = :saves }
+
+// Only a day in the net view has `is_net`.
+pub data PeriodView {
+  date: Date,
+  saves: Int,
+  length: Int,
+  gained: Int,
+  lost: Int,
+  work: Tally,
+  is_net: Bool? = none,
+}
 
 spec fn shows(views: [PeriodView], periods: [(Date, Period)]) -> Bool {
   views.size == periods.size and every at, (date, stored) in periods {
@@ -39,14 +50,25 @@ fn view_period(date: Date, period: Period) -> PeriodView {
   PeriodView { date, saves, length, gained: tally.gained(), lost: tally.lost(), work: tally }
 }
 
-pub data Days is Json { title: Text, days: List<PeriodView> }
-
-fn list_days(caller: SignedIn<Text>, request: Request, id: Str, dates: Dates) -> Days {
-  database.read(request, state => days_reply(state, caller, id, dates))
+fn view_net_day(date: Date, day: Period, net_work: Tally?) -> PeriodView {
+  shown = view_period(date, Period { ..day, tally: net_work else day.tally })
+  PeriodView { ..shown, is_net: net_work is not none }
 }
 
-pub fn days_reply(state: State, caller: SignedIn<Text>, id: Str, dates: Dates) -> Days {
-  claim if succeeds {
+pub data Days is Json { title: Text, days: List<PeriodView> }
+
+fn list_days(
+  caller: SignedIn<Text>,
+  request: Request,
+  id: Str,
+  dates: Dates,
+  choice: Choice,
+) -> Days {
+  database.read(request, state => days_reply(state, caller, id, dates, choice.view))
+}
+
+pub fn days_reply(state: State, caller: SignedIn<Text>, id: Str, dates: Dates, view: View) -> Days {
+  claim if succeeds and view is :saves {
     shows(result.days, state.listed_days(id).filter(((date, _)) => dates.has(date)))
   }
 
@@ -56,7 +78,12 @@ pub fn days_reply(state: State, caller: SignedIn<Text>, id: Str, dates: Dates) -
   days = state.daily_work(writer).filter(((date, _)) => dates.has(date))
   prove if dates == Dates {} { days == state.listed_days(id) }
 
-  Days { title: writer.title, days: days.map(((date, period)) => view_period(date, period)) }
+  shown = days.map(((date, day)) => match view {
+    :saves => view_period(date, day)
+    :net => view_net_day(date, day, state.net_work_on(writer, date))
+  })
+
+  Days { title: writer.title, days: shown }
 }
 
 pub data Weeks is Json { title: Text, weeks: List<PeriodView> }

@@ -1,6 +1,6 @@
 // The stored data, and the rules that every change has to follow. The tables are private, so a
 // route can only reach them through this module, and access.stet says who may.
-part access, erasing, ledger, privacy, recording, renaming
+part access, erasing, ledger, net, privacy, recording, renaming
 
 import codec
 import time { Date }
@@ -49,6 +49,12 @@ fn Chapter.words(self) -> Int {
   @paragraphs.sum(paragraph => Int(paragraph.words))
 }
 
+// Where a paragraph last was, and the number of the first save that took it out. That's 0 if an
+// earlier release recorded it.
+data Gone { chapter: Text, position: Int, since: Int = 0 }
+
+fn Gone.place(self) -> Place { Place { chapter: @chapter, position: @position } }
+
 // What each of the latest saves took out, by the save's number.
 type Recent = store.Table<(Text, Int), List<Placed>>
 
@@ -69,13 +75,18 @@ pub type State {
   // The time of every save, by its digest.
   saves: store.Table<(Text, Digest), Moment> = store.Table(),
 
-  // Every paragraph that was ever cut or revised, and where it last was.
-  gone: store.Table<(Text, Digest), Place> = store.Table(),
+  // Every paragraph that was ever cut or revised.
+  gone: store.Table<(Text, Digest), Gone> = store.Table(),
 
   // Paragraphs that were cut, in case one comes back edited, and what edits dropped from others.
   // They're kept apart so that neither crowds out the other.
   cuts: Recent = store.Table(),
   drops: Recent = store.Table(),
+
+  // The latest day, the chapters that it has changed, by name, and the net work of earlier days.
+  open_days: store.Table<Text, OpenDay> = store.Table(),
+  openings: store.Table<(Text, Text), Opening> = store.Table(),
+  net_days: store.Table<(Text, Date), Tally> = store.Table(),
 
   // Deleted manuscripts that still have rows, and when to erase some more.
   erasures: store.Table<Text, Moment, store.InMemory, ErasureIndexes> = store.Table(),
@@ -101,6 +112,9 @@ pub State is saved_state.Stored {
       gone,
       cuts,
       drops,
+      open_days,
+      openings,
+      net_days,
       erasures,
     } = after
 
@@ -136,6 +150,9 @@ pub State is saved_state.Stored {
       and cuts.all_changes(before.cuts, ((id, _), _, _) => before.may_change(tx, id))
       and drops.all_changes(before.drops, ((id, _), _, _) => before.may_change(tx, id))
       and gone.all_changes(before.gone, ((id, _), _, _) => before.may_change(tx, id))
+      and open_days.all_changes(before.open_days, (id, _, _) => before.may_change(tx, id))
+      and openings.all_changes(before.openings, ((id, _), _, _) => before.may_change(tx, id))
+      and net_days.all_changes(before.net_days, ((id, _), _, _) => before.may_change(tx, id))
     kept_only_own_rows =
       tx.keeps_rule("only its writer can change what a manuscript holds", only_own_rows)
     proved require kept_only_own_rows
@@ -159,6 +176,13 @@ pub State is saved_state.Stored {
       )
     kept_remembers = tx.keeps_rule("a save or a cut paragraph is never forgotten", remembers)
     proved require kept_remembers
+
+    is_final = net_days.all_changes(
+      before.net_days,
+      ((id, _), was, _) => was is none or before.erasures.has(id),
+    )
+    kept_is_final = tx.keeps_rule("a past day's net work never changes", is_final)
+    proved require kept_is_final
 
     adds_up = days.total_change(before.days, day => day.tally.net())
       == chapters.total_change(before.chapters, chapter => chapter.words())

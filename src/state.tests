@@ -39,7 +39,7 @@ test "only its writer can change a manuscript" {
 
 test "only its writer can change what a manuscript holds" {
   user = each("ann", "bo", "")
-  (prose, place) = (Paragraph(1, [1]), Place { chapter: "one", position: 1 })
+  (prose, place) = (Paragraph(1, [1]), Gone { chapter: "one", position: 1 })
   first = ChapterId { first_name: "one", since: 0 }
   expect is_allowed(user, state => state.saves.put(("book", prose.digest), Moment.epoch()))
     == (user == "ann")
@@ -49,6 +49,11 @@ test "only its writer can change what a manuscript holds" {
   expect is_allowed(user, state => state.chapter_days.put(("book", first, today), Tally {}))
     == (user == "ann")
   expect is_allowed(user, state => state.chapter_ids.put(("book", "two"), first)) == (user == "ann")
+  open = OpenDay { date: today, earlier_saves: 0 }
+  opening = Opening { id: first, paragraphs: [] }
+  expect is_allowed(user, state => state.open_days.put("book", open)) == (user == "ann")
+  expect is_allowed(user, state => state.openings.put(("book", "one"), opening)) == (user == "ann")
+  expect is_allowed(user, state => state.net_days.put(("book", today), Tally {})) == (user == "ann")
   expect is_allowed(user, delete_book) == (user == "ann")
   expect not is_allowed(user, state => state.erasures.put("nobody's", Moment.epoch()))
   expect is_allowed(user, state => state.gone.put(("book", prose.digest), place)) == (user == "ann")
@@ -71,16 +76,27 @@ test "a save or a cut paragraph is never forgotten, until its manuscript is dele
   key = (Text("book"), Paragraph(1, [1]).digest)
   var before = anns_state()
   before.saves.put(key, Moment.epoch())
-  before.gone.put(key, Place { chapter: "one", position: 1 })
+  before.gone.put(key, Gone { chapter: "one", position: 1 })
 
   is_deleted = each(false, true)
   if is_deleted { delete_book(edit before) }
   expect is_allowed_in(before, "ann", state => state.saves.remove(key)) == is_deleted
   expect is_allowed_in(before, "ann", state => state.gone.remove(key)) == is_deleted
-  expect is_allowed_in(before, "ann", state => state.gone.put(key, Place {
+  expect is_allowed_in(before, "ann", state => state.gone.put(key, Gone {
     chapter: "two",
     position: 1,
   }))
+}
+
+test "a past day's net work never changes, until its manuscript is deleted" {
+  var before = anns_state()
+  before.net_days.put(("book", today), Tally { cut: tally.Work { lost: 1 } })
+
+  is_deleted = each(false, true)
+  if is_deleted { delete_book(edit before) }
+  expect is_allowed_in(before, "ann", state => state.net_days.remove(("book", today))) == is_deleted
+  expect is_allowed_in(before, "ann", state => state.net_days.put(("book", today), Tally {}))
+    == is_deleted
 }
 
 test "words gained minus words lost is the change in length" {
@@ -108,17 +124,22 @@ test "the oldest cuts make way for newer cuts, and the oldest drops for newer dr
     }
   }
 
-  expect recall(state.cuts, "book").map(placed => placed.paragraph.words) == [4, 3]
-  expect recall(state.drops, "book").map(placed => placed.paragraph.words) == [8, 7]
+  expect recall(state.cuts, "book", cut_memory).map(placed => placed.paragraph.words) == [4, 3]
+  expect recall(state.drops, "book", drop_memory).map(placed => placed.paragraph.words) == [8, 7]
 }
 
 test "drops are kept from only so many saves" {
   var state = anns_state()
   drops = paragraph.place_in("one", [Paragraph(1, [1])])
-  for number in 1..=max_dropping_saves { state.drops.put(("book", -number), drops) }
+  latest = max_dropping_saves + 1
+  for number in 1..=latest {
+    state.saves.insert(("book", Paragraph(number, [1]).digest), Moment.epoch())
+  }
+
+  for number in 1..latest { state.drops.put(("book", number), drops) }
   state.remember_recent("book", [], drops)
-  expect state.drops.size() == max_dropping_saves and state.drops.has(("book", 0))
-  expect not state.drops.has(("book", -max_dropping_saves))
+  expect state.drops.size() == max_dropping_saves and state.drops.has(("book", latest))
+  expect not state.drops.has(("book", 1))
 }
 
 // Writes more paragraphs than one step erases, and cuts all but one.
@@ -151,6 +172,7 @@ test "all of a removed member's rows are erased, and nobody else's are" {
   state.add_editor(state.admit_writer("ed", id), "ann", Moment.epoch())
   for book in ["book", id] {
     state.drops.put((book, 1), [])
+    state.net_days.put((book, today), Tally {})
     state.chapter_ids.put((book, "two"), ChapterId { first_name: "one", since: 0 })
   }
 
@@ -168,11 +190,15 @@ test "all of a removed member's rows are erased, and nobody else's are" {
     gone,
     cuts,
     drops,
+    open_days,
+    openings,
+    net_days,
     erasures,
   } = state
 
   expect manuscripts.all().keys() == ["book"] and editors.size() == 0 and erasures.size() == 0
   expect [chapters.size(), days.size(), chapter_days.size(), cuts.size(), drops.size()]
     == [1, 1, 1, 1, 1]
+  expect [open_days.size(), openings.size(), net_days.size()] == [1, 1, 1]
   expect chapter_ids.size() == 1 and saves.size() == 2 and gone.size() == rows_per_step + 1
 }

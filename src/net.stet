@@ -1,0 +1,104 @@
+// A day's net work, which is what one save would have done in place of all of the day's. The latest
+// day is open: what it began with is kept, and its work is found whenever it's asked for. So a save
+// costs no more late in a busy day. The next day's first save stores the work for good.
+part of state
+
+import ./compare { History }
+import ./save { Save }
+
+// `earlier_saves` is how many saves the manuscript had before that day.
+data OpenDay { date: Date, earlier_saves: Int }
+
+// A chapter as it was when the open day began.
+data Opening { id: ChapterId, paragraphs: List<Paragraph> }
+
+// ## Recording
+
+// Call this before recording a save that counts toward `date`. It opens no day that already has a
+// save, since an earlier release didn't keep what that day began with.
+fn State.begin_day(edit self, id: Str, date: Date) {
+  if @days.has((id, date)) { return }
+  if @open_days.get(id) is some(open) { @close_day(id, open) }
+  @open_days.put(id, OpenDay { date, earlier_saves: @saves.count_under(id) })
+}
+
+fn State.close_day(edit self, id: Str, open: OpenDay) {
+  @net_days.insert((id, open.date), Tally.of(@day_so_far(id, open).changes()))
+  _ = @openings.remove_range(:under(id))
+  forget_old(edit @cuts, id, cut_memory, spared_saves: 0)
+  forget_old(edit @drops, id, drop_memory, spared_saves: 0)
+}
+
+// Keeps each chapter that the save is about to change for the first time that day.
+fn State.keep_openings(edit self, id: Str, save: Save) {
+  if not @open_days.has(id) { return }
+  for name, saved in save.chapters {
+    if @openings.read((id, name), it => it.paragraphs.is_empty()) is some(is_new) {
+      // Otherwise a day could leave more rows than one change can remove.
+      if is_new and saved.is_empty() { @openings.remove((id, name)) }
+    } else {
+      paragraphs = @chapters.get((id, name))?.paragraphs else []
+      if paragraphs != saved {
+        @openings.put((id, name), Opening { id: chapter_id(@chapter_ids, id, name), paragraphs })
+      }
+    }
+  }
+}
+
+// ## Reading
+
+// This is none for a day that an earlier release began.
+fn State.net_work(self, id: Str, date: Date) -> Tally? {
+  if @open_days.get(id) is some(open) and open.date == date {
+    return Tally.of(@day_so_far(id, open).changes())
+  }
+
+  @net_days.get((id, date))
+}
+
+data NamedChapter { name: Text, paragraphs: List<Paragraph> }
+
+// `chapters` is the whole manuscript as it stands, and `history` is as the day found it.
+data DaySoFar { chapters: List<NamedChapter>, openings: List<(Text, Opening)>, history: History }
+
+fn State.day_so_far(self, id: Str, open: OpenDay) -> DaySoFar {
+  chapters = @chapters.all()
+    .under(id)
+    .to_list()
+    .map((((_, name), chapter)) => { NamedChapter { name, paragraphs: chapter.paragraphs } })
+
+  digests = chapters.flat_map(chapter => chapter.paragraphs.map(paragraph => paragraph.digest))
+  gone = digests.filter_map(digest => {
+    row = try @gone.get((id, digest))
+    if row.since <= open.earlier_saves { some((digest, row.place())) } else { none }
+  })
+
+  history = History {
+    gone: Map.of_pairs(gone),
+    cuts: recall_through(@cuts, id, open.earlier_saves),
+    drops: recall_through(@drops, id, open.earlier_saves),
+  }
+
+  openings = @openings.all().under(id).to_list().map(((key, opening)) => (key.1, opening))
+  DaySoFar { chapters, openings, history }
+}
+
+// What's kept from the saves up to this number, newest first.
+fn recall_through(recent: Recent, id: Str, number: Int) -> List<Placed> {
+  recent.all().under(id).through((id, number)).reversed().values().flat_map(placed => placed)
+}
+
+// The whole manuscript as the day found it, in order of name.
+fn DaySoFar.first_chapters(self) -> List<NamedChapter> {
+  changed = Set.of(@openings.map(((name, _)) => name))
+  kept = @openings.map(((name, opening)) => NamedChapter { name, paragraphs: opening.paragraphs })
+  (kept + @chapters.filter(it => not changed.has(it.name))).sorted_by(it => it.name[..])
+}
+
+fn DaySoFar.changes(self) -> List<Change> {
+  compare.compare(place_all(@first_chapters()), place_all(@chapters), @history).changes
+}
+
+fn place_all(chapters: [NamedChapter]) -> List<Placed> {
+  chapters.flat_map(chapter => place_in(chapter.name, chapter.paragraphs))
+}
