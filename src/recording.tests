@@ -309,3 +309,96 @@ test "work that was stored under a chapter's name is found, and follows a rename
   _ = record_prose(edit state, [("one", []), ("two", [sixty("a")])], day: 1)
   expect work_by_name(state)["two"].reworked() == 7
 }
+
+// ## Net work
+// The model is its definition: what one save would have done in place of all of a day's.
+
+fn date_of(day: Int) -> Date { time.date(Moment.epoch() + 24h * day) }
+
+// A stretch of one of three texts, in tens of words. So drawn paragraphs often grow, shrink, split,
+// overlap and come back.
+type Stem = Int where 0 <= it <= 2
+type Start = Int where 0 <= it <= 2
+type Tens = Int where 1 <= it <= 4
+data Stretch { stem: Stem, start: Start, tens: Tens }
+
+fn Stretch.prose(self) -> Text {
+  List.filled_by(10 * @tens, at => "{@stem}-{10 * @start + at}").join(" ")
+}
+
+// What a save does to each of three chapters. Taking another's text often renames it.
+type Slot = Int where 0 <= it <= 2
+type Stretches = List<Stretch> where it.size <= 3
+type Rewrite = unsent | like(Slot) | with_more(Stretch) | only(Stretches)
+data Sitting { rewrites: [Rewrite; 3], is_backwards: Bool }
+type Sittings = List<Sitting> where 1 <= it.size <= 4
+type Diary = List<Sittings> where it.size <= 4
+
+// Edits the book, and returns the chapters to send.
+fn Sitting.rewrite(self, edit book: List<List<Text>>) -> List<(Text, List<Text>)> {
+  was = copy book
+  var sent = List<(Text, List<Text>)>()
+  for at, rewrite in @rewrites {
+    book[at] = match rewrite {
+      :unsent => continue
+      :like(other) => was[other]
+      :with_more(stretch) => was[at] + [stretch.prose()]
+      :only(stretches) => stretches.map(stretch => stretch.prose())
+    }
+
+    sent.push(("{at}", book[at]))
+  }
+
+  if @is_backwards { sent.reversed() } else { sent }
+}
+
+test "a day's net work is that of one save with every chapter, and then stays" (diary: Diary) {
+  var state = empty_book(), book = List.filled(3, List<Text>()), expected = Map<Int, Tally>()
+  for day, sittings in diary {
+    morning = copy state
+    for sitting in sittings {
+      _ = record_prose(edit state, sitting.rewrite(edit book), day)
+
+      var instead = copy morning
+      expected[day] = record_prose(edit instead, List.filled_by(3, at => ("{at}", book[at])), day)
+      for earlier, work in expected { expect state.net_work("book", date_of(earlier)) == work }
+    }
+  }
+}
+
+fn record_paragraph(edit state: State, name: Str, paragraphs: [Paragraph], day: Int) {
+  at = Moment.epoch() + 24h * day + 1s * state.saves.size()
+  save = Save { at, day: date_of(day), chapters: Map.of_pairs([(Text(name), copy paragraphs)]) }
+  _ = state.record(state.admit_writer("ann", "book"), save, at)
+}
+
+fn long_paragraph(words: paragraph.Words) -> Paragraph {
+  Paragraph(words, List.filled_by(words, at => u64(at)))
+}
+
+test "a day remembers what it began with, however much its own saves crowd out" {
+  var state = empty_book()
+  is_cut = each(true, false)
+  _ = record_prose(edit state, [("one", ["{sixty("a")} {sixty("b")}"])])
+  _ = record_prose(edit state, [("one", if is_cut { [] } else { [sixty("a")] })])
+
+  left: List<Paragraph> = if is_cut { [] } else { [long_paragraph(100_000)] }
+  record_paragraph(edit state, "long", [long_paragraph(100_000 + max_recent_phrases)], day: 1)
+  record_paragraph(edit state, "long", left, day: 1)
+  receipt = record_prose(edit state, [("long", []), ("two", [sixty("b")])], day: 1)
+  expect receipt.new.gained == 60
+  expect state.net_work("book", date_of(1))
+    == Tally { restored: tally.Work { paragraphs: 1, words: 60, gained: 60 } }
+
+  // The next day has no use for it.
+  _ = record_prose(edit state, [], day: 2)
+  expect not state.cuts.has(("book", 2)) and not state.drops.has(("book", 2))
+}
+
+test "a day keeps nothing for a chapter that it left alone, or began and deleted" {
+  var state = empty_book()
+  _ = record_prose(edit state, [("one", [sixty("a")])])
+  _ = record_prose(edit state, [("one", [sixty("a")]), ("two", [sixty("b")])], day: 1)
+  _ = record_prose(edit state, [("two", []), ("three", [])], day: 1)
+  expect state.openings.size() == 0
+}
