@@ -169,11 +169,17 @@ spec fn State.days_shown(self, user_id: Str, id: Str, now: Moment) -> [(Date, Pe
 
 // This is all that an editor can get. It takes no range of dates, and gives them no week that's
 // still going on, since either could single out a day.
-pub fn State.weekly_work(self, caller: SignedIn<Text>, id: Str, now: Moment) -> WeeklyWork {
+pub fn State.weekly_work(
+  self,
+  caller: SignedIn<Text>,
+  id: Str,
+  view: View,
+  now: Moment,
+) -> WeeklyWork {
   claim succeeds
     == (@manuscripts.has(id)
       and (@manuscripts.get(id)?.writer_id == caller.id or @editors.has((id, caller.id))))
-  claim if succeeds {
+  claim if succeeds and view is :saves {
     period.are_weeks_of(result.weeks, @days_shown(caller.id, id, now))
   }
 
@@ -184,5 +190,10 @@ pub fn State.weekly_work(self, caller: SignedIn<Text>, id: Str, now: Moment) -> 
   if not is_writer and not @editors.has((id, caller.id)) { fail error.not_found() }
 
   days = if is_writer { @days_of(id) } else { period.keep_finished(@days_of(id), now) }
-  WeeklyWork { title: manuscript.title, weeks: period.by_week(days) }
+  weeks = match view {
+    :saves => period.by_week(days)
+    :net => period.by_week(@with_net_work(id, days))
+  }
+
+  WeeklyWork { title: manuscript.title, weeks }
 }

@@ -323,8 +323,11 @@ test "whatever fails, an acknowledged save is kept and a retry counts once" with
       expect status == 200 or (status == 201 and reply.end is not :status(201))
     }
 
-    today = ann.get("{book}/days")
-    expect today.int_at("days.0.saves") == 3 and today.int_at("days.0.work.new.gained") == 48
+    for query in ["", "?view=net"] {
+      today = ann.get("{book}/days{query}")
+      expect today.int_at("days.0.saves") == 3 and today.int_at("days.0.work.new.gained") == 48
+    }
+
     expect post_save(ann, book, []).int_at("length") == 48
   })
 }
@@ -589,6 +592,29 @@ test "fresh text that's cut is new if it's back that day, and restored after tha
   })
 }
 
+test "an editor sees the net work of finished weeks, and no days or chapters" with scenarios {
+  with_server(() => {
+    (ann, ed) = (sign_up("ann"), sign_up("ed"))
+    book = start_book(ann)
+    for at, (weekday, prose) in second_thoughts() {
+      save_on(ann, book, weekday, at, [("one", prose)])
+    }
+
+    _ = ann.put("{book}/editors/ed", "")
+    weeks = ed.get("{book}/weeks?view=net")
+    expect weeks.int_at("weeks.size") == 1 and weeks.text_at("weeks.0.date") == "2026-12-21"
+    expect weeks.int_at("weeks.0.saves") == 5 and weeks.int_at("weeks.0.length") == 130
+    expect work_at(weeks, "weeks.0") == ["2 new +90 -0", "1 restored +40 -0"]
+    expect not weeks.contains("is_net")
+
+    _ = post_save(ann, book, [("two", [fresh_prose("d", 25)])])
+    expect ed.get("{book}/weeks?view=net").body == weeks.body
+    expect work_at(ann.get("{book}/weeks?view=net"), "weeks.1") == ["1 new +25 -0"]
+    for part in ["days", "chapters"] { expect ed.get("{book}/{part}?view=net").status() == 404 }
+    expect ed.get("{book}/weeks?view=gross").status() == 400
+  })
+}
+
 // ## Editors
 
 test "a writer adds and removes editors, who see what's shared with them" with scenarios {
@@ -775,7 +801,7 @@ test "an editor can't tell which days, chapters or words made up a week" with sc
     _ = ann.put("{book}/editors/ed", "")
     wait(3h)  // Last week ends at noon.
 
-    // Either way, three saves write 36 words and cut 16.
+    // Either way, three saves write 36 words and cut 16 on a later day.
     _ = worlds.secretly_either(
       owner: ann,
       outsiders: [ed],
@@ -788,14 +814,15 @@ test "an editor can't tell which days, chapters or words made up a week" with sc
         _ = ann.put("{book}/editors/bo", "")
         (kept, cut) = (storm.upper_ascii(), letter.upper_ascii())
         _ = post_save_at(ann, book, "2027-02-23T01:00:00Z", [("prologue", [cut, kept])])
-        _ = post_save_at(ann, book, "2027-02-23T02:00:00Z", [("prologue", [kept])])
-        post_save_at(ann, book, "2027-02-23T03:00:00Z", [])
+        _ = post_save_at(ann, book, "2027-02-25T02:00:00Z", [("prologue", [kept])])
+        post_save_at(ann, book, "2027-02-25T03:00:00Z", [])
       },
     )
 
     expect ed.get("{book}/weeks").int_at("weeks.0.gained") == 36
     _ = post_save_at(ed, book, "2027-02-25T08:00:00Z", [])
     worlds.also_get(["{book}/weeks?from=2027-02-24", "{book}/weeks?to=2027-02-22"])
+    worlds.also_get(["{book}/weeks?view=net", "{book}/weeks?view=net&to=2027-02-22"])
   })
 }
 
@@ -814,6 +841,7 @@ test "an editor can't tell that anything was saved in a week that hasn't ended" 
     })
 
     expect ed.get("{book}/weeks").int_at("weeks.0.length") == 36
+    worlds.also_get(["{book}/weeks?view=net"])
   })
 }
 
@@ -889,8 +917,8 @@ fn Model.check_save(edit self, writer: TestClient, book: Str, drafts: [Draft]) {
 }
 
 // Each period's gains less its losses take the last one's length to its own.
-fn Model.check_report(self, writer: TestClient, book: Str, periods: Str) {
-  report = writer.get("{book}/{periods}")
+fn Model.check_report(self, writer: TestClient, book: Str, periods: Str, query: Str) {
+  report = writer.get("{book}/{periods}{query}")
   var length = 0, saves = 0
   for at in 0..report.int_at("{periods}.size") {
     length += report.int_at("{periods}.{at}.gained") - report.int_at("{periods}.{at}.lost")
@@ -927,7 +955,9 @@ test "the server agrees with a model that keeps the prose" (actions: Actions) wi
       }
     }
 
-    for periods in ["days", "weeks"] { model.check_report(ann, book, periods) }
+    for periods in ["days", "weeks"] {
+      for query in ["", "?view=net"] { model.check_report(ann, book, periods, query) }
+    }
   })
 }
 

@@ -56,6 +56,11 @@ fn State.net_work(self, id: Str, date: Date) -> Tally? {
   @net_days.get((id, date))
 }
 
+// The same days, each with its net work if it has any.
+fn State.with_net_work(self, id: Str, days: [(Date, Period)]) -> List<(Date, Period)> {
+  days.map(((date, day)) => (date, day.with_work(@net_work(id, date))))
+}
+
 data NamedChapter { name: Text, paragraphs: List<Paragraph> }
 
 // `chapters` is the whole manuscript as it stands, and `history` is as the day found it.

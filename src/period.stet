@@ -9,6 +9,11 @@ pub fn Period.followed_by(self, next: Period) -> Period {
   Period { saves: @saves + next.saves, length: next.length, tally: @tally.plus(next.tally) }
 }
 
+// A day that has no net work keeps the work of its saves.
+pub fn Period.with_work(self, net_work: Tally?) -> Period {
+  Period { ..self, tally: net_work else @tally }
+}
+
 pub spec fn in_order(periods: [(Date, Period)]) -> Bool {
   every j in 0..periods.size {
     every i in 0..j { periods[i].0 < periods[j].0 }

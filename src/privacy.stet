@@ -82,14 +82,15 @@ pub fn weeks_hide(
   b: State,
   caller: SignedIn<Text>,
   id: Str,
+  view: View,
   now: Moment,
 ) -> ProofOnly<Bool> fails nothing {
   proved require look_alike(a, b, caller.id, id, now)
   claim result
 
   proof if a.agrees_on(b, id) { same_rows_same_books(a, b, id) }
-  work_a = outcome(() => a.weekly_work(caller, id, now))
-  work_b = outcome(() => b.weekly_work(caller, id, now))
+  work_a = outcome(() => a.weekly_work(caller, id, view, now))
+  work_b = outcome(() => b.weekly_work(caller, id, view, now))
   proof if work_a is :replied(x) and work_b is :replied(y) {
     period.totals_decide(
       x.weeks,
@@ -99,8 +100,8 @@ pub fn weeks_hide(
     )
   }
 
-  first = outcome(() => reports.weeks_reply(a, caller, id, now))
-  second = outcome(() => reports.weeks_reply(b, caller, id, now))
+  first = outcome(() => reports.weeks_reply(a, caller, id, view, now))
+  second = outcome(() => reports.weeks_reply(b, caller, id, view, now))
   proof_only(identical(first, second))
 }
 

@@ -51,8 +51,7 @@ fn view_period(date: Date, period: Period) -> PeriodView {
 }
 
 fn view_net_day(date: Date, day: Period, net_work: Tally?) -> PeriodView {
-  shown = view_period(date, Period { ..day, tally: net_work else day.tally })
-  PeriodView { ..shown, is_net: net_work is not none }
+  PeriodView { ..view_period(date, day.with_work(net_work)), is_net: net_work is not none }
 }
 
 pub data Days is Json { title: Text, days: List<PeriodView> }
@@ -88,19 +87,25 @@ pub fn days_reply(state: State, caller: SignedIn<Text>, id: Str, dates: Dates, v
 
 pub data Weeks is Json { title: Text, weeks: List<PeriodView> }
 
-fn list_weeks(caller: SignedIn<Text>, request: Request, id: Str) -> Weeks {
+fn list_weeks(caller: SignedIn<Text>, request: Request, id: Str, choice: Choice) -> Weeks {
   now = Clock.now()
-  database.read(request, state => weeks_reply(state, caller, id, now))
+  database.read(request, state => weeks_reply(state, caller, id, choice.view, now))
 }
 
-pub fn weeks_reply(state: State, caller: SignedIn<Text>, id: Str, now: Moment) -> Weeks {
+pub fn weeks_reply(
+  state: State,
+  caller: SignedIn<Text>,
+  id: Str,
+  view: View,
+  now: Moment,
+) -> Weeks {
   claim if succeeds {
-    shows(result.weeks, state.weekly_work(caller, id, now).weeks)
+    shows(result.weeks, state.weekly_work(caller, id, view, now).weeks)
   }
 
   claim if succeeds and state.is_balanced() { each_adds_up(result.weeks) }
 
-  work = state.weekly_work(caller, id, now)
+  work = state.weekly_work(caller, id, view, now)
   Weeks { title: work.title, weeks: work.weeks.map(((monday, week)) => view_period(monday, week)) }
 }
 
