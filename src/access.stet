@@ -90,17 +90,34 @@ pub fn State.chapter_work(self, writer: Writer, dates: Dates) -> List<ChapterWor
   @chapters.keys_in(:under(writer.manuscript_id)).map(((id, name)) => {
     length =
       @chapters.read((id, name), chapter => chapter.words()) else panic("the key was just listed")
-    ChapterWork { name, length, tally: @work_on(id, name, dates) }
+    ChapterWork {
+      name,
+      length,
+      tally: work_on(@chapter_days, id, chapter_id(@chapter_ids, id, name), dates),
+    }
   })
 }
 
-fn State.work_on(self, id: Str, name: Str, dates: Dates) -> Tally {
-  spec rows = @rows_named(id, name)
+// The same chapters with their net work. A day that an earlier release began keeps that of its
+// saves.
+pub fn State.net_chapter_work(self, writer: Writer, dates: Dates) -> List<ChapterWork> {
+  id = writer.manuscript_id
+  open_work = @open_chapter_work(id, dates)
+  @chapter_work(writer, @older_dates(id, dates)).map(older => {
+    chapter = chapter_id(@chapter_ids, id, older.name)
+    closed = work_on(@net_chapter_days, id, chapter, dates)
+    open = open_work.get(chapter) else Tally {}
+    ChapterWork { ..older, tally: older.tally.plus(closed).plus(open) }
+  })
+}
+
+fn work_on(work: ChapterDays, id: Str, chapter: ChapterId, dates: Dates) -> Tally {
+  spec rows = rows_of_chapter(work, id, chapter)
   claim every figure: Figure { result.figure(figure) == figure_of(rows, dates, figure) }
 
   var tally = Tally {}
   spec var left = rows
-  for day in @chapter_days.all().under((id, chapter_id(@chapter_ids, id, name))) {
+  for day in work.all().under((id, chapter)) {
     invariant every key: (Text, ChapterId, Date) { _rest.rows_left().get(key) == left.get(key) }
     invariant every figure: Figure {
       tally.figure(figure) + figure_of(left, dates, figure) == figure_of(rows, dates, figure)

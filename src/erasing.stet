@@ -45,6 +45,7 @@ pub fn State.erase_some(edit self, edit _tx: Tx, id: Str) {
     open_days: _,
     openings: _,
     net_days: _,
+    net_chapter_days: _,
     erasures: _,
   } = self
 
@@ -57,6 +58,7 @@ pub fn State.erase_some(edit self, edit _tx: Tx, id: Str) {
     + @drops.remove_range(:under(id), rows_per_step).size
     + @openings.remove_range(:under(id), rows_per_step).size
     + @net_days.remove_range(:under(id), rows_per_step).size
+    + @net_chapter_days.remove_range(:under(id), rows_per_step).size
   if removed > 0 {
     @erasures.put(id, due + 1ms)
     proof others_stay_apart(old self, self, id)

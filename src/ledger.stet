@@ -313,6 +313,7 @@ pub spec fn State.agrees_on(self, other: State, id: Str) -> Bool {
     open_days,
     openings,
     net_days,
+    net_chapter_days,
     erasures,
   } = self
 
@@ -334,6 +335,9 @@ pub spec fn State.agrees_on(self, other: State, id: Str) -> Bool {
     and open_days.row(id) == other.open_days.row(id)
     and (every name: Text { openings.row((id, name)) == other.openings.row((id, name)) })
     and (every date: Date { net_days.row((id, date)) == other.net_days.row((id, date)) })
+    and (every key: (Text, ChapterId, Date) {
+      key.0 != id or net_chapter_days.row(key) == other.net_chapter_days.row(key)
+    })
 }
 
 pub spec fn State.differs_only_in(self, other: State, id: Str) -> Bool {

@@ -553,6 +553,8 @@ test "what a day does and undoes isn't net work" with scenarios {
     save_on(ann, book, :tuesday, 2, [("one", [])])
     save_on(ann, book, :tuesday, 3, [("one", [sixty("a")])])
     expect net_day(ann, book, :tuesday) == ["1 moved +0 -0"]
+    expect ranking(ann, "{book}/chapters?view=net") == ["one 0", "two 0"]
+    expect ranking(ann, "{book}/chapters") == ["one 120", "two 0"]
 
     save_on(ann, book, :wednesday, 0, [("two", [])])
     save_on(ann, book, :wednesday, 1, [("two", [sixty("c"), sixty("b")])])
@@ -589,6 +591,26 @@ test "fresh text that's cut is new if it's back that day, and restored after tha
       expect post_on(ann, book, weekday, at, [("one", prose)]).status() == 200
       expect ann.get("{book}/days").body == usual and ann.get("{book}/days?view=net").body == net
     }
+  })
+}
+
+test "a chapter's net rework is only what it lost from an earlier day" with scenarios {
+  with_server(() => {
+    ann = sign_up("ann")
+    book = start_book(ann)
+    save_on(ann, book, :monday, 0, [("one", [fresh_prose("a", 120)])])
+    save_on(ann, book, :tuesday, 0, [("one", [fresh_prose("a", 180)])])
+    save_on(ann, book, :tuesday, 1, [("one", [fresh_prose("a", 160)])])
+    expect net_day(ann, book, :tuesday) == ["1 revised +40 -0"]
+    save_on(ann, book, :wednesday, 0, [("one", [fresh_prose("a", 120)])])
+    expect net_day(ann, book, :wednesday) == ["1 restored +0 -40"]
+
+    tuesday = "from=2026-12-22&to=2026-12-22"
+    expect ranking(ann, "{book}/chapters?view=net") == ["one 40"]
+    expect ranking(ann, "{book}/chapters?view=net&{tuesday}") == ["one 0"]
+    expect ranking(ann, "{book}/chapters") == ["one 60"]
+    expect ranking(ann, "{book}/chapters?{tuesday}") == ["one 20"]
+    expect ann.get("{book}/chapters?view=gross").status() == 400
   })
 }
 

@@ -23,7 +23,13 @@ fn State.begin_day(edit self, id: Str, date: Date) {
 }
 
 fn State.close_day(edit self, id: Str, open: OpenDay) {
-  @net_days.insert((id, open.date), Tally.of(@day_so_far(id, open).changes()))
+  day = @day_so_far(id, open)
+  changes = day.changes()
+  @net_days.insert((id, open.date), Tally.of(changes))
+  for chapter, tally in day.work_by_chapter(changes) {
+    @net_chapter_days.insert((id, chapter, open.date), tally)
+  }
+
   _ = @openings.remove_range(:under(id))
   forget_old(edit @cuts, id, cut_memory, spared_saves: 0)
   forget_old(edit @drops, id, drop_memory, spared_saves: 0)
@@ -61,16 +67,15 @@ fn State.with_net_work(self, id: Str, days: [(Date, Period)]) -> List<(Date, Per
   days.map(((date, day)) => (date, day.with_work(@net_work(id, date))))
 }
 
-data NamedChapter { name: Text, paragraphs: List<Paragraph> }
+data NamedChapter { name: Text, id: ChapterId, paragraphs: List<Paragraph> }
 
 // `chapters` is the whole manuscript as it stands, and `history` is as the day found it.
 data DaySoFar { chapters: List<NamedChapter>, openings: List<(Text, Opening)>, history: History }
 
 fn State.day_so_far(self, id: Str, open: OpenDay) -> DaySoFar {
-  chapters = @chapters.all()
-    .under(id)
-    .to_list()
-    .map((((_, name), chapter)) => { NamedChapter { name, paragraphs: chapter.paragraphs } })
+  chapters = @chapters.all().under(id).to_list().map((((_, name), chapter)) => {
+    NamedChapter { name, id: chapter_id(@chapter_ids, id, name), paragraphs: chapter.paragraphs }
+  })
 
   digests = chapters.flat_map(chapter => chapter.paragraphs.map(paragraph => paragraph.digest))
   gone = digests.filter_map(digest => {
@@ -96,7 +101,12 @@ fn recall_through(recent: Recent, id: Str, number: Int) -> List<Placed> {
 // The whole manuscript as the day found it, in order of name.
 fn DaySoFar.first_chapters(self) -> List<NamedChapter> {
   changed = Set.of(@openings.map(((name, _)) => name))
-  kept = @openings.map(((name, opening)) => NamedChapter { name, paragraphs: opening.paragraphs })
+  kept = @openings.map(((name, opening)) => NamedChapter {
+    name,
+    id: opening.id,
+    paragraphs: opening.paragraphs,
+  })
+
   (kept + @chapters.filter(it => not changed.has(it.name))).sorted_by(it => it.name[..])
 }
 

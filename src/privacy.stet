@@ -112,6 +112,7 @@ pub fn chapters_hide(
   caller: SignedIn<Text>,
   id: Str,
   dates: Dates,
+  view: View,
   now: Moment,
 ) -> ProofOnly<Bool> fails nothing {
   proved require look_alike(a, b, caller.id, id, now)
@@ -135,8 +136,8 @@ pub fn chapters_hide(
     prove x == y
   }
 
-  first = outcome(() => reports.chapters_reply(a, caller, id, dates))
-  second = outcome(() => reports.chapters_reply(b, caller, id, dates))
+  first = outcome(() => reports.chapters_reply(a, caller, id, dates, view))
+  second = outcome(() => reports.chapters_reply(b, caller, id, dates, view))
   proof_only(identical(first, second))
 }
 

@@ -402,3 +402,36 @@ test "a day keeps nothing for a chapter that it left alone, or began and deleted
   _ = record_prose(edit state, [("two", []), ("three", [])], day: 1)
   expect state.openings.size() == 0
 }
+
+test "a day that an earlier release began keeps the work of its saves" {
+  var state = empty_book()
+  writer = state.admit_writer("ann", "book")
+  for step in 1..=6 {
+    _ = record_prose(edit state, [("one", [fresh_prose("a", 10 * step)])])
+    if step == 3 {
+      // This is all that the earlier release didn't store.
+      state.open_days.clear()
+      state.openings.clear()
+      for key in state.gone.all().keys() {
+        _ = state.gone.update(key, row => { row.since = 0 })
+      }
+    }
+  }
+
+  expect state.net_work_on(writer, date_of(0)) is none
+  expect state.net_chapter_work(writer, Dates {}) == state.chapter_work(writer, Dates {})
+
+  for step in 1..=6 {
+    _ = record_prose(edit state, [("one", [sixty("a"), fresh_prose("b", 10 * step)])], day: 1)
+  }
+
+  days = state.with_net_work("book", state.daily_work(writer))
+  expect state.net_work_on(writer, date_of(0)) is none
+  expect days[0].1.tally.new.gained == 10 and days[0].1.tally.revised.gained == 50
+  expect state.net_work_on(writer, date_of(1))
+    == Tally { new: tally.Work { paragraphs: 1, words: 60, gained: 60 } }
+
+  week = period.by_week(days)[0].1.tally
+  expect week.new.gained == 70 and week.revised.gained == 50
+  expect state.net_chapter_work(writer, Dates {})[0].tally == week
+}

@@ -112,14 +112,31 @@ pub fn weeks_reply(
 pub data ChapterView { name: Text, length: Int, reworked: Int, work: Tally }
 pub data Chapters is Json { title: Text, chapters: List<ChapterView> }
 
-fn list_chapters(caller: SignedIn<Text>, request: Request, id: Str, dates: Dates) -> Chapters {
-  database.read(request, state => chapters_reply(state, caller, id, dates))
+fn list_chapters(
+  caller: SignedIn<Text>,
+  request: Request,
+  id: Str,
+  dates: Dates,
+  choice: Choice,
+) -> Chapters {
+  database.read(request, state => chapters_reply(state, caller, id, dates, choice.view))
 }
 
 // The most reworked come first, and ties go by name.
-pub fn chapters_reply(state: State, caller: SignedIn<Text>, id: Str, dates: Dates) -> Chapters {
+pub fn chapters_reply(
+  state: State,
+  caller: SignedIn<Text>,
+  id: Str,
+  dates: Dates,
+  view: View,
+) -> Chapters {
   writer = state.writer(caller, id)
-  Chapters { title: writer.title, chapters: rank(state.chapter_work(writer, dates)) }
+  work = match view {
+    :saves => state.chapter_work(writer, dates)
+    :net => state.net_chapter_work(writer, dates)
+  }
+
+  Chapters { title: writer.title, chapters: rank(work) }
 }
 
 fn rank(chapters: [ChapterWork]) -> List<ChapterView> {

@@ -1,6 +1,6 @@
 // The stored data, and the rules that every change has to follow. The tables are private, so a
 // route can only reach them through this module, and access.stet says who may.
-part access, erasing, ledger, net, privacy, recording, renaming
+part access, erasing, ledger, net, net_chapters, privacy, recording, renaming
 
 import codec
 import time { Date }
@@ -87,6 +87,7 @@ pub type State {
   open_days: store.Table<Text, OpenDay> = store.Table(),
   openings: store.Table<(Text, Text), Opening> = store.Table(),
   net_days: store.Table<(Text, Date), Tally> = store.Table(),
+  net_chapter_days: store.Table<(Text, ChapterId, Date), Tally> = store.Table(),
 
   // Deleted manuscripts that still have rows, and when to erase some more.
   erasures: store.Table<Text, Moment, store.InMemory, ErasureIndexes> = store.Table(),
@@ -115,6 +116,7 @@ pub State is saved_state.Stored {
       open_days,
       openings,
       net_days,
+      net_chapter_days,
       erasures,
     } = after
 
@@ -153,6 +155,10 @@ pub State is saved_state.Stored {
       and open_days.all_changes(before.open_days, (id, _, _) => before.may_change(tx, id))
       and openings.all_changes(before.openings, ((id, _), _, _) => before.may_change(tx, id))
       and net_days.all_changes(before.net_days, ((id, _), _, _) => before.may_change(tx, id))
+      and net_chapter_days.all_changes(
+        before.net_chapter_days,
+        ((id, _, _), _, _) => before.may_change(tx, id),
+      )
     kept_only_own_rows =
       tx.keeps_rule("only its writer can change what a manuscript holds", only_own_rows)
     proved require kept_only_own_rows
@@ -181,6 +187,10 @@ pub State is saved_state.Stored {
       before.net_days,
       ((id, _), was, _) => was is none or before.erasures.has(id),
     )
+      and net_chapter_days.all_changes(
+        before.net_chapter_days,
+        ((id, _, _), was, _) => was is none or before.erasures.has(id),
+      )
     kept_is_final = tx.keeps_rule("a past day's net work never changes", is_final)
     proved require kept_is_final
 

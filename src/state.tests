@@ -54,6 +54,8 @@ test "only its writer can change what a manuscript holds" {
   expect is_allowed(user, state => state.open_days.put("book", open)) == (user == "ann")
   expect is_allowed(user, state => state.openings.put(("book", "one"), opening)) == (user == "ann")
   expect is_allowed(user, state => state.net_days.put(("book", today), Tally {})) == (user == "ann")
+  expect is_allowed(user, state => state.net_chapter_days.put(("book", first, today), Tally {}))
+    == (user == "ann")
   expect is_allowed(user, delete_book) == (user == "ann")
   expect not is_allowed(user, state => state.erasures.put("nobody's", Moment.epoch()))
   expect is_allowed(user, state => state.gone.put(("book", prose.digest), place)) == (user == "ann")
@@ -90,12 +92,18 @@ test "a save or a cut paragraph is never forgotten, until its manuscript is dele
 
 test "a past day's net work never changes, until its manuscript is deleted" {
   var before = anns_state()
-  before.net_days.put(("book", today), Tally { cut: tally.Work { lost: 1 } })
+  key = (Text("book"), ChapterId { first_name: "one", since: 0 }, today)
+  work = Tally { cut: tally.Work { lost: 1 } }
+  before.net_days.put(("book", today), work)
+  before.net_chapter_days.put(key, work)
 
   is_deleted = each(false, true)
   if is_deleted { delete_book(edit before) }
   expect is_allowed_in(before, "ann", state => state.net_days.remove(("book", today))) == is_deleted
   expect is_allowed_in(before, "ann", state => state.net_days.put(("book", today), Tally {}))
+    == is_deleted
+  expect is_allowed_in(before, "ann", state => state.net_chapter_days.remove(key)) == is_deleted
+  expect is_allowed_in(before, "ann", state => state.net_chapter_days.put(key, Tally {}))
     == is_deleted
 }
 
@@ -173,6 +181,7 @@ test "all of a removed member's rows are erased, and nobody else's are" {
   for book in ["book", id] {
     state.drops.put((book, 1), [])
     state.net_days.put((book, today), Tally {})
+    state.net_chapter_days.put((book, ChapterId { first_name: "one", since: 0 }, today), Tally {})
     state.chapter_ids.put((book, "two"), ChapterId { first_name: "one", since: 0 })
   }
 
@@ -193,12 +202,14 @@ test "all of a removed member's rows are erased, and nobody else's are" {
     open_days,
     openings,
     net_days,
+    net_chapter_days,
     erasures,
   } = state
 
   expect manuscripts.all().keys() == ["book"] and editors.size() == 0 and erasures.size() == 0
   expect [chapters.size(), days.size(), chapter_days.size(), cuts.size(), drops.size()]
     == [1, 1, 1, 1, 1]
-  expect [open_days.size(), openings.size(), net_days.size()] == [1, 1, 1]
+  expect [open_days.size(), openings.size(), net_days.size(), net_chapter_days.size()]
+    == [1, 1, 1, 1]
   expect chapter_ids.size() == 1 and saves.size() == 2 and gone.size() == rows_per_step + 1
 }
