@@ -1,7 +1,10 @@
 # Notes
 
 ## Open questions
-None.
+- **Whose loss is it, when a rename puts one version of a text in the place of another?** If I edit
+  "draft" and rename it to "one" on the same day, that day's single save revises the old "one" and
+  cuts "draft". Sharing out those changes would break rule 8, so I kept the rule: a renamed chapter's
+  net losses are worked out as if it had kept its name. Its work can then differ from the day's.
 
 ## Rules that must always hold
 1. Moving a paragraph or a passage, within a chapter or to another, never counts as new writing, in

@@ -614,6 +614,57 @@ test "a chapter's net rework is only what it lost from an earlier day" with scen
   })
 }
 
+// On Monday "1" gets "a", "2" gets "b", "c" and "d", and "3" gets "e".
+fn book_of_three(writer: TestClient) -> Text {
+  book = start_book(writer)
+  save_on(writer, book, :monday, 0, [
+    ("1", [sixty("a")]),
+    ("2", [sixty("b"), sixty("c"), sixty("d")]),
+    ("3", [sixty("e")]),
+  ])
+
+  book
+}
+
+test "net work follows a chapter, from before and after its rename that day" with scenarios {
+  with_server(() => {
+    ann = sign_up("ann")
+    book = book_of_three(ann)
+    save_on(ann, book, :tuesday, 0, [("2", [sixty("b"), sixty("c")])])
+    save_on(ann, book, :tuesday, 1, [
+      ("2", [fresh_prose("f", 40)]),
+      ("3", [sixty("b"), sixty("c")]),
+      ("4", [sixty("e")]),
+    ])
+
+    save_on(ann, book, :tuesday, 2, [("3", [sixty("b")])])
+    for is_over in [false, true] {
+      if is_over { save_on(ann, book, :wednesday, 0, []) }
+      expect net_day(ann, book, :tuesday) == ["1 new +40 -0", "2 moved +0 -0", "2 cut +0 -120"]
+      expect ranking(ann, "{book}/chapters?view=net") == ["3 120", "1 0", "2 0", "4 0"]
+      chapters = ann.get("{book}/chapters?view=net")
+      expect work_at(chapters, "chapters.0") == ["3 new +180 -0", "1 moved +0 -0", "2 cut +0 -120"]
+      expect work_at(chapters, "chapters.2") == ["1 new +40 -0"]
+    }
+  })
+}
+
+test "what a day cuts from a replaced chapter counts for no chapter" with scenarios {
+  with_server(() => {
+    ann = sign_up("ann")
+    book = book_of_three(ann)
+    save_on(ann, book, :tuesday, 0, [("1", [sixty("a"), fresh_prose("f", 40)])])
+    save_on(ann, book, :tuesday, 1, [
+      ("1", [sixty("b"), sixty("c"), sixty("d")]),
+      ("2", [sixty("e")]),
+      ("3", []),
+    ])
+
+    expect net_day(ann, book, :tuesday) == ["4 moved +0 -0", "1 cut +0 -60"]
+    expect ranking(ann, "{book}/chapters?view=net") == ["1 0", "2 0"]
+  })
+}
+
 test "an editor sees the net work of finished weeks, and no days or chapters" with scenarios {
   with_server(() => {
     (ann, ed) = (sign_up("ann"), sign_up("ed"))

@@ -9,8 +9,9 @@ import ./save { Save }
 // `earlier_saves` is how many saves the manuscript had before that day.
 data OpenDay { date: Date, earlier_saves: Int }
 
-// A chapter as it was when the open day began.
-data Opening { id: ChapterId, paragraphs: List<Paragraph> }
+// A chapter as it was when the open day began. If a rename has replaced it since, `discarded` is
+// those of its paragraphs that the rename cut.
+data Opening { id: ChapterId, paragraphs: List<Paragraph>, discarded: List<Digest> = [] }
 
 // ## Recording
 
@@ -70,7 +71,13 @@ fn State.with_net_work(self, id: Str, days: [(Date, Period)]) -> List<(Date, Per
 data NamedChapter { name: Text, id: ChapterId, paragraphs: List<Paragraph> }
 
 // `chapters` is the whole manuscript as it stands, and `history` is as the day found it.
-data DaySoFar { chapters: List<NamedChapter>, openings: List<(Text, Opening)>, history: History }
+// `renamed` is the chapters that the day has renamed or replaced.
+data DaySoFar {
+  chapters: List<NamedChapter>,
+  openings: List<(Text, Opening)>,
+  renamed: List<ChapterId>,
+  history: History,
+}
 
 fn State.day_so_far(self, id: Str, open: OpenDay) -> DaySoFar {
   chapters = @chapters.all().under(id).to_list().map((((_, name), chapter)) => {
@@ -90,7 +97,11 @@ fn State.day_so_far(self, id: Str, open: OpenDay) -> DaySoFar {
   }
 
   openings = @openings.all().under(id).to_list().map(((key, opening)) => (key.1, opening))
-  DaySoFar { chapters, openings, history }
+  renamed = openings.flat_map(((name, opening)) => {
+    open.renamed_at(name, opening.id, chapter_id(@chapter_ids, id, name))
+  })
+
+  DaySoFar { chapters, openings, renamed, history }
 }
 
 // What's kept from the saves up to this number, newest first.

@@ -4,20 +4,100 @@ part of state
 import ./tally { Change }
 
 fn DaySoFar.work_by_chapter(self, changes: [Change]) -> Map<ChapterId, Tally> {
-  (first_ids, last_ids) = (ids_by_name(@first_chapters()), ids_by_name(@chapters))
-  var work = Map<ChapterId, Tally>()
-  for change in changes {
-    name = change.placed.place.chapter
-    owner = if change.is_removal() { first_ids[name] } else { last_ids[name] }
-    edit tally = work.get_or_insert(owner, Tally {})
-    tally = tally.plus(Tally.of([change]))
+  shares = share_out(changes, @first_chapters(), @chapters)
+  var work = Map.of_pairs(shares.map((chapter, share) => (copy chapter, Tally.of(share))))
+  if @renamed.is_empty() { return work }
+
+  unrenamed = @shares_without_renames()
+  for chapter in @renamed {
+    work[chapter] =
+      Tally.of(with_losses_of(shares.get(chapter) else [], unrenamed.get(chapter) else []))
   }
 
   work
 }
 
+// A removal's place has a name from the start of the day, and any other change's from its end.
+fn share_out(
+  changes: [Change],
+  first: [NamedChapter],
+  last: [NamedChapter],
+) -> Map<ChapterId, List<Change>> {
+  (first_ids, last_ids) = (ids_by_name(first), ids_by_name(last))
+  changes.group_by(change => {
+    name = change.placed.place.chapter
+    if change.is_removal() { first_ids[name] } else { last_ids[name] }
+  })
+}
+
+// A comparison goes by names, so it can take a renamed chapter's paragraph for a revision of its
+// namesake's, and charge it with words that it never had. This one knows each chapter by its id.
+fn DaySoFar.shares_without_renames(self) -> Map<ChapterId, List<Change>> {
+  discarded = Map.of(@openings, ((_, opening)) => (opening.id, Set.of(opening.discarded)))
+  first_names = Map.of(@first_chapters(), chapter => (chapter.id, chapter.name))
+  first = named_by_id(@first_chapters())
+
+  // Their order settles ties, so a rename mustn't change that either.
+  last = named_by_id(@chapters.sorted_by(it => first_names.get(it.id) else it.id.first_name))
+  var before = List<Placed>(), history = copy @history
+  for chapter in first {
+    for placed in take place_in(chapter.name, chapter.paragraphs) {
+      // What went with a replaced chapter is no chapter's loss, so it's taken as already cut.
+      if discarded.get(chapter.id) is some(digests) and digests.has(placed.paragraph.digest) {
+        history.gone[placed.paragraph.digest] = placed.place
+        history.cuts.push(placed)
+      } else {
+        before.push(placed)
+      }
+    }
+  }
+
+  share_out(compare.compare(before, place_all(last), history).changes, first, last)
+}
+
+fn named_by_id(chapters: [NamedChapter]) -> List<NamedChapter> {
+  chapters.map(it => NamedChapter { ..it, name: "{it.id.since} {it.id.first_name}" })
+}
+
+// Both are one chapter's changes. A paragraph that loses words in either gets those in `other`.
+fn with_losses_of(changes: [Change], other: [Change]) -> List<Change> {
+  trimmed = (changes + other).filter(it => it.lost > 0 and not it.is_removal())
+  positions = Set.of(trimmed.map(it => it.placed.place.position))
+  changes.filter(it => not is_losing(it, positions)) + other.filter(it => is_losing(it, positions))
+}
+
+fn is_losing(change: Change, trimmed_positions: Set<Int>) -> Bool {
+  change.is_removal() or trimmed_positions.has(change.placed.place.position)
+}
+
 fn ids_by_name(chapters: [NamedChapter]) -> Map<Text, ChapterId> {
   Map.of(chapters, chapter => (chapter.name, chapter.id))
+}
+
+// The chapters that gave up this name or were renamed to it during the open day.
+fn OpenDay.renamed_at(self, name: Str, was: ChapterId, now: ChapterId) -> List<ChapterId> {
+  if was == now { return [] }
+  starts_afresh = now.first_name == name and now.since > @earlier_saves
+  if starts_afresh { [was] } else { [was, now] }
+}
+
+// Notes what a save cut from the chapters that it replaced. Call it before they lose their names.
+fn State.note_discarded(edit self, id: Str, renames: Renames, changes: [Change]) {
+  var discarded = Map<ChapterId, Set<Digest>>()
+  for change in changes {
+    Placed { place, paragraph } = change.placed
+    if change.kind == :cut and renames.old_names.has(place.chapter) {
+      discarded.get_or_insert(chapter_id(@chapter_ids, id, place.chapter), Set())
+        .add(paragraph.digest)
+    }
+  }
+
+  if discarded.is_empty() { return }
+  for (key, opening) in @openings.all().under(id).to_list() {
+    digests = discarded.get(opening.id) else continue
+    own = opening.paragraphs.map(it => it.digest).filter(digest => digests.has(digest))
+    @openings.put(key, Opening { ..opening, discarded: own })
+  }
 }
 
 // The open day's work on each chapter, if it's one of those dates.

@@ -221,6 +221,7 @@ pub fn State.record(edit self, writer: Writer, save: Save, now: Moment) -> Recei
   changes = @apply(id, save)
   length = @length(id)
   @add_to_day(id, day, changes, length)
+  @note_discarded(id, renames, changes)
   @credit_chapters(id, renames, day, changes)
   proof period.save_goes_to_its_week(days_in(@days, id), was, day, changes, length)
   proof period.save_waits_for_its_week(days_in(@days, id), was, save.day, changes, length)

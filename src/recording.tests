@@ -435,3 +435,101 @@ test "a day that an earlier release began keeps the work of its saves" {
   expect week.new.gained == 70 and week.revised.gained == 50
   expect state.net_chapter_work(writer, Dates {})[0].tally == week
 }
+
+// ## Net work and renames
+
+fn net_by_name(state: State, dates: Dates = Dates {}) -> Map<Text, Tally> {
+  Map.of(
+    state.net_chapter_work(state.admit_writer("ann", "book"), dates),
+    it => (it.name, it.tally),
+  )
+}
+
+test "with one save a day, each chapter's net work is that of its saves" (sittings: Sittings) {
+  var state = empty_book(), book = List.filled(3, List<Text>())
+  for day, sitting in sittings {
+    _ = sitting.rewrite(edit book)
+    _ = record_prose(edit state, List.filled_by(3, at => ("{at}", book[at])), day)
+    expect net_by_name(state) == work_by_name(state)
+  }
+}
+
+// `mornings` has the prose that each chapter began the day with, and follows it through renames.
+test "a chapter's net rework is what the book lost of its morning's text" (steps: Steps) {
+  var state = empty_book(), model = List.filled(4, ModelChapter {}), day = 0
+  var mornings = List.filled(4, List<Text>())
+  start =
+    [Fate.extended, :extended, :unsent].map(fate => Step { fates: [fate; 4], is_next_day: true })
+  for number, step in start + steps {
+    if step.is_next_day {
+      day += 1
+      mornings = model.map(chapter => chapter.prose)
+    }
+
+    now = List.filled_by(
+      4,
+      at => prose_after(step.fates[at], model, at, fresh_prose("{number}.{at}", 10)),
+    )
+    _ = record_prose(edit state, Name.all.map(name => (name.name, now[Int(name)])), day)
+    mornings = List.filled_by(4, at => {
+      if [0, 1, 2, 3].find_where(from => is_renamed(model, now, from, at)) is some(from) {
+        return mornings[from]
+      }
+
+      if [0, 1, 2, 3].any(to => is_renamed(model, now, at, to)) { [] } else { mornings[at] }
+    })
+
+    model = chapters_after(model, now, day)
+    for name, work in net_by_name(state, Dates { from: date_of(day) }) {
+      morning = mornings[Int(Name.from_name(name) else panic("the test chose the name"))]
+      expect work.reworked() == 10 * morning.count(text => not now.any(prose => prose.has(text)))
+    }
+  }
+}
+
+test "a draft that replaces its original has only its own net rework" {
+  var state = empty_book()
+  (copied, is_edited_first) = (each(0, 100, 120), each(true, false))
+  draft: List<Text> = if copied == 0 { [] } else { [fresh_prose("a", copied)] }
+  _ = record_prose(edit state, [("one", [fresh_prose("a", 120)]), ("draft", draft + [sixty("b")])])
+
+  edited: List<Text> = [fresh_prose("a", 90), sixty("b")]
+  renamed = if is_edited_first { edited } else { draft + [sixty("b")] }
+  _ = record_prose(edit state, [("draft", renamed)], day: 1)
+  _ = record_prose(edit state, [("draft", []), ("one", renamed)], day: 1)
+  _ = record_prose(edit state, [("one", edited)], day: 1)
+  work = net_by_name(state, Dates { from: date_of(1) })["one"]
+  expect work.reworked() == max(copied - 90, 0) and work.new.gained + work.revised.gained == 0
+}
+
+test "a chapter keeps its net rework on text that it took from the one that it replaces" {
+  var state = empty_book()
+  _ = record_prose(edit state, [("1", [sixty("a"), sixty("b")]), ("2", [sixty("c")])])
+  merged: List<Text> = [fresh_prose("a", 50), sixty("c")]
+  _ = record_prose(edit state, [("1", [sixty("b")]), ("2", merged)], day: 1)
+  expect net_by_name(state)["2"].reworked() == 10
+  _ = record_prose(edit state, [("1", merged), ("2", [])], day: 1)
+  expect net_by_name(state)["1"].reworked() == 10
+}
+
+test "swapping two chapters' names changes the net rework of neither" (
+  morning: [Stretches; 3],
+  evening: [Stretches; 3],
+  left_alone: Slot,
+) {
+  var state = empty_book()
+  for day, book in [morning, evening] {
+    _ = record_prose(edit state, List.filled_by(3, at => ("{at}", titled(book, at))), day)
+  }
+
+  was = net_by_name(state)
+  (a, b) = ((left_alone + 1) % 3, (left_alone + 2) % 3)
+  _ = record_prose(edit state, [("{a}", titled(evening, b)), ("{b}", titled(evening, a))], day: 1)
+  now = net_by_name(state)
+  for (from, to) in [(a, b), (b, a)] { expect now["{to}"].reworked() == was["{from}"].reworked() }
+}
+
+// With a title of its own, a chapter is never empty or the same as another.
+fn titled(book: [Stretches], at: Int) -> List<Text> {
+  [Text("title{at}")] + book[at].map(stretch => stretch.prose())
+}
