@@ -62,8 +62,8 @@ Rules 1 to 8 hold in both views. In the net view, 1 and 2 are about text from ea
   chapter that it replaces is in the day's work, and in no chapter's. Renames from before they were
   followed stay as they were.
 - A save that changes tens of thousands of paragraphs can get 413 although it's within the limits,
-  if its chapters' names take over about 400 bytes or its paragraphs share many phrases. Nothing is
-  recorded, and it has to be sent as smaller saves.
+  if its chapters' names take over about 600 bytes. Nothing is recorded, and it has to be sent as
+  smaller saves.
 - A save's day is never earlier than the last save's, even if the writer has flown west. Days and
   weeks with no saves aren't listed.
 - A day's net work is that of one save with every chapter, in order of name. So if a fresh paragraph

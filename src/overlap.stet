@@ -14,7 +14,7 @@ pub data Overlap { source: Int, shared: Int, smaller: Int, larger: Int }
 // A source's words can be carried over only once, but copied any number of times.
 pub type Transfer = carried | copied
 
-data Candidate { source: Int, arrival: Int, shared: Int }
+data Candidate { source: Int, arrival: Int, shared: Int, is_elsewhere: Bool }
 
 // A stock phrase leads only to the first few arrivals that have it. Otherwise the work could grow
 // with the square of the number of paragraphs.
@@ -91,15 +91,13 @@ fn find_candidates(
 
     for arrival, shared in counts {
       if is_enough(overlap_of(source, shared, placed.paragraph, arrivals[arrival].paragraph)) {
-        candidates.push(Candidate { source, arrival, shared })
+        is_elsewhere = placed.place.chapter != arrivals[arrival].place.chapter
+        candidates.push(Candidate { source, arrival, shared, is_elsewhere })
       }
     }
   }
 
-  candidates.sort_by(it => {
-    (-it.shared, sources[it.source].place.chapter != arrivals[it.arrival].place.chapter)
-  })
-
+  candidates.sort_by(it => (-it.shared, it.is_elsewhere))
   candidates
 }
 

@@ -5,13 +5,15 @@ import server/http { Request, SignedIn }
 import server/verbs { Verbs }
 import ./dates { Dates }
 import ./period { Period }
-import ./state { ChapterWork, State, View, database }
+import ./state { ChapterWork, State, View, database, day_cpu, day_memory }
 import ./tally { Tally }
 
 pub fn add_routes(edit router: http.Router<Text>) {
-  router.read("GET /manuscripts/:id/days", list_days)
-  router.read("GET /manuscripts/:id/weeks", list_weeks)
-  router.read("GET /manuscripts/:id/chapters", list_chapters)
+  router.with(http.Options { cpu: day_cpu, memory: day_memory }, group => {
+    group.read("GET /manuscripts/:id/days", list_days)
+    group.read("GET /manuscripts/:id/weeks", list_weeks)
+    group.read("GET /manuscripts/:id/chapters", list_chapters)
+  })
 }
 
 data Choice is http.Query { view: View = :saves }

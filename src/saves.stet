@@ -4,12 +4,13 @@ import server/http { Request, Response, SignedIn }
 import server/verbs { Verbs }
 import ./paragraph { Place }
 import ./save { Posted }
-import ./state { database, Receipt }
+import ./state { database, day_cpu, day_memory, Receipt }
 import ./tally { Change, Figure, Kind, Tally, net_words, written_words }
 
 pub fn add_routes(edit router: http.Router<Text>) {
-  // This is room to replace the whole of the largest manuscript in one save.
-  router.with(http.Options { max_body: 32 << 20, cpu: 10s, memory: 768 << 20 }, group => {
+  // This is room to replace the whole of the largest manuscript in one save, which may also have to
+  // compare the day before.
+  router.with(http.Options { max_body: 32 << 20, cpu: day_cpu, memory: day_memory }, group => {
     group.write("POST /manuscripts/:id/saves", post)
   })
 }

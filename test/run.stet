@@ -1,6 +1,7 @@
 // Puts the largest manuscript through the built server, with real sockets and files.
 import exec
 import json { Json }
+import random
 import settings
 import unix
 import web
@@ -17,10 +18,10 @@ data Work { paragraphs: Int }
 data Tally { new: Work, revised: Work, moved: Work, cut: Work, restored: Work }
 data Receipt is Json { is_repeat: Bool, length: Int, work: Tally }
 
-data Period { saves: Int, gained: Int, lost: Int }
+data Period { saves: Int, gained: Int, lost: Int, work: Tally }
 data Days is Json { days: List<Period> }
 data Weeks is Json { weeks: List<Period> }
-data Ranked { name: Text }
+data Ranked { name: Text, reworked: Int }
 data Ranking is Json { chapters: List<Ranked> }
 
 // 50,000 paragraphs, with a million fingerprints.
@@ -48,12 +49,31 @@ fn manuscript(story: Int, draft: Int, shift: Int) -> List<Chapter> {
   })
 }
 
-fn save_at(minute: Int, take chapters: List<Chapter>) -> Save {
-  Save { saved_at: "2020-01-01T12:{minute.zero_pad(2)}:00Z", chapters }
+// Each fingerprint is in many paragraphs, so each paragraph has hundreds that it may have come
+// from.
+fn repetitive(phrase_count: Int) -> List<Chapter> {
+  var chapters = manuscript(story: 3, draft: 0, shift: 0), rng = random.new(1)
+  for edit chapter in chapters {
+    for edit paragraph in chapter.paragraphs {
+      paragraph.fingerprints = List.filled_by(phrase_count, _ => rng.below(12_500).hex(4))
+    }
+  }
+
+  chapters
 }
 
-fn post_save(api: web.Client, id: Str, minute: Int, take chapters: List<Chapter>) -> Receipt {
-  body = json.encode(save_at(minute, chapters))
+fn save_at(minute: Int, take chapters: List<Chapter>, day: Int = 1) -> Save {
+  Save { saved_at: "2020-01-{day.zero_pad(2)}T12:{minute.zero_pad(2)}:00Z", chapters }
+}
+
+fn post_save(
+  api: web.Client,
+  id: Str,
+  minute: Int,
+  take chapters: List<Chapter>,
+  day: Int = 1,
+) -> Receipt {
+  body = json.encode(save_at(minute, chapters, day))
   request = web.Request { method: "POST", body: :json(body), max_body: 128 << 20 }
   api.request("/manuscripts/{id}/saves", request).parse_json<Receipt>()
 }
@@ -69,6 +89,33 @@ fn start() -> exec.Child {
   :started(server) = exec.start(program, options) else panic("the server didn't start")
   if Exec.stream(server, :output)?.next() is none { panic("the server didn't start") }
   server
+}
+
+// Goes on from the first day, with days that change every paragraph.
+fn check_net_work(api: web.Client, id: Str) {
+  _ = post_save(api, id, 0, manuscript(story: 1, draft: 3, shift: 0), day: 2)
+  _ = post_save(api, id, 1, manuscript(story: 1, draft: 3, shift: 1), day: 2)
+  ranking = api.get_json<Ranking>("/manuscripts/{id}/chapters?view=net").chapters
+  insist(
+    ranking.size == chapter_count and ranking.all(it => it.reworked == 3 * paragraphs_each),
+    "every renamed chapter has its net rework",
+  )
+
+  // Each of the fourth day's saves is far easier to compare than the whole day is.
+  _ = post_save(api, id, 0, repetitive(phrases_each), day: 3)
+  for part in repetitive(4).chunks(500) { _ = post_save(api, id, 0, part, day: 4) }
+  so_far = api.get_json<Days>("/manuscripts/{id}/days?view=net").days
+  insist(
+    so_far[0].work.new.paragraphs == paragraph_count and so_far[0].lost == 0,
+    "the first day is all new",
+  )
+  insist(so_far[1].work.revised.paragraphs == paragraph_count, "the second is all revised")
+
+  _ = post_save(api, id, 0, [], day: 5)
+  days = api.get_json<Days>("/manuscripts/{id}/days?view=net").days
+  insist(days[..4] == so_far, "a day's net work is stored as it was last read")
+  weeks = api.get_json<Weeks>("/manuscripts/{id}/weeks?view=net").weeks
+  insist(weeks is [week] and week.gained - week.lost == length, "the net week adds up")
 }
 
 fn main() {
@@ -113,6 +160,7 @@ fn main() {
   insist(api.get_json<Weeks>("/manuscripts/{id}/weeks").weeks == days, "the week is that day")
   ranking = api.get_json<Ranking>("/manuscripts/{id}/chapters").chapters
   insist(ranking.size == chapter_count, "every chapter is ranked")
+  check_net_work(api, id)
   _ = api.request("/manuscripts/{id}", web.Request { method: "DELETE" })
 
   // On Windows, :term is a kill.
