@@ -19,6 +19,8 @@ const max_dropping_saves = 5_000
 // How far back a save looks in `cuts` or `drops`.
 data Memory { phrases: Int = max_recent_phrases, saves: Int? = none }
 
+fn Memory.is_full(self, phrases: Int, saves: Int) -> Bool { phrases >= @phrases or saves == @saves }
+
 const cut_memory = Memory {}
 const drop_memory = Memory { saves: max_dropping_saves }
 
@@ -549,21 +551,16 @@ fn State.find_gone(self, id: Str, paragraphs: [Placed]) -> Map<Digest, Place> {
 
 // Every save looks through these, so the oldest make way for the newest, which come first. A cut
 // paragraph is still in `gone` after that, and is recognized if it comes back unchanged.
-fn recent_rows(recent: Recent, id: Str, memory: Memory) -> List<(Int, List<Placed>)> {
-  var rows = List<(Int, List<Placed>)>(), phrases = 0
+fn recall(recent: Recent, id: Str, memory: Memory) -> List<Placed> {
+  var found = List<Placed>(), phrases = 0, saves = 0
   for row in recent.all().under(id).reversed() {
-    if phrases >= memory.phrases or rows.size == memory.saves { break }
     placed = row.value()
     phrases += count_phrases(placed)
-    rows.push((row.key().1, placed))
+    saves += 1
+    found.append(placed)
+    if memory.is_full(phrases, saves) { break }
   }
 
-  rows
-}
-
-fn recall(recent: Recent, id: Str, memory: Memory) -> List<Placed> {
-  var found = List<Placed>()
-  for (_, placed) in take recent_rows(recent, id, memory) { found.append(placed) }
   found
 }
 
@@ -598,7 +595,14 @@ fn forget_old(edit recent: Recent, id: Str, memory: Memory, spared_saves: Int) {
     (key.0 == id and key.1 > spared_saves) or recent.row(key) == (old recent).row(key)
   }
 
-  (oldest, _) = recent_rows(recent, id, memory).last() else return
+  var oldest = 0, phrases = 0, saves = 0
+  for row in recent.all().under(id).reversed() {
+    oldest = row.key().1
+    phrases += count_phrases(row.value())
+    saves += 1
+    if memory.is_full(phrases, saves) { break }
+  }
+
   _ = recent.remove_range(:between((id, spared_saves + 1), (id, oldest)))
 }
 
