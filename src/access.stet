@@ -75,8 +75,15 @@ fn State.days_of(self, id: Str) -> List<(Date, Period)> {
 
 pub data ChapterWork { name: Text, length: Int, tally: Tally }
 
+pub fn State.chapter_work_in(self, writer: Writer, dates: Dates, view: View) -> List<ChapterWork> {
+  match view {
+    :saves => @chapter_work(writer, dates)
+    :net => @net_chapter_work(writer, dates)
+  }
+}
+
 // The chapters that the manuscript has now, by name, with their work on those dates.
-pub fn State.chapter_work(self, writer: Writer, dates: Dates) -> List<ChapterWork> {
+fn State.chapter_work(self, writer: Writer, dates: Dates) -> List<ChapterWork> {
   spec keys = @chapters.keys_in(:under(writer.manuscript_id))
   claim result.size == keys.size and every at, chapter in result {
     chapter.name == keys[at].1
@@ -100,7 +107,27 @@ pub fn State.chapter_work(self, writer: Writer, dates: Dates) -> List<ChapterWor
 
 // The same chapters with their net work. A day that an earlier release began keeps that of its
 // saves.
-pub fn State.net_chapter_work(self, writer: Writer, dates: Dates) -> List<ChapterWork> {
+fn State.net_chapter_work(self, writer: Writer, dates: Dates) -> List<ChapterWork> {
+  spec keys = @chapters.keys_in(:under(writer.manuscript_id))
+  claim result.size == keys.size and every at, chapter in result {
+    chapter.name == keys[at].1
+      and chapter.length == words_at(@chapters, writer.manuscript_id, chapter.name)
+  }
+
+  claim @older_dates(writer.manuscript_id, dates) returns _
+  claim @open_chapter_work(writer.manuscript_id, dates) returns _
+  claim every chapter in result {
+    own = chapter_id(@chapter_ids, writer.manuscript_id, chapter.name)
+    older = @older_dates(writer.manuscript_id, dates)
+    open = @open_chapter_work(writer.manuscript_id, dates).get(own) else Tally {}
+    every figure: Figure {
+      chapter.tally.figure(figure)
+        == figure_of(@rows_named(writer.manuscript_id, chapter.name), older, figure)
+          + figure_of(rows_of_chapter(@net_chapter_days, writer.manuscript_id, own), dates, figure)
+          + open.figure(figure)
+    }
+  }
+
   id = writer.manuscript_id
   open_work = @open_chapter_work(id, dates)
   @chapter_work(writer, @older_dates(id, dates)).map(older => {
@@ -196,9 +223,11 @@ pub fn State.weekly_work(
   claim succeeds
     == (@manuscripts.has(id)
       and (@manuscripts.get(id)?.writer_id == caller.id or @editors.has((id, caller.id))))
-  claim if succeeds and view is :saves {
-    period.are_weeks_of(result.weeks, @days_shown(caller.id, id, now))
+  claim if succeeds {
+    period.are_weeks_of(result.weeks, @in_view(id, @days_shown(caller.id, id, now), view))
   }
+
+  claim if succeeds and view is :net { @finds_net_work(id, @days_shown(caller.id, id, now)) }
 
   claim if succeeds and @is_balanced() { period.each_adds_up(result.weeks) }
 

@@ -294,6 +294,86 @@ proof fn others_still_balance(was: State, now: State, id: Str) {
   }
 }
 
+// ## Net work
+
+spec fn lists_rows<K: store.SavedKey + Ordered, V: Copy + Owned>(
+  listed: [(K, V)],
+  table: store.Table<(Text, K), V>,
+  id: Str,
+) -> Bool {
+  (every j in 0..listed.size {
+    every i in 0..j { listed[i].0 < listed[j].0 }
+  })
+    and (every (key, row) in listed { identical(table.row((id, key)), some(row)) })
+    and every key: K {
+      table.row((id, key)) is none or any (other, _) in listed { other == key }
+    }
+}
+
+proof fn same_rows_same_list<K: store.SavedKey + Ordered, V: Copy + Owned>(
+  a: store.Table<(Text, K), V>,
+  b: store.Table<(Text, K), V>,
+  id: Str,
+) {
+  require every key: K { identical(a.row((id, key)), b.row((id, key))) }
+  claim if rows_under(a, id) returns x and rows_under(b, id) returns y { identical(x, y) }
+
+  if rows_under(a, id) returns x and rows_under(b, id) returns y {
+    same_members_sorted(x, y, (first, second) => first.0 < second.0)
+  }
+}
+
+// Whether these days' net work is found without a panic.
+pub spec fn State.finds_net_work(self, id: Str, days: [(Date, Period)]) -> Bool {
+  every (date, _) in days { @net_work(id, date) returns _ }
+}
+
+spec fn State.has_net_work_of(self, other: State, id: Str, date: Date) -> Bool {
+  opaque
+
+  if @net_work(id, date) returns own and other.net_work(id, date) returns its { own == its }
+}
+
+spec fn State.keeps_net_rows_of(self, earlier: State) -> Bool {
+  (every key: (Text, Date) {
+    earlier.net_days.row(key) is none or @net_days.row(key) == earlier.net_days.row(key)
+  })
+    and every key: (Text, ChapterId, Date) {
+      was = earlier.net_chapter_days.row(key)
+      was is none or @net_chapter_days.row(key) == was
+    }
+}
+
+pub spec fn State.net_label(self, id: Str, date: Date, view: View) -> Bool? {
+  if view is :saves { return none }
+  @net_days.has((id, date)) or @open_days.row(id)?.date == date
+}
+
+pub spec fn State.in_view(self, id: Str, days: [(Date, Period)], view: View) -> [(Date, Period)] {
+  match view {
+    :saves => days
+    :net =>
+      days.map(((date, day)) => (date, Period { ..day, tally: @net_work(id, date) else day.tally }))
+  }
+}
+
+proof fn same_rows_same_day(a: State, b: State, id: Str, open: OpenDay) {
+  require a.agrees_on(b, id)
+  claim identical(a.day_so_far(id, open), b.day_so_far(id, open))
+
+  same_rows_same_list(a.chapters, b.chapters, id)
+  same_rows_same_list(a.openings, b.openings, id)
+  same_rows_same_list(a.cuts, b.cuts, id)
+  same_rows_same_list(a.drops, b.drops, id)
+}
+
+proof fn same_rows_same_net_work(a: State, b: State, id: Str) {
+  require a.agrees_on(b, id)
+  claim every date: Date { a.has_net_work_of(b, id, date) }
+
+  if a.open_days.row(id) is some(open) { same_rows_same_day(a, b, id, open) }
+}
+
 // ## Keeping manuscripts apart
 
 // Whether both states have the same rows for one manuscript.

@@ -23,12 +23,29 @@ data Opening { id: ChapterId, paragraphs: List<Paragraph>, discarded: List<Diges
 // Call this before recording a save that counts toward `date`. It opens no day that already has a
 // save, since an earlier release didn't keep what that day began with.
 fn State.begin_day(edit self, id: Str, date: Date) {
-  if @days.has((id, date)) { return }
-  if @open_days.get(id) is some(open) { @close_day(id, open) }
-  @open_days.put(id, OpenDay { date, earlier_saves: @saves.count_under(id) })
+  claim @differs_only_in(old self, id)
+  claim @keeps_net_rows_of(old self)
+  claim if @open_days.row(id) is some(open) { open.date == date }
+  claim every other: Date {
+    if other != date and (old self).net_work(id, other) returns work {
+      @net_days.row((id, other)) == work
+    }
+  }
+
+  if @open_days.get(id) is some(open) {
+    if open.date == date { return }
+    @close_day(id, open)
+  }
+
+  if not @days.has((id, date)) {
+    @open_days.put(id, OpenDay { date, earlier_saves: @saves.count_under(id) })
+  }
 }
 
 fn State.close_day(edit self, id: Str, open: OpenDay) {
+  claim @differs_only_in(old self, id)
+  claim @keeps_net_rows_of(old self)
+
   day = @day_so_far(id, open)
   changes = day.changes()
   @net_days.insert((id, open.date), Tally.of(changes))
@@ -36,6 +53,7 @@ fn State.close_day(edit self, id: Str, open: OpenDay) {
     @net_chapter_days.insert((id, chapter, open.date), tally)
   }
 
+  @open_days.remove(id)
   _ = @openings.remove_range(:under(id))
   forget_old(edit @cuts, id, cut_memory, spared_saves: 0)
   forget_old(edit @drops, id, drop_memory, spared_saves: 0)
@@ -43,6 +61,8 @@ fn State.close_day(edit self, id: Str, open: OpenDay) {
 
 // Keeps each chapter that the save is about to change for the first time that day.
 fn State.keep_openings(edit self, id: Str, save: Save) {
+  claim @differs_only_in(old self, id)
+
   if not @open_days.has(id) { return }
   for name, saved in save.chapters {
     if @openings.read((id, name), it => it.paragraphs.is_empty()) is some(is_new) {
@@ -70,6 +90,11 @@ fn State.net_work(self, id: Str, date: Date) -> Tally? {
 
 // The same days, each with its net work if it has any.
 fn State.with_net_work(self, id: Str, days: [(Date, Period)]) -> List<(Date, Period)> {
+  claim result == @in_view(id, days, :net)
+  claim @finds_net_work(id, days)
+  claim if period.in_order(days) { period.in_order(result) }
+  claim if period.each_adds_up(days) { period.each_adds_up(result) }
+
   days.map(((date, day)) => (date, day.with_work(@net_work(id, date))))
 }
 
@@ -80,38 +105,58 @@ data NamedChapter { name: Text, id: ChapterId, paragraphs: List<Paragraph> }
 data DaySoFar {
   chapters: List<NamedChapter>,
   openings: List<(Text, Opening)>,
-  renamed: List<ChapterId>,
+  renamed: Set<ChapterId>,
   history: History,
 }
 
 fn State.day_so_far(self, id: Str, open: OpenDay) -> DaySoFar {
-  chapters = @chapters.all().under(id).to_list().map((((_, name), chapter)) => {
+  chapters = rows_under(@chapters, id).map(((name, chapter)) => {
     NamedChapter { name, id: chapter_id(@chapter_ids, id, name), paragraphs: chapter.paragraphs }
   })
 
   digests = chapters.flat_map(chapter => chapter.paragraphs.map(paragraph => paragraph.digest))
-  gone = digests.filter_map(digest => {
-    row = try @gone.get((id, digest))
-    if row.since <= open.earlier_saves { some((digest, row.place())) } else { none }
-  })
-
+  gone = digests.map(digest => (digest, @gone.get((id, digest))))
   history = History {
-    gone: Map.of_pairs(gone),
-    cuts: recall_through(@cuts, id, open.earlier_saves),
-    drops: recall_through(@drops, id, open.earlier_saves),
+    gone: gone_through(gone, open.earlier_saves),
+    cuts: recall_through(rows_under(@cuts, id), open.earlier_saves),
+    drops: recall_through(rows_under(@drops, id), open.earlier_saves),
   }
 
-  openings = @openings.all().under(id).to_list().map(((key, opening)) => (key.1, opening))
-  renamed = openings.flat_map(((name, opening)) => {
-    open.renamed_at(name, opening.id, chapter_id(@chapter_ids, id, name))
+  openings = rows_under(@openings, id)
+  holders = openings.map(((name, opening)) => {
+    NameHolders { name, was: opening.id, now: chapter_id(@chapter_ids, id, name) }
   })
 
-  DaySoFar { chapters, openings, renamed, history }
+  DaySoFar { chapters, openings, renamed: open.find_renamed(holders), history }
+}
+
+// Those that had gone by the save with this number.
+fn gone_through(rows: [(Digest, Gone?)], number: Int) -> Map<Digest, Place> {
+  var found = Map<Digest, Place>()
+  for (digest, row) in rows {
+    if row is some(gone) and gone.since <= number { found[digest] = gone.place() }
+  }
+
+  found
 }
 
 // What's kept from the saves up to this number, newest first.
-fn recall_through(recent: Recent, id: Str, number: Int) -> List<Placed> {
-  recent.all().under(id).through((id, number)).reversed().values().flat_map(placed => placed)
+fn recall_through(rows: [(Int, List<Placed>)], number: Int) -> List<Placed> {
+  var found = List<Placed>()
+  for (saved, placed) in reverse rows {
+    if saved <= number { found.append(placed) }
+  }
+
+  found
+}
+
+fn rows_under<K: store.SavedKey + Ordered, V: Copy + Owned>(
+  table: store.Table<(Text, K), V>,
+  id: Str,
+) -> List<(K, V)> {
+  claim lists_rows(result, table, id)
+
+  table.all().under(id).to_list().map(((key, row)) => (key.1, row))
 }
 
 // The whole manuscript as the day found it, in order of name.

@@ -74,15 +74,26 @@ fn ids_by_name(chapters: [NamedChapter]) -> Map<Text, ChapterId> {
   Map.of(chapters, chapter => (chapter.name, chapter.id))
 }
 
-// The chapters that gave up this name or were renamed to it during the open day.
-fn OpenDay.renamed_at(self, name: Str, was: ChapterId, now: ChapterId) -> List<ChapterId> {
-  if was == now { return [] }
-  starts_afresh = now.first_name == name and now.since > @earlier_saves
-  if starts_afresh { [was] } else { [was, now] }
+// The chapter that had a name when the day began, and the one that has it now.
+data NameHolders { name: Text, was: ChapterId, now: ChapterId }
+
+// The chapters that gave up one of these names, or were renamed to it.
+fn OpenDay.find_renamed(self, names: [NameHolders]) -> Set<ChapterId> {
+  var renamed = Set<ChapterId>()
+  for NameHolders { name, was, now } in names {
+    if was == now { continue }
+    renamed.add(was)
+    starts_afresh = now.first_name == name and now.since > @earlier_saves
+    if not starts_afresh { renamed.add(now) }
+  }
+
+  renamed
 }
 
 // Notes what a save cut from the chapters that it replaced. Call it before they lose their names.
 fn State.note_discarded(edit self, id: Str, renames: Renames, changes: [Change]) {
+  claim @differs_only_in(old self, id)
+
   var discarded = Map<ChapterId, Set<Digest>>()
   for change in changes {
     Placed { place, paragraph } = change.placed
@@ -93,10 +104,10 @@ fn State.note_discarded(edit self, id: Str, renames: Renames, changes: [Change])
   }
 
   if discarded.is_empty() { return }
-  for (key, opening) in @openings.all().under(id).to_list() {
+  for (name, opening) in rows_under(@openings, id) {
     digests = discarded.get(opening.id) else continue
     own = opening.paragraphs.map(it => it.digest).filter(digest => digests.has(digest))
-    @openings.put(key, Opening { ..opening, discarded: own })
+    @openings.put((id, name), Opening { ..opening, discarded: own })
   }
 }
 

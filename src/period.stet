@@ -11,7 +11,12 @@ pub fn Period.followed_by(self, next: Period) -> Period {
 
 // A day that has no net work keeps the work of its saves.
 pub fn Period.with_work(self, net_work: Tally?) -> Period {
-  Period { ..self, tally: net_work else @tally }
+  tally = net_work else @tally
+  if tally.net() != @tally.net() {
+    panic("a day's net work changes the length as its saves did")
+  }
+
+  Period { ..self, tally }
 }
 
 pub spec fn in_order(periods: [(Date, Period)]) -> Bool {

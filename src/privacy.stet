@@ -28,6 +28,43 @@ spec fn look_alike(a: State, b: State, user_id: Str, id: Str, now: Moment) -> Bo
   }
 }
 
+// The same in the net view, where an editor may also see the finished weeks' net totals.
+spec fn look_alike_in_net(a: State, b: State, user_id: Str, id: Str, now: Moment) -> Bool {
+  opaque
+
+  days_a = period.finished_days(a.listed_days(id), now)
+  days_b = period.finished_days(b.listed_days(id), now)
+  is_shown =
+    a.role(user_id, id) is :editor and a.finds_net_work(id, days_a) and b.finds_net_work(id, days_b)
+  look_alike(a, b, user_id, id, now)
+    and (not is_shown
+      or period.have_same_weeks(a.in_view(id, days_a, :net), b.in_view(id, days_b, :net)))
+}
+
+// A change to one day's net work doesn't show in the finished weeks until its own is one of them.
+proof fn net_weeks_wait(was: State, now: State, id: Str, day: Date) {
+  require every other: Date { other == day or now.has_net_work_of(was, id, other) }
+  claim every user_id: Text {
+    every asked_at: Moment {
+      days = period.finished_days(was.listed_days(id), asked_at)
+      is_hidden = look_alike(was, now, user_id, id, asked_at)
+        and period.finished_days(now.listed_days(id), asked_at) == days
+      if is_hidden and not period.week_is_over(day, asked_at) {
+        look_alike_in_net(was, now, user_id, id, asked_at)
+      }
+    }
+  } by {
+    same_net_days(now, was, id, period.finished_days(was.listed_days(id), asked_at))
+  }
+}
+
+proof fn same_net_days(a: State, b: State, id: Str, days: [(Date, Period)]) {
+  spec are_found = a.finds_net_work(id, days) and b.finds_net_work(id, days)
+  claim if are_found and (every (date, _) in days { a.has_net_work_of(b, id, date) }) {
+    a.in_view(id, days, :net) == b.in_view(id, days, :net)
+  }
+}
+
 type Outcome<T> = replied(T) | refused(error.Error)
 
 fn outcome<T>(reply: fn() -> T fails error.Error) -> Outcome<T> {
@@ -70,9 +107,19 @@ pub fn days_hide(
   proved require look_alike(a, b, caller.id, id, now)
   claim result
 
-  proof if a.agrees_on(b, id) { same_rows_same_books(a, b, id) }
+  proof if a.agrees_on(b, id) {
+    same_rows_same_books(a, b, id)
+    same_rows_same_net_work(a, b, id)
+  }
+
   first = outcome(() => reports.days_reply(a, caller, id, dates, view))
   second = outcome(() => reports.days_reply(b, caller, id, dates, view))
+  proof if first is :replied(x) and second is :replied(y) {
+    prove x.days.size == y.days.size
+    prove every at in 0..x.days.size { x.days[at] == y.days[at] }
+    prove x.days == y.days
+  }
+
   proof_only(identical(first, second))
 }
 
@@ -86,17 +133,23 @@ pub fn weeks_hide(
   now: Moment,
 ) -> ProofOnly<Bool> fails nothing {
   proved require look_alike(a, b, caller.id, id, now)
+  proved require view is :saves or look_alike_in_net(a, b, caller.id, id, now)
   claim result
 
-  proof if a.agrees_on(b, id) { same_rows_same_books(a, b, id) }
+  proof if a.agrees_on(b, id) {
+    same_rows_same_books(a, b, id)
+    same_rows_same_net_work(a, b, id)
+    same_net_days(a, b, id, a.listed_days(id))
+  }
+
   work_a = outcome(() => a.weekly_work(caller, id, view, now))
   work_b = outcome(() => b.weekly_work(caller, id, view, now))
   proof if work_a is :replied(x) and work_b is :replied(y) {
     period.totals_decide(
       x.weeks,
       y.weeks,
-      a.days_shown(caller.id, id, now),
-      b.days_shown(caller.id, id, now),
+      a.in_view(id, a.days_shown(caller.id, id, now), view),
+      b.in_view(id, b.days_shown(caller.id, id, now), view),
     )
   }
 
@@ -123,11 +176,14 @@ pub fn chapters_hide(
     prove every key in names_a { b.chapters.row(key) is not none } by { prove key == (id, key.1) }
     prove every key in names_b { a.chapters.row(key) is not none } by { prove key == (id, key.1) }
     same_members_sorted(names_a, names_b, (x, y) => x < y)
-    same_chapters(a, b, id, dates)
+    same_rows_same_books(a, b, id)
+    same_chapters(a.chapter_days, b.chapter_days, id)
+    same_chapters(a.net_chapter_days, b.net_chapter_days, id)
+    same_rows_same_open_work(a, b, id, dates)
   }
 
-  work_a = outcome(() => a.chapter_work(a.writer(caller, id), dates))
-  work_b = outcome(() => b.chapter_work(b.writer(caller, id), dates))
+  work_a = outcome(() => a.chapter_work_in(a.writer(caller, id), dates, view))
+  work_b = outcome(() => b.chapter_work_in(b.writer(caller, id), dates, view))
   proof if work_a is :replied(x) and work_b is :replied(y) {
     prove every at in 0..x.size { x[at] == y[at] } by {
       tally.figures_decide(x[at].tally, y[at].tally)
@@ -141,20 +197,33 @@ pub fn chapters_hide(
   proof_only(identical(first, second))
 }
 
-proof fn same_chapters(a: State, b: State, id: Str, dates: Dates) {
-  require a.agrees_on(b, id)
-  claim every name: Text {
-    every figure: Figure {
-      figure_of(a.rows_named(id, name), dates, figure)
-        == figure_of(b.rows_named(id, name), dates, figure)
+proof fn same_chapters(a: ChapterDays, b: ChapterDays, id: Str) {
+  require every key: (Text, ChapterId, Date) { key.0 != id or a.row(key) == b.row(key) }
+  claim every chapter: ChapterId {
+    every dates: Dates {
+      every figure: Figure {
+        figure_of(rows_of_chapter(a, id, chapter), dates, figure)
+          == figure_of(rows_of_chapter(b, id, chapter), dates, figure)
+      }
     }
   } by {
     same_rows_same_sum(
-      a.rows_named(id, name),
-      b.rows_named(id, name),
+      rows_of_chapter(a, id, chapter),
+      rows_of_chapter(b, id, chapter),
       row => if dates.has(row.key.2) { row.value.figure(figure) } else { 0 },
     )
   }
+}
+
+proof fn same_rows_same_open_work(a: State, b: State, id: Str, dates: Dates) {
+  require a.agrees_on(b, id)
+  claim if a.older_dates(id, dates) returns x and b.older_dates(id, dates) returns y { x == y }
+  claim if a.open_chapter_work(id, dates) returns x and b.open_chapter_work(id, dates) returns y {
+    identical(x, y)
+  }
+
+  same_rows_same_books(a, b, id)
+  if a.open_days.row(id) is some(open) { same_rows_same_day(a, b, id, open) }
 }
 
 // GET /manuscripts/:id/editors, up to looking up their names

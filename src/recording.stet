@@ -163,13 +163,22 @@ pub fn State.record(edit self, writer: Writer, save: Save, now: Moment) -> Recei
     }
   }
 
-  // Until its week is over, nobody but the writer can tell that it was made.
+  // No other day's net work changes, even as it's stored for good.
+  claim if succeeds {
+    every other: Date {
+      other == date or @has_net_work_of(old self, writer.manuscript_id, other)
+    }
+  }
+
+  claim @keeps_net_rows_of(old self)
+
+  // Until its week is over, nobody but the writer can tell that it was made, in either view.
   claim if succeeds {
     every user_id: Text {
       every asked_at: Moment {
         (old self).role(user_id, writer.manuscript_id) is :writer
           or period.week_is_over(save.day, asked_at)
-          or look_alike(old self, self, user_id, writer.manuscript_id, asked_at)
+          or look_alike_in_net(old self, self, user_id, writer.manuscript_id, asked_at)
       }
     }
   }
@@ -227,6 +236,7 @@ pub fn State.record(edit self, writer: Writer, save: Save, now: Moment) -> Recei
   @credit_chapters(id, renames, day, changes)
   proof period.save_goes_to_its_week(days_in(@days, id), was, day, changes, length)
   proof period.save_waits_for_its_week(days_in(@days, id), was, save.day, changes, length)
+  proof net_weeks_wait(old self, self, id, day)
   proof others_still_balance(old self, self, id)
   proof renames_keep_losses(@books(), (old self).books(), id, renames, day, changes)
   proof others_stay_apart(old self, self, id)

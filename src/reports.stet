@@ -69,8 +69,12 @@ fn list_days(
 }
 
 pub fn days_reply(state: State, caller: SignedIn<Text>, id: Str, dates: Dates, view: View) -> Days {
-  claim if succeeds and view is :saves {
-    shows(result.days, state.listed_days(id).filter(((date, _)) => dates.has(date)))
+  // The net view lists the same days, with the same saves and length.
+  spec listed = state.listed_days(id).filter(((date, _)) => dates.has(date))
+  claim if succeeds { shows(result.days, state.in_view(id, listed, view)) }
+  claim if succeeds and view is :net { state.finds_net_work(id, listed) }
+  claim if succeeds {
+    every day in result.days { day.is_net == state.net_label(id, day.date, view) }
   }
 
   claim if succeeds and state.is_balanced() and dates == Dates {} { each_adds_up(result.days) }
@@ -133,12 +137,7 @@ pub fn chapters_reply(
   view: View,
 ) -> Chapters {
   writer = state.writer(caller, id)
-  work = match view {
-    :saves => state.chapter_work(writer, dates)
-    :net => state.net_chapter_work(writer, dates)
-  }
-
-  Chapters { title: writer.title, chapters: rank(work) }
+  Chapters { title: writer.title, chapters: rank(state.chapter_work_in(writer, dates, view)) }
 }
 
 fn rank(chapters: [ChapterWork]) -> List<ChapterView> {

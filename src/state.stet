@@ -152,16 +152,23 @@ pub State is saved_state.Stored {
       and cuts.all_changes(before.cuts, ((id, _), _, _) => before.may_change(tx, id))
       and drops.all_changes(before.drops, ((id, _), _, _) => before.may_change(tx, id))
       and gone.all_changes(before.gone, ((id, _), _, _) => before.may_change(tx, id))
-      and open_days.all_changes(before.open_days, (id, _, _) => before.may_change(tx, id))
+    kept_only_own_rows =
+      tx.keeps_rule("only its writer can change what a manuscript holds", only_own_rows)
+    proved require kept_only_own_rows
+
+    only_own_net_work = open_days.all_changes(
+      before.open_days,
+      (id, _, _) => before.may_change(tx, id),
+    )
       and openings.all_changes(before.openings, ((id, _), _, _) => before.may_change(tx, id))
       and net_days.all_changes(before.net_days, ((id, _), _, _) => before.may_change(tx, id))
       and net_chapter_days.all_changes(
         before.net_chapter_days,
         ((id, _, _), _, _) => before.may_change(tx, id),
       )
-    kept_only_own_rows =
-      tx.keeps_rule("only its writer can change what a manuscript holds", only_own_rows)
-    proved require kept_only_own_rows
+    kept_only_own_net_work =
+      tx.keeps_rule("only its writer can change a manuscript's net work", only_own_net_work)
+    proved require kept_only_own_net_work
 
     // Anyone's change may erase, so a manuscript that's still in use mustn't be listed for it.
     deleted_first = erasures.all_changes(
