@@ -374,6 +374,99 @@ proof fn same_rows_same_net_work(a: State, b: State, id: Str) {
   if a.open_days.row(id) is some(open) { same_rows_same_day(a, b, id, open) }
 }
 
+// ## What the open day began with
+
+spec fn State.opening_text(self, id: Str, name: Str) -> [Paragraph] {
+  if @openings.row((id, name)) is some(opening) {
+    opening.paragraphs
+  } else {
+    @paragraphs_of(id, name)
+  }
+}
+
+// Whether a chapter will have the same opening text once it holds `saved`, if the save names it.
+spec fn State.keeps_opening(
+  self,
+  earlier: State,
+  id: Str,
+  name: Str,
+  saved: List<Paragraph>?,
+) -> Bool {
+  opaque
+
+  text = saved else return @openings.row((id, name)) == earlier.openings.row((id, name))
+  (@openings.row((id, name))?.paragraphs else text) == earlier.opening_text(id, name)
+}
+
+// Whether a save up to this number took the paragraph out.
+spec fn State.was_gone(self, id: Str, digest: Digest, number: Int) -> Bool {
+  @gone.row((id, digest)) is some(row) and row.since <= number
+}
+
+// Whether both have the same history from the saves up to this number.
+spec fn State.has_history_of(self, other: State, id: Str, number: Int) -> Bool {
+  opaque
+
+  (every digest: Digest {
+    @was_gone(id, digest, number) == other.was_gone(id, digest, number)
+  })
+    and every earlier: Int {
+      if earlier <= number {
+        @cuts.row((id, earlier)) == other.cuts.row((id, earlier))
+          and @drops.row((id, earlier)) == other.drops.row((id, earlier))
+      }
+    }
+}
+
+// Whether a save that's being recorded leaves the open day the history that it began with.
+spec fn State.keeps_opening_history(self, earlier: State, id: Str) -> Bool {
+  if @open_days.row(id) is some(open) and open.earlier_saves < @saves.count_in(:under(id)) {
+    @has_history_of(earlier, id, open.earlier_saves)
+  }
+}
+
+spec fn State.has_openings_of(self, earlier: State, id: Str) -> Bool {
+  opaque
+
+  every name: Text { @opening_text(id, name) == earlier.opening_text(id, name) }
+}
+
+// Whether this day is open, and began with the chapters that `earlier` has.
+spec fn State.opens_day(self, earlier: State, id: Str, date: Date) -> Bool {
+  opaque
+
+  @open_days.row(id) is some(open)
+    and open.date == date
+    and open.earlier_saves == earlier.saves.count_in(:under(id))
+    and every name: Text { @opening_text(id, name) == earlier.paragraphs_of(id, name) }
+}
+
+// Whether a day that was open still is, and began with the same chapters and history.
+spec fn State.continues_day(self, earlier: State, id: Str, date: Date) -> Bool {
+  opaque
+
+  if earlier.open_days.row(id) is some(open)
+      and open.date == date
+      and open.earlier_saves <= earlier.saves.count_in(:under(id)) {
+    @open_days.row(id) == open
+      and @has_history_of(earlier, id, open.earlier_saves)
+      and @has_openings_of(earlier, id)
+  }
+}
+
+// A paragraph that the day began with, or that an earlier day took out, isn't net writing.
+pub proof fn earlier_text_is_not_net_writing(state: State, id: Str, open: OpenDay, name: Text) {
+  claim if state.day_so_far(id, open) returns day and day.changes() returns changes {
+    every change in changes {
+      digest = change.placed.paragraph.digest
+      if is_writing(change) {
+        not state.was_gone(id, digest, open.earlier_saves)
+          and every paragraph in state.opening_text(id, name) { paragraph.digest != digest }
+      }
+    }
+  }
+}
+
 // ## Keeping manuscripts apart
 
 // Whether both states have the same rows for one manuscript.

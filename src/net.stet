@@ -26,6 +26,12 @@ fn State.begin_day(edit self, id: Str, date: Date) {
   claim @differs_only_in(old self, id)
   claim @keeps_net_rows_of(old self)
   claim if @open_days.row(id) is some(open) { open.date == date }
+  claim if (old @open_days).row(id)?.date == date {
+    identical(self, old self)
+  } else {
+    @days.has((id, date)) or @opens_day(old self, id, date)
+  }
+
   claim every other: Date {
     if other != date and (old self).net_work(id, other) returns work {
       @net_days.row((id, other)) == work
@@ -37,9 +43,11 @@ fn State.begin_day(edit self, id: Str, date: Date) {
     @close_day(id, open)
   }
 
-  if not @days.has((id, date)) {
-    @open_days.put(id, OpenDay { date, earlier_saves: @saves.count_under(id) })
-  }
+  if @days.has((id, date)) { return }
+  @open_days.put(id, OpenDay { date, earlier_saves: @saves.count_under(id) })
+  _ = @openings.remove_range(:under(id))
+  forget_old(edit @cuts, id, cut_memory, spared_saves: 0)
+  forget_old(edit @drops, id, drop_memory, spared_saves: 0)
 }
 
 fn State.close_day(edit self, id: Str, open: OpenDay) {
@@ -54,17 +62,26 @@ fn State.close_day(edit self, id: Str, open: OpenDay) {
   }
 
   @open_days.remove(id)
-  _ = @openings.remove_range(:under(id))
-  forget_old(edit @cuts, id, cut_memory, spared_saves: 0)
-  forget_old(edit @drops, id, drop_memory, spared_saves: 0)
 }
 
 // Keeps each chapter that the save is about to change for the first time that day.
 fn State.keep_openings(edit self, id: Str, save: Save) {
   claim @differs_only_in(old self, id)
+  claim if @open_days.has(id) {
+    every name: Text { @keeps_opening(old self, id, name, save.chapters.get(name)) }
+  }
 
   if not @open_days.has(id) { return }
   for name, saved in save.chapters {
+    invariant every other: Text {
+      @keeps_opening(
+        old self,
+        id,
+        other,
+        if _rest.has(other) { none } else { save.chapters.get(other) },
+      )
+    }
+
     if @openings.read((id, name), it => it.paragraphs.is_empty()) is some(is_new) {
       // Otherwise a day could leave more rows than one change can remove.
       if is_new and saved.is_empty() { @openings.remove((id, name)) }
@@ -110,6 +127,21 @@ data DaySoFar {
 }
 
 fn State.day_so_far(self, id: Str, open: OpenDay) -> DaySoFar {
+  claim lists_rows(result.openings, @openings, id)
+  claim every name: Text {
+    if @chapters.row((id, name)) is some(chapter) {
+      any it in result.chapters { it.name == name and it.paragraphs == chapter.paragraphs }
+    }
+  }
+
+  claim every chapter in result.chapters {
+    every paragraph in chapter.paragraphs {
+      if @was_gone(id, paragraph.digest, open.earlier_saves) {
+        result.history.gone.has(paragraph.digest)
+      }
+    }
+  }
+
   chapters = rows_under(@chapters, id).map(((name, chapter)) => {
     NamedChapter { name, id: chapter_id(@chapter_ids, id, name), paragraphs: chapter.paragraphs }
   })
@@ -132,6 +164,10 @@ fn State.day_so_far(self, id: Str, open: OpenDay) -> DaySoFar {
 
 // Those that had gone by the save with this number.
 fn gone_through(rows: [(Digest, Gone?)], number: Int) -> Map<Digest, Place> {
+  claim every (digest, row) in rows {
+    if row is some(gone) and gone.since <= number { result.has(digest) }
+  }
+
   var found = Map<Digest, Place>()
   for (digest, row) in rows {
     if row is some(gone) and gone.since <= number { found[digest] = gone.place() }
@@ -161,6 +197,14 @@ fn rows_under<K: store.SavedKey + Ordered, V: Copy + Owned>(
 
 // The whole manuscript as the day found it, in order of name.
 fn DaySoFar.first_chapters(self) -> List<NamedChapter> {
+  claim every (_, opening) in @openings {
+    any it in result { it.paragraphs == opening.paragraphs }
+  }
+
+  claim every chapter in @chapters {
+    result.has(chapter) or any (name, _) in @openings { name == chapter.name }
+  }
+
   changed = Set.of(@openings.map(((name, _)) => name))
   kept = @openings.map(((name, opening)) => NamedChapter {
     name,
@@ -176,5 +220,10 @@ fn DaySoFar.changes(self) -> List<Change> {
 }
 
 fn place_all(chapters: [NamedChapter]) -> List<Placed> {
+  claim every chapter in chapters { covers(result, chapter.paragraphs) }
+  claim every placed in result {
+    any chapter in chapters { chapter.paragraphs.has(placed.paragraph) }
+  }
+
   chapters.flat_map(chapter => place_in(chapter.name, chapter.paragraphs))
 }

@@ -93,6 +93,7 @@ fn OpenDay.find_renamed(self, names: [NameHolders]) -> Set<ChapterId> {
 // Notes what a save cut from the chapters that it replaced. Call it before they lose their names.
 fn State.note_discarded(edit self, id: Str, renames: Renames, changes: [Change]) {
   claim @differs_only_in(old self, id)
+  claim @has_openings_of(old self, id)
 
   var discarded = Map<ChapterId, Set<Digest>>()
   for change in changes {

@@ -163,6 +163,15 @@ pub fn State.record(edit self, writer: Writer, save: Save, now: Moment) -> Recei
     }
   }
 
+  // A day's net work is measured from the manuscript that its first save found, however many
+  // follow.
+  spec is_first = not (old @days).has((writer.manuscript_id, date))
+    and (old @open_days).row(writer.manuscript_id)?.date != date
+  claim if succeeds and not result.is_repeat {
+    @continues_day(old self, writer.manuscript_id, date)
+      and (not is_first or @opens_day(old self, writer.manuscript_id, date))
+  }
+
   // No other day's net work changes, even as it's stored for good.
   claim if succeeds {
     every other: Date {
@@ -225,15 +234,23 @@ pub fn State.record(edit self, writer: Writer, save: Save, now: Moment) -> Recei
   @advance_time(id, save.at, now)
   day = @day_for(id, save)
   @begin_day(id, day)
+  spec begun = self
   @keep_openings(id, save)
   @saves.insert(key, save.at)
   prove @saves.count_in(:under(id)) == (old @saves).count_in(:under(id)) + 1
   proof same_text_same_unseen(old self, self, id, save)
   changes = @apply(id, save)
+  prove if @open_days.has(id) { @has_openings_of(begun, id) }
   length = @length(id)
   @add_to_day(id, day, changes, length)
   @note_discarded(id, renames, changes)
   @credit_chapters(id, renames, day, changes)
+  prove if @open_days.has(id) { @has_openings_of(begun, id) }
+  prove if (old @open_days).row(id)?.date == day { @keeps_opening_history(old self, id) }
+  prove if (old @open_days).row(id)?.date == day { @has_openings_of(old self, id) }
+  prove @continues_day(old self, id, day)
+  prove if is_first { begun.opens_day(old self, id, day) }
+  prove if is_first { @opens_day(old self, id, day) }
   proof period.save_goes_to_its_week(days_in(@days, id), was, day, changes, length)
   proof period.save_waits_for_its_week(days_in(@days, id), was, save.day, changes, length)
   proof net_weeks_wait(old self, self, id, day)
@@ -370,6 +387,7 @@ fn State.apply(edit self, id: Str, save: Save) -> List<Change> {
   }
 
   claim if succeeds { @has_saved(old self, id, save) }
+  claim if succeeds { @keeps_opening_history(old self, id) }
   claim @differs_only_in(old self, id)
 
   // A paragraph that was ever saved is remembered from then on, and never counts as writing again.
@@ -517,6 +535,7 @@ fn State.put_chapter(edit self, id: Str, name: Str, paragraphs: [Paragraph]) {
 }
 
 fn State.remember_departed(edit self, id: Str, departed: [Placed]) {
+  claim @keeps_opening_history(old self, id)
   claim every placed in departed { @gone.has((id, placed.paragraph.digest)) }
   claim every key: (Text, Digest) {
     if (old @gone).has(key) { @gone.has(key) }
@@ -582,6 +601,7 @@ fn State.remember_recent(
   limit: Int = max_recent_phrases,
 ) {
   claim @differs_only_in(old self, id)
+  claim @keeps_opening_history(old self, id)
 
   cuts = changes.filter(change => change.kind == :cut).map(change => change.placed)
   number = @saves.count_under(id)
