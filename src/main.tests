@@ -368,6 +368,7 @@ test "flying west doesn't reopen yesterday" with scenarios {
     days = ann.get("{book}/days")
     expect days.int_at("days.size") == 1 and days.text_at("days.0.date") == "2027-02-26"
     expect days.int_at("days.0.length") == 20
+    expect work_at(ann.get("{book}/days?view=net"), "days.0") == ["1 new +20 -0"]
   })
 }
 
@@ -662,6 +663,28 @@ test "what a day cuts from a replaced chapter counts for no chapter" with scenar
 
     expect net_day(ann, book, :tuesday) == ["4 moved +0 -0", "1 cut +0 -60"]
     expect ranking(ann, "{book}/chapters?view=net") == ["1 0", "2 0"]
+  })
+}
+
+test "whatever fails as saves race to begin a day, both days keep their net work" with scenarios {
+  with_server(() => {
+    ann = sign_up("ann")
+    book = start_book(ann)
+    for step in 1..=2 {
+      save_on(ann, book, :monday, step, [("0", [fresh_prose("a", 30 * step)])])
+    }
+
+    replies = simulate(() => tasks.map_index(3, index => add_chapter(ann, book, index)))
+
+    for index, reply in replies {
+      status = add_chapter(ann, book, index).status()
+      expect status == 200 or (status == 201 and reply.end is not :status(201))
+    }
+
+    net = ann.get("{book}/days?view=net")
+    expect work_at(net, "days.0") == ["1 new +60 -0"]
+    expect work_at(net, "days.1") == ["3 new +48 -0", "1 cut +0 -60"]
+    expect ranking(ann, "{book}/chapters?view=net") == ["0 60", "1 0", "2 0"]
   })
 }
 
