@@ -8,7 +8,7 @@ import ./save { Save }
 
 // A save that's too much to compare can be sent in parts, but a day can't. So a request that may
 // compare a day has room for the worst that the limits on a manuscript allow.
-pub const day_cpu = 60s
+pub const day_time = 60s
 pub const day_memory = 4 << 30
 
 // `earlier_saves` is how many saves the manuscript had before that day.

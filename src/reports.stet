@@ -5,11 +5,11 @@ import server/http { Request, SignedIn }
 import server/verbs { Verbs }
 import ./dates { Dates }
 import ./period { Period }
-import ./state { ChapterWork, State, View, database, day_cpu, day_memory }
+import ./state { ChapterWork, State, View, database, day_memory, day_time }
 import ./tally { Tally }
 
 pub fn add_routes(edit router: http.Router<Text>) {
-  router.with(http.Options { cpu: day_cpu, memory: day_memory }, group => {
+  router.with(http.Options { cpu: day_time, time_limit: day_time, memory: day_memory }, group => {
     group.read("GET /manuscripts/:id/days", list_days)
     group.read("GET /manuscripts/:id/weeks", list_weeks)
     group.read("GET /manuscripts/:id/chapters", list_chapters)
