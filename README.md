@@ -49,7 +49,8 @@ revision.
 | `GET /manuscripts/:id/weeks` | writer, editor | Each week's totals. Its `date` is its Monday |
 
 Days and chapters take `?from=2027-01-04&to=2027-01-10`, where both dates are included and optional.
-`GET /healthz` says that the server is up.
+Days, weeks and chapters take `?view=saves`, which is the default, or `?view=net`. Any other view
+gets 400. `GET /healthz` says that the server is up.
 
 An editor sees a week only once it has ended everywhere, which is at 12:00 UTC on the following
 Monday by the server's clock. The writer sees the week in progress too. A save that's posted late
@@ -59,6 +60,27 @@ A save, a day or a week has the words `gained` and `lost`, and the manuscript's 
 Its `work` gives, for each kind of change, how many `paragraphs` there were, their size in `words`,
 and the words that they `gained` and `lost`. A chapter's `reworked` is the words that it lost to
 revision, cuts or going back to an earlier version, which is the `lost` of every kind but `moved`.
+
+## The two views
+
+**`saves` shows effort.** It adds up every save's receipt, so it counts false starts and second
+thoughts, and its figures depend on how often you save.
+
+**`net` shows what each day did to the book,** however often you saved. A day's net work is what it
+would have had if, in place of all its saves, you had posted one with every chapter as you left it.
+
+- A paragraph that you began that day is new at its final size. What you wrote and deleted that day,
+  or did and undid, isn't counted. Text from any save of an earlier day is still recognized.
+- The same days are listed, with the same `saves` and `length`. The latest shows its work so far,
+  which may go down. Once a later day has a save, it never changes.
+- A week is the sum of its days. An editor may ask for both views, and can tell from the difference
+  how much was undone on the day that it was done.
+- A chapter's net work follows it through renames, which are still recognized save by save. What a
+  day cuts from a chapter that a rename replaced counts for the day, and for no chapter.
+- A day that already had a save when this view was installed keeps its save-by-save work in all
+  three reports. In the net view of days, `is_net` is false for those, and true for the others.
+  Back up before installing it, since the earlier release refuses the data once a new day has begun
+  or a paragraph has changed.
 
 ## Posting saves
 
@@ -94,6 +116,14 @@ many again from the passages that edits dropped, out of the last 5,000 saves tha
 A manuscript may have 1,000 chapters, 50,000 paragraphs and a million fingerprints. Other writes
 wait while a save is compared. That takes a few milliseconds for an ordinary save to a novel, and
 a second or two, with 500 MB of memory, to replace the whole of the largest manuscript.
+
+The net view puts no limit on what a day may change, and takes none of a writer's quota. The server
+also holds the chapters and the recent cuts that the latest day began with, and a second row for each
+day's work, which together can double a manuscript's memory. That day is compared for each net
+report that includes it, and by the next day's first save. For a novel of 120,000 words, that takes
+10 to 50 ms. For the largest manuscript it takes a second or two, and up to 15 seconds and 3 GB if
+every paragraph changed and they share many phrases. So a save or a report may now use a minute and
+4 GB.
 
 ## What's proved, and what's tested
 
@@ -133,6 +163,20 @@ authors say, and are about calls that don't panic.
 - Only tested: which losses and removals count for a chapter in the save that starts it afresh,
   working out `reworked` from the losses, and finding work that an earlier release stored.
 
+**Net work (9, 10, and the rules above in that view)**
+- The three lists above are about receipts and the `saves` view. Those below cover both views.
+- Proved: a day's first save keeps the chapters as it found them. The day's further saves change
+  neither those nor what's remembered from earlier days. A paragraph that the day began with, or that
+  an earlier day took out, is never new or revised in the day's net changes if it turns up unchanged.
+- Proved: a save changes no other day's net work, and no route or job changes what's stored of a past
+  day's, unless the manuscript has been deleted. The same days are listed, with the same `saves` and
+  `length`, and a week has the totals of just its own days.
+- Checked on every report of days or weeks: a day's net gains minus its net losses equal the change
+  in length.
+- Only tested, with drawn days: that a day's net work equals that of one save in place of all of
+  them, and so doesn't depend on how often you save. Which chapter each net change goes to, with or
+  without renames, and which days keep their save-by-save work, are only tested too.
+
 **Repeats and lost saves (4, 5)**
 - Proved: once a save is recorded, recording it again succeeds and changes nothing. No route or job
   forgets that it was recorded, unless the manuscript has been deleted.
@@ -147,7 +191,7 @@ authors say, and are about calls that don't panic.
 - Proved: the days, weeks, chapters and editors that you ask for, your list of manuscripts, and that
   check's refusal are the same whatever is hidden from you. For a stranger, that's all of a
   manuscript, even whether it exists. For an editor, it's all but the title and the totals of the
-  weeks that have ended. `/shared` lists nothing that you aren't an editor of.
+  weeks that have ended, in either view. `/shared` lists nothing that you aren't an editor of.
 - Proved: recording a save changes only what's hidden from everyone but the writer, until the week
   of its date has ended. From then on, an editor gets that week's full totals.
 - Only tested, by playing a scene with and without a secret: that nothing leaks through the replies
@@ -167,4 +211,4 @@ authors say, and are about calls that don't panic.
   of rules 1 to 3 rely on that.
 - Every change to the data is refused unless its words add up, over all days and manuscripts
   together. It's also checked against the proved rules on who changes a manuscript, and on keeping
-  the records of its saves and cut paragraphs.
+  the records of its saves, cut paragraphs and past days' net work.
