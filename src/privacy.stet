@@ -110,6 +110,9 @@ pub fn days_hide(
   proof if a.agrees_on(b, id) {
     same_rows_same_books(a, b, id)
     same_rows_same_net_work(a, b, id)
+
+    // This only shortens the prover's search.
+    same_net_days(a, b, id, a.listed_days(id).filter(((date, _)) => dates.has(date)))
   }
 
   first = outcome(() => reports.days_reply(a, caller, id, dates, view))
@@ -176,7 +179,6 @@ pub fn chapters_hide(
     prove every key in names_a { b.chapters.row(key) is not none } by { prove key == (id, key.1) }
     prove every key in names_b { a.chapters.row(key) is not none } by { prove key == (id, key.1) }
     same_members_sorted(names_a, names_b, (x, y) => x < y)
-    same_rows_same_books(a, b, id)
     same_chapters(a.chapter_days, b.chapter_days, id)
     same_chapters(a.net_chapter_days, b.net_chapter_days, id)
     same_rows_same_open_work(a, b, id, dates)
