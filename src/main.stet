@@ -14,7 +14,7 @@ import ./editors
 import ./manuscripts
 import ./reports
 import ./saves
-import ./state { database }
+import ./state { database, day_time }
 
 fn add_routes(edit router: http.Router<Text>) {
   accounts.add_routes(edit router)
@@ -37,6 +37,7 @@ fn main() {
 
   http_config = http.Config {
     max_body: 65_536,
+    time_limit: day_time,  // If a route sets this itself, a burst of its requests gets 429.
     calls_per_tenant: 16,
     logged_params: ["id"],  // The log shows each write's :id, so it mustn't be a secret.
   }

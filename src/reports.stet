@@ -9,7 +9,7 @@ import ./state { ChapterWork, State, View, database, day_memory, day_time }
 import ./tally { Tally }
 
 pub fn add_routes(edit router: http.Router<Text>) {
-  router.with(http.Options { cpu: day_time, time_limit: day_time, memory: day_memory }, group => {
+  router.with(http.Options { cpu: day_time, memory: day_memory }, group => {
     group.read("GET /manuscripts/:id/days", list_days)
     group.read("GET /manuscripts/:id/weeks", list_weeks)
     group.read("GET /manuscripts/:id/chapters", list_chapters)

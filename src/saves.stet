@@ -10,10 +10,9 @@ import ./tally { Change, Figure, Kind, Tally, net_words, written_words }
 pub fn add_routes(edit router: http.Router<Text>) {
   // This is room to replace the whole of the largest manuscript in one save, which may also have to
   // compare the day before.
-  router.with(
-    http.Options { max_body: 32 << 20, cpu: day_time, time_limit: day_time, memory: day_memory },
-    group => { group.write("POST /manuscripts/:id/saves", post) },
-  )
+  router.with(http.Options { max_body: 32 << 20, cpu: day_time, memory: day_memory }, group => {
+    group.write("POST /manuscripts/:id/saves", post)
+  })
 }
 
 // A reply never has a paragraph's fingerprints.
