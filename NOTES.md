@@ -1,10 +1,10 @@
 # Notes
 
 ## Open questions
-- **Whose loss is it, when a rename puts one version of a text in the place of another?** If I edit
-  "draft" and rename it to "one" on the same day, that day's single save revises the old "one" and
-  cuts "draft". Sharing out those changes would break rule 8, so I kept the rule: a renamed chapter's
-  net losses are worked out as if it had kept its name. Its work can then differ from the day's.
+- **When has a week ended for my editor, if my day starts late?** With the hour at 8, a save on Monday
+  at 07:30-05:00 is in Sunday's week, which an editor would have seen since 12:00 UTC. That would
+  break rule 7, so I kept the rule: the week ends as many hours after 12:00 UTC as the manuscript's
+  present hour. An editor who watches for a week to appear can work out the hour from that.
 
 ## Rules that must always hold
 1. Moving a paragraph or a passage, within a chapter or to another, never counts as new writing, in
@@ -20,6 +20,8 @@
 8. Renaming a chapter never changes its rework, or gives it another's.
 9. How often I save during a day never changes that day's net work.
 10. Once a later day has a save, a day's net work never changes.
+11. Changing the hour at which my day starts never moves a recorded save to another day.
+12. Only I can change my manuscript's hour.
 
 Rules 1 to 8 hold in both views. In the net view, 1 and 2 are about text from earlier days.
 
@@ -61,11 +63,17 @@ Rules 1 to 8 hold in both views. In the net view, 1 and 2 are about text from ea
 - A rename's paragraphs count as moved in the renamed chapter's work. What the save cuts from the
   chapter that it replaces is in the day's work, and in no chapter's. Renames from before they were
   followed stay as they were.
+- A renamed chapter's net losses are worked out as if it had kept its name. So if I edit a draft and
+  rename it over its original on one day, its work can differ from the day's.
 - A save that changes tens of thousands of paragraphs can get 413 although it's within the limits,
   if its chapters' names take over about 600 bytes. Nothing is recorded, and it has to be sent as
   smaller saves.
-- A save's day is never earlier than the last save's, even if the writer has flown west. Days and
-  weeks with no saves aren't listed.
+- A save's day goes by the hour that's set when it's recorded, even if its `saved_at` is from before
+  that was set.
+- A save's day is never earlier than the last save's, even if the writer has flown west or set a
+  later hour. Days and weeks with no saves aren't listed.
+- Setting a later hour on a Monday can hide last week from an editor again, until it has ended by
+  the new hour. Saves that join it meanwhile then show as late saves do.
 - A day's net work is that of one save with every chapter, in order of name. So if a fresh paragraph
   ends the day in two chapters, it's new in the first and moved in the second.
 - A writer's manuscripts are listed oldest first. An editor's are in no particular order.
