@@ -48,6 +48,17 @@ fn State.may_change(self, tx: Tx, id: Str) -> Bool {
   @manuscripts.get(id)?.writer_id == tx.user_id or @erasures.has(id)
 }
 
+// ## When a day starts
+
+pub fn State.day_start(self, writer: Writer) -> DayStart {
+  @manuscripts.get(writer.manuscript_id)?.day_start else panic("a Writer's manuscript exists")
+}
+
+pub fn State.set_day_start(edit self, writer: Writer, day_start: DayStart) {
+  manuscript = @manuscripts.get(writer.manuscript_id) else panic("a Writer's manuscript exists")
+  @manuscripts.put(writer.manuscript_id, Manuscript { ..manuscript, day_start })
+}
+
 // ## What a writer sees
 
 // Whether a report adds up the work of each save, or the net work of each day.

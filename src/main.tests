@@ -711,6 +711,54 @@ test "an editor sees the net work of finished weeks, and no days or chapters" wi
   })
 }
 
+// ## When a day starts
+
+fn put_hour(client: TestClient, book: Str, hour: Int) -> Reply {
+  client.put("{book}/day-start", json.object().put("hour", hour).finish())
+}
+
+test "each manuscript has its own hour, from 0 to 8, which survives a crash" with scenarios {
+  with_server(() => {
+    ann = sign_up("ann")
+    (book, other) = (start_book(ann), start_book(ann))
+    expect ann.get("{book}/day-start").body == `{"hour":0}`
+    reply = put_hour(ann, book, 4)
+    expect reply.status() == 200 and reply.body == `{"hour":4}`
+    for bad in [
+      `{"hour":9}`,
+      `{"hour":-1}`,
+      `{"hour":2.5}`,
+      `{"hour":"2"}`,
+      `{"hour":null}`,
+      `{}`,
+      "2",
+      "",
+    ] {
+      expect ann.put("{book}/day-start", bad).status() == 400
+    }
+
+    kill()
+    start([])
+    expect ann.get("{book}/day-start").body == `{"hour":4}`
+    expect ann.get("{other}/day-start").body == `{"hour":0}`
+  })
+}
+
+test "neither an editor nor a stranger can get or set the hour" with scenarios {
+  with_server(() => {
+    (ann, ed, bo) = (sign_up("ann"), sign_up("ed"), sign_up("bo"))
+    book = start_book(ann)
+    _ = ann.put("{book}/editors/ed", "")
+    _ = put_hour(ann, book, 4)
+    for outsider in [ed, bo] {
+      expect outsider.get("{book}/day-start").status() == 404
+      for hour in [2, 9] { expect put_hour(outsider, book, hour).status() == 404 }
+    }
+
+    expect ann.get("{book}/day-start").int_at("hour") == 4
+  })
+}
+
 // ## Editors
 
 test "a writer adds and removes editors, who see what's shared with them" with scenarios {
@@ -870,6 +918,8 @@ test "a stranger can't tell that a manuscript exists, even by saving the same pr
     for saved_at in ["2027-01-01T00:00:00Z", "{Clock.now()}", "2028-01-01T00:00:00Z"] {
       _ = post_save_at(bo, secret, saved_at, [("one", [storm])])
     }
+
+    for hour in [2, 9] { _ = put_hour(bo, secret, hour) }
 
     for name in ["ed", "nobody"] {
       _ = bo.put("{secret}/editors/{name}", "")

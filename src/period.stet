@@ -2,6 +2,9 @@
 import time { Date }
 import ./tally { Change, Figure, Tally, net_words, written_words }
 
+// The hour at which a writer's day starts, by their own clock.
+pub type DayStart = Int where 0 <= it <= 8
+
 // `length` is the manuscript's at the end. It's counted from the chapters, and not from the tally.
 pub data Period { saves: Size = 0, length: Int = 0, tally: Tally = Tally {} }
 

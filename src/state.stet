@@ -7,7 +7,7 @@ import time { Date }
 import server/saved_state { Tx }
 import server/store
 import ./paragraph { Digest, Paragraph, Place, Placed }
-import ./period { Period }
+import ./period { DayStart, Period }
 import ./tally { Figure, Tally }
 
 pub const max_manuscripts = 100  // for each writer
@@ -23,6 +23,7 @@ data Manuscript {
   title: Title,
   last_saved_at: Moment? = none,
   sort_key: Text = "",
+  day_start: DayStart = 0,
 }
 
 data ManuscriptIndexes { writer: store.Index<Text> }

@@ -37,6 +37,12 @@ test "only its writer can change a manuscript" {
   expect not is_allowed(each("ann", "bo"), state => state.manuscripts.put("book", stolen))
 }
 
+test "only its writer can change a manuscript's hour" {
+  user = each("ann", "ed", "bo", "")
+  writer = anns_state().admit_writer("ann", "book")
+  expect is_allowed(user, state => state.set_day_start(writer, 4)) == (user == "ann")
+}
+
 test "only its writer can change what a manuscript holds" {
   user = each("ann", "bo", "")
   (prose, place) = (Paragraph(1, [1]), Gone { chapter: "one", position: 1 })
