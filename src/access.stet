@@ -50,6 +50,8 @@ fn State.may_change(self, tx: Tx, id: Str) -> Bool {
 
 // ## When a day starts
 
+spec fn State.day_start_of(self, id: Str) -> DayStart { @manuscripts.row(id)?.day_start else 0 }
+
 pub fn State.day_start(self, writer: Writer) -> DayStart {
   @manuscripts.get(writer.manuscript_id)?.day_start else panic("a Writer's manuscript exists")
 }
@@ -216,10 +218,17 @@ pub fn State.shared_with(self, caller: SignedIn<Text>, cursor: Str) -> store.Pag
 
 pub data WeeklyWork { title: Text, weeks: List<(Date, Period)> }
 
+spec fn State.finished_days(self, id: Str, now: Moment) -> [(Date, Period)] {
+  period.finished_days(@listed_days(id), @day_start_of(id), now)
+}
+
 // The days that make up the weeks which a writer or an editor is shown.
 spec fn State.days_shown(self, user_id: Str, id: Str, now: Moment) -> [(Date, Period)] {
-  days = @listed_days(id)
-  if @manuscripts.row(id)?.writer_id == user_id { days } else { period.finished_days(days, now) }
+  if @manuscripts.row(id)?.writer_id == user_id {
+    @listed_days(id)
+  } else {
+    @finished_days(id, now)
+  }
 }
 
 // This is all that an editor can get. It takes no range of dates, and gives them no week that's
@@ -246,7 +255,12 @@ pub fn State.weekly_work(
   is_writer = manuscript.writer_id == caller.id
   if not is_writer and not @editors.has((id, caller.id)) { fail error.not_found() }
 
-  days = if is_writer { @days_of(id) } else { period.keep_finished(@days_of(id), now) }
+  days = if is_writer {
+    @days_of(id)
+  } else {
+    period.keep_finished(@days_of(id), manuscript.day_start, now)
+  }
+
   weeks = match view {
     :saves => period.by_week(days)
     :net => period.by_week(@with_net_work(id, days))

@@ -713,8 +713,16 @@ test "an editor sees the net work of finished weeks, and no days or chapters" wi
 
 // ## When a day starts
 
+const views: List<Text> = ["saves", "net"]
+
 fn put_hour(client: TestClient, book: Str, hour: Int) -> Reply {
   client.put("{book}/day-start", json.object().put("hour", hour).finish())
+}
+
+fn book_with_hour(writer: TestClient, hour: Int) -> Text {
+  book = start_book(writer)
+  expect put_hour(writer, book, hour).status() == 200
+  book
 }
 
 test "each manuscript has its own hour, from 0 to 8, which survives a crash" with scenarios {
@@ -874,6 +882,23 @@ test "an editor sees a week from noon UTC on the next Monday, and late saves cha
 
     _ = post_save_at(ann, book, "2027-01-10T09:00:00Z", [("two", [dawn])])
     expect ed.get("{book}/weeks").int_at("weeks.0.length") == 32
+  })
+}
+
+test "an editor waits for a week as many more hours as the day starts late" with scenarios {
+  hour = each(1, 8)
+  with_server(() => {
+    (ann, ed) = (sign_up("ann"), sign_up("ed"))
+    book = book_with_hour(ann, hour)
+    _ = ann.put("{book}/editors/ed", "")
+    _ = post_save_at(ann, book, "2027-02-28T12:00:00Z", [("one", [storm])])
+
+    for (clock, weeks) in [("{11 + hour}:59:59", 0), ("{12 + hour}:00:00", 1)] {
+      set_clock("2027-03-01T{clock}Z")
+      for view in views {
+        expect ed.get("{book}/weeks?view={view}").int_at("weeks.size") == weeks
+      }
+    }
   })
 }
 

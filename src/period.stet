@@ -105,39 +105,47 @@ pub spec fn are_weeks_of(weeks: [(Date, Period)], days: [(Date, Period)]) -> Boo
     }
 }
 
-// Whether the week that has this date is over everywhere, as it is from 12:00 UTC on the next
-// Monday.
-pub spec fn week_is_over(date: Date, now: Moment) -> Bool {
-  now.ms() >= ((date.monday().day_number() + 7) * 24 + 12) * 3_600_000
+// Whether the week that has this date is over everywhere. That's from 12:00 UTC on the next Monday,
+// and as many hours later as the day starts.
+pub spec fn week_is_over(date: Date, day_start: DayStart, now: Moment) -> Bool {
+  now.ms() >= ((date.monday().day_number() + 7) * 24 + 12 + day_start) * 3_600_000
 }
 
-pub spec fn finished_days(days: [(Date, Period)], now: Moment) -> [(Date, Period)] {
-  days.filter(((date, _)) => week_is_over(date, now))
+pub spec fn finished_days(
+  days: [(Date, Period)],
+  day_start: DayStart,
+  now: Moment,
+) -> [(Date, Period)] {
+  days.filter(((date, _)) => week_is_over(date, day_start, now))
 }
 
 // Keeps the days whose week is over.
-pub fn keep_finished(days: [(Date, Period)], now: Moment) -> List<(Date, Period)> {
-  claim result == finished_days(days, now)
+pub fn keep_finished(
+  days: [(Date, Period)],
+  day_start: DayStart,
+  now: Moment,
+) -> List<(Date, Period)> {
+  claim result == finished_days(days, day_start, now)
   claim if in_order(days) { in_order(result) }
   claim if in_order(days) and each_adds_up(days) { each_adds_up(result) }
 
-  proof if in_order(days) { finished_come_first(days, now) }
+  proof if in_order(days) { finished_come_first(days, day_start, now) }
 
   // The last time zone is 12 hours behind UTC.
-  days.filter(((date, _)) => date.monday().start_of_day() + 7 * 24h + 12h <= now)
+  days.filter(((date, _)) => date.monday().start_of_day() + 7 * 24h + 12h + 1h * day_start <= now)
 }
 
-proof fn finished_come_first(days: [(Date, Period)], now: Moment) {
+proof fn finished_come_first(days: [(Date, Period)], day_start: DayStart, now: Moment) {
   require in_order(days)
-  claim finished_days(days, now) == days[..finished_days(days, now).size]
+  claim finished_days(days, day_start, now) == days[..finished_days(days, day_start, now).size]
 
   if days.last() is some((last, _)) {
-    if week_is_over(last, now) {
-      prove every (date, _) in days { week_is_over(date, now) } by {
+    if week_is_over(last, day_start, now) {
+      prove every (date, _) in days { week_is_over(date, day_start, now) } by {
         mondays_keep_order(date, last)
       }
     } else {
-      finished_come_first(days[..days.size - 1], now)
+      finished_come_first(days[..days.size - 1], day_start, now)
     }
   }
 }
@@ -149,10 +157,12 @@ pub proof fn save_waits_for_its_week(
   date: Date,
   changes: [Change],
   length: Int,
+  day_start: DayStart,
 ) {
   require adds_save(now, was, day_of_save(was, date), changes, length)
   claim every asked_at: Moment {
-    week_is_over(date, asked_at) or finished_days(now, asked_at) == finished_days(was, asked_at)
+    week_is_over(date, day_start, asked_at)
+      or finished_days(now, day_start, asked_at) == finished_days(was, day_start, asked_at)
   }
 }
 

@@ -20,10 +20,7 @@ spec fn look_alike(a: State, b: State, user_id: Str, id: Str, now: Moment) -> Bo
   a.role(user_id, id) == b.role(user_id, id) and match a.role(user_id, id) {
     :writer => a.agrees_on(b, id)
     :editor => a.manuscripts.row(id)?.title == b.manuscripts.row(id)?.title
-      and period.have_same_weeks(
-        period.finished_days(a.listed_days(id), now),
-        period.finished_days(b.listed_days(id), now),
-      )
+      and period.have_same_weeks(a.finished_days(id, now), b.finished_days(id, now))
     :stranger => true
   }
 }
@@ -32,8 +29,8 @@ spec fn look_alike(a: State, b: State, user_id: Str, id: Str, now: Moment) -> Bo
 spec fn look_alike_in_net(a: State, b: State, user_id: Str, id: Str, now: Moment) -> Bool {
   opaque
 
-  days_a = period.finished_days(a.listed_days(id), now)
-  days_b = period.finished_days(b.listed_days(id), now)
+  days_a = a.finished_days(id, now)
+  days_b = b.finished_days(id, now)
   is_shown =
     a.role(user_id, id) is :editor and a.finds_net_work(id, days_a) and b.finds_net_work(id, days_b)
   look_alike(a, b, user_id, id, now)
@@ -46,15 +43,15 @@ proof fn net_weeks_wait(was: State, now: State, id: Str, day: Date) {
   require every other: Date { other == day or now.has_net_work_of(was, id, other) }
   claim every user_id: Text {
     every asked_at: Moment {
-      days = period.finished_days(was.listed_days(id), asked_at)
-      is_hidden = look_alike(was, now, user_id, id, asked_at)
-        and period.finished_days(now.listed_days(id), asked_at) == days
-      if is_hidden and not period.week_is_over(day, asked_at) {
+      days = was.finished_days(id, asked_at)
+      is_hidden =
+        look_alike(was, now, user_id, id, asked_at) and now.finished_days(id, asked_at) == days
+      if is_hidden and not period.week_is_over(day, was.day_start_of(id), asked_at) {
         look_alike_in_net(was, now, user_id, id, asked_at)
       }
     }
   } by {
-    same_net_days(now, was, id, period.finished_days(was.listed_days(id), asked_at))
+    same_net_days(now, was, id, was.finished_days(id, asked_at))
   }
 }
 

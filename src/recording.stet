@@ -110,6 +110,7 @@ pub fn State.record(edit self, writer: Writer, save: Save, now: Moment) -> Recei
   // The receipt's changes are added to the save's day, which ends at that length. Earlier days stay
   // as they were.
   spec was = days_in(old @days, writer.manuscript_id)
+  spec day_start = (old self).day_start_of(writer.manuscript_id)
   spec date = period.day_of_save(was, save.day)
   claim if succeeds and not result.is_repeat {
     period.adds_save(days_in(@days, writer.manuscript_id), was, date, result.changes, result.length)
@@ -186,7 +187,7 @@ pub fn State.record(edit self, writer: Writer, save: Save, now: Moment) -> Recei
     every user_id: Text {
       every asked_at: Moment {
         (old self).role(user_id, writer.manuscript_id) is :writer
-          or period.week_is_over(save.day, asked_at)
+          or period.week_is_over(save.day, day_start, asked_at)
           or look_alike_in_net(old self, self, user_id, writer.manuscript_id, asked_at)
       }
     }
@@ -252,7 +253,14 @@ pub fn State.record(edit self, writer: Writer, save: Save, now: Moment) -> Recei
   prove if is_first { begun.opens_day(old self, id, day) }
   prove if is_first { @opens_day(old self, id, day) }
   proof period.save_goes_to_its_week(days_in(@days, id), was, day, changes, length)
-  proof period.save_waits_for_its_week(days_in(@days, id), was, save.day, changes, length)
+  proof period.save_waits_for_its_week(
+    days_in(@days, id),
+    was,
+    save.day,
+    changes,
+    length,
+    day_start,
+  )
   proof net_weeks_wait(old self, self, id, day)
   proof others_still_balance(old self, self, id)
   proof renames_keep_losses(@books(), (old self).books(), id, renames, day, changes)
@@ -299,6 +307,7 @@ fn State.advance_time(edit self, id: Str, saved_at: Moment, now: Moment) {
   claim @manuscripts.differs_only_at(old @manuscripts, id)
   claim @manuscripts.row(id)?.writer_id == (old @manuscripts).row(id)?.writer_id
   claim @manuscripts.row(id)?.title == (old @manuscripts).row(id)?.title
+  claim @day_start_of(id) == (old self).day_start_of(id)
 
   error.check(saved_at <= now + clock_tolerance, "That time is in the future.", code: "future")
   var manuscript = @manuscripts.get(id) else panic("a Writer's manuscript exists")
