@@ -767,6 +767,140 @@ test "neither an editor nor a stranger can get or set the hour" with scenarios {
   })
 }
 
+fn Weekday.at(self, clock: Str) -> Text { "{@date}T{clock}-05:00" }
+
+// Saves one chapter, whose paragraphs have these numbers of words.
+fn save_sizes(writer: TestClient, book: Str, saved_at: Str, sizes: [Int], status: Int = 201) {
+  prose = List.filled_by(sizes.size, at => fresh_prose("{at}", sizes[at]))
+  expect post_save_at(writer, book, saved_at, [("one", prose)]).status() == status
+}
+
+// Each day's or week's date, saves, length and new words, which have to be the same in both views.
+fn totals(client: TestClient, book: Str, periods: Str, dates: Str = "") -> List<Text> {
+  in_views = views.map(view => {
+    report = client.get("{book}/{periods}?view={view}&{dates}")
+    List.filled_by(report.int_at("{periods}.size"), index => {
+      at = "{periods}.{index}"
+      (date, saves) = (report.text_at("{at}.date"), report.int_at("{at}.saves"))
+      (length, new) = (report.int_at("{at}.length"), report.int_at("{at}.work.new.gained"))
+      "{date}: saves {saves}, length {length}, new {new}"
+    })
+  })
+
+  expect in_views[0] == in_views[1]
+  in_views[0]
+}
+
+test "a save before the hour counts toward the date before" with scenarios {
+  with_server(() => {
+    ann = sign_up("ann")
+    (late, usual) = (book_with_hour(ann, 4), start_book(ann))
+    for book in [late, usual] {
+      save_sizes(ann, book, Weekday.monday.at("23:00:00"), [60])
+      save_sizes(ann, book, Weekday.tuesday.at("03:59:59"), [60, 40])
+      save_sizes(ann, book, Weekday.tuesday.at("04:00:00"), [60, 40, 30])
+    }
+
+    days = totals(ann, late, "days")
+    expect days
+      == ["2026-12-21: saves 2, length 100, new 100", "2026-12-22: saves 1, length 130, new 30"]
+    expect totals(ann, usual, "days")
+      == ["2026-12-21: saves 1, length 60, new 60", "2026-12-22: saves 2, length 130, new 70"]
+
+    monday = "from=2026-12-21&to=2026-12-21"
+    expect totals(ann, late, "days", monday) == days[..1]
+    for view in views {
+      expect work_at(ann.get("{late}/chapters?view={view}&{monday}"), "chapters.0")
+        == ["2 new +100 -0"]
+    }
+  })
+}
+
+test "a paragraph that's cut before midnight and put back after it isn't net rework"
+    with scenarios {
+  with_server(() => {
+    ann = sign_up("ann")
+    book = book_with_hour(ann, 4)
+    save_sizes(ann, book, Weekday.monday.at("09:00:00"), [60, 60])
+    save_sizes(ann, book, Weekday.tuesday.at("23:50:00"), [60])
+    save_sizes(ann, book, Weekday.wednesday.at("00:10:00"), [60, 60])
+    expect totals(ann, book, "days")
+      == ["2026-12-21: saves 1, length 120, new 120", "2026-12-22: saves 2, length 120, new 0"]
+    expect net_day(ann, book, :tuesday).is_empty()
+    expect ranking(ann, "{book}/chapters?view=net") == ["one 0"]
+    expect ranking(ann, "{book}/chapters") == ["one 60"]
+  })
+}
+
+test "the small hours of Monday belong to Sunday's week" with scenarios {
+  with_server(() => {
+    ann = sign_up("ann")
+    book = book_with_hour(ann, 4)
+    save_sizes(ann, book, "2026-12-20T22:00:00-05:00", [60])
+    save_sizes(ann, book, Weekday.monday.at("01:30:00"), [60, 40])
+    save_sizes(ann, book, Weekday.monday.at("09:00:00"), [60, 40, 30])
+    expect totals(ann, book, "weeks")
+      == ["2026-12-14: saves 2, length 100, new 100", "2026-12-21: saves 1, length 130, new 30"]
+  })
+}
+
+test "a later hour moves no recorded save, even a repeated one, and reopens no day" with scenarios {
+  with_server(() => {
+    ann = sign_up("ann")
+    book = start_book(ann)
+    save_sizes(ann, book, Weekday.monday.at("23:00:00"), [60])
+    save_sizes(ann, book, Weekday.tuesday.at("01:00:00"), [60, 40])
+    _ = put_hour(ann, book, 4)
+    save_sizes(ann, book, Weekday.tuesday.at("01:00:00"), [60, 40], status: 200)
+    monday = "2026-12-21: saves 1, length 60, new 60"
+    expect totals(ann, book, "days") == [monday, "2026-12-22: saves 1, length 100, new 40"]
+
+    save_sizes(ann, book, Weekday.tuesday.at("02:00:00"), [60, 40, 30])
+    save_sizes(ann, book, Weekday.wednesday.at("01:00:00"), [60, 40, 30, 20])
+    expect totals(ann, book, "days") == [monday, "2026-12-22: saves 3, length 150, new 90"]
+  })
+}
+
+test "an earlier hour moves no recorded save, and can start the next day at once" with scenarios {
+  with_server(() => {
+    ann = sign_up("ann")
+    book = book_with_hour(ann, 8)
+    save_sizes(ann, book, "2027-01-01T07:00:00+09:00", [60])
+    _ = put_hour(ann, book, 0)
+    save_sizes(ann, book, "2027-01-01T07:30:00+09:00", [60, 40])
+    expect totals(ann, book, "days")
+      == ["2026-12-31: saves 1, length 60, new 60", "2027-01-01: saves 1, length 100, new 40"]
+  })
+}
+
+test "the earliest day that a save can have is reported" with scenarios {
+  with_server(() => {
+    ann = sign_up("ann")
+    book = book_with_hour(ann, 8)
+    save_sizes(ann, book, "1969-12-31T00:01:00-23:59", [60])
+    expect totals(ann, book, "days") == ["1969-12-30: saves 1, length 60, new 60"]
+    expect totals(ann, book, "weeks") == ["1969-12-29: saves 1, length 60, new 60"]
+    expect ranking(ann, "{book}/chapters?view=net") == ["one 0"]
+  })
+}
+
+// Both write the manuscript's row.
+test "when a save races a change of hour, neither undoes the other" with scenarios {
+  with_server(() => {
+    ann = sign_up("ann")
+    book = start_book(ann)
+    statuses = simulate(only: [], () => tasks.map_index(2, index => match index {
+      0 => put_hour(ann, book, 4).status()
+      else => post_save_at(ann, book, Weekday.tuesday.at("01:00:00"), [("one", [storm])]).status()
+    }))
+
+    expect statuses == [200, 201] and ann.get("{book}/day-start").int_at("hour") == 4
+    expect post_save_at(ann, book, Weekday.tuesday.at("00:30:00"), []).status() == 409
+    expect totals(ann, book, "days")
+      is ["2026-12-21: saves 1, length 20, new 20" | "2026-12-22: saves 1, length 20, new 20"]
+  })
+}
+
 // ## Editors
 
 test "a writer adds and removes editors, who see what's shared with them" with scenarios {
@@ -899,6 +1033,25 @@ test "an editor waits for a week as many more hours as the day starts late" with
         expect ed.get("{book}/weeks?view={view}").int_at("weeks.size") == weeks
       }
     }
+  })
+}
+
+test "an editor can't watch Monday's small hours join last week, whenever the hour is set"
+    with scenarios {
+  with_server(() => {
+    (ann, ed) = (sign_up("ann"), sign_up("ed"))
+    book = start_book(ann)
+    _ = ann.put("{book}/editors/ed", "")
+    save_sizes(ann, book, "2027-02-28T22:00:00-05:00", [60])
+    set_clock("2027-03-01T12:30:00Z")
+    expect totals(ed, book, "weeks") == ["2027-02-22: saves 1, length 60, new 60"]
+
+    _ = put_hour(ann, book, 8)
+    expect totals(ed, book, "weeks").is_empty()
+    save_sizes(ann, book, "2027-03-01T07:30:00-05:00", [60, 40])
+    expect totals(ed, book, "weeks").is_empty()
+    set_clock("2027-03-01T20:00:00Z")
+    expect totals(ed, book, "weeks") == ["2027-02-22: saves 2, length 100, new 100"]
   })
 }
 

@@ -111,7 +111,7 @@ pub fn State.record(edit self, writer: Writer, save: Save, now: Moment) -> Recei
   // as they were.
   spec was = days_in(old @days, writer.manuscript_id)
   spec day_start = (old self).day_start_of(writer.manuscript_id)
-  spec date = period.day_of_save(was, save.day)
+  spec date = period.day_of_save(was, save.day(day_start))
   claim if succeeds and not result.is_repeat {
     period.adds_save(days_in(@days, writer.manuscript_id), was, date, result.changes, result.length)
   }
@@ -187,7 +187,7 @@ pub fn State.record(edit self, writer: Writer, save: Save, now: Moment) -> Recei
     every user_id: Text {
       every asked_at: Moment {
         (old self).role(user_id, writer.manuscript_id) is :writer
-          or period.week_is_over(save.day, day_start, asked_at)
+          or period.week_is_over(save.day(day_start), day_start, asked_at)
           or look_alike_in_net(old self, self, user_id, writer.manuscript_id, asked_at)
       }
     }
@@ -233,7 +233,7 @@ pub fn State.record(edit self, writer: Writer, save: Save, now: Moment) -> Recei
   renames = @find_renames(id, save)
   @check_quota(writer.id)
   @advance_time(id, save.at, now)
-  day = @day_for(id, save)
+  day = @day_for(id, save.day(@day_start(writer)))
   @begin_day(id, day)
   spec begun = self
   @keep_openings(id, save)
@@ -256,7 +256,7 @@ pub fn State.record(edit self, writer: Writer, save: Save, now: Moment) -> Recei
   proof period.save_waits_for_its_week(
     days_in(@days, id),
     was,
-    save.day,
+    save.day(day_start),
     changes,
     length,
     day_start,
@@ -268,13 +268,13 @@ pub fn State.record(edit self, writer: Writer, save: Save, now: Moment) -> Recei
   Receipt { is_repeat: false, length, changes }
 }
 
-// A writer who flies west can save on an earlier date than before. Reopening that day would leave
-// its length at odds with the next one's.
-fn State.day_for(self, id: Str, save: Save) -> Date {
-  claim result == period.day_of_save(days_in(@days, id), save.day)
+// A writer who flies west, or makes their day start later, can save on an earlier date than before.
+// Reopening that day would leave its length at odds with the next one's.
+fn State.day_for(self, id: Str, date: Date) -> Date {
+  claim result == period.day_of_save(days_in(@days, id), date)
 
-  [(_, latest)] = @days.all().under(id).reversed().limit(1).keys() else return save.day
-  if save.day < latest { latest } else { save.day }
+  [(_, latest)] = @days.all().under(id).reversed().limit(1).keys() else return date
+  if date < latest { latest } else { date }
 }
 
 fn State.add_to_day(edit self, id: Str, day: Date, changes: [Change], length: Int) {

@@ -23,7 +23,6 @@ fn record_prose(edit state: State, chapters: [(Text, List<Text>)], day: Int = 0)
   at = Moment.epoch() + 24h * day + 1s * state.saves.size()
   save = Save {
     at,
-    day: time.date(at),
     chapters: Map.of(chapters, ((name, prose)) => (name, prose.map(text => from_prose(text)))),
   }
 
@@ -368,7 +367,7 @@ test "a day's net work is that of one save with every chapter, and then stays" (
 
 fn record_paragraph(edit state: State, name: Str, paragraphs: [Paragraph], day: Int) {
   at = Moment.epoch() + 24h * day + 1s * state.saves.size()
-  save = Save { at, day: date_of(day), chapters: Map.of_pairs([(Text(name), copy paragraphs)]) }
+  save = Save { at, chapters: Map.of_pairs([(Text(name), copy paragraphs)]) }
   _ = state.record(state.admit_writer("ann", "book"), save, at)
 }
 

@@ -4,6 +4,7 @@ import json { Json }
 import sha256
 import time
 import ./paragraph { Digest, Paragraph, Phrase, Words }
+import ./period { DayStart }
 
 // These limit a whole manuscript, and so any one save.
 pub const max_chapters = 1_000
@@ -42,7 +43,7 @@ pub Posted is Json
 // It has the whole of each chapter that it names, and one with no paragraphs has been deleted.
 pub data Save {
   at: Moment,
-  day: time.Date,  // where the writer was
+  offset_minutes: time.Offset = 0,  // how far the writer's clock was ahead of UTC
   chapters: Map<Text, List<Paragraph>>,
 }
 
@@ -58,20 +59,25 @@ pub fn Posted.to_save(self) -> Save {
     })
   }
 
-  (at, day) = error.check_field(
+  (at, offset_minutes) = error.check_field(
     "saved_at",
     read_time(@saved_at),
     "must be a time since 1970 with its offset, such as 2027-01-07T21:30:00-05:00",
   )
 
-  Save { at, day, chapters }
+  Save { at, offset_minutes, chapters }
 }
 
-fn read_time(text: Str) -> (Moment, time.Date)? {
+fn read_time(text: Str) -> (Moment, time.Offset)? {
   (timestamp, offset_minutes) = time.Timestamp.parse_zoned(text) catch _ { return none }
   at = timestamp.moment()
   if at < Moment.epoch() { return none }
-  (at, time.date(at + 1m * offset_minutes))
+  (at, offset_minutes)
+}
+
+// The date where the writer was, or the one before if their day hadn't started yet.
+pub fn Save.day(self, day_start: DayStart) -> time.Date {
+  time.date(@at + 1m * @offset_minutes - 1h * day_start)
 }
 
 // Two saves are the same if they have the same time and the same chapters. The time is what tells
@@ -94,10 +100,4 @@ pub fn too_large() -> error.Error {
     "A manuscript may have {max_chapters} chapters, {max_paragraphs} paragraphs and {max_phrases} fingerprints.",
     code: "too_large",
   )
-}
-
-test "a save's day is the writer's, and not the server's" {
-  expect read_time("2027-01-07T23:30:00-05:00")?.1 == time.Date.of(2027, 1, 7)
-  expect read_time("2027-01-08T00:30:00.25+09:00")?.1 == time.Date.of(2027, 1, 8)
-  expect read_time(each("2027-01-07", "2027-01-07T23:30:00", "1969-12-31T23:59:59Z", "")) is none
 }

@@ -55,8 +55,7 @@ fn distinct_saves() -> List<Save> {
   ]
 
   drafts.flat_map(draft => [0us, 1us, 1s].map(delay => {
-    at = Moment.epoch() + delay
-    Save { at, day: time.date(at), chapters: Map.of_pairs(draft) }
+    Save { at: Moment.epoch() + delay, chapters: Map.of_pairs(draft) }
   }))
 }
 
@@ -68,4 +67,21 @@ test "different paragraphs have different digests" {
 test "different saves have different digests, so none is dropped as a repeat" {
   saves = distinct_saves()
   expect Set.of(saves.map(save => save.digest())).size == saves.size
+}
+
+fn day_of(saved_at: Str, day_start: DayStart = 0) -> Text {
+  save = Posted { saved_at, chapters: [] }.to_save()
+  "{save.day(day_start)}"
+}
+
+test "a save's day is the writer's, and not the server's" {
+  expect day_of("2027-01-07T23:30:00-05:00") == "2027-01-07"
+  expect day_of("2027-01-08T00:30:00.25+09:00") == "2027-01-08"
+  expect read_time(each("2027-01-07", "2027-01-07T23:30:00", "1969-12-31T23:59:59Z", "")) is none
+}
+
+test "a day starts exactly on its hour, by the writer's clock" {
+  offset = each("Z", "-12:00", "+05:45", "+14:00")
+  expect day_of("2024-03-01T03:59:59.999999999{offset}", 4) == "2024-02-29"
+  expect day_of("2024-03-01T04:00:00{offset}", 4) == "2024-03-01"
 }

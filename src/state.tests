@@ -160,7 +160,7 @@ test "drops are kept from only so many saves" {
 fn write_and_cut(edit state: State, writer: Writer) {
   for count in [rows_per_step + 2, 1] {
     paragraphs = List.filled_by(count, index => Paragraph(1, [u64(index)]))
-    save = Save { at: Moment.epoch(), day: today, chapters: Map.of_pairs([("one", paragraphs)]) }
+    save = Save { at: Moment.epoch(), chapters: Map.of_pairs([("one", paragraphs)]) }
     _ = state.record(writer, save, Moment.epoch())
   }
 }
