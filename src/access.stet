@@ -57,6 +57,13 @@ pub fn State.day_start(self, writer: Writer) -> DayStart {
 }
 
 pub fn State.set_day_start(edit self, writer: Writer, day_start: DayStart) {
+  claim @day_start_of(writer.manuscript_id) == day_start
+  claim @differs_only_in(old self, writer.manuscript_id)
+
+  // Nothing that has been recorded moves, in either view.
+  claim identical(self, State { ..old self, manuscripts: @manuscripts })
+  claim every date: Date { @has_net_work_of(old self, writer.manuscript_id, date) }
+
   manuscript = @manuscripts.get(writer.manuscript_id) else panic("a Writer's manuscript exists")
   @manuscripts.put(writer.manuscript_id, Manuscript { ..manuscript, day_start })
 }

@@ -91,6 +91,22 @@ pub fn write_check_hides(a: State, b: State, tx: Tx, id: Str) -> ProofOnly<Bool>
   proof_only(identical(outcome(() => a.writer_in(tx, id)), outcome(() => b.writer_in(tx, id))))
 }
 
+// GET /manuscripts/:id/day-start
+pub fn day_start_hides(
+  a: State,
+  b: State,
+  caller: SignedIn<Text>,
+  id: Str,
+  now: Moment,
+) -> ProofOnly<Bool> fails nothing {
+  proved require look_alike(a, b, caller.id, id, now)
+  claim result
+
+  first = outcome(() => a.day_start(a.writer(caller, id)))
+  second = outcome(() => b.day_start(b.writer(caller, id)))
+  proof_only(identical(first, second))
+}
+
 // GET /manuscripts/:id/days
 pub fn days_hide(
   a: State,

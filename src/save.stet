@@ -77,6 +77,18 @@ fn read_time(text: Str) -> (Moment, time.Offset)? {
 
 // The date where the writer was, or the one before if their day hadn't started yet.
 pub fn Save.day(self, day_start: DayStart) -> time.Date {
+  spec local = @at + 1m * @offset_minutes
+  spec is_on_calendar = @at >= Moment.epoch() and time.date(local).year < 9999
+  spec days_back = if time.time_of_day(local).hour < day_start { 1 } else { 0 }
+  claim if is_on_calendar {
+    result.day_number() == time.date(local).day_number() - days_back
+  }
+
+  // In no time zone is a save made in a week that an editor can already see.
+  claim if is_on_calendar and @offset_minutes >= -12 * 60 {
+    not period.week_is_over(result, day_start, @at)
+  }
+
   time.date(@at + 1m * @offset_minutes - 1h * day_start)
 }
 

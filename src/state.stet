@@ -191,6 +191,13 @@ pub State is saved_state.Stored {
     kept_remembers = tx.keeps_rule("a save or a cut paragraph is never forgotten", remembers)
     proved require kept_remembers
 
+    stays_put = days.all_changes(before.days, ((id, _), was, now) => {
+      (was?.saves else 0) <= (now?.saves else 0) or before.erasures.has(id)
+    })
+
+    kept_stays_put = tx.keeps_rule("a day never loses a save", stays_put)
+    proved require kept_stays_put
+
     is_final = net_days.all_changes(
       before.net_days,
       ((id, _), was, _) => was is none or before.erasures.has(id),

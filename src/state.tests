@@ -96,6 +96,19 @@ test "a save or a cut paragraph is never forgotten, until its manuscript is dele
   }))
 }
 
+test "a day never loses a save, until its manuscript is deleted" {
+  var before = anns_state()
+  key = (Text("book"), today)
+  before.days.put(key, Period { saves: 2 })
+
+  is_deleted = each(false, true)
+  if is_deleted { delete_book(edit before) }
+  expect is_allowed_in(before, "ann", state => state.days.remove(key)) == is_deleted
+  expect is_allowed_in(before, "ann", state => state.days.put(key, Period { saves: 1 }))
+    == is_deleted
+  expect is_allowed_in(before, "ann", state => state.days.put(key, Period { saves: 3 }))
+}
+
 test "a past day's net work never changes, until its manuscript is deleted" {
   var before = anns_state()
   key = (Text("book"), ChapterId { first_name: "one", since: 0 }, today)
