@@ -9,6 +9,7 @@ import web
 data Login is Json { name: Text, password: Text }
 data Joined is Json { token: Text }
 data Listed is Json { id: Text }
+data DayStart is Json { hour: Int }
 
 data Paragraph { words: Int, fingerprints: List<Text> }
 data Chapter { name: Text, paragraphs: List<Paragraph> }
@@ -118,6 +119,18 @@ fn check_net_work(api: web.Client, id: Str) {
   insist(weeks is [week] and week.gained - week.lost == length, "the net week adds up")
 }
 
+// Goes on from the fifth day, with a save of every chapter in the small hours of the sixth.
+fn check_day_start(api: web.Client, id: Str) {
+  body = json.encode(DayStart { hour: 8 })
+  _ = api.request("/manuscripts/{id}/day-start", web.Request { method: "PUT", body: :json(body) })
+  insist(api.get_json<DayStart>("/manuscripts/{id}/day-start").hour == 8, "the hour is set")
+
+  save = Save { saved_at: "2020-01-06T07:59:59Z", chapters: repetitive(4) }
+  _ = api.post_json<Receipt>("/manuscripts/{id}/saves", json.encode(save))
+  days = api.get_json<Days>("/manuscripts/{id}/days?view=net").days
+  insist(days.size == 5 and days[4].saves == 2, "the small hours belong to the day before")
+}
+
 fn main() {
   url = settings.url("URL") else panic("URL isn't set")
   var api = web.Client { site: web.site(url), timeout: 60s }, server = start()
@@ -161,6 +174,7 @@ fn main() {
   ranking = api.get_json<Ranking>("/manuscripts/{id}/chapters").chapters
   insist(ranking.size == chapter_count, "every chapter is ranked")
   check_net_work(api, id)
+  check_day_start(api, id)
   _ = api.request("/manuscripts/{id}", web.Request { method: "DELETE" })
 
   // On Windows, :term is a kill.
