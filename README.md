@@ -41,6 +41,7 @@ revision.
 | `POST /manuscripts`, `GET /manuscripts` | any account | Starts one with a `title`, or lists your own |
 | `DELETE /manuscripts/:id` | writer | Deletes it, with its history |
 | `POST /manuscripts/:id/saves` | writer | Records a save, and lists its `changes` |
+| `PUT`, `GET /manuscripts/:id/day-start` | writer | Sets or gives the `hour` at which its days start |
 | `GET /manuscripts/:id/days` | writer | Each day's work |
 | `GET /manuscripts/:id/chapters` | writer | The chapters, most `reworked` first |
 | `PUT`, `DELETE /manuscripts/:id/editors/:name` | writer | Adds or removes an editor, by their account's name |
@@ -53,13 +54,31 @@ Days, weeks and chapters take `?view=saves`, which is the default, or `?view=net
 gets 400. `GET /healthz` says that the server is up.
 
 An editor sees a week only once it has ended everywhere, which is at 12:00 UTC on the following
-Monday by the server's clock. The writer sees the week in progress too. A save that's posted late
-still changes a finished week, and an editor who has already looked can see the difference.
+Monday by the server's clock, or later if the writer's day starts later. The writer sees the week in
+progress too. A save that's posted late still changes a finished week, and an editor who has already
+looked can see the difference.
 
 A save, a day or a week has the words `gained` and `lost`, and the manuscript's `length` at its end.
 Its `work` gives, for each kind of change, how many `paragraphs` there were, their size in `words`,
 and the words that they `gained` and `lost`. A chapter's `reworked` is the words that it lost to
 revision, cuts or going back to an earlier version, which is the `lost` of every kind but `moved`.
+
+## When your day starts
+
+If you write past midnight, start your day later, so that an evening's work stays together:
+
+    curl -X PUT $api/manuscripts/$book/day-start -H "$auth" --json '{"hour": 4}'
+
+The hour is a whole number from 0 to 8, and anything else gets 400. Each manuscript has its own,
+which is 0 until you set it. `GET` on the same path gives it.
+
+- A save whose local time is before that hour counts toward the date before, in every report and for
+  `from` and `to`. One that's exactly on the hour starts the new day. So the small hours of Monday
+  belong to Sunday, and to Sunday's week.
+- A new hour applies to the saves that are recorded after you set it, and moves no earlier one.
+- Your week ends that much later too, so with the hour at 4, an editor sees it from 16:00 UTC on
+  Monday. They can't ask for the hour, but can work it out from when a week appears.
+- Back up before installing this release, since the earlier one refuses data that has an hour.
 
 ## The two views
 
@@ -150,8 +169,8 @@ authors say, and are about calls that don't panic.
   data that's already stored.
 - Proved: each number in a receipt's `work` is added to the same number for the save's day. A week
   has the totals of just its own days.
-- Only tested: that gains and losses aren't both too high or too low by the same amount, reading a
-  save's date from `saved_at`, the `from` and `to` filter, and the ranking of chapters.
+- Only tested: that gains and losses aren't both too high or too low by the same amount, reading the
+  time and offset in `saved_at`, the `from` and `to` filter, and the ranking of chapters.
 
 **Chapters and renames (8)**
 - Proved: a save renames just the chapters that fit the rule above. A renamed chapter has all of its
@@ -177,6 +196,16 @@ authors say, and are about calls that don't panic.
   them, and so doesn't depend on how often you save. Which chapter each net change goes to, with or
   without renames, and which days keep their save-by-save work, are only tested too.
 
+**When a day starts (11, 12)**
+- Proved: a save counts toward its local date, or the one before if its local time is before the
+  manuscript's hour, unless a later day has begun. These proofs cover times from 1970 to 9998.
+- Proved: setting the hour changes no recorded save, no day's or chapter's work in either view, and
+  no other manuscript. No route or job lowers a day's count of saves, unless the manuscript has been
+  deleted, or changes the hour for anyone but the writer.
+- Proved: whatever the hour, a save's week hasn't ended for an editor at the time in its `saved_at`,
+  if its offset is no further west than -12:00, the last time zone.
+- Only tested: that a bad hour gets 400, and that `GET` gives the one that was set.
+
 **Repeats and lost saves (4, 5)**
 - Proved: once a save is recorded, recording it again succeeds and changes nothing. No route or job
   forgets that it was recorded, unless the manuscript has been deleted.
@@ -188,10 +217,11 @@ authors say, and are about calls that don't panic.
   an editor who deletes their account, and erasing a deleted manuscript.
 - Proved: a manuscript's writer passes the check that the writer's routes make, and nobody else
   does. Its writer and current editors get its weekly totals, and nobody else does.
-- Proved: the days, weeks, chapters and editors that you ask for, your list of manuscripts, and that
-  check's refusal are the same whatever is hidden from you. For a stranger, that's all of a
+- Proved: the days, weeks, chapters, editors and hour that you ask for, your list of manuscripts, and
+  that check's refusal are the same whatever is hidden from you. For a stranger, that's all of a
   manuscript, even whether it exists. For an editor, it's all but the title and the totals of the
-  weeks that have ended, in either view. `/shared` lists nothing that you aren't an editor of.
+  weeks that have ended by its hour, in either view. `/shared` lists nothing that you aren't an
+  editor of.
 - Proved: recording a save changes only what's hidden from everyone but the writer, until the week
   of its date has ended. From then on, an editor gets that week's full totals.
 - Only tested, by playing a scene with and without a secret: that nothing leaks through the replies
@@ -211,4 +241,4 @@ authors say, and are about calls that don't panic.
   of rules 1 to 3 rely on that.
 - Every change to the data is refused unless its words add up, over all days and manuscripts
   together. It's also checked against the proved rules on who changes a manuscript, and on keeping
-  the records of its saves, cut paragraphs and past days' net work.
+  the records of its saves, each day's count of them, cut paragraphs and past days' net work.
