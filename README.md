@@ -147,7 +147,9 @@ every paragraph changed and they share many phrases. So a save or a report may n
 ## What's proved, and what's tested
 
 The numbers are those of the rules in NOTES.md. The proofs take the store's tables to work as their
-authors say, and are about calls that don't panic.
+authors say, and are about calls that don't panic. The first three lists are about a save's reply,
+called its receipt, and the `saves` view. The net view has its own list, and the rest cover both.
+REVIEWS.md has known bugs in what's only tested, including cases that break rules 1 and 8.
 
 **Moves and restores (1, 2)**
 - Proved: a paragraph that the manuscript has, or ever had, is never counted as new or revised,
@@ -162,48 +164,48 @@ authors say, and are about calls that don't panic.
 
 **Gains and losses (3)**
 - Proved: a save stores each chapter that it names as it was sent, and leaves the others alone.
-- Proved: a save's words gained minus its words lost take that manuscript's length to the one on its
-  receipt, and it touches no other manuscript. In a full report, each day's and each week's take the
-  last one's `length` to its own, starting from 0, and the last day ends at the length of the stored
-  chapters. That's true of a new server, and every route and job keeps it so. Nothing rechecks the
-  data that's already stored.
+- Proved: words gained minus words lost equals the change in `length`, for every save, day and week.
+  The first day starts from 0, and the last ends at the length of the stored chapters. A save touches
+  no other manuscript.
 - Proved: each number in a receipt's `work` is added to the same number for the save's day. A week
   has the totals of just its own days.
 - Only tested: that gains and losses aren't both too high or too low by the same amount, reading the
-  time and offset in `saved_at`, the `from` and `to` filter, and the ranking of chapters.
+  time and offset in `saved_at`, and the `from` and `to` filter.
 
 **Chapters and renames (8)**
-- Proved: a save renames just the chapters that fit the rule above. A renamed chapter has all of its
-  past work, on the same dates, and its losses are the same as before, so its rework is too. A
-  chapter that takes its old name starts from nothing, and every other keeps what it had.
+- Proved: a save renames just the chapters that fit the rule in "Posting saves". A renamed chapter
+  keeps all of its past work, on the same dates, and has lost no more words than before. A new
+  chapter under its old name starts from nothing, and every other keeps what it had.
 - Proved: each of a receipt's changes is added to the work of the chapter that it's in, and to no
-  other, apart from losses and removals under a name that a rename gives or takes. That rests on no
-  two chapters sharing a record, which is true of a new server and which every route and job keeps.
-- Only tested: which losses and removals count for a chapter in the save that starts it afresh,
-  working out `reworked` from the losses, and finding work that an earlier release stored.
+  other. The exception is what a save takes out under a name that it renames from or to, which may
+  count for no chapter.
+- Only tested: which of those losses count for a new chapter under the old name, and finding work
+  that an earlier release stored.
 
 **Net work (9, 10, and the rules above in that view)**
-- The three lists above are about receipts and the `saves` view. Those below cover both views.
-- Proved: a day's first save keeps the chapters as it found them. The day's further saves change
-  neither those nor what's remembered from earlier days. A paragraph that the day began with, or that
-  an earlier day took out, is never new or revised in the day's net changes if it turns up unchanged.
-- Proved: a save changes no other day's net work, and no route or job changes what's stored of a past
-  day's, unless the manuscript has been deleted. The same days are listed, with the same `saves` and
-  `length`, and a week has the totals of just its own days.
+- Proved: a day's first save keeps a copy of the chapters as it found them. The day's further saves
+  change neither that copy nor what's remembered from earlier days.
+- Proved: a paragraph that the day began with is never new or revised in its net changes, if it turns
+  up unchanged. Nor is one that's recorded as taken out on an earlier day. That it's recorded under
+  the right day is only tested.
+- Proved: a save changes no other day's net totals, and no route or job changes a past day's stored
+  totals, unless the manuscript has been deleted. Both views list the same days, with the same
+  `saves` and `length`, and a week has the totals of just its own days.
 - Checked on every report of days or weeks: a day's net gains minus its net losses equal the change
   in length.
-- Only tested, with drawn days: that a day's net work equals that of one save in place of all of
-  them, and so doesn't depend on how often you save. Which chapter each net change goes to, with or
-  without renames, and which days keep their save-by-save work, are only tested too.
+- Only tested: that a day's net work equals that of one save in place of all of them, and so doesn't
+  depend on how often you save. So is which days keep their save-by-save work.
+- Only tested: each chapter's share of a day's net work, with or without renames, and that it stays
+  the same when the next day begins.
 
 **When a day starts (11, 12)**
 - Proved: a save counts toward its local date, or the one before if its local time is before the
   manuscript's hour, unless a later day has begun. These proofs cover times from 1970 to 9998.
 - Proved: setting the hour changes no recorded save, no day's or chapter's work in either view, and
   no other manuscript. No route or job lowers a day's count of saves, unless the manuscript has been
-  deleted, or changes the hour for anyone but the writer.
-- Proved: whatever the hour, a save's week hasn't ended for an editor at the time in its `saved_at`,
-  if its offset is no further west than -12:00, the last time zone.
+  deleted. Only the writer can change the hour.
+- Proved: whatever the hour, an editor can't yet see a save's week at the time in its `saved_at`, if
+  its offset is no further west than -12:00, the last time zone.
 - Only tested: that a bad hour gets 400, and that `GET` gives the one that was set.
 
 **Repeats and lost saves (4, 5)**
@@ -215,26 +217,28 @@ authors say, and are about calls that don't panic.
 **Who may see and change what (6, 7)**
 - Proved, for every route and job: only a manuscript's writer changes it, apart from taking off
   an editor who deletes their account, and erasing a deleted manuscript.
-- Proved: a manuscript's writer passes the check that the writer's routes make, and nobody else
-  does. Its writer and current editors get its weekly totals, and nobody else does.
-- Proved: the days, weeks, chapters, editors and hour that you ask for, your list of manuscripts, and
-  that check's refusal are the same whatever is hidden from you. For a stranger, that's all of a
-  manuscript, even whether it exists. For an editor, it's all but the title and the totals of the
-  weeks that have ended by its hour, in either view. `/shared` lists nothing that you aren't an
-  editor of.
-- Proved: recording a save changes only what's hidden from everyone but the writer, until the week
-  of its date has ended. From then on, an editor gets that week's full totals.
-- Only tested, by playing a scene with and without a secret: that nothing leaks through the replies
-  to your own writes, the pages of `/shared`, accounts' names, or a route that's added later. That
-  an id doesn't show when it was made is only tested too.
+- Proved: the writer's routes let in the writer, and nobody else. The writer and those on the list of
+  editors get the weekly totals, and nobody else does.
+- Proved: a stranger learns nothing of a manuscript, not even that it exists, by asking for its days,
+  weeks, chapters, editors or hour, by listing their own manuscripts, or by being refused a change.
+  Those tell an editor only its title, and each week's totals once it has ended, though they can work
+  out the hour from when that is. `/shared` lists nothing that you aren't an editor of.
+- Proved: until its week has ended, a save changes none of those replies for anyone but the writer.
+  From then on, an editor gets that week's full totals.
+- Only tested: that adding or removing an editor, or deleting a manuscript, takes effect.
+- Only tested: that nothing leaks through the replies to your own writes, the pages of `/shared`,
+  accounts' names, or a route that's added later, and that an id doesn't show when it was made.
 - Not checked: what timing gives away.
 
 **Where all the proofs stop**
-- They go by digests. That equal paragraphs and equal saves, and no others, get equal digests is
-  only tested, and so is that the stored digests stay the same.
-- They start from a save that has been read, and end at a reply's fields. The JSON is only tested.
-  So are signing in, that each handler passes on its own caller, its inputs and the time, and
-  that a deleted manuscript's rows are erased.
+- They know a paragraph or a save by its hash. That equal ones, and no others, get equal hashes is
+  only tested, and so is that hashes stay the same from one release to the next.
+- They show that a new server's data is sound, and that every route and job keeps it so. Nothing
+  rechecks the data that's already stored.
+- They cover each chapter's stored work, but not the report of chapters. Its figures, `reworked` and
+  order are only tested. So are the numbers and `from` on each of a receipt's `changes`.
+- Reading and writing JSON is only tested. So are signing in, that each route passes on its own
+  caller, its inputs and the time, and that a deleted manuscript's rows are erased.
 
 **Checked at run time**
 - Every save checks that the paragraphs which it paired as unchanged really are the same. The proofs
