@@ -90,3 +90,96 @@ I didn't try to fill the server from a few accounts, which the owner has accepte
 - A million fingerprints as 1,000 chapters, one chapter, one paragraph and repetitive text, each
   replaced, renamed, reported and deleted. No request took over 5 seconds, and memory peaked at
   1.2 GB. For a novel, each took under a tenth of a second.
+
+## 2027-01-07, a second review, at 14bc649
+
+Five more bugs, all seen on the built server, and all in how work is counted. None loses data or
+shows it to the wrong person. The code is as it was for the review above, so its four bugs stand,
+and its conventions hold here. Figures are the same in both views, unless one is named.
+
+### Bugs, worst first
+
+**5. Joining or splitting paragraphs counts as writing and rework, if they share phrases.**
+- Input: on Monday, "one" has two paragraphs of 60 words, which end in the same refrain of 30.
+  Tuesday's save only deletes the break between them.
+- Right: nothing is gained or lost, as when they share no phrases. No word was written or deleted,
+  and NOTES.md allows only a few words at a join.
+- Got: 20 words are gained as `revised` and 20 are lost, so `reworked` is 20. It's the same if one of
+  them comes from another chapter, which rule 1 forbids. Splitting such a paragraph is 20 of rework.
+- Ordinary prose does it too. I took the 485 paragraphs of Newton's *Opticks* that have 20 words or
+  more, and joined them in pairs. That gave 824 words written and 824 of rework, where paragraphs of
+  those sizes with no repeats gave 0. Joining all its paragraphs in thirties gave 3,713 of each.
+
+**6. Renaming a draft over its original can give it the original's net rework.**
+- Input: on Monday, "one" has a paragraph of 120 words. Tuesday's first save adds a word to its end.
+  Its second gives "draft" a paragraph of the first 60 and 60 fresh words. Its third renames "draft"
+  to "one".
+- Right: `chapters?view=net` gives it a `reworked` of 0, as it had just before the rename (rule 8).
+  README.md says that what a day cuts from a replaced chapter counts for no chapter.
+- Got: 62, which the next day's save makes permanent. Without that one added word, it's 0.
+- A change that's undone does it too. On Monday "one" has 120 words and "draft" has 60. Tuesday's
+  five saves rename "one" to "two", delete "two", put it back, rename "draft" to "two", and add the
+  first 60 of the 120 to it as a second paragraph. Its net rework is 60. It's 0 without the second
+  and third saves, though rule 9 says that those can't matter, and 0 with "end" in place of "two".
+
+**7. A hard revision counts the words that it kept as cut, and then as moved.**
+- Input: on Monday, "one" has five paragraphs of 100 words. Tuesday's save condenses them into one,
+  made of the first 20 words of each.
+- Right: one revised paragraph, and about 400 words lost. By NOTES.md a merge is a revision, and so
+  is a paragraph with a quarter of its words from those that the save removed. This has all of them.
+- Got: all 500 words are cut, and `reworked` is 500. Another 90 are gained as `moved`, from position
+  1 to position 1. Keeping the same words as five paragraphs gives 400, and no move.
+- Likewise, keep the first 90 words of a paragraph of 400. If the save adds 250 fresh words to them,
+  rework is 312. If it adds 310, rework is 400 and 88 words are moved, though added words aren't
+  rework.
+
+**8. With two-word phrases, a fifth of fresh prose is shown as moved.**
+- Input: fingerprint each run of two words. Save all of *Opticks* but its last 60 paragraphs, and
+  then those, which have 15,350 words, as a second chapter.
+- Right: nearly all are new, as 99% are with three-word phrases. README.md says that any scheme works
+  if it stays the same, and NOTES.md allows a few percent for very repetitive prose.
+- Got: 61% are new, 19% revised and 20% moved. With a fingerprint for each word, 73% are moved. With
+  three-word phrases and four hex digits, 5% are.
+
+**9. Restored and copied words are all given one kind if they land in one paragraph.**
+- Input: on Monday, "one" has paragraphs of 60 and 50 words. Tuesday cuts the first. Wednesday gives
+  "two" one paragraph, which is the cut one joined to a copy of the other.
+- Right: about 60 words are restored and 50 moved, since only 60 were ever cut.
+- Got: 110 are restored. If the second paragraph has 70 words, 130 are moved and none is restored.
+
+### More known gaps, for the owner to decide
+
+Each of these follows from a rule in README.md or NOTES.md, and could hurt a user.
+- **A backup chapter hides rework.** I copied a paragraph of 120 words to "backup", rewrote half of
+  the original that day, and deleted the backup the next. The chapter's `reworked` was 62, but 0 in
+  the net view. With a backup from the day before, rewriting 80 words gave 82 in both views, and
+  rewriting 100 or all 120 gave 0.
+- **A backup can take the chapter's history.** One save that copied "one" to "backup" and added a
+  paragraph to "one" was a rename. Its 60 of rework went to "backup", and left the ranking with it.
+- **So can a placeholder.** "one" was cut from 120 words to "TODO". A later save rewrote it, and began
+  "three" with "TODO". "three" then topped the ranking with 120, and "one" had 0.
+- **Undoing a rename doesn't bring back the replaced chapter's work.** I renamed "two" over "one",
+  and put both back with the next save. The rework of "one" went from 60 to 0 for good.
+- **A dense revision is new writing.** Changing every third word of 100 gave 100 new and 100 cut.
+- **Cuts that were undone crowd out real ones.** After a novel of 120,000 words was deleted and put
+  back twice, an earlier cut of 120 words that came back with a word added was 121 new words.
+- **Moving a paragraph over a scene break shows no work,** if the chapter has two such breaks.
+- **A full history stops all of a writer's manuscripts.** After 21 saves of 50,000 fresh paragraphs
+  to one, a save to another got 409. The only way on is to delete a manuscript, with its history.
+- **A day that's too big for the server stops its manuscript.** With `STET_MEMORY=1G`, a day's ten
+  saves that changed 50,000 repetitive paragraphs were accepted. Its net report then failed, and saves
+  on later days, even an empty one, got 507 and "ask for less at a time". README.md does say 4 GB.
+
+### What else I tried, and found right
+
+- Accounts: editors with odd names, a deleted editor's or writer's name taken again, a logout across
+  a kill, and the limits of 100 manuscripts and 50 editors. `/shared` gave 300 manuscripts once each,
+  and its cursor gave another account nothing.
+- Bad paragraphs, and missing, null and repeated fields. Prose that was sent by mistake was refused,
+  and wasn't logged. A save that was repeated under an `Idempotency-Key` counted once.
+- A server of 256 MB that was filled with 137 novels. It kept them all through a kill, and took saves
+  again after some were deleted. It also recovered from a kill just after an account was deleted.
+- A novel with 6,000 saves over 2,000 days, and full memories of cuts and drops. No ordinary save or
+  report took over 60 ms, and all six reports added up, and were the same after a kill.
+- Six net reports at once of a day that changed 50,000 repetitive paragraphs. They took 8 seconds and
+  4.7 GB in all, and didn't hold up another writer. Deleting the manuscript during one did no harm.
