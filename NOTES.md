@@ -1,10 +1,7 @@
 # Notes
 
 ## Open questions
-- **When has a week ended for my editor, if my day starts late?** With the hour at 8, a save on Monday
-  at 07:30-05:00 is in Sunday's week, which an editor would have seen since 12:00 UTC. That would
-  break rule 7, so I kept the rule: the week ends as many hours after 12:00 UTC as the manuscript's
-  present hour. An editor who watches for a week to appear can work out the hour from that.
+None.
 
 ## Rules that must always hold
 1. Moving a paragraph or a passage, within a chapter or to another, never counts as new writing, in
@@ -72,6 +69,8 @@ Rules 1 to 8 hold in both views. In the net view, 1 and 2 are about text from ea
   that was set.
 - A save's day is never earlier than the last save's, even if the writer has flown west or set a
   later hour. Days and weeks with no saves aren't listed.
+- For an editor, a week ends as many hours after 12:00 UTC on Monday as the manuscript's present hour.
+  They may work out the hour from that.
 - Setting a later hour on a Monday can hide last week from an editor again, until it has ended by
   the new hour. Saves that join it meanwhile then show as late saves do.
 - A day's net work is that of one save with every chapter, in order of name. So if a fresh paragraph
