@@ -8,7 +8,7 @@ import server/scenarios {
   Reply, TestClient, anonymous, as_user, day, kill, move_clock, start, stored_rows, wait,
 }
 import server/two_worlds
-import ./samples { dawn, fresh_prose, letter, phrases_of, sixty, storm }
+import ./samples { dawn, excerpt, fresh_prose, letter, phrases_of, sixty, storm }
 
 fn with_server(scenario: fn()) { scenarios.run(main, scenario) }
 
@@ -708,6 +708,77 @@ test "an editor sees the net work of finished weeks, and no days or chapters" wi
     expect work_at(ann.get("{book}/weeks?view=net"), "weeks.1") == ["1 new +25 -0"]
     for part in ["days", "chapters"] { expect ed.get("{book}/{part}?view=net").status() == 404 }
     expect ed.get("{book}/weeks?view=gross").status() == 400
+  })
+}
+
+// ## Rearranged words
+
+fn written_at(report: Reply, work: Str) -> Int {
+  report.int_at("{work}.new.gained") + report.int_at("{work}.revised.gained")
+}
+
+fn rework_of(writer: TestClient, book: Str, name: Str, view: Str) -> Int {
+  reply = writer.get("{book}/chapters?view={view}")
+  names = List.filled_by(reply.int_at("chapters.size"), at => reply.text_at("chapters.{at}.name"))
+  reply.int_at("chapters.{names.find(name) else panic("it isn't ranked")}.reworked")
+}
+
+// Posts a day's only save, whose work both views then have to show.
+fn only_save_on(writer: TestClient, book: Str, weekday: Weekday, drafts: [Draft]) -> Reply {
+  receipt = post_on(writer, book, weekday, 0, drafts)
+  for view in ["saves", "net"] {
+    report = writer.get("{book}/days?view={view}&from={weekday.date}")
+    expect report.json_at("days.0.work") == receipt.json_at("work")
+  }
+
+  receipt
+}
+
+fn book_of_long_paragraphs(writer: TestClient) -> Text {
+  book = start_book(writer)
+  save_on(writer, book, :monday, 0, [
+    ("one", [storm, fresh_prose("a", 400)]),
+    ("two", [fresh_prose("b", 400)]),
+  ])
+
+  book
+}
+
+// What's kept of the long paragraph in "one", what's moved from it, and the rework that may show.
+table Extract | kept: Text            | moved: Text                                        | least: Int | most: Int {
+  end         | excerpt("a", 0, 300)  | excerpt("a", 300, 400)                             | 0          | 4
+  middle      | "{excerpt("a", 0, 100)} {excerpt("a", 130, 400)}" | excerpt("a", 100, 130) | 0          | 6
+  and_trim    | excerpt("a", 50, 300) | excerpt("a", 300, 400)                             | 50         | 54
+  and_cut     | ""                    | excerpt("a", 340, 400)                             | 340        | 344
+}
+
+test "a passage that's moved in one save isn't rework, but what's deleted is" with scenarios {
+  with_server(() => {
+    ann = sign_up("ann")
+    for extract in Extract.all {
+      book = book_of_long_paragraphs(ann)
+      receipt = only_save_on(ann, book, :tuesday, [
+        ("one", if extract.kept.is_empty() { [storm] } else { [storm, extract.kept] }),
+        ("two", ["{fresh_prose("b", 400)} {extract.moved}"]),
+      ])
+
+      expect written_at(receipt, "work") <= 6
+      for view in ["saves", "net"] {
+        expect extract.least <= rework_of(ann, book, "one", view) <= extract.most
+        expect rework_of(ann, book, "two", view) == 0
+      }
+    }
+  })
+}
+
+test "a passage that's moved in two saves is rework, but not net rework" with scenarios {
+  with_server(() => {
+    ann = sign_up("ann")
+    book = book_of_long_paragraphs(ann)
+    save_on(ann, book, :tuesday, 0, [("one", [storm, Extract.end.kept])])
+    save_on(ann, book, :tuesday, 1, [("two", ["{fresh_prose("b", 400)} {Extract.end.moved}"])])
+    expect rework_of(ann, book, "one", "saves") == 100
+    expect rework_of(ann, book, "one", "net") <= 4
   })
 }
 

@@ -18,8 +18,11 @@ pub fn chapter(name: Str, prose: [Str]) -> List<Placed> {
 }
 
 // It has no word twice, and none in common with another stem's.
-pub fn fresh_prose(stem: Str, words: Int) -> Text {
-  List.filled_by(words, at => "{stem}-{at}").join(" ")
+pub fn fresh_prose(stem: Str, words: Int) -> Text { excerpt(stem, 0, words) }
+
+// The words of that prose from index `start`, up to but not including `end`.
+pub fn excerpt(stem: Str, start: Int, end: Int) -> Text {
+  List.filled_by(end - start, at => "{stem}-{start + at}").join(" ")
 }
 
 pub fn sixty(stem: Str) -> Text { fresh_prose(stem, 60) }
