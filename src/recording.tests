@@ -149,8 +149,10 @@ data Move {
   fresh: AddedWords,
 }
 
-fn written_by(move: Move, words: Int) -> Int {
-  (ahead, behind) = (fresh_prose("ahead", move.ahead), fresh_prose("behind", move.behind))
+// Returns the work of the saves that make the move. `lead` makes `ahead` that much longer, and
+// another chapter may have a backup of the passage.
+fn work_of(move: Move, words: Int, lead: Int = 0, has_backup: Bool = false) -> Tally {
+  (ahead, behind) = (fresh_prose("ahead", lead + move.ahead), fresh_prose("behind", move.behind))
   (first, second) = (fresh_prose("first", move.host), fresh_prose("second", move.host))
   passage = fresh_prose("passage", words)
   pasted = "{passage} {fresh_prose("fresh", move.fresh)}"
@@ -159,6 +161,7 @@ fn written_by(move: Move, words: Int) -> Int {
   _ = record_prose(edit state, [
     ("from", ["{ahead} {passage} {behind} {fresh_prose("deleted", move.deleted)}"]),
     ("to", ["{first} {second}"]),
+    ("backup", if has_backup { [passage] } else { [] }),
   ])
 
   left: List<Text> = if move.ahead + move.behind > 0 { ["{ahead} {behind}"] } else { [] }
@@ -177,19 +180,28 @@ fn written_by(move: Move, words: Int) -> Int {
     :destination_first => [[destination], [source]]
   }
 
-  var written = 0
-  for chapters in saves {
-    tally = record_prose(edit state, chapters)
-    written += tally.new.gained + tally.revised.gained
-  }
-
-  written
+  var work = Tally {}
+  for chapters in saves { work = work.plus(record_prose(edit state, chapters)) }
+  work
 }
+
+fn written_in(work: Tally) -> Int { work.new.gained + work.revised.gained }
 
 // The phrases that span a join are new, so up to four words count as written where the passage was,
 // and five where it lands. Its size is an estimate, which can be two words over.
 test "moving a passage isn't writing, however it's done" (move: Move, words: PassageWords) {
-  expect move.fresh - 2 <= written_by(move, words) <= move.fresh + 9
+  expect move.fresh - 2 <= written_in(work_of(move, words)) <= move.fresh + 9
+}
+
+// As many words at the joins are lost as are written.
+test "a save that moves a passage reworks only what it deletes" (
+  move: Move,
+  words: PassageWords,
+  lead: AddedWords,
+  has_backup: Bool,
+) {
+  work = work_of(Move { ..move, route: :one_save }, words, lead, has_backup)
+  expect move.deleted - 2 <= work.reworked() <= move.deleted + 9
 }
 
 test "a short line that's dropped isn't new when it comes back by itself" {
