@@ -28,6 +28,9 @@ Rules 1 to 8 hold in both views. In the net view, 1 and 2 are about text from ea
   give that save an earlier time.
 - Words that a save adds to a paragraph are gained in revision, unless it grows to over four times
   its size. They aren't rework.
+- Words that a save takes out of one paragraph, and that are recognized in another, aren't rework,
+  whether the rest of their paragraph is kept or cut. If they're under a quarter of both paragraphs,
+  the first loses them as moved. Otherwise they're neither gained nor lost.
 - A move in two saves, source first, is a loss and then a restore, and the loss is rework. If a
   whole paragraph arrives first, both halves are moves. But if the copy was edited, or is only part
   of a paragraph, removing the original is rework.

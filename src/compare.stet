@@ -78,7 +78,7 @@ pub fn compare(before: [Placed], after: [Placed], history: History) -> Compariso
 
   standing = known + paired.departed + revised.drops + history.untouched
   credited = discount_reuse(discount_twins(arrivals), revised.unmatched, standing, history)
-  changes = moves + credited + removals
+  changes = moves + credited + removals + revised.moved_out
   Comparison { changes, departed: paired.departed, drops: revised.drops }
 }
 

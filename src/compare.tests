@@ -186,9 +186,10 @@ test "a sentence that two long paragraphs share has moved only if one of them dr
   joined = chapter("two", ["{host} {dawn}"])
   expect describe(two, joined, History { untouched: one }) == ["revised two 1 from two +12 -0"]
   expect describe(one + two, chapter("one", [source]) + joined) == [
-    "revised one 1 from one +0 -12",
+    "revised one 1 from one +0 -2",
     "moved two 1 from one +10 -0",
     "revised two 1 from two +2 -0",
+    "moved one 1 from one +0 -10",
   ]
 }
 

@@ -11,6 +11,17 @@ pub data Matching { links: List<Link> = [], left: Map<Int, Set<Phrase>> = Map() 
 // How many phrases an arrival shares with the source at this index, and how many each of them has.
 pub data Overlap { source: Int, shared: Int, smaller: Int, larger: Int }
 
+// About a sentence.
+pub const long_passage = 8
+
+// Long paragraphs share a sentence's worth of phrases by chance, so a passage also has to be more
+// than this part of the smaller one.
+const chance_part = 32
+
+pub fn Overlap.is_passage(self) -> Bool {
+  @shared >= long_passage and chance_part * @shared > @smaller
+}
+
 // A source's words can be carried over only once, but copied any number of times.
 pub type Transfer = carried | copied
 

@@ -164,7 +164,7 @@ fn work_of(move: Move, words: Int, lead: Int = 0, has_backup: Bool = false) -> T
     ("backup", if has_backup { [passage] } else { [] }),
   ])
 
-  left: List<Text> = if move.ahead + move.behind > 0 { ["{ahead} {behind}"] } else { [] }
+  left: List<Text> = if lead + move.ahead + move.behind > 0 { ["{ahead} {behind}"] } else { [] }
   landed: List<Text> = match move.landing {
     :alone => ["{first} {second}", pasted]
     :before_host => ["{pasted} {first} {second}"]
@@ -201,7 +201,12 @@ test "a save that moves a passage reworks only what it deletes" (
   has_backup: Bool,
 ) {
   work = work_of(Move { ..move, route: :one_save }, words, lead, has_backup)
-  expect move.deleted - 2 <= work.reworked() <= move.deleted + 9
+  expect work.reworked() <= move.deleted + 9
+
+  // By bug 4 in REVIEWS.md, a paragraph that's trimmed to a copy of another loses the rest as
+  // moved.
+  is_trimmed_to_copy = has_backup and move.landing == :alone and move.fresh == 0
+  expect move.deleted - 2 <= if is_trimmed_to_copy { work.lost() } else { work.reworked() }
 }
 
 test "a short line that's dropped isn't new when it comes back by itself" {

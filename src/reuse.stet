@@ -1,23 +1,15 @@
 // Finds paragraphs that look new, but were pasted from elsewhere and edited before the save.
-import ./overlap { Overlap }
+import ./overlap { Overlap, long_passage }
 import ./paragraph { Phrase, Place, Placed }
 
 // About `words` of the arrival's words came from something that an earlier save cut or dropped, or
 // that the manuscript still had.
 pub data Reuse { from: Place, was_cut: Bool, words: Size }
 
-// About a sentence.
-const long_passage = 8
-
-// Long paragraphs share a sentence's worth of phrases by chance, so a passage also has to be more
-// than this part of the smaller one.
-const chance_part = 32
-
 // This looks through a whole novel, where a short line will often share its few phrases with some
 // paragraph by chance. So it has to be most of both.
 fn is_pasted(overlap: Overlap) -> Bool {
-  if overlap.shared >= long_passage { return chance_part * overlap.shared > overlap.smaller }
-  2 * overlap.shared > overlap.larger
+  overlap.is_passage() or 2 * overlap.shared > overlap.larger
 }
 
 // The phrases that spanned a dropped line's edges can outnumber its own, and don't come back.
