@@ -782,6 +782,38 @@ test "a passage that's moved in two saves is rework, but not net rework" with sc
   })
 }
 
+// Sixty words, of which the last thirty are the same in every verse.
+fn verse(stem: Str) -> Text { "{fresh_prose(stem, 30)} {fresh_prose("refrain", 30)}" }
+
+test "joining or splitting paragraphs that share a refrain gains and loses nothing" with scenarios {
+  with_server(() => {
+    ann = sign_up("ann")
+    apart: List<Draft> = [("one", [verse("a"), verse("b")])]
+    far_apart: List<Draft> = [("one", [verse("a")]), ("two", [verse("b")])]
+    joined: List<Draft> = [("one", ["{verse("a")} {verse("b")}"]), ("two", [])]
+    for (first, second) in [(apart, joined), (joined, apart), (far_apart, joined)] {
+      book = start_book(ann)
+      save_on(ann, book, :monday, 0, first)
+      for (weekday, drafts) in [(Weekday.tuesday, second), (Weekday.wednesday, first)] {
+        receipt = only_save_on(ann, book, weekday, drafts)
+        expect receipt.int_at("gained") == 0 and receipt.int_at("lost") == 0
+      }
+    }
+  })
+}
+
+test "a refrain that's replaced as its paragraph is joined is writing and rework" with scenarios {
+  with_server(() => {
+    ann = sign_up("ann")
+    book = start_book(ann)
+    save_on(ann, book, :monday, 0, [("one", [verse("a"), verse("b")])])
+    receipt = only_save_on(ann, book, :tuesday, [("one", ["{verse("a")} {sixty("b")}"])])
+    written = written_at(receipt, "work")
+    expect 28 <= written <= 34
+    for view in ["saves", "net"] { expect rework_of(ann, book, "one", view) == written }
+  })
+}
+
 // ## When a day starts
 
 const views: List<Text> = ["saves", "net"]
