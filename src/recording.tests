@@ -218,6 +218,56 @@ test "a short line that's dropped isn't new when it comes back by itself" {
   expect tally.restored.gained == tally.gained() == line.words().count()
 }
 
+// ## Joining and splitting
+
+// Any line may have any of the passages, even twice, so lines are often alike or the same.
+type OwnWords = Int where 10 <= it <= 200
+type Part = own(OwnWords) | refrain(Passage)
+type Line = List<Part> where 1 <= it.size <= 3
+type Stanza = List<Line> where 1 <= it.size <= 4
+type Stanzas = List<Stanza> where 1 <= it.size <= 4
+
+fn lines_of(stanza: Stanza, stem: Str) -> List<Text> {
+  List.filled_by(stanza.size, line => {
+    parts = List.filled_by(stanza[line].size, at => match stanza[line][at] {
+      :own(words) => fresh_prose("{stem}.{line}.{at}", words)
+      :refrain(which) => passages[which]
+    })
+
+    parts.join(" ")
+  })
+}
+
+fn work_between(before: List<Text>, after: List<Text>) -> Tally {
+  var state = empty_book()
+  _ = record_prose(edit state, [("here", before)])
+  record_prose(edit state, [("here", after)])
+}
+
+test "a join or a split gains and loses nothing, whatever is shared" (stanzas: Stanzas) {
+  lines = List.filled_by(stanzas.size, at => lines_of(stanzas[at], "{at}"))
+  (apart, joined) = (lines.flat_map(it => copy it), lines.map(it => it.join(" ")))
+  for work in [work_between(apart, joined), work_between(joined, apart)] {
+    expect work.gained() == 0 and work.lost() == 0
+  }
+}
+
+test "a join or a split hides none of the words that its save writes or deletes" (
+  refrain: Passage,
+  fresh: KeptWords,
+  deleted: KeptWords,
+) {
+  first = "{sixty("first")} {passages[refrain]}"
+  was = "{passages[refrain]} {fresh_prose("second", 60 + deleted)}"
+  now = "{passages[refrain]} {sixty("second")} {fresh_prose("fresh", fresh)}"
+  join = work_between([first, was], ["{first} {now}"])
+  split = work_between(["{first} {was}"], [first, now])
+  for work in [join, split] {
+    expect fresh - 2 <= written_in(work) <= fresh + 2
+    expect deleted - 2 <= work.reworked() <= deleted + 2
+  }
+}
+
 // ## Renaming chapters
 // The model keeps each chapter's work with its prose. Every paragraph has ten words.
 
