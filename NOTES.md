@@ -38,7 +38,8 @@ Rules 1 to 8 hold in both views. In the net view, 1 and 2 are about text from ea
   removed, in any chapter. Splits and merges are revisions. One that keeps under a quarter of its
   words is cut.
 - Each fingerprint stands for an equal share of its paragraph's words. So with three-word phrases,
-  changing one word shows as about three lost and three gained.
+  changing one word shows as about three lost and three gained. If one version of a paragraph repeats
+  a passage and the other doesn't, the share is that of the one that doesn't.
 - A copy of a paragraph that's still in the manuscript is moved, and so is removing one of two
   copies. That includes a scene break, or a short line that's typed again. Of equal paragraphs that
   are first seen in one save, only one is writing. If they differ at all, each is.

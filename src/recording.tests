@@ -230,7 +230,7 @@ type Stanzas = List<Stanza> where 1 <= it.size <= 4
 fn lines_of(stanza: Stanza, stem: Str) -> List<Text> {
   List.filled_by(stanza.size, line => {
     parts = List.filled_by(stanza[line].size, at => match stanza[line][at] {
-      :own(words) => fresh_prose("{stem}.{line}.{at}", words)
+      :own(words) => fresh_prose("own{stem}.{line}.{at}", words)
       :refrain(which) => passages[which]
     })
 
@@ -247,8 +247,13 @@ fn work_between(before: List<Text>, after: List<Text>) -> Tally {
 test "a join or a split gains and loses nothing, whatever is shared" (stanzas: Stanzas) {
   lines = List.filled_by(stanzas.size, at => lines_of(stanzas[at], "{at}"))
   (apart, joined) = (lines.flat_map(it => copy it), lines.map(it => it.join(" ")))
+
+  // A line with no words of its own may fit several stanzas, unless all are the same one passage.
+  echoes = apart.filter(line => not line.contains("own"))
+  is_settled = stanzas.size == 1 or passages.any(passage => echoes.all(line => line == passage))
+  in_doubt = if is_settled { 0 } else { echoes.sum(line => line.words().count()) }
   for work in [work_between(apart, joined), work_between(joined, apart)] {
-    expect work.gained() == 0 and work.lost() == 0
+    expect work.gained() <= in_doubt and work.lost() <= in_doubt
   }
 }
 
@@ -266,6 +271,14 @@ test "a join or a split hides none of the words that its save writes or deletes"
     expect fresh - 2 <= written_in(work) <= fresh + 2
     expect deleted - 2 <= work.reworked() <= deleted + 2
   }
+}
+
+test "a passage that's moved to or from a paragraph that has it twice isn't rework" {
+  (long, other) = (fresh_prose("long", 400), fresh_prose("other", 400))
+  shared: List<Text> = ["{passages[2]} {long}", "{other} {passages[2]}"]
+  twice: List<Text> = ["{passages[2]} {long} {passages[2]}", other]
+  expect work_between(shared, twice).reworked() <= 4
+  expect work_between(twice, shared).reworked() <= 4
 }
 
 // ## Renaming chapters

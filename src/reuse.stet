@@ -20,19 +20,19 @@ fn is_dropped_line(overlap: Overlap) -> Bool {
 // Looks for each arrival's phrases in `sought`. The result is keyed by index in `arrivals`.
 pub fn find_reuse(
   arrivals: [Placed],
-  take sought: List<List<Phrase>>,
+  sought: [List<Phrase>],
   take standing: List<Placed>,
   cuts: [Placed],
   drops: [Placed],
 ) -> Map<Int, Reuse> {
   (first_cut, first_drop) = (standing.size, standing.size + cuts.size)
   sources = standing + cuts + drops
-  matching = overlap.find_links(sources, arrivals, edit sought, :copied, it => {
+  links = overlap.find_copied(sources, arrivals, sought, it => {
     is_pasted(it) or (it.source >= first_drop and is_dropped_line(it))
   })
 
   var found = Map<Int, Reuse>()
-  for link in matching.links {
+  for link in links {
     closest = Reuse {
       from: sources[link.source].place,
       was_cut: link.source >= first_cut,

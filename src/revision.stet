@@ -1,5 +1,5 @@
 // Follows words from the paragraphs that left in a save to the ones that took their place.
-import ./overlap { Overlap, long_passage }
+import ./overlap { Overlap, Unmatched, long_passage }
 import ./paragraph { Paragraph, Phrase, Place, Placed, Words, total_words }
 import ./tally { Change, net_words }
 
@@ -52,24 +52,25 @@ pub fn follow(departed: [Placed], arrived: [Placed]) -> Revision {
   var arrivals =
     arrived.map(placed => Arrival { placed, from: none, gained: placed.paragraph.words, lost: 0 })
 
-  var unmatched = arrived.map(placed => placed.paragraph.phrases)
-  matching = overlap.find_links(departed, arrived, edit unmatched, :carried, is_related)
+  var rests = Map<Int, Unmatched>()
+  matching = overlap.find_carried(departed, arrived, edit rests, is_related)
   for link in matching.links {
     invariant net_gain(arrivals) - total_loss(departures)
       == total_words(arrived) - total_words(departed)
 
     edit departure = departures[link.source]
     edit arrival = arrivals[link.arrival]
-
-    // A link's words are an estimate, and neither side can spare more than it has left.
-    carried = min(link.words, min(departure.lost, arrival.gained))
-    departure.lost -= carried
-    arrival.gained -= carried
+    departure.lost -= link.words
+    arrival.gained -= link.words
     if departure.heir is none { departure.heir = link.arrival }
     if arrival.from is none { arrival.from = departure.placed.place }
   }
 
-  passages = find_passages(departures, matching.left, arrived, unmatched)
+  unmatched = List.filled_by(
+    arrived.size,
+    at => rests.get(at)?.phrases.keys() else arrived[at].paragraph.phrases,
+  )
+  passages = find_passages(departures, matching.left, arrived, rests)
   var removals = List<Departure>(), drops = List<Placed>(), moved_out = List<Change>()
   for at, departure in departures {
     invariant net_gain(arrivals)
@@ -82,7 +83,7 @@ pub fn follow(departed: [Placed], arrived: [Placed]) -> Revision {
     if moved > 0 { moved_out.push(move_from(departure, arrived, moved)) }
     if departure.next_version() is some(heir) {
       arrivals[heir].lost += departure.lost - moved
-      if dropped_by(departure, matching.left[at]) is some(drop) { drops.push(drop) }
+      if dropped_by(departure, matching.left[at].phrases) is some(drop) { drops.push(drop) }
     } else {
       removals.push(Departure { ..departure, lost: departure.lost - moved })
     }
@@ -91,34 +92,42 @@ pub fn follow(departed: [Placed], arrived: [Placed]) -> Revision {
   Revision { arrivals, removals, drops, moved_out, unmatched }
 }
 
-// About how many of the words that each departure lost are among the arrivals' `sought` phrases.
+// About how many of the words that each departure lost went to other paragraphs.
 fn find_passages(
   departures: [Departure],
-  left: Map<Int, Set<Phrase>>,
+  left: Map<Int, Unmatched>,
   arrived: [Placed],
-  take sought: List<List<Phrase>>,
+  take rests: Map<Int, Unmatched>,
 ) -> List<Size> {
-  var losers = List<Int>(), losses = List<Placed>()
-  for at, departure in departures {
-    if departure.lost < long_passage { continue }
-    var loss = departure.placed
-    if departure.heir is not none { loss.paragraph = Paragraph(departure.lost, left[at].keys()) }
-    losers.push(at)
-    losses.push(loss)
-  }
+  losers =
+    List.filled_by(departures.size, at => at).filter(at => departures[at].lost >= long_passage)
+  losses = losers.map(at => lost_part(departures[at].placed, left.get(at)))
+  found = overlap.find_carried(losses, arrived, edit rests, it => {
+    Overlap { ..it, smaller: min(it.smaller, departures[losers[it.source]].lost) }.is_passage()
+  })
 
   var words = List.filled(departures.size, Size(0))
-  for link in overlap.find_links(
-    losses,
-    arrived,
-    edit sought,
-    :carried,
-    it => it.is_passage(),
-  ).links {
-    words[losers[link.source]] += link.words
+  for loser in Set.of(found.links.map(link => link.source)) {
+    // Going by what's still missing counts the phrases that a passage shared with its paragraph.
+    (at, unfound) = (losers[loser], found.left[loser].phrases)
+    missing = if left.get(at) is some(rest) {
+      rest.phrases.count(it => unfound.has(it))
+    } else {
+      unfound.size
+    }
+
+    words[at] =
+      max(departures[at].lost - overlap.words_in(departures[at].placed.paragraph, missing), 0)
   }
 
   words
+}
+
+// As little of a paragraph as is sure to have all that it lost.
+fn lost_part(placed: Placed, left: read Unmatched?) -> Placed {
+  rest = left else return placed
+  if rest.repeated_passage() > 0 or rest.is_largely_repeats() { return placed }
+  Placed { place: placed.place, paragraph: Paragraph(rest.words, rest.phrases.keys()) }
 }
 
 // A passage leaves from the same place as the rest of what its paragraph lost.
