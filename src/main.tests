@@ -814,6 +814,23 @@ test "a refrain that's replaced as its paragraph is joined is writing and rework
   })
 }
 
+test "a passage that's pasted within its own paragraph is moved" with scenarios {
+  with_server(() => {
+    ann = sign_up("ann")
+    original = fresh_prose("a", 120)
+    for (pasted, fresh, most) in [(40, 0, 4), (40, 30, 36), (0, 40, 40)] {
+      book = start_book(ann)
+      save_on(ann, book, :monday, 0, [("one", [original])])
+      grown = "{original} {fresh_prose("a", pasted)} {fresh_prose("b", fresh)}"
+      receipt = only_save_on(ann, book, :tuesday, [("one", [grown])])
+      expect receipt.int_at("gained") == pasted + fresh and receipt.int_at("lost") == 0
+      revised = receipt.int_at("work.revised.gained")
+      expect fresh <= revised <= most
+      expect receipt.int_at("work.moved.gained") == pasted + fresh - revised
+    }
+  })
+}
+
 // ## When a day starts
 
 const views: List<Text> = ["saves", "net"]
