@@ -63,7 +63,7 @@ fn write_out(paragraphs: Paragraphs) -> Draft {
     for at, piece in pieces {
       stem = "fresh{number}.{at}"
       match piece {
-        // A set of fingerprints can't show that a paragraph has a passage twice.
+        // A paragraph that has a passage twice is only estimated, and has a test of its own.
         :pasted(which) => if used.add(which) { parts.push(passages[which]) }
         :touched_up(which) => if used.add(which) {
           parts.push(passages[which] + stem)
@@ -216,6 +216,33 @@ test "a short line that's dropped isn't new when it comes back by itself" {
   _ = record_prose(edit state, [("from", ["{sixty("ahead")} {behind}"])])
   tally = record_prose(edit state, [("to", [line])])
   expect tally.restored.gained == tally.gained() == line.words().count()
+}
+
+type CopiedWords = Int where 16 <= it <= 100
+
+// The same save may delete from the paragraph, write in it, and paste from another chapter too.
+test "a passage that's copied within its paragraph is moved, and hides no other edit" (
+  words: CopiedWords,
+  ahead: KeptWords,
+  fresh: KeptWords,
+  deleted: KeptWords,
+  is_inside: Bool,
+  has_other: Bool,
+) {
+  (passage, last) = (fresh_prose("passage", words), fresh_prose("last", 30))
+  start = "{fresh_prose("ahead", ahead)} {passage} {sixty("middle")}"
+  added = "{passage} {fresh_prose("fresh", fresh)} {if has_other { sixty("other") } else { "" }}"
+  var state = empty_book()
+  _ = record_prose(edit state, [
+    ("here", ["{start} {last} {fresh_prose("deleted", deleted)}"]),
+    ("elsewhere", [sixty("other")]),
+  ])
+
+  grown = if is_inside { "{start} {added} {last}" } else { "{start} {last} {added}" }
+  work = record_prose(edit state, [("here", [grown])])
+  expect fresh - 2 <= written_in(work) <= fresh + 6
+  expect work.moved.gained == work.gained() - written_in(work)
+  expect deleted - 2 <= work.reworked() <= deleted + 4
 }
 
 // ## Joining and splitting
