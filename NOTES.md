@@ -53,6 +53,8 @@ Rules 1 to 8 hold in both views. In the net view, 1 and 2 are about text from ea
   needs eight fingerprints, and over 1/32 of those on the smaller side. One side is the paragraph
   that it lands in, and the other is the paragraph that it came from, or all that one save dropped
   from that. So very repetitive prose has a few percent of its fresh words shown as moved.
+- A passage that's pasted within its own paragraph is moved, if it's as long as one from elsewhere
+  has to be. So is one that a save types twice into an existing paragraph. Deleting either is rework.
 - A line of under eight fingerprints that's joined to a longer one counts as written. By itself,
   it's recognized if it's about all that was cut or dropped from its paragraph.
 - If one save both moves and edits a paragraph, the rework goes to the chapter that it ends up in.

@@ -1,8 +1,8 @@
 // Classifies what a save did to each paragraph.
 import ./pairing
-import ./paragraph { Digest, Phrase, Place, Placed, has_copy, total_words }
+import ./paragraph { Digest, Place, Placed, has_copy, total_words }
 import ./reuse { Reuse }
-import ./revision { Arrival, Departure }
+import ./revision { Addition, Arrival, Departure }
 import ./tally { Change, Kind, is_writing, net_words, times_written, written_words }
 
 // The rest of the manuscript, which a save's paragraphs may have come from.
@@ -77,7 +77,7 @@ pub fn compare(before: [Placed], after: [Placed], history: History) -> Compariso
   })
 
   standing = known + paired.departed + revised.drops + history.untouched
-  credited = discount_reuse(discount_twins(arrivals), revised.unmatched, standing, history)
+  credited = discount_reuse(discount_twins(arrivals), revised.additions, standing, history)
   changes = moves + credited + removals + revised.moved_out
   Comparison { changes, departed: paired.departed, drops: revised.drops }
 }
@@ -166,12 +166,11 @@ fn find_originals(changes: [Change]) -> Map<Digest, Int> {
 
 fn is_credited(change: Change) -> Bool { change.kind == :new or change.kind == :revised }
 
-// Takes what was pasted from `standing`, or from recent cuts and drops, out of the words that seem
-// to be written. It goes by each paragraph's `unmatched` phrases, since the others were never
-// counted as gained.
+// Takes what was pasted from `standing`, from recent cuts and drops, or within a paragraph, out of
+// the words that seem to be written. It goes by `additions`, since nothing else counted as gained.
 fn discount_reuse(
   changes: [Change],
-  take unmatched: List<List<Phrase>>,
+  take additions: List<Addition>,
   take standing: List<Placed>,
   history: History,
 ) -> List<Change> {
@@ -188,11 +187,11 @@ fn discount_reuse(
   }
 
   for index, change in changes {
-    if not is_suspect(change) { unmatched[index] = [] }
+    if not is_suspect(change) { additions[index] = Addition {} }
   }
 
   arrivals = changes.map(change => change.placed)
-  reused = reuse.find_reuse(arrivals, unmatched, standing, history.cuts, history.drops)
+  reused = reuse.find_reuse(arrivals, additions, standing, history.cuts, history.drops)
 
   var discounted = List<Change>()
   for index, change in changes {

@@ -193,6 +193,12 @@ test "a sentence that two long paragraphs share has moved only if one of them dr
   ]
 }
 
+test "a paragraph isn't all repeats, even if its last version had more phrases than words" {
+  before = paragraph.place_in("one", [paragraph.Paragraph(1, [1, 2])])
+  after = paragraph.place_in("one", [paragraph.Paragraph(6, [1])])
+  expect Tally.of(compare(before, after, History {}).changes).moved.gained == 5
+}
+
 test "a tally adds up each kind of change" {
   before = chapter("one", [storm, letter])
   after = chapter("two", [letter, dawn, "the end"])

@@ -212,8 +212,11 @@ fn words_in_common(a: Paragraph, b: Paragraph, phrase_count: Size) -> Size {
 // How many more words a paragraph has than `other` would with as many phrases, or 0 if they're too
 // few for a passage. If that's fewer phrases, it may have lost as little as a word with each.
 fn repeated_words(paragraph: Paragraph, other: Paragraph) -> Size {
+  claim result < paragraph.words
+
   count = paragraph.phrases.size
-  extra = paragraph.words - max(words_in(other, count), other.words + count - other.phrases.size)
+  expected = max(words_in(other, count), other.words + count - other.phrases.size)
+  extra = paragraph.words - max(expected, 1)  // Its first word repeats nothing.
   is_passage = extra >= words_in(other, long_passage)
     and chance_part * extra > min(paragraph.words, other.words)
   if is_passage { extra } else { 0 }

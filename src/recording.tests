@@ -240,7 +240,9 @@ test "a passage that's copied within its paragraph is moved, and hides no other 
 
   grown = if is_inside { "{start} {added} {last}" } else { "{start} {last} {added}" }
   work = record_prose(edit state, [("here", [grown])])
-  expect fresh - 2 <= written_in(work) <= fresh + 6
+
+  // Up to three joins count two words each, and a phrase's share of words is a little over one.
+  expect fresh - 2 <= written_in(work) <= fresh + if has_other { 9 } else { 6 }
   expect work.moved.gained == work.gained() - written_in(work)
   expect deleted - 2 <= work.reworked() <= deleted + 4
 }

@@ -1,6 +1,7 @@
 // Finds paragraphs that look new, but were pasted from elsewhere and edited before the save.
 import ./overlap { Overlap, long_passage }
-import ./paragraph { Phrase, Place, Placed }
+import ./paragraph { Paragraph, Place, Placed }
+import ./revision { Addition }
 
 // About `words` of the arrival's words came from something that an earlier save cut or dropped, or
 // that the manuscript still had.
@@ -17,14 +18,23 @@ fn is_dropped_line(overlap: Overlap) -> Bool {
   2 * overlap.shared > overlap.smaller and overlap.larger - overlap.shared < long_passage
 }
 
-// Looks for each arrival's phrases in `sought`. The result is keyed by index in `arrivals`.
+// Looks for what each arrival added. The result is keyed by index in `arrivals`.
 pub fn find_reuse(
-  arrivals: [Placed],
-  sought: [List<Phrase>],
+  take arrivals: List<Placed>,
+  additions: [Addition],
   take standing: List<Placed>,
   cuts: [Placed],
   drops: [Placed],
 ) -> Map<Int, Reuse> {
+  // Otherwise the repeated words would be counted again, in the share of each pasted phrase.
+  for at, addition in additions {
+    edit whole = arrivals[at].paragraph
+    if addition.repeated > 0 {
+      whole = Paragraph(whole.words - addition.repeated, whole.phrases)
+    }
+  }
+
+  sought = additions.map(addition => addition.phrases)
   (first_cut, first_drop) = (standing.size, standing.size + cuts.size)
   sources = standing + cuts + drops
   links = overlap.find_copied(sources, arrivals, sought, it => {
@@ -40,6 +50,12 @@ pub fn find_reuse(
     }
 
     found.get_or_insert(link.arrival, closest).words += link.words
+  }
+
+  for at, addition in additions {
+    if addition.repeated == 0 { continue }
+    itself = Reuse { from: arrivals[at].place, was_cut: false, words: 0 }
+    found.get_or_insert(at, itself).words += addition.repeated
   }
 
   found

@@ -10,15 +10,19 @@ pub data Arrival { placed: Placed, from: Place?, gained: Size, lost: Size }
 // `lost` is its words that weren't carried over, and `heir` is the arrival that took most of it.
 pub data Departure { placed: Placed, heir: Int?, lost: Size }
 
+// What an arrival has that wasn't carried over: phrases, and words that only repeat a passage in
+// it.
+pub data Addition { phrases: List<Phrase> = [], repeated: Size = 0 }
+
 // `removals` is the departures that didn't live on in an arrival, and `drops` is what each of the
 // others lost. `moved_out` is the passages that went to other paragraphs, which neither arrivals
-// nor removals count as lost. `unmatched` has each arrival's phrases that weren't carried over.
+// nor removals count as lost. `additions` has one for each arrival.
 pub data Revision {
   arrivals: List<Arrival>,
   removals: List<Departure>,
   drops: List<Placed>,
   moved_out: List<Change>,
-  unmatched: List<List<Phrase>>,
+  additions: List<Addition>,
 }
 
 // Changing one word changes every phrase that it's in, so a hard revision keeps few of them.
@@ -66,10 +70,11 @@ pub fn follow(departed: [Placed], arrived: [Placed]) -> Revision {
     if arrival.from is none { arrival.from = departure.placed.place }
   }
 
-  unmatched = List.filled_by(
-    arrived.size,
-    at => rests.get(at)?.phrases.keys() else arrived[at].paragraph.phrases,
-  )
+  additions = List.filled_by(arrived.size, at => {
+    rest = rests.get(at) else return Addition { phrases: arrived[at].paragraph.phrases }
+    Addition { phrases: rest.phrases.keys(), repeated: rest.repeated_passage() }
+  })
+
   passages = find_passages(departures, matching.left, arrived, rests)
   var removals = List<Departure>(), drops = List<Placed>(), moved_out = List<Change>()
   for at, departure in departures {
@@ -89,7 +94,7 @@ pub fn follow(departed: [Placed], arrived: [Placed]) -> Revision {
     }
   }
 
-  Revision { arrivals, removals, drops, moved_out, unmatched }
+  Revision { arrivals, removals, drops, moved_out, additions }
 }
 
 // About how many of the words that each departure lost went to other paragraphs.
