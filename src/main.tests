@@ -666,6 +666,59 @@ test "what a day cuts from a replaced chapter counts for no chapter" with scenar
   })
 }
 
+// Posts Tuesday's saves, of which the last is a rename. `was` is the net ranking just before that,
+// and `now` is the one just after it, and once the day is over.
+fn expect_rankings(
+  writer: TestClient,
+  monday: [Draft],
+  tuesday: [List<Draft>],
+  was: [Text],
+  now: [Text],
+) {
+  book = start_book(writer)
+  save_on(writer, book, :monday, 0, monday)
+  for at, drafts in tuesday {
+    if at == tuesday.size - 1 { expect ranking(writer, "{book}/chapters?view=net") == was }
+    save_on(writer, book, :tuesday, at, drafts)
+  }
+
+  expect ranking(writer, "{book}/chapters?view=net") == now
+  save_on(writer, book, :wednesday, 0, [("zzz", [dawn])])
+  expect ranking(writer, "{book}/chapters?view=net") == now + [Text("zzz 0")]
+}
+
+test "renaming one chapter doesn't change another's net rework" with scenarios {
+  with_server(() => {
+    ann = sign_up("ann")
+    (whole, half) = (fresh_prose("a", 120), sixty("a"))
+    expect_rankings(
+      ann,
+      monday: [("one", [whole])],
+      tuesday: [[("one", [half])], [("backup", [half])], [("one", []), ("two", [half])]],
+      was: ["one 60", "backup 0"],
+      now: ["two 60", "backup 0"],
+    )
+
+    (head, tail) = (excerpt("a", 0, 50), excerpt("a", 70, 120))
+    expect_rankings(
+      ann,
+      monday: [("one", [whole]), ("two", [sixty("b")])],
+      tuesday: [[("one", [head]), ("two", [sixty("b"), tail])], [("one", []), ("zed", [head])]],
+      was: ["one 20", "two 0"],
+      now: ["zed 20", "two 0"],
+    )
+
+    longer: List<Text> = [fresh_prose("b", 20), fresh_prose("a", 65)]
+    expect_rankings(
+      ann,
+      monday: [("a", [storm, half]), ("b", [fresh_prose("b", 20), half])],
+      tuesday: [[("a", [storm]), ("b", longer)], [("b", []), ("c", longer)]],
+      was: ["a 60", "b 0"],
+      now: ["a 60", "c 0"],
+    )
+  })
+}
+
 test "whatever fails as saves race to begin a day, both days keep their net work" with scenarios {
   with_server(() => {
     ann = sign_up("ann")
