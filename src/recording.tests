@@ -641,3 +641,72 @@ test "swapping two chapters' names changes the net rework of neither" (
 fn titled(book: [Stretches], at: Int) -> List<Text> {
   [Text("title{at}")] + book[at].map(stretch => stretch.prose())
 }
+
+// ## A day of edits and renames
+
+type Shelf = Int where 0 <= it <= 4
+type Chore = write(Shelf, Stretches) | add(Shelf, Stretch) | rename(Shelf, Shelf) | next_day
+type Chores = List<Chore> where it.size <= 12
+
+// A manuscript and its prose. Each chapter is named for its index in `book`.
+type Desk { state: State, book: List<List<Text>>, day: Int = 0 }
+
+fn Desk.new(morning: [Stretches]) -> Desk {
+  var desk = Desk { state: empty_book(), book: List.filled(5, List<Text>()) }
+  for at, stretches in morning { desk.perform(:write(at + 1, stretches)) }
+  desk.perform(:next_day)
+  desk
+}
+
+fn Desk.perform(edit self, chore: Chore) {
+  match chore {
+    :write(at, stretches) => @book[at] = stretches.map(stretch => stretch.prose())
+    :add(at, stretch) => @book[at].push(stretch.prose())
+    :rename(from, to) => if not @book[from].is_empty() and @book[from] != @book[to] {
+      @book[to] = @book[from]
+      @book[from] = []
+    }
+    :next_day => @day += 1
+  }
+
+  _ = record_prose(edit @state, List.filled_by(@book.size, at => ("{at}", @book[at])), @day)
+}
+
+// Each chapter's rework in the two views.
+fn Desk.rework(self) -> Map<Text, (Int, Int)> {
+  net = net_by_name(@state)
+  Map.of_pairs(
+    work_by_name(@state).map((name, work) => (copy name, (work.reworked(), net[name].reworked())))
+  )
+}
+
+fn expect_renames_keep_rework(morning: [Stretches], chores: [Chore]) {
+  var desk = Desk(morning)
+  for chore in chores { desk.perform(chore) }
+  for from, prose in desk.book {
+    for to, replaced in desk.book {
+      if prose.is_empty() or not replaced.is_empty() { continue }
+      var renamed = copy desk, expected = desk.rework()
+      own = expected.swap_remove("{from}") else panic("a chapter with prose is ranked")
+      expected["{to}"] = own
+      for chore in [Chore.rename(from, to), :next_day] {
+        renamed.perform(chore)
+        expect renamed.rework() == expected
+      }
+    }
+  }
+}
+
+test "no rename changes any chapter's rework" (morning: [Stretches; 3], chores: Chores) {
+  expect_renames_keep_rework(morning, chores)
+}
+
+// Two chapters have an equal claim to a paragraph, so their order decides.
+test "a rename keeps the order of a chapter that was renamed, deleted and written again" {
+  (whole, half) = (Stretch { stem: 0, start: 0, tens: 4 }, Stretch { stem: 0, start: 0, tens: 2 })
+  other = Stretch { ..half, stem: 1 }
+  expect_renames_keep_rework(
+    [[other], [whole]],
+    [:rename(1, 4), :write(4, []), :next_day, :write(2, []), :add(3, half), :add(4, half)],
+  )
+}
