@@ -82,15 +82,27 @@ fn State.keep_openings(edit self, id: Str, save: Save) {
       )
     }
 
-    if @openings.read((id, name), it => it.paragraphs.is_empty()) is some(is_new) {
-      // Otherwise a day could leave more rows than one change can remove.
-      if is_new and saved.is_empty() { @openings.remove((id, name)) }
-    } else {
+    if not @openings.has((id, name)) {
       paragraphs = @chapters.get((id, name))?.paragraphs else []
       if paragraphs != saved {
         @openings.put((id, name), Opening { id: chapter_id(@chapter_ids, id, name), paragraphs })
       }
     }
+  }
+}
+
+// Forgets the names that were only used for part of the day, or it could leave more rows than one
+// change can remove. The name that a chapter was begun under is kept for as long as the chapter is.
+fn State.forget_unused_names(edit self, id: Str) {
+  claim @differs_only_in(old self, id)
+  claim @has_openings_of(old self, id)
+
+  standing =
+    Set.of(@chapters.keys_in(:under(id)).map(((_, name)) => chapter_id(@chapter_ids, id, name)))
+  for (_, name) in @openings.keys_in(:under(id)) {
+    is_unused =
+      @openings.read((id, name), it => it.paragraphs.is_empty() and not standing.has(it.id))
+    if is_unused == true and not @chapters.has((id, name)) { @openings.remove((id, name)) }
   }
 }
 

@@ -9,9 +9,10 @@ fn DaySoFar.work_by_chapter(self, changes: [Change]) -> Map<ChapterId, Tally> {
   if @renamed.is_empty() { return work }
 
   unrenamed = @shares_without_renames()
-  for chapter in @renamed {
-    work[chapter] =
-      Tally.of(with_losses_of(shares.get(chapter) else [], unrenamed.get(chapter) else []))
+  for chapter in Set.of(shares.keys() + unrenamed.keys()) {
+    share = shares.get(chapter) else []
+    own = Tally.of(with_losses_of(share, unrenamed.get(chapter) else []))
+    if @renamed.has(chapter) or own.reworked() != Tally.of(share).reworked() { work[chapter] = own }
   }
 
   work
@@ -31,14 +32,11 @@ fn share_out(
 }
 
 // A comparison goes by names, so it can take a renamed chapter's paragraph for a revision of its
-// namesake's, and charge it with words that it never had. This one knows each chapter by its id.
+// namesake's, or charge its losses to a third. This one knows each chapter by its id.
 fn DaySoFar.shares_without_renames(self) -> Map<ChapterId, List<Change>> {
   discarded = Map.of(@openings, ((_, opening)) => (opening.id, Set.of(opening.discarded)))
-  first_names = Map.of(@first_chapters(), chapter => (chapter.id, chapter.name))
   first = named_by_id(@first_chapters())
-
-  // Their order settles ties, so a rename mustn't change that either.
-  last = named_by_id(@chapters.sorted_by(it => first_names.get(it.id) else it.id.first_name))
+  last = named_by_id(@in_first_order())
   var before = List<Placed>(), history = copy @history
   for chapter in first {
     for placed in take place_in(chapter.name, chapter.paragraphs) {
@@ -53,6 +51,20 @@ fn DaySoFar.shares_without_renames(self) -> Map<ChapterId, List<Change>> {
   }
 
   share_out(compare.compare(before, place_all(last), history).changes, first, last)
+}
+
+// The chapters, in order of the first name that each had that day. Their order settles ties, so a
+// rename mustn't change it.
+fn DaySoFar.in_first_order(self) -> List<NamedChapter> {
+  // One that's renamed, deleted and put back has an empty opening too, under its later name.
+  var names = Map<ChapterId, Text>()
+  for chapter in @first_chapters() {
+    if not chapter.paragraphs.is_empty() or not names.has(chapter.id) {
+      names[chapter.id] = chapter.name
+    }
+  }
+
+  @chapters.sorted_by(it => (names.get(it.id) else it.id.first_name, it.id.since, it.id.first_name))
 }
 
 fn named_by_id(chapters: [NamedChapter]) -> List<NamedChapter> {

@@ -246,6 +246,7 @@ pub fn State.record(edit self, writer: Writer, save: Save, now: Moment) -> Recei
   @add_to_day(id, day, changes, length)
   @note_discarded(id, renames, changes)
   @credit_chapters(id, renames, day, changes)
+  @forget_unused_names(id)
   prove if @open_days.has(id) { @has_openings_of(begun, id) }
   prove if (old @open_days).row(id)?.date == day { @keeps_opening_history(old self, id) }
   prove if (old @open_days).row(id)?.date == day { @has_openings_of(old self, id) }
