@@ -666,7 +666,13 @@ test "what a day cuts from a replaced chapter counts for no chapter" with scenar
   })
 }
 
-// Posts Tuesday's saves, of which the last is a rename. `was` is the net ranking just before that,
+fn expect_in_both_views(writer: TestClient, book: Str, ranked: [Text]) {
+  for view in ["saves", "net"] {
+    expect ranking(writer, "{book}/chapters?view={view}") == ranked
+  }
+}
+
+// Posts Tuesday's saves, of which the last is a rename. `was` is the ranking just before that,
 // and `now` is the one just after it, and once the day is over.
 fn expect_rankings(
   writer: TestClient,
@@ -678,13 +684,13 @@ fn expect_rankings(
   book = start_book(writer)
   save_on(writer, book, :monday, 0, monday)
   for at, drafts in tuesday {
-    if at == tuesday.size - 1 { expect ranking(writer, "{book}/chapters?view=net") == was }
+    if at == tuesday.size - 1 { expect_in_both_views(writer, book, was) }
     save_on(writer, book, :tuesday, at, drafts)
   }
 
-  expect ranking(writer, "{book}/chapters?view=net") == now
+  expect_in_both_views(writer, book, now)
   save_on(writer, book, :wednesday, 0, [("zzz", [dawn])])
-  expect ranking(writer, "{book}/chapters?view=net") == now + [Text("zzz 0")]
+  expect_in_both_views(writer, book, now + [Text("zzz 0")])
 }
 
 test "renaming one chapter doesn't change another's net rework" with scenarios {
@@ -716,6 +722,46 @@ test "renaming one chapter doesn't change another's net rework" with scenarios {
       was: ["a 60", "b 0"],
       now: ["a 60", "c 0"],
     )
+  })
+}
+
+test "a draft doesn't get the net rework of an edited chapter that it replaces" with scenarios {
+  with_server(() => {
+    ann = sign_up("ann")
+    mixed: List<Text> = ["{sixty("a")} {sixty("b")}"]
+    for own in [0, 20] {
+      expect_rankings(
+        ann,
+        monday: [("one", [fresh_prose("a", 120)]), ("draft", if own == 0 { [] } else { [storm] })],
+        tuesday: [
+          [("one", [fresh_prose("a", 121)])],
+          [("draft", mixed)],
+          [("draft", []), ("one", mixed)],
+        ],
+        was: ["draft {own}", "one 0"],
+        now: ["one {own}"],
+      )
+    }
+  })
+}
+
+test "a draft doesn't get the rework of a restored chapter that it replaces" with scenarios {
+  with_server(() => {
+    ann = sign_up("ann")
+    whole = fresh_prose("a", 120)
+    for is_put_back in [false, true] {
+      book = start_book(ann)
+      save_on(ann, book, :monday, 0, [("one", [whole]), ("draft", [sixty("b")])])
+      save_on(ann, book, :tuesday, 0, [("one", []), ("two", [whole])])
+      if is_put_back {
+        save_on(ann, book, :tuesday, 1, [("two", [])])
+        save_on(ann, book, :tuesday, 2, [("two", [whole])])
+      }
+
+      save_on(ann, book, :tuesday, 3, [("draft", []), ("two", [sixty("b")])])
+      save_on(ann, book, :tuesday, 4, [("two", [sixty("b"), sixty("a")])])
+      expect_in_both_views(ann, book, ["two 0"])
+    }
   })
 }
 
