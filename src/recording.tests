@@ -685,7 +685,7 @@ fn expect_renames_keep_rework(morning: [Stretches], chores: [Chore]) {
   for chore in chores { desk.perform(chore) }
   for from, prose in desk.book {
     for to, replaced in desk.book {
-      if prose.is_empty() or not replaced.is_empty() { continue }
+      if prose.is_empty() or prose == replaced { continue }
       var renamed = copy desk, expected = desk.rework()
       own = expected.swap_remove("{from}") else panic("a chapter with prose is ranked")
       expected["{to}"] = own
@@ -709,4 +709,45 @@ test "a rename keeps the order of a chapter that was renamed, deleted and writte
     [[other], [whole]],
     [:rename(1, 4), :write(4, []), :next_day, :write(2, []), :add(3, half), :add(4, half)],
   )
+}
+
+// The draft has a text of its own, which it never loses.
+test "a draft can take any of what it replaced, and have no rework" (
+  original: Stretches,
+  versions: List<Stretches>,
+  is_renamed: Bool,
+  taken: Stretches,
+) {
+  var desk = Desk([original])
+  desk.book[4] = [sixty("draft")]
+  at = if is_renamed { 2 } else { 1 }
+  desk.perform(:rename(1, at))
+  if desk.book[at].is_empty() { return }
+  for version in versions.first_items(3) { desk.perform(:write(at, version)) }
+  if desk.book[at].is_empty() { desk.perform(:write(at, original)) }
+
+  desk.perform(:rename(4, at))
+  for stretch in taken { desk.perform(:add(at, stretch)) }
+  expect desk.rework()["{at}"] == (0, 0)
+}
+
+test "what a draft moved into the chapter that it replaces isn't its rework" (
+  kept: AddedWords,
+  words: PassageWords,
+  behind: KeptWords,
+  deleted: KeptWords,
+) {
+  (start, passage, end) =
+    (fresh_prose("start", kept), fresh_prose("passage", words), fresh_prose("end", behind))
+  var desk = Desk([])
+  desk.book[0] = [sixty("own"), "{start} {passage} {end} {fresh_prose("deleted", deleted)}"]
+  desk.book[1] = [fresh_prose("host", 400)]
+  desk.perform(:next_day)
+  desk.book[0] = [sixty("own"), "{start} {end}"].filter(prose => not prose.is_blank())
+  desk.book[1] = ["{fresh_prose("host", 400)} {passage}"]
+  desk.perform(:next_day)
+
+  was = desk.rework()["0"]
+  desk.perform(:rename(0, 1))
+  expect desk.rework()["1"] == was
 }
