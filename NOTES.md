@@ -15,7 +15,7 @@ None.
    totals, and nobody else sees anything.
 7. Nothing that I save in a week changes what my editor sees before that week has ended.
 8. Renaming a chapter never changes its rework, or gives it another's. A rename that replaces no
-   chapter changes no chapter's rework.
+   chapter changes no chapter's rework, and a chapter never gets the rework of one that it replaces.
 9. How often I save during a day never changes that day's net work.
 10. Once a later day has a save, a day's net work never changes.
 11. Changing the hour at which my day starts never moves a recorded save to another day.
@@ -67,6 +67,8 @@ Rules 1 to 8 hold in both views. In the net view, 1 and 2 are about text from ea
 - A rename's paragraphs count as moved in the renamed chapter's work. What the save cuts from the
   chapter that it replaces is in the day's work, and in no chapter's. Renames from before they were
   followed stay as they were.
+- What goes with a replaced chapter is no chapter's net rework, even if it was moved there that day.
+  The others keep the rework that they had. A rename to the name of a deleted chapter replaces none.
 - Every chapter's net losses are worked out as if none had been renamed. So on a day with a rename,
   the chapters' net work may not add up to the day's.
 - A save that changes tens of thousands of paragraphs can get 413 although it's within the limits,

@@ -431,6 +431,11 @@ spec fn State.has_openings_of(self, earlier: State, id: Str) -> Bool {
   every name: Text { @opening_text(id, name) == earlier.opening_text(id, name) }
 }
 
+spec fn State.has_open_day_of(self, earlier: State, id: Str) -> Bool {
+  (now, was) = (@open_days.row(id), earlier.open_days.row(id))
+  now?.date == was?.date and now?.earlier_saves == was?.earlier_saves
+}
+
 // Whether this day is open, and began with the chapters that `earlier` has.
 spec fn State.opens_day(self, earlier: State, id: Str, date: Date) -> Bool {
   opaque
@@ -448,7 +453,7 @@ spec fn State.continues_day(self, earlier: State, id: Str, date: Date) -> Bool {
   if earlier.open_days.row(id) is some(open)
       and open.date == date
       and open.earlier_saves <= earlier.saves.count_in(:under(id)) {
-    @open_days.row(id) == open
+    @has_open_day_of(earlier, id)
       and @has_history_of(earlier, id, open.earlier_saves)
       and @has_openings_of(earlier, id)
   }

@@ -12,11 +12,31 @@ pub const day_time = 60s
 pub const day_memory = 4 << 30
 
 // `earlier_saves` is how many saves the manuscript had before that day.
-data OpenDay { date: Date, earlier_saves: Int }
+data OpenDay { date: Date, earlier_saves: Int, corrections: Corrections = Map() }
 
-// A chapter as it was when the open day began. If a rename has replaced it since, `discarded` is
-// those of its paragraphs that the rename cut.
-data Opening { id: ChapterId, paragraphs: List<Paragraph>, discarded: List<Digest> = [] }
+// Without a replaced chapter, the other paragraphs can match up a little differently. These are the
+// words to add to each chapter's rework, so that the rename leaves it as it was.
+type Corrections = Map<ChapterId, Int>
+
+// A chapter as it was when the open day began. If a paragraph's words have since gone with a
+// chapter that a rename replaced, `remnants` has its position, and whatever is left of it.
+data Opening { id: ChapterId, paragraphs: List<Paragraph>, remnants: Map<Int, Paragraph?> = Map() }
+
+Opening is store.Row {
+  version = 2
+  fn upgrade(take earlier: OpeningV1) -> Opening {
+    discarded = Set.of(earlier.discarded)
+    var remnants = Map<Int, Paragraph?>()
+    for at, paragraph in earlier.paragraphs {
+      if discarded.has(paragraph.digest) { remnants[at + 1] = none }
+    }
+
+    Opening { id: earlier.id, paragraphs: earlier.paragraphs, remnants }
+  }
+}
+
+data OpeningV1 { id: ChapterId, paragraphs: List<Paragraph>, discarded: List<Digest> = [] }
+OpeningV1 is store.Row
 
 // ## Recording
 
@@ -135,6 +155,7 @@ data DaySoFar {
   chapters: List<NamedChapter>,
   openings: List<(Text, Opening)>,
   renamed: Set<ChapterId>,
+  corrections: Corrections,
   history: History,
 }
 
@@ -171,7 +192,13 @@ fn State.day_so_far(self, id: Str, open: OpenDay) -> DaySoFar {
     NameHolders { name, was: opening.id, now: chapter_id(@chapter_ids, id, name) }
   })
 
-  DaySoFar { chapters, openings, renamed: open.find_renamed(holders), history }
+  DaySoFar {
+    chapters,
+    openings,
+    renamed: open.find_renamed(holders),
+    corrections: open.corrections,
+    history,
+  }
 }
 
 // Those that had gone by the save with this number.

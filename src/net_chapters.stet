@@ -1,21 +1,35 @@
 // Sharing out a day's net work among its chapters.
 part of state
 
+import ./replacing { Replacement, Trace }
+import ./save { Save }
 import ./tally { Change }
 
 fn DaySoFar.work_by_chapter(self, changes: [Change]) -> Map<ChapterId, Tally> {
   shares = share_out(changes, @first_chapters(), @chapters)
   var work = Map.of_pairs(shares.map((chapter, share) => (copy chapter, Tally.of(share))))
-  if @renamed.is_empty() { return work }
+
+  // A chapter that was renamed and renamed back may have replaced another meanwhile.
+  has_replaced =
+    not @corrections.is_empty() or @openings.any(((_, it)) => not it.remnants.is_empty())
+  if @renamed.is_empty() and not has_replaced { return work }
 
   unrenamed = @shares_without_renames()
-  for chapter in Set.of(shares.keys() + unrenamed.keys()) {
+  for chapter in Set.of(shares.keys() + unrenamed.keys() + @corrections.keys()) {
     share = shares.get(chapter) else []
     own = Tally.of(with_losses_of(share, unrenamed.get(chapter) else []))
-    if @renamed.has(chapter) or own.reworked() != Tally.of(share).reworked() { work[chapter] = own }
+    rework = @corrected(chapter, own.reworked())
+    if @renamed.has(chapter) or rework != Tally.of(share).reworked() {
+      work[chapter] = own.with_rework(rework)
+    }
   }
 
   work
+}
+
+// Later saves may have put back the words that a correction takes off.
+fn DaySoFar.corrected(self, chapter: ChapterId, rework: Int) -> Size {
+  max(rework + (@corrections.get(chapter) else 0), 0)
 }
 
 // A removal's place has a name from the start of the day, and any other change's from its end.
@@ -34,23 +48,41 @@ fn share_out(
 // A comparison goes by names, so it can take a renamed chapter's paragraph for a revision of its
 // namesake's, or charge its losses to a third. This one knows each chapter by its id.
 fn DaySoFar.shares_without_renames(self) -> Map<ChapterId, List<Change>> {
-  discarded = Map.of(@openings, ((_, opening)) => (opening.id, Set.of(opening.discarded)))
-  first = named_by_id(@first_chapters())
-  last = named_by_id(@in_first_order())
-  var before = List<Placed>(), history = copy @history
-  for chapter in first {
-    for placed in take place_in(chapter.name, chapter.paragraphs) {
-      // What went with a replaced chapter is no chapter's loss, so it's taken as already cut.
-      if discarded.get(chapter.id) is some(digests) and digests.has(placed.paragraph.digest) {
-        history.gone[placed.paragraph.digest] = placed.place
-        history.cuts.push(placed)
+  (first, last) = (named_by_id(@first_chapters()), named_by_id(@in_first_order()))
+  (before, discarded) = @first_text()
+
+  // What went with a replaced chapter is no chapter's loss, so it's taken as already cut.
+  var history = copy @history
+  standing = Set.of(before.map(it => it.paragraph.digest))
+  for placed in discarded {
+    if not standing.has(placed.paragraph.digest) {
+      history.gone[placed.paragraph.digest] = placed.place
+    }
+
+    history.cuts.push(placed)
+  }
+
+  share_out(compare.compare(before, place_all(last), history).changes, first, last)
+}
+
+// Returns what replaced chapters have left of the text that the day began with, and the paragraphs
+// that they took from. Both have chapters named by id.
+fn DaySoFar.first_text(self) -> (List<Placed>, List<Placed>) {
+  remnants = Map.of(@openings, ((name, opening)) => (name, opening.remnants))
+  var left = List<Placed>(), discarded = List<Placed>()
+  for chapter in @first_chapters() {
+    for placed in take place_in(chapter.id.label(), chapter.paragraphs) {
+      if remnants.get(chapter.name) is some(own)
+          and own.get(placed.place.position) is some(remnant) {
+        if remnant is some(paragraph) { left.push(Placed { place: placed.place, paragraph }) }
+        discarded.push(placed)
       } else {
-        before.push(placed)
+        left.push(placed)
       }
     }
   }
 
-  share_out(compare.compare(before, place_all(last), history).changes, first, last)
+  (left, discarded)
 }
 
 // The chapters, in order of the first name that each had that day. Their order settles ties, so a
@@ -67,8 +99,10 @@ fn DaySoFar.in_first_order(self) -> List<NamedChapter> {
   @chapters.sorted_by(it => (names.get(it.id) else it.id.first_name, it.id.since, it.id.first_name))
 }
 
+fn ChapterId.label(self) -> Text { "{@since} {@first_name}" }
+
 fn named_by_id(chapters: [NamedChapter]) -> List<NamedChapter> {
-  chapters.map(it => NamedChapter { ..it, name: "{it.id.since} {it.id.first_name}" })
+  chapters.map(it => NamedChapter { ..it, name: it.id.label() })
 }
 
 // Both are one chapter's changes. A paragraph that loses words in either gets those in `other`.
@@ -102,25 +136,86 @@ fn OpenDay.find_renamed(self, names: [NameHolders]) -> Set<ChapterId> {
   renamed
 }
 
-// Notes what a save cut from the chapters that it replaced. Call it before they lose their names.
-fn State.note_discarded(edit self, id: Str, renames: Renames, changes: [Change]) {
-  claim @differs_only_in(old self, id)
-  claim @has_openings_of(old self, id)
+// What the open day has to keep when a save replaces chapters. `remnants` is keyed like `openings`.
+data Replaced { remnants: Map<Text, Map<Int, Paragraph?>>, corrections: Corrections }
 
-  var discarded = Map<ChapterId, Set<Digest>>()
-  for change in changes {
-    Placed { place, paragraph } = change.placed
-    if change.kind == :cut and renames.old_names.has(place.chapter) {
-      discarded.get_or_insert(chapter_id(@chapter_ids, id, place.chapter), Set())
-        .add(paragraph.digest)
+// Call this once the save's chapters have their openings, and before it changes any.
+fn State.find_replaced(self, id: Str, save: Save, renames: Renames) -> Replaced? {
+  names = Set.of(renames.old_names.keys().filter(name => @chapters.has((id, name))))
+    .difference(renames.vacated)
+  if names.is_empty() { return none }
+
+  @day_so_far(id, try @open_days.get(id)).replace(Replacement {
+    chapters: Set.of(names.map(name => chapter_id(@chapter_ids, id, name).label())),
+    rescued: @find_rescued(id, save, renames, names),
+  })
+}
+
+fn DaySoFar.replace(take self, replacement: Replacement) -> Replaced {
+  was = @uncorrected_rework()
+  found =
+    Trace(@first_text().0, place_all(named_by_id(@in_first_order()))).find_remnants(replacement)
+  places = found.keys().group_by(place => place.chapter)
+  var remnants = Map<Text, Map<Int, Paragraph?>>()
+  for edit (name, opening) in @openings {
+    if opening.paragraphs.is_empty() { continue }  // It may have the same id as one that isn't.
+    for place in places.get(opening.id.label()) else continue {
+      opening.remnants[place.position] = found[place]
+    }
+
+    remnants[name] = opening.remnants
+  }
+
+  for edit chapter in @chapters {
+    if replacement.chapters.has(chapter.id.label()) {
+      chapter.paragraphs.retain(it => replacement.rescued.has(it.digest))
     }
   }
 
-  if discarded.is_empty() { return }
-  for (name, opening) in rows_under(@openings, id) {
-    digests = discarded.get(opening.id) else continue
-    own = opening.paragraphs.map(it => it.digest).filter(digest => digests.has(digest))
-    @openings.put((id, name), Opening { ..opening, discarded: own })
+  var corrections = Corrections()
+  for chapter, now in @uncorrected_rework() {
+    words = @corrected(chapter, was[chapter]) - now
+    if words != 0 and not replacement.chapters.has(chapter.label()) { corrections[chapter] = words }
+  }
+
+  Replaced { remnants, corrections }
+}
+
+fn DaySoFar.uncorrected_rework(self) -> Map<ChapterId, Int> {
+  shares = @shares_without_renames()
+  Map.of(@chapters, it => (it.id, Tally.of(shares.get(it.id) else []).reworked()))
+}
+
+// The paragraphs that the same save moves out of those chapters. A renamed one takes none.
+fn State.find_rescued(
+  self,
+  id: Str,
+  save: Save,
+  renames: Renames,
+  replaced: Set<Text>,
+) -> Set<Digest> {
+  names = save.chapters.keys()
+  before = names.flat_map(name => @placed_in(id, name))
+  places = Trace(before, names.flat_map(name => place_in(name, save.chapters[name]))).new_places()
+  rescued = before.filter(it => {
+    replaced.has(it.place.chapter)
+      and places.get(it.place) is some(to)
+      and not renames.old_names.has(to.chapter)
+  })
+
+  Set.of(rescued.map(it => it.paragraph.digest))
+}
+
+fn State.keep_replaced(edit self, id: Str, replaced: Replaced) {
+  claim @differs_only_in(old self, id)
+  claim @has_openings_of(old self, id)
+  claim @has_open_day_of(old self, id)
+
+  open = @open_days.get(id) else panic("they were found for the open day")
+  @open_days.put(id, OpenDay { ..open, corrections: replaced.corrections })
+  for name, remnants in replaced.remnants {
+    opening = @openings.get((id, name)) else panic("an opening with paragraphs lasts all day")
+    @openings.put((id, name), Opening { ..opening, remnants })
   }
 }
 

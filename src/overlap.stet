@@ -136,14 +136,7 @@ fn find_repeats(
   var to_give = given.repeats(spacing), to_take = taken.repeats(spacing), found = List<Phrase>()
   if given.words == 0 or taken.words == 0 or to_give + to_take == 0 { return [] }
 
-  (fewer, more) = if source.phrases.size < arrival.phrases.size {
-    (source.phrases[..], arrival.phrases[..])
-  } else {
-    (arrival.phrases[..], source.phrases[..])
-  }
-
-  for phrase in fewer {
-    if more.get(more.partition_point(it => it < phrase)) != phrase { continue }
+  for phrase in source.phrases_shared_with(arrival) {
     (was_given, was_taken) = (not given.phrases.has(phrase), not taken.phrases.has(phrase))
     if (was_given and to_give == 0) or (was_taken and to_take == 0) { continue }
     if was_given { to_give -= 1 }

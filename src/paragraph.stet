@@ -32,6 +32,16 @@ pub fn Paragraph.new(words: Words, take phrases: List<Phrase>) -> Paragraph {
   Paragraph { words, phrases, digest: sha256.sha256(bytes) }
 }
 
+pub fn Paragraph.phrases_shared_with(self, other: Paragraph) -> List<Phrase> {
+  (fewer, more) = if @phrases.size < other.phrases.size {
+    (@phrases[..], other.phrases[..])
+  } else {
+    (other.phrases[..], @phrases[..])
+  }
+
+  fewer.filter(phrase => more.get(more.partition_point(it => it < phrase)) == phrase)
+}
+
 // A chapter's first paragraph is at position 1.
 pub data Place { chapter: Text, position: Int }
 pub Place is Json

@@ -237,6 +237,7 @@ pub fn State.record(edit self, writer: Writer, save: Save, now: Moment) -> Recei
   @begin_day(id, day)
   spec begun = self
   @keep_openings(id, save)
+  replaced = @find_replaced(id, save, renames)
   @saves.insert(key, save.at)
   prove @saves.count_in(:under(id)) == (old @saves).count_in(:under(id)) + 1
   proof same_text_same_unseen(old self, self, id, save)
@@ -244,7 +245,7 @@ pub fn State.record(edit self, writer: Writer, save: Save, now: Moment) -> Recei
   prove if @open_days.has(id) { @has_openings_of(begun, id) }
   length = @length(id)
   @add_to_day(id, day, changes, length)
-  @note_discarded(id, renames, changes)
+  if replaced is some(found) { @keep_replaced(id, found) }
   @credit_chapters(id, renames, day, changes)
   @forget_unused_names(id)
   prove if @open_days.has(id) { @has_openings_of(begun, id) }

@@ -386,8 +386,8 @@ test "each chapter shows its own work on each day, whatever it's called" (steps:
   }
 }
 
-fn work_by_name(state: State) -> Map<Text, Tally> {
-  Map.of(state.chapter_work(state.admit_writer("ann", "book"), Dates {}), it => (it.name, it.tally))
+fn work_by_name(state: State, dates: Dates = Dates {}) -> Map<Text, Tally> {
+  Map.of(state.chapter_work(state.admit_writer("ann", "book"), dates), it => (it.name, it.tally))
 }
 
 test "a renamed chapter isn't charged for what its namesake lost, even in an earlier version" {
@@ -553,25 +553,60 @@ fn net_by_name(state: State, dates: Dates = Dates {}) -> Map<Text, Tally> {
   )
 }
 
+// A receipt goes by names, so it can take a renamed chapter's paragraph for another's copy of it,
+// though net rework mustn't. If that can happen, these are the chapters that weren't renamed.
+fn beside_renamed_copy(was: [ModelChapter], now: [List<Text>]) -> List<Int> {
+  renamed = [0, 1, 2].filter(to => [0, 1, 2].any(from => is_renamed(was, now, from, to)))
+  others = [0, 1, 2].filter(at => not renamed.has(at) and was[at].prose != now[at])
+  has_copy = renamed.any(to => now[to].any(text => {
+    others.any(at => now[at].has(text)) or was.count(it => it.prose.has(text)) > 1
+  }))
+
+  if has_copy { others } else { [] }
+}
+
 test "with one save a day, each chapter's net work is that of its saves" (sittings: Sittings) {
-  var state = empty_book(), book = List.filled(3, List<Text>())
+  var state = empty_book(), book = List.filled(3, List<Text>()), in_doubt = List<List<ChapterId>>()
   for day, sitting in sittings {
+    was = book.map(prose => ModelChapter { prose }) + [ModelChapter {}]
     _ = sitting.rewrite(edit book)
     _ = record_prose(edit state, List.filled_by(3, at => ("{at}", book[at])), day)
-    expect net_by_name(state) == work_by_name(state)
+    in_doubt.push(
+      beside_renamed_copy(was, book + [List<Text>()])
+        .map(at => chapter_id(state.chapter_ids, "book", "{at}"))
+    )
+    for earlier, ids in in_doubt {
+      dates = Dates { from: date_of(earlier), to: date_of(earlier) }
+      var net = net_by_name(state, dates), usual = work_by_name(state, dates)
+      for at in 0..3 {
+        if ids.has(chapter_id(state.chapter_ids, "book", "{at}")) {
+          net.swap_remove("{at}")
+          usual.swap_remove("{at}")
+        }
+      }
+
+      expect net == usual
+    }
   }
 }
 
-// `mornings` has the prose that each chapter began the day with, and follows it through renames.
+fn is_replaced(was: [ModelChapter], now: [List<Text>], at: Int) -> Bool {
+  [0, 1, 2, 3].any(from => is_renamed(was, now, from, at))
+    and not [0, 1, 2, 3].any(to => is_renamed(was, now, at, to))
+}
+
+// `mornings` has the prose that each chapter began the day with, and follows it through renames. It
+// leaves out what went with a replaced chapter.
 test "a chapter's net rework is what the book lost of its morning's text" (steps: Steps) {
   var state = empty_book(), model = List.filled(4, ModelChapter {}), day = 0
-  var mornings = List.filled(4, List<Text>())
+  var mornings = List.filled(4, List<Text>()), in_doubt = Set<Text>()
   start =
     [Fate.extended, :extended, :unsent].map(fate => Step { fates: [fate; 4], is_next_day: true })
   for number, step in start + steps {
     if step.is_next_day {
       day += 1
       mornings = model.map(chapter => chapter.prose)
+      in_doubt = Set()
     }
 
     now = List.filled_by(
@@ -579,6 +614,16 @@ test "a chapter's net rework is what the book lost of its morning's text" (steps
       at => prose_after(step.fates[at], model, at, fresh_prose("{number}.{at}", 10)),
     )
     _ = record_prose(edit state, Name.all.map(name => (name.name, now[Int(name)])), day)
+    replaced = [0, 1, 2, 3].filter(at => is_replaced(model, now, at))
+    for text in replaced.flat_map(at => model[at].prose) {
+      if [0, 1, 2, 3].any(at => not replaced.has(at) and model[at].prose.has(text)) {
+        // If several chapters began with it, nothing says whose copy has gone.
+        if mornings.count(it => it.has(text)) > 1 { in_doubt.add(text) }
+      } else if not now.any(prose => prose.has(text)) {
+        for edit morning in mornings { morning.retain(it => it != text) }
+      }
+    }
+
     mornings = List.filled_by(4, at => {
       if [0, 1, 2, 3].find_where(from => is_renamed(model, now, from, at)) is some(from) {
         return mornings[from]
@@ -590,7 +635,8 @@ test "a chapter's net rework is what the book lost of its morning's text" (steps
     model = chapters_after(model, now, day)
     for name, work in net_by_name(state, Dates { from: date_of(day) }) {
       morning = mornings[Int(Name.from_name(name) else panic("the test chose the name"))]
-      expect work.reworked() == 10 * morning.count(text => not now.any(prose => prose.has(text)))
+      lost = morning.filter(text => not now.any(prose => prose.has(text)))
+      expect 10 * lost.count(text => not in_doubt.has(text)) <= work.reworked() <= 10 * lost.size
     }
   }
 }
@@ -750,4 +796,33 @@ test "what a draft moved into the chapter that it replaces isn't its rework" (
   was = desk.rework()["0"]
   desk.perform(:rename(0, 1))
   expect desk.rework()["1"] == was
+}
+
+test "a draft's copy of a paragraph is its own to rework once it has replaced the original" {
+  whole = Stretch { stem: 0, start: 0, tens: 4 }
+  other = Stretch { ..whole, stem: 1 }
+  var desk = Desk([[whole]])
+  desk.perform(:write(2, [whole, other]))
+  if each(true, false) { desk.perform(:next_day) }
+  desk.perform(:rename(2, 1))
+  desk.perform(:write(1, [Stretch { ..whole, tens: 3 }, other]))
+  expect desk.rework()["1"] == (10, 10)
+}
+
+test "what went with a replaced chapter isn't rework, even if the draft gets its name back" {
+  [a, b, c] =
+    [0, 1, 2].map(stem => Stretch { stem, start: 0, tens: 4 }) else panic("there are three")
+  var desk = Desk([[a, b], [c]])
+  for chore in [Chore.add(3, b), :write(1, [a]), :rename(2, 3), :rename(3, 2)] {
+    desk.perform(chore)
+    expect desk.rework()["1"] == (0, 0)
+  }
+}
+
+test "an open day keeps what the last release noted as cut by a rename" {
+  (kept, cut) = (from_prose(sixty("a")), from_prose(sixty("b")))
+  id = ChapterId { first_name: "one", since: 0 }
+  opening = Opening.upgrade(OpeningV1 { id, paragraphs: [kept, cut], discarded: [cut.digest] })
+  expect opening.paragraphs == [kept, cut] and opening.remnants.keys() == [2]
+  expect opening.remnants[2] is none
 }

@@ -1,5 +1,5 @@
 // Follows words from the paragraphs that left in a save to the ones that took their place.
-import ./overlap { Overlap, Unmatched, long_passage }
+import ./overlap { Link, Overlap, Unmatched, long_passage }
 import ./paragraph { Paragraph, Phrase, Place, Placed, Words, total_words }
 import ./tally { Change, net_words }
 
@@ -8,7 +8,8 @@ import ./tally { Change, net_words }
 pub data Arrival { placed: Placed, from: Place?, gained: Size, lost: Size }
 
 // `lost` is its words that weren't carried over, and `heir` is the arrival that took most of it.
-pub data Departure { placed: Placed, heir: Int?, lost: Size }
+// `links` leads to all that took any, whether it was carried over or moved as a passage.
+pub data Departure { placed: Placed, heir: Int?, lost: Size, links: List<Link> = [] }
 
 // What an arrival has that wasn't carried over: phrases, and words that only repeat a passage in
 // it.
@@ -19,6 +20,7 @@ pub data Addition { phrases: List<Phrase> = [], repeated: Size = 0 }
 // nor removals count as lost. `additions` has one for each arrival.
 pub data Revision {
   arrivals: List<Arrival>,
+  departures: List<Departure>,
   removals: List<Departure>,
   drops: List<Placed>,
   moved_out: List<Change>,
@@ -34,7 +36,7 @@ pub fn is_a_version(placed: Placed, changed_words: Size) -> Bool {
 }
 
 // The arrival that it lives on in, unless it was removed.
-fn Departure.next_version(self) -> Int? {
+pub fn Departure.next_version(self) -> Int? {
   if is_a_version(@placed, @lost) { @heir } else { none }
 }
 
@@ -66,6 +68,7 @@ pub fn follow(departed: [Placed], arrived: [Placed]) -> Revision {
     edit arrival = arrivals[link.arrival]
     departure.lost -= link.words
     arrival.gained -= link.words
+    departure.links.push(link)
     if departure.heir is none { departure.heir = link.arrival }
     if arrival.from is none { arrival.from = departure.placed.place }
   }
@@ -75,7 +78,9 @@ pub fn follow(departed: [Placed], arrived: [Placed]) -> Revision {
     Addition { phrases: rest.phrases.keys(), repeated: rest.repeated_passage() }
   })
 
-  passages = find_passages(departures, matching.left, arrived, rests)
+  (passages, links) = find_passages(departures, matching.left, arrived, rests)
+  for link in links { departures[link.source].links.push(link) }
+
   var removals = List<Departure>(), drops = List<Placed>(), moved_out = List<Change>()
   for at, departure in departures {
     invariant net_gain(arrivals)
@@ -94,16 +99,16 @@ pub fn follow(departed: [Placed], arrived: [Placed]) -> Revision {
     }
   }
 
-  Revision { arrivals, removals, drops, moved_out, additions }
+  Revision { arrivals, departures, removals, drops, moved_out, additions }
 }
 
-// About how many of the words that each departure lost went to other paragraphs.
+// About how many of the words that each departure lost went to other paragraphs, and to which.
 fn find_passages(
   departures: [Departure],
   left: Map<Int, Unmatched>,
   arrived: [Placed],
   take rests: Map<Int, Unmatched>,
-) -> List<Size> {
+) -> (List<Size>, List<Link>) {
   losers =
     List.filled_by(departures.size, at => at).filter(at => departures[at].lost >= long_passage)
   losses = losers.map(at => lost_part(departures[at].placed, left.get(at)))
@@ -125,7 +130,7 @@ fn find_passages(
       max(departures[at].lost - overlap.words_in(departures[at].placed.paragraph, missing), 0)
   }
 
-  words
+  (words, found.links.map(link => Link { ..link, source: losers[link.source] }))
 }
 
 // As little of a paragraph as is sure to have all that it lost.
