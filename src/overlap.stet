@@ -67,21 +67,24 @@ pub fn find_carried(
       arrival = arrivals[candidate.arrival].paragraph
       edit given = left.get_or_insert_by(candidate.source, () => Unmatched.of(source))
       edit taken = unmatched.get_or_insert_by(candidate.arrival, () => Unmatched.of(arrival))
-      unused = common_to(given.phrases, taken.phrases)
-      shared = unused + find_repeats(source, given, arrival, taken)
-      if not is_enough(overlap_of(candidate.source, shared.size, source, arrival)) { continue }
+      var shared = common_to(given.phrases, taken.phrases)
+      if given.words > 0 and taken.words > 0 {
+        // Repeats could be of any phrases, so a pair that only they can link waits for the rest.
+        if may_wait and shared.is_empty() {
+          waiting.push(candidate)
+          continue
+        }
 
-      // Repeats could be of any phrases, so a pair that only they would link comes after the rest.
-      if may_wait and unused.is_empty() {
-        waiting.push(candidate)
-        continue
+        shared.append(find_repeats(source, given, arrival, taken))
       }
 
-      // It's an estimate, and neither side can spare more than it has left.
-      words = min(words_in_common(source, arrival, shared.size), min(given.words, taken.words))
-      given.remove(shared, words, source, arrival)
-      taken.remove(shared, words, arrival, source)
-      links.push(Link { source: candidate.source, arrival: candidate.arrival, words })
+      if is_enough(overlap_of(candidate.source, shared.size, source, arrival)) {
+        // It's an estimate, and neither side can spare more than it has left.
+        words = min(words_in_common(source, arrival, shared.size), min(given.words, taken.words))
+        given.remove(shared, words, source, arrival)
+        taken.remove(shared, words, arrival, source)
+        links.push(Link { source: candidate.source, arrival: candidate.arrival, words })
+      }
     }
   }
 
@@ -134,7 +137,7 @@ fn find_repeats(
 ) -> List<Phrase> {
   spacing = min(given.spacing, taken.spacing)
   var to_give = given.repeats(spacing), to_take = taken.repeats(spacing), found = List<Phrase>()
-  if given.words == 0 or taken.words == 0 or to_give + to_take == 0 { return [] }
+  if to_give + to_take == 0 { return [] }
 
   for phrase in source.phrases_shared_with(arrival) {
     (was_given, was_taken) = (not given.phrases.has(phrase), not taken.phrases.has(phrase))
@@ -177,7 +180,13 @@ pub fn find_copied(
 }
 
 fn common_to(a: Set<Phrase>, b: Set<Phrase>) -> List<Phrase> {
-  (if a.size < b.size { a.intersection(b) } else { b.intersection(a) }).keys()
+  if a.size > b.size { return common_to(b, a) }
+  var shared = List<Phrase>()
+  for phrase in a {
+    if b.has(phrase) { shared.push(phrase) }
+  }
+
+  shared
 }
 
 fn overlap_of(source: Int, shared: Int, a: Paragraph, b: Paragraph) -> Overlap {
