@@ -78,7 +78,13 @@ pub fn compare(before: [Placed], after: [Placed], history: History) -> Compariso
 
   standing = known + paired.departed + revised.drops + history.untouched
   credited = discount_reuse(discount_twins(arrivals), revised.additions, standing, history)
-  changes = moves + credited + removals + revised.moved_out
+  losses = removals + revised.moved_out
+  prove every change in losses { not is_writing(change) }
+  prove every digest: Digest {
+    times_written(losses, digest) == 0 and times_written(moves, digest) == 0
+  }
+
+  changes = moves + credited + losses
   Comparison { changes, departed: paired.departed, drops: revised.drops }
 }
 

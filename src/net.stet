@@ -12,23 +12,24 @@ pub const day_time = 60s
 pub const day_memory = 4 << 30
 
 // `earlier_saves` is how many saves the manuscript had before that day.
-data OpenDay { date: Date, earlier_saves: Int, corrections: Corrections = Map() }
+data OpenDay { date: Date, earlier_saves: Int, corrections: Corrections = [] }
 
 // Without a replaced chapter, the other paragraphs can match up a little differently. These are the
 // words to add to each chapter's rework, so that the rename leaves it as it was.
-type Corrections = Map<ChapterId, Int>
+type Corrections = List<(ChapterId, Int)>
 
 // A chapter as it was when the open day began. If a paragraph's words have since gone with a
 // chapter that a rename replaced, `remnants` has its position, and whatever is left of it.
-data Opening { id: ChapterId, paragraphs: List<Paragraph>, remnants: Map<Int, Paragraph?> = Map() }
+data Opening { id: ChapterId, paragraphs: List<Paragraph>, remnants: Remnants = [] }
+type Remnants = List<(Int, Paragraph?)>
 
 Opening is store.Row {
   version = 2
   fn upgrade(take earlier: OpeningV1) -> Opening {
     discarded = Set.of(earlier.discarded)
-    var remnants = Map<Int, Paragraph?>()
+    var remnants = Remnants()
     for at, paragraph in earlier.paragraphs {
-      if discarded.has(paragraph.digest) { remnants[at + 1] = none }
+      if discarded.has(paragraph.digest) { remnants.push((at + 1, none)) }
     }
 
     Opening { id: earlier.id, paragraphs: earlier.paragraphs, remnants }
@@ -155,7 +156,7 @@ data DaySoFar {
   chapters: List<NamedChapter>,
   openings: List<(Text, Opening)>,
   renamed: Set<ChapterId>,
-  corrections: Corrections,
+  corrections: Map<ChapterId, Int>,
   history: History,
 }
 
@@ -196,7 +197,7 @@ fn State.day_so_far(self, id: Str, open: OpenDay) -> DaySoFar {
     chapters,
     openings,
     renamed: open.find_renamed(holders),
-    corrections: open.corrections,
+    corrections: Map.of_pairs(open.corrections),
     history,
   }
 }

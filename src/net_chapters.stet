@@ -68,7 +68,7 @@ fn DaySoFar.shares_without_renames(self) -> Map<ChapterId, List<Change>> {
 // Returns what replaced chapters have left of the text that the day began with, and the paragraphs
 // that they took from. Both have chapters named by id.
 fn DaySoFar.first_text(self) -> (List<Placed>, List<Placed>) {
-  remnants = Map.of(@openings, ((name, opening)) => (name, opening.remnants))
+  remnants = Map.of(@openings, ((name, opening)) => (name, Map.of_pairs(opening.remnants)))
   var left = List<Placed>(), discarded = List<Placed>()
   for chapter in @first_chapters() {
     for placed in take place_in(chapter.id.label(), chapter.paragraphs) {
@@ -137,7 +137,7 @@ fn OpenDay.find_renamed(self, names: [NameHolders]) -> Set<ChapterId> {
 }
 
 // What the open day has to keep when a save replaces chapters. `remnants` is keyed like `openings`.
-data Replaced { remnants: Map<Text, Map<Int, Paragraph?>>, corrections: Corrections }
+data Replaced { remnants: Map<Text, Remnants>, corrections: Corrections }
 
 // Call this once the save's chapters have their openings, and before it changes any.
 fn State.find_replaced(self, id: Str, save: Save, renames: Renames) -> Replaced? {
@@ -156,13 +156,12 @@ fn DaySoFar.replace(take self, replacement: Replacement) -> Replaced {
   found =
     Trace(@first_text().0, place_all(named_by_id(@in_first_order()))).find_remnants(replacement)
   places = found.keys().group_by(place => place.chapter)
-  var remnants = Map<Text, Map<Int, Paragraph?>>()
+  var remnants = Map<Text, Remnants>()
   for edit (name, opening) in @openings {
     if opening.paragraphs.is_empty() { continue }  // It may have the same id as one that isn't.
-    for place in places.get(opening.id.label()) else continue {
-      opening.remnants[place.position] = found[place]
-    }
-
+    var own = Map.of_pairs(opening.remnants)
+    for place in places.get(opening.id.label()) else continue { own[place.position] = found[place] }
+    opening.remnants = own.map((position, left) => (position, copy left))
     remnants[name] = opening.remnants
   }
 
@@ -175,7 +174,9 @@ fn DaySoFar.replace(take self, replacement: Replacement) -> Replaced {
   var corrections = Corrections()
   for chapter, now in @uncorrected_rework() {
     words = @corrected(chapter, was[chapter]) - now
-    if words != 0 and not replacement.chapters.has(chapter.label()) { corrections[chapter] = words }
+    if words != 0 and not replacement.chapters.has(chapter.label()) {
+      corrections.push((chapter, words))
+    }
   }
 
   Replaced { remnants, corrections }
@@ -206,11 +207,12 @@ fn State.find_rescued(
   Set.of(rescued.map(it => it.paragraph.digest))
 }
 
-fn State.keep_replaced(edit self, id: Str, replaced: Replaced) {
+fn State.keep_replaced(edit self, id: Str, found: Replaced?) {
   claim @differs_only_in(old self, id)
   claim @has_openings_of(old self, id)
   claim @has_open_day_of(old self, id)
 
+  replaced = found else return
   open = @open_days.get(id) else panic("they were found for the open day")
   @open_days.put(id, OpenDay { ..open, corrections: replaced.corrections })
   for name, remnants in replaced.remnants {

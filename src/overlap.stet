@@ -180,10 +180,11 @@ pub fn find_copied(
 }
 
 fn common_to(a: Set<Phrase>, b: Set<Phrase>) -> List<Phrase> {
-  if a.size > b.size { return common_to(b, a) }
+  fewer = if a.size < b.size { a } else { b }
+  more = if a.size < b.size { b } else { a }
   var shared = List<Phrase>()
-  for phrase in a {
-    if b.has(phrase) { shared.push(phrase) }
+  for phrase in fewer {
+    if more.has(phrase) { shared.push(phrase) }
   }
 
   shared

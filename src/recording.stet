@@ -245,13 +245,14 @@ pub fn State.record(edit self, writer: Writer, save: Save, now: Moment) -> Recei
   prove if @open_days.has(id) { @has_openings_of(begun, id) }
   length = @length(id)
   @add_to_day(id, day, changes, length)
-  if replaced is some(found) { @keep_replaced(id, found) }
+  @keep_replaced(id, replaced)
   @credit_chapters(id, renames, day, changes)
   @forget_unused_names(id)
   prove if @open_days.has(id) { @has_openings_of(begun, id) }
   prove if (old @open_days).row(id)?.date == day { @keeps_opening_history(old self, id) }
   prove if (old @open_days).row(id)?.date == day { @has_openings_of(old self, id) }
   prove @continues_day(old self, id, day)
+  prove @remembers_all(old self, id)
   prove if is_first { begun.opens_day(old self, id, day) }
   prove if is_first { @opens_day(old self, id, day) }
   proof period.save_goes_to_its_week(days_in(@days, id), was, day, changes, length)

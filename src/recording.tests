@@ -823,6 +823,5 @@ test "an open day keeps what the last release noted as cut by a rename" {
   (kept, cut) = (from_prose(sixty("a")), from_prose(sixty("b")))
   id = ChapterId { first_name: "one", since: 0 }
   opening = Opening.upgrade(OpeningV1 { id, paragraphs: [kept, cut], discarded: [cut.digest] })
-  expect opening.paragraphs == [kept, cut] and opening.remnants.keys() == [2]
-  expect opening.remnants[2] is none
+  expect opening.paragraphs == [kept, cut] and opening.remnants == [(2, none)]
 }

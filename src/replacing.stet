@@ -32,17 +32,14 @@ fn Replacement.takes(self, placed: Placed) -> Bool {
   @chapters.has(placed.place.chapter) and not @rescued.has(placed.paragraph.digest)
 }
 
-// For each paragraph that lost words to a replaced chapter, what's left of it, if anything is.
-pub type Remnants = Map<Place, Paragraph?>
-
-// The trace is of the day so far. With these in place of their paragraphs, no other chapter seems
-// to have cut what went with a replaced one.
-pub fn Trace.find_remnants(self, replacement: Replacement) -> Remnants {
+// For each paragraph whose words go, what's left of it, if anything is. The trace is of the day so
+// far. With these in their place, no other chapter seems to have cut what went with a replaced one.
+pub fn Trace.find_remnants(self, replacement: Replacement) -> Map<Place, Paragraph?> {
   going = Set.of(@after.filter(it => replacement.takes(it)).map(it => it.place))
   digests = Set.of(@after.map(it => it.paragraph.digest))
   staying = Set.of(@after.filter(it => not going.has(it.place)).map(it => it.paragraph.digest))
   places = @new_places()
-  var remnants = Remnants(), copies = @spare_copies(going)
+  var remnants = Map<Place, Paragraph?>(), copies = @spare_copies(going)
   for placed in @before {
     digest = placed.paragraph.digest
     goes = if places.get(placed.place) is some(place) {
