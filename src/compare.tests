@@ -199,6 +199,13 @@ test "a paragraph isn't all repeats, even if its last version had more phrases t
   expect Tally.of(compare(before, after, History {}).changes).moved.gained == 5
 }
 
+test "with a fingerprint for every ten words, fresh words aren't taken for repeats" {
+  first = paragraph.Paragraph(100, List.filled_by(10, at => u64(at)))
+  grown = paragraph.Paragraph(200, List.filled_by(20, at => u64(at)))
+  expect describe(paragraph.place_in("one", [first, first]), paragraph.place_in("one", [grown]))
+    == ["revised one 1 from one +100 -0", "cut one 2 +0 -100"]
+}
+
 test "a tally adds up each kind of change" {
   before = chapter("one", [storm, letter])
   after = chapter("two", [letter, dawn, "the end"])

@@ -901,6 +901,18 @@ test "joining or splitting paragraphs that share a refrain gains and loses nothi
   })
 }
 
+test "a joined paragraph that's deleted and put back is restored, refrain and all" with scenarios {
+  with_server(() => {
+    ann = sign_up("ann")
+    book = start_book(ann)
+    joined: List<Draft> = [("three", ["{verse("a")} {verse("b")}"])]
+    save_on(ann, book, :monday, 0, joined)
+    save_on(ann, book, :tuesday, 0, [("three", [])])
+    expect post_on(ann, book, :monday, 0, joined).status() == 200
+    expect only_save_on(ann, book, :wednesday, joined).int_at("work.restored.gained") == 120
+  })
+}
+
 test "a refrain that's replaced as its paragraph is joined is writing and rework" with scenarios {
   with_server(() => {
     ann = sign_up("ann")

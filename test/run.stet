@@ -15,9 +15,9 @@ data Paragraph { words: Int, fingerprints: List<Text> }
 data Chapter { name: Text, paragraphs: List<Paragraph> }
 data Save is Json { saved_at: Text, chapters: List<Chapter> }
 
-data Work { paragraphs: Int }
+data Work { paragraphs: Int, gained: Int }
 data Tally { new: Work, revised: Work, moved: Work, cut: Work, restored: Work }
-data Receipt is Json { is_repeat: Bool, length: Int, work: Tally }
+data Receipt is Json { is_repeat: Bool, length: Int, gained: Int, work: Tally }
 
 data Period { saves: Int, gained: Int, lost: Int, work: Tally }
 data Days is Json { days: List<Period> }
@@ -131,6 +131,39 @@ fn check_day_start(api: web.Client, id: Str) {
   insist(days.size == 5 and days[4].saves == 2, "the small hours belong to the day before")
 }
 
+// Goes on to days that join every paragraph, paste within each, and replace half of the chapters.
+fn check_rearranging(api: web.Client, id: Str) {
+  var chapters = manuscript(story: 4, draft: 0, shift: 0)
+  for edit chapter in chapters {
+    refrain = chapter.paragraphs[0].fingerprints[0]
+    for edit paragraph in chapter.paragraphs { paragraph.fingerprints[0] = refrain }
+  }
+
+  _ = post_save(api, id, 0, chapters, day: 7)
+  for edit chapter in chapters {
+    fingerprints = chapter.paragraphs.flat_map(it => it.fingerprints)
+    chapter.paragraphs = [Paragraph { words: length / chapter_count, fingerprints }]
+  }
+
+  joined = post_save(api, id, 0, chapters, day: 8)
+  insist(joined.gained == 0 and joined.length == length, "joining gains and loses nothing")
+
+  for edit chapter in chapters { chapter.paragraphs[0].words += 100 }
+  pasted = post_save(api, id, 0, chapters, day: 9)
+  insist(pasted.work.moved.gained == 100 * chapter_count, "the repeated words are all moved")
+
+  for at in 0..chapter_count by 2 {
+    chapters[at].paragraphs = replace(edit chapters[at + 1].paragraphs, [])
+  }
+
+  _ = post_save(api, id, 1, chapters, day: 9)
+  ranking = api.get_json<Ranking>("/manuscripts/{id}/chapters?view=net&from=2020-01-08").chapters
+  insist(
+    ranking.size == chapter_count / 2 and ranking.all(it => it.reworked == 0),
+    "no chapter has rework from the one that it replaced",
+  )
+}
+
 fn main() {
   url = settings.url("URL") else panic("URL isn't set")
   var api = web.Client { site: web.site(url), timeout: 60s }, server = start()
@@ -175,6 +208,7 @@ fn main() {
   insist(ranking.size == chapter_count, "every chapter is ranked")
   check_net_work(api, id)
   check_day_start(api, id)
+  check_rearranging(api, id)
   _ = api.request("/manuscripts/{id}", web.Request { method: "DELETE" })
 
   // On Windows, :term is a kill.
