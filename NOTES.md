@@ -20,8 +20,10 @@ None.
 10. Once a later day has a save, a day's net work never changes.
 11. Changing the hour at which my day starts never moves a recorded save to another day.
 12. Only I can change my manuscript's hour.
+13. Moving a recognized passage in one save, or joining or splitting paragraphs, is neither writing
+    nor rework, apart from short lines and a few words at each join.
 
-Rules 1 to 8 hold in both views. In the net view, 1 and 2 are about text from earlier days.
+Rules 1 to 8 and 13 hold in both views. In the net view, 1, 2 and 13 are about text from earlier days.
 
 ## Other rules that a user would notice
 - Two paragraphs are the same if they have the same word count and the same set of fingerprints.

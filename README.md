@@ -32,6 +32,9 @@ In another terminal, with curl and python3:
 The first day shows 8 new words. The second has the same length, with 2 words gained and 2 lost in
 revision.
 
+Back up before installing this release, since earlier ones refuse its data. It leaves recorded
+figures as they are, apart from the latest day's net work.
+
 ## Routes
 
 | Route | Who | What it does |
@@ -78,7 +81,6 @@ which is 0 until you set it. `GET` on the same path gives it.
 - A new hour applies to the saves that are recorded after you set it, and moves no earlier one.
 - Your week ends that much later too, so with the hour at 4, an editor sees it from 16:00 UTC on
   Monday. They can't ask for the hour, but can work it out from when a week appears.
-- Back up before installing this release, since the earlier one refuses data that has an hour.
 
 ## The two views
 
@@ -94,12 +96,12 @@ would have had if, in place of all its saves, you had posted one with every chap
   which may go down. Once a later day has a save, it never changes.
 - A week is the sum of its days. An editor may ask for both views, and can tell from the difference
   how much was undone on the day that it was done.
-- A chapter's net work follows it through renames, which are still recognized save by save. What a
-  day cuts from a chapter that a rename replaced counts for the day, and for no chapter.
+- A chapter's net work follows it through renames, which are still recognized save by save. A save
+  that only renames leaves every remaining chapter's `reworked` as it was. What goes with a chapter
+  that a rename replaces counts for the day, and for no chapter. So on a day with a rename, the
+  chapters' net work may not add up to the day's.
 - A day that already had a save when this view was installed keeps its save-by-save work in all
   three reports. In the net view of days, `is_net` is false for those, and true for the others.
-  Back up before installing it, since the earlier release refuses the data once a new day has begun
-  or a paragraph has changed.
 
 ## Posting saves
 
@@ -139,19 +141,42 @@ a second or two, with 500 MB of memory, to replace the whole of the largest manu
 The net view puts no limit on what a day may change, and takes none of a writer's quota. The server
 also holds the chapters and the recent cuts that the latest day began with, and a second row for each
 day's work, which together can double a manuscript's memory. That day is compared for each net
-report that includes it, and by the next day's first save. For a novel of 120,000 words, that takes
-10 to 50 ms. For the largest manuscript it takes a second or two, and up to 15 seconds and 3 GB if
-every paragraph changed and they share many phrases. So a save or a report may now use a minute and
-4 GB.
+report that includes it, by the next day's first save, and by a save that renames one chapter over
+another. For a novel of 120,000 words, that takes 10 to 50 ms. For the largest manuscript it takes a
+second or two, and up to 15 seconds and 3 GB if every paragraph changed and they share many phrases.
+So a save or a report may use a minute and 4 GB.
+
+## Rearranged words
+
+Moving a recognized passage in one save, or joining or splitting paragraphs, is neither writing nor
+rework, apart from short lines and a few words at each join. A passage that's pasted within its own
+paragraph is moved.
+
+Fingerprints don't say how often a phrase occurs in a paragraph, so there's one rule for that:
+**words that no fingerprint of their own accounts for are taken to repeat others in the paragraph.**
+It has these limits.
+
+- A repeat can't be told from a paste. Either is moved if it's worth eight fingerprints, and over
+  1/32 of the paragraph, and anything shorter is written. So very repetitive prose has a few percent
+  of its fresh words shown as moved, and as many of those that are cut in the same save.
+- Fresh words beside a paste go by the paragraph's earlier words per fingerprint. If it was short, or
+  already repeated itself, they're overcounted by that share, at the paste's expense.
+- If a save moves a passage out of a paragraph, any repeat that it deletes there is moved too.
+- If one save makes several joins or splits, a paragraph with no phrases of its own may be matched to
+  the wrong one, and up to its words are then gained and lost. Paragraphs can be mismatched too if
+  over 16 of them are nearly all the same phrases.
+- The figures are best with three-word phrases. With longer ones, joining three or more paragraphs
+  that share phrases can count a word or two for each join. A scheme that picks phrases unevenly can
+  make some fresh words look like repeats.
 
 ## What's proved, and what's tested
 
 The numbers are those of the rules in NOTES.md. The proofs take the store's tables to work as their
 authors say, and are about calls that don't panic. The first three lists are about a save's reply,
 called its receipt, and the `saves` view. The net view has its own list, and the rest cover both.
-REVIEWS.md has known bugs in what's only tested, including cases that break rules 1 and 8.
+REVIEWS.md has known bugs in what's only tested, of which 4, 7, 8 and 9 are still open.
 
-**Moves and restores (1, 2)**
+**Moves and restores (1, 2, 13)**
 - Proved: a paragraph that the manuscript has, or ever had, is never counted as new or revised,
   wherever it turns up unchanged. A save adds no more new and revised words to its receipt, its day
   or its week than there are in its paragraphs that the manuscript never had. If it has several
@@ -160,7 +185,7 @@ REVIEWS.md has known bugs in what's only tested, including cases that break rule
 - Only tested: that fresh prose is counted as new, and the matching of edited paragraphs, which is
   an estimate. That includes one that's edited, or joined to another, as it's moved or restored,
   and any part of a paragraph that's moved. Whether a change that isn't writing is called moved, cut
-  or restored is only tested too.
+  or restored is only tested too, and so is all of "Rearranged words".
 
 **Gains and losses (3)**
 - Proved: a save stores each chapter that it names as it was sent, and leaves the others alone.
@@ -196,7 +221,8 @@ REVIEWS.md has known bugs in what's only tested, including cases that break rule
 - Only tested: that a day's net work equals that of one save in place of all of them, and so doesn't
   depend on how often you save. So is which days keep their save-by-save work.
 - Only tested: each chapter's share of a day's net work, with or without renames, and that it stays
-  the same when the next day begins.
+  the same when the next day begins. So is that no rename changes a chapter's net rework, or gives
+  it that of one that it replaces.
 
 **When a day starts (11, 12)**
 - Proved: a save counts toward its local date, or the one before if its local time is before the
