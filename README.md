@@ -5,9 +5,8 @@ novelist's saves as word counts and fingerprints, never as prose, and says which
 new, revised, moved, cut or restored. The writer sees each day's work and the most reworked
 chapters. Their editor sees the totals of each week that has ended.
 
-It's for people who trust one another. Anyone who can reach it may sign up, and name any account as
-an editor. All data is kept in memory, and one account's manuscripts can take 1.3 GB before any
-history, so a few accounts could fill the server, and then everyone's saves are refused.
+It's for people who trust one another, since anyone who can reach it may sign up. Its figures are
+estimates, and [Limits](#limits) says where they go wrong.
 
 ## Running it
 
@@ -58,8 +57,7 @@ gets 400. `GET /healthz` says that the server is up.
 
 An editor sees a week only once it has ended everywhere, which is at 12:00 UTC on the following
 Monday by the server's clock, or later if the writer's day starts later. The writer sees the week in
-progress too. A save that's posted late still changes a finished week, and an editor who has already
-looked can see the difference.
+progress too.
 
 A save, a day or a week has the words `gained` and `lost`, and the manuscript's `length` at its end.
 Its `work` gives, for each kind of change, how many `paragraphs` there were, their size in `words`,
@@ -80,7 +78,7 @@ which is 0 until you set it. `GET` on the same path gives it.
   belong to Sunday, and to Sunday's week.
 - A new hour applies to the saves that are recorded after you set it, and moves no earlier one.
 - Your week ends that much later too, so with the hour at 4, an editor sees it from 16:00 UTC on
-  Monday. They can't ask for the hour, but can work it out from when a week appears.
+  Monday.
 
 ## The two views
 
@@ -94,8 +92,7 @@ would have had if, in place of all its saves, you had posted one with every chap
   or did and undid, isn't counted. Text from any save of an earlier day is still recognized.
 - The same days are listed, with the same `saves` and `length`. The latest shows its work so far,
   which may go down. Once a later day has a save, it never changes.
-- A week is the sum of its days. An editor may ask for both views, and can tell from the difference
-  how much was undone on the day that it was done.
+- A week is the sum of its days. An editor may ask for both views.
 - A chapter's net work follows it through renames, which are still recognized save by save. A save
   that only renames leaves every remaining chapter's `reworked` as it was. What goes with a chapter
   that a rename replaces counts for the day, and for no chapter. So on a day with a rename, the
@@ -117,8 +114,8 @@ would have had if, in place of all its saves, you had posted one with every chap
   `is_repeat` in place of 201.
 - Post saves in order. One that's older than the latest gets 409 `out_of_order`, and one that's over
   five minutes ahead of the server's clock gets 400 `future`.
-- A paragraph has at least one word and one fingerprint, which is 1 to 16 hex digits. Any scheme
-  works if it stays the same. This one fingerprints each run of three words. **Use a secret key
+- A paragraph has at least one word and one fingerprint, which is 1 to 16 hex digits. The scheme
+  has to stay the same. This one fingerprints each run of three words. **Use a secret key
   that stays on the writer's machine,** or anyone who has the data could recover the prose by
   guessing phrases.
 
@@ -130,31 +127,48 @@ would have had if, in place of all its saves, you had posted one with every chap
           prints = [hmac.digest(key, phrase.encode(), "sha256")[:8].hex() for phrase in phrases]
           return {"words": len(words), "fingerprints": prints}
 
-A paragraph that comes back unchanged is recognized for good. To recognize one that comes back
-edited, a manuscript remembers about the last 200,000 fingerprints that were cut. It remembers as
-many again from the passages that edits dropped, out of the last 5,000 saves that dropped any.
+## Limits
 
-A manuscript may have 1,000 chapters, 50,000 paragraphs and a million fingerprints. Other writes
-wait while a save is compared. That takes a few milliseconds for an ordinary save to a novel, and
-a second or two, with 500 MB of memory, to replace the whole of the largest manuscript.
+The service sees fingerprints and never prose, so much of what it reports is an estimate. These are
+the known ways in which it can mislead you, or refuse you.
 
-The net view puts no limit on what a day may change, and takes none of a writer's quota. The server
-also holds the chapters and the recent cuts that the latest day began with, and a second row for each
-day's work, which together can double a manuscript's memory. That day is compared for each net
-report that includes it, by the next day's first save, and by a save that renames one chapter over
-another. For a novel of 120,000 words, that takes 10 to 50 ms. For the largest manuscript it takes a
-second or two, and up to 15 seconds and 3 GB if every paragraph changed and they share many phrases.
-So a save or a report may use a minute and 4 GB.
+### The choice of fingerprints
 
-## Rearranged words
+- Use phrases of three words. In real prose, 1% of fresh words showed as moved with three-word
+  phrases, 20% with two-word phrases, and 73% with single words. Fingerprints of only four hex
+  digits raised the 1% to 5%.
+- With longer phrases, joining three or more paragraphs that share some can count a word or two for
+  each join. A scheme that picks phrases unevenly can make some fresh words look like repeats.
 
-Moving a recognized passage in one save, or joining or splitting paragraphs, is neither writing nor
-rework, apart from short lines and a few words at each join. A passage that's pasted within its own
-paragraph is moved.
+### Revisions and cuts
 
-Fingerprints don't say how often a phrase occurs in a paragraph, so there's one rule for that:
-**words that no fingerprint of their own accounts for are taken to repeat others in the paragraph.**
-It has these limits.
+- A hard revision's kept words can show as moved. If you condense five paragraphs into one, keeping
+  a fifth of each, the five are cut and the words that you kept are moved.
+- A dense revision is new writing. Changing every third word leaves no phrase as it was, so the
+  paragraph is cut and a new one is written.
+- Words that are deleted down to a paragraph that has a copy aren't rework. They're lost as moved.
+- If one save edits or pastes more than 16 paragraphs that are nearly all the same phrases, the rest
+  may show as cut, moved or new.
+- If you cut a paragraph and keep a quarter or more of it in another chapter, that chapter gets the
+  rework.
+
+### Moved, copied and restored words
+
+- Short pieces of old text count as written. That includes a cut paragraph that comes back as lines
+  of under ten words, and a passage that you deleted a few words at a save and then pasted.
+- Restored and copied words that land in one paragraph all get one kind, which is that of the
+  larger piece.
+- In the net view, an edited copy of that day's writing is new again.
+- Moving a paragraph over a scene break shows no work, if the chapter has two such breaks.
+- A paragraph that comes back unchanged is recognized for good, but one that comes back edited may
+  have been forgotten. A manuscript remembers about the last 200,000 fingerprints that were cut,
+  even if the cut was undone. It remembers as many again from the passages that edits dropped, out
+  of the last 5,000 saves that dropped any.
+
+### Paragraphs that repeat themselves
+
+Fingerprints don't say how often a phrase occurs in a paragraph. So words that no fingerprint of
+their own accounts for are taken to repeat others in the paragraph.
 
 - A repeat can't be told from a paste. Either is moved if it's worth eight fingerprints, and over
   1/32 of the paragraph, and anything shorter is written. So very repetitive prose has a few percent
@@ -163,18 +177,58 @@ It has these limits.
   already repeated itself, they're overcounted by that share, at the paste's expense.
 - If a save moves a passage out of a paragraph, any repeat that it deletes there is moved too.
 - If one save makes several joins or splits, a paragraph with no phrases of its own may be matched to
-  the wrong one, and up to its words are then gained and lost. Paragraphs can be mismatched too if
-  over 16 of them are nearly all the same phrases.
-- The figures are best with three-word phrases. With longer ones, joining three or more paragraphs
-  that share phrases can count a word or two for each join. A scheme that picks phrases unevenly can
-  make some fresh words look like repeats.
+  the wrong one, and up to its words are then gained and lost.
+
+### Backups and renames
+
+- A backup chapter can hide rework. While it has a copy of a paragraph, rewriting all of the original
+  isn't rework, and in the net view a partial rewrite may not be either. Keep backups outside the
+  manuscript.
+- A backup can also take a chapter's history, since a save that copies a chapter and edits the
+  original looks like a rename. So does one that fills in a chapter that only said "TODO", and begins
+  another with "TODO".
+- A chapter that's renamed and edited in the same save loses its history.
+- Undoing a rename doesn't bring back the history of the chapter that it replaced.
+
+### Times, and what an editor can work out
+
+- If `saved_at` has no fraction of a second, an undo within the same second is dropped as a repeat.
+- A wrong offset can't be put right. If it dates a save too late, later saves count toward that date
+  too, until it has passed.
+- A save that's posted late changes a finished week, so an editor who has already looked can single
+  it out. An offset west of -12:00 is accepted, and can put a save in a week that they already see.
+- An editor can work out your hour from when a week appears. If you set a later one on a Monday, last
+  week can be hidden from them again until it has ended by the new hour. They can then single out the
+  saves that joined it meanwhile.
+- An editor who compares the two views can tell how much was undone on the day that it was done.
+
+### Size, time and memory
+
+- A manuscript may have 1,000 chapters, 50,000 paragraphs and a million fingerprints. A save that
+  goes past that gets 413 `too_large`.
+- A save that changes tens of thousands of paragraphs can get 413 within those limits, if its
+  chapters' names take over about 600 bytes. Nothing is recorded, so send it as smaller saves.
+- A writer may have 100 manuscripts, each with 50 editors, and a million rows of history in all.
+  Past any of those, the reply is 409 `over_quota`. A full history stops saves to all of their
+  manuscripts, until they delete one.
+- Other writes wait while a save is compared. That takes a few milliseconds for an ordinary save to a
+  novel, and a second or two, with 500 MB of memory, to replace the whole of the largest manuscript.
+- The latest day is compared as a whole for each net report that includes it, by the next day's first
+  save, and by a save that renames one chapter over another. For a novel of 120,000 words, that takes
+  10 to 50 ms. For the largest manuscript it takes a second or two, and up to 15 seconds and 3 GB if
+  every paragraph changed and they share many phrases.
+- So a save or a report may use a minute and 4 GB. Nothing limits what a day may change, and on a
+  server with less memory, a day that's too big to compare stops its manuscript. Its net reports
+  fail, and saves on later days get 507.
+- All data is kept in memory. One account's manuscripts can take 1.3 GB before any history, and what's
+  kept for the net view can double that. So a few accounts could fill the server, and then everyone's
+  saves are refused.
 
 ## What's proved, and what's tested
 
 The numbers are those of the rules in NOTES.md. The proofs take the store's tables to work as their
 authors say, and are about calls that don't panic. The first three lists are about a save's reply,
 called its receipt, and the `saves` view. The net view has its own list, and the rest cover both.
-REVIEWS.md has known bugs in what's only tested, of which 4, 7, 8 and 9 are still open.
 
 **Moves and restores (1, 2, 13)**
 - Proved: a paragraph that the manuscript has, or ever had, is never counted as new or revised,
@@ -185,7 +239,7 @@ REVIEWS.md has known bugs in what's only tested, of which 4, 7, 8 and 9 are stil
 - Only tested: that fresh prose is counted as new, and the matching of edited paragraphs, which is
   an estimate. That includes one that's edited, or joined to another, as it's moved or restored,
   and any part of a paragraph that's moved. Whether a change that isn't writing is called moved, cut
-  or restored is only tested too, and so is all of "Rearranged words".
+  or restored is only tested too, and so is all that's said of joins, splits and repeated passages.
 
 **Gains and losses (3)**
 - Proved: a save stores each chapter that it names as it was sent, and leaves the others alone.

@@ -203,8 +203,7 @@ test "a save that moves a passage reworks only what it deletes" (
   work = work_of(Move { ..move, route: :one_save }, words, lead, has_backup)
   expect work.reworked() <= move.deleted + 9
 
-  // By bug 4 in REVIEWS.md, a paragraph that's trimmed to a copy of another loses the rest as
-  // moved.
+  // A paragraph that's trimmed to a copy of another loses the rest as moved, as README.md warns.
   is_trimmed_to_copy = has_backup and move.landing == :alone and move.fresh == 0
   expect move.deleted - 2 <= if is_trimmed_to_copy { work.lost() } else { work.reworked() }
 }
