@@ -31,9 +31,6 @@ In another terminal, with curl and python3:
 The first day shows 8 new words. The second has the same length, with 2 words gained and 2 lost in
 revision.
 
-Back up before installing this release, since earlier ones refuse its data. It leaves recorded
-figures as they are, apart from the latest day's net work.
-
 ## Routes
 
 | Route | Who | What it does |
@@ -76,7 +73,8 @@ which is 0 until you set it. `GET` on the same path gives it.
 - A save whose local time is before that hour counts toward the date before, in every report and for
   `from` and `to`. One that's exactly on the hour starts the new day. So the small hours of Monday
   belong to Sunday, and to Sunday's week.
-- A new hour applies to the saves that are recorded after you set it, and moves no earlier one.
+- A new hour applies to the saves that are recorded after you set it, whatever their `saved_at`, and
+  moves no earlier one.
 - Your week ends that much later too, so with the hour at 4, an editor sees it from 16:00 UTC on
   Monday.
 
@@ -97,8 +95,6 @@ would have had if, in place of all its saves, you had posted one with every chap
   that only renames leaves every remaining chapter's `reworked` as it was. What goes with a chapter
   that a rename replaces counts for the day, and for no chapter. So on a day with a rename, the
   chapters' net work may not add up to the day's.
-- A day that already had a save when this view was installed keeps its save-by-save work in all
-  three reports. In the net view of days, `is_net` is false for those, and true for the others.
 
 ## Posting saves
 
@@ -112,6 +108,8 @@ would have had if, in place of all its saves, you had posted one with every chap
 - `saved_at` is the writer's local time, with its offset, and decides the day. Give it fractions of
   a second. A save with the same time and chapters as an earlier one is a repeat, and gets 200 with
   `is_repeat` in place of 201.
+- An existing draft's first save is new writing, apart from repeats. To keep it out of today's work,
+  give that save an earlier time.
 - Post saves in order. One that's older than the latest gets 409 `out_of_order`, and one that's over
   five minutes ahead of the server's clock gets 400 `future`.
 - A paragraph has at least one word and one fingerprint, which is 1 to 16 hex digits. The scheme
@@ -126,6 +124,16 @@ would have had if, in place of all its saves, you had posted one with every chap
           phrases = [" ".join(words[at:at + 3]) for at in range(max(len(words) - 2, 1))]
           prints = [hmac.digest(key, phrase.encode(), "sha256")[:8].hex() for phrase in phrases]
           return {"words": len(words), "fingerprints": prints}
+
+## Upgrading
+
+Back up the data folder first, since a release may refuse data that a later one has written. An
+upgrade doesn't count recorded saves again, so only the latest day's net work can change, and a
+rename from before they were followed stays a deletion and a new chapter.
+
+- A day that had a save before there was a net view keeps its save-by-save work in all three reports.
+  In the net view of days, `is_net` is false for those, and true for the others.
+- A manuscript from before ids were random keeps its id, which shows when it was started.
 
 ## Limits
 
@@ -230,7 +238,7 @@ The numbers are those of the rules in NOTES.md. The proofs take the store's tabl
 authors say, and are about calls that don't panic. The first three lists are about a save's reply,
 called its receipt, and the `saves` view. The net view has its own list, and the rest cover both.
 
-**Moves and restores (1, 2, 13)**
+**Moves and restores (1, 2)**
 - Proved: a paragraph that the manuscript has, or ever had, is never counted as new or revised,
   wherever it turns up unchanged. A save adds no more new and revised words to its receipt, its day
   or its week than there are in its paragraphs that the manuscript never had. If it has several
@@ -278,7 +286,7 @@ called its receipt, and the `saves` view. The net view has its own list, and the
   the same when the next day begins. So is that no rename changes a chapter's net rework, or gives
   it that of one that it replaces.
 
-**When a day starts (11, 12)**
+**When a day starts (6, 11)**
 - Proved: a save counts toward its local date, or the one before if its local time is before the
   manuscript's hour, unless a later day has begun. These proofs cover times from 1970 to 9998.
 - Proved: setting the hour changes no recorded save, no day's or chapter's work in either view, and
