@@ -1,35 +1,86 @@
 # Honest Manuscript Word Counts
 
-A day of hard revision can look like nothing on a word counter. This HTTP service takes each of a
-novelist's saves as word counts and fingerprints, never as prose, and says which paragraphs are
-new, revised, moved, cut or restored. The writer sees each day's work and the most reworked
-chapters. Their editor sees the totals of each week that has ended.
+A day of hard revision can look like nothing on a word counter. This HTTP service tells a novelist
+what they really did. Their text editor posts each save as word counts and fingerprints of short
+phrases, so the prose stays private, and the service says which paragraphs are new, revised, moved,
+cut or restored. The writer sees each day's work and the most reworked chapters. Their editor sees
+the totals of each week that has ended.
 
 It's for people who trust one another, since anyone who can reach it may sign up. Its figures are
-estimates, and [Limits](#limits) says where they go wrong.
+estimates, and [Limits](#limits) says where they go wrong. Its main rules, such as that moving a
+paragraph is never new writing, are [proved](#whats-proved-and-whats-tested).
 
-## Running it
+## First steps
+
+Build the server, and start it:
 
     stet build
     tmp/main
 
 It listens on `HOST` and `PORT` (127.0.0.1:8080), and keeps its data in the folder `DATA` (data/).
-In another terminal, with curl and python3:
 
-    field() { python3 -c "import json, sys; print(json.load(sys.stdin)['$1'])"; }
-    api=127.0.0.1:8080
-    token=$(curl -s $api/join --json '{"name": "ann", "password": "a long password"}' | field token)
-    auth="Authorization: Bearer $token"
-    book=$(curl -s $api/manuscripts -H "$auth" --json '{"title": "Tides"}' | field id)
+This program stands in for a text editor. It signs up, writes three paragraphs on Monday, and on
+Tuesday changes one word and moves a paragraph to another chapter. Save it as example.py, and run
+`python3 example.py` in another terminal.
 
-    curl $api/manuscripts/$book/saves -H "$auth" --json '{"saved_at": "2027-01-04T09:00:00-05:00",
-      "chapters": [{"name": "one", "paragraphs": [{"words": 8, "fingerprints": ["a", "b", "c", "d"]}]}]}'
-    curl $api/manuscripts/$book/saves -H "$auth" --json '{"saved_at": "2027-01-05T09:00:00-05:00",
-      "chapters": [{"name": "one", "paragraphs": [{"words": 8, "fingerprints": ["a", "b", "c", "e"]}]}]}'
-    curl $api/manuscripts/$book/days -H "$auth"
+```python
+import hmac, json, os, urllib.request
 
-The first day shows 8 new words. The second has the same length, with 2 words gained and 2 lost in
-revision.
+server = "http://127.0.0.1:" + os.environ.get("PORT", "8080")
+key = os.urandom(32)  # A real editor makes this once, and keeps it on the writer's machine.
+headers = {"Content-Type": "application/json"}
+
+def call(path, body=None):
+    data = json.dumps(body).encode() if body else None
+    return json.load(urllib.request.urlopen(urllib.request.Request(server + path, data, headers)))
+
+def describe(paragraph):
+    """Gives a paragraph's word count, and a fingerprint for each run of three words."""
+    words = paragraph.split()
+    phrases = [" ".join(words[at:at + 3]) for at in range(max(len(words) - 2, 1))]
+    prints = [hmac.digest(key, phrase.encode(), "sha256")[:8].hex() for phrase in phrases]
+    return {"words": len(words), "fingerprints": prints}
+
+def save(saved_at, **chapters):
+    call(book + "/saves", {"saved_at": saved_at, "chapters": [
+        {"name": name, "paragraphs": [describe(paragraph) for paragraph in paragraphs]}
+        for name, paragraphs in chapters.items()]})
+
+account = call("/join", {"name": "ann-" + os.urandom(4).hex(), "password": "a long password"})
+headers["Authorization"] = "Bearer " + account["token"]
+book = "/manuscripts/" + call("/manuscripts", {"title": "Tides"})["id"]
+
+storm = "The storm came in from the west at dusk and by midnight every boat had broken loose."
+letter = "She read his letter twice, folded it small and hid it behind the kitchen clock."
+dawn = "At dawn nobody spoke of what they had seen on the rocks."
+
+save("2026-12-21T09:00:00-05:00", one=[storm, letter], two=[dawn])
+save("2026-12-22T09:00:00-05:00", one=[storm.replace("dusk", "noon")], two=[dawn, letter])
+
+for day in call(book + "/days")["days"]:
+    print(day["date"], "ends at", day["length"], "words")
+    for kind, work in day["work"].items():
+        if work["paragraphs"]:
+            print(f"  {work['paragraphs']} {kind}: gained {work['gained']}, lost {work['lost']}")
+
+for chapter in call(book + "/chapters")["chapters"]:
+    print("Chapter", chapter["name"], "has", chapter["reworked"], "words of rework")
+```
+
+It prints the days, and then the chapters, with the most reworked first:
+
+```text
+2026-12-21 ends at 44 words
+  3 new: gained 44, lost 0
+2026-12-22 ends at 44 words
+  1 revised: gained 4, lost 4
+  1 moved: gained 0, lost 0
+Chapter one has 4 words of rework
+Chapter two has 0 words of rework
+```
+
+Tuesday's length is the same as Monday's, but its revision shows, and its move isn't writing. One
+changed word counts as a few, because it changes every phrase that it's in.
 
 ## Routes
 
@@ -48,53 +99,8 @@ revision.
 | `GET /shared` | any account | What you're an editor of. Pass a reply's `next` as `?from=` for more |
 | `GET /manuscripts/:id/weeks` | writer, editor | Each week's totals. Its `date` is its Monday |
 
-Days and chapters take `?from=2027-01-04&to=2027-01-10`, where both dates are included and optional.
-Days, weeks and chapters take `?view=saves`, which is the default, or `?view=net`. Any other view
-gets 400. `GET /healthz` says that the server is up.
-
-An editor sees a week only once it has ended everywhere, which is at 12:00 UTC on the following
-Monday by the server's clock, or later if the writer's day starts later. The writer sees the week in
-progress too.
-
-A save, a day or a week has the words `gained` and `lost`, and the manuscript's `length` at its end.
-Its `work` gives, for each kind of change, how many `paragraphs` there were, their size in `words`,
-and the words that they `gained` and `lost`. A chapter's `reworked` is the words that it lost to
-revision, cuts or going back to an earlier version, which is the `lost` of every kind but `moved`.
-
-## When your day starts
-
-If you write past midnight, start your day later, so that an evening's work stays together:
-
-    curl -X PUT $api/manuscripts/$book/day-start -H "$auth" --json '{"hour": 4}'
-
-The hour is a whole number from 0 to 8, and anything else gets 400. Each manuscript has its own,
-which is 0 until you set it. `GET` on the same path gives it.
-
-- A save whose local time is before that hour counts toward the date before, in every report and for
-  `from` and `to`. One that's exactly on the hour starts the new day. So the small hours of Monday
-  belong to Sunday, and to Sunday's week.
-- A new hour applies to the saves that are recorded after you set it, whatever their `saved_at`, and
-  moves no earlier one.
-- Your week ends that much later too, so with the hour at 4, an editor sees it from 16:00 UTC on
-  Monday.
-
-## The two views
-
-**`saves` shows effort.** It adds up every save's receipt, so it counts false starts and second
-thoughts, and its figures depend on how often you save.
-
-**`net` shows what each day did to the book,** however often you saved. A day's net work is what it
-would have had if, in place of all its saves, you had posted one with every chapter as you left it.
-
-- A paragraph that you began that day is new at its final size. What you wrote and deleted that day,
-  or did and undid, isn't counted. Text from any save of an earlier day is still recognized.
-- The same days are listed, with the same `saves` and `length`. The latest shows its work so far,
-  which may go down. Once a later day has a save, it never changes.
-- A week is the sum of its days. An editor may ask for both views.
-- A chapter's net work follows it through renames, which are still recognized save by save. A save
-  that only renames leaves every remaining chapter's `reworked` as it was. What goes with a chapter
-  that a rename replaces counts for the day, and for no chapter. So on a day with a rename, the
-  chapters' net work may not add up to the day's.
+Send the token as `Authorization: Bearer TOKEN`. `GET /healthz` needs none, and says that the server
+is up.
 
 ## Posting saves
 
@@ -112,18 +118,59 @@ would have had if, in place of all its saves, you had posted one with every chap
   give that save an earlier time.
 - Post saves in order. One that's older than the latest gets 409 `out_of_order`, and one that's over
   five minutes ahead of the server's clock gets 400 `future`.
-- A paragraph has at least one word and one fingerprint, which is 1 to 16 hex digits. The scheme
-  has to stay the same. This one fingerprints each run of three words. **Use a secret key
-  that stays on the writer's machine,** or anyone who has the data could recover the prose by
+- A paragraph has at least one word and one fingerprint, which is 1 to 16 hex digits. Fingerprint
+  each run of three words, as `describe` does above, and never change the scheme or its key. **Keep
+  that key secret, on the writer's machine,** or anyone who has the data could recover the prose by
   guessing phrases.
 
-      import hmac
+## Reading the reports
 
-      def describe(paragraph: str, key: bytes) -> dict:
-          words = paragraph.split()
-          phrases = [" ".join(words[at:at + 3]) for at in range(max(len(words) - 2, 1))]
-          prints = [hmac.digest(key, phrase.encode(), "sha256")[:8].hex() for phrase in phrases]
-          return {"words": len(words), "fingerprints": prints}
+A save, a day or a week has the words `gained` and `lost`, and the manuscript's `length` at its end.
+Its `work` gives, for each kind of change, how many `paragraphs` there were, their size in `words`,
+and the words that they `gained` and `lost`. A chapter's `reworked` is the words that it lost to
+revision, cuts or going back to an earlier version, which is the `lost` of every kind but `moved`.
+
+Days and chapters take `?from=2027-01-04&to=2027-01-10`, where both dates are included and optional.
+Days, weeks and chapters take `?view=saves`, which is the default, or `?view=net`. Any other view
+gets 400.
+
+An editor sees a week only once it has ended everywhere, which is at 12:00 UTC on the following
+Monday by the server's clock, or later if the writer's day starts later. The writer sees the week in
+progress too.
+
+### The two views
+
+**`saves` shows effort.** It adds up every save's receipt, so it counts false starts and second
+thoughts, and its figures depend on how often you save.
+
+**`net` shows what each day did to the book,** however often you saved. A day's net work is what it
+would have had if, in place of all its saves, you had posted one with every chapter as you left it.
+
+- A paragraph that you began that day is new at its final size. What you wrote and deleted that day,
+  or did and undid, isn't counted. Text from any save of an earlier day is still recognized.
+- The same days are listed, with the same `saves` and `length`. The latest shows its work so far,
+  which may go down. Once a later day has a save, it never changes.
+- A week is the sum of its days. An editor may ask for both views.
+- A chapter's net work follows it through renames, which are still recognized save by save. A save
+  that only renames leaves every remaining chapter's `reworked` as it was. What goes with a chapter
+  that a rename replaces counts for the day, and for no chapter. So on a day with a rename, the
+  chapters' net work may not add up to the day's.
+
+## When your day starts
+
+If you write past midnight, start your day later, so that an evening's work stays together. To start
+it at four in the morning, `PUT` the body `{"hour": 4}` to `/manuscripts/:id/day-start`.
+
+The hour is a whole number from 0 to 8, and anything else gets 400. Each manuscript has its own,
+which is 0 until you set it. `GET` on the same path gives it.
+
+- A save whose local time is before that hour counts toward the date before, in every report and for
+  `from` and `to`. One that's exactly on the hour starts the new day. So the small hours of Monday
+  belong to Sunday, and to Sunday's week.
+- A new hour applies to the saves that are recorded after you set it, whatever their `saved_at`, and
+  moves no earlier one.
+- Your week ends that much later too, so with the hour at 4, an editor sees it from 16:00 UTC on
+  Monday.
 
 ## Upgrading
 
@@ -233,6 +280,10 @@ their own accounts for are taken to repeat others in the paragraph.
   saves are refused.
 
 ## What's proved, and what's tested
+
+What's proved holds for every input, and what's only tested has been tried on examples and on
+generated histories. To check it all, run `stet prove --thorough`, and then
+`stet test --thorough --scripts`.
 
 The numbers are those of the rules in NOTES.md. The proofs take the store's tables to work as their
 authors say, and are about calls that don't panic. The first three lists are about a save's reply,
