@@ -1,6 +1,6 @@
 // Draws saves that mix old passages with fresh prose. The test knows where each word came from, so
 // it knows how many the writer wrote.
-import ./samples { fresh_prose, from_prose, sixty }
+import ./samples { Draft, fresh_prose, from_prose, sixty }
 
 const passages: List<Text> = [
   fresh_prose("a", 12),
@@ -19,7 +19,7 @@ type Piece = pasted(Passage) | touched_up(Passage) | fresh(FreshWords)
 type Pieces = List<Piece> where 1 <= it.size <= 3
 type Paragraphs = List<Pieces> where it.size <= 5
 
-fn record_prose(edit state: State, chapters: [(Text, List<Text>)], day: Int = 0) -> Tally {
+fn record_prose(edit state: State, chapters: [Draft], day: Int = 0) -> Tally {
   at = Moment.epoch() + 24h * day + 1s * state.saves.size()
   save = Save {
     at,
@@ -54,10 +54,10 @@ fn state_with(pasts: [Past]) -> State {
 }
 
 // `written` is the words in `prose` that aren't from a passage.
-data Draft { prose: List<Text> = [], written: Int = 0 }
+data Page { prose: List<Text> = [], written: Int = 0 }
 
-fn write_out(paragraphs: Paragraphs) -> Draft {
-  var draft = Draft {}
+fn write_out(paragraphs: Paragraphs) -> Page {
+  var page = Page {}
   for number, pieces in paragraphs {
     var parts = List<Text>(), used = Set<Int>()
     for at, piece in pieces {
@@ -67,26 +67,26 @@ fn write_out(paragraphs: Paragraphs) -> Draft {
         :pasted(which) => if used.add(which) { parts.push(passages[which]) }
         :touched_up(which) => if used.add(which) {
           parts.push(passages[which] + stem)
-          draft.written += 2  // The last word changes, and its phrase stands for just over one.
+          page.written += 2  // The last word changes, and its phrase stands for just over one.
         }
         :fresh(words) => {
           parts.push(fresh_prose(stem, words))
-          draft.written += words
+          page.written += words
         }
       }
     }
 
-    draft.prose.push(parts.join(" "))
+    page.prose.push(parts.join(" "))
   }
 
-  draft
+  page
 }
 
 test "a writer is credited with the words that they wrote" (pasts: [Past; 4], last: Paragraphs) {
   var state = state_with(pasts)
-  draft = write_out(last)
-  tally = record_prose(edit state, [("here", draft.prose)])
-  expect tally.new.gained + tally.revised.gained == draft.written
+  page = write_out(last)
+  tally = record_prose(edit state, [("here", page.prose)])
+  expect written_in(tally) == page.written
 }
 
 // Dropping more would leave too little of the passage to recognize, and cut all of it.
@@ -174,7 +174,7 @@ fn work_of(move: Move, words: Int, lead: Int = 0, has_backup: Bool = false) -> T
 
   source = (Text("from"), left)
   destination = (Text("to"), landed)
-  saves: List<List<(Text, List<Text>)>> = match move.route {
+  saves: List<List<Draft>> = match move.route {
     :one_save => [[source, destination]]
     :source_first => [[source], [destination]]
     :destination_first => [[destination], [source]]
@@ -442,9 +442,9 @@ type Sittings = List<Sitting> where 1 <= it.size <= 4
 type Diary = List<Sittings> where it.size <= 4
 
 // Edits the book, and returns the chapters to send.
-fn Sitting.rewrite(self, edit book: List<List<Text>>) -> List<(Text, List<Text>)> {
+fn Sitting.rewrite(self, edit book: List<List<Text>>) -> List<Draft> {
   was = copy book
-  var sent = List<(Text, List<Text>)>()
+  var sent = List<Draft>()
   for at, rewrite in @rewrites {
     book[at] = match rewrite {
       :unsent => continue
@@ -652,7 +652,7 @@ test "a draft that replaces its original has only its own net rework" {
   _ = record_prose(edit state, [("draft", []), ("one", renamed)], day: 1)
   _ = record_prose(edit state, [("one", edited)], day: 1)
   work = net_by_name(state, Dates { from: date_of(1) })["one"]
-  expect work.reworked() == max(copied - 90, 0) and work.new.gained + work.revised.gained == 0
+  expect work.reworked() == max(copied - 90, 0) and written_in(work) == 0
 }
 
 test "a chapter keeps its net rework on text that it took from the one that it replaces" {

@@ -2,6 +2,9 @@
 import sha256
 import ./paragraph { Paragraph, Phrase, Placed, place_in }
 
+// A chapter's name, and the prose of its paragraphs.
+pub type Draft = (Text, List<Text>)
+
 // One fingerprint for each run of three words, or for the whole of a shorter text.
 pub fn phrases_of(prose: Str) -> List<Phrase> {
   words = prose.words().list()

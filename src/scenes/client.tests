@@ -2,7 +2,7 @@
 import json
 import server/scenarios { Reply, TestClient, anonymous, as_user, start, wait }
 import ../main
-import ../samples { fresh_prose, phrases_of }
+import ../samples { Draft, fresh_prose, phrases_of }
 
 pub fn with_server(scenario: fn()) { scenarios.run(main.main, scenario) }
 
@@ -21,9 +21,6 @@ pub fn start_book(writer: TestClient, title: Str = "The Lighthouse") -> Text {
 }
 
 // ## Posting saves
-
-// A chapter's name, and the prose of its paragraphs.
-pub type Draft = (Text, List<Text>)
 
 pub fn save_json(drafts: [Draft], saved_at: Str) -> Text {
   chapters = drafts.map(((name, prose)) => {
@@ -56,6 +53,9 @@ pub table Weekday | date: Str {
 
 pub fn Weekday.at(self, clock: Str) -> Text { "{@date}T{clock}-05:00" }
 
+// The query that asks a report for just this day.
+pub fn Weekday.only(self) -> Text { "from={@date}&to={@date}" }
+
 pub fn post_on(
   writer: TestClient,
   book: Str,
@@ -73,7 +73,7 @@ pub fn save_on(writer: TestClient, book: Str, weekday: Weekday, minute: Int, dra
 // Posts a day's only save, whose work both views then have to show.
 pub fn only_save_on(writer: TestClient, book: Str, weekday: Weekday, drafts: [Draft]) -> Reply {
   receipt = post_on(writer, book, weekday, 0, drafts)
-  for view in ["saves", "net"] {
+  for view in views {
     report = writer.get("{book}/days?view={view}&from={weekday.date}")
     expect report.json_at("days.0.work") == receipt.json_at("work")
   }
@@ -117,12 +117,13 @@ pub fn work_at(report: Reply, path: Str) -> List<Text> {
   })
 }
 
+// The words that count as writing, in the work at this path.
 pub fn written_at(report: Reply, work: Str) -> Int {
   report.int_at("{work}.new.gained") + report.int_at("{work}.revised.gained")
 }
 
 pub fn net_day(writer: TestClient, book: Str, weekday: Weekday) -> List<Text> {
-  report = writer.get("{book}/days?view=net&from={weekday.date}&to={weekday.date}")
+  report = writer.get("{book}/days?view=net&{weekday.only()}")
   expect report.int_at("days.size") == 1
   work_at(report, "days.0")
 }
@@ -151,7 +152,7 @@ pub fn ranking(writer: TestClient, path: Str) -> List<Text> {
 }
 
 pub fn expect_in_both_views(writer: TestClient, book: Str, ranked: [Text]) {
-  for view in ["saves", "net"] {
+  for view in views {
     expect ranking(writer, "{book}/chapters?view={view}") == ranked
   }
 }

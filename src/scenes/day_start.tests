@@ -65,7 +65,7 @@ test "a save before the hour counts toward the date before" with scenarios {
     expect totals(ann, usual, "days")
       == ["2026-12-21: saves 1, length 60, new 60", "2026-12-22: saves 2, length 130, new 70"]
 
-    monday = "from=2026-12-21&to=2026-12-21"
+    monday = Weekday.monday.only()
     expect totals(ann, late, "days", monday) == days[..1]
     for view in views {
       expect work_at(ann.get("{late}/chapters?view={view}&{monday}"), "chapters.0")

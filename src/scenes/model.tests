@@ -1,10 +1,10 @@
 // The server against a plain model, which keeps the prose, and knows nothing of fingerprints or
 // matching.
 import server/scenarios { TestClient, day, kill, start, wait }
-import ../samples { dawn, letter, storm }
-import ./client { Draft, log_in, save_json, sign_up, start_book, with_server }
+import ../samples { Draft, dawn, letter, storm }
+import ./client { log_in, save_json, sign_up, start_book, views, with_server, written_at }
 
-table Passage   | prose: Str {
+table Sample    | prose: Str {
   first         | storm
   first_revised | "the storm came in from the west at noon and by midnight every boat had broken loose"
   second        | letter
@@ -12,12 +12,12 @@ table Passage   | prose: Str {
   scene_break   | "***"
 }
 
-type Passages = List<Passage> where it.size <= 4
+type Samples = List<Sample> where it.size <= 4
 
 type Action =
-  | save_one(Passages)
-  | save_two(Passages)
-  | save_both(Passages, Passages)
+  | save_one(Samples)
+  | save_two(Samples)
+  | save_both(Samples, Samples)
   | repeat(u8)
   | sleep
   | crash
@@ -34,9 +34,7 @@ fn words_in(prose: [Text]) -> Int { prose.sum(text => text.words().count()) }
 
 fn Model.length(self) -> Int { @chapters.values().sum(prose => words_in(prose)) }
 
-fn draft(name: Str, passages: Passages) -> Draft {
-  (name, passages.map(passage => Text(passage.prose)))
-}
+fn draft(name: Str, samples: Samples) -> Draft { (name, samples.map(sample => Text(sample.prose))) }
 
 fn Model.check_save(edit self, writer: TestClient, book: Str, drafts: [Draft]) {
   wait(1s)
@@ -54,15 +52,14 @@ fn Model.check_save(edit self, writer: TestClient, book: Str, drafts: [Draft]) {
   saved = drafts.flat_map(((_, prose)) => prose)
   unseen = Set.of(saved).difference(@ever_written).keys()
   unrelated = unseen.filter(text => not text.starts_with("the storm"))
-  new_words = receipt.int_at("work.new.gained")
-  expect words_in(unrelated) <= new_words
-  expect new_words + receipt.int_at("work.revised.gained") <= words_in(unseen)
+  expect words_in(unrelated) <= receipt.int_at("work.new.gained")
+  expect written_at(receipt, "work") <= words_in(unseen)
   @ever_written.extend(saved)
 }
 
 // Each period's gains less its losses take the last one's length to its own.
-fn Model.check_report(self, writer: TestClient, book: Str, periods: Str, query: Str) {
-  report = writer.get("{book}/{periods}{query}")
+fn Model.check_report(self, writer: TestClient, book: Str, periods: Str, view: Str) {
+  report = writer.get("{book}/{periods}?view={view}")
   var length = 0, saves = 0
   for at in 0..report.int_at("{periods}.size") {
     length += report.int_at("{periods}.{at}.gained") - report.int_at("{periods}.{at}.lost")
@@ -80,8 +77,8 @@ test "the server agrees with a model that keeps the prose" (actions: Actions) wi
     book = start_book(ann)
     for action in actions {
       match action {
-        :save_one(passages) => model.check_save(ann, book, [draft("one", passages)])
-        :save_two(passages) => model.check_save(ann, book, [draft("two", passages)])
+        :save_one(samples) => model.check_save(ann, book, [draft("one", samples)])
+        :save_two(samples) => model.check_save(ann, book, [draft("two", samples)])
         :save_both(one, two) => model.check_save(ann, book, [draft("one", one), draft("two", two)])
         :repeat(which) => if not model.bodies.is_empty() {
           days = ann.get("{book}/days").body
@@ -100,7 +97,7 @@ test "the server agrees with a model that keeps the prose" (actions: Actions) wi
     }
 
     for periods in ["days", "weeks"] {
-      for query in ["", "?view=net"] { model.check_report(ann, book, periods, query) }
+      for view in views { model.check_report(ann, book, periods, view) }
     }
   })
 }

@@ -90,7 +90,7 @@ test "a chapter's net rework is only what it lost from an earlier day" with scen
     save_on(ann, book, :wednesday, 0, [("one", [fresh_prose("a", 120)])])
     expect net_day(ann, book, :wednesday) == ["1 restored +0 -40"]
 
-    tuesday = "from=2026-12-22&to=2026-12-22"
+    tuesday = Weekday.tuesday.only()
     expect ranking(ann, "{book}/chapters?view=net") == ["one 40"]
     expect ranking(ann, "{book}/chapters?view=net&{tuesday}") == ["one 0"]
     expect ranking(ann, "{book}/chapters") == ["one 60"]

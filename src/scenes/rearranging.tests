@@ -1,8 +1,8 @@
 // Moving a passage, and joining, splitting or repeating paragraphs.
 import server/scenarios { TestClient }
-import ../samples { excerpt, fresh_prose, sixty, storm }
+import ../samples { Draft, excerpt, fresh_prose, sixty, storm }
 import ./client {
-  Draft, Weekday, only_save_on, post_on, save_on, sign_up, start_book, with_server, written_at,
+  Weekday, only_save_on, post_on, save_on, sign_up, start_book, views, with_server, written_at,
 }
 
 fn rework_of(writer: TestClient, book: Str, name: Str, view: Str) -> Int {
@@ -40,7 +40,7 @@ test "a passage that's moved in one save isn't rework, but what's deleted is" wi
       ])
 
       expect written_at(receipt, "work") <= 6
-      for view in ["saves", "net"] {
+      for view in views {
         expect extract.least <= rework_of(ann, book, "one", view) <= extract.most
         expect rework_of(ann, book, "two", view) == 0
       }
@@ -99,7 +99,7 @@ test "a refrain that's replaced as its paragraph is joined is writing and rework
     receipt = only_save_on(ann, book, :tuesday, [("one", ["{verse("a")} {sixty("b")}"])])
     written = written_at(receipt, "work")
     expect 28 <= written <= 34
-    for view in ["saves", "net"] { expect rework_of(ann, book, "one", view) == written }
+    for view in views { expect rework_of(ann, book, "one", view) == written }
   })
 }
 

@@ -1,24 +1,22 @@
 // A chapter's work follows it through a rename, in both views.
 import server/scenarios { TestClient, kill, start }
-import ../samples { dawn, excerpt, fresh_prose, sixty, storm }
+import ../samples { Draft, dawn, excerpt, fresh_prose, sixty, storm }
 import ./client {
-  Draft, expect_in_both_views, net_day, post_save, post_save_at, ranking, save_on, sign_up,
-  start_book, with_server, work_at,
+  Weekday, expect_in_both_views, net_day, post_on, post_save, ranking, save_on, sign_up, start_book,
+  with_server, work_at,
 }
-
-const wednesday = "2027-02-24T12:00:00Z"
 
 // On Monday "1", "2" and "3" are written, and on Tuesday "2" loses its second paragraph. They're
 // left with "a", "b" and "c".
 fn book_with_rework_in_two(writer: TestClient) -> Text {
   book = start_book(writer)
-  _ = post_save_at(writer, book, "2027-02-22T12:00:00Z", [
+  save_on(writer, book, :monday, 0, [
     ("1", [sixty("a")]),
     ("2", [sixty("b"), sixty("cut")]),
     ("3", [sixty("c")]),
   ])
 
-  _ = post_save_at(writer, book, "2027-02-23T12:00:00Z", [("2", [sixty("b")])])
+  save_on(writer, book, :tuesday, 0, [("2", [sixty("b")])])
   book
 }
 
@@ -26,7 +24,7 @@ test "a chapter's work follows it when another is inserted before it" with scena
   with_server(() => {
     ann = sign_up("ann")
     book = book_with_rework_in_two(ann)
-    receipt = post_save_at(ann, book, wednesday, [
+    receipt = post_on(ann, book, :wednesday, 0, [
       ("2", [fresh_prose("d", 40)]),
       ("3", [sixty("b")]),
       ("4", [sixty("c")]),
@@ -39,7 +37,7 @@ test "a chapter's work follows it when another is inserted before it" with scena
     chapters = ann.get("{book}/chapters")
     expect chapters.int_at("chapters.0.work.new.gained") == 120
     expect chapters.int_at("chapters.2.work.new.gained") == 40
-    expect ranking(ann, "{book}/chapters?from=2027-02-23&to=2027-02-23")[0] == "3 60"
+    expect ranking(ann, "{book}/chapters?{Weekday.tuesday.only()}")[0] == "3 60"
   })
 }
 
@@ -47,7 +45,7 @@ test "a chapter doesn't get the rework of the one whose name it takes" with scen
   with_server(() => {
     ann = sign_up("ann")
     book = book_with_rework_in_two(ann)
-    _ = post_save_at(ann, book, wednesday, [("1", [sixty("b")]), ("2", [sixty("c")]), ("3", [])])
+    _ = post_on(ann, book, :wednesday, 0, [("1", [sixty("b")]), ("2", [sixty("c")]), ("3", [])])
     expect ann.get("{book}/days").int_at("days.2.work.cut.lost") == 60
     expect ranking(ann, "{book}/chapters") == ["1 60", "2 0"]
   })
@@ -58,7 +56,7 @@ test "swapped chapters keep their rework, and a repeat or a copy renames nothing
     ann = sign_up("ann")
     book = book_with_rework_in_two(ann)
     for _ in 0..2 {
-      _ = post_save_at(ann, book, wednesday, [("2", [sixty("c")]), ("3", [sixty("b")])])
+      _ = post_on(ann, book, :wednesday, 0, [("2", [sixty("c")]), ("3", [sixty("b")])])
       expect ranking(ann, "{book}/chapters") == ["3 60", "1 0", "2 0"]
     }
 

@@ -1,8 +1,8 @@
 // The writer's days and ranked chapters.
 import server/scenarios
-import ../samples { dawn, fresh_prose, letter, sixty, storm }
+import ../samples { Draft, dawn, fresh_prose, letter, sixty, storm }
 import ./client {
-  Draft, kinds, post_save, post_save_at, ranking, sign_up, start_book, with_server, work_at,
+  kinds, post_save, post_save_at, ranking, sign_up, start_book, with_server, work_at,
 }
 
 test "a day of revision shows as work, though the length stays the same" with scenarios {

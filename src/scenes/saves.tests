@@ -2,9 +2,9 @@
 import json
 import tasks
 import server/scenarios { Reply, TestClient, day, kill, start, stored_rows, wait }
-import ../samples { dawn, fresh_prose, letter, phrases_of, sixty, storm }
+import ../samples { Draft, dawn, fresh_prose, letter, phrases_of, sixty, storm }
 import ./client {
-  Draft, kinds, post_save, post_save_at, ranking, save_json, save_on, sign_up, start_book,
+  kinds, post_save, post_save_at, ranking, save_json, save_on, sign_up, start_book, views,
   with_server, work_at,
 }
 
@@ -217,8 +217,8 @@ test "whatever fails, an acknowledged save is kept and a retry counts once" with
       expect status == 200 or (status == 201 and reply.end is not :status(201))
     }
 
-    for query in ["", "?view=net"] {
-      today = ann.get("{book}/days{query}")
+    for view in views {
+      today = ann.get("{book}/days?view={view}")
       expect today.int_at("days.0.saves") == 3 and today.int_at("days.0.work.new.gained") == 48
     }
 
