@@ -2,7 +2,7 @@
 import json
 import server/scenarios { Reply, TestClient, anonymous, as_user, start, wait }
 import ../main
-import ../samples { Draft, fresh_prose, phrases_of }
+import ../samples { Draft, fresh_prose, phrases_of, sixty }
 
 pub fn with_server(scenario: fn()) { scenarios.run(main.main, scenario) }
 
@@ -49,6 +49,7 @@ pub table Weekday | date: Str {
   monday          | "2026-12-21"
   tuesday         | "2026-12-22"
   wednesday       | "2026-12-23"
+  thursday        | "2026-12-24"
 }
 
 pub fn Weekday.at(self, clock: Str) -> Text { "{@date}T{clock}-05:00" }
@@ -85,6 +86,20 @@ pub fn only_save_on(writer: TestClient, book: Str, weekday: Weekday, drafts: [Dr
 pub fn save_sizes(writer: TestClient, book: Str, saved_at: Str, sizes: [Int], status: Int = 201) {
   prose = List.filled_by(sizes.size, at => fresh_prose("{at}", sizes[at]))
   expect post_save_at(writer, book, saved_at, [("one", prose)]).status() == status
+}
+
+// On Monday "one" has paragraphs of 120 and 60 words, and "draft" has 60 and 20. Tuesday cuts the
+// second of each.
+pub fn book_with_two_cuts(writer: TestClient) -> Text {
+  book = start_book(writer)
+  (one, draft) = (fresh_prose("a", 120), sixty("c"))
+  save_on(writer, book, :monday, 0, [
+    ("one", [one, sixty("b")]),
+    ("draft", [draft, fresh_prose("d", 20)]),
+  ])
+
+  save_on(writer, book, :tuesday, 0, [("one", [one]), ("draft", [draft])])
+  book
 }
 
 // ## The hour at which a day starts

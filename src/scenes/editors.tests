@@ -22,6 +22,23 @@ test "a writer adds and removes editors, who see what's shared with them" with s
   })
 }
 
+test "a manuscript has at most 50 editors at a time" with scenarios {
+  with_server(() => {
+    ann = sign_up("ann")
+    book = start_book(ann)
+    for number in 0..=50 { _ = sign_up("ed{number}") }
+    for number in 0..50 {
+      expect ann.put("{book}/editors/ed{number}", "").status() == 204
+    }
+
+    refusal = ann.put("{book}/editors/ed50", "")
+    expect refusal.status() == 409 and refusal.text_at("error") == "over_quota"
+    expect ann.put("{book}/editors/ed0", "").status() == 204
+    expect ann.delete("{book}/editors/ed0").status() == 204
+    expect ann.put("{book}/editors/ed50", "").status() == 204
+  })
+}
+
 test "an editor's pages have each shared manuscript once, and no other" with scenarios {
   with_server(() => {
     (ann, bo, ed) = (sign_up("ann"), sign_up("bo"), sign_up("ed"))

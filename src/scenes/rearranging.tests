@@ -1,8 +1,9 @@
 // Moving a passage, and joining, splitting or repeating paragraphs.
-import server/scenarios { TestClient }
+import server/scenarios { Reply, TestClient }
 import ../samples { Draft, excerpt, fresh_prose, sixty, storm }
 import ./client {
-  Weekday, only_save_on, post_on, save_on, sign_up, start_book, views, with_server, written_at,
+  Weekday, expect_in_both_views, only_save_on, post_on, save_on, sign_up, start_book, views,
+  with_server, written_at,
 }
 
 fn rework_of(writer: TestClient, book: Str, name: Str, view: Str) -> Int {
@@ -44,6 +45,32 @@ test "a passage that's moved in one save isn't rework, but what's deleted is" wi
         expect extract.least <= rework_of(ann, book, "one", view) <= extract.most
         expect rework_of(ann, book, "two", view) == 0
       }
+    }
+  })
+}
+
+// The words that were gained and lost, as one kind of change.
+fn gained_and_lost(receipt: Reply, kind: Str) -> (Int, Int) {
+  (receipt.int_at("work.{kind}.gained"), receipt.int_at("work.{kind}.lost"))
+}
+
+// Ten words have eight fingerprints, and 32 have a quarter of those in the paragraph.
+test "a passage is moved from ten words, and carried over from a quarter" with scenarios {
+  with_server(() => {
+    ann = sign_up("ann")
+    for (words, revised, moved) in [(9, 9, 0), (10, 2, 8), (32, 2, 0)] {
+      book = start_book(ann)
+      save_on(ann, book, :monday, 0, [
+        ("one", [fresh_prose("a", 120)]),
+        ("two", [fresh_prose("b", 120)]),
+      ])
+      receipt = only_save_on(ann, book, :tuesday, [
+        ("one", [fresh_prose("a", 120 - words)]),
+        ("two", ["{fresh_prose("b", 120)} {excerpt("a", 120 - words, 120)}"]),
+      ])
+
+      expect gained_and_lost(receipt, "revised") == (revised, revised)
+      expect gained_and_lost(receipt, "moved") == (moved, moved)
     }
   })
 }
@@ -117,5 +144,35 @@ test "a passage that's pasted within its own paragraph is moved" with scenarios 
       expect fresh <= revised <= most
       expect receipt.int_at("work.moved.gained") == pasted + fresh - revised
     }
+  })
+}
+
+test "a repeat within a paragraph is moved from ten words, even if it's fresh" with scenarios {
+  with_server(() => {
+    ann = sign_up("ann")
+    (original, fresh) = (fresh_prose("a", 120), fresh_prose("b", 30))
+    for (added, revised, moved) in [
+      (fresh_prose("a", 9), 9, 0),
+      (fresh_prose("a", 10), 2, 8),
+      ("{fresh} {fresh}", 32, 28),
+    ] {
+      book = start_book(ann)
+      save_on(ann, book, :monday, 0, [("one", [original])])
+      receipt = only_save_on(ann, book, :tuesday, [("one", ["{original} {added}"])])
+      expect gained_and_lost(receipt, "revised") == (revised, 0)
+      expect gained_and_lost(receipt, "moved") == (moved, 0)
+    }
+  })
+}
+
+test "deleting a repeat within a paragraph is rework" with scenarios {
+  with_server(() => {
+    ann = sign_up("ann")
+    book = start_book(ann)
+    original = fresh_prose("a", 120)
+    save_on(ann, book, :monday, 0, [("one", ["{original} {fresh_prose("a", 40)}"])])
+    receipt = only_save_on(ann, book, :tuesday, [("one", [original])])
+    expect gained_and_lost(receipt, "revised") == (0, 40)
+    expect_in_both_views(ann, book, ["one 40"])
   })
 }

@@ -2,8 +2,8 @@
 import server/scenarios { TestClient, kill, start }
 import ../samples { Draft, dawn, excerpt, fresh_prose, sixty, storm }
 import ./client {
-  Weekday, expect_in_both_views, net_day, post_on, post_save, ranking, save_on, sign_up, start_book,
-  with_server, work_at,
+  Weekday, book_with_two_cuts, expect_in_both_views, net_day, post_on, post_save, ranking, save_on,
+  sign_up, start_book, views, with_server, work_at,
 }
 
 // On Monday "1", "2" and "3" are written, and on Tuesday "2" loses its second paragraph. They're
@@ -208,5 +208,63 @@ test "a draft doesn't get the rework of a restored chapter that it replaces" wit
       save_on(ann, book, :tuesday, 4, [("two", [sixty("b"), sixty("a")])])
       expect_in_both_views(ann, book, ["two 0"])
     }
+  })
+}
+
+// Both chapters grow over the same text, so without "one", the draft's words match up differently.
+test "a draft keeps its net rework to the word when it replaces a chapter" with scenarios {
+  with_server(() => {
+    ann = sign_up("ann")
+    book = start_book(ann)
+    grown = excerpt("a", 0, 80)
+    save_on(ann, book, :monday, 0, [
+      ("draft", [excerpt("a", 40, 80)]),
+      ("one", [excerpt("a", 20, 60)]),
+    ])
+    save_on(ann, book, :tuesday, 0, [("draft", [grown]), ("one", [excerpt("a", 40, 120)])])
+    net = "{book}/chapters?view=net"
+    expect ranking(ann, net).has("draft 1")
+
+    save_on(ann, book, :tuesday, 1, [("draft", []), ("one", [grown])])
+    expect ranking(ann, net) == ["one 1"]
+    kill()
+    start([])
+    expect ranking(ann, net) == ["one 1"]
+    save_on(ann, book, :wednesday, 0, [])
+    expect ranking(ann, net) == ["one 1"]
+  })
+}
+
+test "a paragraph that's moved out of a chapter as it's replaced can be reworked" with scenarios {
+  with_server(() => {
+    ann = sign_up("ann")
+    book = start_book(ann)
+    (whole, draft, two) = (fresh_prose("a", 120), sixty("c"), sixty("d"))
+    save_on(ann, book, :monday, 0, [
+      ("one", [whole, sixty("b")]),
+      ("draft", [draft]),
+      ("two", [two]),
+    ])
+    save_on(ann, book, :tuesday, 0, [("draft", []), ("one", [draft]), ("two", [two, whole])])
+    save_on(ann, book, :tuesday, 1, [("two", [two, fresh_prose("a", 100)])])
+    expect_in_both_views(ann, book, ["two 20", "one 0"])
+    for view in views {
+      tuesday = ann.get("{book}/days?view={view}&{Weekday.tuesday.only()}")
+      expect tuesday.int_at("days.0.work.cut.lost") == 60
+      expect tuesday.int_at("days.0.work.revised.lost") == 20
+    }
+  })
+}
+
+test "a deleted chapter's rework comes back with its name, but not by a rename" with scenarios {
+  with_server(() => {
+    ann = sign_up("ann")
+    (rewritten, renamed) = (book_with_two_cuts(ann), book_with_two_cuts(ann))
+    for book in [rewritten, renamed] { save_on(ann, book, :wednesday, 0, [("one", [])]) }
+
+    save_on(ann, rewritten, :thursday, 0, [("one", [fresh_prose("e", 40)])])
+    expect_in_both_views(ann, rewritten, ["one 180", "draft 20"])
+    save_on(ann, renamed, :thursday, 0, [("draft", []), ("one", [sixty("c")])])
+    expect_in_both_views(ann, renamed, ["one 20"])
   })
 }

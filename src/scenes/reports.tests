@@ -2,7 +2,8 @@
 import server/scenarios
 import ../samples { Draft, dawn, fresh_prose, letter, sixty, storm }
 import ./client {
-  kinds, post_save, post_save_at, ranking, sign_up, start_book, with_server, work_at,
+  Weekday, book_with_two_cuts, kinds, post_save, post_save_at, ranking, sign_up, start_book, views,
+  with_server, work_at,
 }
 
 test "a day of revision shows as work, though the length stays the same" with scenarios {
@@ -87,5 +88,23 @@ test "deleting all that was added to a paragraph is rework" with scenarios {
     expect kinds(receipt) == ["restored"]
     expect receipt.int_at("gained") == 0 and receipt.int_at("lost") == 60
     expect ranking(ann, "{book}/chapters") == ["one 60"]
+  })
+}
+
+test "dates that are the wrong way round give no days, and chapters with no work" with scenarios {
+  with_server(() => {
+    ann = sign_up("ann")
+    book = book_with_two_cuts(ann)
+    for view in views {
+      query = "view={view}&from={Weekday.tuesday.date}&to={Weekday.monday.date}"
+      (days, chapters) = (ann.get("{book}/days?{query}"), ann.get("{book}/chapters?{query}"))
+      expect days.status() == 200 and days.json_at("days") == "[]"
+      expect chapters.status() == 200
+      expect ranking(ann, "{book}/chapters?{query}") == ["draft 0", "one 0"]
+      for at, length in [60, 120] {
+        expect chapters.int_at("chapters.{at}.length") == length
+        expect work_at(chapters, "chapters.{at}").is_empty()
+      }
+    }
   })
 }
