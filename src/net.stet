@@ -3,7 +3,10 @@
 // costs no more late in a busy day. The next day's first save stores the work for good.
 part of state
 
+import ./chapter { NamedChapter, Remnants }
 import ./compare { History }
+import ./day_so_far { DaySoFar }
+import ./net_chapters
 import ./save { Save }
 
 // A save that's too much to compare can be sent in parts, but a day can't. So a request that may
@@ -14,14 +17,12 @@ pub const day_memory = 4 << 30
 // `earlier_saves` is how many saves the manuscript had before that day.
 data OpenDay { date: Date, earlier_saves: Int, corrections: Corrections = [] }
 
-// Without a replaced chapter, the other paragraphs can match up a little differently. These are the
-// words to add to each chapter's rework, so that the rename leaves it as it was.
+// The words to add to each chapter's rework, so that replacing another leaves it as it was. It's a
+// list for the same reason as `Remnants`.
 type Corrections = List<(ChapterId, Int)>
 
-// A chapter as it was when the open day began. If a paragraph's words have since gone with a
-// chapter that a rename replaced, `remnants` has its position, and whatever is left of it.
+// A chapter as it was when the open day began.
 data Opening { id: ChapterId, paragraphs: List<Paragraph>, remnants: Remnants = [] }
-type Remnants = List<(Int, Paragraph?)>
 
 Opening is store.Row {
   version = 2
@@ -78,7 +79,7 @@ fn State.close_day(edit self, id: Str, open: OpenDay) {
   day = @day_so_far(id, open)
   changes = day.changes()
   @net_days.insert((id, open.date), Tally.of(changes))
-  for chapter, tally in day.work_by_chapter(changes) {
+  for chapter, tally in net_chapters.work_by_chapter(day, changes) {
     @net_chapter_days.insert((id, chapter, open.date), tally)
   }
 
@@ -148,27 +149,36 @@ fn State.with_net_work(self, id: Str, days: [(Date, Period)]) -> List<(Date, Per
   days.map(((date, day)) => (date, day.with_work(@net_work(id, date))))
 }
 
-data NamedChapter { name: Text, id: ChapterId, paragraphs: List<Paragraph> }
+// The open day's work on each chapter, if it's one of those dates.
+fn State.open_chapter_work(self, id: Str, dates: Dates) -> Map<ChapterId, Tally> {
+  open = @open_days.get(id) else return Map()
+  if not dates.has(open.date) { return Map() }
+  day = @day_so_far(id, open)
+  net_chapters.work_by_chapter(day, day.changes())
+}
 
-// `chapters` is the whole manuscript as it stands, and `history` is as the day found it.
-// `renamed` is the chapters that the day has renamed or replaced.
-data DaySoFar {
-  chapters: List<NamedChapter>,
-  openings: List<(Text, Opening)>,
-  renamed: Set<ChapterId>,
-  corrections: Map<ChapterId, Int>,
-  history: History,
+// Those of the dates that come before the first day with net work.
+fn State.older_dates(self, id: Str, dates: Dates) -> Dates {
+  (first, _) = @days_of(id).first_where(((date, _)) => {
+    @net_days.has((id, date)) or @open_days.get(id)?.date == date
+  }) else return dates
+
+  dates.before(first)
 }
 
 fn State.day_so_far(self, id: Str, open: OpenDay) -> DaySoFar {
-  claim lists_rows(result.openings, @openings, id)
+  claim every name: Text {
+    text = @opening_text(id, name)
+    text.is_empty() or any it in result.first { it.paragraphs == text }
+  }
+
   claim every name: Text {
     if @chapters.row((id, name)) is some(chapter) {
-      any it in result.chapters { it.name == name and it.paragraphs == chapter.paragraphs }
+      any it in result.last { it.name == name and it.paragraphs == chapter.paragraphs }
     }
   }
 
-  claim every chapter in result.chapters {
+  claim every chapter in result.last {
     every paragraph in chapter.paragraphs {
       if @was_gone(id, paragraph.digest, open.earlier_saves) {
         result.history.gone.has(paragraph.digest)
@@ -194,12 +204,51 @@ fn State.day_so_far(self, id: Str, open: OpenDay) -> DaySoFar {
   })
 
   DaySoFar {
-    chapters,
-    openings,
+    first: first_chapters(openings, chapters),
+    last: chapters,
+    history,
     renamed: open.find_renamed(holders),
     corrections: Map.of_pairs(open.corrections),
-    history,
   }
+}
+
+// The whole manuscript as the day found it, in order of name. `chapters` is as it stands.
+fn first_chapters(openings: [(Text, Opening)], chapters: [NamedChapter]) -> List<NamedChapter> {
+  claim every (_, opening) in openings {
+    any it in result { it.paragraphs == opening.paragraphs }
+  }
+
+  claim every chapter in chapters {
+    result.has(chapter) or any (name, _) in openings { name == chapter.name }
+  }
+
+  changed = Set.of(openings.map(((name, _)) => name))
+  kept = openings.map(((name, opening)) => {
+    NamedChapter {
+      name,
+      id: opening.id,
+      paragraphs: opening.paragraphs,
+      remnants: opening.remnants,
+    }
+  })
+
+  (kept + chapters.filter(it => not changed.has(it.name))).sorted_by(it => it.name[..])
+}
+
+// The chapter that had a name when the day began, and the one that has it now.
+data NameHolders { name: Text, was: ChapterId, now: ChapterId }
+
+// The chapters that gave up one of these names, or were renamed to it.
+fn OpenDay.find_renamed(self, names: [NameHolders]) -> Set<ChapterId> {
+  var renamed = Set<ChapterId>()
+  for NameHolders { name, was, now } in names {
+    if was == now { continue }
+    renamed.add(was)
+    starts_afresh = now.first_name == name and now.since > @earlier_saves
+    if not starts_afresh { renamed.add(now) }
+  }
+
+  renamed
 }
 
 // Those that had gone by the save with this number.
@@ -233,37 +282,4 @@ fn rows_under<K: store.SavedKey + Ordered, V: Copy + Owned>(
   claim lists_rows(result, table, id)
 
   table.all().under(id).to_list().map(((key, row)) => (key.1, row))
-}
-
-// The whole manuscript as the day found it, in order of name.
-fn DaySoFar.first_chapters(self) -> List<NamedChapter> {
-  claim every (_, opening) in @openings {
-    any it in result { it.paragraphs == opening.paragraphs }
-  }
-
-  claim every chapter in @chapters {
-    result.has(chapter) or any (name, _) in @openings { name == chapter.name }
-  }
-
-  changed = Set.of(@openings.map(((name, _)) => name))
-  kept = @openings.map(((name, opening)) => NamedChapter {
-    name,
-    id: opening.id,
-    paragraphs: opening.paragraphs,
-  })
-
-  (kept + @chapters.filter(it => not changed.has(it.name))).sorted_by(it => it.name[..])
-}
-
-fn DaySoFar.changes(self) -> List<Change> {
-  compare.compare(place_all(@first_chapters()), place_all(@chapters), @history).changes
-}
-
-fn place_all(chapters: [NamedChapter]) -> List<Placed> {
-  claim every chapter in chapters { covers(result, chapter.paragraphs) }
-  claim every placed in result {
-    any chapter in chapters { chapter.paragraphs.has(placed.paragraph) }
-  }
-
-  chapters.flat_map(chapter => place_in(chapter.name, chapter.paragraphs))
 }

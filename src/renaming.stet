@@ -4,11 +4,6 @@ part of state
 import ./save { Save }
 import ./tally { Change }
 
-// What a chapter's work is stored under, so that a rename rewrites none of it. `since` is 0, or the
-// number of the save that freed `first_name` by renaming the chapter that had it.
-data ChapterId { first_name: Text, since: Int }
-ChapterId is Ordered
-
 type ChapterIds = store.Table<(Text, Text), ChapterId>
 
 fn chapter_id(ids: ChapterIds, id: Str, name: Str) -> ChapterId {

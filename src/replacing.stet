@@ -1,102 +1,102 @@
-// Finds which of the text that a day began with goes when a rename replaces a chapter.
-import ./overlap { Link }
-import ./pairing { Pairing }
-import ./paragraph { Digest, Paragraph, Phrase, Place, Placed, Words }
-import ./revision { Departure, Revision }
+// Recording, for the open day, that a save renames one chapter over another. net_chapters.stet says
+// how the remnants and corrections that are kept here are used.
+part of state
 
-// Where the paragraphs in `before` went, by the same matching that counts the work.
-pub type Trace { before: List<Placed>, after: List<Placed>, paired: Pairing, revised: Revision }
+import ./day_so_far { DaySoFar }
+import ./net_chapters
+import ./save { Save }
+import ./trace { Trace }
+import ./unrenamed { Replacement, Unrenamed }
 
-pub fn Trace.new(take before: List<Placed>, take after: List<Placed>) -> Trace {
-  paired = pairing.pair_up(before, after)
-  revised = revision.follow(paired.departed, paired.arrived)
-  Trace { before, after, paired, revised }
-}
+// What the open day has to keep when a save replaces chapters. `remnants` is keyed like `openings`.
+data Replaced { remnants: Map<Text, Remnants>, corrections: Corrections }
 
-// The paragraphs that were moved or edited, each with the place that it has now.
-pub fn Trace.new_places(self) -> Map<Place, Place> {
-  var places = Map.of(@paired.moves, move => (move.from, move.to.place))
-  for departure in @revised.departures {
-    if departure.next_version() is some(heir) {
-      places[departure.placed.place] = @paired.arrived[heir].place
-    }
+// Call this once the save's chapters have their openings, and before it changes any.
+fn State.find_replaced(self, id: Str, save: Save, renames: Renames) -> Replaced? {
+  names = Set.of(renames.old_names.keys().filter(name => @chapters.has((id, name))))
+    .difference(renames.vacated)
+  if names.is_empty() { return none }
+
+  var day = @day_so_far(id, try @open_days.get(id))
+  replacement = Replacement {
+    chapters: Set.of(names.map(name => chapter_id(@chapter_ids, id, name))),
+    rescued: @find_rescued(id, save, renames, names),
   }
 
-  places
+  rework = net_chapters.rework_by_chapter(day)
+  remnants = take_away(edit day, replacement)
+  Replaced { remnants, corrections: find_corrections(day, replacement, rework) }
 }
 
-// `chapters` are about to be replaced, and all of their paragraphs go but the `rescued` ones.
-pub data Replacement { chapters: Set<Text>, rescued: Set<Digest> }
+// The paragraphs that the same save moves out of the replaced chapters. A renamed one takes none.
+fn State.find_rescued(
+  self,
+  id: Str,
+  save: Save,
+  renames: Renames,
+  replaced: Set<Text>,
+) -> Set<Digest> {
+  names = save.chapters.keys()
+  before = names.flat_map(name => @placed_in(id, name))
+  places = Trace(before, names.flat_map(name => place_in(name, save.chapters[name]))).new_places()
+  rescued = before.filter(it => {
+    replaced.has(it.place.chapter)
+      and places.get(it.place) is some(to)
+      and not renames.old_names.has(to.chapter)
+  })
 
-fn Replacement.takes(self, placed: Placed) -> Bool {
-  @chapters.has(placed.place.chapter) and not @rescued.has(placed.paragraph.digest)
+  Set.of(rescued.map(it => it.paragraph.digest))
 }
 
-// For each paragraph whose words go, what's left of it, if anything is. The trace is of the day so
-// far. With these in their place, no other chapter seems to have cut what went with a replaced one.
-pub fn Trace.find_remnants(self, replacement: Replacement) -> Map<Place, Paragraph?> {
-  going = Set.of(@after.filter(it => replacement.takes(it)).map(it => it.place))
-  digests = Set.of(@after.map(it => it.paragraph.digest))
-  staying = Set.of(@after.filter(it => not going.has(it.place)).map(it => it.paragraph.digest))
-  places = @new_places()
-  var remnants = Map<Place, Paragraph?>(), copies = @spare_copies(going)
-  for placed in @before {
-    digest = placed.paragraph.digest
-    goes = if places.get(placed.place) is some(place) {
-      going.has(place)
-    } else {
-      replacement.takes(placed) or (digests.has(digest) and not staying.has(digest))
-    }
-
-    if not goes { continue }
-    edit spare = copies.get_or_insert(digest, 0)
-    if spare > 0 { spare -= 1 } else { remnants[placed.place] = none }
+// Takes the replaced chapters' text out of both ends of the day. Returns all the remnants of each
+// chapter that has new ones.
+fn take_away(edit day: DaySoFar, replacement: Replacement) -> Map<Text, Remnants> {
+  found = unrenamed.find_remnants(day, replacement)
+  var remnants = Map<Text, Remnants>()
+  for edit chapter in day.first {
+    if chapter.paragraphs.is_empty() { continue }  // It may have the same id as one that isn't.
+    newer = found.get(chapter.id) else continue
+    positions = Set.of(newer.map(((position, _)) => position))
+    chapter.remnants.retain(((position, _)) => not positions.has(position))
+    chapter.remnants.extend(newer)
+    remnants[chapter.name] = chapter.remnants
   }
 
-  for departure in @revised.departures {
-    Placed { place, paragraph } = departure.placed
-    if remnants.has(place) or staying.has(paragraph.digest) { continue }
-    if departure.links.any(link => going.has(@place_of(link))) {
-      remnants[place] = @part_outside(departure, going)
+  for edit chapter in day.last {
+    if replacement.chapters.has(chapter.id) {
+      chapter.paragraphs.retain(it => replacement.rescued.has(it.digest))
     }
   }
 
   remnants
 }
 
-// How many of the day's copies of each paragraph stay, and are free to be taken for the original.
-fn Trace.spare_copies(self, going: Set<Place>) -> Map<Digest, Int> {
-  var copies = Map<Digest, Int>()
-  for placed in @paired.arrived {
-    if not going.has(placed.place) { copies.increment(placed.paragraph.digest) }
+// `rework` is what each chapter had before the replaced ones were taken out of the day.
+fn find_corrections(
+  day: DaySoFar,
+  replacement: Replacement,
+  rework: Map<ChapterId, Size>,
+) -> Corrections {
+  by_id = Unrenamed(day)
+  var corrections = Corrections()
+  for chapter, had in rework {
+    words = had - by_id.rework(chapter)
+    if words != 0 and not replacement.chapters.has(chapter) { corrections.push((chapter, words)) }
   }
 
-  for departure in @revised.departures {
-    for link in departure.links {
-      copies.swap_remove(@paired.arrived[link.arrival].paragraph.digest)
-    }
-  }
-
-  copies
+  corrections
 }
 
-fn Trace.place_of(self, link: Link) -> read Place { @paired.arrived[link.arrival].place }
+fn State.keep_replaced(edit self, id: Str, found: Replaced?) {
+  claim @differs_only_in(old self, id)
+  claim @has_openings_of(old self, id)
+  claim @has_open_day_of(old self, id)
 
-// The departure, without what it gave to the paragraphs that are going.
-fn Trace.part_outside(self, departure: Departure, going: Set<Place>) -> Paragraph? {
-  whole = departure.placed.paragraph
-  var words: Int = whole.words, given = Set<Phrase>(), kept = Set<Phrase>()
-  for link in departure.links {
-    shared = whole.phrases_shared_with(@paired.arrived[link.arrival].paragraph)
-    if going.has(@place_of(link)) {
-      given.extend(shared)
-      words -= link.words
-    } else {
-      kept.extend(shared)
-    }
+  replaced = found else return
+  open = @open_days.get(id) else panic("they were found for the open day")
+  @open_days.put(id, OpenDay { ..open, corrections: replaced.corrections })
+  for name, remnants in replaced.remnants {
+    opening = @openings.get((id, name)) else panic("an opening with paragraphs lasts all day")
+    @openings.put((id, name), Opening { ..opening, remnants })
   }
-
-  phrases = whole.phrases.filter(phrase => kept.has(phrase) or not given.has(phrase))
-  if phrases.is_empty() { return none }
-  Paragraph(try Words.of(words), phrases)
 }

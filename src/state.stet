@@ -1,11 +1,12 @@
 // The stored data, and the rules that every change has to follow. The tables are private, so a
 // route can only reach them through this module, and access.stet says who may.
-part access, erasing, ledger, net, net_chapters, privacy, recording, renaming
+part access, erasing, ledger, net, privacy, recording, renaming, replacing
 
 import codec
 import time { Date }
 import server/saved_state { Tx }
 import server/store
+import ./chapter { ChapterId }
 import ./paragraph { Digest, Paragraph, Place, Placed }
 import ./period { DayStart, Period }
 import ./tally { Figure, Tally }

@@ -176,15 +176,3 @@ pub spec fn Tally.written(self) -> Int { @new.gained + @revised.gained }
 // words when it has outgrown an earlier version, and dropped some of that. Only a move's losses
 // aren't rework, since those words are still in the manuscript.
 pub fn Tally.reworked(self) -> Int { @lost() - @moved.lost }
-
-// The same work, with its losses raised or lowered so that this many words are rework.
-pub fn Tally.with_rework(self, words: Size) -> Tally {
-  claim result.reworked() == words
-
-  var tally = copy self
-  tally.new.lost = min(@new.lost, words)
-  tally.restored.lost = min(@restored.lost, words - tally.new.lost)
-  tally.cut.lost = min(@cut.lost, words - tally.new.lost - tally.restored.lost)
-  tally.revised.lost = words - tally.new.lost - tally.restored.lost - tally.cut.lost
-  tally
-}
