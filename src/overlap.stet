@@ -1,35 +1,16 @@
 // Finds which paragraphs took their words from which, by the phrases that they share.
 import ./paragraph { Paragraph, Phrase, Placed }
+import ./unmatched { Unmatched }
 
 // The arrival took about this many words from the source. Both are indexes.
 pub data Link { source: Int, arrival: Int, words: Size }
 
-// What a paragraph's links haven't accounted for. A fingerprint doesn't say how often its phrase
-// occurs, but words that are left over with no phrase of their own must repeat others.
-pub type Unmatched {
-  pub readonly words: Size,
-  pub readonly phrases: Set<Phrase>,
-  links: Size = 0,
-  surplus: Size = 0,  // how many more words it repeats than the paragraph at its strongest link
-  spacing: Int,       // the fewest words for each fingerprint, in it or any that it's linked to
-}
-
-// `links` has the strongest first. `left` has nothing for a source that no arrival came near.
-pub data Matching { links: List<Link> = [], left: Map<Int, Unmatched> = Map() }
+// `links` has the strongest first. A source that no arrival came near is still whole, and isn't in
+// `left_in_sources`.
+pub data Matching { links: List<Link> = [], left_in_sources: Map<Int, Unmatched> = Map() }
 
 // How many phrases an arrival shares with the source at this index, and how many each of them has.
 pub data Overlap { source: Int, shared: Int, smaller: Int, larger: Int }
-
-// About a sentence.
-pub const long_passage = 8
-
-// Long paragraphs share a sentence's worth of phrases by chance, so a passage also has to be more
-// than this part of the smaller one.
-const chance_part = 32
-
-pub fn Overlap.is_passage(self) -> Bool {
-  @shared >= long_passage and chance_part * @shared > @smaller
-}
 
 data Candidate { source: Int, arrival: Int, shared: Int, is_elsewhere: Bool }
 
@@ -37,117 +18,83 @@ data Candidate { source: Int, arrival: Int, shared: Int, is_elsewhere: Bool }
 // with the square of the number of paragraphs.
 const max_holders = 16
 
-// How many three-word phrases span a join. They belong to neither piece, and add no words.
-const phrases_at_join = 2
-
 // A paragraph may have several links, as when it's split or merged, but each of its words is
-// carried over only once. An arrival that isn't in `unmatched` yet has all of its words to match.
+// carried over only once. `left_in_arrivals` is what earlier matching left of each, and one that
+// isn't there yet has all of its words to match.
 pub fn find_carried(
   sources: [Placed],
   arrivals: [Placed],
-  edit unmatched: Map<Int, Unmatched>,
+  edit left_in_arrivals: Map<Int, Unmatched>,
   is_enough: fn(Overlap) -> Bool,
 ) -> Matching {
   if sources.is_empty() or arrivals.is_empty() { return Matching {} }
 
   sought = List.filled_by(arrivals.size, at => {
-    whole = arrivals[at].paragraph
-    if unmatched.get(at) is some(rest) and rest.repeated_passage() == 0 {
-      rest.phrases.keys()
-    } else {
-      whole.phrases
-    }
+    phrases_to_seek(arrivals[at].paragraph, left_in_arrivals.get(at))
   })
 
-  var links = List<Link>(), left = Map<Int, Unmatched>()
-  var waiting = find_candidates(sources, arrivals, sought, is_enough)
-  for may_wait in [true, false] {
-    for candidate in replace(edit waiting, []) {
-      source = sources[candidate.source].paragraph
-      arrival = arrivals[candidate.arrival].paragraph
-      edit given = left.get_or_insert_by(candidate.source, () => Unmatched.of(source))
-      edit taken = unmatched.get_or_insert_by(candidate.arrival, () => Unmatched.of(arrival))
-      var shared = common_to(given.phrases, taken.phrases)
-      if given.words > 0 and taken.words > 0 {
-        // Repeats could be of any phrases, so a pair that only they can link waits for the rest.
-        if may_wait and shared.is_empty() {
-          waiting.push(candidate)
-          continue
-        }
-
-        shared.append(find_repeats(source, given, arrival, taken))
-      }
-
-      if is_enough(overlap_of(candidate.source, shared.size, source, arrival)) {
-        // It's an estimate, and neither side can spare more than it has left.
-        words = min(words_in_common(source, arrival, shared.size), min(given.words, taken.words))
-        given.remove(shared, words, source, arrival)
-        taken.remove(shared, words, arrival, source)
-        links.push(Link { source: candidate.source, arrival: candidate.arrival, words })
-      }
+  // First come the pairs that still share phrases of their own.
+  var links = List<Link>(), left_in_sources = Map<Int, Unmatched>(), waiting = List<Candidate>()
+  for pair in find_candidates(sources, arrivals, sought, is_enough) {
+    source = sources[pair.source].paragraph
+    arrival = arrivals[pair.arrival].paragraph
+    edit given = left_in_sources.get_or_insert_by(pair.source, () => Unmatched.of(source))
+    edit taken = left_in_arrivals.get_or_insert_by(pair.arrival, () => Unmatched.of(arrival))
+    shared = common_to(given.phrases, taken.phrases)
+    if shared.is_empty() and given.words > 0 and taken.words > 0 {
+      waiting.push(pair)
+    } else if carry(pair, source, edit given, arrival, edit taken, shared, is_enough)
+        is some(link) {
+      links.push(link)
     }
   }
 
-  Matching { links, left }
+  // Repeats could be of any phrases, so the pairs that only they can link get what's left.
+  for pair in waiting {
+    source = sources[pair.source].paragraph
+    arrival = arrivals[pair.arrival].paragraph
+    edit given = left_in_sources[pair.source]
+    edit taken = left_in_arrivals[pair.arrival]
+    if carry(pair, source, edit given, arrival, edit taken, [], is_enough) is some(link) {
+      links.push(link)
+    }
+  }
+
+  Matching { links, left_in_sources }
 }
 
-fn Unmatched.of(paragraph: Paragraph) -> Unmatched {
-  Unmatched {
-    words: paragraph.words,
-    phrases: Set.of(paragraph.phrases),
-    spacing: spacing_of(paragraph),
+// A passage that an arrival repeats may have any of its phrases.
+fn phrases_to_seek(arrival: Paragraph, left: read Unmatched?) -> List<Phrase> {
+  if left is some(rest) and rest.repeated_words() == 0 {
+    rest.phrases.keys()
+  } else {
+    arrival.phrases
   }
 }
 
-// Takes out what `whole`, whose remainder this is, has in common with `other`.
-fn Unmatched.remove(edit self, phrases: [Phrase], words: Size, whole: Paragraph, other: Paragraph) {
-  for phrase in phrases { @phrases.swap_remove(phrase) }
-  @words -= words
-  if @links == 0 { @surplus = repeated_words(whole, other) }
-  @links += 1
-  @spacing = min(@spacing, spacing_of(other))
-}
-
-// The most phrases that its words could repeat, if there's one for every `spacing` words.
-fn Unmatched.repeats(self, spacing: Int) -> Size {
-  if @links == 0 { return 0 }
-  own_phrases = max(@phrases.size - phrases_at_join * (@links - 1), 0)
-  max(@words / spacing - own_phrases, 0)
-}
-
-// How many of its words are a passage that its paragraph has twice. Any of that paragraph's phrases
-// may be in it.
-pub fn Unmatched.repeated_passage(self) -> Size {
-  repeats = @repeats(@spacing)
-  if repeats + phrases_at_join >= long_passage { min(repeats * @spacing, @surplus) } else { 0 }
-}
-
-// Whether a third of it is, which can leave too few phrases to know a passage by.
-pub fn Unmatched.is_largely_repeats(self) -> Bool { 2 * @repeats(@spacing) >= @phrases.size }
-
-// A scheme may fingerprint only one phrase in every so many words.
-fn spacing_of(paragraph: Paragraph) -> Int { max(words_in(paragraph, 1), 1) }
-
-// The common phrases that either side has already matched, as far as its repeats go.
-fn find_repeats(
+// Links a pair if they share enough, and takes that out of what's left of each. `shared` is the
+// phrases that neither has matched yet.
+fn carry(
+  pair: Candidate,
   source: Paragraph,
-  given: Unmatched,
+  edit given: Unmatched,
   arrival: Paragraph,
-  taken: Unmatched,
-) -> List<Phrase> {
-  spacing = min(given.spacing, taken.spacing)
-  var to_give = given.repeats(spacing), to_take = taken.repeats(spacing), found = List<Phrase>()
-  if to_give + to_take == 0 { return [] }
-
-  for phrase in source.phrases_shared_with(arrival) {
-    (was_given, was_taken) = (not given.phrases.has(phrase), not taken.phrases.has(phrase))
-    if (was_given and to_give == 0) or (was_taken and to_take == 0) { continue }
-    if was_given { to_give -= 1 }
-    if was_taken { to_take -= 1 }
-    if was_given or was_taken { found.push(phrase) }
+  edit taken: Unmatched,
+  take shared: List<Phrase>,
+  is_enough: fn(Overlap) -> Bool,
+) -> Link? {
+  if given.words > 0 and taken.words > 0 {
+    shared.append(unmatched.phrases_matched_again(source, given, arrival, taken))
   }
 
-  found
+  if not is_enough(overlap_of(pair.source, shared.size, source, arrival)) { return none }
+
+  // It's an estimate, and neither side can spare more than it has left.
+  words =
+    min(unmatched.words_in_common(source, arrival, shared.size), min(given.words, taken.words))
+  given.remove(shared, words, source, arrival)
+  taken.remove(shared, words, arrival, source)
+  Link { source: pair.source, arrival: pair.arrival, words }
 }
 
 // A source's words can be copied any number of times, but each of an arrival's `sought` phrases
@@ -160,19 +107,19 @@ pub fn find_copied(
 ) -> List<Link> {
   if sources.is_empty() or arrivals.is_empty() { return [] }
 
-  var in_source = Map<Int, Set<Phrase>>(), left_in_arrival = Map<Int, Set<Phrase>>()
+  var in_source = Map<Int, Set<Phrase>>(), still_sought = Map<Int, Set<Phrase>>()
   var links = List<Link>()
   for candidate in find_candidates(sources, arrivals, sought, is_enough) {
     source = sources[candidate.source].paragraph
     arrival = arrivals[candidate.arrival].paragraph
     given = in_source.get_or_insert_by(candidate.source, () => Set.of(source.phrases))
     edit taken =
-      left_in_arrival.get_or_insert_by(candidate.arrival, () => Set.of(sought[candidate.arrival]))
+      still_sought.get_or_insert_by(candidate.arrival, () => Set.of(sought[candidate.arrival]))
     shared = common_to(given, taken)
     if not is_enough(overlap_of(candidate.source, shared.size, source, arrival)) { continue }
 
     for phrase in shared { taken.swap_remove(phrase) }
-    words = larger_estimate(source, arrival, shared.size)
+    words = source.words_shared_with(arrival, shared.size)
     links.push(Link { source: candidate.source, arrival: candidate.arrival, words })
   }
 
@@ -195,44 +142,14 @@ fn overlap_of(source: Int, shared: Int, a: Paragraph, b: Paragraph) -> Overlap {
   Overlap { source, shared, smaller: min(first, second), larger: max(first, second) }
 }
 
-// Each of a paragraph's phrases stands for an equal share of its words.
-pub fn words_in(paragraph: Paragraph, phrase_count: Size) -> Size {
-  paragraph.words * phrase_count / paragraph.phrases.size
-}
-
-// This is exact when one paragraph contains the other.
-fn larger_estimate(a: Paragraph, b: Paragraph, phrase_count: Size) -> Size {
-  max(words_in(a, phrase_count), words_in(b, phrase_count))
-}
-
-// The phrases of a paragraph that repeats a passage stand for too many words.
-fn words_in_common(a: Paragraph, b: Paragraph, phrase_count: Size) -> Size {
-  if repeated_words(a, b) > 0 { return words_in(b, phrase_count) }
-  if repeated_words(b, a) > 0 { return words_in(a, phrase_count) }
-  larger_estimate(a, b, phrase_count)
-}
-
-// How many more words a paragraph has than `other` would with as many phrases, or 0 if they're too
-// few for a passage. If that's fewer phrases, it may have lost as little as a word with each.
-fn repeated_words(paragraph: Paragraph, other: Paragraph) -> Size {
-  claim result < paragraph.words
-
-  count = paragraph.phrases.size
-  expected = max(words_in(other, count), other.words + count - other.phrases.size)
-  extra = paragraph.words - max(expected, 1)  // Its first word repeats nothing.
-  is_passage = extra >= words_in(other, long_passage)
-    and chance_part * extra > min(paragraph.words, other.words)
-  if is_passage { extra } else { 0 }
-}
-
 // The pairs that seem to share enough, from those that share most. A tie goes to the same chapter.
 fn find_candidates(
   sources: [Placed],
   arrivals: [Placed],
-  unmatched: [List<Phrase>],
+  sought: [List<Phrase>],
   is_enough: fn(Overlap) -> Bool,
 ) -> List<Candidate> {
-  holders = index_phrases(unmatched)
+  holders = index_phrases(sought)
   var candidates = List<Candidate>()
   for source, placed in sources {
     var counts = Map<Int, Int>()
@@ -252,9 +169,9 @@ fn find_candidates(
   candidates
 }
 
-fn index_phrases(unmatched: [List<Phrase>]) -> Map<Phrase, List<Int>> {
+fn index_phrases(sought: [List<Phrase>]) -> Map<Phrase, List<Int>> {
   var holders = Map<Phrase, List<Int>>()
-  for arrival, phrases in unmatched {
+  for arrival, phrases in sought {
     for phrase in phrases {
       edit found = holders.get_or_insert(phrase, [])
       if found.size < max_holders { found.push(arrival) }

@@ -32,6 +32,16 @@ pub fn Paragraph.new(words: Words, take phrases: List<Phrase>) -> Paragraph {
   Paragraph { words, phrases, digest: sha256.sha256(bytes) }
 }
 
+// Each of its phrases stands for an equal share of its words.
+pub fn Paragraph.words_in(self, phrase_count: Size) -> Size {
+  @words * phrase_count / @phrases.size
+}
+
+// The words in so many phrases that both have. This is exact when one contains the other.
+pub fn Paragraph.words_shared_with(self, other: Paragraph, phrase_count: Size) -> Size {
+  max(@words_in(phrase_count), other.words_in(phrase_count))
+}
+
 pub fn Paragraph.phrases_shared_with(self, other: Paragraph) -> List<Phrase> {
   (fewer, more) = if @phrases.size < other.phrases.size {
     (@phrases[..], other.phrases[..])

@@ -1,6 +1,7 @@
 // Finds paragraphs that look new, but were pasted from elsewhere and edited before the save.
-import ./overlap { Overlap, long_passage }
+import ./overlap { Overlap }
 import ./paragraph { Paragraph, Place, Placed }
+import ./passage
 import ./revision { Addition }
 
 // About `words` of the arrival's words came from something that an earlier save cut or dropped, or
@@ -10,12 +11,12 @@ pub data Reuse { from: Place, was_cut: Bool, words: Size }
 // This looks through a whole novel, where a short line will often share its few phrases with some
 // paragraph by chance. So it has to be most of both.
 fn is_pasted(overlap: Overlap) -> Bool {
-  overlap.is_passage() or 2 * overlap.shared > overlap.larger
+  passage.is_passage(overlap.shared, among: overlap.smaller) or 2 * overlap.shared > overlap.larger
 }
 
 // The phrases that spanned a dropped line's edges can outnumber its own, and don't come back.
 fn is_dropped_line(overlap: Overlap) -> Bool {
-  2 * overlap.shared > overlap.smaller and overlap.larger - overlap.shared < long_passage
+  2 * overlap.shared > overlap.smaller and overlap.larger - overlap.shared < passage.min_phrases
 }
 
 // Looks for what each arrival added. The result is keyed by index in `arrivals`.
@@ -29,8 +30,8 @@ pub fn find_reuse(
   // Otherwise the repeated words would be counted again, in the share of each pasted phrase.
   for at, addition in additions {
     edit whole = arrivals[at].paragraph
-    if addition.repeated > 0 {
-      whole = Paragraph(whole.words - addition.repeated, whole.phrases)
+    if addition.repeated_words > 0 {
+      whole = Paragraph(whole.words - addition.repeated_words, whole.phrases)
     }
   }
 
@@ -53,9 +54,9 @@ pub fn find_reuse(
   }
 
   for at, addition in additions {
-    if addition.repeated == 0 { continue }
+    if addition.repeated_words == 0 { continue }
     itself = Reuse { from: arrivals[at].place, was_cut: false, words: 0 }
-    found.get_or_insert(at, itself).words += addition.repeated
+    found.get_or_insert(at, itself).words += addition.repeated_words
   }
 
   found

@@ -1,7 +1,9 @@
 // Follows words from the paragraphs that left in a save to the ones that took their place.
-import ./overlap { Link, Overlap, Unmatched, long_passage }
+import ./overlap { Link, Overlap }
 import ./paragraph { Paragraph, Phrase, Place, Placed, Words, total_words }
+import ./passage
 import ./tally { Change, net_words }
+import ./unmatched { Unmatched }
 
 // `gained` is its words that weren't carried over, and `lost` is the words that its earlier
 // versions dropped. `from` is where the closest of those was.
@@ -13,7 +15,7 @@ pub data Departure { placed: Placed, heir: Int?, lost: Size, links: List<Link> =
 
 // What an arrival has that wasn't carried over: phrases, and words that only repeat a passage in
 // it.
-pub data Addition { phrases: List<Phrase> = [], repeated: Size = 0 }
+pub data Addition { phrases: List<Phrase> = [], repeated_words: Size = 0 }
 
 // `removals` is the departures that didn't live on in an arrival, and `drops` is what each of the
 // others lost. `moved_out` is the passages that went to other paragraphs, which neither arrivals
@@ -75,10 +77,10 @@ pub fn follow(departed: [Placed], arrived: [Placed]) -> Revision {
 
   additions = List.filled_by(arrived.size, at => {
     rest = rests.get(at) else return Addition { phrases: arrived[at].paragraph.phrases }
-    Addition { phrases: rest.phrases.keys(), repeated: rest.repeated_passage() }
+    Addition { phrases: rest.phrases.keys(), repeated_words: rest.repeated_words() }
   })
 
-  (passages, links) = find_passages(departures, matching.left, arrived, rests)
+  (passages, links) = find_passages(departures, matching.left_in_sources, arrived, rests)
   for link in links { departures[link.source].links.push(link) }
 
   var removals = List<Departure>(), drops = List<Placed>(), moved_out = List<Change>()
@@ -93,7 +95,9 @@ pub fn follow(departed: [Placed], arrived: [Placed]) -> Revision {
     if moved > 0 { moved_out.push(move_from(departure, arrived, moved)) }
     if departure.next_version() is some(heir) {
       arrivals[heir].lost += departure.lost - moved
-      if dropped_by(departure, matching.left[at].phrases) is some(drop) { drops.push(drop) }
+      if dropped_by(departure, matching.left_in_sources[at].phrases) is some(drop) {
+        drops.push(drop)
+      }
     } else {
       removals.push(Departure { ..departure, lost: departure.lost - moved })
     }
@@ -110,33 +114,38 @@ fn find_passages(
   take rests: Map<Int, Unmatched>,
 ) -> (List<Size>, List<Link>) {
   losers =
-    List.filled_by(departures.size, at => at).filter(at => departures[at].lost >= long_passage)
+    List.filled_by(departures.size, at => at).filter(at => departures[at].lost >= passage.min_words)
   losses = losers.map(at => lost_part(departures[at].placed, left.get(at)))
   found = overlap.find_carried(losses, arrived, edit rests, it => {
-    Overlap { ..it, smaller: min(it.smaller, departures[losers[it.source]].lost) }.is_passage()
+    is_lost_passage(it, departures[losers[it.source]])
   })
 
   var words = List.filled(departures.size, Size(0))
   for loser in Set.of(found.links.map(link => link.source)) {
     // Going by what's still missing counts the phrases that a passage shared with its paragraph.
-    (at, unfound) = (losers[loser], found.left[loser].phrases)
+    (at, unfound) = (losers[loser], found.left_in_sources[loser].phrases)
     missing = if left.get(at) is some(rest) {
       rest.phrases.count(it => unfound.has(it))
     } else {
       unfound.size
     }
 
-    words[at] =
-      max(departures[at].lost - overlap.words_in(departures[at].placed.paragraph, missing), 0)
+    words[at] = max(departures[at].lost - departures[at].placed.paragraph.words_in(missing), 0)
   }
 
   (words, found.links.map(link => Link { ..link, source: losers[link.source] }))
 }
 
+// A passage is measured against what its paragraph lost. `lost_part` may give the whole paragraph,
+// but what was lost can have no more phrases than words.
+fn is_lost_passage(overlap: Overlap, departure: Departure) -> Bool {
+  passage.is_passage(overlap.shared, among: min(overlap.smaller, departure.lost))
+}
+
 // As little of a paragraph as is sure to have all that it lost.
 fn lost_part(placed: Placed, left: read Unmatched?) -> Placed {
   rest = left else return placed
-  if rest.repeated_passage() > 0 or rest.is_largely_repeats() { return placed }
+  if rest.may_hide_a_passage() { return placed }
   Placed { place: placed.place, paragraph: Paragraph(rest.words, rest.phrases.keys()) }
 }
 
@@ -153,6 +162,6 @@ fn move_from(departure: Departure, arrived: [Placed], lost: Size) -> Change {
 // so this may be several passages, and it has the phrases that spanned their edges too.
 fn dropped_by(departure: Departure, phrases: Set<Phrase>) -> Placed? {
   Placed { place, paragraph } = departure.placed
-  words = try Words.of(min(departure.lost, overlap.words_in(paragraph, phrases.size)))
+  words = try Words.of(min(departure.lost, paragraph.words_in(phrases.size)))
   Placed { place, paragraph: Paragraph(words, phrases.keys()) }
 }
