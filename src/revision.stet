@@ -1,5 +1,5 @@
 // Follows words from the paragraphs that left in a save to the ones that took their place.
-import ./overlap { Link, Overlap }
+import ./overlap { Link, Matching, Overlap }
 import ./paragraph { Paragraph, Phrase, Place, Placed, Words, total_words }
 import ./passage
 import ./tally { Change, net_words }
@@ -55,14 +55,40 @@ pub fn follow(departed: [Placed], arrived: [Placed]) -> Revision {
   claim net_gain(result.arrivals) - total_loss(result.removals) + net_words(result.moved_out)
     == total_words(arrived) - total_words(departed)
 
+  var left_in_arrivals = Map<Int, Unmatched>()
+  Matching { links, left_in_sources } =
+    overlap.find_carried(departed, arrived, edit left_in_arrivals, is_related)
+  var (departures, arrivals) = carry_over(departed, arrived, links)
+  additions =
+    List.filled_by(arrived.size, at => added_by(arrived[at].paragraph, left_in_arrivals.get(at)))
+
+  passages = find_passages(departures, left_in_sources, arrived, left_in_arrivals)
+  for link in passages.links { departures[link.source].links.push(link) }
+
+  (removals, moved_out) = charge_losses(departures, passages.words, arrived, edit arrivals)
+  drops = find_drops(departures, left_in_sources)
+  Revision { arrivals, departures, removals, drops, moved_out, additions }
+}
+
+// ## Words that were carried over
+
+// A departure loses, and an arrival gains, all the words that its links don't carry.
+fn carry_over(
+  departed: [Placed],
+  arrived: [Placed],
+  links: [Link],
+) -> (List<Departure>, List<Arrival>) {
+  claim result.1.size == arrived.size and every at, arrival in result.1 {
+    arrival.placed == arrived[at] and arrival.gained <= arrived[at].paragraph.words
+  }
+
+  claim net_gain(result.1) - total_loss(result.0) == total_words(arrived) - total_words(departed)
+
   var departures =
     departed.map(placed => Departure { placed, heir: none, lost: placed.paragraph.words })
   var arrivals =
     arrived.map(placed => Arrival { placed, from: none, gained: placed.paragraph.words, lost: 0 })
-
-  var rests = Map<Int, Unmatched>()
-  matching = overlap.find_carried(departed, arrived, edit rests, is_related)
-  for link in matching.links {
+  for link in links {
     invariant net_gain(arrivals) - total_loss(departures)
       == total_words(arrived) - total_words(departed)
 
@@ -75,65 +101,52 @@ pub fn follow(departed: [Placed], arrived: [Placed]) -> Revision {
     if arrival.from is none { arrival.from = departure.placed.place }
   }
 
-  additions = List.filled_by(arrived.size, at => {
-    rest = rests.get(at) else return Addition { phrases: arrived[at].paragraph.phrases }
-    Addition { phrases: rest.phrases.keys(), repeated_words: rest.repeated_words() }
-  })
-
-  (passages, links) = find_passages(departures, matching.left_in_sources, arrived, rests)
-  for link in links { departures[link.source].links.push(link) }
-
-  var removals = List<Departure>(), drops = List<Placed>(), moved_out = List<Change>()
-  for at, departure in departures {
-    invariant net_gain(arrivals)
-        - total_loss(removals)
-        + net_words(moved_out)
-        - total_loss(departures[at..])
-      == total_words(arrived) - total_words(departed)
-
-    moved = min(passages[at], departure.lost)
-    if moved > 0 { moved_out.push(move_from(departure, arrived, moved)) }
-    if departure.next_version() is some(heir) {
-      arrivals[heir].lost += departure.lost - moved
-      if dropped_by(departure, matching.left_in_sources[at].phrases) is some(drop) {
-        drops.push(drop)
-      }
-    } else {
-      removals.push(Departure { ..departure, lost: departure.lost - moved })
-    }
-  }
-
-  Revision { arrivals, departures, removals, drops, moved_out, additions }
+  (departures, arrivals)
 }
 
-// About how many of the words that each departure lost went to other paragraphs, and to which.
+fn added_by(arrival: Paragraph, left: read Unmatched?) -> Addition {
+  rest = left else return Addition { phrases: arrival.phrases }
+  Addition { phrases: rest.phrases.keys(), repeated_words: rest.repeated_words() }
+}
+
+// ## Passages that went to other paragraphs
+
+// `words` has about how many of each departure's lost words went, and `links` says where.
+data Passages { words: List<Size>, links: List<Link> }
+
 fn find_passages(
   departures: [Departure],
-  left: Map<Int, Unmatched>,
+  left_in_departures: Map<Int, Unmatched>,
   arrived: [Placed],
-  take rests: Map<Int, Unmatched>,
-) -> (List<Size>, List<Link>) {
+  take left_in_arrivals: Map<Int, Unmatched>,
+) -> Passages {
   losers =
     List.filled_by(departures.size, at => at).filter(at => departures[at].lost >= passage.min_words)
-  losses = losers.map(at => lost_part(departures[at].placed, left.get(at)))
-  found = overlap.find_carried(losses, arrived, edit rests, it => {
+  losses = losers.map(at => lost_part(departures[at].placed, left_in_departures.get(at)))
+  found = overlap.find_carried(losses, arrived, edit left_in_arrivals, it => {
     is_lost_passage(it, departures[losers[it.source]])
   })
 
   var words = List.filled(departures.size, Size(0))
   for loser in Set.of(found.links.map(link => link.source)) {
-    // Going by what's still missing counts the phrases that a passage shared with its paragraph.
-    (at, unfound) = (losers[loser], found.left_in_sources[loser].phrases)
-    missing = if left.get(at) is some(rest) {
-      rest.phrases.count(it => unfound.has(it))
-    } else {
-      unfound.size
-    }
-
-    words[at] = max(departures[at].lost - departures[at].placed.paragraph.words_in(missing), 0)
+    at = losers[loser]
+    unfound = found.left_in_sources[loser].phrases
+    words[at] = moved_words(departures[at], left_in_departures.get(at), unfound)
   }
 
-  (words, found.links.map(link => Link { ..link, source: losers[link.source] }))
+  Passages { words, links: found.links.map(link => Link { ..link, source: losers[link.source] }) }
+}
+
+// `unfound` is the phrases of its lost part that are in no arrival. Going by what's still missing
+// counts the phrases that a passage shared with its paragraph.
+fn moved_words(departure: Departure, left: read Unmatched?, unfound: Set<Phrase>) -> Size {
+  missing = if left is some(rest) {
+    rest.phrases.count(it => unfound.has(it))
+  } else {
+    unfound.size
+  }
+
+  max(departure.lost - departure.placed.paragraph.words_in(missing), 0)
 }
 
 // A passage is measured against what its paragraph lost. `lost_part` may give the whole paragraph,
@@ -149,6 +162,41 @@ fn lost_part(placed: Placed, left: read Unmatched?) -> Placed {
   Placed { place: placed.place, paragraph: Paragraph(rest.words, rest.phrases.keys()) }
 }
 
+// ## Words that were lost
+
+// What a departure lost is moved as far as it went in `passages`. The rest is charged to the
+// arrival that it lives on in, or else to its removal. Returns the removals and the moves.
+fn charge_losses(
+  departures: [Departure],
+  passages: [Size],
+  arrived: [Placed],
+  edit arrivals: List<Arrival>,
+) -> (List<Departure>, List<Change>) {
+  claim arrivals.size == (old arrivals).size and every at, arrival in arrivals {
+    arrival.placed == (old arrivals)[at].placed and arrival.gained == (old arrivals)[at].gained
+  }
+
+  claim every change in result.1 { change.kind is :moved }
+  claim net_gain(arrivals) - total_loss(result.0) + net_words(result.1)
+    == net_gain(old arrivals) - total_loss(departures)
+
+  var removals = List<Departure>(), moved_out = List<Change>()
+  for at, departure in departures {
+    invariant net_gain(arrivals) - total_loss(removals) + net_words(moved_out)
+      == net_gain(old arrivals) - total_loss(departures[..at])
+
+    moved = min(passages[at], departure.lost)
+    if moved > 0 { moved_out.push(move_from(departure, arrived, moved)) }
+    if departure.next_version() is some(heir) {
+      arrivals[heir].lost += departure.lost - moved
+    } else {
+      removals.push(Departure { ..departure, lost: departure.lost - moved })
+    }
+  }
+
+  (removals, moved_out)
+}
+
 // A passage leaves from the same place as the rest of what its paragraph lost.
 fn move_from(departure: Departure, arrived: [Placed], lost: Size) -> Change {
   claim result.kind is :moved and result.gained == 0 and result.lost == lost
@@ -156,6 +204,16 @@ fn move_from(departure: Departure, arrived: [Placed], lost: Size) -> Change {
   heir = departure.next_version()
     else return Change { kind: :moved, placed: departure.placed, lost }
   Change { kind: :moved, placed: arrived[heir], from: departure.placed.place, lost }
+}
+
+fn find_drops(departures: [Departure], left: Map<Int, Unmatched>) -> List<Placed> {
+  var drops = List<Placed>()
+  for at, departure in departures {
+    if departure.next_version() is none { continue }
+    if dropped_by(departure, left[at].phrases) is some(drop) { drops.push(drop) }
+  }
+
+  drops
 }
 
 // All that an edit dropped, as if it were a paragraph in the same place. Phrases come in no order,
