@@ -265,16 +265,6 @@ fn gone_through(rows: [(Digest, Gone?)], number: Int) -> Map<Digest, Place> {
   found
 }
 
-// What's kept from the saves up to this number, newest first.
-fn recall_through(rows: [(Int, List<Placed>)], number: Int) -> List<Placed> {
-  var found = List<Placed>()
-  for (saved, placed) in reverse rows {
-    if saved <= number { found.append(placed) }
-  }
-
-  found
-}
-
 fn rows_under<K: store.SavedKey + Ordered, V: Copy + Owned>(
   table: store.Table<(Text, K), V>,
   id: Str,

@@ -10,20 +10,6 @@ import ./tally { Change, is_writing, net_words, times_written, written_words }
 // keep out every real one until then.
 const clock_tolerance = 5m
 
-// For each of `cuts` and `drops`.
-const max_recent_phrases = 200_000
-
-// Most saves drop a few phrases. Without this, each would look through ten times as many rows.
-const max_dropping_saves = 5_000
-
-// How far back a save looks in `cuts` or `drops`.
-data Memory { phrases: Int = max_recent_phrases, saves: Int? = none }
-
-fn Memory.is_full(self, phrases: Int, saves: Int) -> Bool { phrases >= @phrases or saves == @saves }
-
-const cut_memory = Memory {}
-const drop_memory = Memory { saves: max_dropping_saves }
-
 // For each writer. A typical save adds two, so this is over ten years at 100 saves a day.
 const max_history_rows = 1_000_000
 
@@ -588,64 +574,6 @@ fn State.find_gone(self, id: Str, paragraphs: [Placed]) -> Map<Digest, Place> {
   }
 
   found
-}
-
-// Every save looks through these, so the oldest make way for the newest, which come first. A cut
-// paragraph is still in `gone` after that, and is recognized if it comes back unchanged.
-fn recall(recent: Recent, id: Str, memory: Memory) -> List<Placed> {
-  var found = List<Placed>(), phrases = 0, saves = 0
-  for row in recent.all().under(id).reversed() {
-    placed = row.value()
-    phrases += count_phrases(placed)
-    saves += 1
-    found.append(placed)
-    if memory.is_full(phrases, saves) { break }
-  }
-
-  found
-}
-
-fn State.remember_recent(
-  edit self,
-  id: Str,
-  changes: [Change],
-  drops: [Placed],
-  limit: Int = max_recent_phrases,
-) {
-  claim @differs_only_in(old self, id)
-  claim @keeps_opening_history(old self, id)
-
-  cuts = changes.filter(change => change.kind == :cut).map(change => change.placed)
-  number = @saves.count_under(id)
-
-  // The day's net work needs all that was remembered when it began.
-  spared_saves = @open_days.get(id)?.earlier_saves else 0
-  if not cuts.is_empty() {
-    @cuts.put((id, number), cuts)
-    forget_old(edit @cuts, id, Memory { ..cut_memory, phrases: limit }, spared_saves)
-  }
-
-  if not drops.is_empty() {
-    @drops.put((id, number), drops)
-    forget_old(edit @drops, id, Memory { ..drop_memory, phrases: limit }, spared_saves)
-  }
-}
-
-// Removes the rows that no later save will look at, apart from those of the first so many saves.
-fn forget_old(edit recent: Recent, id: Str, memory: Memory, spared_saves: Int) {
-  claim every key: (Text, Int) {
-    (key.0 == id and key.1 > spared_saves) or recent.row(key) == (old recent).row(key)
-  }
-
-  var oldest = 0, phrases = 0, saves = 0
-  for row in recent.all().under(id).reversed() {
-    oldest = row.key().1
-    phrases += count_phrases(row.value())
-    saves += 1
-    if memory.is_full(phrases, saves) { break }
-  }
-
-  _ = recent.remove_range(:between((id, spared_saves + 1), (id, oldest)))
 }
 
 fn State.length(self, id: Str) -> Int {

@@ -1,6 +1,6 @@
 // The stored data, and the rules that every change has to follow. The tables are private, so a
 // route can only reach them through this module, and access.stet says who may.
-part access, erasing, ledger, net, privacy, recording, renaming, replacing
+part access, erasing, ledger, net, privacy, recent, recording, renaming, replacing
 
 import codec
 import time { Date }
@@ -56,9 +56,6 @@ fn Chapter.words(self) -> Int {
 data Gone { chapter: Text, position: Int, since: Int = 0 }
 
 fn Gone.place(self) -> Place { Place { chapter: @chapter, position: @position } }
-
-// What each of the latest saves took out, by the save's number.
-type Recent = store.Table<(Text, Int), List<Placed>>
 
 // Every key begins with a manuscript's id.
 pub type State {
