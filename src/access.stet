@@ -88,7 +88,7 @@ pub fn State.net_work_on(self, writer: Writer, date: Date) -> Tally? {
 fn State.days_of(self, id: Str) -> List<(Date, Period)> {
   claim result == days_in(@days, id)
 
-  days = @days.all().under(id).to_list().map(((key, day)) => (key.1, day))
+  days = rows_under(@days, id)
   proof only_one_listing(@days, id, days)
   days
 }

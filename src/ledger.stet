@@ -1,25 +1,48 @@
-// The terms that claims use for one manuscript's rows, and lemmas about them. None of this runs.
+// The terms that claims use for one manuscript's rows, and lemmas about them. Those for its net
+// work are in net_ledger.stet. None of this runs.
 part of state
 
-import ./period { in_order }
 import ./tally { Kind }
+
+// ## Its rows in any table, in order of key
+
+spec fn lists_rows<K: store.SavedKey + Ordered, V: Copy + Owned>(
+  listed: [(K, V)],
+  table: store.Table<(Text, K), V>,
+  id: Str,
+) -> Bool {
+  (every j in 0..listed.size {
+    every i in 0..j { listed[i].0 < listed[j].0 }
+  })
+    and (every (key, row) in listed { identical(table.row((id, key)), some(row)) })
+    and every key: K {
+      table.row((id, key)) is none or any (other, _) in listed { other == key }
+    }
+}
+
+proof fn same_rows_same_list<K: store.SavedKey + Ordered, V: Copy + Owned>(
+  a: store.Table<(Text, K), V>,
+  b: store.Table<(Text, K), V>,
+  id: Str,
+) {
+  require every key: K { identical(a.row((id, key)), b.row((id, key))) }
+  claim if rows_under(a, id) returns x and rows_under(b, id) returns y { identical(x, y) }
+
+  if rows_under(a, id) returns x and rows_under(b, id) returns y {
+    same_members_sorted(x, y, (first, second) => first.0 < second.0)
+  }
+}
 
 // ## Its days, oldest first
 
 type Days = store.Table<(Text, Date), Period>
 
-spec fn lists_days(listed: [(Date, Period)], days: Days, id: Str) -> Bool {
-  in_order(listed)
-    and (every (date, day) in listed { days.row((id, date)) == day })
-    and every date: Date {
-      days.row((id, date)) is none or any (other, _) in listed { other == date }
-    }
-}
+spec fn day_words(day: Period) -> Int { day.tally.net() }
 
 spec fn days_in(days: Days, id: Str) -> [(Date, Period)] {
   opaque
 
-  claim lists_days(result, days, id)
+  claim lists_rows(result, days, id)
 
   days.entries().filter(((key, _)) => key.0 == id).map(((key, day)) => (key.1, day))
 }
@@ -31,7 +54,7 @@ pub spec fn State.listed_days(self, id: Str) -> [(Date, Period)] {
 }
 
 proof fn only_one_listing(days: Days, id: Str, listed: [(Date, Period)]) {
-  require lists_days(listed, days, id)
+  require lists_rows(listed, days, id)
   claim listed == days_in(days, id)
 }
 
@@ -99,6 +122,67 @@ proof fn length_after_edit(was: Chapters, now: Chapters, id: Str, name: Str) {
     chapters_in(now, id).without((id, name)),
     chapters_in(was, id).without((id, name)),
   )
+}
+
+// ## The paragraphs that it has, and has had
+
+spec fn State.paragraphs_of(self, id: Str, name: Str) -> [Paragraph] {
+  if @chapters.row((id, name)) is some(chapter) { chapter.paragraphs } else { [] }
+}
+
+spec fn State.has_in(self, id: Str, name: Str, digest: Digest) -> Bool {
+  any paragraph in @paragraphs_of(id, name) { paragraph.digest == digest }
+}
+
+spec fn is_saved(save: Save, placed: Placed) -> Bool {
+  save.chapters.get(placed.place.chapter) is some(saved) and saved.has(placed.paragraph)
+}
+
+spec fn State.has_saved(self, earlier: State, id: Str, save: Save) -> Bool {
+  every name: Text {
+    if save.chapters.get(name) is some(saved) {
+      @paragraphs_of(id, name) == saved
+    } else {
+      @paragraphs_of(id, name) == earlier.paragraphs_of(id, name)
+    }
+  }
+}
+
+// Whether the manuscript has this paragraph, or remembers having it.
+spec fn State.has_had(self, id: Str, digest: Digest) -> Bool {
+  @gone.has((id, digest)) or any name: Text { @has_in(id, name, digest) }
+}
+
+spec fn State.remembers_all(self, earlier: State, id: Str) -> Bool {
+  every digest: Digest {
+    if earlier.has_had(id, digest) { @has_had(id, digest) }
+  }
+}
+
+spec fn State.unseen_size(self, id: Str, paragraph: Paragraph) -> Int {
+  if @has_had(id, paragraph.digest) { 0 } else { paragraph.words }
+}
+
+spec fn State.unseen_words(self, id: Str, paragraphs: [Paragraph]) -> Int {
+  paragraphs.sum(paragraph => @unseen_size(id, paragraph))
+}
+
+// The words in those of a save's paragraphs that the manuscript has never had.
+spec fn State.unseen_in(self, id: Str, save: Save) -> Int {
+  save.chapters.entry_list().sum(chapter => @unseen_words(id, chapter.value))
+}
+
+proof fn unseen_is_not_negative(state: State, id: Str, save: Save) {
+  claim state.unseen_in(id, save) >= 0
+}
+
+proof fn same_text_same_unseen(a: State, b: State, id: Str, save: Save) {
+  require identical(a.chapters, b.chapters), identical(a.gone, b.gone)
+  claim a.unseen_in(id, save) == b.unseen_in(id, save)
+
+  prove every chapter in save.chapters.entry_list() {
+    a.unseen_words(id, chapter.value) == b.unseen_words(id, chapter.value)
+  }
 }
 
 // ## The work on each chapter
@@ -291,184 +375,6 @@ proof fn others_still_balance(was: State, now: State, id: Str) {
     }
   } by {
     same_rows_same_books(now, was, other)
-  }
-}
-
-// ## Net work
-
-spec fn lists_rows<K: store.SavedKey + Ordered, V: Copy + Owned>(
-  listed: [(K, V)],
-  table: store.Table<(Text, K), V>,
-  id: Str,
-) -> Bool {
-  (every j in 0..listed.size {
-    every i in 0..j { listed[i].0 < listed[j].0 }
-  })
-    and (every (key, row) in listed { identical(table.row((id, key)), some(row)) })
-    and every key: K {
-      table.row((id, key)) is none or any (other, _) in listed { other == key }
-    }
-}
-
-proof fn same_rows_same_list<K: store.SavedKey + Ordered, V: Copy + Owned>(
-  a: store.Table<(Text, K), V>,
-  b: store.Table<(Text, K), V>,
-  id: Str,
-) {
-  require every key: K { identical(a.row((id, key)), b.row((id, key))) }
-  claim if rows_under(a, id) returns x and rows_under(b, id) returns y { identical(x, y) }
-
-  if rows_under(a, id) returns x and rows_under(b, id) returns y {
-    same_members_sorted(x, y, (first, second) => first.0 < second.0)
-  }
-}
-
-// Whether these days' net work is found without a panic.
-pub spec fn State.finds_net_work(self, id: Str, days: [(Date, Period)]) -> Bool {
-  every (date, _) in days { @net_work(id, date) returns _ }
-}
-
-spec fn State.has_net_work_of(self, other: State, id: Str, date: Date) -> Bool {
-  opaque
-
-  if @net_work(id, date) returns own and other.net_work(id, date) returns its { own == its }
-}
-
-spec fn State.keeps_net_rows_of(self, earlier: State) -> Bool {
-  (every key: (Text, Date) {
-    earlier.net_days.row(key) is none or @net_days.row(key) == earlier.net_days.row(key)
-  })
-    and every key: (Text, ChapterId, Date) {
-      was = earlier.net_chapter_days.row(key)
-      was is none or @net_chapter_days.row(key) == was
-    }
-}
-
-pub spec fn State.net_label(self, id: Str, date: Date, view: View) -> Bool? {
-  if view is :saves { return none }
-  @net_days.has((id, date)) or @open_days.row(id)?.date == date
-}
-
-pub spec fn State.in_view(self, id: Str, days: [(Date, Period)], view: View) -> [(Date, Period)] {
-  match view {
-    :saves => days
-    :net =>
-      days.map(((date, day)) => (date, Period { ..day, tally: @net_work(id, date) else day.tally }))
-  }
-}
-
-proof fn same_rows_same_day(a: State, b: State, id: Str, open: OpenDay) {
-  require a.agrees_on(b, id)
-  claim identical(a.day_so_far(id, open), b.day_so_far(id, open))
-
-  same_rows_same_list(a.chapters, b.chapters, id)
-  same_rows_same_list(a.openings, b.openings, id)
-  same_rows_same_list(a.cuts, b.cuts, id)
-  same_rows_same_list(a.drops, b.drops, id)
-}
-
-proof fn same_rows_same_net_work(a: State, b: State, id: Str) {
-  require a.agrees_on(b, id)
-  claim every date: Date { a.has_net_work_of(b, id, date) }
-
-  if a.open_days.row(id) is some(open) { same_rows_same_day(a, b, id, open) }
-}
-
-// ## What the open day began with
-
-spec fn State.opening_text(self, id: Str, name: Str) -> [Paragraph] {
-  if @openings.row((id, name)) is some(opening) {
-    opening.paragraphs
-  } else {
-    @paragraphs_of(id, name)
-  }
-}
-
-// Whether a chapter will have the same opening text once it holds `saved`, if the save names it.
-spec fn State.keeps_opening(
-  self,
-  earlier: State,
-  id: Str,
-  name: Str,
-  saved: List<Paragraph>?,
-) -> Bool {
-  opaque
-
-  text = saved else return @openings.row((id, name)) == earlier.openings.row((id, name))
-  (@openings.row((id, name))?.paragraphs else text) == earlier.opening_text(id, name)
-}
-
-// Whether a save up to this number took the paragraph out.
-spec fn State.was_gone(self, id: Str, digest: Digest, number: Int) -> Bool {
-  @gone.row((id, digest)) is some(row) and row.since <= number
-}
-
-// Whether both have the same history from the saves up to this number.
-spec fn State.has_history_of(self, other: State, id: Str, number: Int) -> Bool {
-  opaque
-
-  (every digest: Digest {
-    @was_gone(id, digest, number) == other.was_gone(id, digest, number)
-  })
-    and every earlier: Int {
-      if earlier <= number {
-        @cuts.row((id, earlier)) == other.cuts.row((id, earlier))
-          and @drops.row((id, earlier)) == other.drops.row((id, earlier))
-      }
-    }
-}
-
-// Whether a save that's being recorded leaves the open day the history that it began with.
-spec fn State.keeps_opening_history(self, earlier: State, id: Str) -> Bool {
-  if @open_days.row(id) is some(open) and open.earlier_saves < @saves.count_in(:under(id)) {
-    @has_history_of(earlier, id, open.earlier_saves)
-  }
-}
-
-spec fn State.has_openings_of(self, earlier: State, id: Str) -> Bool {
-  opaque
-
-  every name: Text { @opening_text(id, name) == earlier.opening_text(id, name) }
-}
-
-spec fn State.has_open_day_of(self, earlier: State, id: Str) -> Bool {
-  (now, was) = (@open_days.row(id), earlier.open_days.row(id))
-  now?.date == was?.date and now?.earlier_saves == was?.earlier_saves
-}
-
-// Whether this day is open, and began with the chapters that `earlier` has.
-spec fn State.opens_day(self, earlier: State, id: Str, date: Date) -> Bool {
-  opaque
-
-  @open_days.row(id) is some(open)
-    and open.date == date
-    and open.earlier_saves == earlier.saves.count_in(:under(id))
-    and every name: Text { @opening_text(id, name) == earlier.paragraphs_of(id, name) }
-}
-
-// Whether a day that was open still is, and began with the same chapters and history.
-spec fn State.continues_day(self, earlier: State, id: Str, date: Date) -> Bool {
-  opaque
-
-  if earlier.open_days.row(id) is some(open)
-      and open.date == date
-      and open.earlier_saves <= earlier.saves.count_in(:under(id)) {
-    @has_open_day_of(earlier, id)
-      and @has_history_of(earlier, id, open.earlier_saves)
-      and @has_openings_of(earlier, id)
-  }
-}
-
-// A paragraph that the day began with, or that an earlier day took out, isn't net writing.
-pub proof fn earlier_text_is_not_net_writing(state: State, id: Str, open: OpenDay, name: Text) {
-  claim if state.day_so_far(id, open) returns day and day.changes() returns changes {
-    every change in changes {
-      digest = change.placed.paragraph.digest
-      if is_writing(change) {
-        not state.was_gone(id, digest, open.earlier_saves)
-          and every paragraph in state.opening_text(id, name) { paragraph.digest != digest }
-      }
-    }
   }
 }
 

@@ -264,12 +264,3 @@ fn gone_through(rows: [(Digest, Gone?)], number: Int) -> Map<Digest, Place> {
 
   found
 }
-
-fn rows_under<K: store.SavedKey + Ordered, V: Copy + Owned>(
-  table: store.Table<(Text, K), V>,
-  id: Str,
-) -> List<(K, V)> {
-  claim lists_rows(result, table, id)
-
-  table.all().under(id).to_list().map(((key, row)) => (key.1, row))
-}

@@ -16,67 +16,6 @@ const max_history_rows = 1_000_000
 // `length` is the manuscript's, in words, as it now stands.
 pub data Receipt { is_repeat: Bool, length: Int, changes: List<Change> }
 
-spec fn day_words(day: Period) -> Int { day.tally.net() }
-
-spec fn State.paragraphs_of(self, id: Str, name: Str) -> [Paragraph] {
-  if @chapters.row((id, name)) is some(chapter) { chapter.paragraphs } else { [] }
-}
-
-spec fn State.has_in(self, id: Str, name: Str, digest: Digest) -> Bool {
-  any paragraph in @paragraphs_of(id, name) { paragraph.digest == digest }
-}
-
-spec fn is_saved(save: Save, placed: Placed) -> Bool {
-  save.chapters.get(placed.place.chapter) is some(saved) and saved.has(placed.paragraph)
-}
-
-spec fn State.has_saved(self, earlier: State, id: Str, save: Save) -> Bool {
-  every name: Text {
-    if save.chapters.get(name) is some(saved) {
-      @paragraphs_of(id, name) == saved
-    } else {
-      @paragraphs_of(id, name) == earlier.paragraphs_of(id, name)
-    }
-  }
-}
-
-// Whether the manuscript has this paragraph, or remembers having it.
-spec fn State.has_had(self, id: Str, digest: Digest) -> Bool {
-  @gone.has((id, digest)) or any name: Text { @has_in(id, name, digest) }
-}
-
-spec fn State.remembers_all(self, earlier: State, id: Str) -> Bool {
-  every digest: Digest {
-    if earlier.has_had(id, digest) { @has_had(id, digest) }
-  }
-}
-
-spec fn State.unseen_size(self, id: Str, paragraph: Paragraph) -> Int {
-  if @has_had(id, paragraph.digest) { 0 } else { paragraph.words }
-}
-
-spec fn State.unseen_words(self, id: Str, paragraphs: [Paragraph]) -> Int {
-  paragraphs.sum(paragraph => @unseen_size(id, paragraph))
-}
-
-// The words in those of a save's paragraphs that the manuscript has never had.
-spec fn State.unseen_in(self, id: Str, save: Save) -> Int {
-  save.chapters.entry_list().sum(chapter => @unseen_words(id, chapter.value))
-}
-
-proof fn unseen_is_not_negative(state: State, id: Str, save: Save) {
-  claim state.unseen_in(id, save) >= 0
-}
-
-proof fn same_text_same_unseen(a: State, b: State, id: Str, save: Save) {
-  require identical(a.chapters, b.chapters), identical(a.gone, b.gone)
-  claim a.unseen_in(id, save) == b.unseen_in(id, save)
-
-  prove every chapter in save.chapters.entry_list() {
-    a.unseen_words(id, chapter.value) == b.unseen_words(id, chapter.value)
-  }
-}
-
 pub fn State.record(edit self, writer: Writer, save: Save, now: Moment) -> Receipt {
   // The words that are added to the days are the words that the chapters gain.
   claim if succeeds {

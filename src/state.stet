@@ -1,6 +1,6 @@
 // The stored data, and the rules that every change has to follow. The tables are private, so a
 // route can only reach them through this module, and access.stet says who may.
-part access, erasing, ledger, net, privacy, recent, recording, renaming, replacing
+part access, erasing, ledger, net, net_ledger, privacy, recent, recording, renaming, replacing
 
 import codec
 import time { Date }
@@ -223,6 +223,16 @@ pub State is saved_state.Stored {
       proved require every id: Text { before.erasures.has(id) or after.remembers_all(before, id) }
     }
   }
+}
+
+// One manuscript's rows, in order, by the rest of their keys.
+fn rows_under<K: store.SavedKey + Ordered, V: Copy + Owned>(
+  table: store.Table<(Text, K), V>,
+  id: Str,
+) -> List<(K, V)> {
+  claim lists_rows(result, table, id)
+
+  table.all().under(id).to_list().map(((key, row)) => (key.1, row))
 }
 
 fn State.manuscript_ids(self, writer_id: Str) -> List<Text> {
