@@ -1,6 +1,16 @@
 // The stored data, and the rules that every change has to follow. The tables are private, so a
 // route can only reach them through this module, and access.stet says who may.
-part access, erasing, ledger, net, net_ledger, privacy, recent, recording, renaming, replacing
+part access
+part applying
+part erasing
+part ledger
+part net
+part net_ledger
+part privacy
+part recent
+part recording
+part renaming
+part replacing
 
 import codec
 import time { Date }
