@@ -85,97 +85,11 @@ pub fn State.net_work_on(self, writer: Writer, date: Date) -> Tally? {
   @net_work(writer.manuscript_id, date)
 }
 
-fn State.days_of(self, id: Str) -> List<(Date, Period)> {
-  claim result == days_in(@days, id)
-
-  days = rows_under(@days, id)
-  proof only_one_listing(@days, id, days)
-  days
-}
-
-pub data ChapterWork { name: Text, length: Int, tally: Tally }
-
 pub fn State.chapter_work_in(self, writer: Writer, dates: Dates, view: View) -> List<ChapterWork> {
   match view {
-    :saves => @chapter_work(writer, dates)
-    :net => @net_chapter_work(writer, dates)
+    :saves => @chapter_work(writer.manuscript_id, dates)
+    :net => @net_chapter_work(writer.manuscript_id, dates)
   }
-}
-
-// The chapters that the manuscript has now, by name, with their work on those dates.
-fn State.chapter_work(self, writer: Writer, dates: Dates) -> List<ChapterWork> {
-  spec keys = @chapters.keys_in(:under(writer.manuscript_id))
-  claim result.size == keys.size and every at, chapter in result {
-    chapter.name == keys[at].1
-      and chapter.length == words_at(@chapters, writer.manuscript_id, chapter.name)
-      and every figure: Figure {
-        chapter.tally.figure(figure)
-          == figure_of(@rows_named(writer.manuscript_id, chapter.name), dates, figure)
-      }
-  }
-
-  @chapters.keys_in(:under(writer.manuscript_id)).map(((id, name)) => {
-    length =
-      @chapters.read((id, name), chapter => chapter.words()) else panic("the key was just listed")
-    ChapterWork {
-      name,
-      length,
-      tally: work_on(@chapter_days, id, chapter_id(@chapter_ids, id, name), dates),
-    }
-  })
-}
-
-// The same chapters with their net work. A day that an earlier release began keeps that of its
-// saves.
-fn State.net_chapter_work(self, writer: Writer, dates: Dates) -> List<ChapterWork> {
-  spec keys = @chapters.keys_in(:under(writer.manuscript_id))
-  claim result.size == keys.size and every at, chapter in result {
-    chapter.name == keys[at].1
-      and chapter.length == words_at(@chapters, writer.manuscript_id, chapter.name)
-  }
-
-  claim @older_dates(writer.manuscript_id, dates) returns _
-  claim @open_chapter_work(writer.manuscript_id, dates) returns _
-  claim every chapter in result {
-    own = chapter_id(@chapter_ids, writer.manuscript_id, chapter.name)
-    older = @older_dates(writer.manuscript_id, dates)
-    open = @open_chapter_work(writer.manuscript_id, dates).get(own) else Tally {}
-    every figure: Figure {
-      chapter.tally.figure(figure)
-        == figure_of(@rows_named(writer.manuscript_id, chapter.name), older, figure)
-          + figure_of(rows_of_chapter(@net_chapter_days, writer.manuscript_id, own), dates, figure)
-          + open.figure(figure)
-    }
-  }
-
-  id = writer.manuscript_id
-  open_work = @open_chapter_work(id, dates)
-  @chapter_work(writer, @older_dates(id, dates)).map(older => {
-    chapter = chapter_id(@chapter_ids, id, older.name)
-    closed = work_on(@net_chapter_days, id, chapter, dates)
-    open = open_work.get(chapter) else Tally {}
-    ChapterWork { ..older, tally: older.tally.plus(closed).plus(open) }
-  })
-}
-
-fn work_on(work: ChapterDays, id: Str, chapter: ChapterId, dates: Dates) -> Tally {
-  spec rows = rows_of_chapter(work, id, chapter)
-  claim every figure: Figure { result.figure(figure) == figure_of(rows, dates, figure) }
-
-  var tally = Tally {}
-  spec var left = rows
-  for day in work.all().under((id, chapter)) {
-    invariant every key: (Text, ChapterId, Date) { _rest.rows_left().get(key) == left.get(key) }
-    invariant every figure: Figure {
-      tally.figure(figure) + figure_of(left, dates, figure) == figure_of(rows, dates, figure)
-    }
-
-    if dates.has(day.key().2) { tally = tally.plus(day.value()) }
-    spec left = left.without(day.key())
-  }
-
-  prove if left.entry_list().first() is some(row) { left.get(row.key) is not none }
-  tally
 }
 
 // ## Editors

@@ -149,23 +149,6 @@ fn State.with_net_work(self, id: Str, days: [(Date, Period)]) -> List<(Date, Per
   days.map(((date, day)) => (date, day.with_work(@net_work(id, date))))
 }
 
-// The open day's work on each chapter, if it's one of those dates.
-fn State.open_chapter_work(self, id: Str, dates: Dates) -> Map<ChapterId, Tally> {
-  open = @open_days.get(id) else return Map()
-  if not dates.has(open.date) { return Map() }
-  day = @day_so_far(id, open)
-  net_chapters.work_by_chapter(day, day.changes())
-}
-
-// Those of the dates that come before the first day with net work.
-fn State.older_dates(self, id: Str, dates: Dates) -> Dates {
-  (first, _) = @days_of(id).first_where(((date, _)) => {
-    @net_days.has((id, date)) or @open_days.get(id)?.date == date
-  }) else return dates
-
-  dates.before(first)
-}
-
 fn State.day_so_far(self, id: Str, open: OpenDay) -> DaySoFar {
   claim every name: Text {
     text = @opening_text(id, name)

@@ -244,70 +244,3 @@ fn State.advance_time(edit self, id: Str, saved_at: Moment, now: Moment) {
   manuscript.last_saved_at = saved_at
   @manuscripts.put(id, manuscript)
 }
-
-fn State.credit_chapters(edit self, id: Str, renames: Renames, day: Date, changes: [Change]) {
-  proved require renames.is_one_to_one()
-  claim @differs_only_in(old self, id)
-  spec is_sound =
-    sound_ids(old @chapter_ids, old @chapter_days, id, (old @saves).count_in(:under(id)) - 1)
-  claim if is_sound { @has_sound_ids(id) }
-  claim if is_sound {
-    @books().adds_to_chapters((old self).books(), id, renames, day, changes)
-  }
-
-  @rename_chapters(id, renames, @saves.count_under(id))
-  prove if is_sound {
-    every name: Text {
-      every date: Date {
-        every figure: Figure {
-          @books().figure_at(id, name, date, figure)
-            == (old self).books().past_figure(id, renames, name, date, figure)
-        }
-      }
-    }
-  }
-
-  @add_to_chapters(id, day, changes.filter(change => renames.is_own(change)))
-}
-
-fn State.add_to_chapters(edit self, id: Str, day: Date, changes: [Change]) {
-  spec is_sound = (old self).has_sound_ids(id)
-  claim if is_sound { @has_sound_ids(id) }
-  claim if is_sound {
-    every name: Text {
-      every date: Date {
-        every figure: Figure {
-          @books().figure_at(id, name, date, figure)
-              - (old self).books().figure_at(id, name, date, figure)
-            == if date == day { figure_in(changes, name, figure) } else { 0 }
-        }
-      }
-    }
-  }
-
-  claim @differs_only_in(old self, id)
-
-  groups = changes.group_by(change => change.placed.place.chapter)
-  for name, in_chapter in groups {
-    invariant if is_sound { @has_sound_ids(id) }
-    invariant if is_sound {
-      every other: Text {
-        every date: Date {
-          every figure: Figure {
-            @books().figure_at(id, other, date, figure)
-                - (old self).books().figure_at(id, other, date, figure)
-              == if date == day and not _rest.has(other) and groups.get(other) is some(done) {
-                done.sum(it => it.figure(figure))
-              } else {
-                0
-              }
-          }
-        }
-      }
-    }
-
-    key = (copy id, chapter_id(@chapter_ids, id, name), day)
-    so_far = @chapter_days.get(key) else Tally {}
-    @chapter_days.put(key, so_far.plus(Tally.of(in_chapter)))
-  }
-}

@@ -358,7 +358,7 @@ fn chapters_after(was: [ModelChapter], now: [List<Text>], day: Int) -> List<Mode
 
 fn expect_same_work(state: State, model: [ModelChapter], day: Int) {
   date = time.date(Moment.epoch() + 24h * day)
-  listed = state.chapter_work(state.admit_writer("ann", "book"), Dates { from: date, to: date })
+  listed = state.chapter_work("book", Dates { from: date, to: date })
   expect listed.size == model.count(chapter => not chapter.prose.is_empty())
   for chapter in listed {
     name = Name.from_name(chapter.name) else panic("the test chose the name")
@@ -386,7 +386,7 @@ test "each chapter shows its own work on each day, whatever it's called" (steps:
 }
 
 fn work_by_name(state: State, dates: Dates = Dates {}) -> Map<Text, Tally> {
-  Map.of(state.chapter_work(state.admit_writer("ann", "book"), dates), it => (it.name, it.tally))
+  Map.of(state.chapter_work("book", dates), it => (it.name, it.tally))
 }
 
 test "a renamed chapter isn't charged for what its namesake lost, even in an earlier version" {
@@ -526,7 +526,7 @@ test "a day that an earlier release began keeps the work of its saves" {
   }
 
   expect state.net_work_on(writer, date_of(0)) is none
-  expect state.net_chapter_work(writer, Dates {}) == state.chapter_work(writer, Dates {})
+  expect state.net_chapter_work("book", Dates {}) == state.chapter_work("book", Dates {})
 
   for step in 1..=6 {
     _ = record_prose(edit state, [("one", [sixty("a"), fresh_prose("b", 10 * step)])], day: 1)
@@ -540,16 +540,13 @@ test "a day that an earlier release began keeps the work of its saves" {
 
   week = period.by_week(days)[0].1.tally
   expect week.new.gained == 70 and week.revised.gained == 50
-  expect state.net_chapter_work(writer, Dates {})[0].tally == week
+  expect state.net_chapter_work("book", Dates {})[0].tally == week
 }
 
 // ## Net work and renames
 
 fn net_by_name(state: State, dates: Dates = Dates {}) -> Map<Text, Tally> {
-  Map.of(
-    state.net_chapter_work(state.admit_writer("ann", "book"), dates),
-    it => (it.name, it.tally),
-  )
+  Map.of(state.net_chapter_work("book", dates), it => (it.name, it.tally))
 }
 
 // A receipt goes by names, so it can take a renamed chapter's paragraph for another's copy of it,

@@ -2,6 +2,7 @@
 // route can only reach them through this module, and access.stet says who may.
 part access
 part applying
+part chapter_work
 part erasing
 part ledger
 part net
@@ -243,6 +244,14 @@ fn rows_under<K: store.SavedKey + Ordered, V: Copy + Owned>(
   claim lists_rows(result, table, id)
 
   table.all().under(id).to_list().map(((key, row)) => (key.1, row))
+}
+
+fn State.days_of(self, id: Str) -> List<(Date, Period)> {
+  claim result == days_in(@days, id)
+
+  days = rows_under(@days, id)
+  proof only_one_listing(@days, id, days)
+  days
 }
 
 fn State.manuscript_ids(self, writer_id: Str) -> List<Text> {
