@@ -147,38 +147,28 @@ pub State is saved_state.Stored {
       tx.keeps_rule("only its writer chooses a manuscript's editors, who may leave", writer_chooses)
     proved require kept_writer_chooses
 
-    only_own_rows = chapters.all_changes(
-      before.chapters,
-      ((id, _), _, _) => before.may_change(tx, id),
-    )
-      and days.all_changes(before.days, ((id, _), _, _) => before.may_change(tx, id))
+    only_own_rows = days.all_changes(before.days, ((id, _), _, _) => before.may_change(tx, id))
+      and chapters.all_changes(before.chapters, ((id, _), _, _) => before.may_change(tx, id))
+      and chapter_ids.all_changes(before.chapter_ids, ((id, _), _, _) => before.may_change(tx, id))
+      and saves.all_changes(before.saves, ((id, _), _, _) => before.may_change(tx, id))
+      and gone.all_changes(before.gone, ((id, _), _, _) => before.may_change(tx, id))
+      and cuts.all_changes(before.cuts, ((id, _), _, _) => before.may_change(tx, id))
+      and drops.all_changes(before.drops, ((id, _), _, _) => before.may_change(tx, id))
+      and openings.all_changes(before.openings, ((id, _), _, _) => before.may_change(tx, id))
+      and net_days.all_changes(before.net_days, ((id, _), _, _) => before.may_change(tx, id))
+      and open_days.all_changes(before.open_days, (id, _, _) => before.may_change(tx, id))
+      and erasures.all_changes(before.erasures, (id, _, _) => before.may_change(tx, id))
       and chapter_days.all_changes(
         before.chapter_days,
         ((id, _, _), _, _) => before.may_change(tx, id),
       )
-      and chapter_ids.all_changes(before.chapter_ids, ((id, _), _, _) => before.may_change(tx, id))
-      and saves.all_changes(before.saves, ((id, _), _, _) => before.may_change(tx, id))
-      and erasures.all_changes(before.erasures, (id, _, _) => before.may_change(tx, id))
-      and cuts.all_changes(before.cuts, ((id, _), _, _) => before.may_change(tx, id))
-      and drops.all_changes(before.drops, ((id, _), _, _) => before.may_change(tx, id))
-      and gone.all_changes(before.gone, ((id, _), _, _) => before.may_change(tx, id))
-    kept_only_own_rows =
-      tx.keeps_rule("only its writer can change what a manuscript holds", only_own_rows)
-    proved require kept_only_own_rows
-
-    only_own_net_work = open_days.all_changes(
-      before.open_days,
-      (id, _, _) => before.may_change(tx, id),
-    )
-      and openings.all_changes(before.openings, ((id, _), _, _) => before.may_change(tx, id))
-      and net_days.all_changes(before.net_days, ((id, _), _, _) => before.may_change(tx, id))
       and net_chapter_days.all_changes(
         before.net_chapter_days,
         ((id, _, _), _, _) => before.may_change(tx, id),
       )
-    kept_only_own_net_work =
-      tx.keeps_rule("only its writer can change a manuscript's net work", only_own_net_work)
-    proved require kept_only_own_net_work
+    kept_only_own_rows =
+      tx.keeps_rule("only its writer can change what a manuscript holds", only_own_rows)
+    proved require kept_only_own_rows
 
     // Anyone's change may erase, so a manuscript that's still in use mustn't be listed for it.
     deleted_first = erasures.all_changes(

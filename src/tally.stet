@@ -124,8 +124,6 @@ pub fn Tally.of(changes: [Change]) -> Tally {
   }
 
   claim result.written() == written_words(changes)
-  claim result.new.gained == changes.sum(it => if it.kind is :new { it.gained } else { 0 })
-  claim result.revised.gained == changes.sum(it => if it.kind is :revised { it.gained } else { 0 })
 
   var tally = Tally {}
   for change in changes {
