@@ -80,7 +80,7 @@ pub fn State.daily_work(self, writer: Writer) -> List<(Date, Period)> {
   @days_of(writer.manuscript_id)
 }
 
-// This is none for a day that an earlier release began.
+// This is none for a day that was begun before the net view.
 pub fn State.net_work_on(self, writer: Writer, date: Date) -> Tally? {
   @net_work(writer.manuscript_id, date)
 }

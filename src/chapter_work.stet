@@ -99,8 +99,8 @@ fn State.chapter_work(self, id: Str, dates: Dates) -> List<ChapterWork> {
   })
 }
 
-// The same chapters with their net work. A day that an earlier release began keeps that of its
-// saves.
+// The same chapters with their net work. A day that was begun before the net view keeps that of
+// its saves.
 fn State.net_chapter_work(self, id: Str, dates: Dates) -> List<ChapterWork> {
   spec keys = @chapters.keys_in(:under(id))
   claim result.size == keys.size and every at, chapter in result {
@@ -138,7 +138,7 @@ fn State.open_chapter_work(self, id: Str, dates: Dates) -> Map<ChapterId, Tally>
   net_chapters.work_by_chapter(day, day.changes())
 }
 
-// Those of the dates that come before the first day with net work.
+// Those of the dates that come before the first day with net work, and so before the net view.
 fn State.older_dates(self, id: Str, dates: Dates) -> Dates {
   (first, _) = @days_of(id).first_where(((date, _)) => {
     @net_days.has((id, date)) or @open_days.get(id)?.date == date

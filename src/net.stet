@@ -37,13 +37,15 @@ Opening is store.Row {
   }
 }
 
+// Before there were remnants, a day only noted the digests of whole paragraphs that a rename had
+// cut from the chapter that it replaced.
 data OpeningV1 { id: ChapterId, paragraphs: List<Paragraph>, discarded: List<Digest> = [] }
 OpeningV1 is store.Row
 
 // ## Recording
 
-// Call this before recording a save that counts toward `date`. It opens no day that already has a
-// save, since an earlier release didn't keep what that day began with.
+// Call this before recording a save that counts toward `date`. A day that has a save and isn't open
+// was begun before the net view. Nothing kept what it began with, so it can't be opened now.
 fn State.begin_day(edit self, id: Str, date: Date) {
   claim @differs_only_in(old self, id)
   claim @keeps_net_rows_of(old self)
@@ -130,7 +132,7 @@ fn State.forget_unused_names(edit self, id: Str) {
 
 // ## Reading
 
-// This is none for a day that an earlier release began.
+// This is none for a day that was begun before the net view.
 fn State.net_work(self, id: Str, date: Date) -> Tally? {
   if @open_days.get(id) is some(open) and open.date == date {
     return Tally.of(@day_so_far(id, open).changes())

@@ -510,13 +510,13 @@ test "a day keeps nothing for a chapter that it left alone, or began and deleted
   expect state.openings.size() == 0
 }
 
-test "a day that an earlier release began keeps the work of its saves" {
+test "a day that was begun before the net view keeps the work of its saves" {
   var state = empty_book()
   writer = state.admit_writer("ann", "book")
   for step in 1..=6 {
     _ = record_prose(edit state, [("one", [fresh_prose("a", 10 * step)])])
     if step == 3 {
-      // This is all that the earlier release didn't store.
+      // This is all that wasn't stored before the net view.
       state.open_days.clear()
       state.openings.clear()
       for key in state.gone.all().keys() {
@@ -815,7 +815,7 @@ test "what went with a replaced chapter isn't rework, even if the draft gets its
   }
 }
 
-test "an open day keeps what the last release noted as cut by a rename" {
+test "an opening from before there were remnants keeps what a rename had cut" {
   (kept, cut) = (from_prose(sixty("a")), from_prose(sixty("b")))
   id = ChapterId { first_name: "one", since: 0 }
   opening = Opening.upgrade(OpeningV1 { id, paragraphs: [kept, cut], discarded: [cut.digest] })

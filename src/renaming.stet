@@ -10,7 +10,7 @@ fn chapter_id(ids: ChapterIds, id: Str, name: Str) -> ChapterId {
   ids.get((id, name)) else ChapterId { first_name: name, since: 0 }
 }
 
-// Work used to be stored under the chapter's name.
+// Before renames were followed, chapters had no ids, and work was stored under their names.
 fn to_chapter_id(key: (Text, Text, Date)) -> (Text, ChapterId, Date)? {
   (key.0, ChapterId { first_name: key.1, since: 0 }, key.2)
 }

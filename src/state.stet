@@ -28,8 +28,8 @@ const max_editors = 50           // for each manuscript
 pub type Title = Text
   where not it.is_blank() and it.char_count() <= 200, "must have 1 to 200 characters"
 
-// `sort_key` puts a writer's manuscripts in the order that they were started. The oldest have none,
-// and their ids are in that order.
+// `sort_key` puts a writer's manuscripts in the order that they were started. Those from before
+// ids were random have none, and their ids are in that order.
 data Manuscript {
   writer_id: Text,
   title: Title,
@@ -62,8 +62,8 @@ fn Chapter.words(self) -> Int {
   @paragraphs.sum(paragraph => Int(paragraph.words))
 }
 
-// Where a paragraph last was, and the number of the first save that took it out. That's 0 if an
-// earlier release recorded it.
+// Where a paragraph last was, and the number of the first save that took it out. That's 0 in a row
+// from before the net view, when the number wasn't kept, so it counts as gone before any open day.
 data Gone { chapter: Text, position: Int, since: Int = 0 }
 
 fn Gone.place(self) -> Place { Place { chapter: @chapter, position: @position } }
