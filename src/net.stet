@@ -44,23 +44,41 @@ OpeningV1 is store.Row
 
 // ## Recording
 
-// Call this before recording a save that counts toward `date`. A day that has a save and isn't open
-// was begun before the net view. Nothing kept what it began with, so it can't be opened now.
+// Keeps all that net work needs of the manuscript as it is, before a save that counts toward
+// `date`.
+fn State.prepare_net_work(edit self, id: Str, date: Date, save: Save, renames: Renames) {
+  claim @differs_only_in(old self, id)
+  claim @keeps_net_rows_of(old self)
+  claim @is_open_on(old self, id, date)
+  claim if (old @open_days).row(id)?.date == date {
+    identical(@cuts, old @cuts) and identical(@drops, old @drops)
+  }
+
+  claim @will_keep_morning(old self, id, date, save)
+  claim @stores_other_days(old self, id, date)
+
+  @begin_day(id, date)
+  @keep_openings(id, save)
+  replaced = @find_replaced(id, save, renames)
+  @keep_replaced(id, replaced)
+}
+
+// Opens the day if this is its first save, and closes the one before. A day that has a save and
+// isn't open was begun before the net view. Nothing kept what it began with, so it can't be opened
+// now.
 fn State.begin_day(edit self, id: Str, date: Date) {
   claim @differs_only_in(old self, id)
   claim @keeps_net_rows_of(old self)
   claim if @open_days.row(id) is some(open) { open.date == date }
   claim if (old @open_days).row(id)?.date == date {
     identical(self, old self)
+  } else if @days.has((id, date)) {
+    not @open_days.has(id)
   } else {
-    @days.has((id, date)) or @opens_day(old self, id, date)
+    @opens_day(old self, id, date)
   }
 
-  claim every other: Date {
-    if other != date and (old self).net_work(id, other) returns work {
-      @net_days.row((id, other)) == work
-    }
-  }
+  claim @stores_other_days(old self, id, date)
 
   if @open_days.get(id) is some(open) {
     if open.date == date { return }

@@ -25,6 +25,15 @@ spec fn State.keeps_net_rows_of(self, earlier: State) -> Bool {
     }
 }
 
+// Whether the net work of every day but this one is stored, as `earlier` gave it.
+spec fn State.stores_other_days(self, earlier: State, id: Str, date: Date) -> Bool {
+  every other: Date {
+    if other != date and earlier.net_work(id, other) returns work {
+      @net_days.row((id, other)) == work
+    }
+  }
+}
+
 pub spec fn State.net_label(self, id: Str, date: Date, view: View) -> Bool? {
   if view is :saves { return none }
   @net_days.has((id, date)) or @open_days.row(id)?.date == date
@@ -138,6 +147,50 @@ spec fn State.continues_day(self, earlier: State, id: Str, date: Date) -> Bool {
       and @has_history_of(earlier, id, open.earlier_saves)
       and @has_openings_of(earlier, id)
   }
+}
+
+// What a chapter had when the day with this date began, which is what it has unless that day is
+// open.
+spec fn State.morning_text(self, id: Str, date: Date, name: Str) -> [Paragraph] {
+  if @open_days.row(id)?.date == date { @opening_text(id, name) } else { @paragraphs_of(id, name) }
+}
+
+// Whether an open day began with the morning's text, as `earlier` has it.
+spec fn State.keeps_morning(self, earlier: State, id: Str, date: Date) -> Bool {
+  opaque
+
+  if @open_days.has(id) {
+    every name: Text {
+      @opening_text(id, name) == earlier.morning_text(id, date, name)
+    }
+  }
+}
+
+// The same, once the save's chapters have taken their places.
+spec fn State.will_keep_morning(self, earlier: State, id: Str, date: Date, save: Save) -> Bool {
+  opaque
+
+  if @open_days.has(id) {
+    every name: Text {
+      text = save.chapters.get(name) else @paragraphs_of(id, name)
+      (@openings.row((id, name))?.paragraphs else text) == earlier.morning_text(id, date, name)
+    }
+  }
+}
+
+// Whether this day is the open one, with the count of saves that it began with. Only a day from
+// before the net view can't be.
+spec fn State.is_open_on(self, earlier: State, id: Str, date: Date) -> Bool {
+  if earlier.open_days.row(id)?.date == date { return @has_open_day_of(earlier, id) }
+  open = @open_days.row(id) else return earlier.days.has((id, date))
+  open.date == date and open.earlier_saves == earlier.saves.count_in(:under(id))
+}
+
+proof fn day_keeps_its_start(was: State, now: State, id: Str, date: Date) {
+  require now.is_open_on(was, id, date), now.keeps_morning(was, id, date)
+  require now.saves.count_in(:under(id)) > was.saves.count_in(:under(id))
+  require if was.open_days.row(id)?.date == date { now.keeps_opening_history(was, id) }
+  claim now.measures_from_first_save(was, id, date)
 }
 
 // A paragraph that the day began with, or that an earlier day took out, isn't net writing.

@@ -2,7 +2,7 @@
 part of state
 
 import ./save { Save }
-import ./tally { Change, is_writing, net_words, times_written, written_words }
+import ./tally { Change, net_words }
 
 // How far ahead of the server's the writer's clock may be. A save from further in the future would
 // keep out every real one until then.
@@ -14,136 +14,40 @@ const max_history_rows = 1_000_000
 // `length` is the manuscript's, in words, as it now stands.
 pub data Receipt { is_repeat: Bool, length: Int, changes: List<Change> }
 
+// promises.stet says what each of these claims means.
 pub fn State.record(edit self, writer: Writer, save: Save, now: Moment) -> Receipt {
-  // The words that are added to the days are the words that the chapters gain.
-  claim if succeeds {
-    @days.sum_change(old @days, day_words) == @chapters.sum_change(old @chapters, chapter_words)
-  }
-
-  // The receipt's gains less its losses take this manuscript's length to the one that it reports.
-  claim if succeeds {
-    result.length == length_of(@chapters, writer.manuscript_id)
-      and result.length
-        == length_of(old @chapters, writer.manuscript_id) + net_words(result.changes)
-  }
-
-  // Each chapter that it names is stored just as it was sent, and the others are left alone.
-  claim if succeeds and not result.is_repeat { @has_saved(old self, writer.manuscript_id, save) }
-
-  // The receipt's changes are added to the save's day, which ends at that length. Earlier days stay
-  // as they were.
-  spec was = days_in(old @days, writer.manuscript_id)
-  spec day_start = (old self).day_start_of(writer.manuscript_id)
-  spec date = period.day_of_save(was, save.day(day_start))
-  claim if succeeds and not result.is_repeat {
-    period.adds_save(days_in(@days, writer.manuscript_id), was, date, result.changes, result.length)
-  }
-
-  // They're added to their chapters too, whose past work follows any rename.
-  spec is_sound = (old self).has_sound_ids(writer.manuscript_id)
-  claim if succeeds and not result.is_repeat and is_sound {
-    renames = (old self).find_renames(writer.manuscript_id, save)
-    @books()
-      .adds_to_chapters((old self).books(), writer.manuscript_id, renames, date, result.changes)
-  }
-
-  // Renaming a chapter never changes its rework, or gives it another's.
-  claim if succeeds and not result.is_repeat and is_sound {
-    every from: Text {
-      every to: Text {
-        if (old self).is_rename(writer.manuscript_id, save, from, to) {
-          @books().has_losses_of((old self).books(), writer.manuscript_id, from, to)
-        }
-      }
-    }
-  }
-
-  claim if succeeds and (old self).keeps_chapters_apart() { @keeps_chapters_apart() }
-
-  // No other manuscript is touched, and every day of each still adds up.
-  claim @differs_only_in(old self, writer.manuscript_id)
-  claim if succeeds and (old self).is_balanced() { @is_balanced() }
-
-  // Only a paragraph that the manuscript has never had counts as writing, up to its own size.
-  claim if succeeds {
-    every change in result.changes {
-      if is_writing(change) {
-        not (old self).has_had(writer.manuscript_id, change.placed.paragraph.digest)
-      }
-    }
-  }
-
-  claim if succeeds {
-    written_words(result.changes) <= (old self).unseen_in(writer.manuscript_id, save)
-  }
-
-  // So no day, week or other stretch of dates gains more writing than that.
-  claim if succeeds {
-    every from: Date {
-      every to: Date {
-        period.written_in(days_in(@days, writer.manuscript_id), from, to)
-          <= period.written_in(was, from, to) + (old self).unseen_in(writer.manuscript_id, save)
-      }
-    }
-  }
-
-  // A day's net work is measured from the manuscript that its first save found, however many
-  // follow.
-  spec is_first = not (old @days).has((writer.manuscript_id, date))
-    and (old @open_days).row(writer.manuscript_id)?.date != date
-  claim if succeeds and not result.is_repeat {
-    @continues_day(old self, writer.manuscript_id, date)
-      and (not is_first or @opens_day(old self, writer.manuscript_id, date))
-  }
-
-  // No other day's net work changes, even as it's stored for good.
-  claim if succeeds {
-    every other: Date {
-      other == date or @has_net_work_of(old self, writer.manuscript_id, other)
-    }
-  }
-
-  claim @keeps_net_rows_of(old self)
-
-  // Until its week is over, nobody but the writer can tell that it was made, in either view.
-  claim if succeeds {
-    every user_id: Text {
-      every asked_at: Moment {
-        (old self).role(user_id, writer.manuscript_id) is :writer
-          or period.week_is_over(save.day(day_start), day_start, asked_at)
-          or look_alike_in_net(old self, self, user_id, writer.manuscript_id, asked_at)
-      }
-    }
-  }
-
-  // Of several copies in one save, only one counts as writing.
-  claim if succeeds {
-    every digest: Digest { times_written(result.changes, digest) <= 1 }
-  }
-
-  // What it saves is remembered from then on.
-  claim if succeeds and not result.is_repeat {
-    every _, paragraphs in save.chapters {
-      every paragraph in paragraphs { @has_had(writer.manuscript_id, paragraph.digest) }
-    }
-  }
-
-  claim if succeeds { @remembers_all(old self, writer.manuscript_id) }
-
-  claim every cut: (Text, Digest) {
-    if (old @gone).has(cut) { @gone.has(cut) }
-  }
+  spec book = writer.manuscript_id
+  spec was = days_in(old @days, book)
+  spec day_start = (old self).day_start_of(book)
+  spec own_date = save.day(day_start)
+  spec date = period.day_of_save(was, own_date)
 
   // A save is a repeat if it has been recorded before, and then it's accepted and changes nothing.
-  spec was_recorded = (old @saves).has((writer.manuscript_id, save.digest()))
+  spec was_recorded = (old @saves).has((book, save.digest()))
   claim if was_recorded {
     succeeds and identical(self, old self) and result.changes.is_empty()
   }
 
-  claim if succeeds { result.is_repeat == was_recorded }
-  claim if succeeds { @saves.has((writer.manuscript_id, save.digest())) }
-  claim every earlier: (Text, Digest) {
-    if (old @saves).has(earlier) { @saves.has(earlier) }
+  claim if succeeds {
+    result.is_repeat == was_recorded and @saves.has((book, save.digest()))
+  }
+
+  claim @differs_only_in(old self, book) and @keeps_records_of(old self)
+  claim if succeeds { @stays_sound(old self) and @remembers_all(old self, book) }
+  claim if succeeds { @words_add_up(old self, book, result) }
+  claim if succeeds {
+    @only_unseen_is_writing(old self, book, save, result.changes)
+  }
+
+  claim if succeeds { @keeps_other_net_work(old self, book, date) }
+  claim if succeeds { @hides_until_week_ends(old self, book, own_date) }
+
+  claim if succeeds and not result.is_repeat { @stores_text(old self, book, save) }
+  claim if succeeds and not result.is_repeat { @adds_to_day(old self, book, date, result) }
+  claim if succeeds and not result.is_repeat { @measures_from_first_save(old self, book, date) }
+  claim if succeeds and not result.is_repeat { @renames_keep_rework(old self, book, save) }
+  claim if succeeds and not result.is_repeat {
+    @credits_chapters(old self, book, (old self).find_renames(book, save), date, result.changes)
   }
 
   id = writer.manuscript_id
@@ -153,36 +57,30 @@ pub fn State.record(edit self, writer: Writer, save: Save, now: Moment) -> Recei
     return Receipt { is_repeat: true, length: @length(id), changes: [] }
   }
 
+  // These need the manuscript as the save found it.
   renames = @find_renames(id, save)
-  @check_quota(writer.id)
-  @advance_time(id, save.at, now)
-  day = @day_for(id, save.day(@day_start(writer)))
-  @begin_day(id, day)
-  spec begun = self
-  @keep_openings(id, save)
-  replaced = @find_replaced(id, save, renames)
+  day = @admit_save(writer, save, now)
+  @prepare_net_work(id, day, save, renames)
+
+  // From here on, the count of saves is this one's number, which goes on what it cuts or renames.
   @saves.insert(key, save.at)
   prove @saves.count_in(:under(id)) == (old @saves).count_in(:under(id)) + 1
   proof same_text_same_unseen(old self, self, id, save)
   changes = @apply(id, save)
-  prove if @open_days.has(id) { @has_openings_of(begun, id) }
+  prove @keeps_morning(old self, id, day)
+
+  // These need the manuscript as the save leaves it, and the last needs its chapters' new ids.
   length = @length(id)
   @add_to_day(id, day, changes, length)
-  @keep_replaced(id, replaced)
   @credit_chapters(id, renames, day, changes)
   @forget_unused_names(id)
-  prove if @open_days.has(id) { @has_openings_of(begun, id) }
-  prove if (old @open_days).row(id)?.date == day { @keeps_opening_history(old self, id) }
-  prove if (old @open_days).row(id)?.date == day { @has_openings_of(old self, id) }
-  prove @continues_day(old self, id, day)
-  prove @remembers_all(old self, id)
-  prove if is_first { begun.opens_day(old self, id, day) }
-  prove if is_first { @opens_day(old self, id, day) }
+
+  proof day_keeps_its_start(old self, self, id, day)
   proof period.save_goes_to_its_week(days_in(@days, id), was, day, changes, length)
   proof period.save_waits_for_its_week(
     days_in(@days, id),
     was,
-    save.day(day_start),
+    own_date,
     changes,
     length,
     day_start,
@@ -192,6 +90,13 @@ pub fn State.record(edit self, writer: Writer, save: Save, now: Moment) -> Recei
   proof renames_keep_losses(@books(), (old self).books(), id, renames, day, changes)
   proof others_stay_apart(old self, self, id)
   Receipt { is_repeat: false, length, changes }
+}
+
+// Refuses a save that's over quota or out of order, or else returns the day that it counts toward.
+fn State.admit_save(edit self, writer: Writer, save: Save, now: Moment) -> Date {
+  @check_quota(writer.id)
+  @advance_time(writer.manuscript_id, save.at, now)
+  @day_for(writer.manuscript_id, save.day(@day_start(writer)))
 }
 
 // A writer who flies west, or makes their day start later, can save on an earlier date than before.

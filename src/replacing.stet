@@ -89,7 +89,10 @@ fn find_corrections(
 
 fn State.keep_replaced(edit self, id: Str, found: Replaced?) {
   claim @differs_only_in(old self, id)
-  claim @has_openings_of(old self, id)
+  claim every name: Text {
+    @openings.row((id, name))?.paragraphs == (old @openings).row((id, name))?.paragraphs
+  }
+
   claim @has_open_day_of(old self, id)
 
   replaced = found else return

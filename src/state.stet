@@ -8,6 +8,7 @@ part ledger
 part net
 part net_ledger
 part privacy
+part promises
 part recent
 part recording
 part renaming
