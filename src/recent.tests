@@ -1,5 +1,5 @@
 test "the oldest cuts make way for newer cuts, and the oldest drops for newer drops" {
-  var state = anns_state()
+  var state = anns_book()
   for number in 1..=8 {
     prose = Paragraph(number, [1, 2])
     placed = Placed { place: Place { chapter: "one", position: 1 }, paragraph: prose }
@@ -16,7 +16,7 @@ test "the oldest cuts make way for newer cuts, and the oldest drops for newer dr
 }
 
 test "drops are kept from only so many saves" {
-  var state = anns_state()
+  var state = anns_book()
   drops = paragraph.place_in("one", [Paragraph(1, [1])])
   latest = max_dropping_saves + 1
   for number in 1..=latest {

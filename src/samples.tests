@@ -37,3 +37,8 @@ pub const letter =
   "she read his letter twice then folded it small and hid it behind the kitchen clock"
 
 pub const dawn = "at dawn nobody spoke of what they had seen on those rocks"
+
+// How many words to draw for each part of a paragraph.
+pub type KeptWords = Int where 0 <= it <= 50
+pub type PassageWords = Int where 10 <= it <= 100  // Ten words have eight fingerprints.
+pub type AddedWords = Int where 0 <= it <= 1_000

@@ -1,15 +1,127 @@
-// These tests break each rule in `State.rules` on purpose. The routes never do, so nothing else
-// would notice if a rule were weakened or removed.
+// The helpers that the tests of the state's parts share, and then the tests of its rules.
+import ./samples { Draft, fresh_prose, from_prose, sixty }
 
-const today = time.date(Moment.epoch())
+const today = date_of(0)
 
 // Ann has a manuscript whose id is "book", and Ed is its editor.
-fn anns_state() -> State {
+fn anns_book() -> State {
   var state = State {}
   state.manuscripts.insert("book", Manuscript { writer_id: "ann", title: "The Lighthouse" })
   state.editors.insert(("book", "ed"), Moment.epoch())
   state
 }
+
+fn date_of(day: Int) -> Date { time.date(Moment.epoch() + 24h * day) }
+
+// Each save is a second after the last.
+fn record_save(edit state: State, chapters: [(Text, List<Paragraph>)], day: Int = 0) -> Tally {
+  at = Moment.epoch() + 24h * day + 1s * state.saves.size()
+  save = Save { at, chapters: Map.of_pairs(chapters) }
+  Tally.of(state.record(state.admit_writer("ann", "book"), save, at).changes)
+}
+
+fn record_prose(edit state: State, drafts: [Draft], day: Int = 0) -> Tally {
+  chapters = drafts.map(((name, prose)) => (name, prose.map(text => from_prose(text))))
+  record_save(edit state, chapters, day)
+}
+
+fn written_in(work: Tally) -> Int { work.new.gained + work.revised.gained }
+
+fn work_by_name(state: State, dates: Dates = Dates {}) -> Map<Text, Tally> {
+  Map.of(state.chapter_work("book", dates), it => (it.name, it.tally))
+}
+
+fn net_by_name(state: State, dates: Dates = Dates {}) -> Map<Text, Tally> {
+  Map.of(state.net_chapter_work("book", dates), it => (it.name, it.tally))
+}
+
+// Writes more paragraphs than one step erases, and cuts all but one.
+fn write_and_cut(edit state: State, writer: Writer) {
+  for count in [rows_per_step + 2, 1] {
+    paragraphs = List.filled_by(count, index => Paragraph(1, [u64(index)]))
+    save = Save { at: Moment.epoch(), chapters: Map.of_pairs([("one", paragraphs)]) }
+    _ = state.record(writer, save, Moment.epoch())
+  }
+}
+
+// ## Drawn days
+
+// A stretch of one of three texts, in tens of words. So drawn paragraphs often grow, shrink, split,
+// overlap and come back.
+type Stem = Int where 0 <= it <= 2
+type Start = Int where 0 <= it <= 2
+type Tens = Int where 1 <= it <= 4
+data Stretch { stem: Stem, start: Start, tens: Tens }
+
+fn Stretch.prose(self) -> Text {
+  List.filled_by(10 * @tens, at => "{@stem}-{10 * @start + at}").join(" ")
+}
+
+// What a save does to each of three chapters. Taking another's text often renames it.
+type Slot = Int where 0 <= it <= 2
+type Stretches = List<Stretch> where it.size <= 3
+type Rewrite = unsent | like(Slot) | with_more(Stretch) | only(Stretches)
+data Sitting { rewrites: [Rewrite; 3], is_backwards: Bool }
+type Sittings = List<Sitting> where 1 <= it.size <= 4
+type Diary = List<Sittings> where it.size <= 4
+
+// Edits the book, and returns the chapters to send.
+fn Sitting.rewrite(self, edit book: List<List<Text>>) -> List<Draft> {
+  was = copy book
+  var sent = List<Draft>()
+  for at, rewrite in @rewrites {
+    book[at] = match rewrite {
+      :unsent => continue
+      :like(other) => was[other]
+      :with_more(stretch) => was[at] + [stretch.prose()]
+      :only(stretches) => stretches.map(stretch => stretch.prose())
+    }
+
+    sent.push(("{at}", book[at]))
+  }
+
+  if @is_backwards { sent.reversed() } else { sent }
+}
+
+type Shelf = Int where 0 <= it <= 4
+type Chore = write(Shelf, Stretches) | add(Shelf, Stretch) | rename(Shelf, Shelf) | next_day
+type Chores = List<Chore> where it.size <= 12
+
+// A manuscript and its prose. Each chapter is named for its index in `book`.
+type Desk { state: State, book: List<List<Text>>, day: Int = 0 }
+
+fn Desk.new(morning: [Stretches]) -> Desk {
+  var desk = Desk { state: anns_book(), book: List.filled(5, List<Text>()) }
+  for at, stretches in morning { desk.perform(:write(at + 1, stretches)) }
+  desk.perform(:next_day)
+  desk
+}
+
+fn Desk.perform(edit self, chore: Chore) {
+  match chore {
+    :write(at, stretches) => @book[at] = stretches.map(stretch => stretch.prose())
+    :add(at, stretch) => @book[at].push(stretch.prose())
+    :rename(from, to) => if not @book[from].is_empty() and @book[from] != @book[to] {
+      @book[to] = @book[from]
+      @book[from] = []
+    }
+    :next_day => @day += 1
+  }
+
+  _ = record_prose(edit @state, List.filled_by(@book.size, at => ("{at}", @book[at])), @day)
+}
+
+// Each chapter's rework in the two views.
+fn Desk.rework(self) -> Map<Text, (Int, Int)> {
+  net = net_by_name(@state)
+  Map.of_pairs(
+    work_by_name(@state).map((name, work) => (copy name, (work.reworked(), net[name].reworked())))
+  )
+}
+
+// ## The rules
+// These tests break each rule in `State.rules` on purpose. The routes never do, so nothing else
+// would notice if a rule were weakened or removed.
 
 fn delete_book(edit state: State) {
   state.delete_manuscript(
@@ -19,7 +131,7 @@ fn delete_book(edit state: State) {
 }
 
 fn is_allowed(user_id: Str, make_edit: fn(edit State)) -> Bool {
-  is_allowed_in(anns_state(), user_id, make_edit)
+  is_allowed_in(anns_book(), user_id, make_edit)
 }
 
 fn is_allowed_in(before: State, user_id: Str, make_edit: fn(edit State)) -> Bool {
@@ -39,7 +151,7 @@ test "only its writer can change a manuscript" {
 
 test "only its writer can change a manuscript's hour" {
   user = each("ann", "ed", "bo", "")
-  writer = anns_state().admit_writer("ann", "book")
+  writer = anns_book().admit_writer("ann", "book")
   expect is_allowed(user, state => state.set_day_start(writer, 4)) == (user == "ann")
 }
 
@@ -82,7 +194,7 @@ test "only a deleted manuscript is erased" {
 
 test "a save or a cut paragraph is never forgotten, until its manuscript is deleted" {
   key = (Text("book"), Paragraph(1, [1]).digest)
-  var before = anns_state()
+  var before = anns_book()
   before.saves.put(key, Moment.epoch())
   before.gone.put(key, Gone { chapter: "one", position: 1 })
 
@@ -97,7 +209,7 @@ test "a save or a cut paragraph is never forgotten, until its manuscript is dele
 }
 
 test "a day never loses a save, until its manuscript is deleted" {
-  var before = anns_state()
+  var before = anns_book()
   key = (Text("book"), today)
   before.days.put(key, Period { saves: 2 })
 
@@ -110,7 +222,7 @@ test "a day never loses a save, until its manuscript is deleted" {
 }
 
 test "a past day's net work never changes, until its manuscript is deleted" {
-  var before = anns_state()
+  var before = anns_book()
   key = (Text("book"), ChapterId { first_name: "one", since: 0 }, today)
   work = Tally { cut: tally.Work { lost: 1 } }
   before.net_days.put(("book", today), work)
@@ -136,68 +248,4 @@ test "words gained minus words lost is the change in length" {
   })
 
   expect is_accepted == (gained - 1 == words)
-}
-
-// Writes more paragraphs than one step erases, and cuts all but one.
-fn write_and_cut(edit state: State, writer: Writer) {
-  for count in [rows_per_step + 2, 1] {
-    paragraphs = List.filled_by(count, index => Paragraph(1, [u64(index)]))
-    save = Save { at: Moment.epoch(), chapters: Map.of_pairs([("one", paragraphs)]) }
-    _ = state.record(writer, save, Moment.epoch())
-  }
-}
-
-test "a writer's quota counts the history of all their manuscripts, and nobody else's" {
-  var state = anns_state(), tx = saved_state.fake_tx("ann", Moment.epoch())
-  second = state.add_manuscript(edit tx, "The Harbor")
-  for id in ["book", second] { write_and_cut(edit state, state.admit_writer("ann", id)) }
-  state.chapter_ids.put(("book", "two"), ChapterId { first_name: "two", since: 1 })
-
-  // Each has two saves, the cut paragraphs and one chapter's day, and one has that name.
-  rows = 2 * (2 + (rows_per_step + 1) + 1) + 1
-  state.check_quota("ann", limit: rows + 1)
-  expect state.check_quota("ann", limit: rows) fails error.Error { status: 409, .. }
-  state.check_quota("ed", limit: 1)
-}
-
-test "all of a removed member's rows are erased, and nobody else's are" {
-  var state = anns_state(), tx = saved_state.fake_tx("ed", Moment.epoch())
-  write_and_cut(edit state, state.admit_writer("ann", "book"))
-  id = state.add_manuscript(edit tx, "The Harbor")
-  write_and_cut(edit state, state.admit_writer("ed", id))
-  state.add_editor(state.admit_writer("ed", id), "ann", Moment.epoch())
-  for book in ["book", id] {
-    state.drops.put((book, 1), [])
-    state.net_days.put((book, today), Tally {})
-    state.net_chapter_days.put((book, ChapterId { first_name: "one", since: 0 }, today), Tally {})
-    state.chapter_ids.put((book, "two"), ChapterId { first_name: "one", since: 0 })
-  }
-
-  state.remove_member(edit tx, "ed")
-  while state.erasures.has(id) { state.erase_some(edit tx, id) }
-
-  State {
-    manuscripts,
-    editors,
-    chapters,
-    days,
-    chapter_days,
-    chapter_ids,
-    saves,
-    gone,
-    cuts,
-    drops,
-    open_days,
-    openings,
-    net_days,
-    net_chapter_days,
-    erasures,
-  } = state
-
-  expect manuscripts.all().keys() == ["book"] and editors.size() == 0 and erasures.size() == 0
-  expect [chapters.size(), days.size(), chapter_days.size(), cuts.size(), drops.size()]
-    == [1, 1, 1, 1, 1]
-  expect [open_days.size(), openings.size(), net_days.size(), net_chapter_days.size()]
-    == [1, 1, 1, 1]
-  expect chapter_ids.size() == 1 and saves.size() == 2 and gone.size() == rows_per_step + 1
 }
