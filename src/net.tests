@@ -1,18 +1,21 @@
 // The model of net work is its definition: what one save would have done in place of all of a
 // day's.
 import ./samples { fresh_prose, sixty }
+import ./steps { Steps, slots }
 
-test "a day's net work is that of one save with every chapter, and then stays" (diary: Diary) {
-  var state = anns_book(), book = List.filled(3, List<Text>()), expected = Map<Int, Tally>()
-  for day, sittings in diary {
-    morning = copy state
-    for sitting in sittings {
-      _ = record_prose(edit state, sitting.rewrite(edit book), day)
-
-      var instead = copy morning
-      expected[day] = record_prose(edit instead, List.filled_by(3, at => ("{at}", book[at])), day)
-      for earlier, work in expected { expect state.net_work("book", date_of(earlier)) == work }
+test "a day's net work is that of one save with every chapter, and then stays" (steps: Steps) {
+  var desk = Desk { sends_every_chapter: false }, morning = anns_book()
+  var expected = Map<Int, Tally>()
+  for step in steps {
+    desk.perform(step)
+    if step is :next_day {
+      morning = copy desk.state
+      continue
     }
+
+    var instead = copy morning
+    expected[desk.book.day] = record_prose(edit instead, desk.book.drafts(slots), desk.book.day)
+    for day, work in expected { expect desk.state.net_work("book", date_of(day)) == work }
   }
 }
 

@@ -1,80 +1,75 @@
 // A chapter's work follows it through renames. scenes/renames.tests has examples on the whole
 // server.
 import ./samples { AddedWords, KeptWords, PassageWords, fresh_prose, from_prose, sixty }
+import ./steps { Book, Edit, Slot, Step, Steps, Stretch, Stretches, slots }
 
-// ## In the view of saves
-// The model keeps each chapter's work with its prose. Every paragraph has ten words.
+// A model of one save, by each chapter's prose before and after it.
+data Turn { was: List<List<Text>>, now: List<List<Text>> }
 
-type Name = one | two | three | four
-
-// What a save does to the chapter that has a name.
-type Fate = unsent | like(Name) | reversed_like(Name) | extended | trimmed | rewritten | deleted
-data Step { fates: [Fate; 4], is_next_day: Bool }
-type Steps = List<Step> where it.size <= 8
-
-data DayWork { day: Int, written: Int, reworked: Int }
-data ModelChapter { prose: List<Text> = [], work: List<DayWork> = [] }
-
-fn prose_after(fate: Fate, chapters: [ModelChapter], at: Int, fresh: Str) -> List<Text> {
-  own = chapters[at].prose
-  match fate {
-    :unsent => own
-    :like(other) => chapters[Int(other)].prose
-    :reversed_like(other) => chapters[Int(other)].prose.reversed()
-    :extended => own + [Text(fresh)]
-    :trimmed => if own.is_empty() { [] } else { copy own[1..] }
-    :rewritten => [Text(fresh)]
-    :deleted => []
-  }
+// Returns none if the step isn't a save.
+fn Desk.take_turn(edit self, step: Step) -> Turn? {
+  was = copy @book.chapters
+  @perform(step)
+  if step is :next_day { none } else { Turn { was, now: @book.chapters } }
 }
 
-fn is_renamed(was: [ModelChapter], now: [List<Text>], from: Int, to: Int) -> Bool {
-  changed = [0, 1, 2, 3].filter(at => was[at].prose != now[at])
-  not now[to].is_empty()
-    and changed.filter(at => was[at].prose == now[to]) == [from]
-    and changed.filter(at => now[at] == now[to]) == [to]
+fn Turn.renames(self, from: Slot, to: Slot) -> Bool {
+  changed = slots.filter(at => @was[at] != @now[at])
+  not @now[to].is_empty()
+    and changed.filter(at => @was[at] == @now[to]) == [from]
+    and changed.filter(at => @now[at] == @now[to]) == [to]
 }
 
-fn chapters_after(was: [ModelChapter], now: [List<Text>], day: Int) -> List<ModelChapter> {
-  List.filled_by(4, at => {
-    if [0, 1, 2, 3].find_where(from => is_renamed(was, now, from, at)) is some(from) {
-      return was[from]
-    }
+fn Turn.old_slot(self, to: Slot) -> Slot? { slots.first_where(from => @renames(from, to)) }
+fn Turn.vacates(self, from: Slot) -> Bool { slots.any(to => @renames(from, to)) }
+fn Turn.replaces(self, at: Slot) -> Bool { @old_slot(at) is not none and not @vacates(at) }
 
-    is_fresh = [0, 1, 2, 3].any(to => is_renamed(was, now, at, to))
-    written = 10 * now[at].count(text => not was.any(chapter => chapter.prose.has(text)))
-    reworked = 10 * was[at].prose.count(text => not now.any(prose => prose.has(text)))
-    past = if is_fresh { [] } else { was[at].work }
-    ModelChapter { prose: now[at], work: past + [DayWork { day, written, reworked }] }
+// Each chapter takes its list through a rename, and a new one under the old name has none.
+fn Turn.follow<T: Copy>(self, lists: [List<T>]) -> List<List<T>> {
+  slots.map(at => {
+    if @old_slot(at) is some(from) { return lists[from] }
+    if @vacates(at) { [] } else { lists[at] }
   })
 }
 
-fn expect_same_work(state: State, model: [ModelChapter], day: Int) {
-  date = date_of(day)
-  listed = state.chapter_work("book", Dates { from: date, to: date })
-  expect listed.size == model.count(chapter => not chapter.prose.is_empty())
-  for chapter in listed {
-    name = Name.from_name(chapter.name) else panic("the test chose the name")
-    work = model[Int(name)].work.filter(it => it.day == day)
-    expect chapter.tally.reworked() == work.sum(it => it.reworked)
-    expect chapter.tally.new.gained == work.sum(it => it.written)
+fn is_in(chapters: [List<Text>], text: Str) -> Bool { chapters.any(prose => prose.has(text)) }
+
+// Each edit is made to every chapter, on a day of its own.
+fn first_days(edits: [Edit]) -> List<Step> {
+  edits.flat_map(it => [Step.next_day, :change_all([it; 5], false)])
+}
+
+const add_one = Edit.add(Stretch { stem: 0, start: 0, tens: 1 })
+
+// ## In the view of saves
+
+data DayWork { day: Int, written: Int, reworked: Int }
+
+fn expect_same_work(desk: Desk, model: [List<DayWork>], day: Int) {
+  listed = work_by_name(desk.state, Dates { from: date_of(day), to: date_of(day) })
+  standing = slots.filter(at => not desk.book.chapters[at].is_empty())
+  expect listed.size == standing.size
+  for at in standing {
+    work = model[at].filter(it => it.day == day)
+    expect listed["{at}"].reworked() == work.sum(it => it.reworked)
+    expect listed["{at}"].new.gained == work.sum(it => it.written)
   }
 }
 
+// Every paragraph has ten words.
 test "each chapter shows its own work on each day, whatever it's called" (steps: Steps) {
-  var state = anns_book(), model = List.filled(4, ModelChapter {}), day = 0
-  start =
-    [Fate.extended, :extended, :trimmed].map(fate => Step { fates: [fate; 4], is_next_day: true })
-  for number, step in start + steps {
-    if step.is_next_day { day += 1 }
-    now = List.filled_by(
-      4,
-      at => prose_after(step.fates[at], model, at, fresh_prose("{number}.{at}", 10)),
-    )
-    sent = Name.all.filter(name => step.fates[Int(name)] != :unsent)
-    _ = record_prose(edit state, sent.map(name => (name.name, now[Int(name)])), day)
-    model = chapters_after(model, now, day)
-    for earlier in 0..=day { expect_same_work(state, model, earlier) }
+  var desk = Desk { book: Book { writes_afresh: true }, sends_every_chapter: false }
+  var model = List.filled(5, List<DayWork>())
+  for step in first_days([add_one, add_one, :trim]) + steps {
+    turn = desk.take_turn(step) else continue
+    model = turn.follow(model)
+    for at in slots.filter(at => turn.old_slot(at) is none) {
+      written = 10 * turn.now[at].count(text => not is_in(turn.was, text))
+      reworked = 10 * turn.was[at].count(text => not is_in(turn.now, text))
+      model[at].push(DayWork { day: desk.book.day, written, reworked })
+    }
+
+    for day in 0..=desk.book.day { expect_same_work(desk, model, day) }
   }
 }
 
@@ -110,96 +105,75 @@ test "work that was stored under a chapter's name is found, and follows a rename
 
 // A receipt goes by names, so it can take a renamed chapter's paragraph for another's copy of it,
 // though net rework mustn't. If that can happen, these are the chapters that weren't renamed.
-fn beside_renamed_copy(was: [ModelChapter], now: [List<Text>]) -> List<Int> {
-  renamed = [0, 1, 2].filter(to => [0, 1, 2].any(from => is_renamed(was, now, from, to)))
-  others = [0, 1, 2].filter(at => not renamed.has(at) and was[at].prose != now[at])
-  has_copy = renamed.any(to => now[to].any(text => {
-    others.any(at => now[at].has(text)) or was.count(it => it.prose.has(text)) > 1
+fn Turn.beside_renamed_copy(self) -> List<Slot> {
+  renamed = slots.filter(at => @old_slot(at) is not none)
+  others = slots.filter(at => not renamed.has(at) and @was[at] != @now[at])
+  has_copy = renamed.any(to => @now[to].any(text => {
+    others.any(at => @now[at].has(text)) or @was.count(prose => prose.has(text)) > 1
   }))
 
   if has_copy { others } else { [] }
 }
 
-test "with one save a day, each chapter's net work is that of its saves" (sittings: Sittings) {
-  var state = anns_book(), book = List.filled(3, List<Text>()), in_doubt = List<List<ChapterId>>()
-  for day, sitting in sittings {
-    was = book.map(prose => ModelChapter { prose }) + [ModelChapter {}]
-    _ = sitting.rewrite(edit book)
-    _ = record_prose(edit state, List.filled_by(3, at => ("{at}", book[at])), day)
-    in_doubt.push(
-      beside_renamed_copy(was, book + [List<Text>()])
-        .map(at => chapter_id(state.chapter_ids, "book", "{at}"))
-    )
-    for earlier, ids in in_doubt {
-      dates = Dates { from: date_of(earlier), to: date_of(earlier) }
-      var net = net_by_name(state, dates), usual = work_by_name(state, dates)
-      for at in 0..3 {
-        if ids.has(chapter_id(state.chapter_ids, "book", "{at}")) {
-          net.swap_remove("{at}")
-          usual.swap_remove("{at}")
-        }
+fn Desk.id_of(self, at: Slot) -> ChapterId { chapter_id(@state.chapter_ids, "book", "{at}") }
+
+test "with one save a day, each chapter's net work is that of its saves" (steps: Steps) {
+  var desk = Desk {}, in_doubt = List<List<ChapterId>>()
+  for step in steps.filter(step => step is not :next_day) {
+    turn = desk.take_turn(step) else panic("it's a save")
+    in_doubt.push(turn.beside_renamed_copy().map(at => desk.id_of(at)))
+    for day, ids in in_doubt {
+      dates = Dates { from: date_of(day), to: date_of(day) }
+      var net = net_by_name(desk.state, dates), usual = work_by_name(desk.state, dates)
+      for at in slots.filter(at => ids.has(desk.id_of(at))) {
+        net.swap_remove("{at}")
+        usual.swap_remove("{at}")
       }
 
       expect net == usual
     }
+
+    desk.perform(:next_day)
   }
 }
 
-fn is_replaced(was: [ModelChapter], now: [List<Text>], at: Int) -> Bool {
-  [0, 1, 2, 3].any(from => is_renamed(was, now, from, at))
-    and not [0, 1, 2, 3].any(to => is_renamed(was, now, at, to))
-}
-
 // `mornings` has the prose that each chapter began the day with, and follows it through renames. It
-// leaves out what went with a replaced chapter.
+// leaves out what went with a replaced chapter. Every paragraph has ten words.
 test "a chapter's net rework is what the book lost of its morning's text" (steps: Steps) {
-  var state = anns_book(), model = List.filled(4, ModelChapter {}), day = 0
-  var mornings = List.filled(4, List<Text>()), in_doubt = Set<Text>()
-  start =
-    [Fate.extended, :extended, :unsent].map(fate => Step { fates: [fate; 4], is_next_day: true })
-  for number, step in start + steps {
-    if step.is_next_day {
-      day += 1
-      mornings = model.map(chapter => chapter.prose)
+  var desk = Desk { book: Book { writes_afresh: true } }
+  var mornings = copy desk.book.chapters, in_doubt = Set<Text>()
+  for step in first_days([add_one, add_one, :leave]) + steps {
+    turn = desk.take_turn(step) else {
+      mornings = copy desk.book.chapters
       in_doubt = Set()
+      continue
     }
 
-    now = List.filled_by(
-      4,
-      at => prose_after(step.fates[at], model, at, fresh_prose("{number}.{at}", 10)),
-    )
-    _ = record_prose(edit state, Name.all.map(name => (name.name, now[Int(name)])), day)
-    replaced = [0, 1, 2, 3].filter(at => is_replaced(model, now, at))
-    for text in replaced.flat_map(at => model[at].prose) {
-      if [0, 1, 2, 3].any(at => not replaced.has(at) and model[at].prose.has(text)) {
+    replaced = slots.filter(at => turn.replaces(at))
+    for text in replaced.flat_map(at => turn.was[at]) {
+      if slots.any(at => not replaced.has(at) and turn.was[at].has(text)) {
         // If several chapters began with it, nothing says whose copy has gone.
         if mornings.count(it => it.has(text)) > 1 { in_doubt.add(text) }
-      } else if not now.any(prose => prose.has(text)) {
+      } else if not is_in(turn.now, text) {
         for edit morning in mornings { morning.retain(it => it != text) }
       }
     }
 
-    mornings = List.filled_by(4, at => {
-      if [0, 1, 2, 3].find_where(from => is_renamed(model, now, from, at)) is some(from) {
-        return mornings[from]
-      }
-
-      if [0, 1, 2, 3].any(to => is_renamed(model, now, at, to)) { [] } else { mornings[at] }
-    })
-
-    model = chapters_after(model, now, day)
-    for name, work in net_by_name(state, Dates { from: date_of(day) }) {
-      morning = mornings[Int(Name.from_name(name) else panic("the test chose the name"))]
-      lost = morning.filter(text => not now.any(prose => prose.has(text)))
+    mornings = turn.follow(mornings)
+    for name, work in net_by_name(desk.state, Dates { from: date_of(desk.book.day) }) {
+      morning = mornings[name.to_int() else panic("a chapter is named for its slot")]
+      lost = morning.filter(text => not is_in(turn.now, text))
       expect 10 * lost.count(text => not in_doubt.has(text)) <= work.reworked() <= 10 * lost.size
     }
   }
 }
 
+type Third = Int where 0 <= it <= 2
+
 test "swapping two chapters' names changes the net rework of neither" (
   morning: [Stretches; 3],
   evening: [Stretches; 3],
-  left_alone: Slot,
+  left_alone: Third,
 ) {
   var state = anns_book()
   for day, book in [morning, evening] {
@@ -218,25 +192,34 @@ fn titled(book: [Stretches], at: Int) -> List<Text> {
   [Text("title{at}")] + book[at].map(stretch => stretch.prose())
 }
 
-fn expect_renames_keep_rework(morning: [Stretches], chores: [Chore]) {
+// Each chapter's rework in the two views.
+fn Desk.rework(self) -> Map<Text, (Int, Int)> {
+  net = net_by_name(@state)
+  Map.of_pairs(
+    work_by_name(@state).map((name, work) => (copy name, (work.reworked(), net[name].reworked())))
+  )
+}
+
+// Takes the steps, and then tries every rename that could follow them.
+fn expect_renames_keep_rework(morning: [Stretches], steps: [Step]) {
   var desk = Desk(morning)
-  for chore in chores { desk.perform(chore) }
-  for from, prose in desk.book {
-    for to, replaced in desk.book {
+  for step in steps { desk.perform(step) }
+  for from, prose in desk.book.chapters {
+    for to, replaced in desk.book.chapters {
       if prose.is_empty() or prose == replaced { continue }
       var renamed = copy desk, expected = desk.rework()
       own = expected.swap_remove("{from}") else panic("a chapter with prose is ranked")
       expected["{to}"] = own
-      for chore in [Chore.rename(from, to), :next_day] {
-        renamed.perform(chore)
-        expect renamed.rework() == expected
-      }
+      renamed.perform(:rename(from, to))
+      expect renamed.rework() == expected
+      renamed.save_tomorrow()
+      expect renamed.rework() == expected
     }
   }
 }
 
-test "no rename changes any chapter's rework" (morning: [Stretches; 3], chores: Chores) {
-  expect_renames_keep_rework(morning, chores)
+test "no rename changes any chapter's rework" (morning: [Stretches; 3], steps: Steps) {
+  expect_renames_keep_rework(morning, steps)
 }
 
 // Two chapters have an equal claim to a paragraph, so their order decides.
@@ -245,7 +228,14 @@ test "a rename keeps the order of a chapter that was renamed, deleted and writte
   other = Stretch { ..half, stem: 1 }
   expect_renames_keep_rework(
     [[other], [whole]],
-    [:rename(1, 4), :write(4, []), :next_day, :write(2, []), :add(3, half), :add(4, half)],
+    [
+      :rename(1, 4),
+      :change(4, :write([])),
+      :next_day,
+      :change(2, :write([])),
+      :change(3, :add(half)),
+      :change(4, :add(half)),
+    ],
   )
 }
 
@@ -284,15 +274,15 @@ test "a draft can take any of what it replaced, and have no rework" (
   taken: Stretches,
 ) {
   var desk = Desk([original])
-  desk.book[4] = [sixty("draft")]
+  desk.book.chapters[4] = [sixty("draft")]
   at = if is_renamed { 2 } else { 1 }
   desk.perform(:rename(1, at))
-  if desk.book[at].is_empty() { return }
-  for version in versions.first_items(3) { desk.perform(:write(at, version)) }
-  if desk.book[at].is_empty() { desk.perform(:write(at, original)) }
+  if desk.book.chapters[at].is_empty() { return }
+  for version in versions.first_items(3) { desk.perform(:change(at, :write(version))) }
+  if desk.book.chapters[at].is_empty() { desk.perform(:change(at, :write(original))) }
 
   desk.perform(:rename(4, at))
-  for stretch in taken { desk.perform(:add(at, stretch)) }
+  for stretch in taken { desk.perform(:change(at, :add(stretch))) }
   expect desk.rework()["{at}"] == (0, 0)
 }
 
@@ -305,12 +295,15 @@ test "what a draft moved into the chapter that it replaces isn't its rework" (
   (start, passage, end) =
     (fresh_prose("start", kept), fresh_prose("passage", words), fresh_prose("end", behind))
   var desk = Desk([])
-  desk.book[0] = [sixty("own"), "{start} {passage} {end} {fresh_prose("deleted", deleted)}"]
-  desk.book[1] = [fresh_prose("host", 400)]
-  desk.perform(:next_day)
-  desk.book[0] = [sixty("own"), "{start} {end}"].filter(prose => not prose.is_blank())
-  desk.book[1] = ["{fresh_prose("host", 400)} {passage}"]
-  desk.perform(:next_day)
+  desk.book.chapters[0] = [
+    sixty("own"),
+    "{start} {passage} {end} {fresh_prose("deleted", deleted)}",
+  ]
+  desk.book.chapters[1] = [fresh_prose("host", 400)]
+  desk.save_tomorrow()
+  desk.book.chapters[0] = [sixty("own"), "{start} {end}"].filter(prose => not prose.is_blank())
+  desk.book.chapters[1] = ["{fresh_prose("host", 400)} {passage}"]
+  desk.save_tomorrow()
 
   was = desk.rework()["0"]
   desk.perform(:rename(0, 1))
@@ -321,10 +314,10 @@ test "a draft's copy of a paragraph is its own to rework once it has replaced th
   whole = Stretch { stem: 0, start: 0, tens: 4 }
   other = Stretch { ..whole, stem: 1 }
   var desk = Desk([[whole]])
-  desk.perform(:write(2, [whole, other]))
-  if each(true, false) { desk.perform(:next_day) }
+  desk.perform(:change(2, :write([whole, other])))
+  if each(true, false) { desk.save_tomorrow() }
   desk.perform(:rename(2, 1))
-  desk.perform(:write(1, [Stretch { ..whole, tens: 3 }, other]))
+  desk.perform(:change(1, :write([Stretch { ..whole, tens: 3 }, other])))
   expect desk.rework()["1"] == (10, 10)
 }
 
@@ -332,8 +325,8 @@ test "what went with a replaced chapter isn't rework, even if the draft gets its
   [a, b, c] =
     [0, 1, 2].map(stem => Stretch { stem, start: 0, tens: 4 }) else panic("there are three")
   var desk = Desk([[a, b], [c]])
-  for chore in [Chore.add(3, b), :write(1, [a]), :rename(2, 3), :rename(3, 2)] {
-    desk.perform(chore)
+  for step in [Step.change(3, :add(b)), :change(1, :write([a])), :rename(2, 3), :rename(3, 2)] {
+    desk.perform(step)
     expect desk.rework()["1"] == (0, 0)
   }
 }

@@ -1,5 +1,6 @@
 // The helpers that the tests of the state's parts share, and then the tests of its rules.
-import ./samples { Draft, fresh_prose, from_prose, sixty }
+import ./samples { Draft, from_prose }
+import ./steps { Book, Step, Stretches, slots }
 
 const today = date_of(0)
 
@@ -44,79 +45,31 @@ fn write_and_cut(edit state: State, writer: Writer) {
   }
 }
 
-// ## Drawn days
+// Ann's manuscript, and the prose that she has saved in it.
+type Desk { state: State = anns_book(), book: Book = Book {}, sends_every_chapter: Bool = true }
 
-// A stretch of one of three texts, in tens of words. So drawn paragraphs often grow, shrink, split,
-// overlap and come back.
-type Stem = Int where 0 <= it <= 2
-type Start = Int where 0 <= it <= 2
-type Tens = Int where 1 <= it <= 4
-data Stretch { stem: Stem, start: Start, tens: Tens }
-
-fn Stretch.prose(self) -> Text {
-  List.filled_by(10 * @tens, at => "{@stem}-{10 * @start + at}").join(" ")
-}
-
-// What a save does to each of three chapters. Taking another's text often renames it.
-type Slot = Int where 0 <= it <= 2
-type Stretches = List<Stretch> where it.size <= 3
-type Rewrite = unsent | like(Slot) | with_more(Stretch) | only(Stretches)
-data Sitting { rewrites: [Rewrite; 3], is_backwards: Bool }
-type Sittings = List<Sitting> where 1 <= it.size <= 4
-type Diary = List<Sittings> where it.size <= 4
-
-// Edits the book, and returns the chapters to send.
-fn Sitting.rewrite(self, edit book: List<List<Text>>) -> List<Draft> {
-  was = copy book
-  var sent = List<Draft>()
-  for at, rewrite in @rewrites {
-    book[at] = match rewrite {
-      :unsent => continue
-      :like(other) => was[other]
-      :with_more(stretch) => was[at] + [stretch.prose()]
-      :only(stretches) => stretches.map(stretch => stretch.prose())
-    }
-
-    sent.push(("{at}", book[at]))
-  }
-
-  if @is_backwards { sent.reversed() } else { sent }
-}
-
-type Shelf = Int where 0 <= it <= 4
-type Chore = write(Shelf, Stretches) | add(Shelf, Stretch) | rename(Shelf, Shelf) | next_day
-type Chores = List<Chore> where it.size <= 12
-
-// A manuscript and its prose. Each chapter is named for its index in `book`.
-type Desk { state: State, book: List<List<Text>>, day: Int = 0 }
-
+// Yesterday gave the chapters from "1" on these paragraphs, and today has begun with no change.
 fn Desk.new(morning: [Stretches]) -> Desk {
-  var desk = Desk { state: anns_book(), book: List.filled(5, List<Text>()) }
-  for at, stretches in morning { desk.perform(:write(at + 1, stretches)) }
-  desk.perform(:next_day)
+  var desk = Desk {}
+  for at, stretches in morning { desk.perform(:change(at + 1, :write(stretches))) }
+  desk.save_tomorrow()
   desk
 }
 
-fn Desk.perform(edit self, chore: Chore) {
-  match chore {
-    :write(at, stretches) => @book[at] = stretches.map(stretch => stretch.prose())
-    :add(at, stretch) => @book[at].push(stretch.prose())
-    :rename(from, to) => if not @book[from].is_empty() and @book[from] != @book[to] {
-      @book[to] = @book[from]
-      @book[from] = []
-    }
-    :next_day => @day += 1
-  }
-
-  _ = record_prose(edit @state, List.filled_by(@book.size, at => ("{at}", @book[at])), @day)
+// Every step but `next_day` is a save.
+fn Desk.perform(edit self, step: Step) {
+  sent = @book.perform(step) else return
+  _ = record_prose(
+    edit @state,
+    @book.drafts(if @sends_every_chapter { slots } else { sent }),
+    @book.day,
+  )
 }
 
-// Each chapter's rework in the two views.
-fn Desk.rework(self) -> Map<Text, (Int, Int)> {
-  net = net_by_name(@state)
-  Map.of_pairs(
-    work_by_name(@state).map((name, work) => (copy name, (work.reworked(), net[name].reworked())))
-  )
+// Begins the next day, by saving the book as it is.
+fn Desk.save_tomorrow(edit self) {
+  @perform(:next_day)
+  @perform(:change(0, :leave))
 }
 
 // ## The rules
