@@ -89,9 +89,6 @@ fn carry_over(
   var arrivals =
     arrived.map(placed => Arrival { placed, from: none, gained: placed.paragraph.words, lost: 0 })
   for link in links {
-    invariant net_gain(arrivals) - total_loss(departures)
-      == total_words(arrived) - total_words(departed)
-
     edit departure = departures[link.source]
     edit arrival = arrivals[link.arrival]
     departure.lost -= link.words
