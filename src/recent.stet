@@ -19,13 +19,13 @@ const cut_memory = Memory {}
 const drop_memory = Memory { saves: max_dropping_saves }
 
 // Visits the rows that a save would look at, newest first, each with the number of its save.
-fn Memory.visit(self, recent: Recent, id: Str, visit: fn(Int, [Placed])) {
+fn Memory.visit(self, recent: Recent, id: Str, visit: fn(Int, take List<Placed>)) {
   var phrases = 0, saves = 0
   for row in recent.all().under(id).reversed() {
     placed = row.value()
-    visit(row.key().1, placed)
     phrases += count_phrases(placed)
     saves += 1
+    visit(row.key().1, placed)
     if phrases >= @phrases or saves == @saves { break }
   }
 }
@@ -33,7 +33,7 @@ fn Memory.visit(self, recent: Recent, id: Str, visit: fn(Int, [Placed])) {
 // What a save looks through, newest first.
 fn recall(recent: Recent, id: Str, memory: Memory) -> List<Placed> {
   var found = List<Placed>()
-  memory.visit(recent, id, (_, placed) => found.extend(placed))
+  memory.visit(recent, id, (_, placed) => found.append(placed))
   found
 }
 

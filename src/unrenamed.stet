@@ -84,15 +84,15 @@ data FirstText { left: List<Placed> = [], discarded: List<Placed> = [] }
 fn first_text(day: DaySoFar) -> FirstText {
   var text = FirstText {}
   for chapter in day.first {
-    var left = place_in(stand_in(chapter.id), chapter.paragraphs).map(placed => some(placed))
-    for (position, remnant) in chapter.remnants.sorted_by(((position, _)) => position) {
-      whole = left[position - 1].take() else panic("a paragraph has one remnant at most")
-      left[position - 1] = remnant.map(paragraph => Placed { place: whole.place, paragraph })
-      text.discarded.push(whole)
-    }
+    remnants = Map.of_pairs(chapter.remnants)
+    for placed in take place_in(stand_in(chapter.id), chapter.paragraphs) {
+      remnant = remnants.get(placed.place.position) else {
+        text.left.push(placed)
+        continue
+      }
 
-    for slot in take left {
-      if take slot is some(placed) { text.left.push(placed) }
+      if remnant is some(paragraph) { text.left.push(Placed { place: placed.place, paragraph }) }
+      text.discarded.push(placed)
     }
   }
 
