@@ -318,7 +318,7 @@ called its receipt, and the `saves` view. The net view has its own list, and the
   other. The exception is what a save takes out under a name that it renames from or to, which may
   count for no chapter.
 - Only tested: which of those losses count for a new chapter under the old name, and finding work
-  that an earlier release stored.
+  that was stored before renames were followed.
 
 **Net work (9, 10, and the rules above in that view)**
 - Proved: a day's first save keeps a copy of the chapters as it found them. The day's further saves
